@@ -1,0 +1,20 @@
+# Notes
+
+## Open questions about the spec
+- **What is in an image?** SPEC.md leaves the machine to be invented. It's called Wren, and
+  FORMAT.md defines its images. The linker lists every reference in a table, so no code is decoded.
+- **Who owns a byte that several symbols cover?** The one that starts last, and of those the
+  shortest, so a table inside a function is charged as a table. Symbols with just the same bytes are
+  one item, which takes its name, kind and module from the first of them in the symbol table.
+- **Is a reference from unexplained bytes live?** Nobody can tell, so it counts as an entry point.
+  That can only lower what a reachable item is credited with.
+
+## Rules that must always hold
+1. The sizes add up exactly to the file's length, and no byte is counted twice.
+2. An item is credited with another's bytes only if every reference path from the entry points to
+   those bytes passes through it.
+3. Nothing that the program can reach is called unreachable, even if it's reached only because it
+   shares bytes with another symbol.
+4. Bytes that nothing explains are shown as unexplained, and never as padding or as a neighbor's.
+5. A damaged image is refused with the reason. It never crashes the tool.
+6. Half a million symbols take a second or so, however they overlap or refer to each other.
