@@ -6,6 +6,7 @@ must not panic
 pub const magic = "WREN"
 pub const version = 1
 pub const header_size = 56
+pub const erased_byte: u8 = 0xff  // The linker pads with this.
 const max_alignment_bits = 31
 
 // The parts of a file. After the header itself, they're in the order that it lists them.
