@@ -1,0 +1,39 @@
+// Slow and obvious versions of the rules in README.md, which look at one byte at a time. They call
+// none of the code that they check. An item is known here by the number of its first symbol.
+
+import ./image { Symbol }
+
+// Returns the items that cover an address, from the outermost to the one that owns it.
+pub fn pile_at(symbols: [Symbol], address: Int) -> List<Int> {
+  var pile = List<Int>()
+  for number, symbol in symbols {
+    covers = symbol.address <= address < symbol.address + symbol.size
+    if covers and first_alike(symbols, symbol) == number { pile.push(number) }
+  }
+
+  pile.sorted_by(number => (symbols[number].address, -Int(symbols[number].size)))
+}
+
+pub fn owner_at(symbols: [Symbol], address: Int) -> Int? { pile_at(symbols, address).last() }
+
+// Returns the item that a reference to a symbol reaches.
+pub fn item_of(symbols: [Symbol], number: Int) -> Int? {
+  symbol = symbols[number]
+  if symbol.size == 0 { owner_at(symbols, symbol.address) } else { first_alike(symbols, symbol) }
+}
+
+// Returns each pair of items that are neighbors in some byte's pile.
+pub fn containments(symbols: [Symbol], flash_size: Size) -> Set<(Int, Int)> {
+  var pairs = Set<(Int, Int)>()
+  for address in 0..flash_size {
+    pile = pile_at(symbols, address)
+    for i in 1..pile.size { pairs.add((pile[i - 1], pile[i])) }
+  }
+
+  pairs
+}
+
+fn first_alike(symbols: [Symbol], symbol: Symbol) -> Int {
+  symbols.find_where(other => other.address == symbol.address and other.size == symbol.size)
+    else panic("a symbol is like itself")
+}

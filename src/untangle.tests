@@ -1,0 +1,61 @@
+import ./model
+
+fn symbols_at(ranges: [(Int, Int)]) -> List<Symbol> {
+  ranges.map(((start, end)) => {
+    (address, size) = (u32(start), u32(end - start))
+    Symbol { name: "", kind: :function, alignment: 1, module: 0, address, size }
+  })
+}
+
+// Returns the start, the end and the symbol of each piece.
+fn pieces_of(ranges: [(Int, Int)]) -> List<(Int, Int, Int)> {
+  untangled = untangle(symbols_at(ranges))
+  untangled.pieces.map(piece => {
+    (Int(piece.start), Int(piece.end), Int(untangled.items[piece.item].symbol))
+  })
+}
+
+test pieces_of {
+  []                       => []
+  [(4, 8), (0, 2)]         => [(0, 2, 1), (4, 8, 0)]
+  [(0, 9), (3, 5)]         => [(0, 3, 0), (3, 5, 1), (5, 9, 0)]  // A table in a function.
+  [(0, 2), (0, 9)]         => [(0, 2, 0), (2, 9, 1)]
+  [(0, 6), (4, 9)]         => [(0, 4, 0), (4, 9, 1)]
+  [(1, 5), (1, 5), (3, 3)] => [(1, 5, 0)]             // An alias and a label.
+  [(0, 4), (0, 2), (2, 4)] => [(0, 2, 1), (2, 4, 2)]  // The first is left with nothing.
+  [(0, 0xffff_ffff), (0xffff_fffe, 0xffff_ffff)] => [(0, 0xffff_fffe, 0), (0xffff_fffe, 0xffff_ffff, 1)]
+}
+
+fn expect_model(ranges: [(Int, Int)], flash_size: Size) {
+  symbols = symbols_at(ranges)
+  untangled = untangle(symbols)
+  names = untangled.items.map(item => Int(item.symbol))
+  for address in 0..=flash_size {
+    expect untangled.owner_at(address).map(item => names[item]) == model.owner_at(symbols, address)
+  }
+
+  for number, found in untangled.item_of_symbol {
+    expect found.map(item => names[item]) == model.item_of(symbols, number)
+  }
+
+  links = untangled.containments.map(link => (names[link.from], names[link.to]))
+  expect Set.of(links) == model.containments(symbols, flash_size)
+  expect links.size <= 2 * untangled.items.size
+}
+
+type Address = Int where 0 <= it <= 12
+
+test "any symbols are untangled as the model says" (ends: List<(Address, Address)>) {
+  expect_model(ends.map(((a, b)) => (Int(min(a, b)), Int(max(a, b)))), 12)
+}
+
+test "so is every choice of four symbols in four bytes" {
+  var ranges = List<(Int, Int)>()
+  for end in 1..=4 {
+    for start in 0..end { ranges.push((start, end)) }
+  }
+
+  for choice in 0..10_000 {
+    expect_model([1, 10, 100, 1000].map(place => ranges[choice / place % 10]), 4)
+  }
+}
