@@ -49,6 +49,8 @@ pub fn Ledger.new(item_count: Size) -> Ledger {
   Ledger { item_sizes: List.filled(item_count, 0) }
 }
 
+pub spec fn Ledger.total(self) -> Int { @item_sizes.sum() + @padding + @unexplained + @metadata }
+
 // Charges the owner for every byte before `end` that hasn't been charged yet, if there are any.
 pub fn Ledger.charge_up_to(edit self, end: Size, owner: Owner) {
   require end >= @end

@@ -1,7 +1,7 @@
 // Slow and obvious versions of the rules in README.md, which look at one byte at a time. They call
 // none of the code that they check. An item is known here by the number of its first symbol.
 
-import ./image { Symbol }
+import ./image { Image, Symbol }
 
 // Returns the items that cover an address, from the outermost to the one that owns it.
 pub fn pile_at(symbols: [Symbol], address: Int) -> List<Int> {
@@ -31,6 +31,16 @@ pub fn containments(symbols: [Symbol], flash_size: Size) -> Set<(Int, Int)> {
   }
 
   pairs
+}
+
+// Whether an address that no symbol covers is in a gap that the linker left to align a symbol.
+pub fn is_padding(decoded: Image, address: Int) -> Bool {
+  var start = address, end = address
+  while start > 0 and owner_at(decoded.symbols, start - 1) is none { start -= 1 }
+  while end < decoded.flash.size and owner_at(decoded.symbols, end) is none { end += 1 }
+  decoded.flash[start..end].all(byte => byte == 0xff) and decoded.symbols.any(symbol => {
+    symbol.size > 0 and symbol.address == end and start.round_up(symbol.alignment) == end
+  })
 }
 
 fn first_alike(symbols: [Symbol], symbol: Symbol) -> Int {

@@ -48,6 +48,17 @@ pub fn Untangled.owner_at(self, address: Int) -> u32? {
   if piece.start <= address { piece.item } else { none }
 }
 
+// Returns the largest alignment of the items that start at an address, or 1 if none does.
+pub fn Untangled.alignment_at(self, address: Int) -> u32 {
+  var alignment = u32(1)
+  for item in @items[@items.partition_point(item => item.start < address)..] {
+    if item.start != address { break }
+    alignment = max(alignment, item.alignment)
+  }
+
+  alignment
+}
+
 fn Untangled.merge_aliases(edit self, symbols: [Symbol]) {
   var candidates = List<Item>()
   for number, Symbol { address, size, alignment, .. } in symbols {
