@@ -2,10 +2,15 @@
 
 import cli
 import io
+import system
+import ./attribution
+import ./image
+import ./map_view
 import ./sample
 
 // Shows where the bytes of a Wren image went.
 type Command =
+  | map(image: cli.File)   // list the owner of every byte, in the file's order
   | sample(SampleOptions)  // write an image to try the other commands on
 
 data SampleOptions {
@@ -16,15 +21,35 @@ data SampleOptions {
 Command is cli.Cli
 SampleOptions is cli.Cli { out as "-o --out" }
 
-fn write_sample(options: SampleOptions) {
-  file = if options.symbols is some(count) { sample.synthetic(count) } else { sample.thermostat() }
-  io.save_or_print(options.out.path(), add => add(file))
+fn run(command: Command) {
+  match command {
+    :map(path) => {
+      file = io.read(path.path())
+      attributed = attribution.attribute(file)
+      print_lines(print => map_view.write(attributed, print))
+    }
+    :sample(options) => {
+      file = if options.symbols is some(n) { sample.synthetic(n) } else { sample.thermostat() }
+      io.save_or_print(options.out.path(), add => add(file))
+    }
+  }
+}
+
+fn print_lines(write: fn(fn(Str) fails io.Error) fails io.Error) {
+  io.with_stdout(add => write(line => {
+    add(line)
+    add("\n")
+  }))
 }
 
 fn main() -> u8 {
   command = cli.read<Command>("wherebytes") catch e { return cli.report(e) }
-  match command {
-    :sample(options) => write_sample(options) catch e { return io.report(2, "wherebytes: {e}") }
+  run(command) catch e {
+    return match e {
+      image.Damaged(damage) =>
+        io.report(1, "wherebytes: bad image: {system.unquoted_line(damage.text())}")
+      io.Error(reason) => io.report(2, "wherebytes: {reason}")
+    }
   }
 
   0
