@@ -43,6 +43,25 @@ pub fn is_padding(decoded: Image, address: Int) -> Bool {
   })
 }
 
+// Returns the nodes that can be reached from the root without going through `removed`.
+pub fn reached(edges: [(Int, Int)], root: Int, removed: Int? = none) -> Set<Int> {
+  var found = Set<Int>()
+  if removed != root { found.add(root) }
+  loop {
+    count = found.size
+    for (from, to) in edges {
+      if found.has(from) and removed != to { found.add(to) }
+    }
+
+    if found.size == count { return found }
+  }
+}
+
+// Returns the nodes that can no longer be reached once a node is removed, including that one.
+pub fn lost_with(edges: [(Int, Int)], root: Int, removed: Int) -> Set<Int> {
+  reached(edges, root).difference(reached(edges, root, removed))
+}
+
 fn first_alike(symbols: [Symbol], symbol: Symbol) -> Int {
   symbols.find_where(other => other.address == symbol.address and other.size == symbol.size)
     else panic("a symbol is like itself")
