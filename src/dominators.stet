@@ -75,7 +75,7 @@ pub fn Tree.retained_sizes(self, sizes: [Int]) -> List<Int> {
   retained
 }
 
-fn Tree.position_of(self, node: Int) -> u32? { try @positions.get(node) }
+pub fn Tree.position_of(self, node: Int) -> u32? { try @positions.get(node) }
 
 fn propose(node_count: Size, edges: [Edge], root: Size) -> Tree {
   references = Graph.from_edges(node_count, edges) else panic("every edge joins two nodes")

@@ -43,6 +43,24 @@ pub fn is_padding(decoded: Image, address: Int) -> Bool {
   })
 }
 
+pub const outside = -1  // Stands for the hardware, and for bytes that have no symbol.
+
+// Returns every way in which one item needs another.
+pub fn needs(decoded: Image) -> List<(Int, Int)> {
+  var pairs = containments(decoded.symbols, decoded.flash.size).keys()
+  for entry in decoded.entry_points {
+    if item_of(decoded.symbols, entry) is some(item) { pairs.push((outside, item)) }
+  }
+
+  for reference in decoded.references {
+    if item_of(decoded.symbols, reference.target) is some(item) {
+      pairs.push((owner_at(decoded.symbols, reference.site) else outside, item))
+    }
+  }
+
+  pairs
+}
+
 // Returns the nodes that can be reached from the root without going through `removed`.
 pub fn reached(edges: [(Int, Int)], root: Int, removed: Int? = none) -> Set<Int> {
   var found = Set<Int>()
