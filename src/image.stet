@@ -20,11 +20,7 @@ pub table Part | title: Str     | record_size: Int {
   names        | "names"        | 1
 }
 
-pub table Kind | plural: Str {
-  function     | "functions"
-  constant     | "constants"
-  table        | "tables"
-}
+pub type Kind = function | constant | table
 
 // Where a part is in the file.
 pub data Extent { part: Part, start: Size, end: Size } where start <= end
@@ -96,6 +92,12 @@ pub fn decode(file: [u8]) -> Image fails Damaged {
   references = read_references(contents(file, :references), symbols.size, flash.size)
   entry_points = read_entry_points(contents(file, :entry_points), symbols.size)
   Image { file_size: file.size, extents, flash, symbols, modules, references, entry_points }
+}
+
+// Returns the address of a byte of the file, or none if it's outside the flash.
+pub fn Image.address_of(self, offset: Size) -> Size? {
+  flash = try @extents.first_where(extent => extent.part is :flash)
+  if flash.start <= offset < flash.end { offset - flash.start } else { none }
 }
 
 fn locate(file: [u8], part: Part) -> Extent fails Damaged {

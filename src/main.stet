@@ -6,12 +6,22 @@ import system
 import ./attribution
 import ./image
 import ./map_view
+import ./profile { Profile }
+import ./report_view
 import ./sample
 
 // Shows where the bytes of a Wren image went.
 type Command =
-  | map(image: cli.File)   // list the owner of every byte, in the file's order
-  | sample(SampleOptions)  // write an image to try the other commands on
+  | report(image: cli.File, ReportOptions)  // rank the items and the modules
+  | map(image: cli.File)                    // list the owner of every byte, in the file's order
+  | sample(SampleOptions)                   // write an image to try the other commands on
+
+type Count = Int where it >= 1
+
+data ReportOptions {
+  top: Count = 15,                       // list N rows in each ranking, and total the rest
+  order: report_view.Order = :retained,  // what to rank by
+}
 
 data SampleOptions {
   out: cli.File,                 // where to write it
@@ -19,10 +29,16 @@ data SampleOptions {
 }
 
 Command is cli.Cli
+ReportOptions is cli.Cli { top as "-n --top", order as "--by" }
 SampleOptions is cli.Cli { out as "-o --out" }
 
 fn run(command: Command) {
   match command {
+    :report(path, options) => {
+      file = io.read(path.path())
+      profile = Profile.new(attribution.attribute(file))
+      print_lines(print => report_view.write(profile, options.top, options.order, print))
+    }
     :map(path) => {
       file = io.read(path.path())
       attributed = attribution.attribute(file)

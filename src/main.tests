@@ -49,3 +49,54 @@ test "a bad image exits with 1, and a file that can't be read with 2" with scena
       == CommandResult { exit_code: 2, stderr: "wherebytes: \"x\": no such file or folder\n" }
   })
 }
+
+test "report ranks by what would vanish, and totals the rest" with scenarios {
+  expected = """
+    The file has 17,134 bytes, and its flash has 16,014.
+           size  of file
+          9,744    56.9%  functions
+            871     5.1%  constants
+          5,072    29.6%  tables
+             27     0.2%  padding
+            300     1.8%  unexplained
+          1,120     6.5%  metadata, which isn't in flash
+
+    Items. What one retains would vanish with it.
+           size     retained  of flash
+            128       13,985     87.3%  table     vectors  [startup.c]
+         15,559                         and 23 more
+
+    Modules. At least what one retains would vanish with it.
+           size     retained  of flash  unreachable
+            214       13,985     87.3%            0  startup.c
+         15,473                               1,702  and 6 more
+
+    Unreachable: 1,702 bytes that no entry point leads to.
+          1,190  function  self_test  [sensor.c]
+            512  and 1 more
+
+    Unexplained: 300 bytes that nothing accounts for.
+            300  at offset 00003d9a, which is address 00003d62
+    """
+
+  with_tool(() => {
+    expect run_command("report fw.wren -n 1") == CommandResult { stdout: "{expected}\n" }
+    expect run_command("report fw.wren -n 0").exit_code == 2
+  })
+}
+
+test "report can rank by size" with scenarios {
+  with_tool(() => {
+    lines = run_command("report fw.wren --by size -n 4").stdout
+    expect lines.contains("""
+      retained  of flash
+            3,040        3,040     19.0%  table     font  [screen.c]
+            2,406        4,586     28.6%  function  format_float  [printf.c]
+            1,638        6,408     40.0%  function  printf  [printf.c]
+            1,190            0      0.0%  function  self_test  [sensor.c]  (unreachable)
+      """)
+    expect lines.contains(
+      "unreachable\n      4,924        6,408     40.0%            0  printf.c\n"
+    )
+  })
+}

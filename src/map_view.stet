@@ -5,15 +5,10 @@ import ./wording { SizeColumn }
 
 pub fn write<E>(attribution: Attribution, print: fn(Str) fails E) fails E {
   sizes = SizeColumn.new(attribution.image.file_size)
-  flash = attribution.image.extents.first_where(extent => extent.part is :flash)
   print("offset    address   {sizes.heading("size")}  owner")
   for span in attribution.ledger.spans {
-    address = if flash is some(extent) and extent.start <= span.start < extent.end {
-      (span.start - extent.start).hex(8)
-    } else {
-      "-".pad_end(8)
-    }
-
+    address =
+      attribution.image.address_of(span.start).map(found => found.hex(8)) else "-".pad_end(8)
     owner = match span.owner {
       :item(item) => "{attribution.symbol_of(item).kind.name} {wording.item(attribution, item)}"
       :padding => "padding"

@@ -16,6 +16,18 @@ pub fn item(attribution: Attribution, number: Int) -> Text {
   "{name(symbol.name)}{aliases}  [{name(attribution.image.modules[symbol.module])}]"
 }
 
+// Returns the same with its kind, as in "table     font  [screen.c]".
+pub fn item_with_kind(attribution: Attribution, number: Int) -> Text {
+  "{attribution.symbol_of(number).kind.name.pad_end(8)}  {item(attribution, number)}"
+}
+
+// Returns a percentage to the nearest tenth, in six characters.
+pub fn share(part: Int, whole: Int) -> Text {
+  if whole == 0 { return "     -" }
+  tenths = (part * 2000 + whole) / (2 * whole)
+  "{tenths / 10}.{tenths % 10}%".pad_start(6)
+}
+
 // A column of byte counts, which is wide enough for the whole file's.
 pub type SizeColumn { width: Int }
 
@@ -28,3 +40,10 @@ pub fn SizeColumn.cell(self, size: Int) -> Text { size.with_commas().pad_start(@
 
 expect name("") == "(no name)"
 expect name([0x1b, 'c', '\n', 0xff]) == "\u{fffd}c\u{fffd}\u{fffd}"
+
+test share {
+  0, 0    => "     -"
+  2, 3    => " 66.7%"
+  1, 2001 => "  0.0%"
+  7, 7    => "100.0%"
+}
