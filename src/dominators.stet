@@ -53,6 +53,17 @@ pub fn build(node_count: Size, edges: [Edge], root: Size) -> Tree {
 
 pub fn Tree.is_reached(self, node: Int) -> Bool { @position_of(node) is not none }
 
+// Returns the positions of the nodes that are directly below the one at `position`.
+pub fn Tree.children(self, position: Int) -> List<u32> {
+  var children = List<u32>(), child = u32(position + 1)
+  while child < @ends[position] {
+    children.push(child)
+    child = @ends[child]
+  }
+
+  children
+}
+
 // Returns, for each position, the total size of the nodes that the one there dominates.
 pub fn Tree.retained_sizes(self, sizes: [Int]) -> List<Int> {
   require @ends.size == @nodes.size, every position, end in @ends { position < end <= @nodes.size }

@@ -9,10 +9,12 @@ import ./map_view
 import ./profile { Profile }
 import ./report_view
 import ./sample
+import ./tree_view
 
 // Shows where the bytes of a Wren image went.
 type Command =
   | report(image: cli.File, ReportOptions)  // rank the items and the modules
+  | tree(image: cli.File, TreeOptions)      // show what is reachable only through each item
   | map(image: cli.File)                    // list the owner of every byte, in the file's order
   | sample(SampleOptions)                   // write an image to try the other commands on
 
@@ -23,6 +25,11 @@ data ReportOptions {
   order: report_view.Order = :retained,  // what to rank by
 }
 
+data TreeOptions {
+  top: Count = 5,    // list N children of each item, and total the rest
+  depth: Count = 6,  // go N levels down
+}
+
 data SampleOptions {
   out: cli.File,                 // where to write it
   symbols: sample.SymbolCount?,  // make up a program with N symbols, in place of the thermostat
@@ -30,6 +37,7 @@ data SampleOptions {
 
 Command is cli.Cli
 ReportOptions is cli.Cli { top as "-n --top", order as "--by" }
+TreeOptions is cli.Cli { top as "-n --top", depth as "-d --depth" }
 SampleOptions is cli.Cli { out as "-o --out" }
 
 fn run(command: Command) {
@@ -38,6 +46,11 @@ fn run(command: Command) {
       file = io.read(path.path())
       profile = Profile.new(attribution.attribute(file))
       print_lines(print => report_view.write(profile, options.top, options.order, print))
+    }
+    :tree(path, options) => {
+      file = io.read(path.path())
+      profile = Profile.new(attribution.attribute(file))
+      print_lines(print => tree_view.write(profile, options.top, options.depth, print))
     }
     :map(path) => {
       file = io.read(path.path())

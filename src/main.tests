@@ -100,3 +100,24 @@ test "report can rank by size" with scenarios {
     )
   })
 }
+
+test "tree shows the largest branches, and says what it leaves out" with scenarios {
+  expected = """
+           size     retained
+                      13,985  entry points
+            128       13,985  └─ vectors  [startup.c]
+             86       12,363     ├─ reset  [startup.c]
+            412       12,211     │  ├─ main  [main.c]
+             94        6,517     │  │  ├─ log_status  [log.c]  (7 below)
+            918        4,304     │  │  ├─ draw_screen  [screen.c]  (2 below)
+                         978     │  │  └─ and 2 more
+             66           66     │  └─ memcpy +1 alias  [runtime.c]
+            270        1,294     ├─ read_sensor  [sensor.c]
+          1,024        1,024     │  └─ thermistor_curve  [sensor.c]
+                         200     └─ and 2 more
+    """
+
+  with_tool(() => {
+    expect run_command("tree fw.wren -n 2 -d 4") == CommandResult { stdout: "{expected}\n" }
+  })
+}

@@ -88,7 +88,7 @@ fn write_items<E>(attribution: Attribution, rows: [Totals], top: Int, print: fn(
   if rows.size > top {
     rest = rows[top..]
     print(
-      "{sizes.cell(rest.sum(row => row.size))}  {sizes.heading("")}            {more(rest.size)}"
+      "{sizes.cell(rest.sum(row => row.size))}  {sizes.heading("")}            {wording.more(rest.size)}"
     )
   }
 }
@@ -113,7 +113,7 @@ fn write_modules<E>(attribution: Attribution, rows: [Totals], top: Int, print: f
     rest = rows[top..]
     size = sizes.cell(rest.sum(row => row.size))
     unreachable = sizes.cell(rest.sum(row => row.unreachable))
-    print("{size}  {sizes.heading("")}            {unreachable}  {more(rest.size)}")
+    print("{size}  {sizes.heading("")}            {unreachable}  {wording.more(rest.size)}")
   }
 }
 
@@ -159,7 +159,7 @@ fn write_list<E>(
   sizes = SizeColumn.new(attribution.image.file_size)
   for i, size in ranked_sizes.first_items(top) { print("{sizes.cell(size)}  {label(i)}") }
   if ranked_sizes.size > top {
-    print("{sizes.cell(ranked_sizes[top..].sum())}  {more(ranked_sizes.size - top)}")
+    print("{sizes.cell(ranked_sizes[top..].sum())}  {wording.more(ranked_sizes.size - top)}")
   }
 }
 
@@ -170,5 +170,3 @@ fn place(attribution: Attribution, offset: Size) -> Text {
     "at offset {offset.hex(8)}, outside the flash"
   }
 }
-
-fn more(count: Int) -> Text { "and {count.with_commas()} more" }

@@ -21,6 +21,9 @@ pub fn item_with_kind(attribution: Attribution, number: Int) -> Text {
   "{attribution.symbol_of(number).kind.name.pad_end(8)}  {item(attribution, number)}"
 }
 
+// Labels the row that stands for those that were left out.
+pub fn more(count: Int) -> Text { "and {count.with_commas()} more" }
+
 // Returns a percentage to the nearest tenth, in six characters.
 pub fn share(part: Int, whole: Int) -> Text {
   if whole == 0 { return "     -" }
