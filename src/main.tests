@@ -1,5 +1,6 @@
 // These tests run the real main on a simulated machine.
 import server/scenarios { CommandResult, read_file_bytes, run_command }
+import ./tangles
 
 // Runs a test's commands on a machine that has the thermostat's image, as fw.wren.
 fn with_tool(scene: fn()) {
@@ -120,4 +121,16 @@ test "tree shows the largest branches, and says what it leaves out" with scenari
   with_tool(() => {
     expect run_command("tree fw.wren -n 2 -d 4") == CommandResult { stdout: "{expected}\n" }
   })
+}
+
+test "an image with a damaged byte is refused or profiled" (seed: Int, position: u16, byte: u8) {
+  var file = tangles.tangle(seed)
+  file[Int(position) % file.size] = byte
+  attributed = attribution.attribute(file) catch _ { return }
+  map_view.write(attributed, _ => {})
+  profile = Profile.new(attributed)
+  report_view.write(profile, 3, :retained, _ => {})
+  tree_view.write(profile, 3, 9, _ => {})
+  expect profile.retained[0] + profile.items().sum(row => row.unreachable)
+    == profile.attribution.ledger.item_sizes.sum()
 }

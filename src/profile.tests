@@ -60,3 +60,19 @@ test "deleting what's unreachable takes no byte from a symbol that's in use" (se
     }
   }
 }
+
+test "no item is credited with a byte outside it that a surviving symbol covers" (seed: Int) {
+  file = tangles.tangle(seed)
+  Profile { attribution: attributed, tree, .. } = Profile.new(attribution.attribute(file))
+  items = attributed.untangled.items
+  for position in 1..tree.nodes.size {
+    cut = items[tree.nodes[position]]
+    credited = tree.nodes[position..tree.ends[position]]
+    for survivor in tree.nodes[1..].filter(node => not credited.has(node)) {
+      for address in items[survivor].start..items[survivor].end {
+        if cut.start <= address < cut.end { continue }
+        expect attributed.untangled.owner_at(address) is some(owner) and not credited.has(owner)
+      }
+    }
+  }
+}

@@ -19,7 +19,19 @@ expect_text() {
 }
 
 expect_exit 0 "$PROGRAM" sample -o fw.wren
-expect_text fw.wren WREN
+expect_exit 0 "$PROGRAM" report fw.wren
+expect_text out 'The file has 17,134 bytes'
+expect_exit 0 "$PROGRAM" tree fw.wren
+expect_text out '└─ vectors  [startup.c]'
+expect_exit 0 "$PROGRAM" map fw.wren
+expect_text out '300  unexplained'
+
+head -c 17000 fw.wren > short.wren
+expect_exit 1 "$PROGRAM" report short.wren
+expect_text err 'the file ends before the end of the names'
+
+expect_exit 2 "$PROGRAM" report missing
+expect_text err 'no such file or folder'
 
 expect_exit 0 "$PROGRAM" --help
 expect_text out usage

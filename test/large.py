@@ -1,0 +1,92 @@
+#!/usr/bin/env python3
+"""Runs each command of $PROGRAM on half a million symbols, in the shapes that could make it slow.
+
+The images are written here, straight from FORMAT.md, and each shape's answer is known in advance.
+"""
+import os
+import random
+import struct
+import subprocess
+import time
+
+COUNT = 500_000
+TIME_LIMIT = 30  # In seconds. A run takes about one, and a quadratic one would take many minutes.
+
+
+def write_image(ranges, references):
+    """Symbol 0 is the entry point. A range is (address, size), and a reference is (site, target)."""
+    parts = [
+        bytes(max(address + size for address, size in ranges)),
+        b"".join(struct.pack("<IHBBIII", 3, 1, 0, 0, 0, *where) for where in ranges),
+        struct.pack("<IH", 0, 3),
+        b"".join(struct.pack("<II", *reference) for reference in references),
+        struct.pack("<I", 0),
+        b"a.cf",
+    ]
+    header, offset = b"WREN" + struct.pack("<I", 1), 56
+    for part in parts:
+        header += struct.pack("<II", offset, len(part))
+        offset += len(part)
+    with open("large.wren", "wb") as file:
+        file.write(header + b"".join(parts))
+
+
+def run(*arguments):
+    start = time.monotonic()
+    command = [os.environ["PROGRAM"], *arguments]
+    output = subprocess.run(command, stdout=subprocess.PIPE, check=True, timeout=TIME_LIMIT).stdout
+    print(f"  {arguments[0]} {time.monotonic() - start:.2f} s", end="")
+    return output.replace(b",", b"")
+
+
+def column(lines, index):
+    return [int(line.split(None, index + 1)[index]) for line in lines]
+
+
+def check(shape, expected_retained=None):
+    """Checks that each command's sizes add up, and what the items retain, in ranked order."""
+    print(f"{shape:10}", end="")
+    file_size = os.path.getsize("large.wren")
+    sections = run("report", "large.wren", "-n", str(COUNT)).split(b"\n\n")
+    kinds, items = (section.splitlines()[2:] for section in sections[:2])
+    assert sum(column(kinds, 0)) == file_size
+    assert sum(column(items, 0)) == sum(column(kinds[:3], 0))
+    retained = column(items, 1)
+    assert expected_retained is None or retained == list(expected_retained)
+
+    tree = run("tree", "large.wren", "-n", str(COUNT), "-d", str(COUNT)).splitlines()
+    assert sum(column(tree[2:], 0)) == column(tree[1:2], 0)[0] == retained[0]
+    assert sum(column(run("map", "large.wren").splitlines()[1:], 2)) == file_size
+    print()
+
+
+in_a_row = [(2 * i, 2) for i in range(COUNT)]
+calls_to_next = [(2 * i, i + 1) for i in range(COUNT - 1)]
+each_retains_the_rest = range(2 * COUNT, 0, -2)
+only_the_first_retains = [2 * COUNT] + [2] * (COUNT - 1)
+
+write_image(in_a_row, calls_to_next)
+check("chain", each_retains_the_rest)
+
+# The chain can be walked from either end, which is the worst case for simple dominator algorithms.
+calls_back = [(2 * i, i - 1) for i in range(1, COUNT)]
+write_image(in_a_row, calls_to_next + calls_back + [(0, COUNT - 1)])
+check("two-way", only_the_first_retains)
+
+rng = random.Random(1)
+anywhere = [(rng.randrange(2 * COUNT), rng.randrange(COUNT)) for _ in range(3 * COUNT)]
+write_image(in_a_row, anywhere + [(0, i) for i in range(COUNT)])
+check("random", only_the_first_retains)
+
+write_image([(i, 2 * (COUNT - i)) for i in range(COUNT)], [])
+check("nested", each_retains_the_rest)
+
+# Each symbol overlaps all of the others, and owns only its first byte, apart from the last.
+write_image([(i, COUNT) for i in range(COUNT)], [])
+check("staggered", range(2 * COUNT - 1, COUNT - 1, -1))
+
+write_image([(0, 8)] * COUNT, [])
+check("aliases", [8])
+
+subprocess.run([os.environ["PROGRAM"], "sample", "-o", "large.wren", "--symbols", str(COUNT)], check=True)
+check("sample")
