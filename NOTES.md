@@ -6,6 +6,9 @@
 - **Who owns a byte that several symbols cover?** The one that starts last, and of those the
   shortest, so a table inside a function is charged as a table. Symbols with just the same bytes are
   one item, which takes its name, kind and module from the first of them in the symbol table.
+- **What does a reference to a label keep?** A label has no size, so it stands for the longest item
+  that starts at its address, or else for the owner of that byte. A label that marks the end of a
+  table therefore keeps whatever comes next, which errs toward calling things reachable.
 - **Is a reference from unexplained bytes live?** Nobody can tell, so it counts as an entry point.
   That can only lower what a reachable item is credited with.
 

@@ -19,7 +19,9 @@ pub fn owner_at(symbols: [Symbol], address: Int) -> Int? { pile_at(symbols, addr
 // Returns the item that a reference to a symbol reaches.
 pub fn item_of(symbols: [Symbol], number: Int) -> Int? {
   symbol = symbols[number]
-  if symbol.size == 0 { owner_at(symbols, symbol.address) } else { first_alike(symbols, symbol) }
+  if symbol.size > 0 { return first_alike(symbols, symbol) }
+  pile = pile_at(symbols, symbol.address)
+  pile.first_where(item => symbols[item].address == symbol.address) else pile.last()
 }
 
 // Returns each pair of items that are neighbors in some byte's pile.

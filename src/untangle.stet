@@ -25,7 +25,7 @@ pub type Untangled {
   pub readonly items: List<Item>,         // By their starts, and longest first.
   pub readonly pieces: List<Piece> = [],  // In order of address.
   pub readonly containments: List<Link> = [],
-  // The item that each symbol stands for. A label stands for the owner of its address, if any.
+  // The item that each symbol stands for. A label that no symbol covers has none.
   pub readonly item_of_symbol: List<u32?>,
 }
 
@@ -35,7 +35,7 @@ pub fn untangle(symbols: [Symbol]) -> Untangled {
   untangled.sweep()
   for number, symbol in symbols {
     if symbol.size == 0 {
-      untangled.item_of_symbol[number] = untangled.owner_at(symbol.address)
+      untangled.item_of_symbol[number] = untangled.item_of_label(symbol.address)
     }
   }
 
@@ -51,12 +51,23 @@ pub fn Untangled.owner_at(self, address: Int) -> u32? {
 // Returns the largest alignment of the items that start at an address, or 1 if none does.
 pub fn Untangled.alignment_at(self, address: Int) -> u32 {
   var alignment = u32(1)
-  for item in @items[@items.partition_point(item => item.start < address)..] {
+  for item in @items[@first_item_from(address)..] {
     if item.start != address { break }
     alignment = max(alignment, item.alignment)
   }
 
   alignment
+}
+
+// Where several items start at a label, it could mean any of them. The longest keeps them all.
+fn Untangled.item_of_label(self, address: Int) -> u32? {
+  first = @first_item_from(address)
+  if @items.get(first) is some(item) and item.start == address { return u32(first) }
+  @owner_at(address)
+}
+
+fn Untangled.first_item_from(self, address: Int) -> Int {
+  @items.partition_point(item => item.start < address)
 }
 
 fn Untangled.merge_aliases(edit self, symbols: [Symbol]) {

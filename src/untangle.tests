@@ -26,6 +26,11 @@ test pieces_of {
   [(0, 0xffff_ffff), (0xffff_fffe, 0xffff_ffff)] => [(0, 0xffff_fffe, 0), (0xffff_fffe, 0xffff_ffff, 1)]
 }
 
+test "a label at a function's start means the function, and not just its prologue" {
+  untangled = untangle(symbols_at([(0, 9), (0, 2), (0, 0), (1, 1), (2, 2), (9, 9)]))
+  expect untangled.item_of_symbol == [0, 1, 0, 1, 0, none]
+}
+
 fn expect_model(ranges: [(Int, Int)], flash_size: Size) {
   symbols = symbols_at(ranges)
   untangled = untangle(symbols)
