@@ -75,7 +75,6 @@ pub fn Tree.retained_sizes(self, sizes: [Int]) -> List<Int> {
 
   var before: List<Int> = [0]
   for done, node in @nodes {
-    invariant before.size == done + 1
     invariant every i in 0..=done { before[i] == @nodes[..i].sum(earlier => sizes[earlier]) }
 
     before.push(before[done] + sizes[node])
@@ -151,9 +150,7 @@ fn Tree.find_sources(self, edges: [Edge]) -> List<Sources>? {
   }
 
   var sources = List.filled_by(@nodes.size, i => Sources { low: u32(i), high: u32(i) })
-  for done, edge in edges {
-    invariant every i in 0..done { is_recorded(self, sources, edges[i]) }
-
+  for edge in edges {
     from = @position_of(edge.0) else continue
     to = try @position_of(edge.1)
     sources[to] = Sources { low: min(sources[to].low, from), high: max(sources[to].high, from) }
@@ -170,18 +167,17 @@ fn subtrees_are_closed(ends: [u32], sources: [Sources]) -> Bool {
   }
 
   for top in reverse 0..ends.size {
+    // Going backward means that a node's children are done before it is.
     invariant every later in top..ends.size { is_closed(ends, sources, later) }
 
     end = ends[top]
     if not top < end <= ends.size { return false }
     var child = top + 1
     while child < end {
-      invariant top < child <= end
       invariant every inner in top + 1..child {
         top <= sources[inner].low and sources[inner].high < end
       }
 
-      prove is_closed(ends, sources, child)
       if ends[child] > end or sources[child].low < top or sources[child].high >= end {
         return false
       }

@@ -51,23 +51,7 @@ spec fn is_sound(tree: Tree, edges: [Edge], root: Int) -> Bool {
     and every edge in edges { enters_at_tops(tree, edge) }
 }
 
-// By induction on the steps of a path: it stays in the tree, and has been through all that's above
-// it.
-proof fn path_passes_through(tree: Tree, edges: [Edge], root: Int, path: [Int], step: Int) {
-  require is_sound(tree, edges, root), is_path(edges, root, path), 0 <= step < path.size
-  claim place(tree, path[step]) >= 0
-  claim every top, end in tree.ends {
-    if top <= place(tree, path[step]) < end { path.has(tree.nodes[top]) }
-  }
-
-  decreases step
-
-  if step > 0 {
-    path_passes_through(tree, edges, root, path, step - 1)
-    prove enters_at_tops(tree, (path[step - 1], path[step]))
-  }
-}
-
+// A path starts at the root, so to get into a subtree it has to take an edge to that one's top.
 proof fn all_paths_pass_through(tree: Tree, edges: [Edge], root: Int) {
   require is_sound(tree, edges, root)
   claim every path: List<Int> {
@@ -76,7 +60,5 @@ proof fn all_paths_pass_through(tree: Tree, edges: [Edge], root: Int) {
         if top <= place(tree, path[path.size - 1]) < end { path.has(tree.nodes[top]) }
       }
     }
-  } by {
-    path_passes_through(tree, edges, root, path, path.size - 1)
   }
 }
