@@ -10,15 +10,11 @@ pub type Order = retained | size
 pub fn write<E>(profile: Profile, top: Int, order: Order, print: fn(Str) fails E) fails E {
   attribution = profile.attribution
   items = profile.items()
+  unreachable = items.filter(row => row.unreachable > 0)
   write_summary(attribution, print)
   write_items(attribution, ranked(items, order), top, print)
   write_modules(attribution, ranked(profile.modules(), order), top, print)
-  write_unreachable(
-    attribution,
-    ranked(items.filter(row => row.unreachable > 0), :size),
-    top,
-    print,
-  )
+  write_unreachable(attribution, ranked(unreachable, :size), top, print)
   write_unexplained(attribution, top, print)
 }
 
@@ -63,9 +59,8 @@ fn summary(attribution: Attribution) -> List<(Str, Int)> {
 fn write_summary<E>(attribution: Attribution, print: fn(Str) fails E) fails E {
   total = attribution.image.file_size
   sizes = SizeColumn.new(total)
-  print(
-    "The file has {total.with_noun("byte")}, and its flash has {attribution.image.flash.size.with_commas()}."
-  )
+  flash_size = attribution.image.flash.size
+  print("The file has {total.with_noun("byte")}, and its flash has {flash_size.with_commas()}.")
   print("{sizes.heading("size")}  of file")
   for (title, size) in summary(attribution) {
     print("{sizes.cell(size)}   {wording.share(size, total)}  {title}")
@@ -87,9 +82,8 @@ fn write_items<E>(attribution: Attribution, rows: [Totals], top: Int, print: fn(
 
   if rows.size > top {
     rest = rows[top..]
-    print(
-      "{sizes.cell(rest.sum(row => row.size))}  {sizes.heading("")}            {wording.more(rest.size)}"
-    )
+    size = sizes.cell(rest.sum(row => row.size))
+    print("{size}  {sizes.blank()}            {wording.more(rest.size)}")
   }
 }
 
@@ -98,31 +92,28 @@ fn write_modules<E>(attribution: Attribution, rows: [Totals], top: Int, print: f
   if rows.is_empty() { return }
   sizes = SizeColumn.new(attribution.image.file_size)
   print("\nModules. At least what one retains would vanish with it.")
-  print(
-    "{sizes.heading("size")}  {sizes.heading("retained")}  of flash  {sizes.heading("unreachable")}"
-  )
+  last_heading = sizes.heading("unreachable")
+  print("{sizes.heading("size")}  {sizes.heading("retained")}  of flash  {last_heading}")
   for row in rows.first_items(top) {
     share = wording.share(row.retained, attribution.image.flash.size)
     name = wording.name(attribution.image.modules[row.number])
-    print(
-      "{sizes.cell(row.size)}  {sizes.cell(row.retained)}    {share}  {sizes.cell(row.unreachable)}  {name}"
-    )
+    unreachable = sizes.cell(row.unreachable)
+    print("{sizes.cell(row.size)}  {sizes.cell(row.retained)}    {share}  {unreachable}  {name}")
   }
 
   if rows.size > top {
     rest = rows[top..]
     size = sizes.cell(rest.sum(row => row.size))
     unreachable = sizes.cell(rest.sum(row => row.unreachable))
-    print("{size}  {sizes.heading("")}            {unreachable}  {wording.more(rest.size)}")
+    print("{size}  {sizes.blank()}            {unreachable}  {wording.more(rest.size)}")
   }
 }
 
 fn write_unreachable<E>(attribution: Attribution, rows: [Totals], top: Int, print: fn(Str) fails E)
     fails E {
   if rows.is_empty() { return }
-  print(
-    "\nUnreachable: {rows.sum(row => row.size).with_noun("byte")} that no entry point leads to."
-  )
+  total = rows.sum(row => row.size)
+  print("\nUnreachable: {total.with_noun("byte")} that no entry point leads to.")
   write_list(
     attribution,
     rows.map(row => row.size),
@@ -136,9 +127,8 @@ fn write_unexplained<E>(attribution: Attribution, top: Int, print: fn(Str) fails
   var spans = attribution.ledger.spans.filter(span => span.owner is :unexplained)
   if spans.is_empty() { return }
   spans.sort_by_int(span => -span.size())
-  print(
-    "\nUnexplained: {attribution.ledger.unexplained.with_noun("byte")} that nothing accounts for."
-  )
+  total = attribution.ledger.unexplained
+  print("\nUnexplained: {total.with_noun("byte")} that nothing accounts for.")
   write_list(
     attribution,
     spans.map(span => span.size()),

@@ -57,7 +57,7 @@ pub fn thermostat() -> List<u8> {
   linker.finish()
 }
 
-// The most symbols that are sure to fit in a file with 32-bit offsets.
+// This many are sure to fit in a file with 32-bit offsets.
 pub type SymbolCount = Int where 1 <= it <= 10_000_000
 
 const symbols_per_module = 200

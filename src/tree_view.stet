@@ -16,7 +16,7 @@ pub fn write<E>(profile: Profile, top: Int, max_depth: Int, print: fn(Str) fails
   Profile { attribution, tree, retained } = profile
   sizes = SizeColumn.new(attribution.image.file_size)
   print("{sizes.heading("size")}  {sizes.heading("retained")}")
-  print("{sizes.heading("")}  {sizes.cell(retained[0])}  entry points")
+  print("{sizes.blank()}  {sizes.cell(retained[0])}  entry points")
 
   var waiting = List<Line>(), guides = List<Str>()
   push_children(edit waiting, profile, 0, 1, top)
@@ -25,7 +25,7 @@ pub fn write<E>(profile: Profile, top: Int, max_depth: Int, print: fn(Str) fails
     branch = draw_branch(guides, depth, is_last)
     match subject {
       :rest(count, bytes) => {
-        print("{sizes.heading("")}  {sizes.cell(bytes)}  {branch}{wording.more(count)}")
+        print("{sizes.blank()}  {sizes.cell(bytes)}  {branch}{wording.more(count)}")
       }
       :item(position) => {
         item = tree.nodes[position]

@@ -39,6 +39,7 @@ pub fn SizeColumn.new(file_size: Size) -> SizeColumn {
 }
 
 pub fn SizeColumn.heading(self, title: Str) -> Text { title.pad_start(@width) }
+pub fn SizeColumn.blank(self) -> Text { " ".repeat(@width) }
 pub fn SizeColumn.cell(self, size: Int) -> Text { size.with_commas().pad_start(@width) }
 
 expect name("") == "(no name)"
