@@ -21,3 +21,14 @@
 4. Bytes that nothing explains are shown as unexplained, and never as padding or as a neighbor's.
 5. A damaged image is refused with the reason. It never crashes the tool.
 6. Half a million symbols take a second or so, however they overlap or refer to each other.
+
+## Other rules that a user would notice
+- A ranking that's cut short ends with a row for the rest. Items that tie go by address, and modules
+  by their order in the image.
+- Offsets and addresses are in hexadecimal, and sizes are in decimal.
+- A gap that's only partly padding is all unexplained, and so is erased flash after the last symbol.
+- A label's alignment explains no padding.
+- An item whose bytes are all owned by others is listed with size 0, and can still retain them.
+- Two modules with the same name are listed apart.
+- Control characters and invalid UTF-8 in a name are shown as U+FFFD.
+- Below 32 levels, the tree stops indenting and gives each line's depth as a number.
