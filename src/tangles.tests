@@ -35,3 +35,70 @@ pub fn tangle(seed: Int) -> List<u8> {
 
   linker.finish() + rng.bytes(rng.below(3))
 }
+
+const odd_names: [Str] = ["", "naïve", "bell\u{7}", "a\u{7f}", "right\u{202e}left", "~ !"]
+
+// Returns a larger image, which is more like a program: most symbols follow one another, and most
+// references are short. How large the items are, and how often they overlap, depends on the seed.
+pub fn program(seed: Int, symbol_count: Size) -> List<u8> {
+  var rng = random.new(seed), linker = Linker.new(), placed = List<Placed>()
+  module_count = rng.between(1, 9)
+  for module in 0..module_count { _ = linker.add_module(any_name(edit rng, module)) }
+
+  max_size = [3, 40, 300][rng.below(3)]
+  overlaps = [0.02, 0.3][rng.below(2)]
+  var ranges = List<(Int, Int, u8)>()
+  for _ in 0..symbol_count {
+    flash_end = linker.flash.size
+    if flash_end > 0 and rng.chance(overlaps) {
+      (start, end, _) = ranges[rng.below(ranges.size)]
+      inside = rng.between(start, end)
+      last = if rng.chance(0.1) { flash_end } else { min(inside + max_size, flash_end) }
+      choices = [
+        (start, end),
+        (inside, inside),
+        (start, inside),
+        (inside, rng.between(inside, last)),
+      ]
+      (from, to) = choices[rng.below(4)]
+      ranges.push((from, to, if from % 4 == 0 { u8(rng.below(3)) } else { 0 }))
+    } else {
+      if rng.chance(0.05) {
+        linker.flash.grow_by(rng.below(2 * max_size), u8(254 + rng.below(2)))
+      }
+
+      bits = u8(rng.below(if rng.chance(0.05) { 7 } else { 4 }))
+      start = linker.flash.size.round_up(1 << bits)
+      linker.flash.grow_to(start, 0xff)
+      linker.flash.grow_by(rng.between(1, max_size), 0)
+      ranges.push((start, linker.flash.size, bits))
+    }
+  }
+
+  rng.shuffle(edit ranges)
+  for number, (start, end, alignment_bits) in ranges {
+    (kind, module) = (Kind.all[rng.below(3)], u32(rng.below(module_count)))
+    name = any_name(edit rng, number)
+    placed.push(
+      linker.define(Definition { name, kind, module, alignment_bits }, start, end - start)
+    )
+  }
+
+  placed.sort_by_int(symbol => symbol.address)
+  reach = [3, 30, symbol_count][rng.below(3)]
+  for _ in 0..rng.below(5 * symbol_count + 1) {
+    from = rng.below(symbol_count)
+    to = (from + rng.between(-reach / 2, reach)).floor_mod(symbol_count)
+    offset = rng.below(Int(placed[from].size) + Int(placed[from].size == 0 or rng.chance(0.01)))
+    site = min(placed[from].address + offset, linker.flash.size - 1)
+    linker.add_reference(Reference { site: u32(site), target: placed[to].number })
+  }
+
+  for symbol in placed.first_items(rng.between(1, 3)) { linker.add_entry_point(symbol) }
+  linker.finish()
+}
+
+fn any_name(edit rng: random.Rng, number: Int) -> Text {
+  if rng.chance(0.05) { return odd_names[rng.below(odd_names.size)] }
+  "n{number}{"_".repeat(rng.below(if rng.chance(0.1) { 200 } else { 20 }))}"
+}

@@ -1,0 +1,64 @@
+// The program has to print just what its plain version does, and refuse an image in the same words.
+
+import ./attribution
+import ./image
+import ./map_view
+import ./plain/commands as plain
+import ./plain/image as plain_image
+import ./profile { Profile }
+import ./report_view { Order }
+import ./sample
+import ./tangles
+import ./tree_view
+
+type Command = report(top: Int, order: Order) | tree(top: Int, depth: Int) | map
+
+fn output(file: [u8], command: Command) -> Text {
+  var text = ""
+  attributed = attribution.attribute(file) catch image.Damaged(damage) { return damage.text() }
+  match command {
+    :report(top, order) =>
+      report_view.write(Profile.new(attributed), top, order, line => text.add("{line}\n"))
+    :tree(top, depth) =>
+      tree_view.write(Profile.new(attributed), top, depth, line => text.add("{line}\n"))
+    :map => map_view.write(attributed, line => text.add("{line}\n"))
+  }
+
+  text
+}
+
+fn plain_output(file: [u8], command: Command) -> Text {
+  match command {
+    :report(top, order) => plain.report(file, top, order is :size)
+    :tree(top, depth) => plain.tree(file, top, depth)
+    :map => plain.map(file)
+  } catch plain_image.Damaged(damage) {
+    damage.text()
+  }
+}
+
+fn expect_agreement(file: [u8], top: Int) {
+  for command in [Command.report(top, :retained), :report(top, :size), :tree(top, top), :map] {
+    expect output(file, command) == plain_output(file, command)
+  }
+}
+
+test "on the samples" {
+  top = each(1, 15, Int.max_value())
+  expect_agreement(sample.thermostat(), top)
+  expect_agreement(sample.synthetic(600), top)
+}
+
+test "on small tangles" (seed: Int, top: u8) {
+  expect_agreement(tangles.tangle(seed), Int(top % 24) + 1)
+}
+
+test "on programs" (seed: Int, symbol_count: u8, is_cut_short: Bool) {
+  expect_agreement(tangles.program(seed, symbol_count), if is_cut_short { 3 } else { 1000 })
+}
+
+test "on images with several damaged bytes" (seed: Int, damage: [(u16, u8); 3]) {
+  var file = tangles.tangle(seed)
+  for (position, byte) in damage { file[Int(position) % file.size] = byte }
+  expect_agreement(file, 5)
+}

@@ -1,0 +1,56 @@
+// Charges every byte of an image to an owner.
+
+import ./image { Image, Symbol }
+import ./ledger { Ledger, Owner }
+import ./untangle { Untangled }
+
+pub type Attribution {
+  pub readonly image: Image,
+  pub readonly untangled: Untangled,
+  pub readonly ledger: Ledger,
+}
+
+pub fn attribute(file: [u8]) -> Attribution fails image.Damaged {
+  decoded = image.decode(file)
+  untangled = untangle.untangle(decoded.symbols)
+  var ledger = Ledger.new(untangled.items.size)
+  for extent in decoded.extents {
+    ledger.charge_up_to(extent.start, :unexplained)
+    if extent.part is :flash {
+      charge_flash(edit ledger, decoded.flash, untangled)
+    } else {
+      ledger.charge_up_to(extent.end, :metadata(extent.part))
+    }
+  }
+
+  ledger.charge_up_to(file.size, :unexplained)
+  Attribution { image: decoded, untangled, ledger }
+}
+
+// Returns the symbol that gives an item its name, its kind and its module.
+pub fn Attribution.symbol_of(self, item: Int) -> read Symbol {
+  @image.symbols[@untangled.items[item].symbol]
+}
+
+// The flash begins where the ledger now ends.
+fn charge_flash(edit ledger: Ledger, flash: [u8], untangled: Untangled) {
+  offset = ledger.end
+  var address: Size = 0
+  for piece in untangled.pieces {
+    if address < piece.start {
+      gap = flash[address..piece.start]
+      ledger.charge_up_to(offset + piece.start, gap_owner(gap, untangled.alignment_at(piece.start)))
+    }
+
+    ledger.charge_up_to(offset + piece.end, :item(piece.item))
+    address = piece.end
+  }
+
+  ledger.charge_up_to(offset + flash.size, :unexplained)
+}
+
+// A gap is padding only if the alignment of what follows it accounts for all of it.
+fn gap_owner(gap: [u8], alignment: u32) -> Owner {
+  is_padding = gap.size < alignment and gap.all(byte => byte == image.erased_byte)
+  if is_padding { :padding } else { :unexplained }
+}
