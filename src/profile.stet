@@ -1,7 +1,9 @@
 // Follows an image's references, to find how much would vanish with each item and each module.
 
+import cores
 import ./attribution { Attribution }
-import ./dominators { Edge, Tree }
+import ./digraph { Batch, Builder, Graph, Shape }
+import ./dominators { Tree }
 
 // The tree's nodes are the items, by their numbers, under a root that stands for the entry points.
 pub type Profile {
@@ -14,32 +16,39 @@ pub type Profile {
 pub data Totals { number: Int, size: Int = 0, retained: Int = 0, unreachable: Int = 0 }
 
 pub fn Profile.new(take attribution: Attribution) -> Profile {
-  root = attribution.untangled.items.size
-  tree = dominators.build(root + 1, edges_of(attribution, root), root)
+  root = u32(attribution.untangled.items.size)
+  tree = dominators.build(graph_of(attribution, root), root)
   retained = tree.retained_sizes(attribution.ledger.item_sizes + [0])
   Profile { attribution, tree, retained }
 }
 
-fn edges_of(attribution: Attribution, root: Int) -> List<Edge> {
+const batch_size = 1 << 15
+
+fn graph_of(attribution: Attribution, root: u32) -> Graph {
   Attribution { image, untangled, .. } = attribution
-  var edges = List<Edge>()
-  edges.reserve(image.entry_points.size + image.references.size + untangled.containments.size)
+  shape = Shape.new(Int(root) + 1, image.symbols.size)
+  var builder = Builder.new(shape, image.references.size)
+  builder.add(Batch.new(shape, image.entry_points.map(_ => root), i => image.entry_points[i]))
+  links = untangled.containments
+  builder.add(
+    Batch.new(shape, links.map(link => link.from), i => untangled.items[links[i].to].symbol)
+  )
 
-  // A symbol with no item is a label in bytes that no item owns, so there's nothing to keep.
-  for entry in image.entry_points {
-    if untangled.item_of_symbol[entry] is some(item) { edges.push((root, item)) }
-  }
+  batches = image.references.chunks(max(batch_size, 16 * shape.block_count())).list()
+  filled = cores.fold(
+    batches,
+    :any_order,
+    builder,
+    references => {
+      // Bytes with no symbol may be in use for all we know, so they count as an entry point.
+      sources = references.map(reference => untangled.owner_at(reference.site) else root)
+      Batch.new(shape, sources, i => references[i].target)
+    },
+    (edit so_far, take batch) => so_far.add(batch),
+  )
 
-  for reference in image.references {
-    to = untangled.item_of_symbol[reference.target] else continue
-
-    // Bytes with no symbol may be in use for all we know, so they count as an entry point.
-    from = if untangled.owner_at(reference.site) is some(item) { Int(item) } else { root }
-    edges.push((from, to))
-  }
-
-  for link in untangled.containments { edges.push((link.from, link.to)) }
-  edges
+  // A symbol with no item is a label in bytes that no item owns. An edge to the root keeps nothing.
+  filled.finish(untangled.item_of_symbol.map(item => item else root))
 }
 
 // Returns the totals of each item, in order of address.

@@ -73,6 +73,12 @@ calls_back = [(2 * i, i - 1) for i in range(1, COUNT)]
 write_image(in_a_row, calls_to_next + calls_back + [(0, COUNT - 1)])
 check("two-way", only_the_first_retains)
 
+# Half are called both by the entry point and from the end of a long chain, so each is a long climb.
+half = COUNT // 2
+broom = [(2 * source, i) for i in range(half, COUNT) for source in (0, half - 1)]
+write_image(in_a_row, [(0, 1)] + calls_to_next[:half - 1] + broom + [(0, 1)])
+check("broom", [2 * COUNT, *range(COUNT - 2, 0, -2)] + [2] * half)
+
 rng = random.Random(1)
 anywhere = [(rng.randrange(2 * COUNT), rng.randrange(COUNT)) for _ in range(3 * COUNT)]
 write_image(in_a_row, anywhere + [(0, i) for i in range(COUNT)])

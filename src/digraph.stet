@@ -1,0 +1,124 @@
+// A directed graph that takes four bytes for each edge, and that several cores can build.
+//
+// The nodes are divided into blocks, which are small enough to sort in a core's cache. An edge is
+// kept in the block of the node that it comes from, so a few bits say which node that is, and the
+// rest are left for its target.
+
+const max_row_bits = 13
+
+// How an edge is packed. A node's *row* is its place in its block.
+pub type Shape { pub readonly node_count: Size, target_bits: Bits, row_bits: Bits }
+type Bits = Int where 0 <= it < 32
+
+// While a graph is built, its edges' targets are numbers below `target_count`, which needn't be
+// those of their nodes.
+pub fn Shape.new(node_count: Size, target_count: Size) -> Shape {
+  target_bits = u64(max(node_count, target_count)).bit_width()
+  Shape { node_count, target_bits, row_bits: min(32 - target_bits, max_row_bits) }
+}
+
+pub fn Shape.block_count(self) -> Size { @node_count.ceil_div(1 << @row_bits) }
+
+inline fn Shape.block_of(self, node: u32) -> u32 { node >> @row_bits }
+inline fn Shape.row_of(self, node: u32) -> u32 { node & u32((1 << @row_bits) - 1) }
+pub inline fn Shape.target_of(self, edge: u32) -> u32 { edge & u32((1 << @target_bits) - 1) }
+
+// Some edges, grouped by their blocks.
+pub type Batch { edges: List<u32>, bounds: List<u32> }
+
+// Returns a batch with an edge from each of `sources` to `target(i)`, where i is its index.
+pub inline fn Batch.new(shape: Shape, sources: [u32], target: fn(Int) -> u32) -> Batch {
+  var bounds = List.filled(shape.block_count() + 1, u32(0))
+  for source in sources { bounds[shape.block_of(source)] += 1 }
+  add_up(edit bounds)
+
+  var edges = List.filled(sources.size, u32(0))
+  for i, source in sources {
+    edit bound = bounds[shape.block_of(source)]
+    bound -= 1
+    edges[bound] = (shape.row_of(source) << shape.target_bits) | target(i)
+  }
+
+  Batch { edges, bounds }
+}
+
+// Turns the sizes of some groups into where each one ends. Filling each group from its end then
+// leaves where each one starts.
+pub inline fn add_up(edit counts: [u32]) {
+  var total = u32(0)
+  for edit count in counts {
+    total += count
+    count = total
+  }
+}
+
+// A row's edges are `edges[bounds[row]..bounds[row + 1]]`.
+type Block { edges: List<u32> = [], bounds: List<u32> = [] }
+
+pub type Builder { shape: Shape, blocks: List<Block> }
+
+pub fn Builder.new(shape: Shape, expected_edges: Size) -> Builder {
+  var blocks = List.filled(shape.block_count(), Block {})
+  share = (expected_edges << shape.row_bits) / max(shape.node_count, 1 << shape.row_bits)
+  for edit block in blocks { block.edges.reserve_exact(share + share / 16) }
+  Builder { shape, blocks }
+}
+
+pub fn Builder.add(edit self, batch: Batch) {
+  for i, edit block in @blocks {
+    block.edges.extend(batch.edges[batch.bounds[i]..batch.bounds[i + 1]])
+  }
+}
+
+// `node_of` gives the node that each target stands for.
+pub fn Builder.finish(take self, node_of: [u32]) -> Graph {
+  shape = @shape
+  var blocks = take @blocks
+  blocks.parallel_each((_, edit block) => block.sort(shape, node_of))
+  Graph { shape, blocks }
+}
+
+fn Block.sort(edit self, shape: Shape, node_of: [u32]) {
+  var bounds = List.filled((1 << shape.row_bits) + 1, u32(0))
+  var unsorted = List.filled(@edges.size, u32(0))
+  edit edges = @edges[..]
+  for i, edge in edges {
+    target = shape.target_of(edge)
+    unsorted[i] = (edge ^ target) | node_of[target]
+    bounds[edge >> shape.target_bits] += 1
+  }
+
+  add_up(edit bounds)
+  for edge in unsorted {
+    edit bound = bounds[edge >> shape.target_bits]
+    bound -= 1
+    edges[bound] = edge
+  }
+
+  @bounds = bounds
+}
+
+pub type Graph { pub readonly shape: Shape, blocks: List<Block> }
+
+pub fn Graph.of(node_count: Size, edges: [(u32, u32)]) -> Graph {
+  shape = Shape.new(node_count, node_count)
+  var builder = Builder.new(shape, edges.size)
+  builder.add(Batch.new(shape, edges.map(edge => edge.0), i => edges[i].1))
+  builder.finish(List.filled_by(node_count, node => u32(node)))
+}
+
+// Returns the edges that leave a node. `Shape.target_of` says where each one leads.
+pub inline fn Graph.edges_from(self, node: u32) -> [u32] {
+  block = @blocks[@shape.block_of(node)]
+  row = Int(@shape.row_of(node))
+  block.edges[block.bounds[row]..block.bounds[row + 1]]
+}
+
+// Visits the source and the target of each edge in a block.
+pub inline fn Graph.each_edge_in(self, block: Int, visit: fn(u32, u32)) {
+  shape = @shape
+  first = u32(block << shape.row_bits)
+  for edge in @blocks[block].edges {
+    visit(first | (edge >> shape.target_bits), shape.target_of(edge))
+  }
+}
