@@ -2,6 +2,7 @@
 // through a.
 
 import ./digraph { Graph }
+import ./hub_search
 import ./semi_nca
 
 pub const absent = u32.max_value()  // In a list of nodes or positions, this stands for none.
@@ -19,7 +20,8 @@ pub type Tree {
 }
 
 pub fn build(graph: Graph, root: u32) -> Tree {
-  Tree.new(semi_nca.find(graph, root), graph.shape.node_count)
+  found = hub_search.find(graph, root, hub_search.Limits {}) else semi_nca.find(graph, root)
+  Tree.new(found, graph.shape.node_count)
 }
 
 fn Tree.new(found: Parents, node_count: Size) -> Tree {

@@ -52,11 +52,47 @@ fn parents_in(nodes: [u32], ends: [u32], node_count: Size) -> List<u32?> {
   parents
 }
 
-test "larger graphs get the tree that the graph library finds" (seed: Int, size: u8) {
+fn expect_agreement(node_count: Size, edges: [(u32, u32)], limits: hub_search.Limits) {
+  library = plain.build(node_count, edges.map(((from, to)) => (Int(from), Int(to))), 0)
+  expected = parents_in(library.nodes, library.ends, node_count)
+  graph = Graph.of(node_count, edges)
+  by_hub = hub_search.find(graph, 0, limits) else panic("it has steps enough")
+  for tree in [
+    build(graph, 0),
+    Tree.new(by_hub, node_count),
+    Tree.new(semi_nca.find(graph, 0), node_count),
+  ] {
+    expect parents_in(tree.nodes, tree.ends, node_count) == expected
+  }
+}
+
+fn small_limits(scouted: Size, round: Size) -> hub_search.Limits {
+  hub_search.Limits { scouted, round, share: 3, steps_per_node: 1_000_000 }
+}
+
+test "each method finds the tree that the graph library does" (seed: Int, size: u8, limit: u8) {
   node_count = 2 * Int(size) + 1
-  edges = any_edges(seed, node_count)
-  expected = plain.build(node_count, edges.map(((from, to)) => (Int(from), Int(to))), 0)
-  tree = build(Graph.of(node_count, edges), 0)
-  expect parents_in(tree.nodes, tree.ends, node_count)
-    == parents_in(expected.nodes, expected.ends, node_count)
+  expect_agreement(
+    node_count,
+    any_edges(seed, node_count),
+    small_limits(limit % 32 + 1, limit / 32 + 1),
+  )
+}
+
+test "so they do for any edges among eight nodes" (pairs: List<(Node, Node)>, scouted: Node) {
+  expect_agreement(8, pairs.map(((from, to)) => (u32(from), u32(to))), small_limits(scouted + 1, 2))
+}
+
+test "a node that has moved up still follows the one that found it" {
+  // 5 is found by 3 and moves up to 2, and only then does 7 show that 3 doesn't need 2.
+  edges: [(u32, u32)] = [(0, 1), (1, 2), (2, 3), (2, 4), (3, 5), (4, 5), (1, 6), (6, 7), (7, 3)]
+  expect_agreement(8, edges, small_limits(1, 2))
+}
+
+test "the hub search gives up on a deep tree, and Semi-NCA takes over" {
+  var edges = List.filled_by(999, i => (u32(i), u32(i + 1)))
+  edges.append(List.filled_by(300, i => (u32(999), u32(600 + i))))
+  graph = Graph.of(1000, edges)
+  expect hub_search.find(graph, 0, hub_search.Limits {}) is none
+  expect build(graph, 0).ends == List.filled(1000, u32(1000))
 }
