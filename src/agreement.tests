@@ -6,6 +6,7 @@ import ./map_view
 import ./plain/commands as plain
 import ./plain/image as plain_image
 import ./profile { Profile }
+import ./reader { Reader }
 import ./report_view { Order }
 import ./sample
 import ./tangles
@@ -13,15 +14,19 @@ import ./tree_view
 
 type Command = report(top: Int, order: Order) | tree(top: Int, depth: Int) | map
 
-fn output(file: [u8], command: Command) -> Text {
+fn output(file: [u8], command: Command, batch_size: Size) -> Text {
   var text = ""
-  attributed = attribution.attribute(file) catch image.Damaged(damage) { return damage.text() }
+  reader = Reader.open(:memory(file), batch_size)
   match command {
     :report(top, order) =>
-      report_view.write(Profile.new(attributed), top, order, line => text.add("{line}\n"))
+      report_view.write(Profile.new(reader), top, order, line => text.add("{line}\n"))
     :tree(top, depth) =>
-      tree_view.write(Profile.new(attributed), top, depth, line => text.add("{line}\n"))
-    :map => map_view.write(attributed, line => text.add("{line}\n"))
+      tree_view.write(Profile.new(reader), top, depth, line => text.add("{line}\n"))
+    :map => {
+      attributed = attribution.attribute(reader)
+      reader.check_references()
+      map_view.write(attributed, line => text.add("{line}\n"))
+    }
   }
 
   text
@@ -39,7 +44,11 @@ fn plain_output(file: [u8], command: Command) -> Text {
 
 fn expect_agreement(file: [u8], top: Int) {
   for command in [Command.report(top, :retained), :report(top, :size), :tree(top, top), :map] {
-    expect output(file, command) == plain_output(file, command)
+    expected = plain_output(file, command)
+    for batch_size in [2, 32, 1 << 13] {
+      found = output(file, command, batch_size) catch image.Damaged(damage) { damage.text() }
+      expect found == expected
+    }
   }
 }
 

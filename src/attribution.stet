@@ -1,39 +1,46 @@
 // Charges every byte of an image to an owner.
 
-import ./image { Image, Symbol }
+import ./image { Header, Name, Symbol }
 import ./ledger { Ledger, Owner }
+import ./reader { Reader }
+import ./source { Excerpt }
 import ./untangle { Untangled }
 
 pub type Attribution {
-  pub readonly image: Image,
+  pub readonly header: Header,
+  pub readonly symbols: List<Symbol>,
+  pub readonly modules: List<Name>,
+  pub readonly names: Excerpt,
   pub readonly untangled: Untangled,
   pub readonly ledger: Ledger,
 }
-  claim @ledger.end == @image.file_size
+  claim @ledger.end == @header.file_size
 
-pub fn attribute(file: [u8]) -> Attribution fails image.Damaged {
+pub fn attribute(reader: Reader) -> Attribution {
   // The owners' sizes add up to the file's length.
-  claim if succeeds { result.ledger.total() == file.size }
+  claim if succeeds { result.ledger.total() == reader.header.file_size }
 
-  decoded = image.decode(file)
-  untangled = untangle.untangle(decoded.symbols)
+  header = reader.header
+  modules = reader.modules()
+  symbols = reader.map_symbols(batch => copy batch).flatten()
+  untangled = untangle.untangle(symbols)
   var ledger = Ledger.new(untangled.items.size)
-  for extent in decoded.extents {
+  for extent in header.extents {
     ledger.charge_up_to(extent.start, :unexplained)
     if extent.part is :flash {
-      charge_flash(edit ledger, decoded.flash, untangled)
+      charge_flash(edit ledger, reader.flash(0, extent.size()), untangled)
     } else {
       ledger.charge_up_to(extent.end, :metadata(extent.part))
     }
   }
 
-  ledger.charge_up_to(file.size, :unexplained)
-  Attribution { image: decoded, untangled, ledger }
+  ledger.charge_up_to(header.file_size, :unexplained)
+  Attribution { header, symbols, modules, names: reader.all_names(), untangled, ledger }
 }
 
 // Returns the symbol that gives an item its name, its kind and its module.
 pub fn Attribution.symbol_of(self, item: Int) -> read Symbol {
-  @image.symbols[@untangled.items[item].symbol]
+  @symbols[@untangled.items[item].symbol]
 }
 
 // The flash begins where the ledger now ends.

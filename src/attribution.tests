@@ -1,5 +1,6 @@
 import ./linker { Definition, Linker }
 import ./model
+import ./plain/image as plain_image
 import ./tangles
 
 // Returns the owner of each byte of the file.
@@ -14,7 +15,7 @@ fn owner_of_gap(gap: [u8], alignment_bits: u8) -> Owner {
   _ = linker.place(Definition { name: "before" }, 1)
   linker.flash.extend(gap)
   _ = linker.place(Definition { name: "after", alignment_bits }, 1)
-  owners(attribute(linker.finish()))[image.header_size + 1]
+  owners(attribute(tangles.open(linker.finish())))[image.header_size + 1]
 }
 
 test owner_of_gap {
@@ -29,27 +30,27 @@ test "bytes between and after the parts are unexplained" {
   linker.flash = [0xff, 0xff]
   var file = linker.finish() + [1, 2, 3, 4, 5]
   file.store_le32(8, image.header_size + 4)  // This moves the flash along by 4 bytes.
-  ledger = attribute(file).ledger
+  ledger = attribute(tangles.open(file)).ledger
   expect ledger.spans.map(span => span.end) == [56, 60, 62, 63]
   expect ledger.metadata == 56 and ledger.unexplained == 7 and ledger.padding == 0
 }
 
 test "each byte goes to the owner that the model gives it" (seed: Int) {
   file = tangles.tangle(seed)
-  attribution = attribute(file)
+  attribution = attribute(tangles.open(file))
+  decoded = plain_image.decode(file)
   found = owners(attribution)
   expect found.size == file.size
-  for address in 0..attribution.image.flash.size {
+  for address in 0..decoded.flash.size {
     owner = found[image.header_size + address]
-    if model.owner_at(attribution.image.symbols, address) is some(symbol) {
+    if model.owner_at(decoded.symbols, address) is some(symbol) {
       expect owner is :item(item) and attribution.untangled.items[item].symbol == symbol
     } else {
-      expect owner
-        == if model.is_padding(attribution.image, address) { :padding } else { :unexplained }
+      expect owner == if model.is_padding(decoded, address) { :padding } else { :unexplained }
     }
   }
 
-  for extent in attribution.image.extents {
+  for extent in attribution.header.extents {
     if extent.part is :flash { continue }
     expect found[extent.start..extent.end].all(owner => owner == :metadata(extent.part))
   }

@@ -1,5 +1,5 @@
-// Reads a Wren image, whose format is in FORMAT.md. Every number is checked here, so that the rest
-// of the program can trust an Image.
+// Decodes a Wren image, whose format is in FORMAT.md. Every number is checked here, so that the
+// rest of the program can trust it.
 
 must not panic
 
@@ -25,27 +25,38 @@ pub type Kind = function | constant | table
 // Where a part is in the file.
 pub data Extent { part: Part, start: Size, end: Size } where start <= end
 
-pub data Symbol { name: [u8], kind: Kind, alignment: u32, module: u32, address: u32, size: u32 }
+pub fn Extent.size(self) -> Size { @end - @start }
+
+// Where a name is, among the names.
+pub data Name { start: u32, size: u16 }
+
+// The name's two fields are kept apart, since that makes a Symbol 24 bytes and not 28.
+pub data Symbol {
+  number: u32,
+  address: u32,
+  size: u32,
+  module: u32,
+  name_start: u32,
+  name_size: u16,
+  kind: Kind,
+  alignment_bits: AlignmentBits,
+}
+
+type AlignmentBits = u8 where it <= max_alignment_bits
+
+pub inline fn Symbol.name(self) -> Name { Name { start: @name_start, size: @name_size } }
+pub inline fn Symbol.end(self) -> Size { Int(@address) + @size }
+pub inline fn Symbol.alignment(self) -> Size { 1 << @alignment_bits }
 
 // The code or data at the address `site` refers to the symbol whose number is `target`.
 pub data Reference { site: u32, target: u32 }
 
-pub type Image {
+// Where the parts of an image are. Its methods read and check their records.
+pub type Header {
   pub readonly file_size: Size,
   pub readonly extents: List<Extent>,  // The parts that aren't empty, in the file's order.
-  pub readonly flash: [u8],
-  pub readonly symbols: List<Symbol>,
-  pub readonly modules: List<[u8]>,
-  pub readonly references: List<Reference>,
-  pub readonly entry_points: List<u32>,
+  parts: [Extent; 7],
 }
-  claim every symbol in @symbols {
-    symbol.address + symbol.size <= @flash.size and symbol.module < @modules.size
-  }
-  claim every reference in @references {
-    reference.site < @flash.size and reference.target < @symbols.size
-  }
-  claim every entry in @entry_points { entry < @symbols.size }
 
 pub table Flaw  | message: Str {
   bad_name      | "its name is outside the names"
@@ -77,53 +88,17 @@ Damaged is Shown {
   }
 }
 
-pub fn decode(file: [u8]) -> Image fails Damaged {
-  claim if succeeds { result.file_size == file.size }
+// `start` has the file's first bytes, which are enough for a header unless the file is too short.
+pub fn Header.decode(start: [u8], file_size: Size) -> Header fails Damaged {
+  claim if succeeds { result.file_size == file_size }
 
-  if not file.starts_with(magic) { fail :not_an_image }
-  if file.size < header_size { fail :cut_short(:header) }
-  if file.load_le32(4) != version { fail :unknown_version(file.load_le32(4)) }
+  if not start.starts_with(magic) { fail :not_an_image }
+  if start.size < header_size { fail :cut_short(:header) }
+  if start.load_le32(4) != version { fail :unknown_version(start.load_le32(4)) }
 
-  extents = read_extents(file)
-  flash = contents(file, :flash)
-  names = contents(file, :names)
-  modules = read_modules(contents(file, :modules), names)
-  symbols = read_symbols(contents(file, :symbols), names, modules.size, flash.size)
-  references = read_references(contents(file, :references), symbols.size, flash.size)
-  entry_points = read_entry_points(contents(file, :entry_points), symbols.size)
-  Image { file_size: file.size, extents, flash, symbols, modules, references, entry_points }
-}
-
-// Returns the address of a byte of the file, or none if it's outside the flash.
-pub fn Image.address_of(self, offset: Size) -> Size? {
-  flash = try @extents.first_where(extent => extent.part is :flash)
-  if flash.start <= offset < flash.end { offset - flash.start } else { none }
-}
-
-fn locate(file: [u8], part: Part) -> Extent fails Damaged {
-  require file.size >= header_size
-  claim if succeeds { result.end <= file.size }
-
-  if part is :header { return Extent { part, start: 0, end: header_size } }
-  start = Int(file.load_le32(8 * Int(part)))
-  size = Int(file.load_le32(8 * Int(part) + 4))
-  if start + size > file.size { fail :cut_short(part) }
-  if size % part.record_size != 0 { fail :partial_record(part) }
-  Extent { part, start, end: start + size }
-}
-
-fn contents(file: [u8], part: Part) -> [u8] fails Damaged {
-  require file.size >= header_size
-
-  extent = locate(file, part)
-  file[extent.start..extent.end]
-}
-
-fn read_extents(file: [u8]) -> List<Extent> fails Damaged {
-  require file.size >= header_size
-
-  var extents = Part.all.map(part => locate(file, part))
-  extents.retain(extent => extent.start < extent.end)
+  var parts = [Extent { part: :header, start: 0, end: header_size }; 7]
+  for part in Part.all[1..] { parts[Int(part)] = locate(start, part, file_size) }
+  var extents = parts.filter(extent => extent.start < extent.end)
   extents.sort_by(extent => extent.start)
   for i in 1..extents.size {
     if extents[i].start < extents[i - 1].end {
@@ -131,85 +106,144 @@ fn read_extents(file: [u8]) -> List<Extent> fails Damaged {
     }
   }
 
-  extents
+  Header { file_size, extents, parts }
+}
+
+fn locate(header: [u8], part: Part, file_size: Size) -> Extent fails Damaged {
+  require header.size >= header_size
+  claim if succeeds { result.end <= file_size }
+
+  start = Int(header.load_le32(8 * Int(part)))
+  size = Int(header.load_le32(8 * Int(part) + 4))
+  if start + size > file_size { fail :cut_short(part) }
+  if size % part.record_size != 0 { fail :partial_record(part) }
+  Extent { part, start, end: start + size }
+}
+
+pub fn Header.extent(self, part: Part) -> Extent { @parts[Int(part)] }
+
+// Returns how many records a part has. Those of the flash and the names are bytes.
+pub fn Header.count(self, part: Part) -> Size { @extent(part).size() / part.record_size }
+
+// Returns the address of a byte of the file, or none if it's outside the flash.
+pub fn Header.address_of(self, offset: Size) -> Size? {
+  flash = @extent(:flash)
+  if flash.start <= offset < flash.end { offset - flash.start } else { none }
 }
 
 // Returns the name that a record begins with, or none if it's outside the names.
-fn name_of(record: [u8], names: [u8]) -> [u8]? {
+inline fn name_of(record: [u8], names_size: Size) -> Name? {
   require record.size >= 6
 
-  start = Int(record.load_le32(0))
-  names.slice(start, start + record.load_le16(4))
+  name = Name { start: record.load_le32(0), size: record.load_le16(4) }
+  if Int(name.start) + name.size <= names_size { name } else { none }
 }
 
-fn read_modules(records: [u8], names: [u8]) -> List<[u8]> fails Damaged {
+pub fn Header.read_modules(self, records: [u8]) -> List<Name> fails Damaged {
   size = Part.modules.record_size
-  var modules = List<[u8]>()
-  for number in 0..records.size / size {
-    name = name_of(records.chunk(number, size), names)
-    modules.push(name else fail :bad_record(:modules, number, :bad_name))
-  }
-
-  modules
+  List.filled_by(records.size / size, number => {
+    name_of(records.chunk(number, size), @count(:names))
+      else fail Damaged.bad_record(:modules, number, :bad_name)
+  })
 }
 
-fn read_symbols(records: [u8], names: [u8], module_count: Size, flash_size: Size) -> List<Symbol>
-    fails Damaged {
-  size = Part.symbols.record_size
-  var symbols = List<Symbol>()
-  symbols.reserve(records.size / size)
-  for number in 0..records.size / size {
-    symbol = read_symbol(records.chunk(number, size), names, module_count, flash_size) catch flaw {
-      fail :bad_record(:symbols, number, flaw)
+// Reads some of the symbols, from the one whose number is `first`.
+pub fn Header.read_symbols(self, records: [u8], first: Size) -> List<Symbol> fails Damaged {
+  require first + records.size / Part.symbols.record_size <= u32.max_value()
+  claim if succeeds {
+    every symbol in result {
+      symbol.end() <= @count(:flash) and symbol.module < @count(:modules)
     }
-
-    symbols.push(symbol)
   }
 
-  symbols
+  size = Part.symbols.record_size
+  (names_size, module_count, flash_size) = (@count(:names), @count(:modules), @count(:flash))
+  List.filled_by(records.size / size, i => {
+    read_symbol(
+      records.chunk(i, size),
+      u32(first + i),
+      names_size,
+      module_count,
+      flash_size,
+    ) catch flaw {
+      fail Damaged.bad_record(:symbols, first + i, flaw)
+    }
+  })
 }
 
-fn read_symbol(record: [u8], names: [u8], module_count: Size, flash_size: Size) -> Symbol
-    fails Flaw {
+inline fn read_symbol(
+  record: [u8],
+  number: u32,
+  names_size: Size,
+  module_count: Size,
+  flash_size: Size,
+) -> Symbol fails Flaw {
   require record.size == Part.symbols.record_size
 
-  name = name_of(record, names) else fail :bad_name
+  name = name_of(record, names_size) else fail :bad_name
   kind = Kind.all.get(record[6]) else fail :bad_kind
-  if record[7] > max_alignment_bits { fail :bad_alignment }
-  alignment = u32(1) << record[7]
+  alignment_bits = AlignmentBits.of(record[7]) else fail :bad_alignment
   module = record.load_le32(8)
   address = record.load_le32(12)
   size = record.load_le32(16)
   if module >= module_count { fail :bad_module }
-  if address % alignment != 0 { fail :bad_alignment }
+  if address.trailing_zeros() < alignment_bits { fail :bad_alignment }
   if Int(address) + size > flash_size { fail :outside_flash }
-  Symbol { name, kind, alignment, module, address, size }
+  Symbol {
+    number,
+    address,
+    size,
+    module,
+    name_start: name.start,
+    name_size: name.size,
+    kind,
+    alignment_bits,
+  }
 }
 
-fn read_references(records: [u8], symbol_count: Size, flash_size: Size) -> List<Reference>
-    fails Damaged {
-  size = Part.references.record_size
-  var references = List<Reference>()
-  references.reserve(records.size / size)
-  for number in 0..records.size / size {
-    site = records.load_le32(number * size)
-    target = records.load_le32(number * size + 4)
-    if site >= flash_size { fail :bad_record(:references, number, :outside_flash) }
-    if target >= symbol_count { fail :bad_record(:references, number, :bad_symbol) }
-    references.push(Reference { site, target })
+// References are too many to copy, so they're checked and used where they were read.
+pub inline fn reference_at(records: [u8], i: Int) -> Reference {
+  require 0 <= i < records.size / 8
+
+  both = records.load_le64(8 * i)
+  Reference { site: u32.wrap(both), target: u32(both >> 32) }
+}
+
+// Checks some of the references, from the one whose number is `first`.
+pub fn Header.check_references(self, records: [u8], first: Size) fails Damaged {
+  claim succeeds == every i in 0..records.size / 8 {
+    reference_at(records, i).site < @count(:flash)
+      and reference_at(records, i).target < @count(:symbols)
   }
 
-  references
+  highest = highest_fields(records)
+  if highest.site < @count(:flash) and highest.target < @count(:symbols) { return }
+  for i in 0..records.size / 8 {
+    Reference { site, target } = reference_at(records, i)
+    if site >= @count(:flash) { fail :bad_record(:references, first + i, :outside_flash) }
+    if target >= @count(:symbols) { fail :bad_record(:references, first + i, :bad_symbol) }
+  }
 }
 
-fn read_entry_points(records: [u8], symbol_count: Size) -> List<u32> fails Damaged {
+simd fn highest_fields(records: [u8]) -> Reference {
+  var site = u32(0), target = u32(0)
+  for i in 0..records.size / 8 {
+    site = max(site, reference_at(records, i).site)
+    target = max(target, reference_at(records, i).target)
+  }
+
+  Reference { site, target }
+}
+
+pub fn Header.read_entry_points(self, records: [u8]) -> List<u32> fails Damaged {
+  claim if succeeds {
+    every entry in result { entry < @count(:symbols) }
+  }
+
   size = Part.entry_points.record_size
-  var entry_points = List<u32>()
-  for number in 0..records.size / size {
+  List.filled_by(records.size / size, number => {
     entry = records.load_le32(number * size)
-    if entry >= symbol_count { fail :bad_record(:entry_points, number, :bad_symbol) }
-    entry_points.push(entry)
-  }
-
-  entry_points
+    if entry >= @count(:symbols) { fail Damaged.bad_record(:entry_points, number, :bad_symbol) }
+    entry
+  })
 }

@@ -1,4 +1,5 @@
 import codec
+import ./tangles
 
 // An image that was worked out by hand from FORMAT.md.
 fn by_hand() -> List<u8> {
@@ -30,16 +31,44 @@ fn with_byte(at: Size, byte: u8) -> List<u8> {
   file
 }
 
+data Decoded {
+  header: Header,
+  modules: List<Name>,
+  symbols: List<Symbol>,
+  references: List<Reference>,
+  entry_points: List<u32>,
+}
+
+fn decode(file: [u8]) -> Decoded {
+  reader = tangles.open(file)
+  Decoded {
+    header: reader.header,
+    modules: reader.modules(),
+    symbols: reader.map_symbols(batch => copy batch).flatten(),
+    references: reader.fold_references(
+      0,
+      List<Reference>(),
+      records => List.filled_by(records.size / 8, i => reference_at(records, i)),
+      (edit all, take batch) => all.append(batch),
+    ),
+    entry_points: reader.entry_points(),
+  }
+}
+
 test "an image that was written by hand" {
   file = by_hand()
   image = decode(file)
-  expect image.file_size == 131 and image.flash == [1, 2, 3, 0xff, 4, 5, 6, 7]
-  expect image.extents.map(extent => extent.end) == [56, 64, 104, 110, 118, 122, 131]
-  expect image.modules.size == 1 and image.modules[0] == "a.c".bytes
-  expect image.symbols == [
-    Symbol { name: "main", kind: :function, alignment: 2, module: 0, address: 0, size: 3 },
-    Symbol { name: "pi", kind: :constant, alignment: 4, module: 0, address: 4, size: 4 },
-  ]
+  expect image.header.file_size == 131
+  expect tangles.open(file).flash(0, 8) == [1, 2, 3, 0xff, 4, 5, 6, 7]
+  expect tangles.open(file).all_names().bytes(0, 9) == "a.cmainpi".bytes
+  expect image.header.extents.map(extent => extent.end) == [56, 64, 104, 110, 118, 122, 131]
+  expect image.modules == [Name { start: 0, size: 3 }]
+  expect image.symbols.map(symbol => symbol.name())
+    == [Name { start: 3, size: 4 }, Name { start: 7, size: 2 }]
+  expect image.symbols.map(
+    symbol => (symbol.number, symbol.kind, symbol.alignment(), symbol.module)
+  ) == [(0, :function, 2, 0), (1, :constant, 4, 0)]
+  expect image.symbols.map(symbol => (symbol.address, symbol.size)) == [(0, 3), (4, 4)]
   expect image.references == [Reference { site: 1, target: 1 }]
   expect image.entry_points == [0]
 }

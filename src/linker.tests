@@ -1,4 +1,4 @@
-import ./image { Symbol }
+import ./plain/image as plain { Symbol }
 
 test "a placed symbol is padded to its alignment" {
   var linker = Linker.new()
@@ -22,16 +22,16 @@ test "what's written reads back" (drafts: List<Draft>) {
   }
 
   file = linker.finish()
-  read_back = image.decode(file)
+  read_back = plain.decode(file)
   expect read_back.flash == linker.flash and read_back.symbols.size == drafts.size
   expect read_back.entry_points == placed.map(symbol => symbol.number)
   expect read_back.references
-    == placed.map(symbol => Reference { site: symbol.address, target: symbol.number })
+    == placed.map(symbol => plain.Reference { site: symbol.address, target: symbol.number })
   for i, draft in drafts {
     expect read_back.modules[i] == "{draft.name}.c".bytes
     expect read_back.symbols[i] == Symbol {
       name: draft.name,
-      kind: draft.kind,
+      kind: plain.Kind.all[Int(draft.kind)],
       alignment: u32(1) << draft.alignment_bits,
       module: u32(i),
       address: placed[i].address,

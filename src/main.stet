@@ -1,4 +1,4 @@
-// The command line. This is the only module that reads or writes anything.
+// The command line. Only this module and source use files.
 
 import cli
 import io
@@ -7,8 +7,10 @@ import ./attribution
 import ./image
 import ./map_view
 import ./profile { Profile }
+import ./reader { Reader }
 import ./report_view
 import ./sample
+import ./source
 import ./tree_view
 
 // Shows where the bytes of a Wren image went.
@@ -43,18 +45,21 @@ SampleOptions is cli.Cli { out as "-o --out" }
 fn run(command: Command) {
   match command {
     :report(path, options) => {
-      file = io.read(path.path())
-      profile = Profile.new(attribution.attribute(file))
+      profile = source.read(path.path(), from => Profile.new(Reader.open(from)))
       print_lines(print => report_view.write(profile, options.top, options.order, print))
     }
     :tree(path, options) => {
-      file = io.read(path.path())
-      profile = Profile.new(attribution.attribute(file))
+      profile = source.read(path.path(), from => Profile.new(Reader.open(from)))
       print_lines(print => tree_view.write(profile, options.top, options.depth, print))
     }
     :map(path) => {
-      file = io.read(path.path())
-      attributed = attribution.attribute(file)
+      attributed = source.read(path.path(), from => {
+        reader = Reader.open(from)
+        found = attribution.attribute(reader)
+        reader.check_references()
+        found
+      })
+
       print_lines(print => map_view.write(attributed, print))
     }
     :sample(options) => {

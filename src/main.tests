@@ -126,9 +126,8 @@ test "tree shows the largest branches, and says what it leaves out" with scenari
 test "an image with a damaged byte is refused or profiled" (seed: Int, position: u16, byte: u8) {
   var file = tangles.tangle(seed)
   file[Int(position) % file.size] = byte
-  attributed = attribution.attribute(file) catch _ { return }
-  map_view.write(attributed, _ => {})
-  profile = Profile.new(attributed)
+  profile = Profile.new(tangles.open(file)) catch image.Damaged(_) { return }
+  map_view.write(profile.attribution, _ => {})
   report_view.write(profile, 3, :retained, _ => {})
   tree_view.write(profile, 3, 9, _ => {})
   expect profile.retained[0] + profile.items().sum(row => row.unreachable)

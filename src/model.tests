@@ -1,7 +1,7 @@
 // Slow and obvious versions of the rules in README.md, which look at one byte at a time. They call
 // none of the code that they check. An item is known here by the number of its first symbol.
 
-import ./image { Image, Symbol }
+import ./plain/image { Image, Symbol }
 
 // Returns the items that cover an address, from the outermost to the one that owns it.
 pub fn pile_at(symbols: [Symbol], address: Int) -> List<Int> {

@@ -1,9 +1,11 @@
 // Follows an image's references, to find how much would vanish with each item and each module.
 
-import cores
 import ./attribution { Attribution }
 import ./digraph { Batch, Builder, Graph, Shape }
 import ./dominators { Tree }
+import ./image
+import ./reader { Reader }
+import ./untangle { Untangled }
 
 // The tree's nodes are the items, by their numbers, under a root that stands for the entry points.
 pub type Profile {
@@ -15,40 +17,39 @@ pub type Profile {
 // What a row of a ranking has. The item or the module is known by its number.
 pub data Totals { number: Int, size: Int = 0, retained: Int = 0, unreachable: Int = 0 }
 
-pub fn Profile.new(take attribution: Attribution) -> Profile {
-  root = u32(attribution.untangled.items.size)
-  tree = dominators.build(graph_of(attribution, root), root)
-  retained = tree.retained_sizes(attribution.ledger.item_sizes + [0])
-  Profile { attribution, tree, retained }
+pub fn Profile.new(reader: Reader) -> Profile {
+  attributed = attribution.attribute(reader)
+  root = u32(attributed.untangled.items.size)
+  tree = dominators.build(graph_of(reader, attributed.untangled, root), root)
+  retained = tree.retained_sizes(attributed.ledger.item_sizes + [0])
+  Profile { attribution: attributed, tree, retained }
 }
 
-const batch_size = 1 << 15
+fn graph_of(reader: Reader, untangled: Untangled, root: u32) -> Graph {
+  shape = Shape.new(Int(root) + 1, reader.header.count(:symbols))
+  var builder = reader.fold_references(
+    16 * shape.block_count(),
+    Builder.new(shape, reader.header.count(:references)),
+    records => {
+      // Bytes with no symbol may be in use for all we know, so they count as an entry point.
+      sources = List.filled_by(
+        records.size / 8,
+        i => untangled.owner_at(image.reference_at(records, i).site) else root,
+      )
+      Batch.new(shape, sources, i => image.reference_at(records, i).target)
+    },
+    (edit so_far, take batch) => so_far.add(batch),
+  )
 
-fn graph_of(attribution: Attribution, root: u32) -> Graph {
-  Attribution { image, untangled, .. } = attribution
-  shape = Shape.new(Int(root) + 1, image.symbols.size)
-  var builder = Builder.new(shape, image.references.size)
-  builder.add(Batch.new(shape, image.entry_points.map(_ => root), i => image.entry_points[i]))
+  entry_points = reader.entry_points()
+  builder.add(Batch.new(shape, entry_points.map(_ => root), i => entry_points[i]))
   links = untangled.containments
   builder.add(
     Batch.new(shape, links.map(link => link.from), i => untangled.items[links[i].to].symbol)
   )
 
-  batches = image.references.chunks(max(batch_size, 16 * shape.block_count())).list()
-  filled = cores.fold(
-    batches,
-    :any_order,
-    builder,
-    references => {
-      // Bytes with no symbol may be in use for all we know, so they count as an entry point.
-      sources = references.map(reference => untangled.owner_at(reference.site) else root)
-      Batch.new(shape, sources, i => references[i].target)
-    },
-    (edit so_far, take batch) => so_far.add(batch),
-  )
-
   // A symbol with no item is a label in bytes that no item owns. An edge to the root keeps nothing.
-  filled.finish(untangled.item_of_symbol.map(item => item else root))
+  builder.finish(untangled.item_of_symbol.map(item => item else root))
 }
 
 // Returns the totals of each item, in order of address.
@@ -65,7 +66,7 @@ pub fn Profile.items(self) -> List<Totals> {
 
 // Returns the totals of each module. It retains whatever any one of its items does, counted once.
 pub fn Profile.modules(self) -> List<Totals> {
-  var modules = List.filled_by(@attribution.image.modules.size, number => Totals { number })
+  var modules = List.filled_by(@attribution.modules.size, number => Totals { number })
   for item, size in @attribution.ledger.item_sizes {
     edit module = modules[@attribution.symbol_of(item).module]
     module.size += size

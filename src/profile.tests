@@ -1,15 +1,16 @@
-import ./image
 import ./model
+import ./plain/image as plain_image
 import ./sample
 import ./tangles
 
 // Returns the size, the retained bytes and the unreachable bytes of an item of the thermostat.
 fn thermostat_item(name: Str) -> (Int, Int, Int) {
   file = sample.thermostat()
-  profile = Profile.new(attribution.attribute(file))
-  row = profile.items()
-      .first_where(row => profile.attribution.symbol_of(row.number).name == name.bytes)
-    else panic("no such item")
+  profile = Profile.new(tangles.open(file))
+  symbols = plain_image.decode(file).symbols
+  row = profile.items().first_where(
+    row => symbols[profile.attribution.symbol_of(row.number).number].name == name.bytes
+  ) else panic("no such item")
   (row.size, row.retained, row.unreachable)
 }
 
@@ -23,8 +24,8 @@ test thermostat_item {
 
 test "items and modules retain what the model says" (seed: Int) {
   file = tangles.tangle(seed)
-  profile = Profile.new(attribution.attribute(file))
-  decoded = image.decode(file)
+  profile = Profile.new(tangles.open(file))
+  decoded = plain_image.decode(file)
   needs = model.needs(decoded)
   live = model.reached(needs, model.outside)
   owners = List
@@ -52,7 +53,7 @@ test "items and modules retain what the model says" (seed: Int) {
 // This leaves the model's piles aside, and asks what a user would.
 test "deleting what's unreachable takes no byte from a symbol that's in use" (seed: Int) {
   file = tangles.tangle(seed)
-  Profile { attribution: attributed, tree, .. } = Profile.new(attribution.attribute(file))
+  Profile { attribution: attributed, tree, .. } = Profile.new(tangles.open(file))
   for node in tree.nodes[1..] {
     symbol = attributed.symbol_of(node)
     for address in symbol.address..symbol.address + symbol.size {
@@ -63,7 +64,7 @@ test "deleting what's unreachable takes no byte from a symbol that's in use" (se
 
 test "no item is credited with a byte outside it that a surviving symbol covers" (seed: Int) {
   file = tangles.tangle(seed)
-  Profile { attribution: attributed, tree, .. } = Profile.new(attribution.attribute(file))
+  Profile { attribution: attributed, tree, .. } = Profile.new(tangles.open(file))
   items = attributed.untangled.items
   for position in 1..tree.nodes.size {
     cut = items[tree.nodes[position]]

@@ -32,7 +32,7 @@ fn ranked(take rows: List<Totals>, order: Order) -> List<Totals> {
 
 fn summary(attribution: Attribution) -> List<(Str, Int)> {
   // The first table that a user sees adds up to the file's length.
-  claim result.sum(row => row.1) == attribution.image.file_size
+  claim result.sum(row => row.1) == attribution.header.file_size
 
   ledger = attribution.ledger
   var functions = 0, constants = 0, tables = 0
@@ -57,9 +57,9 @@ fn summary(attribution: Attribution) -> List<(Str, Int)> {
 }
 
 fn write_summary<E>(attribution: Attribution, print: fn(Str) fails E) fails E {
-  total = attribution.image.file_size
+  total = attribution.header.file_size
   sizes = SizeColumn.new(total)
-  flash_size = attribution.image.flash.size
+  flash_size = attribution.header.count(:flash)
   print("The file has {total.with_noun("byte")}, and its flash has {flash_size.with_commas()}.")
   print("{sizes.heading("size")}  of file")
   for (title, size) in summary(attribution) {
@@ -70,11 +70,11 @@ fn write_summary<E>(attribution: Attribution, print: fn(Str) fails E) fails E {
 fn write_items<E>(attribution: Attribution, rows: [Totals], top: Int, print: fn(Str) fails E)
     fails E {
   if rows.is_empty() { return }
-  sizes = SizeColumn.new(attribution.image.file_size)
+  sizes = SizeColumn.new(attribution.header.file_size)
   print("\nItems. What one retains would vanish with it.")
   print("{sizes.heading("size")}  {sizes.heading("retained")}  of flash")
   for row in rows.first_items(top) {
-    share = wording.share(row.retained, attribution.image.flash.size)
+    share = wording.share(row.retained, attribution.header.count(:flash))
     name = wording.item_with_kind(attribution, row.number)
     note = if row.unreachable > 0 { "  (unreachable)" } else { "" }
     print("{sizes.cell(row.size)}  {sizes.cell(row.retained)}    {share}  {name}{note}")
@@ -90,13 +90,13 @@ fn write_items<E>(attribution: Attribution, rows: [Totals], top: Int, print: fn(
 fn write_modules<E>(attribution: Attribution, rows: [Totals], top: Int, print: fn(Str) fails E)
     fails E {
   if rows.is_empty() { return }
-  sizes = SizeColumn.new(attribution.image.file_size)
+  sizes = SizeColumn.new(attribution.header.file_size)
   print("\nModules. At least what one retains would vanish with it.")
   last_heading = sizes.heading("unreachable")
   print("{sizes.heading("size")}  {sizes.heading("retained")}  of flash  {last_heading}")
   for row in rows.first_items(top) {
-    share = wording.share(row.retained, attribution.image.flash.size)
-    name = wording.name(attribution.image.modules[row.number])
+    share = wording.share(row.retained, attribution.header.count(:flash))
+    name = wording.module(attribution, row.number)
     unreachable = sizes.cell(row.unreachable)
     print("{sizes.cell(row.size)}  {sizes.cell(row.retained)}    {share}  {unreachable}  {name}")
   }
@@ -146,7 +146,7 @@ fn write_list<E>(
   label: fn(Int) -> Text,
   print: fn(Str) fails E,
 ) fails E {
-  sizes = SizeColumn.new(attribution.image.file_size)
+  sizes = SizeColumn.new(attribution.header.file_size)
   for i, size in ranked_sizes.first_items(top) { print("{sizes.cell(size)}  {label(i)}") }
   if ranked_sizes.size > top {
     print("{sizes.cell(ranked_sizes[top..].sum())}  {wording.more(ranked_sizes.size - top)}")
@@ -154,7 +154,7 @@ fn write_list<E>(
 }
 
 fn place(attribution: Attribution, offset: Size) -> Text {
-  if attribution.image.address_of(offset) is some(address) {
+  if attribution.header.address_of(offset) is some(address) {
     "at offset {offset.hex(8)}, which is address {address.hex(8)}"
   } else {
     "at offset {offset.hex(8)}, outside the flash"

@@ -109,8 +109,3 @@ fn refer(edit linker: Linker, edit rng: random.Rng, from: Placed, target: Int) {
   site = from.address + u32(rng.below(from.size))
   linker.add_reference(Reference { site, target: u32(target) })
 }
-
-test "a synthetic image is valid, and has as many symbols as were asked for" {
-  count = each(1, 2, 450)
-  expect image.decode(synthetic(count)).symbols.size == count
-}

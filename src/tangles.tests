@@ -3,6 +3,10 @@
 import random
 import ./image { Kind, Reference }
 import ./linker { Definition, Linker, Placed }
+import ./reader { Reader }
+
+// Opens an image in batches so small that even a tangle has several.
+pub fn open(file: [u8]) -> Reader { Reader.open(:memory(file), batch_size: 4) }
 
 const flash_size = 48
 

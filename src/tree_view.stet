@@ -14,7 +14,7 @@ data Line { subject: Subject, depth: Int, is_last: Bool }
 
 pub fn write<E>(profile: Profile, top: Int, max_depth: Int, print: fn(Str) fails E) fails E {
   Profile { attribution, tree, retained } = profile
-  sizes = SizeColumn.new(attribution.image.file_size)
+  sizes = SizeColumn.new(attribution.header.file_size)
   print("{sizes.heading("size")}  {sizes.heading("retained")}")
   print("{sizes.blank()}  {sizes.cell(retained[0])}  entry points")
 

@@ -72,7 +72,8 @@ fn Untangled.first_item_from(self, address: Int) -> Int {
 
 fn Untangled.merge_aliases(edit self, symbols: [Symbol]) {
   var candidates = List<Item>()
-  for number, Symbol { address, size, alignment, .. } in symbols {
+  for number, symbol in symbols {
+    (address, size, alignment) = (symbol.address, symbol.size, u32(symbol.alignment()))
     if size == 0 { continue }
     end = Int(address) + size
     candidates.push(Item { symbol: u32(number), start: address, end, alignment })

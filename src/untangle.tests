@@ -1,9 +1,28 @@
+import ./linker { Definition, Linker }
 import ./model
+import ./plain/image as plain_image
+
+fn image_with(ranges: [(Int, Int)]) -> List<u8> {
+  var linker = Linker.new()
+  _ = linker.add_module("a.c")
+  for (start, end) in ranges {
+    linker.flash.grow_to(end, 0)
+    _ = linker.define(Definition { name: "" }, start, end - start)
+  }
+
+  linker.finish()
+}
 
 fn symbols_at(ranges: [(Int, Int)]) -> List<Symbol> {
-  ranges.map(((start, end)) => {
-    (address, size) = (u32(start), u32(end - start))
-    Symbol { name: "", kind: :function, alignment: 1, module: 0, address, size }
+  List.filled_by(ranges.size, i => Symbol {
+    number: u32(i),
+    address: u32(ranges[i].0),
+    size: u32(ranges[i].1 - ranges[i].0),
+    module: 0,
+    name_start: 0,
+    name_size: 0,
+    kind: :function,
+    alignment_bits: 0,
   })
 }
 
@@ -32,8 +51,9 @@ test "a label at a function's start means the function, and not just its prologu
 }
 
 fn expect_model(ranges: [(Int, Int)], flash_size: Size) {
-  symbols = symbols_at(ranges)
-  untangled = untangle(symbols)
+  file = image_with(ranges)
+  symbols = plain_image.decode(file).symbols
+  untangled = untangle(symbols_at(ranges))
   names = untangled.items.map(item => Int(item.symbol))
   for address in 0..=flash_size {
     expect untangled.owner_at(address).map(item => names[item]) == model.owner_at(symbols, address)

@@ -13,7 +13,11 @@ pub fn item(attribution: Attribution, number: Int) -> Text {
   symbol = attribution.symbol_of(number)
   alias_count = Int(attribution.untangled.items[number].alias_count)
   aliases = if alias_count == 0 { "" } else { " +{alias_count.with_noun("alias", "aliases")}" }
-  "{name(symbol.name)}{aliases}  [{name(attribution.image.modules[symbol.module])}]"
+  "{name(attribution.names.bytes(symbol.name_start, symbol.name_size))}{aliases}  [{module(attribution, symbol.module)}]"
+}
+
+pub fn module(attribution: Attribution, number: Int) -> Text {
+  name(attribution.names.bytes(attribution.modules[number].start, attribution.modules[number].size))
 }
 
 // Returns the same with its kind, as in "table     font  [screen.c]".

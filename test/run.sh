@@ -26,6 +26,13 @@ expect_text out '└─ vectors  [startup.c]'
 expect_exit 0 "$PROGRAM" map fw.wren
 expect_text out '300  unexplained'
 
+# A large file is read in pieces, and a pipe is read whole.
+expect_exit 0 "$PROGRAM" sample -o large.wren --symbols 50000
+for command in report tree map; do
+  expect_exit 0 "$PROGRAM" $command large.wren
+  cat large.wren | "$PROGRAM" $command /dev/stdin | cmp - out
+done
+
 head -c 17000 fw.wren > short.wren
 expect_exit 1 "$PROGRAM" report short.wren
 expect_text err 'the file ends before the end of the names'

@@ -1,0 +1,82 @@
+// Reads the parts of an image, the large ones in batches on several cores.
+//
+// An image with several flaws is refused for the first. So every command reads all of the modules,
+// the symbols, the references and the entry points, in that order.
+
+import cores
+import ./image { Header, Name, Part, Symbol }
+import ./source { Excerpt, Source }
+
+pub type Reader {
+  source: Source,
+  pub readonly header: Header,
+  // How many symbols a core works on at a time, which is about what its cache holds. The tests make
+  // it small, so that a small image has many batches.
+  pub readonly batch_size: Size where it > 0,
+}
+
+pub fn Reader.open(from: Source, batch_size: Size = 1 << 13) -> Reader {
+  header = Header.decode(from.bytes(0, min(image.header_size, from.size())), from.size())
+  Reader { source: from, header, batch_size }
+}
+
+pub fn Reader.flash(self, start: Size, end: Size) -> List<u8> {
+  @records(:flash, start, end - start)
+}
+
+pub fn Reader.modules(self) -> List<Name> {
+  @header.read_modules(@records(:modules, 0, @header.count(:modules)))
+}
+
+pub fn Reader.entry_points(self) -> List<u32> {
+  @header.read_entry_points(@records(:entry_points, 0, @header.count(:entry_points)))
+}
+
+pub fn Reader.all_names(self) -> Excerpt {
+  @source.whole(@header.extent(:names).start, @header.extent(:names).end)
+}
+
+// Returns what `use` makes of each batch of symbols, in the table's order.
+pub fn Reader.map_symbols<R: Copy + Owned>(self, use: concurrent fn([Symbol]) -> R) -> List<R> {
+  // Unlike a map, a fold always fails with the first flaw.
+  cores.fold(
+    @batch_starts(:symbols, @batch_size),
+    :in_order,
+    List<R>(),
+    first => use(@header.read_symbols(@records(:symbols, first, @batch_size), first)),
+    (edit results, take result) => results.push(result),
+  )
+}
+
+// Passes `use` the checked records of each batch of references, and `add` what it makes of them.
+pub fn Reader.fold_references<S: Owned, R: Copy + Owned>(
+  self,
+  min_batch_size: Size,
+  take initial: S,
+  use: concurrent fn([u8]) -> R,
+  add: concurrent fn(edit S, take R),
+) -> S {
+  size = max(4 * @batch_size, min_batch_size)
+  cores.fold(@batch_starts(:references, size), :in_order, initial, first => {
+    records = @records(:references, first, size)
+    @header.check_references(records, first)
+    use(records)
+  }, add)
+}
+
+// Checks the references and the entry points, for a command that doesn't follow them.
+pub fn Reader.check_references(self) {
+  _ = @fold_references(0, 0, _ => 0, (edit _, take _) => {})
+  _ = @entry_points()
+}
+
+fn Reader.batch_starts(self, part: Part, size: Size) -> List<Size> {
+  List.filled_by(@header.count(part).ceil_div(size), i => i * size)
+}
+
+// Reads `count` records from the one numbered `first`, or as many as there are.
+fn Reader.records(self, part: Part, first: Size, count: Size) -> List<u8> {
+  extent = @header.extent(part)
+  start = extent.start + first * part.record_size
+  @source.bytes(start, min(start + count * part.record_size, extent.end))
+}

@@ -1,0 +1,73 @@
+// Where an image's bytes come from. A large file is read a piece at a time, by whichever core needs
+// the piece, since most of it is only looked at once and much of it never is.
+
+import cores
+import io
+
+pub type Source = file(read io.File, size: Size) | memory([u8])
+
+const max_whole_size = 1 << 20
+
+// Returns what `load` makes of a file. It has to do all of its reading before it returns. It's
+// called a second time if the file changes meanwhile, so it never mixes two versions of an image.
+pub fn read<R: Owned, E>(path: Path, load: fn(Source) -> R fails E | io.Error) -> R
+    fails E | io.Error {
+  if io.stat(path) is some(stat) and stat.kind is :file and stat.size > max_whole_size {
+    file = io.open(path)
+    before = file.stat()
+    loaded: R? = load(:file(file, before.size)) catch e {
+      if file.stat() == before { fail e }
+      none
+    }
+
+    if file.stat() == before and take loaded is some(result) { return result }
+  }
+
+  bytes = io.read(path)
+  load(:memory(bytes))
+}
+
+pub fn Source.size(self) -> Size {
+  match self {
+    :file(_, size) => size
+    :memory(bytes) => bytes.size
+  }
+}
+
+pub fn Source.bytes(self, start: Size, end: Size) -> List<u8> fails io.Error {
+  require start <= end <= @size()
+
+  match self {
+    :file(file, _) => file.read_exact(start, end - start) else fail file.error(:changed)
+    :memory(bytes) => copy bytes[start..end]
+  }
+}
+
+// Some or all of a range of a file, kept in pages. Positions count from the start of the range.
+pub type Excerpt { page_bits: Int where 0 <= it <= 20, pages: List<List<u8>> }
+
+// Reads all of a range.
+pub fn Source.whole(self, start: Size, end: Size) -> Excerpt {
+  page_bits = 18
+  page_starts =
+    List.filled_by((end - start).ceil_div(1 << page_bits), i => start + (i << page_bits))
+  Excerpt {
+    page_bits,
+    pages: cores.map(page_starts, at => @bytes(at, min(at + (1 << page_bits), end))),
+  }
+}
+
+pub fn Excerpt.bytes(self, start: Size, size: Size) -> List<u8> {
+  var bytes = List<u8>()
+  while bytes.size < size {
+    rest = @rest_of_page(start + bytes.size)
+    if rest.is_empty() { panic("an excerpt has what it was read for") }
+    bytes.extend(rest.first_items(size - bytes.size))
+  }
+
+  bytes
+}
+
+pub inline fn Excerpt.rest_of_page(self, start: Size) -> [u8] {
+  @pages[start >> @page_bits][start & ((1 << @page_bits) - 1)..]
+}

@@ -1,0 +1,33 @@
+import system { FakeDisk }
+
+with Fs, Disk, FileInfo, FileControl = FakeDisk.new()
+
+const large = max_whole_size + 300_000
+
+test "a file reads the same whether it's small or large" {
+  size = each(10, large)
+  bytes = List.filled_by(size, i => u8(i % 251))
+  io.save("fw.wren", bytes)
+  (piece, excerpt) = read("fw.wren", from => (from.bytes(3, 9), from.whole(2, from.size())))
+  expect piece == bytes[3..9]
+  expect excerpt.bytes(1, size - 3) == bytes[3..]
+}
+
+test "a file that's rewritten while it's read is read again" {
+  new_size = each(5, large + 1)
+  io.save("fw.wren", List.filled(large, u8(1)))
+  var is_rewritten = false
+  ends = read("fw.wren", from => {
+    first = from.bytes(0, 1)
+    if not is_rewritten {
+      file = io.open_to_write("fw.wren")
+      file.resize(0)
+      file.add(List.filled(new_size, u8(2)))
+      is_rewritten = true
+    }
+
+    first + from.bytes(from.size() - 1, from.size())
+  })
+
+  expect ends == [2, 2]
+}
