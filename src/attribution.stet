@@ -1,6 +1,7 @@
 // Charges every byte of an image to an owner.
 
 import ./image { Header, Name, Symbol }
+import ./layout { Layout }
 import ./ledger { Ledger, Owner }
 import ./reader { Reader }
 import ./source { Excerpt }
@@ -8,7 +9,7 @@ import ./untangle { Untangled }
 
 pub type Attribution {
   pub readonly header: Header,
-  pub readonly symbols: List<Symbol>,
+  pub readonly layout: Layout,
   pub readonly modules: List<Name>,
   pub readonly names: Excerpt,
   pub readonly untangled: Untangled,
@@ -22,8 +23,8 @@ pub fn attribute(reader: Reader) -> Attribution {
 
   header = reader.header
   modules = reader.modules()
-  symbols = reader.map_symbols(batch => copy batch).flatten()
-  untangled = untangle.untangle(symbols)
+  layout = Layout.read(reader)
+  untangled = untangle.untangle(layout)
   var ledger = Ledger.new(untangled.items.size)
   for extent in header.extents {
     ledger.charge_up_to(extent.start, :unexplained)
@@ -35,12 +36,12 @@ pub fn attribute(reader: Reader) -> Attribution {
   }
 
   ledger.charge_up_to(header.file_size, :unexplained)
-  Attribution { header, symbols, modules, names: reader.all_names(), untangled, ledger }
+  Attribution { header, layout, modules, names: reader.all_names(), untangled, ledger }
 }
 
 // Returns the symbol that gives an item its name, its kind and its module.
 pub fn Attribution.symbol_of(self, item: Int) -> read Symbol {
-  @symbols[@untangled.items[item].symbol]
+  @layout.symbols[@untangled.items[item].position]
 }
 
 // The flash begins where the ledger now ends.

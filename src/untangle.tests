@@ -1,20 +1,10 @@
-import ./linker { Definition, Linker }
+import ./image { Symbol }
+import ./layout { WindowBits }
 import ./model
-import ./plain/image as plain_image
+import ./plain/image as plain
 
-fn image_with(ranges: [(Int, Int)]) -> List<u8> {
-  var linker = Linker.new()
-  _ = linker.add_module("a.c")
-  for (start, end) in ranges {
-    linker.flash.grow_to(end, 0)
-    _ = linker.define(Definition { name: "" }, start, end - start)
-  }
-
-  linker.finish()
-}
-
-fn symbols_at(ranges: [(Int, Int)]) -> List<Symbol> {
-  List.filled_by(ranges.size, i => Symbol {
+fn untangle_ranges(ranges: [(Int, Int)], window_bits: WindowBits = 19) -> Untangled {
+  symbols = List.filled_by(ranges.size, i => Symbol {
     number: u32(i),
     address: u32(ranges[i].0),
     size: u32(ranges[i].1 - ranges[i].0),
@@ -24,11 +14,20 @@ fn symbols_at(ranges: [(Int, Int)]) -> List<Symbol> {
     kind: :function,
     alignment_bits: 0,
   })
+
+  untangle(Layout.of(symbols, ranges.map(range => range.1).max() else 0, window_bits))
+}
+
+fn symbols_at(ranges: [(Int, Int)]) -> List<plain.Symbol> {
+  ranges.map(((start, end)) => {
+    (address, size) = (u32(start), u32(end - start))
+    plain.Symbol { name: "", kind: :function, alignment: 1, module: 0, address, size }
+  })
 }
 
 // Returns the start, the end and the symbol of each piece.
 fn pieces_of(ranges: [(Int, Int)]) -> List<(Int, Int, Int)> {
-  untangled = untangle(symbols_at(ranges))
+  untangled = untangle_ranges(ranges)
   untangled.pieces.map(piece => {
     (Int(piece.start), Int(piece.end), Int(untangled.items[piece.item].symbol))
   })
@@ -46,14 +45,13 @@ test pieces_of {
 }
 
 test "a label at a function's start means the function, and not just its prologue" {
-  untangled = untangle(symbols_at([(0, 9), (0, 2), (0, 0), (1, 1), (2, 2), (9, 9)]))
+  untangled = untangle_ranges([(0, 9), (0, 2), (0, 0), (1, 1), (2, 2), (9, 9)])
   expect untangled.item_of_symbol == [0, 1, 0, 1, 0, none]
 }
 
-fn expect_model(ranges: [(Int, Int)], flash_size: Size) {
-  file = image_with(ranges)
-  symbols = plain_image.decode(file).symbols
-  untangled = untangle(symbols_at(ranges))
+fn expect_model(ranges: [(Int, Int)], flash_size: Size, window_bits: WindowBits) {
+  symbols = symbols_at(ranges)
+  untangled = untangle_ranges(ranges, window_bits)
   names = untangled.items.map(item => Int(item.symbol))
   for address in 0..=flash_size {
     expect untangled.owner_at(address).map(item => names[item]) == model.owner_at(symbols, address)
@@ -70,8 +68,8 @@ fn expect_model(ranges: [(Int, Int)], flash_size: Size) {
 
 type Address = Int where 0 <= it <= 12
 
-test "any symbols are untangled as the model says" (ends: List<(Address, Address)>) {
-  expect_model(ends.map(((a, b)) => (Int(min(a, b)), Int(max(a, b)))), 12)
+test "any symbols are untangled as the model says" (ends: List<(Address, Address)>, bits: u8) {
+  expect_model(ends.map(((a, b)) => (Int(min(a, b)), Int(max(a, b)))), 12, bits % 5)
 }
 
 test "so is every choice of four symbols in four bytes" {
@@ -81,6 +79,6 @@ test "so is every choice of four symbols in four bytes" {
   }
 
   for choice in 0..10_000 {
-    expect_model([1, 10, 100, 1000].map(place => ranges[choice / place % 10]), 4)
+    expect_model([1, 10, 100, 1000].map(place => ranges[choice / place % 10]), 4, choice % 3)
   }
 }

@@ -1,0 +1,19 @@
+import ./tangles
+
+test "symbols are sorted by address, then longest first, then by number" (
+  seed: Int,
+  count: u8,
+  bits: u8,
+) {
+  file = tangles.program(seed, count)
+  reader = tangles.open(file)
+  symbols = reader.map_symbols(batch => copy batch).flatten()
+  expected = symbols.sorted_by(symbol => (symbol.address, -Int(symbol.size), symbol.number))
+  expect Layout.read(reader).symbols == expected
+  expect Layout.of(symbols, reader.header.count(:flash), 4 + bits % 16).symbols == expected
+}
+
+test "many symbols at one address are sorted too" {
+  symbols = List.filled_by(200, i => Symbol { ..blank, number: u32(i), size: u32(i % 7) })
+  expect Layout.of(symbols, 7, 3).symbols == symbols.sorted_by(symbol => -Int(symbol.size))
+}
