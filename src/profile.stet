@@ -4,8 +4,8 @@ import ./attribution { Attribution }
 import ./digraph { Batch, Builder, Graph, Shape }
 import ./dominators { Tree }
 import ./image
+import ./owners { Owners }
 import ./reader { Reader }
-import ./untangle { Untangled }
 
 // The tree's nodes are the items, by their numbers, under a root that stands for the entry points.
 pub type Profile {
@@ -20,22 +20,21 @@ pub data Totals { number: Int, size: Int = 0, retained: Int = 0, unreachable: In
 pub fn Profile.new(reader: Reader) -> Profile {
   attributed = attribution.attribute(reader)
   root = u32(attributed.untangled.items.size)
-  tree = dominators.build(graph_of(reader, attributed.untangled, root), root)
+  tree = dominators.build(graph_of(reader, attributed, root), root)
   retained = tree.retained_sizes(attributed.ledger.item_sizes + [0])
   Profile { attribution: attributed, tree, retained }
 }
 
-fn graph_of(reader: Reader, untangled: Untangled, root: u32) -> Graph {
+fn graph_of(reader: Reader, attributed: Attribution, root: u32) -> Graph {
+  untangled = attributed.untangled
+  owners = Owners.new(attributed.layout)
   shape = Shape.new(Int(root) + 1, reader.header.count(:symbols))
   var builder = reader.fold_references(
     16 * shape.block_count(),
     Builder.new(shape, reader.header.count(:references)),
     records => {
       // Bytes with no symbol may be in use for all we know, so they count as an entry point.
-      sources = List.filled_by(
-        records.size / 8,
-        i => untangled.owner_at(image.reference_at(records, i).site) else root,
-      )
+      sources = owners.of_sites(records, root)
       Batch.new(shape, sources, i => image.reference_at(records, i).target)
     },
     (edit so_far, take batch) => so_far.add(batch),
