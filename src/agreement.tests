@@ -1,8 +1,7 @@
 // The program has to print just what its plain version does, and refuse an image in the same words.
 
-import ./attribution
 import ./image
-import ./map_view
+import ./map_view { Listing }
 import ./plain/commands as plain
 import ./plain/image as plain_image
 import ./profile { Profile }
@@ -14,6 +13,25 @@ import ./tree_view
 
 type Command = report(top: Int, order: Order) | tree(top: Int, depth: Int) | map
 
+locked type Page { bytes: List<u8> = [] }
+
+port Printed {
+  add(bytes: [u8])
+  text() -> Text
+}
+
+Page is Printed {
+  fn add(edit self, bytes: [u8]) { @bytes.extend(bytes) }
+  fn text(self) -> Text { @bytes.utf8() else panic("a map is UTF-8") }
+}
+
+fn listed(reader: Reader) -> Text {
+  with Printed = Page {} {
+    Listing.read(reader).write(lines => Printed.add(lines))
+    Printed.text()
+  }
+}
+
 fn output(file: [u8], command: Command, batch_size: Size) -> Text {
   var text = ""
   reader = Reader.open(:memory(file), batch_size)
@@ -22,11 +40,7 @@ fn output(file: [u8], command: Command, batch_size: Size) -> Text {
       report_view.write(Profile.new(reader), top, order, line => text.add("{line}\n"))
     :tree(top, depth) =>
       tree_view.write(Profile.new(reader), top, depth, line => text.add("{line}\n"))
-    :map => {
-      attributed = attribution.attribute(reader)
-      reader.check_references()
-      map_view.write(attributed, line => text.add("{line}\n"))
-    }
+    :map => return listed(reader)
   }
 
   text

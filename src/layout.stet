@@ -64,8 +64,16 @@ fn Layout.new(batches: [Batch], window_bits: WindowBits, count: Size) -> Layout 
 pub fn Layout.window_count(self) -> Size { @windows.size - 1 }
 pub fn Layout.item_count(self) -> u32 { @windows[@window_count()].first_item }
 
+// Returns how many aliases the item at a position has.
+pub inline fn Layout.alias_count(self, position: Int) -> Size {
+  later = @symbols[position + 1..]
+  key = sort_key(@symbols[position])
+  if later.is_empty() or sort_key(later[0]) != key { return 0 }
+  later.partition_point(symbol => sort_key(symbol) == key)
+}
+
 // Whether the symbol at a position has just the same bytes as the one before it.
-pub inline fn is_repeat(symbols: [Symbol], position: Int) -> Bool {
+inline fn is_repeat(symbols: [Symbol], position: Int) -> Bool {
   position > 0 and sort_key(symbols[position - 1]) == sort_key(symbols[position])
 }
 

@@ -3,9 +3,8 @@
 import cli
 import io
 import system
-import ./attribution
 import ./image
-import ./map_view
+import ./map_view { Listing }
 import ./profile { Profile }
 import ./reader { Reader }
 import ./report_view
@@ -53,14 +52,8 @@ fn run(command: Command) {
       print_lines(print => tree_view.write(profile, options.top, options.depth, print))
     }
     :map(path) => {
-      attributed = source.read(path.path(), from => {
-        reader = Reader.open(from)
-        found = attribution.attribute(reader)
-        reader.check_references()
-        found
-      })
-
-      print_lines(print => map_view.write(attributed, print))
+      listing = source.read(path.path(), from => Listing.read(Reader.open(from)))
+      io.with_stdout(_ => listing.write(lines => Stdout.write(lines)))
     }
     :sample(options) => {
       file = if options.symbols is some(n) { sample.synthetic(n) } else { sample.thermostat() }

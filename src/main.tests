@@ -127,9 +127,9 @@ test "an image with a damaged byte is refused or profiled" (seed: Int, position:
   var file = tangles.tangle(seed)
   file[Int(position) % file.size] = byte
   profile = Profile.new(tangles.open(file)) catch image.Damaged(_) { return }
-  map_view.write(profile.attribution, _ => {})
+  Listing.read(tangles.open(file)).write(_ => {})
   report_view.write(profile, 3, :retained, _ => {})
   tree_view.write(profile, 3, 9, _ => {})
   expect profile.retained[0] + profile.items().sum(row => row.unreachable)
-    == profile.attribution.ledger.item_sizes.sum()
+    == profile.attribution.untangled.sizes.sum()
 }

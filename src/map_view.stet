@@ -1,21 +1,123 @@
 // The map command, which lists the whole file from its first byte to its last.
 
-import ./attribution { Attribution }
+import cores
+import ./charges
+import ./image { Header, Name, Part }
+import ./layout { Layout }
+import ./ledger { Span }
+import ./reader { Reader }
+import ./source { Excerpt }
+import ./sweep
 import ./wording { SizeColumn }
 
-pub fn write<E>(attribution: Attribution, print: fn(Str) fails E) fails E {
-  sizes = SizeColumn.new(attribution.header.file_size)
-  print("offset    address   {sizes.heading("size")}  owner")
-  for span in attribution.ledger.spans {
-    address =
-      attribution.header.address_of(span.start).map(found => found.hex(8)) else "-".pad_end(8)
-    owner = match span.owner {
-      :item(item) => "{attribution.symbol_of(item).kind.name} {wording.item(attribution, item)}"
-      :padding => "padding"
-      :unexplained => "unexplained"
-      :metadata(part) => "metadata: {part.title}"
+pub type Listing {
+  header: Header,
+  modules: List<Name>,
+  layout: Layout,
+  unexplained: List<Span>,
+  names: Excerpt,
+}
+
+pub fn Listing.read(reader: Reader) -> Listing {
+  modules = reader.modules()
+  layout = Layout.read(reader)
+  reader.check_references()
+  unexplained = charges.charge(reader, layout).unexplained
+  Listing { header: reader.header, modules, layout, unexplained, names: reader.all_names() }
+}
+
+// Each window's lines are put together on any core, and passed to `add` in order.
+pub fn Listing.write(self, add: concurrent fn([u8])) {
+  add("offset    address   {SizeColumn.new(@header.file_size).heading("size")}  owner\n")
+  flash_start = @header.extent(:flash).start
+  add(@lines_between(0, flash_start))
+  _ = cores.fold(
+    List.filled_by(@layout.window_count(), window => window),
+    :in_order,
+    0,
+    window => (window, @window_lines(window)),
+    (edit _, take done) => if done.1 is some(lines) {
+      add(lines)
+    } else {
+      @write_window(done.0, add)
+    },
+  )
+
+  add(
+    @lines_between(
+      flash_start + @layout.windows[@layout.window_count()].first_run,
+      @header.file_size,
+    )
+  )
+}
+
+// Returns the lines that start in a range with no items, which is all metadata or unexplained.
+fn Listing.lines_between(self, start: Size, end: Size) -> Text {
+  var lines = List<(Size, Text)>()
+  for extent in @header.extents {
+    if extent.part is :flash or not start <= extent.start < end { continue }
+    lines.push((extent.start, @line(extent.start, extent.size(), "metadata: {extent.part.title}")))
+  }
+
+  for span in @unexplained {
+    if start <= span.start < end {
+      lines.push((span.start, @line(span.start, span.size(), "unexplained")))
+    }
+  }
+
+  lines.sorted_by(line => line.0).map(line => line.1).join("")
+}
+
+fn Listing.line(self, offset: Size, size: Int, owner: Str) -> Text {
+  address = @header.address_of(offset).map(found => found.hex(8)) else "-".pad_end(8)
+  "{offset.hex(8)}  {address}  {SizeColumn.new(@header.file_size).cell(size)}  {owner}\n"
+}
+
+type TooLong {}
+
+// Returns none if the lines are too long to hold, as very long names can make them.
+fn Listing.window_lines(self, window: Size) -> List<u8>? {
+  @fill_window(window, _ => fail TooLong {}) catch _ { return none }
+}
+
+fn Listing.write_window(self, window: Size, add: fn([u8])) { add(@fill_window(window, add)) }
+
+const max_held_bytes = 1 << 22
+
+// Returns a window's lines, apart from any that it has passed to `spill` to make room.
+fn Listing.fill_window<E>(self, window: Size, spill: fn([u8]) fails E) -> List<u8> fails E {
+  offset = @header.extent(:flash).start
+  var text = ""
+  var next_unexplained =
+    @unexplained.partition_point(span => span.start < offset + @layout.windows[window].first_run)
+  sweep.whole_runs(@layout, window, event => {
+    if text.size > max_held_bytes {
+      spill(text)
+      text.clear()
     }
 
-    print("{span.start.hex(8)}  {address}  {sizes.cell(span.size())}  {owner}")
-  }
+    match event {
+      :run(start, end, owner) => {
+        symbol = @layout.symbols[owner.position]
+        module = @modules[symbol.module]
+        label = wording.label(
+          @names.bytes(symbol.name_start, symbol.name_size),
+          @layout.alias_count(owner.position),
+          @names.bytes(module.start, module.size),
+        )
+        text.add(@line(offset + start, end - start, "{symbol.kind.name} {label}"))
+      }
+      :gap(start, end, _) => {
+        is_unexplained =
+          @unexplained.get(next_unexplained) is some(span) and span.start == offset + start
+        next_unexplained += Int(is_unexplained)
+        text.add(
+          @line(offset + start, end - start, if is_unexplained { "unexplained" } else { "padding" })
+        )
+      }
+      else => {}
+    }
+  })
+
+  text.into_bytes()
 }

@@ -21,7 +21,7 @@ pub fn Profile.new(reader: Reader) -> Profile {
   attributed = attribution.attribute(reader)
   root = u32(attributed.untangled.items.size)
   tree = dominators.build(graph_of(reader, attributed, root), root)
-  retained = tree.retained_sizes(attributed.ledger.item_sizes + [0])
+  retained = tree.retained_sizes(attributed.untangled.sizes + [0])
   Profile { attribution: attributed, tree, retained }
 }
 
@@ -53,7 +53,7 @@ fn graph_of(reader: Reader, attributed: Attribution, root: u32) -> Graph {
 
 // Returns the totals of each item, in order of address.
 pub fn Profile.items(self) -> List<Totals> {
-  sizes = @attribution.ledger.item_sizes
+  sizes = @attribution.untangled.sizes
   List.filled_by(sizes.size, number => {
     if @tree.position_of(number) is some(position) {
       Totals { number, size: sizes[number], retained: @retained[position] }
@@ -66,7 +66,7 @@ pub fn Profile.items(self) -> List<Totals> {
 // Returns the totals of each module. It retains whatever any one of its items does, counted once.
 pub fn Profile.modules(self) -> List<Totals> {
   var modules = List.filled_by(@attribution.modules.size, number => Totals { number })
-  for item, size in @attribution.ledger.item_sizes {
+  for item, size in @attribution.untangled.sizes {
     edit module = modules[@attribution.symbol_of(item).module]
     module.size += size
     if not @tree.is_reached(item) { module.unreachable += size }

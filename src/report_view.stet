@@ -2,6 +2,7 @@
 // add up.
 
 import ./attribution { Attribution }
+import ./ledger { Category }
 import ./profile { Profile, Totals }
 import ./wording { SizeColumn }
 
@@ -34,26 +35,7 @@ fn summary(attribution: Attribution) -> List<(Str, Int)> {
   // The first table that a user sees adds up to the file's length.
   claim result.sum(row => row.1) == attribution.header.file_size
 
-  ledger = attribution.ledger
-  var functions = 0, constants = 0, tables = 0
-  for item, size in ledger.item_sizes {
-    invariant functions + constants + tables == ledger.item_sizes[..item].sum()
-
-    match attribution.symbol_of(item).kind {
-      :function => functions += size
-      :constant => constants += size
-      :table => tables += size
-    }
-  }
-
-  [
-    ("functions", functions),
-    ("constants", constants),
-    ("tables", tables),
-    ("padding", ledger.padding),
-    ("unexplained", ledger.unexplained),
-    ("metadata, which isn't in flash", ledger.metadata),
-  ]
+  List.filled_by(6, i => (Category.all[i].title, attribution.ledger.totals[i]))
 }
 
 fn write_summary<E>(attribution: Attribution, print: fn(Str) fails E) fails E {
@@ -124,10 +106,10 @@ fn write_unreachable<E>(attribution: Attribution, rows: [Totals], top: Int, prin
 }
 
 fn write_unexplained<E>(attribution: Attribution, top: Int, print: fn(Str) fails E) fails E {
-  var spans = attribution.ledger.spans.filter(span => span.owner is :unexplained)
+  var spans = copy attribution.ledger.unexplained
   if spans.is_empty() { return }
   spans.sort_by_int(span => -span.size())
-  total = attribution.ledger.unexplained
+  total = attribution.ledger.totals[Int(Category.unexplained)]
   print("\nUnexplained: {total.with_noun("byte")} that nothing accounts for.")
   write_list(
     attribution,

@@ -29,7 +29,7 @@ pub fn write<E>(profile: Profile, top: Int, max_depth: Int, print: fn(Str) fails
       }
       :item(position) => {
         item = tree.nodes[position]
-        size = sizes.cell(attribution.ledger.item_sizes[item])
+        size = sizes.cell(attribution.untangled.sizes[item])
         below = Int(tree.ends[position]) - position - 1
         note = if depth == max_depth and below > 0 { "  ({below.with_commas()} below)" } else { "" }
         print(

@@ -10,7 +10,6 @@ pub data Item {
   alias_count: u32 = 0,
   start: u32,
   end: Size,
-  alignment: u32,  // The largest that any of them has.
 }
 
 // A run of addresses that one item owns.
@@ -21,6 +20,7 @@ pub data Link { from: u32, to: u32 }
 pub type Untangled {
   pub readonly items: List<Item>,         // By their starts, and longest first.
   pub readonly pieces: List<Piece> = [],  // In order of address.
+  pub readonly sizes: List<Int>,          // What each item owns.
   pub readonly containments: List<Link> = [],
   // The item that each symbol stands for. A label that no symbol covers has none.
   pub readonly item_of_symbol: List<u32?>,
@@ -35,13 +35,11 @@ pub fn untangle(layout: Layout) -> Untangled {
       :gap(_, _, _) => {}
       :item(open) => {
         symbol = layout.symbols[open.position]
-        alignment = u32(symbol.alignment())
         items.push(Item {
           symbol: symbol.number,
           position: open.position,
           start: symbol.address,
           end: open.end,
-          alignment,
         })
 
         item_of_symbol[symbol.number] = open.item
@@ -49,34 +47,19 @@ pub fn untangle(layout: Layout) -> Untangled {
       :contains(outer, inner) => containments.push(Link { from: outer.item, to: inner.item })
       :alias(position, item) => {
         items[item].alias_count += 1
-        items[item].alignment =
-          max(items[item].alignment, u32(layout.symbols[position].alignment()))
         item_of_symbol[layout.symbols[position].number] = item
       }
       :label(position, item) => { item_of_symbol[layout.symbols[position].number] = item }
     })
   }
 
-  Untangled { items, pieces, containments, item_of_symbol }
+  var sizes = List.filled(items.size, 0)
+  for piece in pieces { sizes[piece.item] += piece.end - piece.start }
+  Untangled { items, pieces, sizes, containments, item_of_symbol }
 }
 
 // Returns the item that owns the byte at an address, or none if no symbol covers it.
 pub fn Untangled.owner_at(self, address: Int) -> u32? {
   piece = try @pieces.get(@pieces.partition_point(piece => piece.end <= address))
   if piece.start <= address { piece.item } else { none }
-}
-
-// Returns the largest alignment of the items that start at an address, or 1 if none does.
-pub fn Untangled.alignment_at(self, address: Int) -> u32 {
-  var alignment = u32(1)
-  for item in @items[@first_item_from(address)..] {
-    if item.start != address { break }
-    alignment = max(alignment, item.alignment)
-  }
-
-  alignment
-}
-
-fn Untangled.first_item_from(self, address: Int) -> Int {
-  @items.partition_point(item => item.start < address)
 }

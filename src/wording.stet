@@ -9,11 +9,22 @@ pub fn name(bytes: [u8]) -> Text {
 }
 
 // Returns a label such as "memcpy +1 alias  [runtime.c]".
+pub fn label(symbol_name: [u8], alias_count: Int, module_name: [u8]) -> Text {
+  "{name(symbol_name)}{aliases(alias_count)}  [{name(module_name)}]"
+}
+
+pub fn aliases(count: Int) -> Text {
+  if count == 0 { "" } else { " +{count.with_noun("alias", "aliases")}" }
+}
+
 pub fn item(attribution: Attribution, number: Int) -> Text {
   symbol = attribution.symbol_of(number)
-  alias_count = Int(attribution.untangled.items[number].alias_count)
-  aliases = if alias_count == 0 { "" } else { " +{alias_count.with_noun("alias", "aliases")}" }
-  "{name(attribution.names.bytes(symbol.name_start, symbol.name_size))}{aliases}  [{module(attribution, symbol.module)}]"
+  module_name = attribution.modules[symbol.module]
+  label(
+    attribution.names.bytes(symbol.name_start, symbol.name_size),
+    attribution.untangled.items[number].alias_count,
+    attribution.names.bytes(module_name.start, module_name.size),
+  )
 }
 
 pub fn module(attribution: Attribution, number: Int) -> Text {
