@@ -1,6 +1,7 @@
 // The program has to print just what its plain version does, and refuse an image in the same words.
 
 import ./image
+import ./linker { Definition, Linker }
 import ./map_view { Listing }
 import ./plain/commands as plain
 import ./plain/image as plain_image
@@ -84,4 +85,13 @@ test "on images with several damaged bytes" (seed: Int, damage: [(u16, u8); 3]) 
   var file = tangles.tangle(seed)
   for (position, byte) in damage { file[Int(position) % file.size] = byte }
   expect_agreement(file, 5)
+}
+
+test "on names so long that a window's lines can't all be held" {
+  var linker = Linker.new()
+  _ = linker.add_module("m".repeat(65_535))
+  _ = linker.place(Definition { name: "f".repeat(65_535) }, 100)
+  for i in 0..40 { _ = linker.define(Definition { name: "t" }, 2 * i + 1, 1) }
+  file = linker.finish()
+  expect output(file, :map, 1 << 13) == plain_output(file, :map)
 }

@@ -5,6 +5,7 @@ import ./charges
 import ./image { Header, Name, Part }
 import ./layout { Layout }
 import ./ledger { Span }
+import ./map_lines { Lines }
 import ./reader { Reader }
 import ./source { Excerpt }
 import ./sweep
@@ -83,41 +84,40 @@ fn Listing.window_lines(self, window: Size) -> List<u8>? {
 fn Listing.write_window(self, window: Size, add: fn([u8])) { add(@fill_window(window, add)) }
 
 const max_held_bytes = 1 << 22
+const typical_symbol_bytes = 160  // An item's line, and that of some padding.
+const prefetch_distance = 8
 
 // Returns a window's lines, apart from any that it has passed to `spill` to make room.
-fn Listing.fill_window<E>(self, window: Size, spill: fn([u8]) fails E) -> List<u8> fails E {
+simd fn Listing.fill_window<E>(self, window: Size, spill: fn([u8]) fails E) -> List<u8> fails E {
+  (here, next) = (@layout.windows[window], @layout.windows[window + 1])
   offset = @header.extent(:flash).start
-  var text = ""
-  var next_unexplained =
-    @unexplained.partition_point(span => span.start < offset + @layout.windows[window].first_run)
-  sweep.whole_runs(@layout, window, event => {
-    if text.size > max_held_bytes {
-      spill(text)
-      text.clear()
-    }
+  expected_size =
+    min(typical_symbol_bytes * Int(next.first_position - here.first_position), max_held_bytes)
+  var lines = Lines.new(expected_size, offset, SizeColumn.new(@header.file_size).width)
+  var unexplained =
+    @unexplained[@unexplained.partition_point(span => span.start < offset + here.first_run)..]
+  symbols = @layout.symbols[..]
+  sweep.whole_runs(@layout, window, event => match event {
+    :run(start, end, owner) => {
+      if symbols.get(Int(owner.position) + prefetch_distance) is some(later) {
+        @names.prefetch(later.name_start)
+      }
 
-    match event {
-      :run(start, end, owner) => {
-        symbol = @layout.symbols[owner.position]
-        module = @modules[symbol.module]
-        label = wording.label(
-          @names.bytes(symbol.name_start, symbol.name_size),
-          @layout.alias_count(owner.position),
-          @names.bytes(module.start, module.size),
-        )
-        text.add(@line(offset + start, end - start, "{symbol.kind.name} {label}"))
+      symbol = symbols[owner.position]
+      alias_count = @layout.alias_count(owner.position)
+      lines.add_item(start, end - start, symbol, alias_count, @modules[symbol.module], @names)
+      if lines.size > max_held_bytes {
+        spill(lines.text())
+        lines.clear()
       }
-      :gap(start, end, _) => {
-        is_unexplained =
-          @unexplained.get(next_unexplained) is some(span) and span.start == offset + start
-        next_unexplained += Int(is_unexplained)
-        text.add(
-          @line(offset + start, end - start, if is_unexplained { "unexplained" } else { "padding" })
-        )
-      }
-      else => {}
     }
+    :gap(start, end, _) => {
+      is_unexplained = unexplained.first() is some(span) and span.start == offset + start
+      if is_unexplained { unexplained = unexplained[1..] }
+      lines.add_gap(start, end - start, is_unexplained)
+    }
+    else => {}
   })
 
-  text.into_bytes()
+  lines.finish()
 }

@@ -71,3 +71,10 @@ pub fn Excerpt.bytes(self, start: Size, size: Size) -> List<u8> {
 pub inline fn Excerpt.rest_of_page(self, start: Size) -> [u8] {
   @pages[start >> @page_bits][start & ((1 << @page_bits) - 1)..]
 }
+
+// Starts fetching the 64 bytes from a position into the cache.
+pub inline fn Excerpt.prefetch(self, start: Size) {
+  page = @pages.get(start >> @page_bits) else return
+  page.prefetch(start & ((1 << @page_bits) - 1))
+  page.prefetch((start & ((1 << @page_bits) - 1)) + 63)
+}

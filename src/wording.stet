@@ -47,7 +47,7 @@ pub fn share(part: Int, whole: Int) -> Text {
 }
 
 // A column of byte counts, which is wide enough for the whole file's.
-pub type SizeColumn { width: Int }
+pub type SizeColumn { pub readonly width: Size }
 
 pub fn SizeColumn.new(file_size: Size) -> SizeColumn {
   SizeColumn { width: max(file_size.with_commas().size, "unreachable".size) }
