@@ -5,12 +5,11 @@ import ./linker { Definition, Linker }
 import ./map_view { Listing }
 import ./plain/commands as plain
 import ./plain/image as plain_image
-import ./profile { Profile }
 import ./reader { Reader }
-import ./report_view { Order }
+import ./report_view { Order, Report }
 import ./sample
 import ./tangles
-import ./tree_view
+import ./tree_view { Drawing }
 
 type Command = report(top: Int, order: Order) | tree(top: Int, depth: Int) | map
 
@@ -37,10 +36,8 @@ fn output(file: [u8], command: Command, batch_size: Size) -> Text {
   var text = ""
   reader = Reader.open(:memory(file), batch_size)
   match command {
-    :report(top, order) =>
-      report_view.write(Profile.new(reader), top, order, line => text.add("{line}\n"))
-    :tree(top, depth) =>
-      tree_view.write(Profile.new(reader), top, depth, line => text.add("{line}\n"))
+    :report(top, order) => Report.read(reader, top, order).write(line => text.add("{line}\n"))
+    :tree(top, depth) => Drawing.read(reader, top, depth).write(line => text.add("{line}\n"))
     :map => return listed(reader)
   }
 

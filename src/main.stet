@@ -5,12 +5,11 @@ import io
 import system
 import ./image
 import ./map_view { Listing }
-import ./profile { Profile }
 import ./reader { Reader }
-import ./report_view
+import ./report_view { Report }
 import ./sample
 import ./source
-import ./tree_view
+import ./tree_view { Drawing }
 
 // Shows where the bytes of a Wren image went.
 type Command =
@@ -44,12 +43,16 @@ SampleOptions is cli.Cli { out as "-o --out" }
 fn run(command: Command) {
   match command {
     :report(path, options) => {
-      profile = source.read(path.path(), from => Profile.new(Reader.open(from)))
-      print_lines(print => report_view.write(profile, options.top, options.order, print))
+      report =
+        source.read(path.path(), from => Report.read(Reader.open(from), options.top, options.order))
+      print_lines(print => report.write(print))
     }
     :tree(path, options) => {
-      profile = source.read(path.path(), from => Profile.new(Reader.open(from)))
-      print_lines(print => tree_view.write(profile, options.top, options.depth, print))
+      drawing = source.read(
+        path.path(),
+        from => Drawing.read(Reader.open(from), options.top, options.depth),
+      )
+      print_lines(print => drawing.write(print))
     }
     :map(path) => {
       listing = source.read(path.path(), from => Listing.read(Reader.open(from)))

@@ -1,5 +1,7 @@
 // These tests run the real main on a simulated machine.
 import server/scenarios { CommandResult, read_file_bytes, run_command }
+import ./layout { Layout }
+import ./profile { Profile }
 import ./tangles
 
 // Runs a test's commands on a machine that has the thermostat's image, as fw.wren.
@@ -126,10 +128,14 @@ test "tree shows the largest branches, and says what it leaves out" with scenari
 test "an image with a damaged byte is refused or profiled" (seed: Int, position: u16, byte: u8) {
   var file = tangles.tangle(seed)
   file[Int(position) % file.size] = byte
-  profile = Profile.new(tangles.open(file)) catch image.Damaged(_) { return }
-  Listing.read(tangles.open(file)).write(_ => {})
-  report_view.write(profile, 3, :retained, _ => {})
-  tree_view.write(profile, 3, 9, _ => {})
+  reader = tangles.open(file) catch image.Damaged(_) { return }
+  profile = (Profile.read(reader, reader.modules(), Layout.read(reader))) catch image.Damaged(_) {
+    return
+  }
+
+  Listing.read(reader).write(_ => {})
+  Report.read(reader, 3, :retained).write(_ => {})
+  Drawing.read(reader, 3, 9).write(_ => {})
   expect profile.retained[0] + profile.items().sum(row => row.unreachable)
-    == profile.attribution.untangled.sizes.sum()
+    == profile.untangled.items.sum(item => Int(item.size))
 }

@@ -3,14 +3,19 @@ import ./plain/image as plain_image
 import ./sample
 import ./tangles
 
+fn profile_of(file: [u8]) -> Profile {
+  reader = tangles.open(file)
+  Profile.read(reader, reader.modules(), Layout.read(reader))
+}
+
 // Returns the size, the retained bytes and the unreachable bytes of an item of the thermostat.
 fn thermostat_item(name: Str) -> (Int, Int, Int) {
   file = sample.thermostat()
-  profile = Profile.new(tangles.open(file))
+  profile = profile_of(file)
   symbols = plain_image.decode(file).symbols
-  row = profile.items().first_where(
-    row => symbols[profile.attribution.symbol_of(row.number).number].name == name.bytes
-  ) else panic("no such item")
+  row = profile.items()
+      .first_where(row => symbols[profile.untangled.items[row.number].symbol].name == name.bytes)
+    else panic("no such item")
   (row.size, row.retained, row.unreachable)
 }
 
@@ -24,7 +29,7 @@ test thermostat_item {
 
 test "items and modules retain what the model says" (seed: Int) {
   file = tangles.tangle(seed)
-  profile = Profile.new(tangles.open(file))
+  profile = profile_of(file)
   decoded = plain_image.decode(file)
   needs = model.needs(decoded)
   live = model.reached(needs, model.outside)
@@ -34,7 +39,7 @@ test "items and modules retain what the model says" (seed: Int) {
 
   var lost_by_module = List.filled(decoded.modules.size, Set<Int>())
   for row in profile.items() {
-    item = Int(profile.attribution.untangled.items[row.number].symbol)
+    item = Int(profile.untangled.items[row.number].symbol)
     lost = model.lost_with(needs, model.outside, item)
     lost_by_module[decoded.symbols[item].module].add_all(lost)
     expect row.size == owners.count(owner => owner == item)
@@ -42,7 +47,7 @@ test "items and modules retain what the model says" (seed: Int) {
     expect row.unreachable == if live.has(item) { 0 } else { row.size }
   }
 
-  for row in profile.modules() {
+  for row in profile.module_totals() {
     own = owners.filter(owner => decoded.symbols[owner].module == row.number)
     expect row.size == own.size
     expect row.retained == owners.count(owner => lost_by_module[row.number].has(owner))
@@ -50,29 +55,42 @@ test "items and modules retain what the model says" (seed: Int) {
   }
 }
 
-// This leaves the model's piles aside, and asks what a user would.
+// Returns the symbol of each node, and the node that owns each address, going by the model.
+fn nodes_and_owners(file: [u8], profile: Profile) -> (List<plain_image.Symbol>, List<u32?>) {
+  decoded = plain_image.decode(file)
+  items = profile.untangled.items
+  owners = List.filled_by(decoded.flash.size, address => {
+    symbol = model.owner_at(decoded.symbols, address)
+    items.find_where(item => Int(item.symbol) == symbol).map(node => u32(node))
+  })
+
+  (items.map(item => decoded.symbols[item.symbol]), owners)
+}
+
+// This leaves the model's links aside, and asks what a user would.
 test "deleting what's unreachable takes no byte from a symbol that's in use" (seed: Int) {
   file = tangles.tangle(seed)
-  Profile { attribution: attributed, tree, .. } = Profile.new(tangles.open(file))
-  for node in tree.nodes[1..] {
-    symbol = attributed.symbol_of(node)
-    for address in symbol.address..symbol.address + symbol.size {
-      expect attributed.untangled.owner_at(address) is some(owner) and tree.is_reached(owner)
+  profile = profile_of(file)
+  (symbols, owners) = nodes_and_owners(file, profile)
+  for node in profile.tree.nodes[1..] {
+    for address in symbols[node].address..symbols[node].address + symbols[node].size {
+      expect owners[address] is some(owner) and profile.tree.is_reached(owner)
     }
   }
 }
 
 test "no item is credited with a byte outside it that a surviving symbol covers" (seed: Int) {
   file = tangles.tangle(seed)
-  Profile { attribution: attributed, tree, .. } = Profile.new(tangles.open(file))
-  items = attributed.untangled.items
+  profile = profile_of(file)
+  (symbols, owners) = nodes_and_owners(file, profile)
+  tree = profile.tree
   for position in 1..tree.nodes.size {
-    cut = items[tree.nodes[position]]
+    cut = symbols[tree.nodes[position]]
     credited = tree.nodes[position..tree.ends[position]]
     for survivor in tree.nodes[1..].filter(node => not credited.has(node)) {
-      for address in items[survivor].start..items[survivor].end {
-        if cut.start <= address < cut.end { continue }
-        expect attributed.untangled.owner_at(address) is some(owner) and not credited.has(owner)
+      for address in symbols[survivor].address..symbols[survivor].address + symbols[survivor].size {
+        if cut.address <= address < cut.address + cut.size { continue }
+        expect owners[address] is some(owner) and not credited.has(owner)
       }
     }
   }

@@ -36,6 +36,18 @@ pub fn Reader.all_names(self) -> Excerpt {
   @source.whole(@header.extent(:names).start, @header.extent(:names).end)
 }
 
+pub fn Reader.some_names(self, names: [Name]) -> Excerpt {
+  extent = @header.extent(:names)
+  @source.excerpt(extent.start, extent.end, names.map(name => (Size(name.start), Size(name.size))))
+}
+
+pub fn Reader.symbols_numbered(self, numbers: [u32]) -> List<Symbol> {
+  (extent, size) = (@header.extent(:symbols), Part.symbols.record_size)
+  pieces = numbers.map(number => (Size(size * number), Size(size)))
+  records = @source.excerpt(extent.start, extent.end, pieces)
+  numbers.map(number => @header.read_symbols(records.bytes(size * number, size), number)[0])
+}
+
 // Returns what `use` makes of each batch of symbols, in the table's order.
 pub fn Reader.map_symbols<R: Copy + Owned>(self, use: concurrent fn([Symbol]) -> R) -> List<R> {
   // Unlike a map, a fold always fails with the first flaw.

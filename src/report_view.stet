@@ -1,142 +1,170 @@
 // The report command. A ranking that's cut short ends with a row for the rest, so its sizes still
 // add up.
 
-import ./attribution { Attribution }
-import ./ledger { Category }
+import ./charges
+import ./image { Header }
+import ./labels { Labels }
+import ./layout { Layout }
+import ./ledger { Category, Ledger }
 import ./profile { Profile, Totals }
+import ./reader { Reader }
 import ./wording { SizeColumn }
 
 pub type Order = retained | size
 
-pub fn write<E>(profile: Profile, top: Int, order: Order, print: fn(Str) fails E) fails E {
-  attribution = profile.attribution
-  items = profile.items()
-  unreachable = items.filter(row => row.unreachable > 0)
-  write_summary(attribution, print)
-  write_items(attribution, ranked(items, order), top, print)
-  write_modules(attribution, ranked(profile.modules(), order), top, print)
-  write_unreachable(attribution, ranked(unreachable, :size), top, print)
-  write_unexplained(attribution, top, print)
+// The first rows of a ranking, and the totals of the others.
+data Ranking { rows: List<Totals>, rest_count: Int, rest_size: Int, rest_unreachable: Int }
+
+pub type Report {
+  header: Header,
+  ledger: Ledger,
+  items: Ranking,
+  modules: Ranking,
+  unreachable: Ranking,
+  unexplained: Ranking,  // These are numbered by their offsets.
+  labels: Labels,        // For the rows of `items`, and then those of `unreachable`.
+}
+  claim @ledger.totals.sum() == @header.file_size
+
+pub fn Report.read(reader: Reader, top: Int, order: Order) -> Report {
+  module_names = reader.modules()
+  layout = Layout.read(reader)
+  ledger = charges.charge(reader, layout)
+  profile = Profile.read(reader, module_names, layout)
+
+  all_items = profile.items()
+  unreachable = ranked(all_items.filter(row => row.unreachable > 0), :size, top)
+  items = ranked(all_items, order, top)
+  modules = ranked(profile.module_totals(), order, top)
+  spans = ledger.unexplained.map(span => Totals { number: span.start, size: span.size() })
+  labels = Labels.read(reader, profile, numbers(items) + numbers(unreachable), numbers(modules))
+  Report {
+    header: reader.header,
+    ledger,
+    items,
+    modules,
+    unreachable,
+    unexplained: ranked(spans, :size, top),
+    labels,
+  }
 }
 
+fn numbers(ranking: Ranking) -> List<u32> { ranking.rows.map(row => u32(row.number)) }
+
 // Rows that tie stay in order of their numbers.
-fn ranked(take rows: List<Totals>, order: Order) -> List<Totals> {
-  claim is_permutation(result, old rows)
+fn ranked(take rows: List<Totals>, order: Order, top: Int) -> Ranking {
+  claim result.rows.sum(row => row.size) + result.rest_size == (old rows).sum(row => row.size)
 
   rows.sort_by_int(row => match order {
     :retained => -row.retained
     :size => -row.size
   })
 
-  rows
+  rest = rows.split_off(min(top, rows.size))
+  Ranking {
+    rows,
+    rest_count: rest.size,
+    rest_size: rest.sum(row => row.size),
+    rest_unreachable: rest.sum(row => row.unreachable),
+  }
 }
 
-fn summary(attribution: Attribution) -> List<(Str, Int)> {
+pub fn Report.write<E>(self, print: fn(Str) fails E) fails E {
+  sizes = SizeColumn.new(@header.file_size)
+  @write_summary(sizes, print)
+  @write_items(sizes, print)
+  @write_modules(sizes, print)
+  write_list(
+    "Unreachable",
+    "no entry point leads to",
+    @unreachable,
+    sizes,
+    i => @labels.item_with_kind(@items.rows.size + i),
+    print,
+  )
+  write_list(
+    "Unexplained",
+    "nothing accounts for",
+    @unexplained,
+    sizes,
+    i => place(@header, @unexplained.rows[i].number),
+    print,
+  )
+}
+
+fn Report.summary(self) -> List<(Str, Int)> {
   // The first table that a user sees adds up to the file's length.
-  claim result.sum(row => row.1) == attribution.header.file_size
+  claim result.sum(row => row.1) == @header.file_size
 
-  List.filled_by(6, i => (Category.all[i].title, attribution.ledger.totals[i]))
+  List.filled_by(6, i => (Category.all[i].title, @ledger.totals[i]))
 }
 
-fn write_summary<E>(attribution: Attribution, print: fn(Str) fails E) fails E {
-  total = attribution.header.file_size
-  sizes = SizeColumn.new(total)
-  flash_size = attribution.header.count(:flash)
+fn Report.write_summary<E>(self, sizes: SizeColumn, print: fn(Str) fails E) fails E {
+  total = @header.file_size
+  flash_size = @header.count(:flash)
   print("The file has {total.with_noun("byte")}, and its flash has {flash_size.with_commas()}.")
   print("{sizes.heading("size")}  of file")
-  for (title, size) in summary(attribution) {
+  for (title, size) in @summary() {
     print("{sizes.cell(size)}   {wording.share(size, total)}  {title}")
   }
 }
 
-fn write_items<E>(attribution: Attribution, rows: [Totals], top: Int, print: fn(Str) fails E)
-    fails E {
-  if rows.is_empty() { return }
-  sizes = SizeColumn.new(attribution.header.file_size)
+fn Report.write_items<E>(self, sizes: SizeColumn, print: fn(Str) fails E) fails E {
+  if @items.rows.is_empty() { return }
   print("\nItems. What one retains would vanish with it.")
   print("{sizes.heading("size")}  {sizes.heading("retained")}  of flash")
-  for row in rows.first_items(top) {
-    share = wording.share(row.retained, attribution.header.count(:flash))
-    name = wording.item_with_kind(attribution, row.number)
+  for i, row in @items.rows {
+    share = wording.share(row.retained, @header.count(:flash))
+    name = @labels.item_with_kind(i)
     note = if row.unreachable > 0 { "  (unreachable)" } else { "" }
     print("{sizes.cell(row.size)}  {sizes.cell(row.retained)}    {share}  {name}{note}")
   }
 
-  if rows.size > top {
-    rest = rows[top..]
-    size = sizes.cell(rest.sum(row => row.size))
-    print("{size}  {sizes.blank()}            {wording.more(rest.size)}")
+  if @items.rest_count > 0 {
+    size = sizes.cell(@items.rest_size)
+    print("{size}  {sizes.blank()}            {wording.more(@items.rest_count)}")
   }
 }
 
-fn write_modules<E>(attribution: Attribution, rows: [Totals], top: Int, print: fn(Str) fails E)
-    fails E {
-  if rows.is_empty() { return }
-  sizes = SizeColumn.new(attribution.header.file_size)
+fn Report.write_modules<E>(self, sizes: SizeColumn, print: fn(Str) fails E) fails E {
+  if @modules.rows.is_empty() { return }
   print("\nModules. At least what one retains would vanish with it.")
   last_heading = sizes.heading("unreachable")
   print("{sizes.heading("size")}  {sizes.heading("retained")}  of flash  {last_heading}")
-  for row in rows.first_items(top) {
-    share = wording.share(row.retained, attribution.header.count(:flash))
-    name = wording.module(attribution, row.number)
+  for row in @modules.rows {
+    share = wording.share(row.retained, @header.count(:flash))
+    name = @labels.module(u32(row.number))
     unreachable = sizes.cell(row.unreachable)
     print("{sizes.cell(row.size)}  {sizes.cell(row.retained)}    {share}  {unreachable}  {name}")
   }
 
-  if rows.size > top {
-    rest = rows[top..]
-    size = sizes.cell(rest.sum(row => row.size))
-    unreachable = sizes.cell(rest.sum(row => row.unreachable))
-    print("{size}  {sizes.blank()}            {unreachable}  {wording.more(rest.size)}")
+  if @modules.rest_count > 0 {
+    size = sizes.cell(@modules.rest_size)
+    unreachable = sizes.cell(@modules.rest_unreachable)
+    print("{size}  {sizes.blank()}            {unreachable}  {wording.more(@modules.rest_count)}")
   }
 }
 
-fn write_unreachable<E>(attribution: Attribution, rows: [Totals], top: Int, print: fn(Str) fails E)
-    fails E {
-  if rows.is_empty() { return }
-  total = rows.sum(row => row.size)
-  print("\nUnreachable: {total.with_noun("byte")} that no entry point leads to.")
-  write_list(
-    attribution,
-    rows.map(row => row.size),
-    top,
-    i => wording.item_with_kind(attribution, rows[i].number),
-    print,
-  )
-}
-
-fn write_unexplained<E>(attribution: Attribution, top: Int, print: fn(Str) fails E) fails E {
-  var spans = copy attribution.ledger.unexplained
-  if spans.is_empty() { return }
-  spans.sort_by_int(span => -span.size())
-  total = attribution.ledger.totals[Int(Category.unexplained)]
-  print("\nUnexplained: {total.with_noun("byte")} that nothing accounts for.")
-  write_list(
-    attribution,
-    spans.map(span => span.size()),
-    top,
-    i => place(attribution, spans[i].start),
-    print,
-  )
-}
-
-// Writes sizes that are already ranked, each with the label for its position.
+// Writes a ranking's sizes, each with the label for its position.
 fn write_list<E>(
-  attribution: Attribution,
-  ranked_sizes: [Int],
-  top: Int,
+  title: Str,
+  reason: Str,
+  ranking: Ranking,
+  sizes: SizeColumn,
   label: fn(Int) -> Text,
   print: fn(Str) fails E,
 ) fails E {
-  sizes = SizeColumn.new(attribution.header.file_size)
-  for i, size in ranked_sizes.first_items(top) { print("{sizes.cell(size)}  {label(i)}") }
-  if ranked_sizes.size > top {
-    print("{sizes.cell(ranked_sizes[top..].sum())}  {wording.more(ranked_sizes.size - top)}")
+  if ranking.rows.is_empty() { return }
+  total = ranking.rows.sum(row => row.size) + ranking.rest_size
+  print("\n{title}: {total.with_noun("byte")} that {reason}.")
+  for i, row in ranking.rows { print("{sizes.cell(row.size)}  {label(i)}") }
+  if ranking.rest_count > 0 {
+    print("{sizes.cell(ranking.rest_size)}  {wording.more(ranking.rest_count)}")
   }
 }
 
-fn place(attribution: Attribution, offset: Size) -> Text {
-  if attribution.header.address_of(offset) is some(address) {
+fn place(header: Header, offset: Size) -> Text {
+  if header.address_of(offset) is some(address) {
     "at offset {offset.hex(8)}, which is address {address.hex(8)}"
   } else {
     "at offset {offset.hex(8)}, outside the flash"

@@ -3,7 +3,7 @@ import ./tangles
 
 fn report(file: [u8], top: Int, order: Order) -> Text {
   var text = ""
-  write(Profile.new(tangles.open(file)), top, order, line => text.add("{line}\n"))
+  Report.read(tangles.open(file), top, order).write(line => text.add("{line}\n"))
   text
 }
 

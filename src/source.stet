@@ -57,6 +57,23 @@ pub fn Source.whole(self, start: Size, end: Size) -> Excerpt {
   }
 }
 
+// Reads the pages of a range that hold some pieces of it, each of which is a start and a size.
+pub fn Source.excerpt(self, start: Size, end: Size, pieces: [(Size, Size)]) -> Excerpt {
+  page_bits = 10
+  page_count = (end - start).ceil_div(1 << page_bits)
+  if pieces.size > page_count / 4 { return @whole(start, end) }
+
+  var pages = List.filled(page_count, List<u8>())
+  for (first, size) in pieces {
+    for page in first >> page_bits..(first + size).ceil_div(1 << page_bits) {
+      at = start + (page << page_bits)
+      if pages[page].is_empty() { pages[page] = @bytes(at, min(at + (1 << page_bits), end)) }
+    }
+  }
+
+  Excerpt { page_bits, pages }
+}
+
 pub fn Excerpt.bytes(self, start: Size, size: Size) -> List<u8> {
   var bytes = List<u8>()
   while bytes.size < size {

@@ -31,3 +31,12 @@ test "a file that's rewritten while it's read is read again" {
 
   expect ends == [2, 2]
 }
+
+test "an excerpt has the pieces that it was read for" (pieces: List<(u16, u16)>) {
+  bytes = List.filled_by(80_000, i => u8(i % 251))
+  wanted = pieces.map(((start, size)) => (Size(start), Size(size % 3000)))
+  excerpt = Source.memory(bytes).excerpt(7, bytes.size, wanted)
+  for (start, size) in wanted {
+    expect excerpt.bytes(start, size) == bytes[7 + start..7 + start + size]
+  }
+}

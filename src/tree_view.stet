@@ -1,6 +1,9 @@
 // The tree command, which draws the dominator tree with the largest branches first.
 
+import ./labels { Labels }
+import ./layout { Layout }
 import ./profile { Profile }
+import ./reader { Reader }
 import ./wording { SizeColumn }
 
 // A deeper line gives its depth as a number. Otherwise a long chain of calls would take the square
@@ -8,19 +11,43 @@ import ./wording { SizeColumn }
 const max_drawn_depth = 32
 
 type Subject = item(position: u32) | rest(count: Int, retained: Int)
-
-// A line that's yet to be printed. They wait on a stack, since the tree may be too deep to recurse.
 data Line { subject: Subject, depth: Int, is_last: Bool }
 
-pub fn write<E>(profile: Profile, top: Int, max_depth: Int, print: fn(Str) fails E) fails E {
-  Profile { attribution, tree, retained } = profile
-  sizes = SizeColumn.new(attribution.header.file_size)
+pub type Drawing {
+  file_size: Size,
+  profile: Profile,
+  max_depth: Int,
+  lines: List<Line>,
+  labels: Labels,
+}
+
+pub fn Drawing.read(reader: Reader, top: Int, max_depth: Int) -> Drawing {
+  profile = Profile.read(reader, reader.modules(), Layout.read(reader))
+
+  // Lines wait on a stack, since the tree may be too deep to recurse.
+  var lines = List<Line>(), waiting = List<Line>(), items = List<u32>()
+  push_children(edit waiting, profile, 0, 1, top)
+  while waiting.pop() is some(line) {
+    lines.push(line)
+    :item(position) = line.subject else continue
+    items.push(profile.tree.nodes[position])
+    if line.depth < max_depth {
+      push_children(edit waiting, profile, position, line.depth + 1, top)
+    }
+  }
+
+  labels = Labels.read(reader, profile, items, [])
+  Drawing { file_size: reader.header.file_size, profile, max_depth, lines, labels }
+}
+
+pub fn Drawing.write<E>(self, print: fn(Str) fails E) fails E {
+  Profile { untangled, tree, retained, .. } = @profile
+  sizes = SizeColumn.new(@file_size)
   print("{sizes.heading("size")}  {sizes.heading("retained")}")
   print("{sizes.blank()}  {sizes.cell(retained[0])}  entry points")
 
-  var waiting = List<Line>(), guides = List<Str>()
-  push_children(edit waiting, profile, 0, 1, top)
-  while waiting.pop() is some(Line { subject, depth, is_last }) {
+  var guides = List<Str>(), items_drawn = 0
+  for Line { subject, depth, is_last } in @lines {
     guides.truncate(depth - 1)
     branch = draw_branch(guides, depth, is_last)
     match subject {
@@ -28,17 +55,17 @@ pub fn write<E>(profile: Profile, top: Int, max_depth: Int, print: fn(Str) fails
         print("{sizes.blank()}  {sizes.cell(bytes)}  {branch}{wording.more(count)}")
       }
       :item(position) => {
-        item = tree.nodes[position]
-        size = sizes.cell(attribution.untangled.sizes[item])
+        size = sizes.cell(untangled.items[tree.nodes[position]].size)
         below = Int(tree.ends[position]) - position - 1
-        note = if depth == max_depth and below > 0 { "  ({below.with_commas()} below)" } else { "" }
-        print(
-          "{size}  {sizes.cell(retained[position])}  {branch}{wording.item(attribution, item)}{note}"
-        )
-        if depth < max_depth {
-          guides.push(if is_last { "   " } else { "│  " })
-          push_children(edit waiting, profile, position, depth + 1, top)
+        note = if depth == @max_depth and below > 0 {
+          "  ({below.with_commas()} below)"
+        } else {
+          ""
         }
+
+        print("{size}  {sizes.cell(retained[position])}  {branch}{@labels.item(items_drawn)}{note}")
+        items_drawn += 1
+        guides.push(if is_last { "   " } else { "│  " })
       }
     }
   }

@@ -9,7 +9,7 @@ fn draw_chain(length: Size) -> List<Text> {
   if chain.first() is some(first) { linker.add_entry_point(first) }
   for i in 1..length { linker.refer(chain[i - 1], chain[i]) }
   file = linker.finish()
-  write(Profile.new(tangles.open(file)), 1, 1000, line => lines.push(line))
+  Drawing.read(tangles.open(file), 1, 1000).write(line => lines.push(line))
   lines
 }
 

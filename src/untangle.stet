@@ -1,65 +1,88 @@
-// The items, and which of them each symbol stands for.
+// The items of an image, which are numbered in order of address, and how they're related.
 
+import parallel
 import ./layout { Layout }
 import ./sweep
 
 // The symbols that have one particular range of addresses, which isn't empty.
 pub data Item {
   symbol: u32,  // The first of them in the symbol table. The rest are its aliases.
-  position: u32,
-  alias_count: u32 = 0,
-  start: u32,
-  end: Size,
+  module: u32,
+  size: u32,  // The bytes that it owns.
 }
 
-// A run of addresses that one item owns.
-pub data Piece { start: Size, end: Size, item: u32 }
-
-pub data Link { from: u32, to: u32 }
+// An item, and a symbol that it contains or that stands for it.
+pub data Link { item: u32, symbol: u32 }
 
 pub type Untangled {
-  pub readonly items: List<Item>,         // By their starts, and longest first.
-  pub readonly pieces: List<Piece> = [],  // In order of address.
-  pub readonly sizes: List<Int>,          // What each item owns.
-  pub readonly containments: List<Link> = [],
-  // The item that each symbol stands for. A label that no symbol covers has none.
-  pub readonly item_of_symbol: List<u32?>,
+  pub readonly items: List<Item>,
+  pub readonly containments: List<Link>,
+  aliases: List<Link>,  // In order of item.
+  labels: List<Link>,
+}
+
+// What a window finds, apart from its own items.
+type Findings {
+  containments: List<Link> = [],
+  aliases: List<Link> = [],
+  labels: List<Link> = [],
+  // The owner and size of each run of an earlier window's item.
+  earlier_runs: List<(u32, u32)> = [],
 }
 
 pub fn untangle(layout: Layout) -> Untangled {
-  var items = List<Item>(), pieces = List<Piece>(), containments = List<Link>()
-  var item_of_symbol = List<u32?>.filled(layout.symbols.size, none)
-  for window in 0..layout.window_count() {
-    sweep.whole_runs(layout, window, event => match event {
-      :run(start, end, owner) => pieces.push(Piece { start, end, item: owner.item })
-      :gap(_, _, _) => {}
-      :item(open) => {
-        symbol = layout.symbols[open.position]
-        items.push(Item {
-          symbol: symbol.number,
-          position: open.position,
-          start: symbol.address,
-          end: open.end,
-        })
-
-        item_of_symbol[symbol.number] = open.item
-      }
-      :contains(outer, inner) => containments.push(Link { from: outer.item, to: inner.item })
-      :alias(position, item) => {
-        items[item].alias_count += 1
-        item_of_symbol[layout.symbols[position].number] = item
-      }
-      :label(position, item) => { item_of_symbol[layout.symbols[position].number] = item }
-    })
+  var items = List.filled(layout.item_count(), Item { symbol: 0, module: 0, size: 0 })
+  bounds = layout.windows.map(window => Int(window.first_item))
+  found = parallel.map_parts(
+    edit items,
+    bounds,
+    (window, edit own) => untangle_window(layout, window, edit own),
+  )
+  for findings in found {
+    for (item, size) in findings.earlier_runs { items[item].size += size }
   }
 
-  var sizes = List.filled(items.size, 0)
-  for piece in pieces { sizes[piece.item] += piece.end - piece.start }
-  Untangled { items, pieces, sizes, containments, item_of_symbol }
+  Untangled {
+    items,
+    containments: found.flat_map(findings => findings.containments),
+    aliases: found.flat_map(findings => findings.aliases),
+    labels: found.flat_map(findings => findings.labels),
+  }
 }
 
-// Returns the item that owns the byte at an address, or none if no symbol covers it.
-pub fn Untangled.owner_at(self, address: Int) -> u32? {
-  piece = try @pieces.get(@pieces.partition_point(piece => piece.end <= address))
-  if piece.start <= address { piece.item } else { none }
+fn untangle_window(layout: Layout, window: Size, edit items: [Item]) -> Findings {
+  (symbols, first) = (layout.symbols[..], layout.windows[window].first_item)
+  var found = Findings {}
+  sweep.addresses(layout, window, event => match event {
+    :item(open) => {
+      symbol = symbols[open.position]
+      items[open.item - first] = Item { symbol: symbol.number, module: symbol.module, size: 0 }
+    }
+    :run(start, end, owner) if owner.item >= first => {
+      items[owner.item - first].size += u32(end - start)
+    }
+    :run(start, end, owner) => found.earlier_runs.push((owner.item, u32(end - start)))
+    :contains(outer, inner) =>
+      found.containments.push(Link { item: outer.item, symbol: symbols[inner.position].number })
+    :alias(position, item) => found.aliases.push(Link { item, symbol: symbols[position].number })
+    :label(position, some(item)) =>
+      found.labels.push(Link { item, symbol: symbols[position].number })
+    :label(_, none) | :gap(_, _, _) => {}
+  })
+
+  found
+}
+
+// Returns the item that each symbol stands for, or `otherwise` for a label that no symbol covers.
+pub fn Untangled.item_of_each_symbol(self, symbol_count: Size, otherwise: u32) -> List<u32> {
+  var found = List.filled(symbol_count, otherwise)
+  for number, item in @items { found[item.symbol] = u32(number) }
+  for link in @aliases { found[link.symbol] = link.item }
+  for link in @labels { found[link.symbol] = link.item }
+  found
+}
+
+pub fn Untangled.alias_count(self, item: u32) -> Size {
+  @aliases.partition_point(link => link.item <= item)
+    - @aliases.partition_point(link => link.item < item)
 }

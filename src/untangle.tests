@@ -3,7 +3,7 @@ import ./layout { WindowBits }
 import ./model
 import ./plain/image as plain
 
-fn untangle_ranges(ranges: [(Int, Int)], window_bits: WindowBits = 19) -> Untangled {
+fn lay_out(ranges: [(Int, Int)], window_bits: WindowBits = 19) -> Layout {
   symbols = List.filled_by(ranges.size, i => Symbol {
     number: u32(i),
     address: u32(ranges[i].0),
@@ -15,7 +15,7 @@ fn untangle_ranges(ranges: [(Int, Int)], window_bits: WindowBits = 19) -> Untang
     alignment_bits: 0,
   })
 
-  untangle(Layout.of(symbols, ranges.map(range => range.1).max() else 0, window_bits))
+  Layout.of(symbols, ranges.map(range => range.1).max() else 0, window_bits)
 }
 
 fn symbols_at(ranges: [(Int, Int)]) -> List<plain.Symbol> {
@@ -26,12 +26,20 @@ fn symbols_at(ranges: [(Int, Int)]) -> List<plain.Symbol> {
 }
 
 // Returns the start, the end and the symbol of each piece.
-fn pieces_of(ranges: [(Int, Int)]) -> List<(Int, Int, Int)> {
-  untangled = untangle_ranges(ranges)
-  untangled.pieces.map(piece => {
-    (Int(piece.start), Int(piece.end), Int(untangled.items[piece.item].symbol))
-  })
+fn pieces_in(layout: Layout) -> List<(Int, Int, Int)> {
+  var pieces = List<(Int, Int, Int)>()
+  for window in 0..layout.window_count() {
+    sweep.whole_runs(layout, window, event => if event is :run(start, end, owner) {
+      pieces.push((start, end, layout.symbols[owner.position].number))
+    })
+  }
+
+  pieces
 }
+
+fn pieces_of(ranges: [(Int, Int)]) -> List<(Int, Int, Int)> { pieces_in(lay_out(ranges)) }
+
+const no_item = u32(99_999)
 
 test pieces_of {
   []                       => []
@@ -45,23 +53,29 @@ test pieces_of {
 }
 
 test "a label at a function's start means the function, and not just its prologue" {
-  untangled = untangle_ranges([(0, 9), (0, 2), (0, 0), (1, 1), (2, 2), (9, 9)])
-  expect untangled.item_of_symbol == [0, 1, 0, 1, 0, none]
+  untangled = untangle(lay_out([(0, 9), (0, 2), (0, 0), (1, 1), (2, 2), (9, 9)]))
+  expect untangled.item_of_each_symbol(6, no_item) == [0, 1, 0, 1, 0, no_item]
 }
 
 fn expect_model(ranges: [(Int, Int)], flash_size: Size, window_bits: WindowBits) {
   symbols = symbols_at(ranges)
-  untangled = untangle_ranges(ranges, window_bits)
+  laid_out = lay_out(ranges, window_bits)
+  (untangled, pieces) = (untangle(laid_out), pieces_in(laid_out))
   names = untangled.items.map(item => Int(item.symbol))
-  for address in 0..=flash_size {
-    expect untangled.owner_at(address).map(item => names[item]) == model.owner_at(symbols, address)
+  owners = List.filled_by(flash_size + 1, address => model.owner_at(symbols, address))
+  for address, owner in owners {
+    expect pieces.first_where(piece => piece.0 <= address < piece.1).map(piece => piece.2) == owner
   }
 
-  for number, found in untangled.item_of_symbol {
-    expect found.map(item => names[item]) == model.item_of(symbols, number)
+  for item in untangled.items {
+    expect item.size == owners.count(owner => owner == Int(item.symbol))
   }
 
-  links = untangled.containments.map(link => (names[link.from], names[link.to]))
+  for number, found in untangled.item_of_each_symbol(ranges.size, no_item) {
+    expect names.get(found) == model.item_of(symbols, number)
+  }
+
+  links = untangled.containments.map(link => (names[link.item], Int(link.symbol)))
   expect Set.of(links) == model.containments(symbols, flash_size)
   expect links.size <= 2 * untangled.items.size
 }

@@ -1,39 +1,15 @@
 // How names and numbers look, in all the commands.
 
 import printf
-import ./attribution { Attribution }
 
 // Names come from the image, so they could hold anything, such as a terminal's escape codes.
 pub fn name(bytes: [u8]) -> Text {
   if bytes.is_empty() { "(no name)" } else { printf.replace_control_chars(bytes.utf8_lossy()) }
 }
 
-// Returns a label such as "memcpy +1 alias  [runtime.c]".
-pub fn label(symbol_name: [u8], alias_count: Int, module_name: [u8]) -> Text {
-  "{name(symbol_name)}{aliases(alias_count)}  [{name(module_name)}]"
-}
-
+// Returns what follows an item's name, as in "memcpy +1 alias".
 pub fn aliases(count: Int) -> Text {
   if count == 0 { "" } else { " +{count.with_noun("alias", "aliases")}" }
-}
-
-pub fn item(attribution: Attribution, number: Int) -> Text {
-  symbol = attribution.symbol_of(number)
-  module_name = attribution.modules[symbol.module]
-  label(
-    attribution.names.bytes(symbol.name_start, symbol.name_size),
-    attribution.untangled.items[number].alias_count,
-    attribution.names.bytes(module_name.start, module_name.size),
-  )
-}
-
-pub fn module(attribution: Attribution, number: Int) -> Text {
-  name(attribution.names.bytes(attribution.modules[number].start, attribution.modules[number].size))
-}
-
-// Returns the same with its kind, as in "table     font  [screen.c]".
-pub fn item_with_kind(attribution: Attribution, number: Int) -> Text {
-  "{attribution.symbol_of(number).kind.name.pad_end(8)}  {item(attribution, number)}"
 }
 
 // Labels the row that stands for those that were left out.
