@@ -2,11 +2,19 @@ import random
 import ./model
 import ./plain/dominators as plain
 
+// Returns the nodes that one dominates, including itself.
+fn dominated(tree: Tree, node: Int) -> List<Int> {
+  position = tree.position_of(node) else return if tree.is_leaf(node) { [node] } else { [] }
+  leaves = List
+    .filled_by(tree.positions.size, other => other)
+    .filter(other => tree.is_leaf(other) and tree.dominates_hub(position))
+  (tree.nodes[position..tree.ends[position]].map(inner => Int(inner)) + leaves).sorted()
+}
+
 test "what two nodes share is credited to neither" {
   tree = build(Graph.of(6, [(0, 1), (0, 2), (1, 3), (2, 3), (3, 4), (5, 4)]), 0)
-  retained = tree.retained_sizes([1, 10, 100, 1000, 10_000, 100_000])
-  by_node = List.filled_by(6, node => tree.position_of(node).map(position => retained[position]))
-  expect by_node == [11_111, 10, 100, 11_000, 10_000, none]
+  expect List.filled_by(6, node => dominated(tree, node))
+    == [[0, 1, 2, 3, 4], [1], [2], [3, 4], [4], []]
 }
 
 type Node = Int where 0 <= it < 8
@@ -14,10 +22,8 @@ type Node = Int where 0 <= it < 8
 test "a node dominates just what would be lost without it" (pairs: List<(Node, Node)>) {
   edges = pairs.map(((from, to)) => (Int(from), Int(to)))
   tree = build(Graph.of(8, pairs.map(((from, to)) => (u32(from), u32(to)))), 0)
-  expect tree.nodes.map(node => Int(node)).sorted() == model.reached(edges, 0).keys().sorted()
-  for position, node in tree.nodes {
-    below = tree.nodes[position..tree.ends[position]].map(inner => Int(inner))
-    expect Set.of(below) == model.lost_with(edges, 0, node)
+  for node in 0..8 {
+    expect dominated(tree, node) == model.lost_with(edges, 0, node).keys().sorted()
   }
 }
 
@@ -57,12 +63,13 @@ fn expect_agreement(node_count: Size, edges: [(u32, u32)], limits: hub_search.Li
   expected = parents_in(library.nodes, library.ends, node_count)
   graph = Graph.of(node_count, edges)
   by_hub = hub_search.find(graph, 0, limits) else panic("it has steps enough")
-  for tree in [
-    build(graph, 0),
-    Tree.new(by_hub, node_count),
-    Tree.new(semi_nca.find(graph, 0), node_count),
-  ] {
-    expect parents_in(tree.nodes, tree.ends, node_count) == expected
+  for tree in [build(graph, 0), Tree.new(by_hub), Tree.new(semi_nca.find(graph, 0))] {
+    var found = parents_in(tree.nodes, tree.ends, node_count)
+    for node, edit parent in found {
+      if tree.is_leaf(node) { parent = tree.nodes[tree.hub] }
+    }
+
+    expect found == expected
   }
 }
 

@@ -12,7 +12,7 @@
 
 import parallel
 import ./digraph { Graph }
-import ./dominators { Parents, absent }
+import ./dominators { Found, Parents, absent, leaf }
 
 // How much is done at once. The tests make these small, so that a small graph takes every path.
 pub data Limits {
@@ -31,22 +31,31 @@ const settled: u8 = 2
 inline fn region_of(head: u32) -> u8 { u8(3 + ((u64(head *% 0x9e37_79b1) * 253) >> 32)) }
 
 // Returns none if the tree is too deep for this to be quick.
-pub fn find(graph: Graph, root: u32, limits: Limits) -> Parents? {
+pub fn find(graph: Graph, root: u32, limits: Limits) -> Found? {
   hub = choose_hub(graph, root, limits.scouted)
   around = explore(graph, root, hub, graph.shape.node_count)
   hub_position = u32(around.nodes.find(hub) else panic("the hub can be reached"))
-  var search = Search.new(graph, around, hub_position)
-  search.run(graph, limits)
+  (marks, unsettled) = search(graph, around, hub_position, limits)
 
-  Search { marks, nodes, parents: search_parents, .. } = take search
-  var parents = search_parents, positions = List.filled(marks.size, absent)
-  for position, node in nodes {
-    positions[node] = u32(position)
-    is_settled = (marks[node] == settled) & (position >= around.nodes.size)
-    parents[position] = if is_settled { hub_position } else { parents[position] }
+  // The outer nodes keep their positions. After them come the unsettled ones, and their parents.
+  var positions = parallel.map(marks, mark => if mark == unseen { absent } else { leaf })
+  var nodes = copy around.nodes, parents = copy around.parents
+  for position, node in nodes { positions[node] = u32(position) }
+  for part in unsettled {
+    for Edge { from, to } in part {
+      if positions[from] == leaf {
+        positions[from] = u32(nodes.size)
+        nodes.push(from)
+        parents.push(hub_position)
+      }
+
+      positions[to] = u32(nodes.size)
+      nodes.push(to)
+      parents.push(positions[from])
+    }
   }
 
-  var doubts = inner_doubts(graph, marks, positions, parents)
+  var doubts = inner_doubts(graph, marks, positions, parents, hub_position)
   for position, node in around.nodes {
     // An edge from anywhere below the hub has the same effect on an outer node as one from the hub.
     if marks[node] == settled { doubts.push(Doubt { from: hub_position, to: u32(position) }) }
@@ -56,12 +65,12 @@ pub fn find(graph: Graph, root: u32, limits: Limits) -> Parents? {
     }
   }
 
-  if not climb(edit parents, doubts, hub_position, limits.steps_per_node * nodes.size) {
-    return none
-  }
-
-  Parents { nodes, parents }
+  max_steps = limits.steps_per_node * graph.shape.node_count
+  if not climb(edit parents, doubts, hub_position, max_steps) { return none }
+  Found { listed: Parents { nodes, parents }, hub: hub_position, positions }
 }
+
+data Edge { from: u32, to: u32 }
 
 // Returns the last of the first few nodes on the way to a distant one that cuts off nearly all.
 fn choose_hub(graph: Graph, root: u32, scouted: Size) -> u32 {
@@ -95,6 +104,31 @@ fn explore(graph: Graph, root: u32, avoided: u32, enough: Size) -> Parents {
   }
 
   Parents { nodes, parents }
+}
+
+// Returns each node's mark, and in the order that they were found, the edge that led to each node
+// that's still in a region.
+fn search(
+  graph: Graph,
+  around: Parents,
+  hub_position: u32,
+  limits: Limits,
+) -> (List<u8>, List<List<Edge>>) {
+  var state = Search.new(graph, around, hub_position)
+  state.run(graph, limits)
+  Search { marks, nodes, parents, count, .. } = take state
+  part_size = 1 << 14
+  unsettled = parallel.filled_by(count.ceil_div(part_size), part => {
+    var edges = List.filled(part_size, Edge { from: 0, to: 0 }), kept = 0
+    for position in part * part_size..min((part + 1) * part_size, count) {
+      edges[kept] = Edge { from: nodes[parents[position]], to: nodes[position] }
+      kept += Int(marks[nodes[position]] > settled)
+    }
+
+    copy edges[..kept]
+  })
+
+  (marks, unsettled)
 }
 
 // A breadth-first search of what the hub dominates. It has found the first `count` of `nodes`, and
@@ -135,9 +169,6 @@ fn Search.run(edit self, graph: Graph, limits: Limits) {
     @done += round.size
     for i, steps in shares { @follow(steps, u32(first + i * limits.share)) }
   }
-
-  @nodes.truncate(@count)
-  @parents.truncate(@count)
 }
 
 // A node that's settled by now heads a new region. One that's settled later stays in its old one.
@@ -181,7 +212,13 @@ fn Search.follow(edit self, steps: [Step], first: u32) {
 data Doubt { from: u32, to: u32 }
 
 // Returns the edges to the nodes that are still in a region, apart from those that found them.
-fn inner_doubts(graph: Graph, marks: [u8], positions: [u32], parents: [u32]) -> List<Doubt> {
+fn inner_doubts(
+  graph: Graph,
+  marks: [u8],
+  positions: [u32],
+  parents: [u32],
+  hub_position: u32,
+) -> List<Doubt> {
   parallel
     .filled_by(graph.shape.block_count(), block => {
       var doubts = List<Doubt>(), ends = [Doubt { from: 0, to: 0 }; 256], count = 0
@@ -196,7 +233,9 @@ fn inner_doubts(graph: Graph, marks: [u8], positions: [u32], parents: [u32]) -> 
 
       doubts.extend(ends[..count])
       for edit doubt in doubts {
-        doubt = Doubt { from: positions[doubt.from], to: positions[doubt.to] }
+        // An edge from a leaf has the same effect as one from the hub.
+        from = if positions[doubt.from] == leaf { hub_position } else { positions[doubt.from] }
+        doubt = Doubt { from, to: positions[doubt.to] }
       }
 
       doubts.retain(doubt => parents[doubt.to] != doubt.from)

@@ -136,6 +136,7 @@ test "an image with a damaged byte is refused or profiled" (seed: Int, position:
   Listing.read(reader).write(_ => {})
   Report.read(reader, 3, :retained).write(_ => {})
   Drawing.read(reader, 3, 9).write(_ => {})
-  expect profile.retained[0] + profile.items().sum(row => row.unreachable)
-    == profile.untangled.items.sum(item => Int(item.size))
+  items = List.filled_by(profile.untangled.items.size, number => profile.item(number))
+  expect profile.retained[profile.root()] + items.sum(row => row.unreachable)
+    == items.sum(row => row.size)
 }

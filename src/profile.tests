@@ -8,12 +8,16 @@ fn profile_of(file: [u8]) -> Profile {
   Profile.read(reader, reader.modules(), Layout.read(reader))
 }
 
+fn items_of(profile: Profile) -> List<Totals> {
+  List.filled_by(profile.untangled.items.size, number => profile.item(number))
+}
+
 // Returns the size, the retained bytes and the unreachable bytes of an item of the thermostat.
 fn thermostat_item(name: Str) -> (Int, Int, Int) {
   file = sample.thermostat()
   profile = profile_of(file)
   symbols = plain_image.decode(file).symbols
-  row = profile.items()
+  row = items_of(profile)
       .first_where(row => symbols[profile.untangled.items[row.number].symbol].name == name.bytes)
     else panic("no such item")
   (row.size, row.retained, row.unreachable)
@@ -38,7 +42,7 @@ test "items and modules retain what the model says" (seed: Int) {
     .filter_map(owner => owner)
 
   var lost_by_module = List.filled(decoded.modules.size, Set<Int>())
-  for row in profile.items() {
+  for row in items_of(profile) {
     item = Int(profile.untangled.items[row.number].symbol)
     lost = model.lost_with(needs, model.outside, item)
     lost_by_module[decoded.symbols[item].module].add_all(lost)
@@ -67,12 +71,20 @@ fn nodes_and_owners(file: [u8], profile: Profile) -> (List<plain_image.Symbol>, 
   (items.map(item => decoded.symbols[item.symbol]), owners)
 }
 
+// Returns the node at a position, and then those that it dominates.
+fn dominated(profile: Profile, position: Int) -> List<u32> {
+  tree = profile.tree
+  nodes = List.filled_by(profile.retained.size, node => u32(node))
+  tree.nodes[position..tree.ends[position]]
+    + nodes.filter(node => tree.is_leaf(node) and tree.dominates_hub(position))
+}
+
 // This leaves the model's links aside, and asks what a user would.
 test "deleting what's unreachable takes no byte from a symbol that's in use" (seed: Int) {
   file = tangles.tangle(seed)
   profile = profile_of(file)
   (symbols, owners) = nodes_and_owners(file, profile)
-  for node in profile.tree.nodes[1..] {
+  for node in dominated(profile, 0)[1..] {
     for address in symbols[node].address..symbols[node].address + symbols[node].size {
       expect owners[address] is some(owner) and profile.tree.is_reached(owner)
     }
@@ -83,11 +95,12 @@ test "no item is credited with a byte outside it that a surviving symbol covers"
   file = tangles.tangle(seed)
   profile = profile_of(file)
   (symbols, owners) = nodes_and_owners(file, profile)
-  tree = profile.tree
-  for position in 1..tree.nodes.size {
-    cut = symbols[tree.nodes[position]]
-    credited = tree.nodes[position..tree.ends[position]]
-    for survivor in tree.nodes[1..].filter(node => not credited.has(node)) {
+  reached = dominated(profile, 0)[1..].list()
+  for item in reached {
+    cut = symbols[item]
+    credited =
+      profile.tree.position_of(item).map(position => dominated(profile, position)) else [item]
+    for survivor in reached.filter(node => not credited.has(node)) {
       for address in symbols[survivor].address..symbols[survivor].address + symbols[survivor].size {
         if cut.address <= address < cut.address + cut.size { continue }
         expect owners[address] is some(owner) and not credited.has(owner)

@@ -6,14 +6,15 @@ import ./image { Header }
 import ./labels { Labels }
 import ./layout { Layout }
 import ./ledger { Category, Ledger }
-import ./profile { Profile, Totals }
+import ./profile { Profile, Tally, Totals }
+import ./ranking { number_of, rank }
 import ./reader { Reader }
 import ./wording { SizeColumn }
 
 pub type Order = retained | size
 
 // The first rows of a ranking, and the totals of the others.
-data Ranking { rows: List<Totals>, rest_count: Int, rest_size: Int, rest_unreachable: Int }
+data Ranking { rows: List<Totals>, rest_count: Int, rest_size: Int, rest_unreachable: Int = 0 }
 
 pub type Report {
   header: Header,
@@ -32,9 +33,8 @@ pub fn Report.read(reader: Reader, top: Int, order: Order) -> Report {
   ledger = charges.charge(reader, layout)
   profile = Profile.read(reader, module_names, layout)
 
-  all_items = profile.items()
-  unreachable = ranked(all_items.filter(row => row.unreachable > 0), :size, top)
-  items = ranked(all_items, order, top)
+  items = rank_items(profile, top, order)
+  unreachable = rank_unreachable(profile, top)
   modules = ranked(profile.module_totals(), order, top)
   spans = ledger.unexplained.map(span => Totals { number: span.start, size: span.size() })
   labels = Labels.read(reader, profile, numbers(items) + numbers(unreachable), numbers(modules))
@@ -50,6 +50,32 @@ pub fn Report.read(reader: Reader, top: Int, order: Order) -> Report {
 }
 
 fn numbers(ranking: Ranking) -> List<u32> { ranking.rows.map(row => u32(row.number)) }
+
+fn rank_items(profile: Profile, top: Int, order: Order) -> Ranking {
+  items = profile.untangled.items[..]
+  best = match order {
+    :retained => ranking.best(items.size, top, i => rank(profile.retained[i], u32(i)))
+    :size => ranking.best(items.size, top, i => rank(items[i].size, u32(i)))
+  }
+
+  cut_short(best.map(found => profile.item(number_of(found))), items.size, profile.total())
+}
+
+fn rank_unreachable(profile: Profile, top: Int) -> Ranking {
+  best = ranking.best(profile.untangled.items.size, top, i => {
+    size = profile.unreachable_size(i)
+    rank(size, u32(i)) * u64(Int(size > 0))
+  })
+
+  Tally { count, size } = profile.unreachable
+  cut_short(best.map(found => profile.item(number_of(found))), count, size)
+}
+
+fn cut_short(take rows: List<Totals>, count: Int, size: Int) -> Ranking {
+  claim result.rows.sum(row => row.size) + result.rest_size == size
+
+  Ranking { rest_count: count - rows.size, rest_size: size - rows.sum(row => row.size), rows }
+}
 
 // Rows that tie stay in order of their numbers.
 fn ranked(take rows: List<Totals>, order: Order, top: Int) -> Ranking {

@@ -2,13 +2,17 @@
 // works on one core, and knows each node by its position in a depth-first search.
 
 import ./digraph { Graph }
-import ./dominators { Parents, absent }
+import ./dominators { Found, Parents, absent }
 
-pub fn find(graph: Graph, root: u32) -> Parents {
+pub fn find(graph: Graph, root: u32) -> Found {
   (search, positions) = search_depth_first(graph, root)
   Parents { nodes, parents: search_parents } = take search
   semis = find_semidominators(sources_of(graph, nodes, positions), search_parents)
-  Parents { nodes, parents: find_parents(search_parents, semis) }
+  Found {
+    listed: Parents { nodes, parents: find_parents(search_parents, semis) },
+    hub: 0,
+    positions,
+  }
 }
 
 // A way to skip some levels of the dominator tree. The lengths follow the skew binary numbers, so a

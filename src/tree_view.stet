@@ -2,7 +2,8 @@
 
 import ./labels { Labels }
 import ./layout { Layout }
-import ./profile { Profile }
+import ./profile { Profile, Tally }
+import ./ranking { number_of, rank }
 import ./reader { Reader }
 import ./wording { SizeColumn }
 
@@ -10,7 +11,7 @@ import ./wording { SizeColumn }
 // of its length to draw.
 const max_drawn_depth = 32
 
-type Subject = item(position: u32) | rest(count: Int, retained: Int)
+type Subject = item(number: u32) | rest(count: Int, retained: Int)
 data Line { subject: Subject, depth: Int, is_last: Bool }
 
 pub type Drawing {
@@ -26,13 +27,13 @@ pub fn Drawing.read(reader: Reader, top: Int, max_depth: Int) -> Drawing {
 
   // Lines wait on a stack, since the tree may be too deep to recurse.
   var lines = List<Line>(), waiting = List<Line>(), items = List<u32>()
-  push_children(edit waiting, profile, 0, 1, top)
+  push_children(edit waiting, profile, profile.root(), 1, top)
   while waiting.pop() is some(line) {
     lines.push(line)
-    :item(position) = line.subject else continue
-    items.push(profile.tree.nodes[position])
+    :item(item) = line.subject else continue
+    items.push(item)
     if line.depth < max_depth {
-      push_children(edit waiting, profile, position, line.depth + 1, top)
+      push_children(edit waiting, profile, item, line.depth + 1, top)
     }
   }
 
@@ -41,10 +42,10 @@ pub fn Drawing.read(reader: Reader, top: Int, max_depth: Int) -> Drawing {
 }
 
 pub fn Drawing.write<E>(self, print: fn(Str) fails E) fails E {
-  Profile { untangled, tree, retained, .. } = @profile
+  Profile { untangled, retained, .. } = @profile
   sizes = SizeColumn.new(@file_size)
   print("{sizes.heading("size")}  {sizes.heading("retained")}")
-  print("{sizes.blank()}  {sizes.cell(retained[0])}  entry points")
+  print("{sizes.blank()}  {sizes.cell(retained[@profile.root()])}  entry points")
 
   var guides = List<Str>(), items_drawn = 0
   for Line { subject, depth, is_last } in @lines {
@@ -54,16 +55,16 @@ pub fn Drawing.write<E>(self, print: fn(Str) fails E) fails E {
       :rest(count, bytes) => {
         print("{sizes.blank()}  {sizes.cell(bytes)}  {branch}{wording.more(count)}")
       }
-      :item(position) => {
-        size = sizes.cell(untangled.items[tree.nodes[position]].size)
-        below = Int(tree.ends[position]) - position - 1
+      :item(item) => {
+        size = sizes.cell(untangled.items[item].size)
+        below = @profile.count_below(item)
         note = if depth == @max_depth and below > 0 {
           "  ({below.with_commas()} below)"
         } else {
           ""
         }
 
-        print("{size}  {sizes.cell(retained[position])}  {branch}{@labels.item(items_drawn)}{note}")
+        print("{size}  {sizes.cell(retained[item])}  {branch}{@labels.item(items_drawn)}{note}")
         items_drawn += 1
         guides.push(if is_last { "   " } else { "│  " })
       }
@@ -72,16 +73,26 @@ pub fn Drawing.write<E>(self, print: fn(Str) fails E) fails E {
 }
 
 // Pushes them in reverse, so that the largest is popped first. Ties go by address.
-fn push_children(edit waiting: List<Line>, profile: Profile, position: Int, depth: Int, top: Int) {
-  var children = profile.tree.children(position)
-  children.sort_by(child => (-profile.retained[child], profile.tree.nodes[child]))
-  if children.size > top {
-    bytes = children[top..].sum(child => profile.retained[child])
-    waiting.push(Line { subject: :rest(children.size - top, bytes), depth, is_last: true })
+fn push_children(edit waiting: List<Line>, profile: Profile, node: u32, depth: Int, top: Int) {
+  Profile { tree, retained, .. } = profile
+  position = tree.position_of(node) else return
+  children = tree.children(position)
+  var all = Tally { count: children.size, size: children.sum(child => Int(retained[child])) }
+  var shown = ranking.best(children.size, top, i => rank(retained[children[i]], children[i]))
+  if position == tree.hub {
+    all = all.plus(profile.leaves)
+    leaves =
+      ranking.best(retained.size, top, i => rank(retained[i], u32(i)) * u64(Int(tree.is_leaf(i))))
+    shown = ranking.best_of(shown + leaves, top)
   }
 
-  for i, child in reverse children.first_items(top) {
-    waiting.push(Line { subject: :item(child), depth, is_last: i == children.size - 1 })
+  if all.count > top {
+    bytes = all.size - shown.sum(found => Int(retained[number_of(found)]))
+    waiting.push(Line { subject: :rest(all.count - top, bytes), depth, is_last: true })
+  }
+
+  for i, found in reverse shown {
+    waiting.push(Line { subject: :item(number_of(found)), depth, is_last: i == all.count - 1 })
   }
 }
 
