@@ -4,7 +4,12 @@
 // kept in the block of the node that it comes from, so a few bits say which node that is, and the
 // rest are left for its target.
 
+import ./grouping
+
 const max_row_bits = 13
+
+// Any row may be read this far, so that a short one can be copied without looking at its length.
+pub const overrun = 16
 
 // How an edge is packed. A node's *row* is its place in its block.
 pub type Shape { pub readonly node_count: Size, target_bits: Bits, row_bits: Bits }
@@ -27,29 +32,18 @@ pub inline fn Shape.target_of(self, edge: u32) -> u32 { edge & u32((1 << @target
 pub type Batch { edges: List<u32>, bounds: List<u32> }
 
 // Returns a batch with an edge from each of `sources` to `target(i)`, where i is its index.
-pub inline fn Batch.new(shape: Shape, sources: [u32], target: fn(Int) -> u32) -> Batch {
-  var bounds = List.filled(shape.block_count() + 1, u32(0))
-  for source in sources { bounds[shape.block_of(source)] += 1 }
-  add_up(edit bounds)
-
+pub simd fn Batch.new(shape: Shape, sources: [u32], target: fn(Int) -> u32) -> Batch {
   var edges = List.filled(sources.size, u32(0))
-  for i, source in sources {
-    edit bound = bounds[shape.block_of(source)]
-    bound -= 1
-    edges[bound] = (shape.row_of(source) << shape.target_bits) | target(i)
-  }
+  bounds = grouping.sort(
+    sources,
+    shape.block_count(),
+    source => shape.block_of(source),
+    (i, place) => {
+      edges[place] = u32((u64(shape.row_of(sources[i])) << shape.target_bits) | target(i))
+    },
+  )
 
   Batch { edges, bounds }
-}
-
-// Turns the sizes of some groups into where each one ends. Filling each group from its end then
-// leaves where each one starts.
-pub inline fn add_up(edit counts: [u32]) {
-  var total = u32(0)
-  for edit count in counts {
-    total += count
-    count = total
-  }
 }
 
 // A row's edges are `edges[bounds[row]..bounds[row + 1]]`.
@@ -60,7 +54,7 @@ pub type Builder { shape: Shape, blocks: List<Block> }
 pub fn Builder.new(shape: Shape, expected_edges: Size) -> Builder {
   var blocks = List.filled(shape.block_count(), Block {})
   share = (expected_edges << shape.row_bits) / max(shape.node_count, 1 << shape.row_bits)
-  for edit block in blocks { block.edges.reserve_exact(share + share / 16) }
+  for edit block in blocks { block.edges.reserve_exact(share + share / 16 + overrun) }
   Builder { shape, blocks }
 }
 
@@ -78,23 +72,19 @@ pub fn Builder.finish(take self, node_of: [u32]) -> Graph {
   Graph { shape, blocks }
 }
 
-fn Block.sort(edit self, shape: Shape, node_of: [u32]) {
+simd fn Block.sort(edit self, shape: Shape, node_of: [u32]) {
+  unsorted = @edges.map(edge => (edge ^ shape.target_of(edge)) | node_of[shape.target_of(edge)])
   var bounds = List.filled((1 << shape.row_bits) + 1, u32(0))
-  var unsorted = List.filled(@edges.size, u32(0))
+  for edge in unsorted { bounds[edge >> shape.target_bits] += 1 }
+  grouping.add_up(edit bounds)
   edit edges = @edges[..]
-  for i, edge in edges {
-    target = shape.target_of(edge)
-    unsorted[i] = (edge ^ target) | node_of[target]
-    bounds[edge >> shape.target_bits] += 1
+  for i, edge in unsorted {
+    // Stores that miss the cache would otherwise wait for each other.
+    if unsorted.get(i + 16) is some(later) { edges.prefetch(bounds[later >> shape.target_bits]) }
+    edges[grouping.take_place(edit bounds[edge >> shape.target_bits])] = edge
   }
 
-  add_up(edit bounds)
-  for edge in unsorted {
-    edit bound = bounds[edge >> shape.target_bits]
-    bound -= 1
-    edges[bound] = edge
-  }
-
+  @edges.grow_by(overrun, 0)
   @bounds = bounds
 }
 
@@ -118,7 +108,14 @@ pub inline fn Graph.edges_from(self, node: u32) -> [u32] {
 pub inline fn Graph.each_edge_in(self, block: Int, visit: fn(u32, u32)) {
   shape = @shape
   first = u32(block << shape.row_bits)
-  for edge in @blocks[block].edges {
+  for edge in @blocks[block].edges[..@blocks[block].edges.size - overrun] {
     visit(first | (edge >> shape.target_bits), shape.target_of(edge))
   }
+}
+
+// Returns how many edges leave a node, and those edges followed by at least `overrun` others.
+pub inline fn Graph.padded_edges_from(self, node: u32) -> (Size, [u32]) {
+  block = @blocks[@shape.block_of(node)]
+  row = Int(@shape.row_of(node))
+  (block.bounds[row + 1] - block.bounds[row], block.edges[block.bounds[row]..])
 }

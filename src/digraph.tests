@@ -14,5 +14,5 @@ test "each edge is kept with the node that it comes from" (pairs: List<(u16, u16
       == edges.filter(edge => edge.0 == from).map(edge => edge.1 / 2).sorted()
   }
 
-  expect graph.blocks.sum(block => block.edges.size) == edges.size
+  expect graph.blocks.sum(block => block.edges.size - overrun) == edges.size
 }

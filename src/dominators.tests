@@ -73,8 +73,8 @@ fn expect_agreement(node_count: Size, edges: [(u32, u32)], limits: hub_search.Li
   }
 }
 
-fn small_limits(scouted: Size, round: Size) -> hub_search.Limits {
-  hub_search.Limits { scouted, round, share: 3, steps_per_node: 1_000_000 }
+fn small_limits(scouted: Size, batch_size: Size) -> hub_search.Limits {
+  hub_search.Limits { scouted, batch_size, steps_per_node: 1_000_000 }
 }
 
 test "each method finds the tree that the graph library does" (seed: Int, size: u8, limit: u8) {

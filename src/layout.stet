@@ -1,7 +1,7 @@
 // The symbols in order of address, in *windows* of flash that cores can work on separately.
 
 import parallel
-import ./digraph { add_up }
+import ./grouping
 import ./image { Symbol }
 import ./reader { Reader }
 
@@ -93,18 +93,14 @@ const blank = Symbol {
 // Some symbols, grouped by window, and otherwise in the table's order.
 type Batch { symbols: List<Symbol>, bounds: List<u32> }
 
-fn Batch.new(symbols: [Symbol], window_bits: WindowBits, window_count: Size) -> Batch {
-  var bounds = List.filled(window_count + 1, u32(0))
-  for symbol in symbols { bounds[symbol.address >> window_bits] += 1 }
-  add_up(edit bounds)
-
+simd fn Batch.new(symbols: [Symbol], window_bits: WindowBits, window_count: Size) -> Batch {
   var grouped = List.filled(symbols.size, blank)
-  for symbol in reverse symbols {
-    edit bound = bounds[symbol.address >> window_bits]
-    bound -= 1
-    grouped[bound] = symbol
-  }
-
+  bounds = grouping.sort(
+    symbols,
+    window_count,
+    symbol => symbol.address >> window_bits,
+    (i, place) => { grouped[place] = symbols[i] },
+  )
   Batch { symbols: grouped, bounds }
 }
 
@@ -114,21 +110,23 @@ const max_insertion_run = 32
 
 // Spreads a window's symbols into more bins than there are symbols, which leaves little to sort.
 // Every step is stable, so that aliases stay in the table's order.
-fn sort_into(edit sorted: [Symbol], parts: [[Symbol]], window_bits: WindowBits) {
+simd fn sort_into(edit sorted: [Symbol], parts: [[Symbol]], window_bits: WindowBits) {
   bin_bits = min(u64(sorted.size).bit_width() + 1, window_bits)
   (shift, mask) = (window_bits - bin_bits, u32((1 << bin_bits) - 1))
   var bounds = List.filled(1 << bin_bits, u32(0))
-  for part in parts {
+  for i, part in parts {
+    if parts.get(i + 1) is some(next) {
+      for k in 0..next.size by 2 { next.prefetch(k) }
+    }
+
     for symbol in part { bounds[(symbol.address >> shift) & mask] += 1 }
   }
 
-  is_crowded = bounds.any(count => count > max_insertion_run)
-  add_up(edit bounds)
+  is_crowded = (bounds.max() else 0) > max_insertion_run
+  grouping.add_up(edit bounds)
   for part in reverse parts {
     for symbol in reverse part {
-      edit bound = bounds[(symbol.address >> shift) & mask]
-      bound -= 1
-      sorted[bound] = symbol
+      sorted[grouping.take_place(edit bounds[(symbol.address >> shift) & mask])] = symbol
     }
   }
 
