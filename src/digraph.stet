@@ -73,11 +73,16 @@ pub fn Builder.finish(take self, node_of: [u32]) -> Graph {
 }
 
 simd fn Block.sort(edit self, shape: Shape, node_of: [u32]) {
-  unsorted = @edges.map(edge => (edge ^ shape.target_of(edge)) | node_of[shape.target_of(edge)])
-  var bounds = List.filled((1 << shape.row_bits) + 1, u32(0))
-  for edge in unsorted { bounds[edge >> shape.target_bits] += 1 }
-  grouping.add_up(edit bounds)
   edit edges = @edges[..]
+  var unsorted = List.filled(edges.size, u32(0))
+  var bounds = List.filled((1 << shape.row_bits) + 1, u32(0))
+  for i, edge in edges {
+    target = shape.target_of(edge)
+    unsorted[i] = (edge ^ target) | node_of[target]
+    bounds[edge >> shape.target_bits] += 1
+  }
+
+  grouping.add_up(edit bounds)
   for i, edge in unsorted {
     // Stores that miss the cache would otherwise wait for each other.
     if unsorted.get(i + 16) is some(later) { edges.prefetch(bounds[later >> shape.target_bits]) }

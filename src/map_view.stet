@@ -111,7 +111,7 @@ simd fn Listing.fill_window<E>(self, window: Size, spill: fn([u8]) fails E) -> L
         lines.clear()
       }
     }
-    :gap(start, end, _) => {
+    :gap(start, end, _) if start < end => {
       is_unexplained = unexplained.first() is some(span) and span.start == offset + start
       if is_unexplained { unexplained = unexplained[1..] }
       lines.add_gap(start, end - start, is_unexplained)

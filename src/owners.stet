@@ -1,6 +1,7 @@
 // An index of who owns each address. There's a lookup for each reference, at addresses in no order,
 // so it's made to cost one cache line and no branch that's hard to predict.
 
+import masks
 import parallel
 import ./image
 import ./layout { Layout }
@@ -15,7 +16,7 @@ const max_block_bits = 16 - code_bits
 
 // Any code between these is an item's number, less the block's base.
 const nobody = 0
-const listed = (1 << code_bits) - 1  // The line can't say, so look in the exceptions.
+const listed = (1 << code_bits) - 2  // The line can't say, so look in the exceptions.
 
 // A block's base leaves this many codes for items that started earlier than its first.
 const look_back = 16
@@ -38,7 +39,7 @@ pub fn Owners.new(layout: Layout) -> Owners {
   typical_size = 6 * (window_count << window_bits) / max(Int(layout.item_count()), 1)
   block_bits = min(u64(typical_size).bit_width(), min(window_bits, max_block_bits))
   per_window = 1 << (window_bits - block_bits)
-  var lines = List.filled(window_count * per_window, [u16(0); line_size])
+  var lines = List.filled(window_count * per_window, [u16.max_value(); line_size])
   var bases = List.filled(lines.size, i32(0))
   var exceptions = List.filled(window_count, List<Run>())
   parallel.each_index(window_count, window => {
@@ -65,7 +66,11 @@ fn fill(
   require 0 <= block_bits <= max_block_bits
 
   origin = window << layout.window_bits
-  var exceptions = List<Run>(), used = 0, newest = Int(layout.windows[window].first_item)
+  block_size = 1 << block_bits
+  var exceptions = List<Run>(), newest = Int(layout.windows[window].first_item)
+
+  // The line that's being filled has `used` entries, and is for the addresses up to `limit`.
+  var block = -1, limit = origin, used: Size = 0, base = 0
   sweep.addresses(layout, window, event => {
     (start, end, item) = match event {
       :run(start, end, owner) => (start, end, Int(owner.item))
@@ -74,27 +79,29 @@ fn fill(
     }
 
     newest = max(newest, item)
-    var at = start - origin, is_listed = false
-    while at < end - origin {
-      (block, offset) = (at >> block_bits, at & ((1 << block_bits) - 1))
-      if offset == 0 { (used, bases[block]) = (0, i32(newest - look_back)) }
+    var is_listed = false, offset = start - (limit - block_size)
+    loop {
+      if offset < block_size {
+        // A line's last entry stands for all that don't fit. An empty gap's is overwritten.
+        near = item - base
+        code = if used >= line_size - 1 {
+          listed
+        } else if item < 0 {
+          nobody
+        } else if nobody < near < listed {
+          near
+        } else {
+          listed
+        }
 
-      // A line's last entry stands for all that don't fit.
-      near = item - bases[block]
-      code = if used >= line_size - 1 {
-        listed
-      } else if item < 0 {
-        nobody
-      } else if nobody < near < listed {
-        near
-      } else {
-        listed
+        if used < line_size { lines[block][used] = u16((offset << code_bits) | code) }
+        used += Int(start < end)
+        is_listed |= code == listed
       }
 
-      if used < line_size { lines[block][used] = u16((offset << code_bits) | code) }
-      used += 1
-      is_listed |= code == listed
-      at = (block + 1) << block_bits
+      if end <= limit { break }
+      (block, limit, used, base, offset) = (block + 1, limit + block_size, 0, newest - look_back, 0)
+      bases[block] = i32(base)
     }
 
     if is_listed and item >= 0 {
@@ -134,13 +141,10 @@ pub simd fn Owners.of_sites(self, references: [u8], otherwise: u32) -> List<u32>
   owners
 }
 
-// Finds the greatest entry that starts at or before the offset. The difference from any later entry
-// is meant to wrap, since that makes it too large to be chosen. Unused entries are 0.
+// Finds the last entry that starts at or before the offset. An unused one is greater than any key.
 inline fn code_at(line: Line, offset: Int) -> Int {
   key = u16((offset << code_bits) | listed)
-  var nearest = u16.max_value()
-  for k in 0..line_size { nearest = min(nearest, key -% line[k]) }
-  Int(key -% nearest) & listed
+  Int(line[masks.bitmask_x32(k => line[k] <= key).count_ones() - 1]) & ((1 << code_bits) - 1)
 }
 
 fn Owners.exception_at(self, address: u32) -> u32? {

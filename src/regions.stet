@@ -30,11 +30,13 @@ pub data Findings {
   doubts: List<Edge>,          // The other edges that lead to those nodes.
 }
 
-// An edge on its way to a part. `arrival` has the target's place in the part, and then a byte for
-// the region that the edge comes from.
-data Step { from: u32, arrival: u32 }
+// An edge on its way to a part. It has 28 bits for each end, which is enough for all the symbols
+// that an image can hold, and then a byte for the region that it comes from.
+type Step = u64
 
-inline fn Step.row(self) -> u32 { @arrival >> 8 }
+inline fn step_from(from: u32, region: u8) -> Step { (u64(from) << 36) | region }
+inline fn source_of(step: Step) -> u32 { u32(step >> 36) }
+inline fn target_of(step: Step) -> u32 { u32((step >> 8) & 0xfff_ffff) }
 
 // The steps for part p are `steps[bounds[p]..bounds[p + 1]]`.
 type Outbox { steps: List<Step>, bounds: List<u32> }
@@ -65,61 +67,73 @@ pub fn search(graph: Graph, hub: u32, outer_nodes: [u32], batch_size: Size) -> L
   })
 
   for node in outer_nodes { parts[node >> bits].marks[Int(node) % (1 << bits)] = outer }
-  var outboxes: List<Outbox> = [send(graph, division, [hub], [settled])]
+  from_hub = steps_from(graph, [hub], [settled])
+  var outboxes: List<Outbox> = [Outbox.new(from_hub, division)]
   each_part = List.filled_by(parts.size + 1, part => part)
-  for _ in 0..512 + 4 * node_count / batch_size {
+  var round = 0
+  while round < 256 + 2 * parts.sum(part => part.sent) / batch_size {
     sent = parallel.map_parts(edit parts, each_part, (number, edit one) => {
       one[0].receive(outboxes, number)
-      one[0].send_some(graph, division, batch_size)
+      one[0].send(graph, division, batch_size)
     })
 
     outboxes = sent.into_filtered(outbox => not outbox.bounds.is_empty())
     if outboxes.is_empty() { return parallel.map(parts, part => part.findings()) }
+    round += 1
   }
 
   none
 }
 
-// Which way a step goes can't be predicted, so it's stored in both lists, and kept in at most one.
-simd fn Part.receive(edit self, outboxes: [Outbox], number: Int) {
+fn Part.receive(edit self, outboxes: [Outbox], number: Int) {
   inboxes = outboxes.map(outbox => outbox.steps[outbox.bounds[number]..outbox.bounds[number + 1]])
-  for steps in inboxes { steps.prefetch(0) }
-  var found = List.filled(inboxes.sum(steps => steps.size), Step { from: 0, arrival: 0 })
-  var doubts = List.filled(found.size, Step { from: 0, arrival: 0 })
-  var found_count: Size = 0, doubt_count: Size = 0
-  edit marks = @marks[..]
   for steps in inboxes {
-    for step in steps {
-      (mark, region) = (marks[step.row()], u8.wrap(step.arrival))
-      marks[step.row()] = if (mark == unseen) | (mark == region) { region } else { settled }
-      (found[found_count], doubts[doubt_count]) = (step, step)
-      found_count += Int(mark == unseen)
-      doubt_count += Int(mark == region)
-    }
+    for i in 0..steps.size by 8 { steps.prefetch(i) }
+  }
+
+  @follow(inboxes.flat_map(steps => steps.list()))
+  @round_ends.push(u32(@found.size))
+}
+
+// Which way a step goes can't be predicted, so it's stored in both lists, and kept in at most one.
+simd fn Part.follow(edit self, take steps: List<Step>) {
+  var found = List.filled(steps.size, u64(0)), found_count: Size = 0, doubt_count: Size = 0
+  first = @first
+  edit marks = @marks[..]
+  for i in 0..steps.size {
+    step = steps[i]
+    edit mark = marks[target_of(step) - first]
+    (was, region) = (copy mark, u8.wrap(step))
+    mark = if (was == unseen) | (was == region) { region } else { settled }
+    (found[found_count], steps[doubt_count]) = (step, step)
+    found_count += Int(was == unseen)
+    doubt_count += Int(was == region)
   }
 
   @found.extend(found[..found_count])
-  @round_ends.push(u32(@found.size))
-  @doubts.extend(doubts[..keep_unsettled(edit doubts[..doubt_count], @marks)])
+  steps.truncate(doubt_count)
+  @doubts.extend(@unsettled(steps))
 }
 
-// Moves the steps whose targets are unsettled to the front, and returns how many there are.
-inline fn keep_unsettled(edit steps: [Step], marks: [u8]) -> Size {
+// Returns the steps whose targets are unsettled.
+fn Part.unsettled(self, take steps: List<Step>) -> List<Step> {
   var kept: Size = 0
   for i in 0..steps.size {
-    step = copy steps[i]
+    step = steps[i]
     steps[kept] = step
-    kept += Int(marks[step.row()] != settled)
+    kept += Int(@marks[target_of(step) - @first] != settled)
   }
 
-  kept
+  steps.truncate(kept)
+  steps
 }
 
-// Returns an outbox with no bounds if the part has no nodes waiting.
-fn Part.send_some(edit self, graph: Graph, division: Division, batch_size: Size) -> Outbox {
-  waiting = @found[@sent..].first_items(batch_size)
-  if waiting.is_empty() { return Outbox { steps: [], bounds: [] } }
-  nodes = waiting.map(step => @first + step.row())
+// Follows the edges of some of the nodes that are waiting, and returns those that leave the part.
+// The outbox has no bounds if none were waiting.
+simd fn Part.send(edit self, graph: Graph, division: Division, batch_size: Size) -> Outbox {
+  nodes = @found[@sent..].first_items(batch_size).map(step => target_of(step))
+  if nodes.is_empty() { return Outbox { steps: [], bounds: [] } }
+  @sent += nodes.size
 
   // A node that's settled by now heads a new region. One that's settled later stays in its old one.
   regions = nodes.map(node => {
@@ -127,73 +141,72 @@ fn Part.send_some(edit self, graph: Graph, division: Division, batch_size: Size)
     if mark == settled { own } else { mark }
   })
 
-  @sent += nodes.size
-  send(graph, division, nodes, regions)
+  var steps = steps_from(graph, nodes, regions), leaving = List.filled(steps.size, u64(0))
+  var kept: Size = 0
+  number = @first >> division.bits
+  for i in 0..steps.size {
+    step = steps[i]
+    (steps[kept], leaving[i - kept]) = (step, step)
+    kept += Int((target_of(step) >> division.bits) == number)
+  }
+
+  outbox = Outbox.new(leaving[..steps.size - kept], division)
+  steps.truncate(kept)
+  @follow(steps)
+  outbox
+}
+
+simd fn Outbox.new(steps: [Step], division: Division) -> Outbox {
+  var grouped = List.filled(steps.size, u64(0))
+  bounds = grouping.sort(
+    steps,
+    division.count,
+    step => target_of(step) >> division.bits,
+    (i, place) => { grouped[place] = steps[i] },
+  )
+  Outbox { steps: grouped, bounds }
 }
 
 const prefetch_distance = 12
 
-simd fn send(graph: Graph, division: Division, nodes: [u32], regions: [u8]) -> Outbox {
+// Rows are short, so a loop over each would be mispredicted. A fixed number are copied instead.
+simd fn steps_from(graph: Graph, nodes: [u32], regions: [u8]) -> List<Step> {
   shape = graph.shape
   rows = nodes.map(node => graph.padded_edges_from(node))
-  count = rows.sum(row => row.0)
-
-  // Rows are short, so a loop over each would be mispredicted. They're joined into one instead.
-  var targets = List.filled(count + overrun, u32(0)), sources = List.filled(count + overrun, u32(0))
-  var at: Size = 0
+  var steps = List.filled(rows.sum(row => row.0) + overrun, u64(0)), count: Size = 0
   for i, (size, edges) in rows {
     if rows.get(i + prefetch_distance) is some(later) {
       later.1.prefetch(0)
       later.1.prefetch(overrun - 1)
     }
 
+    start = step_from(nodes[i], regions[i])
     var done: Size = 0
     loop {
-      var piece = [u32(0); overrun]
+      var piece = [u64(0); overrun]
       from = edges[done..done + overrun]
-      edit some_targets = targets[at + done..at + done + overrun]
-      edit some_sources = sources[at + done..at + done + overrun]
-      for k in 0..overrun { piece[k] = shape.target_of(from[k]) }
-      for k in 0..overrun { some_targets[k] = piece[k] }
-      for k in 0..overrun { some_sources[k] = u32(i) }
+      edit to = steps[count + done..count + done + overrun]
+      for k in 0..overrun { piece[k] = start | (u64(shape.target_of(from[k])) << 8) }
+      for k in 0..overrun { to[k] = piece[k] }
       done += overrun
       if done >= size { break }
     }
 
-    at += size
+    count += size
   }
 
-  var steps = List.filled(count, Step { from: 0, arrival: 0 })
-  row_mask = u32((1 << division.bits) - 1)
-  bounds = grouping.sort(
-    targets[..count],
-    division.count,
-    target => target >> division.bits,
-    (i, place) => {
-      steps[place] = Step {
-        from: nodes[sources[i]],
-        arrival: ((targets[i] & row_mask) << 8) | regions[sources[i]],
-      }
-    },
-  )
-
-  Outbox { steps, bounds }
+  steps.truncate(count)
+  steps
 }
 
 fn Part.findings(self) -> Findings {
   var finders = List<(u32, Edge)>(), start = u32(0)
   for round, end in @round_ends {
-    for edge in @unsettled(@found[start..end]) { finders.push((u32(round), edge)) }
+    for step in @unsettled(copy @found[start..end]) { finders.push((u32(round), edge_of(step))) }
     start = end
   }
 
-  Findings { marks: @marks, finders, doubts: @unsettled(@doubts) }
+  Findings { marks: @marks, finders, doubts: @unsettled(@doubts).map(step => edge_of(step)) }
 }
 
-fn Part.unsettled(self, steps: [Step]) -> List<Edge> {
-  var kept = copy steps
-  kept[..keep_unsettled(edit kept, @marks)].map(step => Edge {
-    from: step.from,
-    to: @first + step.row(),
-  })
-}
+inline fn edge_of(step: Step) -> Edge { Edge { from: source_of(step), to: target_of(step) } }

@@ -8,11 +8,13 @@
 // An item that a later one outlasts will never own another byte, or be next to a new item, so it's
 // dropped from the pile at once. What's left is a stack whose top always ends first.
 
+import ./image { Symbol }
 import ./layout { Carried, Layout, Open }
 
 pub type Event =
   | run(start: Size, end: Size, owner: Open)
-  | gap(start: Size, end: Size, next_position: Size)  // No symbol covers these bytes.
+  // No symbol covers these bytes. It may be empty, since a branch for that would be mispredicted.
+  | gap(start: Size, end: Size, next_position: Size)
   | item(Open)
   | contains(outer: Open, inner: Open)
   | alias(position: Size, item: u32)
@@ -46,7 +48,10 @@ inline fn sweep<E>(layout: Layout, window: Size, from: Size, to: Size, visit: fn
 
   // The last item, and the longest one that starts where it does.
   var last_start = -1, last_size = u32(0), longest = u32(0)
-  for position in Int(layout.windows[window].first_position)..symbols.size {
+  var next_position = Int(layout.windows[window].first_position)
+  while next_position < symbols.size {
+    position = next_position
+    next_position += 1
     symbol = symbols[position]
     start = Int(symbol.address)
     while top.end <= start {
@@ -56,6 +61,22 @@ inline fn sweep<E>(layout: Layout, window: Size, from: Size, to: Size, visit: fn
       }
 
       top = pop(edit below, edit carried, layout.carried)
+    }
+
+    // Most items overlap nothing, and need no pile.
+    if top.end == nobody.end and is_alone(symbols, position) {
+      var alone = position
+      loop {
+        open = Open { end: symbols[alone].end(), item: next_item, position: u32(alone) }
+        visit(:item(open))
+        visit(:gap(address, symbols[alone].address, alone))
+        visit(:run(symbols[alone].address, open.end, open))
+        (address, next_item, alone) = (open.end, next_item + 1, alone + 1)
+        if not is_alone(symbols, alone) { break }
+      }
+
+      next_position = alone
+      continue
     }
 
     if symbol.size == 0 {
@@ -111,6 +132,13 @@ inline fn sweep<E>(layout: Layout, window: Size, from: Size, to: Size, visit: fn
     address = max(address, end)
     top = pop(edit below, edit carried, layout.carried)
   }
+}
+
+// Whether a symbol is an item that ends before the next symbol of its window starts.
+inline fn is_alone(symbols: [Symbol], position: Int) -> Bool {
+  position + 1 < symbols.size
+    and symbols[position].size > 0
+    and symbols[position].end() <= symbols[position + 1].address
 }
 
 // The window's own part of the pile is above what was carried into it.
