@@ -56,7 +56,7 @@ fn run(command: Command) {
     }
     :map(path) => {
       listing = source.read(path.path(), from => Listing.read(Reader.open(from)))
-      io.with_stdout(_ => listing.write(lines => Stdout.write(lines)))
+      listing.write(lines => io.with_stdout(add => add(lines)))
     }
     :sample(options) => {
       file = if options.symbols is some(n) { sample.synthetic(n) } else { sample.thermostat() }

@@ -28,7 +28,7 @@ pub fn Listing.read(reader: Reader) -> Listing {
 }
 
 // Each window's lines are put together on any core, and passed to `add` in order.
-pub fn Listing.write(self, add: concurrent fn([u8])) {
+pub fn Listing.write<E: Copy>(self, add: concurrent fn([u8]) fails E) fails E {
   add("offset    address   {SizeColumn.new(@header.file_size).heading("size")}  owner\n")
   flash_start = @header.extent(:flash).start
   add(@lines_between(0, flash_start))
@@ -81,11 +81,13 @@ fn Listing.window_lines(self, window: Size) -> List<u8>? {
   @fill_window(window, _ => fail TooLong {}) catch _ { return none }
 }
 
-fn Listing.write_window(self, window: Size, add: fn([u8])) { add(@fill_window(window, add)) }
+fn Listing.write_window<E>(self, window: Size, add: fn([u8]) fails E) fails E {
+  add(@fill_window(window, add))
+}
 
 const max_held_bytes = 1 << 22
 const typical_symbol_bytes = 160  // An item's line, and that of some padding.
-const prefetch_distance = 8
+const prefetch_distance = 16
 
 // Returns a window's lines, apart from any that it has passed to `spill` to make room.
 simd fn Listing.fill_window<E>(self, window: Size, spill: fn([u8]) fails E) -> List<u8> fails E {

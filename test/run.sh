@@ -27,11 +27,17 @@ expect_exit 0 "$PROGRAM" map fw.wren
 expect_text out '300  unexplained'
 
 # A large file is read in pieces, and a pipe is read whole.
-expect_exit 0 "$PROGRAM" sample -o large.wren --symbols 50000
+expect_exit 0 "$PROGRAM" sample -o large.wren --symbols 500000
 for command in report tree map; do
   expect_exit 0 "$PROGRAM" $command large.wren
   cat large.wren | "$PROGRAM" $command /dev/stdin | cmp - out
 done
+
+# Output that can't be written is reported, however much of it there is.
+if [ -w /dev/full ]; then
+  expect_exit 2 sh -c '"$PROGRAM" map large.wren > /dev/full'
+  expect_text err 'the disk is full'
+fi
 
 head -c 17000 fw.wren > short.wren
 expect_exit 1 "$PROGRAM" report short.wren
