@@ -33,7 +33,7 @@ pub type WindowBits = Int where 0 <= it <= max_window_bits
 
 pub fn Layout.read(reader: Reader) -> Layout {
   flash_size = reader.header.count(:flash)
-  typical_size = flash_size * reader.batch_size / 2 / max(reader.header.count(:symbols), 1)
+  typical_size = flash_size * reader.batch_size / 4 / max(reader.header.count(:symbols), 1)
   window_bits: WindowBits = min(u64(typical_size).bit_width(), max_window_bits)
   count = (flash_size >> window_bits) + 1  // A label may be at the very end.
   Layout.new(
@@ -111,7 +111,7 @@ const max_insertion_run = 32
 // Spreads a window's symbols into more bins than there are symbols, which leaves little to sort.
 // Every step is stable, so that aliases stay in the table's order.
 simd fn sort_into(edit sorted: [Symbol], parts: [[Symbol]], window_bits: WindowBits) {
-  bin_bits = min(u64(sorted.size).bit_width() + 1, window_bits)
+  bin_bits = min(u64(sorted.size).bit_width(), window_bits)
   (shift, mask) = (window_bits - bin_bits, u32((1 << bin_bits) - 1))
   var bounds = List.filled(1 << bin_bits, u32(0))
   for i, part in parts {

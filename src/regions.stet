@@ -26,8 +26,9 @@ pub data Edge { from: u32, to: u32 }
 pub data Findings {
   // An outer node is marked as settled if an edge from the hub or below leads to it.
   marks: List<u8>,
-  finders: List<(u32, Edge)>,  // The round and the edge that found each unsettled node, in order.
-  doubts: List<Edge>,          // The other edges that lead to those nodes.
+  // The edge that found each unsettled node, after a round that's later than its source's.
+  finders: List<(u32, Edge)>,
+  doubts: List<Edge>,  // The other edges that lead to those nodes.
 }
 
 // An edge on its way to a part. It has 28 bits for each end, which is enough for all the symbols
@@ -47,9 +48,10 @@ data Division { bits: PartBits, count: Size }
 type Part {
   first: u32,
   marks: List<u8>,
-  found: List<Step> = [],
-  round_ends: List<u32> = [],  // How many had been found after each round.
-  sent: Size = 0,              // The edges of this many of them have been sent on.
+  waiting: List<Step> = [],    // The steps that found the nodes whose edges haven't been followed.
+  sent: Size = 0,              // How many nodes have had their edges followed.
+  finders: List<Step> = [],    // The steps that found those, unless they were settled by then.
+  round_ends: List<u32> = [],  // How many finders there were after each round.
   doubts: List<Step> = [],
 }
 
@@ -92,7 +94,6 @@ fn Part.receive(edit self, outboxes: [Outbox], number: Int) {
   }
 
   @follow(inboxes.flat_map(steps => steps.list()))
-  @round_ends.push(u32(@found.size))
 }
 
 // Which way a step goes can't be predicted, so it's stored in both lists, and kept in at most one.
@@ -110,7 +111,7 @@ simd fn Part.follow(edit self, take steps: List<Step>) {
     doubt_count += Int(was == region)
   }
 
-  @found.extend(found[..found_count])
+  @waiting.extend(found[..found_count])
   steps.truncate(doubt_count)
   @doubts.extend(@unsettled(steps))
 }
@@ -131,8 +132,11 @@ fn Part.unsettled(self, take steps: List<Step>) -> List<Step> {
 // Follows the edges of some of the nodes that are waiting, and returns those that leave the part.
 // The outbox has no bounds if none were waiting.
 simd fn Part.send(edit self, graph: Graph, division: Division, batch_size: Size) -> Outbox {
-  nodes = @found[@sent..].first_items(batch_size).map(step => target_of(step))
+  nodes = @waiting.first_items(batch_size).map(step => target_of(step))
+  @finders.extend(@unsettled(copy @waiting[..nodes.size]))
+  @round_ends.push(u32(@finders.size))
   if nodes.is_empty() { return Outbox { steps: [], bounds: [] } }
+  @waiting.remove_range(0, nodes.size)
   @sent += nodes.size
 
   // A node that's settled by now heads a new region. One that's settled later stays in its old one.
@@ -202,7 +206,7 @@ simd fn steps_from(graph: Graph, nodes: [u32], regions: [u8]) -> List<Step> {
 fn Part.findings(self) -> Findings {
   var finders = List<(u32, Edge)>(), start = u32(0)
   for round, end in @round_ends {
-    for step in @unsettled(copy @found[start..end]) { finders.push((u32(round), edge_of(step))) }
+    for step in @unsettled(copy @finders[start..end]) { finders.push((u32(round), edge_of(step))) }
     start = end
   }
 

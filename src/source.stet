@@ -13,6 +13,7 @@ const max_whole_size = 1 << 20
 pub fn read<R: Owned, E>(path: Path, load: fn(Source) -> R fails E | io.Error) -> R
     fails E | io.Error {
   if io.stat(path) is some(stat) and stat.kind is :file and stat.size > max_whole_size {
+    cores.use_huge_pages()
     file = io.open(path)
     before = file.stat()
     loaded: R? = load(:file(file, before.size)) catch e {
