@@ -93,10 +93,10 @@ test "on names so long that a window's lines can't all be held" {
   expect output(file, :map, 1 << 13) == plain_output(file, :map)
 }
 
-// Only a graph of more than a few hundred nodes has a hub with most of them below it.
+// Only a graph with thousands of edges has a hub with most of them below it.
 test "on larger programs" {
-  file = tangles.program(each(0..8), 2000)
-  for command in [Command.report(1000, :retained), :tree(3, 2), :tree(2000, 40), :map] {
+  file = tangles.program(each(0..8), 3000)
+  for command in [Command.report(1000, :retained), :tree(3, 2), :tree(3000, 40), :map] {
     expect output(file, command, 256) == plain_output(file, command)
   }
 }

@@ -16,7 +16,7 @@ import ./regions { Edge, Findings }
 
 // The tests make the first two small, so that a small graph takes every path.
 pub data Limits {
-  scouted: Size = 512,        // The hub has to cut off all but this many nodes.
+  scouted: Size = 4096,       // The hub has to cut off all but this many edges.
   batch_size: Size = 1024,    // How many nodes a part of the search goes on from in a round.
   steps_per_node: Size = 16,  // The search gives up if the climbing takes more than this.
 }
@@ -24,7 +24,7 @@ pub data Limits {
 // Returns none if the tree is too deep for this to be quick.
 pub fn find(graph: Graph, root: u32, limits: Limits) -> Found? {
   hub = choose_hub(graph, root, limits.scouted)
-  around = explore(graph, root, hub, graph.shape.node_count)
+  (around, _) = explore(graph, root, hub, Int.max_value())
   hub_position = u32(around.nodes.find(hub) else panic("the hub can be reached"))
   parts = try regions.search(graph, hub, around.nodes, limits.batch_size)
   var found = list_unsettled(around, hub_position, parts)
@@ -51,7 +51,7 @@ pub fn find(graph: Graph, root: u32, limits: Limits) -> Found? {
     }
   }
 
-  max_steps = limits.steps_per_node * graph.shape.node_count
+  max_steps = limits.steps_per_node * graph.shape.node_count + 4 * doubts.size
   if climb(edit found.listed.parents, doubts, hub_position, max_steps) { found } else { none }
 }
 
@@ -94,24 +94,25 @@ fn list_unsettled(around: Parents, hub: u32, parts: [Findings]) -> Found {
 
 // Returns the last of the first few nodes on the way to a distant one that cuts off nearly all.
 fn choose_hub(graph: Graph, root: u32, scouted: Size) -> u32 {
-  Parents { nodes, parents } = explore(graph, root, absent, scouted)
+  (Parents { nodes, parents }, _) = explore(graph, root, absent, scouted)
   var way = List<u32>(), position = u32(nodes.size - 1)
   while position > 0 {
     position = parents[position]
     way.push(nodes[position])
   }
 
-  way.last_items(16).first_where(node => explore(graph, root, node, scouted).nodes.size < scouted)
-    else root
+  way.last_items(16).first_where(node => explore(graph, root, node, scouted).1) else root
 }
 
-// Searches breadth first without going on from `avoided`, and stops once it has `enough` nodes.
-fn explore(graph: Graph, root: u32, avoided: u32, enough: Size) -> Parents {
-  var nodes: List<u32> = [root], parents: List<u32> = [0], seen = Set.of([root]), next = 0
+// Searches breadth first without going on from `avoided`, and says whether it got to the end.
+fn explore(graph: Graph, root: u32, avoided: u32, max_edges: Int) -> (Parents, Bool) {
+  var nodes: List<u32> = [root], parents: List<u32> = [0], seen = Set.of([root])
+  var next = 0, edge_count = 0
   while next < nodes.size {
     if nodes[next] != avoided {
       for edge in graph.edges_from(nodes[next]) {
-        if nodes.size >= enough { return Parents { nodes, parents } }
+        edge_count += 1
+        if edge_count > max_edges { return (Parents { nodes, parents }, false) }
         target = graph.shape.target_of(edge)
         if seen.has(target) { continue }
         seen.add(target)
@@ -123,7 +124,7 @@ fn explore(graph: Graph, root: u32, avoided: u32, enough: Size) -> Parents {
     next += 1
   }
 
-  Parents { nodes, parents }
+  (Parents { nodes, parents }, true)
 }
 
 // An edge between two positions, which may show that its target has to move up the tree.
