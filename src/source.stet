@@ -25,6 +25,7 @@ pub fn read<R: Owned, E>(path: Path, load: fn(Source) -> R fails E | io.Error) -
   }
 
   bytes = io.read(path)
+  if bytes.size <= max_whole_size { cores.at_most(1) }  // Threads would take longer to start.
   load(:memory(bytes))
 }
 
