@@ -30,6 +30,7 @@ pub type Ledger {
   // The unexplained runs, in order. The others are too many to keep, and a sweep finds them again.
   pub readonly unexplained: List<Span> = [],
 }
+  claim @start <= @end
   claim @totals.sum() == @end - @start
   claim @totals[Int(Category.unexplained)] == @unexplained.sum(span => span.end - span.start)
   claim every span in @unexplained { @start <= span.start < span.end <= @end }
