@@ -78,6 +78,11 @@ test "on programs" (seed: Int, symbol_count: u8, is_cut_short: Bool) {
   expect_agreement(tangles.program(seed, symbol_count), if is_cut_short { 3 } else { 1000 })
 }
 
+test "on images whose parts are in any order" (seed: Int, is_empty: Bool) {
+  file = if is_empty { Linker.new().finish() } else { tangles.tangle(seed) }
+  expect_agreement(tangles.rearranged(file, seed), 100)
+}
+
 test "on images with several damaged bytes" (seed: Int, damage: [(u16, u8); 3]) {
   var file = tangles.tangle(seed)
   for (position, byte) in damage { file[Int(position) % file.size] = byte }

@@ -1,7 +1,7 @@
 // Small, untidy images for generated tests.
 
 import random
-import ./image { Kind, Reference }
+import ./image { Kind, Part, Reference }
 import ./linker { Definition, Linker, Placed }
 import ./reader { Reader }
 
@@ -38,6 +38,22 @@ pub fn tangle(seed: Int) -> List<u8> {
   }
 
   linker.finish() + rng.bytes(rng.below(3))
+}
+
+// Returns the same image with its parts in any order, and some stray bytes between them. An empty
+// part may be said to be anywhere, even inside another.
+pub fn rearranged(file: [u8], seed: Int) -> List<u8> {
+  var rng = random.new(seed), moved = copy file[..image.header_size], parts = copy Part.all[1..]
+  rng.shuffle(edit parts)
+  for part in parts {
+    field = 8 * Int(part)
+    (start, size) = (file.load_le32(field), file.load_le32(field + 4))
+    moved.grow_by(rng.below(3), 0xff)
+    moved.store_le32(field, u32(if size == 0 { rng.below(moved.size + 1) } else { moved.size }))
+    moved.extend(file[start..start + size])
+  }
+
+  moved
 }
 
 const odd_names: [Str] = ["", "naïve", "bell\u{7}", "a\u{7f}", "right\u{202e}left", "~ !"]
