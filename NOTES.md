@@ -32,3 +32,4 @@
 - Two modules with the same name are listed apart.
 - Control characters and invalid UTF-8 in a name are shown as U+FFFD.
 - Below 32 levels, the tree stops indenting and gives each line's depth as a number.
+- An image that changes while it's being read is read again, so no output mixes two versions.

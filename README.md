@@ -28,7 +28,7 @@ only reason for 6,517:
                          200     └─ and 2 more
 
 It exits with 1 for a damaged image, and with 2 for a bad command line or a file that it can't read
-or write. A report on half a million symbols takes about half a second and 230 MB.
+or write.
 
 ## What the numbers mean
 - An **item** is a function, a constant or a table. Symbols with just the same bytes are one item.
@@ -42,17 +42,35 @@ or write. A report on half a million symbols takes about half a second and 230 M
 - A gap is **padding** if it's all `0xFF`, and is just what the next symbol's alignment calls for.
 - **Metadata** is the header and the linker's tables. Every other byte is **unexplained**.
 
-## How far to trust it
-**Proved:** The runs of bytes that are charged cover the file with no gap and no overlap. Each item's
-size is the total of its runs, and the sizes in the report's first table add up to the file's length.
-No file can crash the code that reads and checks an image.
+## Speed
+These are for a 110 MB image with 500,000 symbols and 3 million references, on four cores, with the
+file in the system's cache and the output thrown away. bench/ has the scripts that make and time it.
 
-**Checked on every run,** by a check that's proved: in the graph of references, a node is placed
-above another only if every path from the entry points to that one passes through it, and no node
-that a path reaches is called unreachable. The tool would panic before printing a tree that failed.
-A node's retained size is proved to be the total of its subtree.
+| Command | Time | Memory |
+|-|-|-|
+| `report` | 58 ms | 55 MB |
+| `tree` | 53 ms | 55 MB |
+| `map` | 28 ms | 51 MB |
+
+Where the references form long, narrow chains, as the large sample's do, the tree is found on one
+core, and `report` and `tree` take about 150 ms. Listing every item with `-n` takes under a second.
+
+## How far to trust it
+**Proved:** The sizes in the report's first table add up to the file's length. No bytes can crash the
+code that decodes and checks the header and the records. A symbol that it accepts lies in the flash
+and has a module, a reference is accepted just if it's made in the flash and its symbol exists, and
+an accepted entry point's symbol exists. Fetching those bytes from the file is only tested.
+
+**Checked on every run** of `report` and `map`: each run of bytes that's charged to a category starts
+where the last one ended, so that none is skipped or counted twice.
 
 **Only tested,** against a slow model that looks at one byte at a time: which owner each byte gets,
-including padding and unexplained bytes; turning references and overlaps into that graph; that the
-tree gives all the credit that's due; and the modules' totals. Examples test which images are
-refused, and the printing. test/large.py runs half a million symbols in seven shapes.
+including padding and unexplained bytes; each item's size; turning references and overlaps into a
+graph; that an item is credited with another just if every path to that one passes through it; what's
+unreachable; and what items and modules retain. Of those sums, only the step that totals each
+subtree of the ordered tree is proved, and most items that dominate nothing are added outside it.
+
+The tests also keep a plain version of the whole program, in src/plain. `report`, `tree` and `map`
+have to print just what it does, on samples and on generated and damaged images. Examples test which
+images are refused, and the printing. test/large.py runs half a million symbols in eight shapes, and
+checks that the rows of each command add up.
