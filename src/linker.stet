@@ -1,6 +1,8 @@
-// Writes Wren images, for the samples and the tests. It checks nothing, since image.decode does.
+// Writes Wren images, for the samples and the tests. It checks nothing, since the reader does.
 
 import ./image { Kind, Part, Reference }
+
+const max_name_size = 0xffff  // FORMAT.md gives a name's length two bytes.
 
 // An image that's being put together. The tables hold their finished records.
 pub type Linker {
@@ -22,6 +24,8 @@ pub fn Linker.new() -> Linker { Linker {} }
 
 // Returns the new module's number.
 pub fn Linker.add_module(edit self, name: Str) -> u32 {
+  require name.size <= max_name_size
+
   number = u32(@modules.size / Part.modules.record_size)
   put_name(edit @modules, edit @names, name)
   number
@@ -29,6 +33,8 @@ pub fn Linker.add_module(edit self, name: Str) -> u32 {
 
 // Gives a name to some addresses, and leaves the flash as it is.
 pub fn Linker.define(edit self, definition: Definition, address: Int, size: Int) -> Placed {
+  require definition.name.size <= max_name_size
+
   number = u32(@symbols.size / Part.symbols.record_size)
   put_name(edit @symbols, edit @names, definition.name)
   @symbols.extend([u8(Int(definition.kind)), definition.alignment_bits])
@@ -72,6 +78,8 @@ pub fn Linker.finish(self) -> List<u8> {
 }
 
 fn put_name(edit records: List<u8>, edit names: List<u8>, name: Str) {
+  require name.size <= max_name_size
+
   records.put_le32(u32(names.size))
   records.put_le16(u16(name.size))
   names.extend(name)
