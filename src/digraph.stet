@@ -28,6 +28,10 @@ inline fn Shape.block_of(self, node: u32) -> u32 { node >> @row_bits }
 inline fn Shape.row_of(self, node: u32) -> u32 { node & u32((1 << @row_bits) - 1) }
 pub inline fn Shape.target_of(self, edge: u32) -> u32 { edge & u32((1 << @target_bits) - 1) }
 
+pub inline fn Shape.source_of(self, block: u32, edge: u32) -> u32 {
+  (block <<% @row_bits) | (edge >> @target_bits)
+}
+
 // Some edges, grouped by their blocks.
 pub type Batch { edges: List<u32>, bounds: List<u32> }
 
@@ -95,6 +99,20 @@ simd fn Block.sort(edit self, shape: Shape, node_of: [u32]) {
 
 pub type Graph { pub readonly shape: Shape, blocks: List<Block> }
 
+pub spec fn Graph.has_edge(self, from: Int, to: Int) -> Bool {
+  any number in 0..@blocks.size {
+    any i in 0..@blocks[number].edges.size - overrun {
+      @shape.source_of(u32.wrap(number), @blocks[number].edges[i]) == from
+        and @shape.target_of(@blocks[number].edges[i]) == to
+    }
+  }
+}
+
+// Whether `path` starts at the root and follows edges.
+pub spec fn Graph.is_path(self, root: Int, path: [u32]) -> Bool {
+  path.size > 0 and path[0] == root and every i in 1..path.size { @has_edge(path[i - 1], path[i]) }
+}
+
 pub fn Graph.of(node_count: Size, edges: [(u32, u32)]) -> Graph {
   shape = Shape.new(node_count, node_count)
   var builder = Builder.new(shape, edges.size)
@@ -109,13 +127,11 @@ pub inline fn Graph.edges_from(self, node: u32) -> [u32] {
   block.edges[block.bounds[row]..block.bounds[row + 1]]
 }
 
-// Visits the source and the target of each edge in a block.
-pub inline fn Graph.each_edge_in(self, block: Int, visit: fn(u32, u32)) {
-  shape = @shape
-  first = u32(block << shape.row_bits)
-  for edge in @blocks[block].edges[..@blocks[block].edges.size - overrun] {
-    visit(first | (edge >> shape.target_bits), shape.target_of(edge))
-  }
+pub fn Graph.block_count(self) -> Size { @blocks.size }
+
+// Returns the edges of a block. `Shape.source_of` says where each one comes from.
+pub inline fn Graph.edges_in(self, block: u32) -> [u32] {
+  @blocks[block].edges[..@blocks[block].edges.size - overrun]
 }
 
 // Returns how many edges leave a node, and those edges followed by at least `overrun` others.

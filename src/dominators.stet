@@ -1,9 +1,13 @@
 // The dominator tree of a graph: node a is above node b if every path from the root to b passes
-// through a.
+// through a. Either of two searches proposes the tree. A check in linear time, which is proved,
+// then makes sure that it credits no node with one that can be reached another way.
 
+import parallel
 import ./digraph { Graph }
 import ./hub_search
 import ./semi_nca
+
+part dominators_check
 
 pub const absent = u32.max_value()  // In a list of nodes or positions, this stands for none.
 
@@ -28,11 +32,58 @@ pub type Tree {
   pub readonly nodes: List<u32>,
   pub readonly ends: List<u32>,
   pub readonly hub: u32,
-  positions: List<u32>,
+  pub readonly positions: List<u32>,  // For each node. It may be `leaf` or `absent`.
+  parents: List<u32>,                 // For each position. The root is its own.
+}
+  claim @ends.size == @nodes.size < leaf and @hub < @nodes.size and @ends[0] == @nodes.size
+  // No node is in it twice, or is both listed and a leaf.
+  claim is_numbering(@nodes, @positions)
+  claim is_nested(@ends) and @parents.size == @ends.size and are_parents(@ends, @parents)
+
+// Whether `nodes` and `positions` undo each other.
+pub spec fn is_numbering(nodes: [u32], positions: [u32]) -> Bool {
+  (every position, node in nodes { node < positions.size and positions[node] == position })
+    and every node, position in positions {
+      position >= leaf or (position < nodes.size and nodes[position] == node)
+    }
+}
+
+// Whether each subtree has its own top, and all of any subtree that starts inside it.
+pub spec fn is_nested(ends: [u32]) -> Bool {
+  every inner, end in ends {
+    inner < end <= ends.size and every top in 0..inner { ends[top] <= inner or end <= ends[top] }
+  }
+}
+
+// Whether one node is above another in the tree, or is that node.
+pub spec fn Tree.is_above(self, above: Int, below: Int) -> Bool {
+  (top, inner) = (@positions.get(above) else absent, @positions.get(below) else absent)
+  if top == leaf { return above == below }
+  top < @ends.size and top <= (if inner == leaf { @hub } else { inner }) < @ends[top]
 }
 
 pub fn build(graph: Graph, root: u32) -> Tree {
-  Tree.new(hub_search.find(graph, root, hub_search.Limits {}) else semi_nca.find(graph, root))
+  claim result.nodes[0] == root and result.positions.size == graph.shape.node_count
+
+  // Whatever a path reaches is in the tree.
+  claim every path: List<u32> {
+    if graph.is_path(root, path) { result.is_above(root, path[path.size - 1]) }
+  }
+
+  // A node is above another only if every path to that one passes through it.
+  claim every path: List<u32> {
+    every above: u32 {
+      if graph.is_path(root, path) and result.is_above(above, path[path.size - 1]) {
+        path.has(above)
+      }
+    }
+  }
+
+  found = hub_search.find(graph, root, hub_search.Limits {}) else semi_nca.find(graph, root)
+  tree = Tree.new(found)
+  if not tree.fits(graph, root) { panic("the dominator tree fits the graph") }
+  proof all_paths_pass_through(tree, graph, root)
+  tree
 }
 
 fn Tree.new(take found: Found) -> Tree {
@@ -52,7 +103,8 @@ fn Tree.new(take found: Found) -> Tree {
     positions[node] = position
   }
 
-  Tree { nodes, ends, hub: positions[found.listed.nodes[found.hub]], positions }
+  hub = positions[found.listed.nodes[found.hub]]
+  Tree.checked(nodes, ends, hub, positions) else panic("the dominator tree is a tree")
 }
 
 pub inline fn Tree.is_reached(self, node: Int) -> Bool { @positions[node] != absent }

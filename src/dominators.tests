@@ -103,3 +103,22 @@ test "the hub search gives up on a deep tree, and Semi-NCA takes over" {
   expect hub_search.find(graph, 0, hub_search.Limits {}) is none
   expect build(graph, 0).ends == List.filled(1000, u32(1000))
 }
+
+test "the check refuses a tree once there's a way round one of its nodes" {
+  chain: [(u32, u32)] = [(0, 1), (1, 2), (2, 3)]
+  tree = build(Graph.of(5, chain), 0)
+  expect tree.fits(Graph.of(5, chain + [(3, 1), (4, 3)]), 0)
+  expect not tree.fits(Graph.of(5, chain + [each((0, 2), (1, 3), (3, 4))]), 0)
+}
+
+test "the check refuses a leaf that can be reached without the hub" {
+  tree = Tree.checked([0, 1], [2, 2], 1, [0, 1, leaf]) else panic("it's a tree")
+  expect tree.fits(Graph.of(3, [(0, 1), (1, 2), (2, 1)]), 0)
+  expect not tree.fits(Graph.of(3, [(0, 1), (1, 2), (0, 2)]), 0)
+}
+
+test "the check refuses what isn't a tree" {
+  expect Tree.checked([0, 1, 1], [3, 2, 3], 0, [0, 1]) is none
+  expect Tree.checked([0, 1], [2, 2], 0, [0, 1, 1]) is none
+  expect Tree.checked([0, 1, 2, 3], [4, 3, 4, 4], 0, [0, 1, 2, 3]) is none
+}

@@ -82,10 +82,12 @@ fn sources_of(graph: Graph, nodes: [u32], positions: [u32]) -> Sources {
 
 // Visits the positions at the two ends of each edge that the search reached.
 inline fn each_edge(graph: Graph, positions: [u32], visit: fn(u32, u32)) {
-  for block in 0..graph.shape.block_count() {
-    graph.each_edge_in(block, (source, target) => {
-      if positions[source] != absent { visit(positions[source], positions[target]) }
-    })
+  shape = graph.shape
+  for block in 0..u32(graph.block_count()) {
+    for edge in graph.edges_in(block) {
+      from = positions[shape.source_of(block, edge)]
+      if from != absent { visit(from, positions[shape.target_of(edge)]) }
+    }
   }
 }
 
