@@ -3,6 +3,8 @@
 
 must not panic
 
+part image_format
+
 pub const magic = "WREN"
 pub const version = 1
 pub const header_size = 56
@@ -57,6 +59,16 @@ pub type Header {
   pub readonly extents: List<Extent>,  // The parts that aren't empty, in the file's order.
   parts: [Extent; 7],
 }
+  claim every number, extent in @parts {
+    Int(extent.part) == number
+      and extent.end <= @file_size
+      and extent.size() <= u32.max_value()
+      and (extent.start == extent.end or @extents.has(extent))
+  }
+  claim every extent in @extents { extent.start < extent.end and extent == @extent(extent.part) }
+  claim every j in 0..@extents.size {
+    every i in 0..j { @extents[i].end <= @extents[j].start }
+  }
 
 pub table Flaw  | message: Str {
   bad_name      | "its name is outside the names"
@@ -90,28 +102,70 @@ Damaged is Shown {
 
 // `start` has the file's first bytes, which are enough for a header unless the file is too short.
 pub fn Header.decode(start: [u8], file_size: Size) -> Header fails Damaged {
-  claim if succeeds { result.file_size == file_size }
+  // It accepts just the headers that FORMAT.md allows, and finds each part where that says.
+  claim succeeds == is_valid_header(start, file_size)
+  claim if succeeds {
+    result.file_size == file_size and every part: Part {
+      result.extent(part).start == start_of(start, part)
+        and result.extent(part).end == end_of(start, part)
+    }
+  }
 
   if not start.starts_with(magic) { fail :not_an_image }
-  if start.size < header_size { fail :cut_short(:header) }
+  if min(start.size, file_size) < header_size { fail :cut_short(:header) }
   if start.load_le32(4) != version { fail :unknown_version(start.load_le32(4)) }
 
   var parts = [Extent { part: :header, start: 0, end: header_size }; 7]
-  for part in Part.all[1..] { parts[Int(part)] = locate(start, part, file_size) }
+  for number in 1..7 {
+    invariant every part: Part {
+      if Int(part) < number { is_located(start, part, file_size, parts[Int(part)]) }
+    }
+
+    parts[number] = locate(start, Part.all[number], file_size)
+  }
+
+  prove every part: Part { is_located(start, part, file_size, parts[Int(part)]) }
+  Header { file_size, extents: in_order(parts), parts }
+}
+
+// Returns the parts that aren't empty, in the file's order.
+fn in_order(parts: [Extent; 7]) -> List<Extent> fails Damaged {
+  proved require every number, extent in parts { Int(extent.part) == number }
+  claim succeeds == every a in parts {
+    every b in parts {
+      a.part == b.part or max(a.start, b.start) >= min(a.end, b.end)
+    }
+  }
+
+  claim if succeeds {
+    (every extent in parts { extent.start == extent.end or result.has(extent) })
+      and (every extent in result {
+        extent.start < extent.end and extent == parts[Int(extent.part)]
+      })
+      and every j in 0..result.size {
+        every i in 0..j { result[i].end <= result[j].start }
+      }
+  }
+
   var extents = parts.filter(extent => extent.start < extent.end)
   extents.sort_by(extent => extent.start)
+  prove every j in 0..extents.size {
+    every i in 0..j { extents[i].part != extents[j].part }
+  }
+
   for i in 1..extents.size {
     if extents[i].start < extents[i - 1].end {
       fail :parts_overlap(extents[i - 1].part, extents[i].part)
     }
   }
 
-  Header { file_size, extents, parts }
+  extents
 }
 
 fn locate(header: [u8], part: Part, file_size: Size) -> Extent fails Damaged {
-  require header.size >= header_size
-  claim if succeeds { result.end <= file_size }
+  require header.size >= header_size, part is not :header
+  claim succeeds == is_valid_part(header, part, file_size)
+  claim if succeeds { is_located(header, part, file_size, result) }
 
   start = Int(header.load_le32(8 * Int(part)))
   size = Int(header.load_le32(8 * Int(part) + 4))
@@ -123,7 +177,11 @@ fn locate(header: [u8], part: Part, file_size: Size) -> Extent fails Damaged {
 pub fn Header.extent(self, part: Part) -> Extent { @parts[Int(part)] }
 
 // Returns how many records a part has. Those of the flash and the names are bytes.
-pub fn Header.count(self, part: Part) -> Size { @extent(part).size() / part.record_size }
+pub fn Header.count(self, part: Part) -> Size {
+  claim result == @extent(part).size() / record_size_of(part)
+
+  @extent(part).size() / part.record_size
+}
 
 // Returns the address of a byte of the file, or none if it's outside the flash.
 pub fn Header.address_of(self, offset: Size) -> Size? {
@@ -140,6 +198,11 @@ inline fn name_of(record: [u8], names_size: Size) -> Name? {
 }
 
 pub fn Header.read_modules(self, records: [u8]) -> List<Name> fails Damaged {
+  claim succeeds == every i in 0..records.size / 6 { has_name(records, 6 * i, @count(:names)) }
+  claim if succeeds {
+    result.size == records.size / 6 and every i, name in result { is_name_at(records, 6 * i, name) }
+  }
+
   size = Part.modules.record_size
   List.filled_by(records.size / size, number => {
     name_of(records.chunk(number, size), @count(:names))
@@ -150,6 +213,18 @@ pub fn Header.read_modules(self, records: [u8]) -> List<Name> fails Damaged {
 // Reads some of the symbols, from the one whose number is `first`.
 pub fn Header.read_symbols(self, records: [u8], first: Size) -> List<Symbol> fails Damaged {
   require first + records.size / Part.symbols.record_size <= u32.max_value()
+
+  // It accepts just the symbols that FORMAT.md allows, and returns each as it's written.
+  claim succeeds == every i in 0..records.size / 20 {
+    is_valid_symbol(records[20 * i..20 * i + 20], @count(:names), @count(:modules), @count(:flash))
+  }
+
+  claim if succeeds {
+    result.size == records.size / 20 and every i, symbol in result {
+      symbol.number == first + i and is_symbol_at(records, 20 * i, symbol)
+    }
+  }
+
   claim if succeeds {
     every symbol in result {
       symbol.end() <= @count(:flash) and symbol.module < @count(:modules)
@@ -179,6 +254,7 @@ inline fn read_symbol(
   flash_size: Size,
 ) -> Symbol fails Flaw {
   require record.size == Part.symbols.record_size
+  claim succeeds == is_valid_symbol(record, names_size, module_count, flash_size)
 
   name = name_of(record, names_size) else fail :bad_name
   kind = Kind.all.get(record[6]) else fail :bad_kind
@@ -187,6 +263,10 @@ inline fn read_symbol(
   address = record.load_le32(12)
   size = record.load_le32(16)
   if module >= module_count { fail :bad_module }
+  prove (address.trailing_zeros() >= alignment_bits) == (address % (1 << alignment_bits) == 0) by {
+    cases alignment_bits
+  }
+
   if address.trailing_zeros() < alignment_bits { fail :bad_alignment }
   if Int(address) + size > flash_size { fail :outside_flash }
   Symbol {
@@ -204,6 +284,7 @@ inline fn read_symbol(
 // References are too many to copy, so they're checked and used where they were read.
 pub inline fn reference_at(records: [u8], i: Int) -> Reference {
   require 0 <= i < records.size / 8
+  claim result.site == records.load_le32(8 * i) and result.target == records.load_le32(8 * i + 4)
 
   both = records.load_le64(8 * i)
   Reference { site: u32.wrap(both), target: u32(both >> 32) }
@@ -236,8 +317,11 @@ simd fn highest_fields(records: [u8]) -> Reference {
 }
 
 pub fn Header.read_entry_points(self, records: [u8]) -> List<u32> fails Damaged {
+  claim succeeds == every i in 0..records.size / 4 { records.load_le32(4 * i) < @count(:symbols) }
   claim if succeeds {
-    every entry in result { entry < @count(:symbols) }
+    result.size == records.size / 4 and every i, entry in result {
+      entry == records.load_le32(4 * i) and entry < @count(:symbols)
+    }
   }
 
   size = Part.entry_points.record_size
