@@ -36,17 +36,14 @@ pub inline fn Shape.source_of(self, block: u32, edge: u32) -> u32 {
 pub type Batch { edges: List<u32>, bounds: List<u32> }
 
 // Returns a batch with an edge from each of `sources` to `target(i)`, where i is its index.
-pub simd fn Batch.new(shape: Shape, sources: [u32], target: fn(Int) -> u32) -> Batch {
+pub simd fn Batch.new(shape: Shape, sources: [u32], target: pure fn(Int) -> u32) -> Batch {
   var edges = List.filled(sources.size, u32(0))
-  bounds = grouping.sort(
-    sources,
-    shape.block_count(),
-    source => shape.block_of(source),
-    (i, place) => {
-      edges[place] = u32((u64(shape.row_of(sources[i])) << shape.target_bits) | target(i))
-    },
+  packed = List.filled_by(
+    sources.size,
+    i => u32((u64(shape.row_of(sources[i])) << shape.target_bits) | target(i)),
   )
-
+  blocks = sources.map(source => shape.block_of(source))
+  bounds = grouping.sort(packed, blocks, shape.block_count(), edit edges)
   Batch { edges, bounds }
 }
 

@@ -95,12 +95,8 @@ type Batch { symbols: List<Symbol>, bounds: List<u32> }
 
 simd fn Batch.new(symbols: [Symbol], window_bits: WindowBits, window_count: Size) -> Batch {
   var grouped = List.filled(symbols.size, blank)
-  bounds = grouping.sort(
-    symbols,
-    window_count,
-    symbol => symbol.address >> window_bits,
-    (i, place) => { grouped[place] = symbols[i] },
-  )
+  windows = symbols.map(symbol => symbol.address >> window_bits)
+  bounds = grouping.sort(symbols, windows, window_count, edit grouped)
   Batch { symbols: grouped, bounds }
 }
 

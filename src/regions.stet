@@ -162,12 +162,8 @@ simd fn Part.send(edit self, graph: Graph, division: Division, batch_size: Size)
 
 simd fn Outbox.new(steps: [Step], division: Division) -> Outbox {
   var grouped = List.filled(steps.size, u64(0))
-  bounds = grouping.sort(
-    steps,
-    division.count,
-    step => target_of(step) >> division.bits,
-    (i, place) => { grouped[place] = steps[i] },
-  )
+  parts = steps.map(step => target_of(step) >> division.bits)
+  bounds = grouping.sort(steps, parts, division.count, edit grouped)
   Outbox { steps: grouped, bounds }
 }
 
