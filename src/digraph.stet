@@ -12,15 +12,27 @@ const max_row_bits = 13
 pub const overrun = 16
 
 // How an edge is packed. A node's *row* is its place in its block.
-pub type Shape { pub readonly node_count: Size, target_bits: Bits, row_bits: Bits }
+pub type Shape {
+  pub readonly node_count: Size,
+  pub readonly target_count: Size,
+  target_bits: Bits,
+  row_bits: Bits,
+}
+  claim @target_bits + @row_bits <= 32
+  claim @node_count <= @target_limit() and @target_count <= @target_limit()
+
 type Bits = Int where 0 <= it < 32
 
 // While a graph is built, its edges' targets are numbers below `target_count`, which needn't be
 // those of their nodes.
 pub fn Shape.new(node_count: Size, target_count: Size) -> Shape {
+  claim result.node_count == node_count and result.target_count == target_count
+
   target_bits = u64(max(node_count, target_count)).bit_width()
-  Shape { node_count, target_bits, row_bits: min(32 - target_bits, max_row_bits) }
+  Shape { node_count, target_count, target_bits, row_bits: min(32 - target_bits, max_row_bits) }
 }
+
+spec fn Shape.target_limit(self) -> Int { 1 << @target_bits }
 
 pub fn Shape.block_count(self) -> Size { @node_count.ceil_div(1 << @row_bits) }
 
@@ -32,27 +44,64 @@ pub inline fn Shape.source_of(self, block: u32, edge: u32) -> u32 {
   (block <<% @row_bits) | (edge >> @target_bits)
 }
 
-// Some edges, grouped by their blocks.
-pub type Batch { edges: List<u32>, bounds: List<u32> }
+inline fn Shape.pack(self, source: u32, target: u32) -> u32 {
+  claim if target < @target_limit() { @joins(@block_of(source), result, source, target) } by bits
 
-// Returns a batch with an edge from each of `sources` to `target(i)`, where i is its index.
-pub simd fn Batch.new(shape: Shape, sources: [u32], target: pure fn(Int) -> u32) -> Batch {
+  (@row_of(source) <<% @target_bits) | target
+}
+
+inline fn Shape.retarget(self, edge: u32, target: u32) -> u32 {
+  claim if target < @target_limit() {
+    @target_of(result) == target and (result >> @target_bits) == (edge >> @target_bits)
+  } by bits
+
+  (edge ^ @target_of(edge)) | target
+}
+
+// Whether an edge of some block leads from one node to another.
+spec fn Shape.joins(self, block: Int, edge: u32, from: Int, to: Int) -> Bool {
+  @source_of(u32.wrap(block), edge) == from and @target_of(edge) == to
+}
+
+// Some edges, grouped by their blocks.
+pub type Batch { pub readonly shape: Shape, edges: List<u32>, bounds: List<u32> }
+  claim grouping.are_bounds(@bounds, @bounds.size - 1, @edges.size)
+
+pub spec fn Batch.has_edge(self, from: Int, to: Int) -> Bool {
+  any block in 0..@bounds.size - 1 {
+    any i in @bounds[block]..@bounds[block + 1] { @shape.joins(block, @edges[i], from, to) }
+  }
+}
+
+// Returns a batch with an edge from each of `sources` to the target at the same index.
+pub simd fn Batch.new(shape: Shape, sources: [u32], targets: [u32]) -> Batch {
+  require sources.size == targets.size
+  claim result.shape == shape
+  claim every i, target in targets {
+    if target < shape.target_count { result.has_edge(sources[i], target) }
+  }
+
   var edges = List.filled(sources.size, u32(0))
-  packed = List.filled_by(
-    sources.size,
-    i => u32((u64(shape.row_of(sources[i])) << shape.target_bits) | target(i)),
-  )
+  packed = List.filled_by(sources.size, i => shape.pack(sources[i], targets[i]))
   blocks = sources.map(source => shape.block_of(source))
   bounds = grouping.sort(packed, blocks, shape.block_count(), edit edges)
-  Batch { edges, bounds }
+  Batch { shape, edges, bounds }
 }
 
 // A row's edges are `edges[bounds[row]..bounds[row + 1]]`.
 type Block { edges: List<u32> = [], bounds: List<u32> = [] }
 
-pub type Builder { shape: Shape, blocks: List<Block> }
+pub type Builder { pub readonly shape: Shape, blocks: List<Block> }
+
+pub spec fn Builder.has_edge(self, from: Int, to: Int) -> Bool {
+  any number in 0..@blocks.size {
+    any edge in @blocks[number].edges { @shape.joins(number, edge, from, to) }
+  }
+}
 
 pub fn Builder.new(shape: Shape, expected_edges: Size) -> Builder {
+  claim result.shape == shape
+
   var blocks = List.filled(shape.block_count(), Block {})
   share = (expected_edges << shape.row_bits) / max(shape.node_count, 1 << shape.row_bits)
   for edit block in blocks { block.edges.reserve_exact(share + share / 16 + overrun) }
@@ -60,6 +109,14 @@ pub fn Builder.new(shape: Shape, expected_edges: Size) -> Builder {
 }
 
 pub fn Builder.add(edit self, batch: Batch) {
+  require batch.shape == @shape, batch.bounds.size == @blocks.size + 1
+  claim @shape == old @shape
+  claim every from: u32 {
+    every to: u32 {
+      if (old self).has_edge(from, to) or batch.has_edge(from, to) { @has_edge(from, to) }
+    }
+  }
+
   for i, edit block in @blocks {
     block.edges.extend(batch.edges[batch.bounds[i]..batch.bounds[i + 1]])
   }
@@ -67,31 +124,50 @@ pub fn Builder.add(edit self, batch: Batch) {
 
 // `node_of` gives the node that each target stands for.
 pub fn Builder.finish(take self, node_of: [u32]) -> Graph {
+  claim result.shape == (old self).shape
+
+  // No edge is dropped.
+  claim every from: u32 {
+    every target, node in node_of {
+      if (old self).has_edge(from, target) and node < result.shape.node_count {
+        result.has_edge(from, node)
+      }
+    }
+  }
+
   shape = @shape
   var blocks = take @blocks
-  blocks.parallel_each((_, edit block) => block.sort(shape, node_of))
+  spec unsorted = blocks
+  blocks.parallel_each((number, edit block) => {
+    invariant blocks.size == unsorted.size
+    invariant every done in 0..number {
+      keeps_edges(shape, node_of, unsorted[done].edges, blocks[done].edges)
+    }
+
+    invariant every later in number..blocks.size { blocks[later] == unsorted[later] }
+
+    block.sort(shape, node_of)
+  })
+
   Graph { shape, blocks }
 }
 
+// Whether `sorted` has each of some edges, with the node in place of the target.
+spec fn keeps_edges(shape: Shape, node_of: [u32], edges: [u32], sorted: [u32]) -> Bool {
+  every edge in edges {
+    shape.target_of(edge) < node_of.size and any i in 0..sorted.size - overrun {
+      sorted[i] == shape.retarget(edge, node_of[shape.target_of(edge)])
+    }
+  }
+}
+
 simd fn Block.sort(edit self, shape: Shape, node_of: [u32]) {
-  edit edges = @edges[..]
-  var unsorted = List.filled(edges.size, u32(0))
-  var bounds = List.filled((1 << shape.row_bits) + 1, u32(0))
-  for i, edge in edges {
-    target = shape.target_of(edge)
-    unsorted[i] = (edge ^ target) | node_of[target]
-    bounds[edge >> shape.target_bits] += 1
-  }
+  claim keeps_edges(shape, node_of, old @edges, @edges)
 
-  grouping.add_up(edit bounds)
-  for i, edge in unsorted {
-    // Stores that miss the cache would otherwise wait for each other.
-    if unsorted.get(i + 16) is some(later) { edges.prefetch(bounds[later >> shape.target_bits]) }
-    edges[grouping.take_place(edit bounds[edge >> shape.target_bits])] = edge
-  }
-
+  unsorted = @edges.map(edge => shape.retarget(edge, node_of[shape.target_of(edge)]))
+  rows = @edges.map(edge => edge >> shape.target_bits)
+  @bounds = grouping.sort(unsorted, rows, 1 << shape.row_bits, edit @edges)
   @edges.grow_by(overrun, 0)
-  @bounds = bounds
 }
 
 pub type Graph { pub readonly shape: Shape, blocks: List<Block> }
@@ -99,8 +175,7 @@ pub type Graph { pub readonly shape: Shape, blocks: List<Block> }
 pub spec fn Graph.has_edge(self, from: Int, to: Int) -> Bool {
   any number in 0..@blocks.size {
     any i in 0..@blocks[number].edges.size - overrun {
-      @shape.source_of(u32.wrap(number), @blocks[number].edges[i]) == from
-        and @shape.target_of(@blocks[number].edges[i]) == to
+      @shape.joins(number, @blocks[number].edges[i], from, to)
     }
   }
 }
@@ -113,7 +188,7 @@ pub spec fn Graph.is_path(self, root: Int, path: [u32]) -> Bool {
 pub fn Graph.of(node_count: Size, edges: [(u32, u32)]) -> Graph {
   shape = Shape.new(node_count, node_count)
   var builder = Builder.new(shape, edges.size)
-  builder.add(Batch.new(shape, edges.map(edge => edge.0), i => edges[i].1))
+  builder.add(Batch.new(shape, edges.map(edge => edge.0), edges.map(edge => edge.1)))
   builder.finish(List.filled_by(node_count, node => u32(node)))
 }
 

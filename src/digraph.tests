@@ -5,7 +5,7 @@ test "each edge is kept with the node that it comes from" (pairs: List<(u16, u16
   shape = Shape.new(node_count, target_count)
   var builder = Builder.new(shape, 0)
   for batch in edges.chunks(5) {
-    builder.add(Batch.new(shape, batch.map(edge => edge.0), i => batch[i].1))
+    builder.add(Batch.new(shape, batch.map(edge => edge.0), batch.map(edge => edge.1)))
   }
 
   graph = builder.finish(List.filled_by(node_count, target => u32(target / 2)))

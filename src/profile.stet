@@ -80,15 +80,15 @@ fn read_graph(reader: Reader, untangled: Untangled, take layout: Layout, root: u
     records => Batch.new(
       shape,
       owners.of_sites(records, root),
-      i => image.reference_at(records, i).target,
+      List.filled_by(records.size / 8, i => image.reference_at(records, i).target),
     ),
     (edit so_far, take batch) => so_far.add(batch),
   )
 
   entry_points = reader.entry_points()
-  builder.add(Batch.new(shape, entry_points.map(_ => root), i => entry_points[i]))
+  builder.add(Batch.new(shape, entry_points.map(_ => root), entry_points))
   links = untangled.containments
-  builder.add(Batch.new(shape, links.map(link => link.item), i => links[i].symbol))
+  builder.add(Batch.new(shape, links.map(link => link.item), links.map(link => link.symbol)))
   builder.finish(item_of_symbol)
 }
 
