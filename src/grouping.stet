@@ -17,9 +17,9 @@ pub inline fn sort<T: Plain + Equal>(
   }
 
   // None is made up.
-  claim every group in 0..group_count {
-    every k in result[group]..result[group + 1] {
-      any i in 0..items.size { groups[i] == group and items[i] == sorted[k] }
+  claim every k, item in sorted {
+    any i in 0..items.size {
+      items[i] == item and result[groups[i]] <= k < result[groups[i] + 1]
     }
   }
 
@@ -60,7 +60,18 @@ pub inline fn sort<T: Plain + Equal>(
     sorted[take_place(edit bounds[group])] = items[i]
   }
 
+  prove every k in 0..items.size {
+    any group in 0..group_count { bounds[group] <= k < bounds[group + 1] }
+  } by {
+    has_part(bounds, group_count, k)
+  }
+
   bounds
+}
+
+proof fn has_part(bounds: [u32], count: Int, k: Int) {
+  require 0 <= count < bounds.size, bounds[0] <= k < bounds[count]
+  claim any part in 0..count { bounds[part] <= k < bounds[part + 1] }
 }
 
 // Whether `bounds` divides a list of some size into `count` parts.

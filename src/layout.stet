@@ -3,6 +3,7 @@
 import parallel
 import ./grouping
 import ./image { Symbol }
+import ./ownership { is_sorted, precedes }
 import ./reader { Reader }
 
 // An item that has started. It's known by its number, and by the position of its first symbol.
@@ -27,6 +28,7 @@ pub type Layout {
   pub readonly carried: List<Carried>,
   pub readonly window_bits: WindowBits,
 }
+  claim is_sorted(@symbols)
 
 const max_window_bits = 19
 pub type WindowBits = Int where 0 <= it <= max_window_bits
@@ -50,15 +52,80 @@ pub fn Layout.of(symbols: [Symbol], flash_size: Size, window_bits: WindowBits) -
 }
 
 fn Layout.new(batches: [Batch], window_bits: WindowBits, count: Size) -> Layout {
-  bounds = List.filled_by(count + 1, window => batches.sum(batch => Int(batch.bounds[window])))
-  var symbols = List.filled(bounds[count], blank)
-  surveys = parallel.map_parts(edit symbols, bounds, (window, edit part) => {
-    sort_into(edit part, batches.map(batch => batch.part(window)), window_bits)
-    survey(part, (window + 1) << window_bits)
+  proved require every batch in batches {
+    batch.window_bits == window_bits and batch.bounds.size == count + 1
+  }
+
+  claim every symbol: Symbol { result.symbols.has(symbol) == is_in(batches, symbol) }
+
+  (symbols, bounds) = merge(batches, window_bits, count)
+  surveys = parallel.filled_by(count, window => {
+    survey(symbols[bounds[window]..bounds[window + 1]], (window + 1) << window_bits)
   })
 
   (windows, carried) = join(surveys, bounds, window_bits)
   Layout { symbols, windows, carried, window_bits }
+}
+
+// Returns all the symbols in order, and where each window's start.
+fn merge(batches: [Batch], window_bits: WindowBits, count: Size) -> (List<Symbol>, List<Int>) {
+  proved require every batch in batches {
+    batch.window_bits == window_bits and batch.bounds.size == count + 1
+  }
+
+  claim is_sorted(result.0) and result.1.size == count + 1
+  claim every symbol: Symbol { result.0.has(symbol) == is_in(batches, symbol) }
+
+  claim every window, bound in result.1 { divides(result.0, bound, window << window_bits) }
+  claim result.1[0] == 0 and result.1[count] == result.0.size
+
+  bounds = List.filled_by(count + 1, window => batches.sum(batch => Int(batch.bounds[window])))
+  prove bounds[0] == 0
+  var symbols = List.filled(bounds[count], blank)
+  parallel.parts(edit symbols, bounds, (window, edit part) => {
+    invariant symbols.size == bounds[count]
+    invariant is_sorted(symbols[..bounds[window]])
+    invariant every done in 0..=window {
+      divides(symbols[..bounds[window]], bounds[done], done << window_bits)
+    }
+
+    invariant every k in 0..bounds[window] { is_in(batches, symbols[k]) }
+    invariant every done in 0..window {
+      has_window(symbols[bounds[done]..bounds[done + 1]], batches, done, window_bits)
+    }
+
+    sort_into(edit part, gather(batches, window, window_bits, part.size), window_bits)
+    prove has_window(part, batches, window, window_bits)
+  })
+
+  prove every symbol: Symbol {
+    if is_in(batches, symbol) { symbols.has(symbol) }
+  } by {
+    prove is_in_window(symbol, symbol.address >> window_bits, window_bits)
+    prove (symbol.address >> window_bits) < count
+    prove symbols[
+      bounds[symbol.address >> window_bits]..bounds[(symbol.address >> window_bits) + 1]
+    ].has(symbol)
+  }
+
+  (symbols, bounds)
+}
+
+spec fn is_in(batches: [Batch], symbol: Symbol) -> Bool {
+  any batch in batches { batch.symbols.has(symbol) }
+}
+
+spec fn has_window(part: [Symbol], batches: [Batch], window: Int, bits: WindowBits) -> Bool {
+  opaque
+  every symbol: Symbol {
+    if is_in(batches, symbol) and is_in_window(symbol, window, bits) { part.has(symbol) }
+  }
+}
+
+// Whether the symbols before a position are just those that start before an address.
+spec fn divides(symbols: [Symbol], position: Int, address: Int) -> Bool {
+  0 <= position <= symbols.size
+    and every i, symbol in symbols { (i < position) == (symbol.address < address) }
 }
 
 pub fn Layout.window_count(self) -> Size { @windows.size - 1 }
@@ -77,7 +144,11 @@ inline fn is_repeat(symbols: [Symbol], position: Int) -> Bool {
   position > 0 and sort_key(symbols[position - 1]) == sort_key(symbols[position])
 }
 
-inline fn sort_key(symbol: Symbol) -> u64 { (u64(symbol.address) << 32) | u64(~symbol.size) }
+inline fn sort_key(symbol: Symbol) -> u64 {
+  claim result == (symbol.address << 32) + u32.max_value() - symbol.size
+
+  (u64(symbol.address) << 32) | u64(~symbol.size)
+}
 
 const blank = Symbol {
   number: 0,
@@ -90,58 +161,102 @@ const blank = Symbol {
   alignment_bits: 0,
 }
 
-// Some symbols, grouped by window, and otherwise in the table's order.
-type Batch { symbols: List<Symbol>, bounds: List<u32> }
+// Some symbols, grouped by window.
+type Batch { symbols: List<Symbol>, bounds: List<u32>, window_bits: WindowBits }
+  claim grouping.are_bounds(@bounds, @bounds.size - 1, @symbols.size)
+  claim every window, bound in @bounds { divides(@symbols, bound, window << @window_bits) }
 
 simd fn Batch.new(symbols: [Symbol], window_bits: WindowBits, window_count: Size) -> Batch {
+  claim result.window_bits == window_bits and result.bounds.size == window_count + 1
+  claim every symbol: Symbol { result.symbols.has(symbol) == symbols.has(symbol) }
+
   var grouped = List.filled(symbols.size, blank)
   windows = symbols.map(symbol => symbol.address >> window_bits)
   bounds = grouping.sort(symbols, windows, window_count, edit grouped)
-  Batch { symbols: grouped, bounds }
+  Batch { symbols: grouped, bounds, window_bits }
 }
 
-fn Batch.part(self, window: Int) -> [Symbol] { @symbols[@bounds[window]..@bounds[window + 1]] }
+fn Batch.part(self, window: Int) -> [Symbol] {
+  claim every symbol: Symbol {
+    result.has(symbol) == (@symbols.has(symbol) and is_in_window(symbol, window, @window_bits))
+  }
+
+  @symbols[@bounds[window]..@bounds[window + 1]]
+}
+
+spec fn is_in_window(symbol: Symbol, window: Int, bits: WindowBits) -> Bool {
+  window << bits <= symbol.address < (window + 1) << bits
+}
+
+// Returns the symbols of one window, of which there are `count`.
+fn gather(batches: [Batch], window: Size, window_bits: WindowBits, count: Size) -> List<Symbol> {
+  proved require every batch in batches { batch.window_bits == window_bits }
+  claim every symbol: Symbol {
+    result.has(symbol) == (is_in(batches, symbol) and is_in_window(symbol, window, window_bits))
+  }
+
+  var symbols = List<Symbol>()
+  symbols.reserve(count)
+  for i, batch in batches {
+    invariant every symbol: Symbol {
+      symbols.has(symbol)
+        == (is_in(batches[..i], symbol) and is_in_window(symbol, window, window_bits))
+    }
+
+    if batches.get(i + 1) is some(next) {
+      part = next.part(window)
+      for k in 0..part.size by 2 { part.prefetch(k) }
+    }
+
+    symbols.extend(batch.part(window))
+  }
+
+  symbols
+}
 
 const max_insertion_run = 32
 
 // Spreads a window's symbols into more bins than there are symbols, which leaves little to sort.
-// Every step is stable, so that aliases stay in the table's order.
-simd fn sort_into(edit sorted: [Symbol], parts: [[Symbol]], window_bits: WindowBits) {
+simd fn sort_into(edit sorted: [Symbol], symbols: [Symbol], window_bits: WindowBits) {
+  claim is_sorted(sorted)
+  claim every symbol: Symbol { sorted.has(symbol) == symbols.has(symbol) }
+
   bin_bits = min(u64(sorted.size).bit_width(), window_bits)
   (shift, mask) = (window_bits - bin_bits, u32((1 << bin_bits) - 1))
-  var bounds = List.filled(1 << bin_bits, u32(0))
-  for i, part in parts {
-    if parts.get(i + 1) is some(next) {
-      for k in 0..next.size by 2 { next.prefetch(k) }
-    }
-
-    for symbol in part { bounds[(symbol.address >> shift) & mask] += 1 }
+  bins = symbols.map(symbol => (symbol.address >> shift) & mask)
+  bounds = grouping.sort(symbols, bins, 1 << bin_bits, edit sorted)
+  var fullest = u32(0)
+  for bin in 1..bounds.size { fullest = max(fullest, bounds[bin] -% bounds[bin - 1]) }
+  if fullest > max_insertion_run {
+    sorted.sort_with((a, b) => is_before(a, b))
+  } else {
+    sort_by_insertion(edit sorted)
   }
+}
 
-  is_crowded = (bounds.max() else 0) > max_insertion_run
-  grouping.add_up(edit bounds)
-  for part in reverse parts {
-    for symbol in reverse part {
-      sorted[grouping.take_place(edit bounds[(symbol.address >> shift) & mask])] = symbol
-    }
-  }
+inline fn sort_by_insertion(edit symbols: [Symbol]) {
+  claim is_sorted(symbols) and is_permutation(symbols, old symbols)
 
-  if is_crowded {
-    sorted.sort_by(symbol => sort_key(symbol))
-    return
-  }
+  for i in 1..symbols.size {
+    invariant is_sorted(symbols[..min(i, symbols.size)]) and is_permutation(symbols, old symbols)
 
-  for i in 1..sorted.size {
-    if sort_key(sorted[i - 1]) <= sort_key(sorted[i]) { continue }
-    symbol = sorted[i]
     var to = i
-    while to > 0 and sort_key(sorted[to - 1]) > sort_key(symbol) {
-      sorted[to] = sorted[to - 1]
+    while to > 0 and is_before(symbols[to], symbols[to - 1]) {
+      invariant 0 <= to <= i and is_permutation(symbols, old symbols)
+      invariant every b in 0..=i {
+        every a in 0..b { b == to or precedes(symbols[a], symbols[b]) }
+      }
+
+      symbols.swap(to - 1, to)
       to -= 1
     }
-
-    sorted[to] = symbol
   }
+}
+
+inline fn is_before(a: Symbol, b: Symbol) -> Bool {
+  claim result == not precedes(b, a)
+
+  sort_key(a) < sort_key(b) or (sort_key(a) == sort_key(b) and a.number < b.number)
 }
 
 // What's in one window. Its items and positions count from its own start.
