@@ -3,8 +3,12 @@
 import parallel
 import ./grouping
 import ./image { Symbol }
-import ./ownership { is_sorted, precedes }
+import ./ownership {
+  all_end_by, all_start_from, follows_an_item, is_item, is_sorted, items_before, precedes,
+}
 import ./reader { Reader }
+
+part layout_windows
 
 // An item that has started. It's known by its number, and by the position of its first symbol.
 pub data Open { end: Size, item: u32, position: u32 }
@@ -28,7 +32,15 @@ pub type Layout {
   pub readonly carried: List<Carried>,
   pub readonly window_bits: WindowBits,
 }
-  claim is_sorted(@symbols)
+  claim is_sorted(@symbols) and are_piles(@symbols, @carried)
+  claim @windows.size > 0 and @windows[0].first_run == 0
+  claim every number, window in @windows {
+    starts_at(@symbols, @carried, window, number << @window_bits)
+      and is_cut(@symbols, window.first_position, number << @window_bits, window.first_run)
+      and every earlier in 0..number { @windows[earlier].first_run <= window.first_run }
+  }
+  claim @windows[@windows.size - 1].first_position == @symbols.size
+  claim all_end_by(@symbols, 0, @symbols.size, @windows[@windows.size - 1].first_run)
 
 const max_window_bits = 19
 pub type WindowBits = Int where 0 <= it <= max_window_bits
@@ -60,10 +72,11 @@ fn Layout.new(batches: [Batch], window_bits: WindowBits, count: Size) -> Layout 
 
   (symbols, bounds) = merge(batches, window_bits, count)
   surveys = parallel.filled_by(count, window => {
-    survey(symbols[bounds[window]..bounds[window + 1]], (window + 1) << window_bits)
+    survey(symbols, bounds[window], bounds[window + 1], (window + 1) << window_bits)
   })
 
-  (windows, carried) = join(surveys, bounds, window_bits)
+  cuts = find_cuts(proof_only(symbols), bounds, window_bits, surveys)
+  (windows, carried) = join(proof_only(symbols), bounds, window_bits, surveys, cuts)
   Layout { symbols, windows, carried, window_bits }
 }
 
@@ -123,7 +136,7 @@ spec fn has_window(part: [Symbol], batches: [Batch], window: Int, bits: WindowBi
 }
 
 // Whether the symbols before a position are just those that start before an address.
-spec fn divides(symbols: [Symbol], position: Int, address: Int) -> Bool {
+pub spec fn divides(symbols: [Symbol], position: Int, address: Int) -> Bool {
   0 <= position <= symbols.size
     and every i, symbol in symbols { (i < position) == (symbol.address < address) }
 }
@@ -139,9 +152,11 @@ pub inline fn Layout.alias_count(self, position: Int) -> Size {
   later.partition_point(symbol => sort_key(symbol) == key)
 }
 
-// Whether the symbol at a position has just the same bytes as the one before it.
-inline fn is_repeat(symbols: [Symbol], position: Int) -> Bool {
-  position > 0 and sort_key(symbols[position - 1]) == sort_key(symbols[position])
+pub inline fn starts_item(symbols: [Symbol], position: Int) -> Bool {
+  claim result == is_item(symbols, position)
+
+  (symbols[position].size > 0)
+    & (position == 0 or sort_key(symbols[position - 1]) != sort_key(symbols[position]))
 }
 
 inline fn sort_key(symbol: Symbol) -> u64 {
@@ -257,57 +272,4 @@ inline fn is_before(a: Symbol, b: Symbol) -> Bool {
   claim result == not precedes(b, a)
 
   sort_key(a) < sort_key(b) or (sort_key(a) == sort_key(b) and a.number < b.number)
-}
-
-// What's in one window. Its items and positions count from its own start.
-data Survey { item_count: u32, first_start: Size?, last_end: Size, leaving: List<Open> }
-
-fn survey(symbols: [Symbol], window_end: Size) -> Survey {
-  var item_count = u32(0), last_end: Size = 0, leaving = List<Open>()
-  for position, symbol in symbols {
-    is_item = (symbol.size > 0) & (not is_repeat(symbols, position))
-    last_end = max(last_end, symbol.end() * Int(is_item))
-    if symbol.end() > window_end and is_item {
-      leaving.push(Open { end: symbol.end(), item: item_count, position: u32(position) })
-    }
-
-    item_count += u32(Int(is_item))
-  }
-
-  first_start = symbols.first_where(symbol => symbol.size > 0).map(symbol => Size(symbol.address))
-  Survey { item_count, first_start, last_end, leaving }
-}
-
-// The piles share what they have in common, so this is linear even if every item covers them all.
-fn join(
-  surveys: [Survey],
-  bounds: [Int],
-  window_bits: WindowBits,
-) -> (List<Window>, List<Carried>) {
-  var windows = List<Window>(), carried = List<Carried>()
-  var top: u32? = none, first_item = u32(0), covered: Size = 0
-  for window, first in bounds {
-    first_position = u32(first)
-    while top is some(i) and carried[i].open.end <= window << window_bits { top = carried[i].below }
-    windows.push(Window { first_position, first_item, carried: top, first_run: covered })
-
-    found = surveys.get(window) else break
-    for Open { end, item, position } in found.leaving {
-      while top is some(i) and carried[i].open.end <= end { top = carried[i].below }
-      open = Open { end, item: first_item + item, position: first_position + position }
-      carried.push(Carried { open, below: top })
-      top = u32(carried.size - 1)
-    }
-
-    first_item += found.item_count
-    covered = max(covered, found.last_end)
-  }
-
-  var next_start = covered
-  for window, found in reverse surveys {
-    next_start = found.first_start else next_start
-    windows[window].first_run = min(windows[window].first_run, next_start)
-  }
-
-  (windows, carried)
 }
