@@ -38,30 +38,35 @@ fn charge_window(reader: Reader, layout: Layout, window: Size) -> Ledger {
   origin = window << layout.window_bits
   flash = reader.flash(origin, origin + (1 << layout.window_bits))
   symbols = layout.symbols[..]
-  sweep.whole_runs(layout, window, event => match event {
-    :run(_, end, owner) =>
-      ledger.charge_up_to(offset + end, category_of(symbols[owner.position].kind))
-    :gap(start, end, next) => {
-      // A gap is padding only if the alignment of what follows it accounts for all of it.
-      is_padding = is_aligned_past(symbols[next..], end - start)
-        and if start >= origin {
-          is_erased(flash[start - origin..], end - start)
-        } else {
-          is_erased(reader.flash(start, end), end - start)
-        }
+  var start = layout.windows[window].first_run
+  for run in sweep.whole_runs(layout, window) {
+    // A gap is padding only if the alignment of what follows it accounts for all of it. It may be
+    // empty, since a branch for that would be mispredicted.
+    size = run.start - start
+    is_padding = is_aligned_past(symbols, run.position, size)
+      and if start >= origin {
+        is_erased(flash[min(start - origin, flash.size)..], size)
+      } else {
+        is_erased(reader.flash(start, run.start), size)
+      }
 
-      ledger.charge_up_to(offset + end, if is_padding { :padding } else { :unexplained })
-    }
-    else => {}
-  })
+    ledger.charge_up_to(offset + run.start, if is_padding { :padding } else { :unexplained })
+    ledger.charge_up_to(offset + run.end, category_of(symbols[run.position].kind))
+    start = run.end
+  }
 
   ledger
 }
 
-// Whether any item that starts where the first symbol does has an alignment of more than `size`.
-inline fn is_aligned_past(symbols: [Symbol], size: Size) -> Bool {
-  for symbol in symbols {
-    if symbol.address != symbols[0].address or symbol.size == 0 { break }
+// Whether any item that starts where the one at a position does has an alignment of more than
+// `size`.
+inline fn is_aligned_past(symbols: [Symbol], position: Int, size: Size) -> Bool {
+  address = symbols[position].address
+  if size < symbols[position].alignment() { return true }
+  var first = position
+  while first > 0 and symbols[first - 1].address == address { first -= 1 }
+  for symbol in symbols[first..] {
+    if symbol.address != address or symbol.size == 0 { break }
     if size < symbol.alignment() { return true }
   }
 

@@ -99,27 +99,34 @@ simd fn Listing.fill_window<E>(self, window: Size, spill: fn([u8]) fails E) -> L
   var unexplained =
     @unexplained[@unexplained.partition_point(span => span.start < offset + here.first_run)..]
   symbols = @layout.symbols[..]
-  sweep.whole_runs(@layout, window, event => match event {
-    :run(start, end, owner) => {
-      if symbols.get(Int(owner.position) + prefetch_distance) is some(later) {
-        @names.prefetch(later.name_start)
-      }
-
-      symbol = symbols[owner.position]
-      alias_count = @layout.alias_count(owner.position)
-      lines.add_item(start, end - start, symbol, alias_count, @modules[symbol.module], @names)
-      if lines.size > max_held_bytes {
-        spill(lines.text())
-        lines.clear()
-      }
-    }
-    :gap(start, end, _) if start < end => {
-      is_unexplained = unexplained.first() is some(span) and span.start == offset + start
+  var address = here.first_run
+  for run in sweep.whole_runs(@layout, window) {
+    if address < run.start {
+      is_unexplained = unexplained.first() is some(span) and span.start == offset + address
       if is_unexplained { unexplained = unexplained[1..] }
-      lines.add_gap(start, end - start, is_unexplained)
+      lines.add_gap(address, run.start - address, is_unexplained)
     }
-    else => {}
-  })
+
+    if symbols.get(Int(run.position) + prefetch_distance) is some(later) {
+      @names.prefetch(later.name_start)
+    }
+
+    symbol = symbols[run.position]
+    alias_count = @layout.alias_count(run.position)
+    lines.add_item(
+      run.start,
+      run.end - run.start,
+      symbol,
+      alias_count,
+      @modules[symbol.module],
+      @names,
+    )
+    address = run.end
+    if lines.size > max_held_bytes {
+      spill(lines.text())
+      lines.clear()
+    }
+  }
 
   lines.finish()
 }

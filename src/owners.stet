@@ -71,45 +71,58 @@ fn fill(
 
   // The line that's being filled has `used` entries, and is for the addresses up to `limit`.
   var block = -1, limit = origin, used: Size = 0, base = 0
-  sweep.addresses(layout, window, event => {
-    (start, end, item) = match event {
-      :run(start, end, owner) => (start, end, Int(owner.item))
-      :gap(start, end, _) => (start, end, -1)
-      else => return
-    }
+  each_stretch(
+    sweep.addresses(layout, window),
+    origin,
+    origin + (1 << layout.window_bits),
+    (start, end, item) => {
+      newest = max(newest, item)
+      var is_listed = false, offset = start - (limit - block_size)
+      loop {
+        if offset < block_size {
+          // A line's last entry stands for all that don't fit. An empty gap's is overwritten.
+          near = item - base
+          code = if used >= line_size - 1 {
+            listed
+          } else if item < 0 {
+            nobody
+          } else if nobody < near < listed {
+            near
+          } else {
+            listed
+          }
 
-    newest = max(newest, item)
-    var is_listed = false, offset = start - (limit - block_size)
-    loop {
-      if offset < block_size {
-        // A line's last entry stands for all that don't fit. An empty gap's is overwritten.
-        near = item - base
-        code = if used >= line_size - 1 {
-          listed
-        } else if item < 0 {
-          nobody
-        } else if nobody < near < listed {
-          near
-        } else {
-          listed
+          if used < line_size { lines[block][used] = u16((offset << code_bits) | code) }
+          used += Int(start < end)
+          is_listed |= code == listed
         }
 
-        if used < line_size { lines[block][used] = u16((offset << code_bits) | code) }
-        used += Int(start < end)
-        is_listed |= code == listed
+        if end <= limit { break }
+        (block, limit, used, base, offset) =
+          (block + 1, limit + block_size, 0, newest - look_back, 0)
+        bases[block] = i32(base)
       }
 
-      if end <= limit { break }
-      (block, limit, used, base, offset) = (block + 1, limit + block_size, 0, newest - look_back, 0)
-      bases[block] = i32(base)
-    }
-
-    if is_listed and item >= 0 {
-      exceptions.push(Run { start: u32(start), end: u32(end), item: u32(item) })
-    }
-  })
+      if is_listed and item >= 0 {
+        exceptions.push(Run { start: u32(start), end: u32(end), item: u32(item) })
+      }
+    },
+  )
 
   exceptions
+}
+
+// Visits each run, and each gap around them, whose item is -1. A gap before a run may be empty,
+// since a branch for that would be mispredicted.
+inline fn each_stretch(runs: [sweep.Run], from: Size, to: Size, visit: fn(Size, Size, Int)) {
+  var address = from
+  for run in runs {
+    visit(address, run.start, -1)
+    visit(run.start, run.end, run.item)
+    address = run.end
+  }
+
+  if address < to { visit(address, to, -1) }
 }
 
 // How many lookups ahead a line is fetched.

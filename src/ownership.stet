@@ -60,3 +60,42 @@ pub spec fn follows_an_item(symbols: [Symbol], address: Int) -> Bool {
     is_item(symbols, position) and covers(symbols[position], address - 1)
   }
 }
+
+// Returns the position of the item that owns a byte, which is the last one to cover it, or else -1.
+pub spec fn owner_at(symbols: [Symbol], address: Int) -> Int {
+  opaque
+
+  claim result == -1 or (is_item(symbols, result) and covers(symbols[result], address))
+  claim every later in result + 1..symbols.size {
+    not (is_item(symbols, later) and covers(symbols[later], address))
+  }
+
+  range_list(0, symbols.size).find_last_where(
+    position => is_item(symbols, position) and covers(symbols[position], address)
+  ) else -1
+}
+
+// Returns the number of that item, or else -1.
+pub spec fn item_at(symbols: [Symbol], address: Int) -> Int {
+  if owner_at(symbols, address) < 0 {
+    -1
+  } else {
+    items_before(symbols, owner_at(symbols, address))
+  }
+}
+
+// `owner_at` says what README.md does, without relying on the layout's order. A byte has an owner
+// if any symbol covers it. That's the one that starts last, or of those the shortest, or of those
+// the first in the table.
+pub proof fn owner_is_innermost(symbols: [Symbol], address: Int, other: Int) {
+  require is_sorted(symbols), 0 <= other < symbols.size, covers(symbols[other], address)
+  claim owner_at(symbols, address) >= 0 and covers(symbols[owner_at(symbols, address)], address)
+  claim is_inner(symbols[owner_at(symbols, address)], symbols[other])
+
+  if not is_item(symbols, other) { owner_is_innermost(symbols, address, other - 1) }
+}
+
+spec fn is_inner(a: Symbol, b: Symbol) -> Bool {
+  a.address > b.address
+    or (a.address == b.address and (a.size < b.size or (a.size == b.size and a.number <= b.number)))
+}

@@ -1,150 +1,224 @@
 // Turns symbols, which may overlap in any way, into runs of flash that don't.
-//
-// The items that cover a byte form a pile, with the one that starts last on top, or of those the
-// shortest. The top one owns the byte. Each of the others can't do without it, so it's said to
-// contain the next one up. Linking just those neighbors takes at most two links for each item,
-// where linking every pair could take half a million.
-//
-// An item that a later one outlasts will never own another byte, or be next to a new item, so it's
-// dropped from the pile at once. What's left is a stack whose top always ends first.
 
 import ./image { Symbol }
-import ./layout { Carried, Layout, Open }
+import ./layout { Layout, Open, position_of, starts_item }
+import ./ownership { all_end_by, all_start_from, is_item, is_sorted, items_before, owner_at }
+import ./pile { Pile }
 
-pub type Event =
-  | run(start: Size, end: Size, owner: Open)
-  // No symbol covers these bytes. It may be empty, since a branch for that would be mispredicted.
-  | gap(start: Size, end: Size, next_position: Size)
-  | item(Open)
-  | contains(outer: Open, inner: Open)
-  | alias(position: Size, item: u32)
-  | label(position: Size, item: u32?)  // It has none if no symbol covers its address.
+// Some bytes that an item owns. It's known by its number, and by the position of its first symbol.
+pub data Run { start: u32, end: u32, item: u32, position: u32 }
 
-// Sweeps just the addresses of a window, so a run or a gap that crosses its edge is cut in two.
-pub inline fn addresses<E>(layout: Layout, window: Size, visit: fn(Event) fails E) fails E {
-  sweep(layout, window, window << layout.window_bits, (window + 1) << layout.window_bits, visit)
+// Whether `runs` are in order, and give each address in a range its owner. Those between them have
+// none.
+pub spec fn are_runs(symbols: [Symbol], runs: [Run], from: Int, to: Int) -> Bool {
+  (every i, run in runs {
+    from <= end_of(runs, i, from) <= run.start < run.end <= to
+      and is_owned(symbols, end_of(runs, i, from), run.start, -1)
+      and is_owned(symbols, run.start, run.end, run.position)
+      and run.item == items_before(symbols, run.position)
+  })
+    and from <= to
+    and is_owned(symbols, end_of(runs, runs.size, from), to, -1)
 }
 
-// Sweeps a window's share of the runs, which are whole. Each gap is followed by one of its items.
-pub inline fn whole_runs<E>(layout: Layout, window: Size, visit: fn(Event) fails E) fails E {
-  sweep(
-    layout,
-    window,
+// Returns where the first `count` runs end.
+pub spec fn end_of(runs: [Run], count: Int, from: Int) -> Int {
+  if 0 < count <= runs.size { runs[count - 1].end } else { from }
+}
+
+pub spec fn is_owned(symbols: [Symbol], start: Int, end: Int, owner: Int) -> Bool {
+  every address in start..end { owner_at(symbols, address) == owner }
+}
+
+// Sweeps just the addresses of a window, so a run that crosses its edge is cut in two.
+pub fn addresses(layout: Layout, window: Size) -> List<Run> {
+  require window + 1 < layout.windows.size
+  claim are_runs(
+    layout.symbols,
+    result,
+    window << layout.window_bits,
+    (window + 1) << layout.window_bits,
+  )
+
+  sweep(layout, window, window << layout.window_bits, (window + 1) << layout.window_bits)
+}
+
+// Sweeps a window's share of the runs, which are whole, as are the gaps before them.
+pub fn whole_runs(layout: Layout, window: Size) -> List<Run> {
+  require window + 1 < layout.windows.size
+  claim are_runs(
+    layout.symbols,
+    result,
     layout.windows[window].first_run,
     layout.windows[window + 1].first_run,
-    visit,
   )
+  claim end_of(result, result.size, layout.windows[window].first_run)
+    == layout.windows[window + 1].first_run
+
+  runs =
+    sweep(layout, window, layout.windows[window].first_run, layout.windows[window + 1].first_run)
+  prove layout.windows[window + 1].first_run == 0
+    or owner_at(layout.symbols, layout.windows[window + 1].first_run - 1) >= 0
+  runs
 }
 
-// This is at the bottom of every pile, and ends after any address.
-const nobody = Open { end: 1 << 40, item: 0, position: 0 }
+// Whether an address is at or after the start of each item before a position, and of no other.
+spec fn is_between(symbols: [Symbol], position: Int, address: Int) -> Bool {
+  (every earlier in 0..position {
+    if is_item(symbols, earlier) { symbols[earlier].address <= address }
+  }) and all_start_from(symbols, position, symbols.size, address)
+}
 
-inline fn sweep<E>(layout: Layout, window: Size, from: Size, to: Size, visit: fn(Event) fails E)
-    fails E {
-  symbols = layout.symbols[..layout.windows[window + 1].first_position]
-  var below = List<Open>(), carried = layout.windows[window].carried
-  var top = pop(edit below, edit carried, layout.carried)
-  var address = from, next_item = layout.windows[window].first_item
+// Whether a pile has the owners from an address on, as far as the items before a position go.
+spec fn is_current(layout: Layout, pile: Pile, position: Int, address: Int) -> Bool {
+  pile.is_valid(layout)
+    and pile.height() < position
+    and all_end_by(layout.symbols, pile.height() + 1, position, address)
+    and is_between(layout.symbols, position, address)
+}
 
-  // The last item, and the longest one that starts where it does.
-  var last_start = -1, last_size = u32(0), longest = u32(0)
-  var next_position = Int(layout.windows[window].first_position)
-  while next_position < symbols.size {
-    position = next_position
-    next_position += 1
-    symbol = symbols[position]
-    start = Int(symbol.address)
-    while top.end <= start {
-      if address < top.end {
-        visit(:run(address, top.end, top))
-        address = top.end
-      }
+fn sweep(layout: Layout, window: Size, from: Size, to: Size) -> List<Run> {
+  require window + 1 < layout.windows.size
+  proved require from <= to
+    and is_between(layout.symbols, layout.windows[window + 1].first_position, to)
+  proved require is_between(layout.symbols, layout.windows[window].first_position, from)
+  proved require all_end_by(
+    layout.symbols,
+    position_of(layout.carried, layout.windows[window].carried) + 1,
+    layout.windows[window].first_position,
+    from,
+  )
+  proved require to >= (window + 1) << layout.window_bits
+    or all_end_by(layout.symbols, 0, layout.windows[window + 1].first_position, to)
+  claim are_runs(layout.symbols, result, from, to)
 
-      top = pop(edit below, edit carried, layout.carried)
+  (here, last) = (layout.windows[window], Int(layout.windows[window + 1].first_position))
+  symbols = layout.symbols[..]
+  var pile = Pile.at(layout, window), address = from, item = here.first_item, runs = List<Run>()
+  runs.reserve((last - here.first_position) * 9 / 8)
+  var position: Size = here.first_position
+  while position < last {
+    invariant is_current(layout, pile, position, address) and address <= to and position <= last
+    invariant are_runs(symbols, runs, from, address) and item == items_before(symbols, position)
+
+    if not starts_item(symbols, position) {
+      position += 1
+      continue
     }
+
+    symbol = symbols[position]
+    advance(
+      layout,
+      edit pile,
+      edit runs,
+      address,
+      symbol.address,
+      proof_only(from),
+      proof_only(position),
+    )
+    address = symbol.address
 
     // Most items overlap nothing, and need no pile.
-    if top.end == nobody.end and is_alone(symbols, position) {
-      var alone = position
-      loop {
-        open = Open { end: symbols[alone].end(), item: next_item, position: u32(alone) }
-        visit(:item(open))
-        visit(:gap(address, symbols[alone].address, alone))
-        visit(:run(symbols[alone].address, open.end, open))
-        (address, next_item, alone) = (open.end, next_item + 1, alone + 1)
-        if not is_alone(symbols, alone) { break }
-      }
-
-      next_position = alone
+    if pile.is_empty() and is_alone(symbols, position, last) {
+      count = add_lone_items(symbols, position, last, item, edit runs, proof_only(from))
+      (position, item) = (position + count, item + u32(count))
+      address = symbols[position - 1].end()
+      prove address <= symbols[position].address < (window + 1) << layout.window_bits
+      prove is_item(symbols, position - 1)
       continue
     }
 
-    if symbol.size == 0 {
-      // Where several items start at a label, it could mean any of them. The longest keeps them
-      // all.
-      item: u32? = if start == last_start {
-        longest
-      } else if top.end == nobody.end {
-        none
-      } else {
-        top.item
-      }
+    while pile.top.end <= symbol.end() {
+      invariant pile.is_valid(layout) and pile.height() < position
+      invariant all_end_by(symbols, pile.height() + 1, position, symbol.end())
 
-      visit(:label(position, item))
-      continue
+      pile.pop(layout)
     }
 
-    if start != last_start {
-      longest = next_item
-    } else if symbol.size == last_size {
-      visit(:alias(position, next_item - 1))
-      continue
-    }
-
-    open = Open { end: symbol.end(), item: next_item, position: u32(position) }
-    visit(:item(open))
-    if top.end == nobody.end {
-      if address < start { visit(:gap(address, start, position)) }
-    } else {
-      if address < start { visit(:run(address, start, top)) }
-      visit(:contains(top, open))
-      while top.end <= open.end {
-        ends_sooner = top.end < open.end
-        top = pop(edit below, edit carried, layout.carried)
-        if ends_sooner and top.end != nobody.end { visit(:contains(top, open)) }
-      }
-
-      if top.end != nobody.end { below.push(top) }
-    }
-
-    (top, address, last_start, last_size) = (open, start, start, symbol.size)
-    next_item += 1
+    pile.push(proof_only(layout), Open { end: symbol.end(), item, position: u32(position) })
+    (position, item) = (position + 1, item + 1)
   }
 
-  while address < to {
-    end = min(top.end, to)
-    if top.end == nobody.end {
-      visit(:gap(address, end, symbols.size))
-    } else if address < end {
-      visit(:run(address, end, top))
-    }
-
-    address = max(address, end)
-    top = pop(edit below, edit carried, layout.carried)
-  }
+  advance(layout, edit pile, edit runs, address, to, proof_only(from), proof_only(last))
+  runs
 }
 
-// Whether a symbol is an item that ends before the next symbol of its window starts.
-inline fn is_alone(symbols: [Symbol], position: Int) -> Bool {
-  position + 1 < symbols.size
+// Whether a symbol has some bytes, and ends before the next one of its window starts.
+pub inline fn is_alone(symbols: [Symbol], position: Int, last: Int) -> Bool {
+  position + 1 < last
     and symbols[position].size > 0
     and symbols[position].end() <= symbols[position + 1].address
 }
 
-// The window's own part of the pile is above what was carried into it.
-inline fn pop(edit below: List<Open>, edit carried: u32?, all_carried: [Carried]) -> Open {
-  if below.pop() is some(open) { return open }
-  next = carried else return nobody
-  carried = all_carried[next].below
-  all_carried[next].open
+// Adds a run for each item from `first` on that overlaps nothing, and returns how many there are.
+fn add_lone_items(
+  symbols: [Symbol],
+  first: Size,
+  last: Size,
+  first_item: u32,
+  edit runs: List<Run>,
+  from: ProofOnly<Int>,
+) -> Size {
+  require first < last <= symbols.size <= u32.max_value()
+  proved require is_sorted(symbols) and is_item(symbols, first) and is_alone(symbols, first, last)
+  proved require all_end_by(symbols, 0, first, symbols[first].address)
+  proved require are_runs(symbols, runs, from, symbols[first].address)
+    and first_item == items_before(symbols, first)
+  claim 0 < result < last - first and items_before(symbols, first + result) == first_item + result
+  claim is_item(symbols, first + result - 1)
+    and is_alone(symbols, first + result - 1, last)
+    and all_end_by(symbols, 0, first + result, symbols[first + result - 1].end())
+  claim are_runs(symbols, runs, from, symbols[first + result - 1].end())
+
+  var position = first, item = first_item
+  loop {
+    invariant first <= position < last
+      and is_item(symbols, position)
+      and is_alone(symbols, position, last)
+    invariant all_end_by(symbols, 0, position, symbols[position].address)
+    invariant are_runs(symbols, runs, from, symbols[position].address)
+    invariant item == items_before(symbols, position) == first_item + position - first
+
+    symbol = symbols[position]
+    prove is_owned(symbols, symbol.address, symbol.end(), position)
+    prove is_owned(symbols, symbol.end(), symbols[position + 1].address, -1)
+    runs.push(Run { start: symbol.address, end: u32(symbol.end()), item, position: u32(position) })
+    (position, item) = (position + 1, item + 1)
+    if not is_alone(symbols, position, last) { return position - first }
+  }
+}
+
+// Adds the runs between two addresses, where no item starts.
+inline fn advance(
+  layout: Layout,
+  edit pile: Pile,
+  edit runs: List<Run>,
+  start: Size,
+  end: Size,
+  from: ProofOnly<Int>,
+  position: ProofOnly<Int>,
+) {
+  proved require is_current(layout, pile, position, start)
+    and are_runs(layout.symbols, runs, from, start)
+  proved require start <= end and is_between(layout.symbols, position, end)
+  claim is_current(layout, pile, position, end) and are_runs(layout.symbols, runs, from, end)
+
+  var address = start
+  while not pile.is_empty() {
+    invariant is_current(layout, pile, position, address) and start <= address <= end
+    invariant are_runs(layout.symbols, runs, from, address)
+
+    top = pile.top
+    stop = min(top.end, end)
+    if address < stop {
+      prove is_owned(layout.symbols, address, stop, top.position)
+      runs.push(Run { start: u32(address), end: u32(stop), item: top.item, position: top.position })
+      address = stop
+    }
+
+    if top.end > end { return }
+    pile.pop(layout)
+  }
+
+  prove is_owned(layout.symbols, address, end, -1)
 }

@@ -2,6 +2,7 @@
 
 import parallel
 import ./layout { Layout }
+import ./relations
 import ./sweep
 
 // The symbols that have one particular range of addresses, which isn't empty.
@@ -53,22 +54,26 @@ pub fn untangle(layout: Layout) -> Untangled {
 fn untangle_window(layout: Layout, window: Size, edit items: [Item]) -> Findings {
   (symbols, first) = (layout.symbols[..], layout.windows[window].first_item)
   var found = Findings {}
-  sweep.addresses(layout, window, event => match event {
+  relations.addresses(layout, window, event => match event {
     :item(open) => {
       symbol = symbols[open.position]
       items[open.item - first] = Item { symbol: symbol.number, module: symbol.module, size: 0 }
     }
-    :run(start, end, owner) if owner.item >= first => {
-      items[owner.item - first].size += u32(end - start)
-    }
-    :run(start, end, owner) => found.earlier_runs.push((owner.item, u32(end - start)))
     :contains(outer, inner) =>
       found.containments.push(Link { item: outer.item, symbol: symbols[inner.position].number })
     :alias(position, item) => found.aliases.push(Link { item, symbol: symbols[position].number })
     :label(position, some(item)) =>
       found.labels.push(Link { item, symbol: symbols[position].number })
-    :label(_, none) | :gap(_, _, _) => {}
+    :label(_, none) | :gap(_, _, _) | :run(_, _, _) => {}
   })
+
+  for run in sweep.addresses(layout, window) {
+    if run.item >= first {
+      items[run.item - first].size += run.end - run.start
+    } else {
+      found.earlier_runs.push((run.item, run.end - run.start))
+    }
+  }
 
   found
 }

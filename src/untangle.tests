@@ -29,9 +29,9 @@ fn symbols_at(ranges: [(Int, Int)]) -> List<plain.Symbol> {
 fn pieces_in(layout: Layout) -> List<(Int, Int, Int)> {
   var pieces = List<(Int, Int, Int)>()
   for window in 0..layout.window_count() {
-    sweep.whole_runs(layout, window, event => if event is :run(start, end, owner) {
-      pieces.push((start, end, layout.symbols[owner.position].number))
-    })
+    for run in sweep.whole_runs(layout, window) {
+      pieces.push((run.start, run.end, layout.symbols[run.position].number))
+    }
   }
 
   pieces
