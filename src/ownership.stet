@@ -99,3 +99,32 @@ spec fn is_inner(a: Symbol, b: Symbol) -> Bool {
   a.address > b.address
     or (a.address == b.address and (a.size < b.size or (a.size == b.size and a.number <= b.number)))
 }
+
+// Returns the number of the item that a reference to a symbol keeps, or -1 if there's none. A label
+// stands for the longest item that starts at it, or else for the owner of its byte.
+pub spec fn item_of(symbols: [Symbol], symbol: Symbol) -> Int {
+  opaque
+  first = range_list(0, symbols.size).find_where(position => {
+    is_item(symbols, position)
+      and symbols[position].address == symbol.address
+      and (symbol.size == 0 or symbols[position].size == symbol.size)
+  })
+
+  if first is some(position) {
+    items_before(symbols, position)
+  } else {
+    item_at(symbols, symbol.address)
+  }
+}
+
+// Whether two items cover an address, and `inner` is the next one in from `outer`.
+pub spec fn are_neighbors(symbols: [Symbol], outer: Int, inner: Int, address: Int) -> Bool {
+  outer < inner
+    and is_item(symbols, outer)
+    and covers(symbols[outer], address)
+    and is_item(symbols, inner)
+    and covers(symbols[inner], address)
+    and every between in outer + 1..inner {
+      not (is_item(symbols, between) and covers(symbols[between], address))
+    }
+}

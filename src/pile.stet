@@ -59,6 +59,22 @@ pub inline fn Pile.pop(edit self, layout: Layout) {
   }
 }
 
+// Pops the items that end at or before an address. Those above the top, up to the position `next`,
+// have to have ended by then too.
+pub inline fn Pile.drop_ending_by(edit self, layout: Layout, address: Size, next: ProofOnly<Int>) {
+  require address < nobody.end
+  proved require @is_valid(layout) and all_end_by(layout.symbols, @height() + 1, next, address)
+  claim @is_valid(layout) and all_end_by(layout.symbols, @height() + 1, next, address)
+  claim @height() <= (old self).height() and @top.end > address
+
+  while @top.end <= address {
+    invariant @is_valid(layout) and all_end_by(layout.symbols, @height() + 1, next, address)
+    invariant @height() <= (old self).height()
+
+    @pop(layout)
+  }
+}
+
 // The items that `open` outlasts have to have been popped.
 pub inline fn Pile.push(edit self, layout: ProofOnly<Layout>, open: Open) {
   proved require @is_valid(layout) and rests_on(layout.symbols, open, @height())

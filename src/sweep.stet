@@ -128,13 +128,7 @@ fn sweep(layout: Layout, window: Size, from: Size, to: Size) -> List<Run> {
       continue
     }
 
-    while pile.top.end <= symbol.end() {
-      invariant pile.is_valid(layout) and pile.height() < position
-      invariant all_end_by(symbols, pile.height() + 1, position, symbol.end())
-
-      pile.pop(layout)
-    }
-
+    pile.drop_ending_by(layout, symbol.end(), proof_only(position))
     pile.push(proof_only(layout), Open { end: symbol.end(), item, position: u32(position) })
     (position, item) = (position + 1, item + 1)
   }

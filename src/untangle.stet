@@ -1,8 +1,8 @@
 // The items of an image, which are numbered in order of address, and how they're related.
 
 import parallel
-import ./layout { Layout }
-import ./relations
+import ./layout { Layout, starts_item }
+import ./relations { Link, Relations }
 import ./sweep
 
 // The symbols that have one particular range of addresses, which isn't empty.
@@ -11,9 +11,6 @@ pub data Item {
   module: u32,
   size: u32,  // The bytes that it owns.
 }
-
-// An item, and a symbol that it contains or that stands for it.
-pub data Link { item: u32, symbol: u32 }
 
 pub type Untangled {
   pub readonly items: List<Item>,
@@ -24,9 +21,7 @@ pub type Untangled {
 
 // What a window finds, apart from its own items.
 type Findings {
-  containments: List<Link> = [],
-  aliases: List<Link> = [],
-  labels: List<Link> = [],
+  relations: Relations,
   // The owner and size of each run of an earlier window's item.
   earlier_runs: List<(u32, u32)> = [],
 }
@@ -45,27 +40,25 @@ pub fn untangle(layout: Layout) -> Untangled {
 
   Untangled {
     items,
-    containments: found.flat_map(findings => findings.containments),
-    aliases: found.flat_map(findings => findings.aliases),
-    labels: found.flat_map(findings => findings.labels),
+    containments: found.flat_map(findings => findings.relations.containments),
+    aliases: found.flat_map(findings => findings.relations.aliases),
+    labels: found.flat_map(findings => findings.relations.labels),
   }
 }
 
 fn untangle_window(layout: Layout, window: Size, edit items: [Item]) -> Findings {
   (symbols, first) = (layout.symbols[..], layout.windows[window].first_item)
-  var found = Findings {}
-  relations.addresses(layout, window, event => match event {
-    :item(open) => {
-      symbol = symbols[open.position]
-      items[open.item - first] = Item { symbol: symbol.number, module: symbol.module, size: 0 }
+  var found = Findings { relations: relations.of_window(layout, window) }, next = 0
+  for position in layout.windows[window].first_position..layout.windows[window + 1].first_position {
+    if not starts_item(symbols, position) { continue }
+    items[next] = Item {
+      symbol: symbols[position].number,
+      module: symbols[position].module,
+      size: 0,
     }
-    :contains(outer, inner) =>
-      found.containments.push(Link { item: outer.item, symbol: symbols[inner.position].number })
-    :alias(position, item) => found.aliases.push(Link { item, symbol: symbols[position].number })
-    :label(position, some(item)) =>
-      found.labels.push(Link { item, symbol: symbols[position].number })
-    :label(_, none) | :gap(_, _, _) | :run(_, _, _) => {}
-  })
+
+    next += 1
+  }
 
   for run in sweep.addresses(layout, window) {
     if run.item >= first {
