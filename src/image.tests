@@ -44,7 +44,7 @@ fn decode(file: [u8]) -> Decoded {
   Decoded {
     header: reader.header,
     modules: reader.modules(),
-    symbols: reader.map_symbols(batch => copy batch).flatten(),
+    symbols: reader.symbol_batches().flat_map(first => reader.symbols(first)),
     references: reader.fold_references(
       0,
       List<Reference>(),

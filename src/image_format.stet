@@ -93,3 +93,20 @@ spec fn is_valid_symbol(record: [u8], names_size: Int, module_count: Int, flash_
     and word(record, 12) % (1 << record[7]) == 0
     and word(record, 12) + word(record, 16) <= flash_size
 }
+
+// Whether a header has the places that a file's first bytes give.
+pub spec fn Header.is_in(self, file: [u8]) -> Bool {
+  @file_size == file.size and every part: Part {
+    @extent(part).start == start_of(file, part) and @extent(part).end == end_of(file, part)
+  }
+}
+
+pub spec fn Header.bytes_of(self, part: Part, file: [u8]) -> [u8] {
+  if @extent(part).end <= file.size { file[@extent(part).start..@extent(part).end] } else { [] }
+}
+
+// Whether a symbol is just what a file's table has under its number.
+pub spec fn Header.lists(self, file: [u8], symbol: Symbol) -> Bool {
+  opaque
+  is_symbol_at(@bytes_of(:symbols, file), 20 * symbol.number, symbol)
+}

@@ -1,8 +1,9 @@
 // The symbols in order of address, in *windows* of flash that cores can work on separately.
 
+import cores
 import parallel
 import ./grouping
-import ./image { Symbol }
+import ./image { Header, Symbol }
 import ./ownership {
   all_end_by, all_start_from, follows_an_item, is_item, is_sorted, items_before, precedes,
 }
@@ -31,9 +32,11 @@ pub type Layout {
   pub readonly windows: List<Window>,  // There's an extra one at the end, which is empty.
   pub readonly carried: List<Carried>,
   pub readonly window_bits: WindowBits,
+  pub readonly flash_size: Size,
 }
   claim is_sorted(@symbols) and are_piles(@symbols, @carried)
-  claim @windows.size > 0 and @windows[0].first_run == 0
+  claim every symbol in @symbols { symbol.end() <= @flash_size }
+  claim @windows.size == (@flash_size >> @window_bits) + 2 and @windows[0].first_run == 0
   claim every number, window in @windows {
     starts_at(@symbols, @carried, window, number << @window_bits)
       and is_cut(@symbols, window.first_position, number << @window_bits, window.first_run)
@@ -46,30 +49,91 @@ const max_window_bits = 19
 pub type WindowBits = Int where 0 <= it <= max_window_bits
 
 pub fn Layout.read(reader: Reader) -> Layout {
+  claim if succeeds { result.flash_size == reader.header.count(:flash) }
+
+  // It has every symbol in the file's table, as it's written there, and no other.
+  claim if succeeds {
+    every number in 0..reader.header.count(:symbols) { has_number(result.symbols, number) }
+  }
+
+  claim every file: List<u8> {
+    if succeeds and reader.holds(file) { are_listed(reader.header, file, result.symbols) }
+  }
+
   flash_size = reader.header.count(:flash)
   typical_size = flash_size * reader.batch_size / 4 / max(reader.header.count(:symbols), 1)
   window_bits: WindowBits = min(u64(typical_size).bit_width(), max_window_bits)
   count = (flash_size >> window_bits) + 1  // A label may be at the very end.
-  Layout.new(
-    reader.map_symbols(symbols => Batch.new(symbols, window_bits, count)),
-    window_bits,
-    count,
+  batches = read_batches(reader, window_bits, count)
+  Layout.new(batches, window_bits, flash_size)
+}
+
+fn read_batches(reader: Reader, window_bits: WindowBits, count: Size) -> List<Batch> {
+  claim if succeeds {
+    every batch in result { batch.fits(window_bits, count, reader.header.count(:flash)) }
+  }
+
+  claim if succeeds {
+    every number in 0..reader.header.count(:symbols) {
+      any batch in result { has_number(batch.symbols, number) }
+    }
+  }
+
+  claim every file: List<u8> {
+    if succeeds and reader.holds(file) {
+      every batch in result { are_listed(reader.header, file, batch.symbols) }
+    }
+  }
+
+  // Unlike a map, a fold always fails with the first flaw.
+  starts = reader.symbol_batches()
+  batches = cores.fold(
+    starts,
+    :in_order,
+    List<Batch>(),
+    first => Batch.read(reader, first, window_bits, count),
+    (edit so_far, take batch) => so_far.push(batch),
   )
+
+  prove batches.size == starts.size and every i, batch in batches {
+    batch.has_numbers(starts[i], min(starts[i] + reader.batch_size, reader.header.count(:symbols)))
+  }
+
+  batches
+}
+
+pub spec fn has_number(symbols: [Symbol], number: Int) -> Bool {
+  any symbol in symbols { symbol.number == number }
+}
+
+pub spec fn are_listed(header: Header, file: [u8], symbols: [Symbol]) -> Bool {
+  every symbol in symbols { header.lists(file, symbol) }
 }
 
 // Lays out symbols that are already in memory.
 pub fn Layout.of(symbols: [Symbol], flash_size: Size, window_bits: WindowBits) -> Layout {
-  count = (flash_size >> window_bits) + 1
-  Layout.new([Batch.new(symbols, window_bits, count)], window_bits, count)
+  require every symbol in symbols { symbol.end() <= flash_size }
+
+  Layout.new(
+    [Batch.new(symbols, window_bits, (flash_size >> window_bits) + 1)],
+    window_bits,
+    flash_size,
+  )
 }
 
-fn Layout.new(batches: [Batch], window_bits: WindowBits, count: Size) -> Layout {
+fn Layout.new(batches: [Batch], window_bits: WindowBits, flash_size: Size) -> Layout {
   proved require every batch in batches {
-    batch.window_bits == window_bits and batch.bounds.size == count + 1
+    batch.fits(window_bits, (flash_size >> window_bits) + 1, flash_size)
   }
 
-  claim every symbol: Symbol { result.symbols.has(symbol) == is_in(batches, symbol) }
+  claim result.flash_size == flash_size
+  claim every batch in batches {
+    every symbol in batch.symbols { result.symbols.has(symbol) }
+  }
 
+  claim every symbol in result.symbols { is_in(batches, symbol) }
+
+  count = (flash_size >> window_bits) + 1
   (symbols, bounds) = merge(batches, window_bits, count)
   surveys = parallel.filled_by(count, window => {
     survey(symbols, bounds[window], bounds[window + 1], (window + 1) << window_bits)
@@ -77,7 +141,7 @@ fn Layout.new(batches: [Batch], window_bits: WindowBits, count: Size) -> Layout 
 
   cuts = find_cuts(proof_only(symbols), bounds, window_bits, surveys)
   (windows, carried) = join(proof_only(symbols), bounds, window_bits, surveys, cuts)
-  Layout { symbols, windows, carried, window_bits }
+  Layout { symbols, windows, carried, window_bits, flash_size }
 }
 
 // Returns all the symbols in order, and where each window's start.
@@ -180,6 +244,39 @@ const blank = Symbol {
 type Batch { symbols: List<Symbol>, bounds: List<u32>, window_bits: WindowBits }
   claim grouping.are_bounds(@bounds, @bounds.size - 1, @symbols.size)
   claim every window, bound in @bounds { divides(@symbols, bound, window << @window_bits) }
+
+spec fn Batch.fits(self, window_bits: Int, window_count: Int, flash_size: Int) -> Bool {
+  @window_bits == window_bits
+    and @bounds.size == window_count + 1
+    and every symbol in @symbols { symbol.end() <= flash_size }
+}
+
+spec fn Batch.has_numbers(self, first: Int, last: Int) -> Bool {
+  opaque
+  every number in first..last { has_number(@symbols, number) }
+}
+
+fn Batch.read(reader: Reader, first: Size, window_bits: WindowBits, window_count: Size) -> Batch {
+  claim if succeeds {
+    result.fits(window_bits, window_count, reader.header.count(:flash))
+  }
+
+  claim if succeeds {
+    result.has_numbers(first, min(first + reader.batch_size, reader.header.count(:symbols)))
+  }
+
+  claim every file: List<u8> {
+    if succeeds and reader.holds(file) { are_listed(reader.header, file, result.symbols) }
+  }
+
+  symbols = reader.symbols(first)
+  batch = Batch.new(symbols, window_bits, window_count)
+  prove every number in first..first + symbols.size { has_number(batch.symbols, number) } by {
+    prove batch.symbols.has(symbols[number - first])
+  }
+
+  batch
+}
 
 simd fn Batch.new(symbols: [Symbol], window_bits: WindowBits, window_count: Size) -> Batch {
   claim result.window_bits == window_bits and result.bounds.size == window_count + 1

@@ -4,6 +4,7 @@
 // the symbols, the references and the entry points, in that order.
 
 import cores
+import io
 import ./image { Header, Name, Part, Symbol }
 import ./source { Excerpt, Source }
 
@@ -14,8 +15,20 @@ pub type Reader {
   // it small, so that a small image has many batches.
   pub readonly batch_size: Size where it > 0,
 }
+  claim @header.file_size == @source.size()
+
+pub spec fn Reader.holds(self, file: [u8]) -> Bool {
+  file.size == @header.file_size and @source.holds(file)
+}
 
 pub fn Reader.open(from: Source, batch_size: Size = 1 << 13) -> Reader {
+  claim every file: List<u8> {
+    if from.holds(file) and not (fails io.Error(_)) {
+      succeeds == image.is_valid_header(file, file.size)
+        and if succeeds { result.header.is_in(file) }
+    }
+  }
+
   header = Header.decode(from.bytes(0, min(image.header_size, from.size())), from.size())
   Reader { source: from, header, batch_size }
 }
@@ -48,17 +61,29 @@ pub fn Reader.symbols_numbered(self, numbers: [u32]) -> List<Symbol> {
   numbers.map(number => @header.read_symbols(records.bytes(size * number, size), number)[0])
 }
 
-// Returns what `use` makes of each batch of symbols, in the table's order.
-pub fn Reader.map_symbols<R: Copy + Owned>(self, use: concurrent fn([Symbol]) -> R) -> List<R> {
-  // Unlike a map, a fold always fails with the first flaw.
-  cores.fold(
-    @batch_starts(:symbols, @batch_size),
-    :in_order,
-    List<R>(),
-    first => use(@header.read_symbols(@records(:symbols, first, @batch_size), first)),
-    (edit results, take result) => results.push(result),
-  )
+// Reads the batch of symbols that starts with the one numbered `first`.
+pub fn Reader.symbols(self, first: Size) -> List<Symbol> {
+  claim if succeeds {
+    result.size == min(@batch_size, @header.count(:symbols) - first)
+  }
+
+  claim if succeeds {
+    every i, symbol in result {
+      symbol.number == first + i and symbol.end() <= @header.count(:flash)
+    }
+  }
+
+  claim every file: List<u8> {
+    if succeeds and @holds(file) {
+      every symbol in result { @header.lists(file, symbol) }
+    }
+  }
+
+  @header.read_symbols(@records(:symbols, first, @batch_size), first)
 }
+
+// Returns the number of the first symbol in each batch.
+pub fn Reader.symbol_batches(self) -> List<Size> { @batch_starts(:symbols, @batch_size) }
 
 // Passes `use` the checked records of each batch of references, and `add` what it makes of them.
 pub fn Reader.fold_references<S: Owned, R: Copy + Owned>(
@@ -83,11 +108,36 @@ pub fn Reader.check_references(self) {
 }
 
 fn Reader.batch_starts(self, part: Part, size: Size) -> List<Size> {
-  List.filled_by(@header.count(part).ceil_div(size), i => i * size)
+  require size > 0
+  claim every number in 0..@header.count(part) {
+    any first in result { first <= number < first + size }
+  }
+
+  starts: List<Size> = List.filled_by(@header.count(part).ceil_div(size), i => i * size)
+  prove every number in 0..@header.count(part) {
+    starts[number / size] <= number < starts[number / size] + size
+  }
+
+  starts
 }
 
 // Reads `count` records from the one numbered `first`, or as many as there are.
 fn Reader.records(self, part: Part, first: Size, count: Size) -> List<u8> {
+  claim if succeeds {
+    result.size
+      == min(count * part.record_size, @header.extent(part).size() - first * part.record_size)
+  }
+
+  claim every file: List<u8> {
+    if succeeds and @holds(file) {
+      result
+        == @header.bytes_of(part, file)[
+          first * part.record_size
+            ..min((first + count) * part.record_size, @header.extent(part).size())
+        ]
+    }
+  }
+
   extent = @header.extent(part)
   start = extent.start + first * part.record_size
   @source.bytes(start, min(start + count * part.record_size, extent.end))

@@ -36,8 +36,20 @@ pub fn Source.size(self) -> Size {
   }
 }
 
+// Whether these are the image's bytes. For a file, that's so if every read of it agrees with them.
+pub spec fn Source.holds(self, contents: [u8]) -> Bool {
+  match self {
+    :file(file, size) => size == contents.size and io.holds(file.name, contents)
+    :memory(bytes) => bytes == contents
+  }
+}
+
 pub fn Source.bytes(self, start: Size, end: Size) -> List<u8> fails io.Error {
   require start <= end <= @size()
+  claim if succeeds { result.size == end - start }
+  claim every contents: List<u8> {
+    if succeeds and @holds(contents) { result == contents[start..end] }
+  }
 
   match self {
     :file(file, _) => file.read_exact(start, end - start) else fail file.error(:changed)
