@@ -128,3 +128,63 @@ pub spec fn are_neighbors(symbols: [Symbol], outer: Int, inner: Int, address: In
       not (is_item(symbols, between) and covers(symbols[between], address))
     }
 }
+
+// Returns how many of the bytes before an address an item owns.
+pub spec fn bytes_owned(symbols: [Symbol], item: Int, end: Int) -> Int {
+  range_list(0, end).count(address => item_at(symbols, address) == item)
+}
+
+// Returns how many of them have any owner.
+pub spec fn bytes_covered(symbols: [Symbol], end: Int) -> Int {
+  range_list(0, end).count(address => owner_at(symbols, address) >= 0)
+}
+
+pub proof fn numbers_rise(symbols: [Symbol], earlier: Int, later: Int) {
+  require 0 <= earlier < later
+  claim items_before(symbols, earlier) + Int(is_item(symbols, earlier))
+    <= items_before(symbols, later)
+}
+
+pub proof fn stretch_is_counted(
+  symbols: [Symbol],
+  item: Int,
+  start: Int,
+  end: Int,
+  is_owner: Bool,
+) {
+  require 0 <= start <= end,
+    every address in start..end { (item_at(symbols, address) == item) == is_owner }
+  claim bytes_owned(symbols, item, end)
+    == bytes_owned(symbols, item, start) + if is_owner { end - start } else { 0 }
+  decreases end - start
+
+  if start < end { stretch_is_counted(symbols, item, start, end - 1, is_owner) }
+}
+
+// Each byte that's covered is counted for just one item.
+pub proof fn sizes_add_up(symbols: [Symbol], end: Int) {
+  require end >= 0
+  claim range_list(0, items_before(symbols, symbols.size))
+      .sum(item => bytes_owned(symbols, item, end))
+    == bytes_covered(symbols, end)
+  decreases end
+
+  if end > 0 {
+    sizes_add_up(symbols, end - 1)
+    if owner_at(symbols, end - 1) >= 0 {
+      numbers_rise(symbols, owner_at(symbols, end - 1), symbols.size)
+    }
+
+    one_more_byte(symbols, end - 1, items_before(symbols, symbols.size))
+  }
+}
+
+proof fn one_more_byte(symbols: [Symbol], address: Int, count: Int) {
+  require address >= 0, count >= 0
+  claim range_list(0, count).sum(item => bytes_owned(symbols, item, address + 1))
+    == range_list(0, count).sum(item => bytes_owned(symbols, item, address))
+      + Int(0 <= item_at(symbols, address) < count)
+  decreases count
+
+  if count > 0 { one_more_byte(symbols, address, count - 1) }
+}

@@ -87,7 +87,7 @@ fn read_graph(reader: Reader, untangled: Untangled, take layout: Layout, root: u
 
   entry_points = reader.entry_points()
   builder.add(Batch.new(shape, entry_points.map(_ => root), entry_points))
-  links = untangled.containments
+  links = untangled.relations.containments
   builder.add(Batch.new(shape, links.map(link => link.item), links.map(link => link.symbol)))
   builder.finish(item_of_symbol)
 }

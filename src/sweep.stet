@@ -2,7 +2,10 @@
 
 import ./image { Symbol }
 import ./layout { Layout, Open, position_of, starts_item }
-import ./ownership { all_end_by, all_start_from, is_item, is_sorted, items_before, owner_at }
+import ./ownership {
+  all_end_by, all_start_from, bytes_owned, stretch_is_counted, is_item, is_sorted, items_before,
+  owner_at,
+}
 import ./pile { Pile }
 
 // Some bytes that an item owns. It's known by its number, and by the position of its first symbol.
@@ -215,4 +218,21 @@ inline fn advance(
   }
 
   prove is_owned(layout.symbols, address, end, -1)
+}
+
+// Returns the total size of an item's runs.
+pub spec fn bytes_in(runs: [Run], item: Int) -> Int {
+  runs.sum(run => if run.item == item { Int(run.end) - run.start } else { 0 })
+}
+
+pub proof fn runs_are_counted(symbols: [Symbol], runs: [Run], from: Int, to: Int, item: Int) {
+  require are_runs(symbols, runs, from, to), from >= 0, item >= 0
+  claim bytes_in(runs, item) == bytes_owned(symbols, item, to) - bytes_owned(symbols, item, from)
+  decreases runs.size
+
+  stretch_is_counted(symbols, item, end_of(runs, runs.size, from), to, false)
+  if runs.last() is some(run) {
+    runs_are_counted(symbols, runs[..runs.size - 1], from, run.start, item)
+    stretch_is_counted(symbols, item, run.start, run.end, run.item == item)
+  }
 }

@@ -1,4 +1,3 @@
-import ./image { Symbol }
 import ./layout { WindowBits }
 import ./model
 import ./plain/image as plain
@@ -75,7 +74,7 @@ fn expect_model(ranges: [(Int, Int)], flash_size: Size, window_bits: WindowBits)
     expect names.get(found) == model.item_of(symbols, number)
   }
 
-  links = untangled.containments.map(link => (names[link.item], Int(link.symbol)))
+  links = untangled.relations.containments.map(link => (names[link.item], Int(link.symbol)))
   expect Set.of(links) == model.containments(symbols, flash_size)
   expect links.size <= 2 * untangled.items.size
 }
