@@ -1,4 +1,3 @@
-import ./ledger { Category, Span }
 import ./linker { Definition, Linker }
 import ./model
 import ./plain/image as plain_image

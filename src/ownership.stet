@@ -188,3 +188,12 @@ proof fn one_more_byte(symbols: [Symbol], address: Int, count: Int) {
 
   if count > 0 { one_more_byte(symbols, address, count - 1) }
 }
+
+pub proof fn stretch_is_covered(symbols: [Symbol], start: Int, end: Int, owner: Int) {
+  require 0 <= start <= end, every address in start..end { owner_at(symbols, address) == owner }
+  claim bytes_covered(symbols, end)
+    == bytes_covered(symbols, start) + if owner >= 0 { end - start } else { 0 }
+  decreases end - start
+
+  if start < end { stretch_is_covered(symbols, start, end - 1, owner) }
+}

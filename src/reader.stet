@@ -21,6 +21,8 @@ pub spec fn Reader.holds(self, file: [u8]) -> Bool {
   file.size == @header.file_size and @source.holds(file)
 }
 
+pub spec fn Reader.is_in_memory(self) -> Bool { @source is :memory(_) }
+
 pub fn Reader.open(from: Source, batch_size: Size = 1 << 13) -> Reader {
   claim every file: List<u8> {
     if from.holds(file) and not (fails io.Error(_)) {
@@ -34,6 +36,12 @@ pub fn Reader.open(from: Source, batch_size: Size = 1 << 13) -> Reader {
 }
 
 pub fn Reader.flash(self, start: Size, end: Size) -> List<u8> {
+  claim every file: List<u8> {
+    if succeeds and @holds(file) {
+      result == @header.bytes_of(:flash, file)[start..min(end, @header.count(:flash))]
+    }
+  }
+
   @records(:flash, start, end - start)
 }
 

@@ -47,6 +47,7 @@ pub spec fn Source.holds(self, contents: [u8]) -> Bool {
 pub fn Source.bytes(self, start: Size, end: Size) -> List<u8> fails io.Error {
   require start <= end <= @size()
   claim if succeeds { result.size == end - start }
+  claim if self is :memory(_) { succeeds }
   claim every contents: List<u8> {
     if succeeds and @holds(contents) { result == contents[start..end] }
   }
