@@ -17,7 +17,7 @@ pub spec fn category_at(header: Header, symbols: [Symbol], file: [u8], offset: I
   if is_padding(symbols, header.bytes_of(:flash, file), address) { :padding } else { :unexplained }
 }
 
-spec fn part_at(header: Header, offset: Int) -> image.Part? {
+pub spec fn part_at(header: Header, offset: Int) -> image.Part? {
   opaque
 
   claim every part: image.Part {
@@ -150,7 +150,7 @@ pub proof fn gap_has_one_category(
   }
 }
 
-proof fn last_gap_is_unexplained(header: Header, symbols: [Symbol], file: [u8], start: Int) {
+pub proof fn last_gap_is_unexplained(header: Header, symbols: [Symbol], file: [u8], start: Int) {
   require is_sorted(symbols), 0 <= start, is_owned(symbols, start, header.count(:flash), -1)
   claim are_all(header, symbols, file, start, header.count(:flash), :unexplained)
 

@@ -92,6 +92,26 @@ pub fn Ledger.append(edit self, later: Ledger) {
   @end = later.end
 }
 
+// Whether the first `count` unexplained runs end at or before an offset.
+pub spec fn Ledger.has_passed(self, count: Int, offset: Int) -> Bool {
+  0 <= count <= @unexplained.size and every i in 0..count { @unexplained[i].end <= offset }
+}
+
+// This is for offsets that come in order. It keeps count of the runs that they've passed.
+pub inline fn Ledger.is_unexplained(self, offset: Size, edit passed: Size) -> Bool {
+  proved require @has_passed(passed, offset) and @start <= offset < @end
+  claim @has_passed(passed, offset) and result == (@categories[offset - @start] is :unexplained)
+
+  while @unexplained.get(passed) is some(span) {
+    invariant @has_passed(passed, offset)
+
+    if offset < span.end { return span.start <= offset }
+    passed += 1
+  }
+
+  false
+}
+
 test "each charge starts where the last one ended" {
   var ledger = Ledger.new(0), later = Ledger.new(6)
   ledger.charge_up_to(4, :tables)

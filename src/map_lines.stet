@@ -7,17 +7,24 @@ import ./image { Kind, Name }
 import ./source { Excerpt }
 import ./wording
 
+// What a line says about some addresses.
+pub data Row { start: Size, size: Size, owner: Owner }
+pub type Owner = item(image.Symbol) | padding | unexplained
+
 pub type Lines {
   bytes: List<u8>,
   pub readonly size: Size = 0,
   flash_offset: Size,
   size_width: Size,
+  pub readonly rows: ProofOnly<List<Row>> = proof_only([]),  // Every line that has been added.
 }
 
 // This is more than a line needs apart from its names, including what's stored past its end.
 const slack = 256
 
 pub fn Lines.new(expected_size: Size, flash_offset: Size, size_width: Size) -> Lines {
+  claim result.rows.is_empty()
+
   Lines { bytes: List.filled(expected_size + slack, u8(0)), flash_offset, size_width }
 }
 
@@ -31,6 +38,14 @@ pub fn Lines.finish(take self) -> List<u8> {
 }
 
 pub inline fn Lines.add_gap(edit self, address: Size, size: Size, is_unexplained: Bool) {
+  claim @rows
+    == old @rows
+      + [Row { start: address, size, owner: if is_unexplained { :unexplained } else { :padding } }]
+
+  @rows = proof_only(
+    @rows
+      + [Row { start: address, size, owner: if is_unexplained { :unexplained } else { :padding } }]
+  )
   @make_room(0)
   @add_numbers(address, size)
   if is_unexplained { @add("unexplained\n") } else { @add("padding\n") }
@@ -45,6 +60,10 @@ pub inline fn Lines.add_item(
   module: Name,
   names: Excerpt,
 ) {
+  claim @rows == old @rows + [Row { start: address, size, owner: :item(symbol) }]
+
+  @rows = proof_only(@rows + [Row { start: address, size, owner: :item(symbol) }])
+
   // A name can grow to three times its size, if every byte is replaced.
   @make_room(3 * (Int(symbol.name_size) + module.size))
   @add_numbers(address, size)
