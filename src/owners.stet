@@ -3,9 +3,12 @@
 
 import masks
 import parallel
-import ./image
+import ./image { Symbol }
 import ./layout { Layout }
-import ./sweep
+import ./ownership { item_at }
+import ./sweep { Run, are_runs, end_of, is_owned }
+
+part owners_rules
 
 // A block of addresses has a line, with an entry for each run or gap in it. An entry's high bits
 // are where that starts in the block, and its low bits are a code for the owner.
@@ -21,28 +24,59 @@ const listed = (1 << code_bits) - 2  // The line can't say, so look in the excep
 // A block's base leaves this many codes for items that started earlier than its first.
 const look_back = 16
 
-data Run { start: u32, end: u32, item: u32 }
+// This is greater than any key, so a search stops before it.
+const unused = u16.max_value()
+
+data Exception { start: u32, end: u32, item: u32 }
 
 pub type Owners {
-  block_bits: Int where 0 <= it <= max_block_bits,
+  block_bits: BlockBits,
   window_bits: layout.WindowBits,
   lines: List<Line>,
   bases: List<i32>,
-  exceptions: List<List<Run>>,  // For each window, in order of address.
+  exceptions: List<List<Exception>>,  // For each window, in order of address.
+  pub readonly symbols: ProofOnly<List<Symbol>>,
 }
+  claim @block_bits <= @window_bits
+  claim @lines.size == @bases.size == @exceptions.size * (1 << (@window_bits - @block_bits))
+  claim every window, exceptions in @exceptions {
+    is_filled(
+      @symbols,
+      window << @window_bits,
+      @block_bits,
+      @lines.chunk(window, 1 << (@window_bits - @block_bits)),
+      @bases.chunk(window, 1 << (@window_bits - @block_bits)),
+      exceptions,
+    )
+  }
+
+type BlockBits = Int where 0 <= it <= max_block_bits
 
 pub fn Owners.new(layout: Layout) -> Owners {
+  claim result.symbols == layout.symbols
+
   window_bits = layout.window_bits
   window_count = layout.window_count()
 
   // A block has 6 to 12 items on average, and each may have a gap before it.
   typical_size = 6 * (window_count << window_bits) / max(Int(layout.item_count()), 1)
-  block_bits = min(u64(typical_size).bit_width(), min(window_bits, max_block_bits))
+  block_bits: BlockBits = min(u64(typical_size).bit_width(), min(window_bits, max_block_bits))
   per_window = 1 << (window_bits - block_bits)
-  var lines = List.filled(window_count * per_window, [u16.max_value(); line_size])
+  var lines = List.filled(window_count * per_window, [unused; line_size])
   var bases = List.filled(lines.size, i32(0))
-  var exceptions = List.filled(window_count, List<Run>())
+  var exceptions = List.filled(window_count, List<Exception>())
   parallel.each_index(window_count, window => {
+    invariant every done in 0..window {
+      is_filled(
+        layout.symbols,
+        done << window_bits,
+        block_bits,
+        lines.chunk(done, per_window),
+        bases.chunk(done, per_window),
+        exceptions[done],
+      )
+    }
+
     exceptions[window] = fill(
       layout,
       window,
@@ -52,77 +86,143 @@ pub fn Owners.new(layout: Layout) -> Owners {
     )
   })
 
-  Owners { block_bits, window_bits, lines, bases, exceptions }
+  Owners { block_bits, window_bits, lines, bases, exceptions, symbols: proof_only(layout.symbols) }
 }
 
 // Fills in a window's blocks, and returns its exceptions.
 fn fill(
   layout: Layout,
   window: Size,
-  block_bits: Int,
+  block_bits: BlockBits,
   edit lines: [Line],
   edit bases: [i32],
-) -> List<Run> {
-  require 0 <= block_bits <= max_block_bits
+) -> List<Exception> {
+  require lines.size == bases.size, lines.size << block_bits == 1 << layout.window_bits
+  claim is_filled(layout.symbols, window << layout.window_bits, block_bits, lines, bases, result)
 
-  origin = window << layout.window_bits
+  (symbols, origin) = (layout.symbols[..], window << layout.window_bits)
   block_size = 1 << block_bits
-  var exceptions = List<Run>(), newest = Int(layout.windows[window].first_item)
+  runs = sweep.addresses(layout, window)
+  spec window_end = (window + 1) << layout.window_bits
+  var exceptions = List<Exception>(), newest = layout.windows[window].first_item
+  var first: Size = 0, start: Size = origin
+  for block in 0..lines.size {
+    invariant start == origin + (block << block_bits)
+      and first <= runs.size
+      and end_of(runs, first, origin) <= start
+    invariant are_exceptions(symbols, exceptions, start)
+    invariant every done in 0..block {
+      is_block(
+        symbols,
+        origin + (done << block_bits),
+        block_size,
+        lines[done],
+        bases[done],
+        exceptions,
+      )
+    }
 
-  // The line that's being filled has `used` entries, and is for the addresses up to `limit`.
-  var block = -1, limit = origin, used: Size = 0, base = 0
-  each_stretch(
-    sweep.addresses(layout, window),
-    origin,
-    origin + (1 << layout.window_bits),
-    (start, end, item) => {
-      newest = max(newest, item)
-      var is_listed = false, offset = start - (limit - block_size)
-      loop {
-        if offset < block_size {
-          // A line's last entry stands for all that don't fit. An empty gap's is overwritten.
-          near = item - base
-          code = if used >= line_size - 1 {
-            listed
-          } else if item < 0 {
-            nobody
-          } else if nobody < near < listed {
-            near
-          } else {
-            listed
-          }
+    while first < runs.size and runs[first].end <= start {
+      invariant first <= runs.size and end_of(runs, first, origin) <= start
 
-          if used < line_size { lines[block][used] = u16((offset << code_bits) | code) }
-          used += Int(start < end)
-          is_listed |= code == listed
-        }
+      newest = max(newest, runs[first].item)
+      first += 1
+    }
 
-        if end <= limit { break }
-        (block, limit, used, base, offset) =
-          (block + 1, limit + block_size, 0, newest - look_back, 0)
-        bases[block] = i32(base)
-      }
+    end = start + block_size
+    prove end <= window_end
+    proof runs_go_on(symbols, runs, origin, window_end, first, start, end)
+    bases[block] = i32(Int(newest) - look_back)
+    if not fill_line(
+      proof_only(symbols),
+      runs[first..],
+      start,
+      end,
+      bases[block],
+      edit lines[block],
+    ) {
+      add_exceptions(proof_only(symbols), runs[first..], start, end, edit exceptions)
+    }
 
-      if is_listed and item >= 0 {
-        exceptions.push(Run { start: u32(start), end: u32(end), item: u32(item) })
-      }
-    },
-  )
+    start = end
+  }
 
   exceptions
 }
 
-// Visits each run, and each gap around them, whose item is -1. A gap before a run may be empty,
-// since a branch for that would be mispredicted.
-inline fn each_stretch(runs: [sweep.Run], from: Size, to: Size, visit: fn(Size, Size, Int)) {
-  var address = from
-  for run in runs {
-    visit(address, run.start, -1)
-    visit(run.start, run.end, run.item)
-    address = run.end
+// Returns whether the line can say who owns every address of its block.
+inline fn fill_line(
+  symbols: ProofOnly<List<Symbol>>,
+  runs: [Run],
+  start: Size,
+  end: Size,
+  base: i32,
+  edit line: Line,
+) -> Bool {
+  require start < end <= start + (1 << max_block_bits)
+  proved require has_runs(symbols, runs, start, end)
+  claim is_line(symbols, start, end - start, line, base, not result)
+
+  line = [unused; line_size]
+  var used: Size = 0, address = start, is_complete = true
+  for done, run in runs {
+    invariant address == end_of(runs, done, start) and used < line_size
+    invariant is_line(symbols, start, min(address, end) - start, line, base, not is_complete)
+    invariant is_used(line, used, address - start)
+
+    if run.start >= end { break }
+    if used + 2 >= line_size {
+      line = [unused; line_size]
+      line[0] = entry(0, listed)
+      return false
+    }
+
+    // An empty gap's entry is overwritten, since a branch for that would be mispredicted.
+    from = max(Int(run.start), start)
+    near = Int(run.item) - base
+    code = if nobody < near < listed { near } else { listed }
+    line[used] = entry(address - start, nobody)
+    used += Int(address < from)
+    line[used] = entry(from - start, code)
+    (used, address, is_complete) = (used + 1, run.end, is_complete & (code != listed))
   }
 
-  if address < to { visit(address, to, -1) }
+  if address < end { line[used] = entry(address - start, nobody) }
+  is_complete
+}
+
+inline fn entry(offset: Int, code: Int) -> u16 {
+  require 0 <= offset < 1 << max_block_bits, 0 <= code <= listed
+
+  u16((offset << code_bits) + code)
+}
+
+// Lists what each run has of a block.
+fn add_exceptions(
+  symbols: ProofOnly<List<Symbol>>,
+  runs: [Run],
+  start: Size,
+  end: Size,
+  edit exceptions: List<Exception>,
+) {
+  proved require start < end
+    and has_runs(symbols, runs, start, end)
+    and are_exceptions(symbols, exceptions, start)
+  claim (old exceptions).is_prefix_of(exceptions) and are_exceptions(symbols, exceptions, end)
+  claim are_listed(symbols, exceptions, start, end)
+
+  for done, run in runs {
+    invariant (old exceptions).is_prefix_of(exceptions)
+    invariant are_exceptions(symbols, exceptions, min(end_of(runs, done, start), end))
+    invariant are_listed(symbols, exceptions, start, min(end_of(runs, done, start), end))
+
+    if run.start >= end { break }
+    exceptions.push(Exception {
+      start: u32(max(Int(run.start), start)),
+      end: u32(min(Int(run.end), end)),
+      item: run.item,
+    })
+  }
 }
 
 // How many lookups ahead a line is fetched.
@@ -130,10 +230,19 @@ const prefetch_distance = 24
 
 // Returns the owner of each reference's site, or `otherwise` if no symbol covers it.
 pub simd fn Owners.of_sites(self, references: [u8], otherwise: u32) -> List<u32> {
+  claim result.size == references.size / 8
+  claim every i, owner in result {
+    owner == owner_or(@symbols, references.load_le32(8 * i), otherwise)
+  }
+
   (lines, bases, block_bits) = (@lines[..], @bases[..], @block_bits)
   count = references.size / 8
   var owners = List.filled(count, u32(0))
   for i in 0..count {
+    invariant every done in 0..i {
+      owners[done] == owner_or(@symbols, references.load_le32(8 * done), otherwise)
+    }
+
     if i + prefetch_distance < count {
       later = image.reference_at(references, i + prefetch_distance).site >> block_bits
       lines.prefetch(later)
@@ -141,11 +250,14 @@ pub simd fn Owners.of_sites(self, references: [u8], otherwise: u32) -> List<u32>
     }
 
     site = image.reference_at(references, i).site
-    code = code_at(lines[site >> block_bits], Int(site) & ((1 << block_bits) - 1))
+    (line, offset) = (lines[site >> block_bits], Int(site) & ((1 << block_bits) - 1))
+    place = place_of(line, offset)
+    code = Int(line[place]) % (1 << code_bits)
+    proof entry_is_right(self, site, place)
     owners[i] = if nobody < code < listed {
       u32(Int(bases[site >> block_bits]) + code)
     } else if code == listed {
-      @exception_at(site) else otherwise
+      exception_at(@symbols, @exceptions[site >> @window_bits], site) else otherwise
     } else {
       otherwise
     }
@@ -154,14 +266,19 @@ pub simd fn Owners.of_sites(self, references: [u8], otherwise: u32) -> List<u32>
   owners
 }
 
-// Finds the last entry that starts at or before the offset. An unused one is greater than any key.
-inline fn code_at(line: Line, offset: Int) -> Int {
-  key = u16((offset << code_bits) | listed)
-  Int(line[masks.bitmask_x32(k => line[k] <= key).count_ones() - 1]) & ((1 << code_bits) - 1)
+// Finds the last entry that starts at or before the offset.
+inline fn place_of(line: Line, offset: Int) -> Size {
+  claim is_place(line, offset, result)
+
+  key = entry(offset, listed)
+  (~masks.bitmask_x32(k => line[k] <= key)).trailing_zeros() - 1
 }
 
-fn Owners.exception_at(self, address: u32) -> u32? {
-  runs = @exceptions[address >> @window_bits]
-  run = try runs.get(runs.partition_point(run => run.end <= address))
-  if run.start <= address { run.item } else { none }
+fn exception_at(symbols: ProofOnly<List<Symbol>>, exceptions: [Exception], address: u32) -> u32? {
+  proved require are_exceptions(symbols, exceptions, 1 << 32)
+    and are_listed(symbols, exceptions, address, address + 1)
+  claim item_at(symbols, address) == if result is some(item) { item } else { -1 }
+
+  found = try exceptions.get(exceptions.partition_point(exception => exception.end <= address))
+  if found.start <= address { found.item } else { none }
 }
