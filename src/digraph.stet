@@ -91,7 +91,18 @@ pub simd fn Batch.new(shape: Shape, sources: [u32], targets: [u32]) -> Batch {
 // A row's edges are `edges[bounds[row]..bounds[row + 1]]`.
 type Block { edges: List<u32> = [], bounds: List<u32> = [] }
 
-pub type Builder { pub readonly shape: Shape, blocks: List<Block> }
+pub type Builder {
+  pub readonly shape: Shape,
+  blocks: List<Block>,
+  pub readonly batches: ProofOnly<List<Batch>> = proof_only([]),  // All that have been added.
+}
+  claim every batch in @batches {
+    every from: u32 {
+      every to: u32 {
+        if batch.has_edge(from, to) { @has_edge(from, to) }
+      }
+    }
+  }
 
 pub spec fn Builder.has_edge(self, from: Int, to: Int) -> Bool {
   any number in 0..@blocks.size {
@@ -100,7 +111,7 @@ pub spec fn Builder.has_edge(self, from: Int, to: Int) -> Bool {
 }
 
 pub fn Builder.new(shape: Shape, expected_edges: Size) -> Builder {
-  claim result.shape == shape
+  claim result.shape == shape and result.batches.is_empty()
 
   var blocks = List.filled(shape.block_count(), Block {})
   share = (expected_edges << shape.row_bits) / max(shape.node_count, 1 << shape.row_bits)
@@ -110,30 +121,27 @@ pub fn Builder.new(shape: Shape, expected_edges: Size) -> Builder {
 
 pub fn Builder.add(edit self, batch: Batch) {
   require batch.shape == @shape, batch.bounds.size == @blocks.size + 1
-  claim @shape == old @shape
-  claim every from: u32 {
-    every to: u32 {
-      if (old self).has_edge(from, to) or batch.has_edge(from, to) { @has_edge(from, to) }
-    }
-  }
+  claim @shape == old @shape and @batches == old @batches + [batch]
 
   for i, edit block in @blocks {
     block.edges.extend(batch.edges[batch.bounds[i]..batch.bounds[i + 1]])
+  }
+
+  @batches = proof_only(@batches + [batch])
+}
+
+// Whether a graph has each edge that was added, with its target's node.
+pub spec fn Builder.is_kept_in(self, graph: Graph, node_of: [u32]) -> Bool {
+  every from: u32 {
+    every target, node in node_of {
+      if @has_edge(from, target) and node < graph.shape.node_count { graph.has_edge(from, node) }
+    }
   }
 }
 
 // `node_of` gives the node that each target stands for.
 pub fn Builder.finish(take self, node_of: [u32]) -> Graph {
-  claim result.shape == (old self).shape
-
-  // No edge is dropped.
-  claim every from: u32 {
-    every target, node in node_of {
-      if (old self).has_edge(from, target) and node < result.shape.node_count {
-        result.has_edge(from, node)
-      }
-    }
-  }
+  claim result.shape == (old self).shape and (old self).is_kept_in(result, node_of)
 
   shape = @shape
   var blocks = take @blocks

@@ -290,6 +290,13 @@ pub inline fn reference_at(records: [u8], i: Int) -> Reference {
   Reference { site: u32.wrap(both), target: u32(both >> 32) }
 }
 
+pub simd fn reference_targets(records: [u8]) -> List<u32> {
+  claim result.size == records.size / 8
+    and every i, target in result { target == records.load_le32(8 * i + 4) }
+
+  List.filled_by(records.size / 8, i => reference_at(records, i).target)
+}
+
 // Checks some of the references, from the one whose number is `first`.
 pub fn Header.check_references(self, records: [u8], first: Size) fails Damaged {
   claim succeeds == every i in 0..records.size / 8 {

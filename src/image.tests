@@ -44,13 +44,12 @@ fn decode(file: [u8]) -> Decoded {
   Decoded {
     header: reader.header,
     modules: reader.modules(),
-    symbols: reader.symbol_batches().flat_map(first => reader.symbols(first)),
-    references: reader.fold_references(
-      0,
-      List<Reference>(),
-      records => List.filled_by(records.size / 8, i => reference_at(records, i)),
-      (edit all, take batch) => all.append(batch),
-    ),
+    symbols: reader.batch_starts(:symbols, reader.batch_size)
+      .flat_map(first => reader.symbols(first)),
+    references: reader.batch_starts(:references, reader.reference_batch_size()).flat_map(first => {
+      records = reader.references(first, reader.reference_batch_size())
+      List.filled_by(records.size / 8, i => reference_at(records, i))
+    }),
     entry_points: reader.entry_points(),
   }
 }

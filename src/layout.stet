@@ -86,7 +86,7 @@ fn read_batches(reader: Reader, window_bits: WindowBits, count: Size) -> List<Ba
   }
 
   // Unlike a map, a fold always fails with the first flaw.
-  starts = reader.symbol_batches()
+  starts = reader.batch_starts(:symbols, reader.batch_size)
   batches = cores.fold(
     starts,
     :in_order,

@@ -7,7 +7,8 @@ test "symbols are sorted by address, then longest first, then by number" (
 ) {
   file = tangles.program(seed, count)
   reader = tangles.open(file)
-  symbols = reader.symbol_batches().flat_map(first => reader.symbols(first))
+  symbols =
+    reader.batch_starts(:symbols, reader.batch_size).flat_map(first => reader.symbols(first))
   expected = symbols.sorted_by(symbol => (symbol.address, -Int(symbol.size), symbol.number))
   expect Layout.read(reader).symbols == expected
   expect Layout.of(symbols, reader.header.count(:flash), 4 + bits % 16).symbols == expected

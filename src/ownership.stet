@@ -197,3 +197,21 @@ pub proof fn stretch_is_covered(symbols: [Symbol], start: Int, end: Int, owner: 
 
   if start < end { stretch_is_covered(symbols, start, end - 1, owner) }
 }
+
+// Whether each symbol's number is its own, and is below `count`.
+pub spec fn are_numbered(symbols: [Symbol], count: Int) -> Bool {
+  every a in symbols {
+    a.number < count and every b in symbols { a.number != b.number or a == b }
+  }
+}
+
+pub proof fn stands_for_an_item(symbols: [Symbol], symbol: Symbol) {
+  claim item_of(symbols, symbol) < items_before(symbols, symbols.size)
+
+  prove every position in 0..symbols.size {
+    items_before(symbols, position) + Int(is_item(symbols, position))
+      <= items_before(symbols, symbols.size)
+  } by {
+    numbers_rise(symbols, position, symbols.size)
+  }
+}

@@ -1,11 +1,10 @@
 // Follows an image's references, to find how much would vanish with each item and each module.
 
 import parallel
-import ./digraph { Batch, Builder, Graph, Shape }
 import ./dominators { Tree }
 import ./image { Name }
 import ./layout { Layout }
-import ./owners { Owners }
+import ./needs
 import ./reader { Reader }
 import ./untangle { Untangled }
 
@@ -33,7 +32,7 @@ pub data Totals { number: Int, size: Int = 0, retained: Int = 0, unreachable: In
 pub fn Profile.read(reader: Reader, take modules: List<Name>, take layout: Layout) -> Profile {
   untangled = untangle.untangle(layout)
   root = u32(untangled.items.size)
-  tree = dominators.build(read_graph(reader, untangled, layout, root), root)
+  tree = dominators.build(needs.read_graph(reader, untangled, layout), root)
   items = untangled.items[..]
 
   // A leaf retains just itself.
@@ -61,35 +60,6 @@ pub fn Profile.read(reader: Reader, take modules: List<Name>, take layout: Layou
   sizes[tree.hub] += u32(leaves.size)
   for position, size in tree.retained_sizes(sizes) { retained[tree.nodes[position]] = u32(size) }
   Profile { modules, untangled, tree, retained, leaves, unreachable }
-}
-
-fn read_graph(reader: Reader, untangled: Untangled, take layout: Layout, root: u32) -> Graph {
-  // A symbol with no item is a label in bytes that no item owns. An edge to the root keeps nothing.
-  symbol_count = reader.header.count(:symbols)
-  (owners, item_of_symbol) = parallel.both_complete(
-    () => Owners.new(layout),
-    () => untangled.item_of_each_symbol(symbol_count, root),
-  )
-  _ = take layout
-
-  shape = Shape.new(Int(root) + 1, symbol_count)
-  var builder = reader.fold_references(
-    16 * shape.block_count(),
-    Builder.new(shape, reader.header.count(:references)),
-    // Bytes with no symbol may be in use for all we know, so they count as an entry point.
-    records => Batch.new(
-      shape,
-      owners.of_sites(records, root),
-      List.filled_by(records.size / 8, i => image.reference_at(records, i).target),
-    ),
-    (edit so_far, take batch) => so_far.add(batch),
-  )
-
-  entry_points = reader.entry_points()
-  builder.add(Batch.new(shape, entry_points.map(_ => root), entry_points))
-  links = untangled.relations.containments
-  builder.add(Batch.new(shape, links.map(link => link.item), links.map(link => link.symbol)))
-  builder.finish(item_of_symbol)
 }
 
 pub fn Profile.root(self) -> u32 { @tree.nodes[0] }

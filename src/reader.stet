@@ -50,6 +50,19 @@ pub fn Reader.modules(self) -> List<Name> {
 }
 
 pub fn Reader.entry_points(self) -> List<u32> {
+  claim if succeeds {
+    result.size == @header.count(:entry_points)
+      and every entry in result { entry < @header.count(:symbols) }
+  }
+
+  claim every file: List<u8> {
+    if succeeds and @holds(file) {
+      every i, entry in result {
+        entry == image.word(@header.bytes_of(:entry_points, file), 4 * i)
+      }
+    }
+  }
+
   @header.read_entry_points(@records(:entry_points, 0, @header.count(:entry_points)))
 }
 
@@ -90,32 +103,44 @@ pub fn Reader.symbols(self, first: Size) -> List<Symbol> {
   @header.read_symbols(@records(:symbols, first, @batch_size), first)
 }
 
-// Returns the number of the first symbol in each batch.
-pub fn Reader.symbol_batches(self) -> List<Size> { @batch_starts(:symbols, @batch_size) }
+pub fn Reader.reference_batch_size(self) -> Size { 4 * @batch_size }
 
-// Passes `use` the checked records of each batch of references, and `add` what it makes of them.
-pub fn Reader.fold_references<S: Owned, R: Copy + Owned>(
-  self,
-  min_batch_size: Size,
-  take initial: S,
-  use: concurrent fn([u8]) -> R,
-  add: concurrent fn(edit S, take R),
-) -> S {
-  size = max(4 * @batch_size, min_batch_size)
-  cores.fold(@batch_starts(:references, size), :in_order, initial, first => {
-    records = @records(:references, first, size)
-    @header.check_references(records, first)
-    use(records)
-  }, add)
+// Returns the checked records of `count` references from the one numbered `first`, or of as many as
+// there are.
+pub fn Reader.references(self, first: Size, count: Size) -> List<u8> {
+  claim if succeeds {
+    every i in 0..result.size / 8 { result.load_le32(8 * i + 4) < @header.count(:symbols) }
+  }
+
+  claim every file: List<u8> {
+    if succeeds and @holds(file) {
+      result
+        == @header.bytes_of(:references, file)[
+          8 * first..min(8 * (first + count), @header.extent(:references).size())
+        ]
+    }
+  }
+
+  records = @records(:references, first, count)
+  @header.check_references(records, first)
+  records
 }
 
 // Checks the references and the entry points, for a command that doesn't follow them.
 pub fn Reader.check_references(self) {
-  _ = @fold_references(0, 0, _ => 0, (edit _, take _) => {})
+  size = @reference_batch_size()
+  _ = cores.fold(
+    @batch_starts(:references, size),
+    :in_order,
+    0,
+    first => @references(first, size).size,
+    (edit _, take _) => {},
+  )
   _ = @entry_points()
 }
 
-fn Reader.batch_starts(self, part: Part, size: Size) -> List<Size> {
+// Returns the number of the first record in each batch.
+pub fn Reader.batch_starts(self, part: Part, size: Size) -> List<Size> {
   require size > 0
   claim every number in 0..@header.count(part) {
     any first in result { first <= number < first + size }

@@ -4,9 +4,10 @@ import parallel
 import ./image { Symbol }
 import ./layout { Layout, starts_item }
 import ./ownership {
-  bytes_covered, bytes_owned, is_item, item_at, items_before, numbers_rise, owner_at,
+  are_numbered, item_of, bytes_covered, bytes_owned, is_item, item_at, items_before, numbers_rise,
+  owner_at,
 }
-import ./relations { Link, Relations }
+import ./relations { Link, Relations, has_link }
 import ./sweep { Run, bytes_in }
 
 // The symbols that have one particular range of addresses, which isn't empty.
@@ -286,13 +287,90 @@ proof fn sizes_stop_at_end(layout: Layout, items: [Item]) {
   }
 }
 
+// Whether `nodes` has the item of each symbol that stands for one.
+pub spec fn are_nodes(symbols: [Symbol], nodes: [u32]) -> Bool {
+  every symbol in symbols {
+    item_of(symbols, symbol) < 0 or has_node(symbols, nodes, symbol)
+  }
+}
+
+spec fn has_node(symbols: [Symbol], nodes: [u32], symbol: Symbol) -> Bool {
+  symbol.number < nodes.size and nodes[symbol.number] == item_of(symbols, symbol)
+}
+
 // Returns the item that each symbol stands for, or `otherwise` for a label that no symbol covers.
-pub fn Untangled.item_of_each_symbol(self, symbol_count: Size, otherwise: u32) -> List<u32> {
+pub fn Untangled.item_of_each_symbol(
+  self,
+  layout: ProofOnly<Layout>,
+  symbol_count: Size,
+  otherwise: u32,
+) -> List<u32> {
+  proved require @describes(layout)
+  claim result.size == symbol_count
+  claim if are_numbered(layout.symbols, symbol_count) { are_nodes(layout.symbols, result) }
+
+  spec symbols = layout.symbols
+  prove every position in 0..symbols.size {
+    if is_item(symbols, position) {
+      item_of(symbols, symbols[position]) == items_before(symbols, position) < @items.size
+    }
+  } by {
+    relations.stands_for_last_item(symbols, position)
+    numbers_rise(symbols, position, symbols.size)
+  }
+
+  prove every later in 0..symbols.size {
+    every earlier in 0..later {
+      if is_item(symbols, earlier) {
+        items_before(symbols, earlier) < items_before(symbols, later)
+      }
+    }
+  } by {
+    numbers_rise(symbols, earlier, later)
+  }
+
   var found = List.filled(symbol_count, otherwise)
-  for number, item in @items { found[item.symbol] = u32(number) }
-  for link in @relations.aliases { found[link.symbol] = link.item }
-  for link in @relations.labels { found[link.symbol] = link.item }
+  for number, item in @items {
+    invariant found.size == symbol_count
+    invariant if are_numbered(layout.symbols, symbol_count) {
+      every position, symbol in layout.symbols {
+        if is_item(layout.symbols, position) and items_before(layout.symbols, position) < number {
+          has_node(layout.symbols, found, symbol)
+        }
+      }
+    }
+
+    prove item.is_numbered(symbols, number)
+    found[item.symbol] = u32(number)
+  }
+
+  follow_links(proof_only(symbols), @relations.aliases, edit found)
+  follow_links(proof_only(symbols), @relations.labels, edit found)
   found
+}
+
+fn follow_links(symbols: ProofOnly<List<Symbol>>, links: [Link], edit nodes: [u32]) {
+  proved require relations.are_stand_ins(symbols, links)
+  claim if are_numbered(symbols, nodes.size) {
+    every symbol in symbols {
+      if has_node(symbols, old nodes, symbol) or has_link(links, item_of(symbols, symbol), symbol) {
+        has_node(symbols, nodes, symbol)
+      }
+    }
+  }
+
+  for done, link in links {
+    invariant if are_numbered(symbols, nodes.size) {
+      every symbol in symbols {
+        if has_node(symbols, old nodes, symbol)
+            or has_link(links[..done], item_of(symbols, symbol), symbol) {
+          has_node(symbols, nodes, symbol)
+        }
+      }
+    }
+
+    nodes[link.symbol] = link.item
+  }
 }
 
 pub fn Untangled.alias_count(self, item: u32) -> Size {

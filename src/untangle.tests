@@ -52,8 +52,9 @@ test pieces_of {
 }
 
 test "a label at a function's start means the function, and not just its prologue" {
-  untangled = untangle(lay_out([(0, 9), (0, 2), (0, 0), (1, 1), (2, 2), (9, 9)]))
-  expect untangled.item_of_each_symbol(6, no_item) == [0, 1, 0, 1, 0, no_item]
+  laid_out = lay_out([(0, 9), (0, 2), (0, 0), (1, 1), (2, 2), (9, 9)])
+  expect untangle(laid_out).item_of_each_symbol(proof_only(laid_out), 6, no_item)
+    == [0, 1, 0, 1, 0, no_item]
 }
 
 fn expect_model(ranges: [(Int, Int)], flash_size: Size, window_bits: WindowBits) {
@@ -70,7 +71,7 @@ fn expect_model(ranges: [(Int, Int)], flash_size: Size, window_bits: WindowBits)
     expect item.size == owners.count(owner => owner == Int(item.symbol))
   }
 
-  for number, found in untangled.item_of_each_symbol(ranges.size, no_item) {
+  for number, found in untangled.item_of_each_symbol(proof_only(laid_out), ranges.size, no_item) {
     expect names.get(found) == model.item_of(symbols, number)
   }
 
