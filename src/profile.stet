@@ -2,10 +2,12 @@
 
 import parallel
 import ./dominators { Tree }
-import ./image { Name }
-import ./layout { Layout }
+import ./image { Header, Name, Symbol }
+import ./layout { Layout, are_listed }
 import ./needs
+import ./ownership { bytes_covered, covers, is_item, item_at, items_before }
 import ./reader { Reader }
+import ./retention { Retention, Tally }
 import ./untangle { Untangled }
 
 // The tree's nodes are the items, by their numbers, under a root that stands for the entry points.
@@ -16,13 +18,35 @@ pub type Profile {
   pub readonly retained: List<u32>,  // For each node.
   pub readonly leaves: Tally,
   pub readonly unreachable: Tally,  // This leaves out the items that own no bytes.
+  pub readonly layout: ProofOnly<Layout>,
+}
+  claim @untangled.describes(@layout)
+  claim @untangled.items.sum(item => Int(item.size))
+    == bytes_covered(@layout.symbols, @layout.flash_size)
+  claim @tree.positions.size == @untangled.items.size + 1
+    and @tree.nodes[0] == @untangled.items.size
+  // Each node retains the sizes of just the items that it's above.
+  claim Retention { retained: @retained, leaves: @leaves, unreachable: @unreachable }.describes(
+    @tree, @untangled.items,
+  )
+
+// Whether `path` starts at the entry points, and each of its items needs the next.
+pub spec fn is_path(header: Header, symbols: [Symbol], file: [u8], path: [u32]) -> Bool {
+  path.size > 0
+    and path[0] == needs.root_of(symbols)
+    and every i in 1..path.size { needs.needs(header, symbols, file, path[i - 1], path[i]) }
 }
 
-// A number of items, and their total size.
-pub data Tally { count: Int = 0, size: Int = 0 }
-
-pub fn Tally.plus(self, other: Tally) -> Tally {
-  Tally { count: @count + other.count, size: @size + other.size }
+// Rules 2 and 3. Nothing that a path reaches is called unreachable, and an item is above another
+// only if every path to that one passes through it.
+pub spec fn Profile.is_sound(self, header: Header, file: [u8]) -> Bool {
+  every path: List<u32> {
+    if is_path(header, @layout.symbols, file, path) {
+      @tree.is_above(@untangled.items.size, path[path.size - 1]) and every above: u32 {
+        if @tree.is_above(above, path[path.size - 1]) { path.has(above) }
+      }
+    }
+  }
 }
 
 // What a row of a ranking has. The item or the module is known by its number.
@@ -30,42 +54,41 @@ pub data Totals { number: Int, size: Int = 0, retained: Int = 0, unreachable: In
 
 // This takes the layout so as to free it before the graph is built.
 pub fn Profile.read(reader: Reader, take modules: List<Name>, take layout: Layout) -> Profile {
-  untangled = untangle.untangle(layout)
-  root = u32(untangled.items.size)
-  tree = dominators.build(needs.read_graph(reader, untangled, layout), root)
-  items = untangled.items[..]
-
-  // A leaf retains just itself.
-  var retained = List.filled(items.size + 1, u32(0))
-  bounds = List.filled_by(17, part => items.size * part / 16)
-  tallies = parallel.map_parts(edit retained, bounds, (part, edit own) => {
-    var leaves = Tally {}, unreachable = Tally {}
-    for i, edit size in own {
-      node = bounds[part] + i
-      size = if tree.is_leaf(node) { items[node].size } else { 0 }
-      lost = if tree.is_reached(node) { 0 } else { items[node].size }
-      leaves = leaves.plus(Tally { count: Int(tree.is_leaf(node)), size })
-      unreachable = unreachable.plus(Tally { count: Int(lost > 0), size: lost })
+  claim if succeeds { result.layout == old layout }
+  claim every file: List<u8> {
+    if succeeds and reader.holds(file) and are_listed(reader.header, file, (old layout).symbols) {
+      result.is_sound(reader.header, file)
     }
-
-    (leaves, unreachable)
-  })
-
-  var leaves = Tally {}, unreachable = Tally {}
-  for tally in tallies {
-    (leaves, unreachable) = (leaves.plus(tally.0), unreachable.plus(tally.1))
   }
 
-  var sizes = parallel.map(tree.nodes, node => if node == root { 0 } else { items[node].size })
-  sizes[tree.hub] += u32(leaves.size)
-  for position, size in tree.retained_sizes(sizes) { retained[tree.nodes[position]] = u32(size) }
-  Profile { modules, untangled, tree, retained, leaves, unreachable }
+  laid_out: ProofOnly<Layout> = proof_only(layout)
+  untangled = untangle.untangle(layout)
+  root = u32(untangled.items.size)
+  graph = needs.read_graph(reader, untangled, layout)
+  prove every file: List<u8> {
+    every path: List<u32> {
+      if needs.has_needs(reader.header, laid_out.symbols, file, graph)
+          and is_path(reader.header, laid_out.symbols, file, path) {
+        graph.is_path(root, path)
+      }
+    }
+  }
+
+  tree = dominators.build(graph, root)
+  _ = take graph
+  Retention { retained, leaves, unreachable } = Retention.new(tree, untangled.items)
+  Profile { modules, untangled, tree, retained, leaves, unreachable, layout: laid_out }
 }
 
 pub fn Profile.root(self) -> u32 { @tree.nodes[0] }
 
 // Returns the size of all the items.
-pub fn Profile.total(self) -> Int { @retained[@root()] + @unreachable.size }
+pub fn Profile.total(self) -> Int {
+  claim result == @untangled.items.sum(item => Int(item.size))
+
+  proof retention.root_adds_up(@tree, @untangled.items, @untangled.items.size)
+  @retained[@root()] + @unreachable.size
+}
 
 pub inline fn Profile.unreachable_size(self, item: Int) -> u32 {
   @untangled.items[item].size * u32(Int(not @tree.is_reached(item)))
@@ -121,4 +144,50 @@ pub fn Profile.module_totals(self) -> List<Totals> {
   }
 
   modules
+}
+
+// Rules 2 and 3 for bytes that symbols share, from the user's side. If a path reaches an item, each
+// byte that it covers is reachable, whoever owns it. Such a byte is only credited to an item that's
+// on the path, or that covers the byte too.
+pub proof fn shared_bytes_are_kept(
+  profile: Profile,
+  header: Header,
+  file: [u8],
+  path: [u32],
+  position: Int,
+  address: Int,
+  above: u32,
+) {
+  require profile.is_sound(header, file), is_path(header, profile.layout.symbols, file, path)
+  require is_item(profile.layout.symbols, position),
+    covers(profile.layout.symbols[position], address)
+  require path[path.size - 1] == items_before(profile.layout.symbols, position)
+  require path.size <= (1 << 40) + position  // A list can't be any longer than 2^48.
+  claim profile.tree.is_above(
+    profile.untangled.items.size,
+    item_at(profile.layout.symbols, address),
+  )
+  claim if profile.tree.is_above(above, item_at(profile.layout.symbols, address)) {
+    path.has(above) or any other, symbol in profile.layout.symbols {
+      is_item(profile.layout.symbols, other)
+        and items_before(profile.layout.symbols, other) == above
+        and covers(symbol, address)
+    }
+  }
+
+  decreases profile.layout.symbols.size - position
+
+  symbols = profile.layout.symbols
+  if range_list(0, symbols.size).find_where(
+    next => next > position and is_item(symbols, next) and covers(symbols[next], address)
+  ) is some(inner) {
+    ownership.numbers_rise(symbols, inner, symbols.size)
+    item = u32(items_before(symbols, inner))
+    prove ownership.are_neighbors(symbols, position, inner, address)
+    prove needs.contains(symbols, path[path.size - 1], item)
+    prove needs.needs(header, symbols, file, path[path.size - 1], item)
+    shared_bytes_are_kept(profile, header, file, path + [item], inner, address, above)
+  } else {
+    prove ownership.owner_at(symbols, address) == position
+  }
 }

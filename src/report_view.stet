@@ -6,9 +6,10 @@ import ./image { Header }
 import ./labels { Labels }
 import ./layout { Layout }
 import ./ledger { Category, Ledger }
-import ./profile { Profile, Tally, Totals }
+import ./profile { Profile, Totals }
 import ./ranking { number_of, rank }
 import ./reader { Reader }
+import ./retention { Tally }
 import ./wording { SizeColumn }
 
 pub type Order = retained | size

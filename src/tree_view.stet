@@ -2,9 +2,10 @@
 
 import ./labels { Labels }
 import ./layout { Layout }
-import ./profile { Profile, Tally }
+import ./profile { Profile }
 import ./ranking { number_of, rank }
 import ./reader { Reader }
+import ./retention { Tally }
 import ./wording { SizeColumn }
 
 // A deeper line gives its depth as a number. Otherwise a long chain of calls would take the square
