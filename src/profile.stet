@@ -1,14 +1,16 @@
 // Follows an image's references, to find how much would vanish with each item and each module.
 
 import parallel
-import ./dominators { Tree }
+import ./dominators { Tree, absent, leaf }
 import ./image { Header, Name, Symbol }
 import ./layout { Layout, are_listed }
 import ./needs
 import ./ownership { bytes_covered, covers, is_item, item_at, items_before }
 import ./reader { Reader }
-import ./retention { Retention, Tally }
+import ./retention { Retention, Tally, size_of }
 import ./untangle { Untangled }
+
+part module_totals
 
 // The tree's nodes are the items, by their numbers, under a root that stands for the entry points.
 pub type Profile {
@@ -106,44 +108,6 @@ pub fn Profile.count_below(self, item: u32) -> Int {
     - position
     - 1
     + if @tree.dominates_hub(position) { @leaves.count } else { 0 }
-}
-
-// Returns the totals of each module. It retains whatever any one of its items does, counted once.
-pub fn Profile.module_totals(self) -> List<Totals> {
-  items = @untangled.items[..]
-
-  // The sizes of each module's listed items, its leaves and its unreachable items.
-  shares = parallel.fold(
-    items.size,
-    4,
-    List.filled(@modules.size, [u32(0); 3]),
-    (edit sums, i) => {
-      sums[items[i].module][
-        Int(@tree.is_leaf(i)) + 2 * Int(not @tree.is_reached(i))
-      ] += items[i].size
-    },
-    (edit sums, take more) => for module, edit sum in sums {
-      for k in 0..3 { sum[k] += more[module][k] }
-    },
-  )
-
-  var modules = List.filled_by(shares.size, number => {
-    [listed, leaves, unreachable] = shares[number]
-    Totals { number, size: listed + leaves + unreachable, retained: leaves, unreachable }
-  })
-
-  // An item that's below another of the same module has been counted with that one.
-  var counted_up_to = List.filled(modules.size, u32(0))
-  listed = parallel.map(@tree.nodes[1..], node => (items[node].module, @retained[node]))
-  for i, (module, retained) in listed {
-    position = i + 1
-    if position < counted_up_to[module] { continue }
-    modules[module].retained += retained
-    if @tree.dominates_hub(position) { modules[module].retained -= shares[module][1] }
-    counted_up_to[module] = @tree.ends[position]
-  }
-
-  modules
 }
 
 // Rules 2 and 3 for bytes that symbols share, from the user's side. If a path reaches an item, each

@@ -1,0 +1,292 @@
+// The totals of each module.
+part of profile
+
+// Returns the total size of a module's items before some number, or of just the leaves or the
+// unreachable ones, if `mark` says which.
+spec fn Profile.module_bytes(self, module: Int, mark: u32?, end: Int) -> Int {
+  range_list(0, end).sum(item => @module_share(module, mark, item))
+}
+
+spec fn Profile.module_share(self, module: Int, mark: u32?, item: Int) -> Int {
+  if @is_in(module, item) and (mark is none or @tree.positions[item] == mark) {
+    @untangled.items[item].size
+  } else {
+    0
+  }
+}
+
+spec fn Profile.is_in(self, module: Int, item: Int) -> Bool {
+  0 <= item < @untangled.items.size and @untangled.items[item].module == module
+}
+
+// Returns the total size of all that any one of a module's items is above.
+pub spec fn Profile.bytes_below_module(self, module: Int) -> Int {
+  range_list(0, @untangled.items.size).sum(item => {
+    is_below = any above in 0..@untangled.items.size {
+      @is_in(module, above) and @tree.is_above(above, item)
+    }
+
+    if is_below { size_of(@untangled.items, item) } else { 0 }
+  })
+}
+
+pub spec fn Profile.is_module(self, row: Totals) -> Bool {
+  row.size == @module_bytes(row.number, none, @untangled.items.size)
+    and row.unreachable == @module_bytes(row.number, absent, @untangled.items.size)
+    and row.retained == @bytes_below_module(row.number)
+}
+
+// Returns the totals of each module. It retains whatever any one of its items does, counted once.
+pub fn Profile.module_totals(self) -> List<Totals> {
+  claim result.size == @modules.size
+    and every number, row in result { row.number == number and @is_module(row) }
+  claim result.sum(row => row.size) == @untangled.items.sum(item => Int(item.size))
+
+  shares = @module_shares()
+  retained = @module_retained(shares)
+  rows = List.filled_by(shares.size, number => {
+    [listed, leaves, unreachable] = shares[number]
+    Totals {
+      number,
+      size: Int(listed) + leaves + unreachable,
+      retained: retained[number],
+      unreachable,
+    }
+  })
+
+  prove rows.sum(row => row.size) == shares.sum(share => total_of(share))
+  rows
+}
+
+// The sizes of a module's listed items, its leaves and its unreachable items.
+type Share = [u32; 3]
+
+spec fn total_of(share: Share) -> Int { Int(share[0]) + share[1] + share[2] }
+
+// Whether some shares are those of the items in a range.
+spec fn Profile.are_shares(self, shares: [Share], first: Int, end: Int) -> Bool {
+  0 <= first <= end <= @untangled.items.size
+    and shares.size == @modules.size
+    and shares.sum(share => total_of(share))
+      == @untangled.items[..end].sum(item => Int(item.size))
+        - @untangled.items[..first].sum(item => Int(item.size))
+    and every module, share in shares {
+      total_of(share) == @module_bytes(module, none, end) - @module_bytes(module, none, first)
+        and share[1] == @module_bytes(module, leaf, end) - @module_bytes(module, leaf, first)
+        and share[2] == @module_bytes(module, absent, end) - @module_bytes(module, absent, first)
+    }
+}
+
+fn Profile.module_shares(self) -> List<Share> {
+  claim @are_shares(result, 0, @untangled.items.size)
+
+  bounds: List<Size> = List.filled_by(5, part => @untangled.items.size * part / 4)
+  parts = parallel.filled_by(4, part => @shares_between(bounds[part], bounds[part + 1]))
+  var shares = copy parts[0]
+  for part in 1..4 {
+    invariant @are_shares(shares, 0, bounds[part])
+
+    prove @are_shares(parts[part], bounds[part], bounds[part + 1])
+    add_shares(edit shares, parts[part])
+  }
+
+  shares
+}
+
+fn Profile.shares_between(self, first: Size, end: Size) -> List<Share> {
+  require first <= end <= @untangled.items.size
+  claim @are_shares(result, first, end)
+
+  items = @untangled.items[..]
+  var shares = List.filled(@modules.size, [u32(0); 3])
+  for i in first..end {
+    invariant @are_shares(shares, first, i)
+
+    shares[items[i].module][
+      Int(@tree.is_leaf(i)) + 2 * Int(not @tree.is_reached(i))
+    ] += items[i].size
+  }
+
+  shares
+}
+
+fn add_shares(edit shares: [Share], more: [Share]) {
+  require shares.size == more.size
+  claim every module, share in shares {
+    every k in 0..3 { share[k] == Int((old shares)[module][k]) + more[module][k] }
+  }
+
+  claim shares.sum(share => total_of(share))
+    == (old shares).sum(share => total_of(share)) + more.sum(share => total_of(share))
+
+  for module, added in more {
+    invariant every done in 0..module {
+      every k in 0..3 {
+        shares[done][k] == Int((old shares)[done][k]) + more[done][k]
+      }
+    }
+
+    invariant every later in module..shares.size { shares[later] == (old shares)[later] }
+    invariant shares.sum(share => total_of(share))
+      == (old shares).sum(share => total_of(share)) + more[..module].sum(share => total_of(share))
+
+    share = shares[module]
+    shares[module] = [share[0] + added[0], share[1] + added[1], share[2] + added[2]]
+  }
+}
+
+fn Profile.module_retained(self, shares: [Share]) -> List<Int> {
+  proved require every module, share in shares {
+    share[1] == @module_bytes(module, leaf, @untangled.items.size)
+  }
+
+  claim result.size == shares.size
+    and every module, bytes in result { bytes == @bytes_below_module(module) }
+
+  items = @untangled.items[..]
+  var totals = shares.map(share => Int(share[1]))
+  var counted_up_to = List.filled(shares.size, u32(0))
+  listed = parallel.map(@tree.nodes[1..], node => (items[node].module, @retained[node]))
+  prove every module, total in totals { total == @bytes_counted(module, 1, items.size) } by {
+    leaves_come_first(self, module, items.size)
+  }
+
+  for i, (module, retained) in listed {
+    invariant totals.size == shares.size and counted_up_to.size == shares.size
+    invariant every number, total in totals { total == @bytes_counted(number, i + 1, items.size) }
+    invariant every number, end in counted_up_to { @is_counted_up_to(number, i + 1, end) }
+
+    position = i + 1
+    prove @tree.nodes[position] < items.size and module == items[@tree.nodes[position]].module
+    prove retained == retention.bytes_below(@tree, items, @tree.nodes[position])
+    prove every number in 0..totals.size {
+      number == module
+        or @bytes_counted(number, position + 1, items.size)
+          == @bytes_counted(number, position, items.size)
+    } by {
+      if number != module {
+        adds_nothing(self, number, position, counted_up_to[number], items.size)
+      }
+    }
+
+    // An item that's below another of the same module has been counted with that one.
+    if position < counted_up_to[module] {
+      proof adds_nothing(self, module, position, counted_up_to[module], items.size)
+      continue
+    }
+
+    proof adds_subtree(self, module, position, counted_up_to[module], items.size)
+    totals[module] += retained
+    if @tree.dominates_hub(position) { totals[module] -= shares[module][1] }
+    counted_up_to[module] = @tree.ends[position]
+  }
+
+  prove every module, total in totals { total == @bytes_below_module(module) } by {
+    all_is_counted(self, module)
+  }
+
+  totals
+}
+
+// Whether an item is a module's own leaf, or is below one of its items before some position.
+spec fn Profile.is_counted(self, module: Int, position: Int, item: Int) -> Bool {
+  (@is_in(module, item) and @tree.positions[item] == leaf)
+    or any top in 1..min(position, @tree.nodes.size) {
+      @is_in(module, @tree.nodes[top]) and @tree.is_above(@tree.nodes[top], item)
+    }
+}
+
+spec fn Profile.bytes_counted(self, module: Int, position: Int, count: Int) -> Int {
+  if count <= 0 { return 0 }
+  @bytes_counted(module, position, count - 1)
+    + if @is_counted(module, position, count - 1) {
+      size_of(@untangled.items, count - 1)
+    } else {
+      0
+    }
+}
+
+// Whether `end` is the furthest that a subtree goes, of a module's items before some position.
+spec fn Profile.is_counted_up_to(self, module: Int, position: Int, end: Int) -> Bool {
+  position <= @tree.nodes.size
+    and (every top in 1..position {
+      not @is_in(module, @tree.nodes[top]) or @tree.ends[top] <= end
+    })
+    and (end == 0
+      or any top in 1..position { @is_in(module, @tree.nodes[top]) and @tree.ends[top] == end })
+}
+
+proof fn leaves_come_first(profile: Profile, module: Int, count: Int) {
+  require count >= 0
+  claim profile.bytes_counted(module, 1, count) == profile.module_bytes(module, leaf, count)
+  decreases count
+
+  if count > 0 { leaves_come_first(profile, module, count - 1) }
+}
+
+proof fn adds_nothing(profile: Profile, module: Int, position: Int, end: Int, count: Int) {
+  require count >= 0,
+    0 < position < profile.tree.nodes.size,
+    profile.is_counted_up_to(module, position, end)
+  require position < end or not profile.is_in(module, profile.tree.nodes[position])
+  claim profile.bytes_counted(module, position + 1, count)
+    == profile.bytes_counted(module, position, count)
+  decreases count
+
+  if count > 0 {
+    adds_nothing(profile, module, position, end, count - 1)
+    prove profile.is_counted(module, position + 1, count - 1)
+      == profile.is_counted(module, position, count - 1)
+  }
+}
+
+proof fn adds_subtree(profile: Profile, module: Int, position: Int, end: Int, count: Int) {
+  require count >= 0,
+    0 < position < profile.tree.nodes.size,
+    profile.is_counted_up_to(module, position, end)
+  require end <= position, profile.is_in(module, profile.tree.nodes[position])
+  claim profile.bytes_counted(module, position + 1, count)
+    == profile.bytes_counted(module, position, count)
+      + range_list(0, count)
+        .sum(item => if profile.tree.is_above(profile.tree.nodes[position], item) {
+          size_of(profile.untangled.items, item)
+        } else {
+          0
+        })
+      - if position <= profile.tree.hub < profile.tree.ends[position] {
+        profile.module_bytes(module, leaf, count)
+      } else {
+        0
+      }
+
+  decreases count
+
+  if count > 0 {
+    adds_subtree(profile, module, position, end, count - 1)
+    (item, is_below) = (count - 1, profile.tree.is_above(profile.tree.nodes[position], count - 1))
+    prove profile.is_counted(module, position + 1, item)
+      == (is_below or profile.is_counted(module, position, item))
+    prove (is_below and profile.is_counted(module, position, item))
+      == (position <= profile.tree.hub < profile.tree.ends[position]
+        and profile.is_in(module, item)
+        and profile.tree.positions[item] == leaf)
+  }
+}
+
+proof fn all_is_counted(profile: Profile, module: Int) {
+  claim profile.bytes_counted(module, profile.tree.nodes.size, profile.untangled.items.size)
+    == profile.bytes_below_module(module)
+
+  (items, last) = (profile.untangled.items, profile.tree.nodes.size)
+  prove every item in 0..items.size {
+    profile.is_counted(module, last, item) == any above in 0..items.size {
+      profile.is_in(module, above) and profile.tree.is_above(above, item)
+    }
+  }
+
+  prove every count in 0..=items.size {
+    profile.bytes_counted(module, last, count)
+      == range_list(0, count)
+        .sum(item => if profile.is_counted(module, last, item) { size_of(items, item) } else { 0 })
+  }
+}
