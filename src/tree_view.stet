@@ -84,7 +84,7 @@ fn push_children(edit waiting: List<Line>, profile: Profile, node: u32, depth: I
     all = all.plus(profile.leaves)
     leaves =
       ranking.best(retained.size, top, i => rank(retained[i], u32(i)) * u64(Int(tree.is_leaf(i))))
-    shown = ranking.best_of(shown + leaves, top)
+    shown = ranking.best_of_all([shown, leaves], top)
   }
 
   if all.count > top {
