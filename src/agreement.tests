@@ -6,7 +6,8 @@ import ./map_view { Listing }
 import ./plain/commands as plain
 import ./plain/image as plain_image
 import ./reader { Reader }
-import ./report_view { Order, Report }
+import ./report_view { Report }
+import ./rows { Order }
 import ./sample
 import ./tangles
 import ./tree_view { Drawing }

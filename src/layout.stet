@@ -52,12 +52,8 @@ pub fn Layout.read(reader: Reader) -> Layout {
   claim if succeeds { result.flash_size == reader.header.count(:flash) }
 
   // It has every symbol in the file's table, as it's written there, and no other.
-  claim if succeeds {
-    every number in 0..reader.header.count(:symbols) { has_number(result.symbols, number) }
-  }
-
   claim every file: List<u8> {
-    if succeeds and reader.holds(file) { are_listed(reader.header, file, result.symbols) }
+    if succeeds and reader.holds(file) { result.is_of(reader.header, file) }
   }
 
   flash_size = reader.header.count(:flash)
@@ -100,6 +96,11 @@ fn read_batches(reader: Reader, window_bits: WindowBits, count: Size) -> List<Ba
   }
 
   batches
+}
+
+pub spec fn Layout.is_of(self, header: Header, file: [u8]) -> Bool {
+  are_listed(header, file, @symbols)
+    and every number in 0..header.count(:symbols) { has_number(@symbols, number) }
 }
 
 pub spec fn has_number(symbols: [Symbol], number: Int) -> Bool {

@@ -7,6 +7,7 @@ import ./image
 import ./map_view { Listing }
 import ./reader { Reader }
 import ./report_view { Report }
+import ./rows
 import ./sample
 import ./source
 import ./tree_view { Drawing }
@@ -21,8 +22,8 @@ type Command =
 type Count = Int where it >= 1
 
 data ReportOptions {
-  top: Count = 15,                       // list N rows in each ranking, and total the rest
-  order: report_view.Order = :retained,  // what to rank by
+  top: Count = 15,                // list N rows in each ranking, and total the rest
+  order: rows.Order = :retained,  // what to rank by
 }
 
 data TreeOptions {

@@ -32,7 +32,7 @@ pub fn Listing.read(reader: Reader) -> Listing {
     if succeeds and reader.holds(file) {
       result.header == reader.header
         and result.is_of(file)
-        and layout.are_listed(reader.header, file, result.layout.symbols)
+        and result.layout.is_of(reader.header, file)
     }
   }
 

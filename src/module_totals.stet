@@ -30,16 +30,18 @@ pub spec fn Profile.bytes_below_module(self, module: Int) -> Int {
   })
 }
 
-pub spec fn Profile.is_module(self, row: Totals) -> Bool {
-  row.size == @module_bytes(row.number, none, @untangled.items.size)
-    and row.unreachable == @module_bytes(row.number, absent, @untangled.items.size)
-    and row.retained == @bytes_below_module(row.number)
+pub spec fn Profile.are_modules(self, rows: [Totals]) -> Bool {
+  rows.size == @modules.size and every number, row in rows {
+    row.number == number
+      and row.size == @module_bytes(number, none, @untangled.items.size)
+      and row.unreachable == @module_bytes(number, absent, @untangled.items.size)
+      and row.retained == @bytes_below_module(number)
+  }
 }
 
 // Returns the totals of each module. It retains whatever any one of its items does, counted once.
 pub fn Profile.module_totals(self) -> List<Totals> {
-  claim result.size == @modules.size
-    and every number, row in result { row.number == number and @is_module(row) }
+  claim @are_modules(result)
   claim result.sum(row => row.size) == @untangled.items.sum(item => Int(item.size))
 
   shares = @module_shares()

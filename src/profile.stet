@@ -96,7 +96,45 @@ pub inline fn Profile.unreachable_size(self, item: Int) -> u32 {
   @untangled.items[item].size * u32(Int(not @tree.is_reached(item)))
 }
 
+// Returns the row of each item. The type's claims say what its figures are.
+pub spec fn Profile.rows(self) -> [Totals] {
+  claim result.size == @untangled.items.size
+    and every number, row in result { row == @row(number) and row.number == number }
+
+  range_list(0, @untangled.items.size).map(number => @row(number))
+}
+
+pub spec fn Profile.row(self, number: Int) -> Totals {
+  if not 0 <= number < @untangled.items.size { return Totals { number: -1 } }
+  size = @untangled.items[number].size
+  Totals {
+    number,
+    size,
+    retained: @retained[number],
+    unreachable: if @tree.positions[number] == absent { size } else { 0 },
+  }
+}
+
+pub proof fn Profile.rows_add_up(self, count: Int) {
+  require 0 <= count <= @untangled.items.size
+  claim @rows()[..count].sum(row => row.size)
+    == @untangled.items[..count].sum(item => Int(item.size))
+  claim @rows()[..count].sum(row => row.unreachable)
+    == retention.bytes_marked(@tree, @untangled.items, absent, count)
+  claim @rows()[..count].filter(row => row.unreachable > 0).size
+    == retention.count_unreachable(@tree, @untangled.items, count)
+  claim @rows()[..count].filter(row => row.unreachable > 0).sum(row => row.size)
+    == @rows()[..count].sum(row => row.unreachable)
+  claim @rows()[..count].filter(row => row.unreachable > 0).sum(row => row.unreachable)
+    == @rows()[..count].sum(row => row.unreachable)
+  decreases count
+
+  if count > 0 { @rows_add_up(count - 1) }
+}
+
 pub fn Profile.item(self, number: Int) -> Totals {
+  claim result == @row(number)
+
   size = @untangled.items[number].size
   Totals { number, size, retained: @retained[number], unreachable: @unreachable_size(number) }
 }

@@ -28,8 +28,10 @@ pub spec fn is_ranking(ranks: [Rank], top: Int) -> Bool {
 }
 
 // Whether a ranking has a rank, or else is full of greater ones.
-pub spec fn accounts_for(ranks: [Rank], top: Int, rank: Rank) -> Bool {
-  rank == unranked or ranks.has(rank) or (0 < ranks.size == top and rank < ranks[top - 1])
+pub spec fn accounts_for(ranks: [Rank], top: Int, rank: Int) -> Bool {
+  rank == unranked
+    or (any one in ranks { one == rank })
+    or (0 < ranks.size == top and rank < ranks[top - 1])
 }
 
 const share_size = 1 << 15

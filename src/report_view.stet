@@ -1,21 +1,14 @@
-// The report command. A ranking that's cut short ends with a row for the rest, so its sizes still
-// add up.
+// The report command.
 
 import ./charges
 import ./image { Header }
 import ./labels { Labels }
 import ./layout { Layout }
-import ./ledger { Category, Ledger }
+import ./ledger { Category, Ledger, Span }
 import ./profile { Profile, Totals }
-import ./ranking { number_of, rank }
 import ./reader { Reader }
-import ./retention { Tally }
+import ./rows { Order, Ranking, rank_items, rank_unreachable, ranked }
 import ./wording { SizeColumn }
-
-pub type Order = retained | size
-
-// The first rows of a ranking, and the totals of the others.
-data Ranking { rows: List<Totals>, rest_count: Int, rest_size: Int, rest_unreachable: Int = 0 }
 
 pub type Report {
   header: Header,
@@ -25,10 +18,45 @@ pub type Report {
   unreachable: Ranking,
   unexplained: Ranking,  // These are numbered by their offsets.
   labels: Labels,        // For the rows of `items`, and then those of `unreachable`.
+  profile: ProofOnly<Profile>,
 }
   claim @ledger.totals.sum() == @header.file_size
+  // The items' own sizes, with the other categories, add up to the file's length.
+  claim @items.total()
+      + @ledger.totals[Int(Category.padding)]
+      + @ledger.totals[Int(Category.unexplained)]
+      + @ledger.totals[Int(Category.metadata)]
+    == @header.file_size
+  claim @modules.total() == @items.total() and @unreachable.total() == @profile.unreachable.size
+  claim @unexplained.total() == @ledger.totals[Int(Category.unexplained)]
 
 pub fn Report.read(reader: Reader, top: Int, order: Order) -> Report {
+  require top > 0
+
+  // It's about the file's own symbols, and keeps rules 2, 3 and 4 for them.
+  claim every file: List<u8> {
+    if succeeds and reader.holds(file) {
+      result.header == reader.header
+        and result.profile.layout.is_of(reader.header, file)
+        and result.profile.is_sound(reader.header, file)
+        and charges.is_right(reader.header, result.profile.layout.symbols, file, result.ledger)
+    }
+  }
+
+  // No row is dropped or repeated, and the largest are listed.
+  claim if succeeds {
+    result.items.is_of(result.profile.rows(), order, top)
+      and result.unreachable.is_of(
+        result.profile.rows().filter(row => row.unreachable > 0),
+        :size,
+        top,
+      )
+      and result.unexplained.is_of(result.ledger.unexplained.map(span => row_of(span)), :size, top)
+      and any all: List<Totals> {
+        result.profile.are_modules(all) and result.modules.is_of(all, order, top)
+      }
+  }
+
   module_names = reader.modules()
   layout = Layout.read(reader)
   ledger = charges.charge(reader, layout)
@@ -36,8 +64,9 @@ pub fn Report.read(reader: Reader, top: Int, order: Order) -> Report {
 
   items = rank_items(profile, top, order)
   unreachable = rank_unreachable(profile, top)
-  modules = ranked(profile.module_totals(), order, top)
-  spans = ledger.unexplained.map(span => Totals { number: span.start, size: span.size() })
+  module_totals = profile.module_totals()
+  modules = ranked(module_totals, order, top)
+  spans = ledger.unexplained.map(span => row_of(span))
   labels = Labels.read(reader, profile, numbers(items) + numbers(unreachable), numbers(modules))
   Report {
     header: reader.header,
@@ -47,54 +76,13 @@ pub fn Report.read(reader: Reader, top: Int, order: Order) -> Report {
     unreachable,
     unexplained: ranked(spans, :size, top),
     labels,
+    profile: proof_only(profile),
   }
 }
+
+fn row_of(span: Span) -> Totals { Totals { number: span.start, size: span.size() } }
 
 fn numbers(ranking: Ranking) -> List<u32> { ranking.rows.map(row => u32(row.number)) }
-
-fn rank_items(profile: Profile, top: Int, order: Order) -> Ranking {
-  items = profile.untangled.items[..]
-  best = match order {
-    :retained => ranking.best(items.size, top, i => rank(profile.retained[i], u32(i)))
-    :size => ranking.best(items.size, top, i => rank(items[i].size, u32(i)))
-  }
-
-  cut_short(best.map(found => profile.item(number_of(found))), items.size, profile.total())
-}
-
-fn rank_unreachable(profile: Profile, top: Int) -> Ranking {
-  best = ranking.best(profile.untangled.items.size, top, i => {
-    size = profile.unreachable_size(i)
-    rank(size, u32(i)) * u64(Int(size > 0))
-  })
-
-  Tally { count, size } = profile.unreachable
-  cut_short(best.map(found => profile.item(number_of(found))), count, size)
-}
-
-fn cut_short(take rows: List<Totals>, count: Int, size: Int) -> Ranking {
-  claim result.rows.sum(row => row.size) + result.rest_size == size
-
-  Ranking { rest_count: count - rows.size, rest_size: size - rows.sum(row => row.size), rows }
-}
-
-// Rows that tie stay in order of their numbers.
-fn ranked(take rows: List<Totals>, order: Order, top: Int) -> Ranking {
-  claim result.rows.sum(row => row.size) + result.rest_size == (old rows).sum(row => row.size)
-
-  rows.sort_by_int(row => match order {
-    :retained => -row.retained
-    :size => -row.size
-  })
-
-  rest = rows.split_off(min(top, rows.size))
-  Ranking {
-    rows,
-    rest_count: rest.size,
-    rest_size: rest.sum(row => row.size),
-    rest_unreachable: rest.sum(row => row.unreachable),
-  }
-}
 
 pub fn Report.write<E>(self, print: fn(Str) fails E) fails E {
   sizes = SizeColumn.new(@header.file_size)

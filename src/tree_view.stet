@@ -24,6 +24,14 @@ pub type Drawing {
 }
 
 pub fn Drawing.read(reader: Reader, top: Int, max_depth: Int) -> Drawing {
+  // It's about the file's own symbols, and keeps rules 2 and 3 for them.
+  claim every file: List<u8> {
+    if succeeds and reader.holds(file) {
+      result.profile.layout.is_of(reader.header, file)
+        and result.profile.is_sound(reader.header, file)
+    }
+  }
+
   profile = Profile.read(reader, reader.modules(), Layout.read(reader))
 
   // Lines wait on a stack, since the tree may be too deep to recurse.
