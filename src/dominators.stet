@@ -119,8 +119,16 @@ pub fn Tree.dominates_hub(self, position: Int) -> Bool { position <= @hub < @end
 
 // Returns the listed nodes that are directly below the one at `position`.
 pub fn Tree.children(self, position: Int) -> List<u32> {
+  claim every child in result {
+    child != @nodes[position] and @is_above(@nodes[position], child)
+  }
+
   var children = List<u32>(), child = u32(position + 1)
   while child < @ends[position] {
+    invariant position < child and every found in children {
+      found != @nodes[position] and @is_above(@nodes[position], found)
+    }
+
     children.push(@nodes[child])
     child = @ends[child]
   }

@@ -13,7 +13,12 @@ import ./wording { SizeColumn }
 const max_drawn_depth = 32
 
 type Subject = item(number: u32) | rest(count: Int, retained: Int)
-data Line { subject: Subject, depth: Int, is_last: Bool }
+data Line { subject: Subject, depth: Int, is_last: Bool, parent: ProofOnly<u32> }
+
+// Whether an item's line hangs from a node that's above it in the tree.
+spec fn Line.is_right(self, profile: Profile) -> Bool {
+  @subject is not :item(item) or profile.tree.is_above(@parent, item)
+}
 
 pub type Drawing {
   file_size: Size,
@@ -22,6 +27,7 @@ pub type Drawing {
   lines: List<Line>,
   labels: Labels,
 }
+  claim every line in @lines { line.is_right(@profile) }
 
 pub fn Drawing.read(reader: Reader, top: Int, max_depth: Int) -> Drawing {
   // It's about the file's own symbols, and keeps rules 2 and 3 for them.
@@ -38,6 +44,8 @@ pub fn Drawing.read(reader: Reader, top: Int, max_depth: Int) -> Drawing {
   var lines = List<Line>(), waiting = List<Line>(), items = List<u32>()
   push_children(edit waiting, profile, profile.root(), 1, top)
   while waiting.pop() is some(line) {
+    invariant every one in lines + waiting { one.is_right(profile) }
+
     lines.push(line)
     :item(item) = line.subject else continue
     items.push(item)
@@ -57,7 +65,7 @@ pub fn Drawing.write<E>(self, print: fn(Str) fails E) fails E {
   print("{sizes.blank()}  {sizes.cell(retained[@profile.root()])}  entry points")
 
   var guides = List<Str>(), items_drawn = 0
-  for Line { subject, depth, is_last } in @lines {
+  for Line { subject, depth, is_last, .. } in @lines {
     guides.truncate(depth - 1)
     branch = draw_branch(guides, depth, is_last)
     match subject {
@@ -83,6 +91,11 @@ pub fn Drawing.write<E>(self, print: fn(Str) fails E) fails E {
 
 // Pushes them in reverse, so that the largest is popped first. Ties go by address.
 fn push_children(edit waiting: List<Line>, profile: Profile, node: u32, depth: Int, top: Int) {
+  claim (old waiting).is_prefix_of(waiting)
+  claim every line in waiting[old waiting.size..] {
+    line.parent == node and line.depth == depth and line.is_right(profile)
+  }
+
   Profile { tree, retained, .. } = profile
   position = tree.position_of(node) else return
   children = tree.children(position)
@@ -90,18 +103,33 @@ fn push_children(edit waiting: List<Line>, profile: Profile, node: u32, depth: I
   var shown = ranking.best(children.size, top, i => rank(retained[children[i]], children[i]))
   if position == tree.hub {
     all = all.plus(profile.leaves)
-    leaves =
-      ranking.best(retained.size, top, i => rank(retained[i], u32(i)) * u64(Int(tree.is_leaf(i))))
+    leaves = ranking.best(retained.size, top, i => if tree.is_leaf(i) {
+      rank(retained[i], u32(i))
+    } else {
+      ranking.unranked
+    })
+
     shown = ranking.best_of_all([shown, leaves], top)
   }
 
+  prove every found in shown { tree.is_above(node, number_of(found)) }
   if all.count > top {
     bytes = all.size - shown.sum(found => Int(retained[number_of(found)]))
-    waiting.push(Line { subject: :rest(all.count - top, bytes), depth, is_last: true })
+    waiting.push(Line {
+      subject: :rest(all.count - top, bytes),
+      depth,
+      is_last: true,
+      parent: proof_only(node),
+    })
   }
 
   for i, found in reverse shown {
-    waiting.push(Line { subject: :item(number_of(found)), depth, is_last: i == all.count - 1 })
+    waiting.push(Line {
+      subject: :item(number_of(found)),
+      depth,
+      is_last: i == all.count - 1,
+      parent: proof_only(node),
+    })
   }
 }
 
