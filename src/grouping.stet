@@ -1,5 +1,7 @@
 // A counting sort, which puts items in order of their groups, and otherwise keeps their order.
 
+const prefetch_distance = 16
+
 // Fills `sorted` with the items, and returns where each group starts, and then the total. `groups`
 // has the group of each item.
 pub inline fn sort<T: Plain + Equal>(
@@ -57,6 +59,8 @@ pub inline fn sort<T: Plain + Equal>(
       }
     }
 
+    // Stores that miss the cache would otherwise wait for each other.
+    if i >= prefetch_distance { sorted.prefetch(bounds[groups[i - prefetch_distance]]) }
     sorted[take_place(edit bounds[group])] = items[i]
   }
 
