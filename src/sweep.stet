@@ -58,11 +58,11 @@ pub fn whole_runs(layout: Layout, window: Size) -> List<Run> {
   claim end_of(result, result.size, layout.windows[window].first_run)
     == layout.windows[window + 1].first_run
 
-  runs =
-    sweep(layout, window, layout.windows[window].first_run, layout.windows[window + 1].first_run)
-  prove layout.windows[window + 1].first_run == 0
-    or owner_at(layout.symbols, layout.windows[window + 1].first_run - 1) >= 0
-  runs
+  // A window with no share would still have to pop all that ends before the next one's.
+  (from, to) = (layout.windows[window].first_run, layout.windows[window + 1].first_run)
+  if from == to { return [] }
+  prove owner_at(layout.symbols, to - 1) >= 0
+  sweep(layout, window, from, to)
 }
 
 // Whether an address is at or after the start of each item before a position, and of no other.

@@ -91,6 +91,11 @@ check("nested", each_retains_the_rest)
 write_image([(i, COUNT) for i in range(COUNT)], [])
 check("staggered", range(2 * COUNT - 1, COUNT - 1, -1))
 
+# They all start near the flash's start and end near its end, so each window carries the whole pile.
+WIDE = 1 << 25
+write_image([(i, WIDE - 2 * i) for i in range(COUNT)], [])
+check("wide", range(WIDE, WIDE - 2 * COUNT, -2))
+
 write_image([(0, 8)] * COUNT, [])
 check("aliases", [8])
 
