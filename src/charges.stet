@@ -70,7 +70,6 @@ fn charge_file(header: Header, layout: Layout, flash: Ledger) -> Ledger {
     }
   }
 
-  prove every offset in ledger.end..header.file_size { part_at(header, offset) is none }
   prove every file: List<u8> {
     every offset in ledger.end..header.file_size {
       category_at(header, layout.symbols, file, offset) is :unexplained
@@ -91,9 +90,7 @@ fn charge_windows(reader: Reader, layout: Layout) -> List<Ledger> {
   }
 
   windows: List<Size> = List.filled_by(layout.window_count(), window => window)
-  parts = cores.map(windows, window => charge_window(reader, layout, window))
-  prove every i, part in parts { is_window(reader.header, layout, windows[i], part) }
-  parts
+  cores.map(windows, window => charge_window(reader, layout, window))
 }
 
 // Returns the ledger of the whole flash.
@@ -120,7 +117,6 @@ fn join_windows(header: Header, layout: Layout, parts: [Ledger]) -> Ledger {
   }
 
   spec items_end = layout.windows[parts.size].first_run
-  prove is_owned(layout.symbols, items_end, layout.flash_size, -1)
   proof stretch_is_covered(layout.symbols, items_end, layout.flash_size, -1)
   prove every file: List<u8> {
     are_all(header, layout.symbols, file, items_end, layout.flash_size, :unexplained)

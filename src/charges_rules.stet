@@ -144,10 +144,6 @@ pub proof fn gap_has_one_category(
   } by {
     padding_is_bounded(symbols, flash, from, to)
   }
-
-  prove every address in start..end {
-    is_padding(symbols, flash, address) == is_padding_gap(symbols, flash, start, end)
-  }
 }
 
 pub proof fn last_gap_is_unexplained(header: Header, symbols: [Symbol], file: [u8], start: Int) {
@@ -162,8 +158,6 @@ pub proof fn last_gap_is_unexplained(header: Header, symbols: [Symbol], file: [u
   } by {
     padding_is_bounded(symbols, flash, from, to)
   }
-
-  prove every address in start..header.count(:flash) { not is_padding(symbols, flash, address) }
 }
 
 // Rule 4, from the user's side. A byte of flash is only called padding if it's erased and no symbol
@@ -181,11 +175,5 @@ pub proof fn nothing_is_explained_away(
       and every symbol in symbols { not covers(symbol, address) }
     :unexplained => every symbol in symbols { not covers(symbol, address) }
     :metadata => false
-  }
-
-  prove part_at(header, header.extent(:flash).start + address) == :flash
-
-  if symbols.find_where(symbol => covers(symbol, address)) is some(position) {
-    ownership.owner_is_innermost(symbols, address, position)
   }
 }

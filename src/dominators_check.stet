@@ -54,10 +54,6 @@ fn parents_of(ends: [u32]) -> List<u32>? {
   parents.reserve(ends.size)
   for inner in 1..ends.size {
     invariant parents.size == inner and are_parents(ends, parents)
-    invariant every done in 0..inner {
-      done < ends[done] <= ends.size
-        and every top in 0..done { ends[top] <= done or ends[done] <= ends[top] }
-    }
 
     var above = u32(inner - 1)
     while ends[above] <= inner {

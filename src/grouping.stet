@@ -94,9 +94,7 @@ pub inline fn add_up(edit sizes: [u32]) {
   claim every group, end in sizes { end == (old sizes)[..group + 1].sum() }
 
   var total = u32(0)
-  for i, edit size in sizes {
-    invariant total == (old sizes)[..i].sum()
-
+  for edit size in sizes {
     total += size
     size = total
   }

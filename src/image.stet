@@ -116,15 +116,8 @@ pub fn Header.decode(start: [u8], file_size: Size) -> Header fails Damaged {
   if start.load_le32(4) != version { fail :unknown_version(start.load_le32(4)) }
 
   var parts = [Extent { part: :header, start: 0, end: header_size }; 7]
-  for number in 1..7 {
-    invariant every part: Part {
-      if Int(part) < number { is_located(start, part, file_size, parts[Int(part)]) }
-    }
+  for number in 1..7 { parts[number] = locate(start, Part.all[number], file_size) }
 
-    parts[number] = locate(start, Part.all[number], file_size)
-  }
-
-  prove every part: Part { is_located(start, part, file_size, parts[Int(part)]) }
   Header { file_size, extents: in_order(parts), parts }
 }
 
@@ -263,9 +256,7 @@ inline fn read_symbol(
   address = record.load_le32(12)
   size = record.load_le32(16)
   if module >= module_count { fail :bad_module }
-  prove (address.trailing_zeros() >= alignment_bits) == (address % (1 << alignment_bits) == 0) by {
-    cases alignment_bits
-  }
+  prove (address.trailing_zeros() >= alignment_bits) == (address % (1 << alignment_bits) == 0)
 
   if address.trailing_zeros() < alignment_bits { fail :bad_alignment }
   if Int(address) + size > flash_size { fail :outside_flash }

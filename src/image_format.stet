@@ -110,8 +110,3 @@ pub spec fn Header.lists(self, file: [u8], symbol: Symbol) -> Bool {
   opaque
   is_symbol_at(@bytes_of(:symbols, file), 20 * symbol.number, symbol)
 }
-
-pub proof fn numbers_are_unique(header: Header, file: [u8], a: Symbol, b: Symbol) {
-  require header.lists(file, a), header.lists(file, b)
-  claim a.number < header.count(:symbols) and (a.number != b.number or a == b)
-}

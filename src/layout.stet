@@ -311,11 +311,6 @@ fn gather(batches: [Batch], window: Size, window_bits: WindowBits, count: Size) 
   var symbols = List<Symbol>()
   symbols.reserve(count)
   for i, batch in batches {
-    invariant every symbol: Symbol {
-      symbols.has(symbol)
-        == (is_in(batches[..i], symbol) and is_in_window(symbol, window, window_bits))
-    }
-
     if batches.get(i + 1) is some(next) {
       part = next.part(window)
       for k in 0..part.size by 2 { part.prefetch(k) }
@@ -351,8 +346,6 @@ inline fn sort_by_insertion(edit symbols: [Symbol]) {
   claim is_sorted(symbols) and is_permutation(symbols, old symbols)
 
   for i in 1..symbols.size {
-    invariant is_sorted(symbols[..min(i, symbols.size)]) and is_permutation(symbols, old symbols)
-
     var to = i
     while to > 0 and is_before(symbols[to], symbols[to - 1]) {
       invariant 0 <= to <= i and is_permutation(symbols, old symbols)

@@ -165,7 +165,6 @@ fn find_cuts(
   spec covered = cuts
   var next_start = cuts[surveys.size]
   for window, found in reverse surveys {
-    invariant cuts.size == covered.size and cuts[surveys.size] == covered[surveys.size]
     invariant every earlier in 0..window { cuts[earlier] == covered[earlier] }
     invariant every later in window..cuts.size {
       is_cut(symbols, bounds[later], later << bits, cuts[later])
@@ -259,12 +258,6 @@ fn carry(
       and are_piles(symbols, carried)
       and is_pile(carried, top)
     invariant position_of(carried, top) < after(leaving, i, window.first_position) <= last
-    invariant all_end_by(
-      symbols,
-      position_of(carried, top) + 1,
-      after(leaving, i, window.first_position),
-      window_end,
-    )
 
     below = drop_ending_by(symbols, carried, top, end, proof_only(position))
     carried.push(Carried { open: Open { end, item: window.first_item + item, position }, below })
@@ -288,12 +281,7 @@ fn drop_ending_by(
   claim all_end_by(symbols, position_of(carried, result) + 1, next, address)
 
   var top = pile
-  while top is some(i) and carried[i].open.end <= address {
-    invariant is_pile(carried, top) and position_of(carried, top) <= position_of(carried, pile)
-    invariant all_end_by(symbols, position_of(carried, top) + 1, next, address)
-
-    top = carried[i].below
-  }
+  while top is some(i) and carried[i].open.end <= address { top = carried[i].below }
 
   top
 }

@@ -103,8 +103,6 @@ pub inline fn Ledger.is_unexplained(self, offset: Size, edit passed: Size) -> Bo
   claim @has_passed(passed, offset) and result == (@categories[offset - @start] is :unexplained)
 
   while @unexplained.get(passed) is some(span) {
-    invariant @has_passed(passed, offset)
-
     if offset < span.end { return span.start <= offset }
     passed += 1
   }

@@ -225,10 +225,7 @@ simd fn Listing.fill_window<E>(self, window: Size, spill: fn([u8]) fails E) -> L
   for done, run in runs {
     invariant address == end_of(runs, done, here.first_run) and follows_an_item(symbols, address)
     invariant @are_rows(lines.rows, here.first_run, address)
-    invariant @ledger.has_passed(passed, offset + address)
 
-    prove is_owned(symbols, address, run.start, -1)
-      and is_owned(symbols, run.start, run.end, run.position)
     prove owner_at(symbols, run.start) == run.position
       and owner_at(symbols, run.end - 1) == run.position
     if address < run.start {

@@ -46,7 +46,7 @@ pub fn Profile.module_totals(self) -> List<Totals> {
 
   shares = @module_shares()
   retained = @module_retained(shares)
-  rows = List.filled_by(shares.size, number => {
+  List.filled_by(shares.size, number => {
     [listed, leaves, unreachable] = shares[number]
     Totals {
       number,
@@ -55,9 +55,6 @@ pub fn Profile.module_totals(self) -> List<Totals> {
       unreachable,
     }
   })
-
-  prove rows.sum(row => row.size) == shares.sum(share => total_of(share))
-  rows
 }
 
 // The sizes of a module's listed items, its leaves and its unreachable items.
@@ -122,16 +119,6 @@ fn add_shares(edit shares: [Share], more: [Share]) {
     == (old shares).sum(share => total_of(share)) + more.sum(share => total_of(share))
 
   for module, added in more {
-    invariant every done in 0..module {
-      every k in 0..3 {
-        shares[done][k] == Int((old shares)[done][k]) + more[done][k]
-      }
-    }
-
-    invariant every later in module..shares.size { shares[later] == (old shares)[later] }
-    invariant shares.sum(share => total_of(share))
-      == (old shares).sum(share => total_of(share)) + more[..module].sum(share => total_of(share))
-
     share = shares[module]
     shares[module] = [share[0] + added[0], share[1] + added[1], share[2] + added[2]]
   }
@@ -149,33 +136,15 @@ fn Profile.module_retained(self, shares: [Share]) -> List<Int> {
   var totals = shares.map(share => Int(share[1]))
   var counted_up_to = List.filled(shares.size, u32(0))
   listed = parallel.map(@tree.nodes[1..], node => (items[node].module, @retained[node]))
-  prove every module, total in totals { total == @bytes_counted(module, 1, items.size) } by {
-    leaves_come_first(self, module, items.size)
-  }
 
   for i, (module, retained) in listed {
-    invariant totals.size == shares.size and counted_up_to.size == shares.size
     invariant every number, total in totals { total == @bytes_counted(number, i + 1, items.size) }
     invariant every number, end in counted_up_to { @is_counted_up_to(number, i + 1, end) }
 
     position = i + 1
-    prove @tree.nodes[position] < items.size and module == items[@tree.nodes[position]].module
-    prove retained == retention.bytes_below(@tree, items, @tree.nodes[position])
-    prove every number in 0..totals.size {
-      number == module
-        or @bytes_counted(number, position + 1, items.size)
-          == @bytes_counted(number, position, items.size)
-    } by {
-      if number != module {
-        adds_nothing(self, number, position, counted_up_to[number], items.size)
-      }
-    }
 
     // An item that's below another of the same module has been counted with that one.
-    if position < counted_up_to[module] {
-      proof adds_nothing(self, module, position, counted_up_to[module], items.size)
-      continue
-    }
+    if position < counted_up_to[module] { continue }
 
     proof adds_subtree(self, module, position, counted_up_to[module], items.size)
     totals[module] += retained
@@ -218,30 +187,6 @@ spec fn Profile.is_counted_up_to(self, module: Int, position: Int, end: Int) -> 
       or any top in 1..position { @is_in(module, @tree.nodes[top]) and @tree.ends[top] == end })
 }
 
-proof fn leaves_come_first(profile: Profile, module: Int, count: Int) {
-  require count >= 0
-  claim profile.bytes_counted(module, 1, count) == profile.module_bytes(module, leaf, count)
-  decreases count
-
-  if count > 0 { leaves_come_first(profile, module, count - 1) }
-}
-
-proof fn adds_nothing(profile: Profile, module: Int, position: Int, end: Int, count: Int) {
-  require count >= 0,
-    0 < position < profile.tree.nodes.size,
-    profile.is_counted_up_to(module, position, end)
-  require position < end or not profile.is_in(module, profile.tree.nodes[position])
-  claim profile.bytes_counted(module, position + 1, count)
-    == profile.bytes_counted(module, position, count)
-  decreases count
-
-  if count > 0 {
-    adds_nothing(profile, module, position, end, count - 1)
-    prove profile.is_counted(module, position + 1, count - 1)
-      == profile.is_counted(module, position, count - 1)
-  }
-}
-
 proof fn adds_subtree(profile: Profile, module: Int, position: Int, end: Int, count: Int) {
   require count >= 0,
     0 < position < profile.tree.nodes.size,
@@ -278,17 +223,4 @@ proof fn adds_subtree(profile: Profile, module: Int, position: Int, end: Int, co
 proof fn all_is_counted(profile: Profile, module: Int) {
   claim profile.bytes_counted(module, profile.tree.nodes.size, profile.untangled.items.size)
     == profile.bytes_below_module(module)
-
-  (items, last) = (profile.untangled.items, profile.tree.nodes.size)
-  prove every item in 0..items.size {
-    profile.is_counted(module, last, item) == any above in 0..items.size {
-      profile.is_in(module, above) and profile.tree.is_above(above, item)
-    }
-  }
-
-  prove every count in 0..=items.size {
-    profile.bytes_counted(module, last, count)
-      == range_list(0, count)
-        .sum(item => if profile.is_counted(module, last, item) { size_of(items, item) } else { 0 })
-  }
 }

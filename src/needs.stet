@@ -159,7 +159,6 @@ fn read_references(reader: Reader, owners: Owners, shape: Shape, root: u32) -> B
     (edit so_far, take batch) => so_far.add(batch),
   )
 
-  prove builder.batches.size == starts.size
   prove every file: List<u8> {
     if reader.holds(file) {
       every i, batch in builder.batches {
@@ -191,18 +190,7 @@ fn read_batch(
   records = reader.references(first, count)
   sources = owners.of_sites(records, root)
   targets = image.reference_targets(records)
-  batch = Batch.new(shape, sources, targets)
-  prove every file: List<u8> {
-    if reader.holds(file) and root == root_of(owners.symbols) {
-      every number in first..min(first + count, reader.header.count(:references)) {
-        number - first < targets.size
-          and sources[number - first] == source_of(reader.header, owners.symbols, file, number)
-          and targets[number - first] == target_of(reader.header, file, number)
-      }
-    }
-  }
-
-  batch
+  Batch.new(shape, sources, targets)
 }
 
 fn read_entry_points(reader: Reader, shape: Shape, root: u32) -> Batch {
@@ -251,8 +239,6 @@ proof fn no_need_is_dropped(
 
   prove every a in symbols {
     every b in symbols { a.number < nodes.size and (a.number != b.number or a == b) }
-  } by {
-    image.numbers_are_unique(header, file, a, b)
   }
 
   prove every symbol in symbols { item_of(symbols, symbol) < root_of(symbols) } by {
@@ -263,19 +249,11 @@ proof fn no_need_is_dropped(
     if is_item(symbols, position) {
       item_of(symbols, symbols[position]) == items_before(symbols, position)
     }
-  } by {
-    relations.stands_for_last_item(symbols, position)
   }
 
   prove every from: u32 {
     every to: u32 {
       if contains(symbols, from, to) { graph.has_edge(from, to) }
-    }
-  }
-
-  prove every from: u32 {
-    every symbol in symbols {
-      if refers(header, symbols, file, from, symbol.number) { built.has_edge(from, symbol.number) }
     }
   }
 }

@@ -110,7 +110,6 @@ fn fill(
     invariant start == origin + (block << block_bits)
       and first <= runs.size
       and end_of(runs, first, origin) <= start
-    invariant are_exceptions(symbols, exceptions, start)
     invariant every done in 0..block {
       is_block(
         symbols,
@@ -123,14 +122,11 @@ fn fill(
     }
 
     while first < runs.size and runs[first].end <= start {
-      invariant first <= runs.size and end_of(runs, first, origin) <= start
-
       newest = max(newest, runs[first].item)
       first += 1
     }
 
     end = start + block_size
-    prove end <= window_end
     proof runs_go_on(symbols, runs, origin, window_end, first, start, end)
     bases[block] = i32(Int(newest) - look_back)
     if not fill_line(
@@ -212,7 +208,6 @@ fn add_exceptions(
   claim are_listed(symbols, exceptions, start, end)
 
   for done, run in runs {
-    invariant (old exceptions).is_prefix_of(exceptions)
     invariant are_exceptions(symbols, exceptions, min(end_of(runs, done, start), end))
     invariant are_listed(symbols, exceptions, start, min(end_of(runs, done, start), end))
 
@@ -239,10 +234,6 @@ pub simd fn Owners.of_sites(self, references: [u8], otherwise: u32) -> List<u32>
   count = references.size / 8
   var owners = List.filled(count, u32(0))
   for i in 0..count {
-    invariant every done in 0..i {
-      owners[done] == owner_or(@symbols, references.load_le32(8 * done), otherwise)
-    }
-
     if i + prefetch_distance < count {
       later = image.reference_at(references, i + prefetch_distance).site >> block_bits
       lines.prefetch(later)

@@ -128,8 +128,6 @@ proof fn runs_go_on(
   require are_runs(symbols, runs, from, to), 0 <= first <= runs.size, end <= to
   require end_of(runs, first, from) <= start, first == runs.size or start < runs[first].end
   claim has_runs(symbols, runs[first..], start, end)
-
-  prove every i in first..runs.size { start < runs[i].end }
 }
 
 proof fn entry_is_right(owners: Owners, site: u32, place: Int) {
@@ -149,21 +147,7 @@ proof fn entry_is_right(owners: Owners, site: u32, place: Int) {
     are_listed(owners.symbols, owners.exceptions[site >> owners.window_bits], site, site + 1),
   )
 
-  (block_bits, window_bits) = (owners.block_bits, owners.window_bits)
-  (window, per_window) = (site >> window_bits, 1 << (window_bits - block_bits))
-  address_has_a_block(site, block_bits, window_bits)
-  block = (site >> block_bits) - window * per_window
-  prove window < owners.exceptions.size
-  prove owners.lines.chunk(window, per_window)[block] == owners.lines[site >> block_bits]
-  prove owners.bases.chunk(window, per_window)[block] == owners.bases[site >> block_bits]
-  prove is_block(
-    owners.symbols,
-    (site >> block_bits) << block_bits,
-    1 << block_bits,
-    owners.lines[site >> block_bits],
-    owners.bases[site >> block_bits],
-    owners.exceptions[window],
-  )
+  address_has_a_block(site, owners.block_bits, owners.window_bits)
 }
 
 proof fn address_has_a_block(site: u32, block_bits: BlockBits, window_bits: layout.WindowBits) {

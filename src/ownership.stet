@@ -207,11 +207,4 @@ pub spec fn are_numbered(symbols: [Symbol], count: Int) -> Bool {
 
 pub proof fn stands_for_an_item(symbols: [Symbol], symbol: Symbol) {
   claim item_of(symbols, symbol) < items_before(symbols, symbols.size)
-
-  prove every position in 0..symbols.size {
-    items_before(symbols, position) + Int(is_item(symbols, position))
-      <= items_before(symbols, symbols.size)
-  } by {
-    numbers_rise(symbols, position, symbols.size)
-  }
 }

@@ -67,12 +67,7 @@ pub inline fn Pile.drop_ending_by(edit self, layout: Layout, address: Size, next
   claim @is_valid(layout) and all_end_by(layout.symbols, @height() + 1, next, address)
   claim @height() <= (old self).height() and @top.end > address
 
-  while @top.end <= address {
-    invariant @is_valid(layout) and all_end_by(layout.symbols, @height() + 1, next, address)
-    invariant @height() <= (old self).height()
-
-    @pop(layout)
-  }
+  while @top.end <= address { @pop(layout) }
 }
 
 // The items that `open` outlasts have to have been popped.

@@ -186,10 +186,6 @@ pub proof fn shared_bytes_are_kept(
     ownership.numbers_rise(symbols, inner, symbols.size)
     item = u32(items_before(symbols, inner))
     prove ownership.are_neighbors(symbols, position, inner, address)
-    prove needs.contains(symbols, path[path.size - 1], item)
-    prove needs.needs(header, symbols, file, path[path.size - 1], item)
     shared_bytes_are_kept(profile, header, file, path + [item], inner, address, above)
-  } else {
-    prove ownership.owner_at(symbols, address) == position
   }
 }

@@ -171,8 +171,6 @@ proof fn is_as_high(ranks: [Rank], merged: [Rank], top: Int, place: Int) {
   claim place < merged.size and merged[place] >= ranks[place]
   decreases place
 
-  prove accounts_for(merged, top, ranks[place])
-
   if place > 0 { is_as_high(ranks, merged, top, place - 1) }
 }
 

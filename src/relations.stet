@@ -162,14 +162,8 @@ fn count_lone_items(symbols: [Symbol], first: Size, last: Size) -> Size {
 
   var next = first + 1
   while is_alone(symbols, next, last) {
-    invariant first < next < last
-      and items_before(symbols, next) == items_before(symbols, first) + next - first
     invariant every position in first..next {
       is_item(symbols, position) and is_alone(symbols, position, last)
-    }
-
-    invariant every position in first..=next {
-      all_end_by(symbols, 0, position, symbols[position].address)
     }
 
     next += 1
@@ -197,8 +191,9 @@ fn put_on(layout: Layout, edit pile: Pile, open: Open, edit links: List<Link>) {
   var is_hidden = false  // Whether an item above the top one has covered all that `open` does.
   while not pile.is_empty() {
     invariant pile.is_valid(layout) and pile.height() < open.position
+
+    // `open` outlasts all that has been popped, so those can be forgotten.
     invariant all_end_by(symbols, pile.height() + 1, open.position, open.end)
-    invariant (old links).is_prefix_of(links)
     invariant is_contained(
       symbols,
       if is_hidden { 0 } else { pile.height() + 1 },

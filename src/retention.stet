@@ -71,10 +71,8 @@ pub fn Retention.new(tree: Tree, items: [Item]) -> Retention {
   var retained = List.filled(items.size + 1, u32(0))
   (leaves, unreachable) = tally(tree, items, edit retained)
   sizes = parallel.map(tree.nodes, node => if node < items.size { items[node].size } else { 0 })
-  prove every position, size in sizes { size == size_of(items, tree.nodes[position]) }
   totals = tree.retained_sizes(sizes)
   for position, total in totals {
-    invariant retained.size == items.size + 1
     invariant every node, bytes in retained {
       if tree.positions[node] < position {
         bytes == bytes_below(tree, items, node)
@@ -90,8 +88,6 @@ pub fn Retention.new(tree: Tree, items: [Item]) -> Retention {
 
   prove every node, position in tree.positions {
     position < leaf or bytes_below(tree, items, node) == size_if(tree, items, leaf, node)
-  } by {
-    unlisted_adds_up(tree, items, node, items.size)
   }
 
   Retention { retained, leaves, unreachable }
@@ -105,10 +101,8 @@ fn tally(tree: Tree, items: [Item], edit retained: [u32]) -> (Tally, Tally) {
   claim retained[items.size] == (old retained)[items.size]
 
   bounds = List.filled_by(17, part => items.size * part / 16)
-  prove bounds[0] == 0 and bounds[16] == items.size
   tallies = parallel.map_parts(edit retained, bounds, (part, edit own) => {
     invariant every node in 0..bounds[part] { retained[node] == size_if(tree, items, leaf, node) }
-    invariant retained[items.size] == (old retained)[items.size]
 
     tally_part(tree, items, bounds[part], edit own)
   })
@@ -145,18 +139,6 @@ fn tally_part(tree: Tree, items: [Item], first: Size, edit retained: [u32]) -> (
   }
 
   (leaves, unreachable)
-}
-
-proof fn unlisted_adds_up(tree: Tree, items: [Item], node: Int, end: Int) {
-  require 0 <= node < tree.positions.size, 0 <= end
-  claim if tree.positions[node] >= leaf {
-    range_list(0, end).sum(item => if tree.is_above(node, item) { size_of(items, item) } else { 0 })
-      == if node < end { size_if(tree, items, leaf, node) } else { 0 }
-  }
-
-  decreases end
-
-  if end > 0 { unlisted_adds_up(tree, items, node, end - 1) }
 }
 
 spec fn size_between(tree: Tree, items: [Item], start: Int, end: Int, item: Int) -> Int {
@@ -203,18 +185,6 @@ proof fn subtree_adds_up(tree: Tree, items: [Item], sizes: [u32], top: Int) {
       }
 
   positions_add_up(tree, items, sizes, top, tree.ends[top])
-  subtree_splits(tree, items, top, items.size)
-}
-
-proof fn subtree_splits(tree: Tree, items: [Item], top: Int, count: Int) {
-  require 0 <= top < tree.nodes.size, 0 <= count
-  claim range_list(0, count)
-      .sum(item => if tree.is_above(tree.nodes[top], item) { size_of(items, item) } else { 0 })
-    == range_list(0, count).sum(item => size_between(tree, items, top, tree.ends[top], item))
-      + if top <= tree.hub < tree.ends[top] { bytes_marked(tree, items, leaf, count) } else { 0 }
-  decreases count
-
-  if count > 0 { subtree_splits(tree, items, top, count - 1) }
 }
 
 // Each item is either below the root or unreachable.

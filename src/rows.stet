@@ -47,13 +47,7 @@ pub fn ranked(take rows: List<Totals>, order: Order, top: Int) -> Ranking {
     :size => ~row.size
   })
 
-  spec sorted = rows
-  prove every j in 0..sorted.size {
-    every i in 0..j { key(sorted[i], order) >= key(sorted[j], order) }
-  }
-
   rest = rows.split_off(min(top, rows.size))
-  prove rows + rest == sorted
   Ranking {
     rows,
     rest_count: rest.size,

@@ -102,6 +102,8 @@ fn sweep(layout: Layout, window: Size, from: Size, to: Size) -> List<Run> {
   var position: Size = here.first_position
   while position < last {
     invariant is_current(layout, pile, position, address) and address <= to and position <= last
+
+    // Every byte before `address` has been given its owner.
     invariant are_runs(symbols, runs, from, address) and item == items_before(symbols, position)
 
     if not starts_item(symbols, position) {
@@ -126,8 +128,6 @@ fn sweep(layout: Layout, window: Size, from: Size, to: Size) -> List<Run> {
       count = add_lone_items(symbols, position, last, item, edit runs, proof_only(from))
       (position, item) = (position + count, item + u32(count))
       address = symbols[position - 1].end()
-      prove address <= symbols[position].address < (window + 1) << layout.window_bits
-      prove is_item(symbols, position - 1)
       continue
     }
 
@@ -178,7 +178,6 @@ fn add_lone_items(
 
     symbol = symbols[position]
     prove is_owned(symbols, symbol.address, symbol.end(), position)
-    prove is_owned(symbols, symbol.end(), symbols[position + 1].address, -1)
     runs.push(Run { start: symbol.address, end: u32(symbol.end()), item, position: u32(position) })
     (position, item) = (position + 1, item + 1)
     if not is_alone(symbols, position, last) { return position - first }
@@ -216,8 +215,6 @@ inline fn advance(
     if top.end > end { return }
     pile.pop(layout)
   }
-
-  prove is_owned(layout.symbols, address, end, -1)
 }
 
 // Returns the total size of an item's runs.

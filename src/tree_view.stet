@@ -112,7 +112,6 @@ fn push_children(edit waiting: List<Line>, profile: Profile, node: u32, depth: I
     shown = ranking.best_of_all([shown, leaves], top)
   }
 
-  prove every found in shown { tree.is_above(node, number_of(found)) }
   if all.count > top {
     bytes = all.size - shown.sum(found => Int(retained[number_of(found)]))
     waiting.push(Line {

@@ -54,8 +54,6 @@ pub fn untangle(layout: Layout) -> Untangled {
   add_later_runs(layout, found, edit items)
   proof sizes_stop_at_end(layout, items)
   proof ownership.sizes_add_up(layout.symbols, layout.flash_size)
-  prove items.sum(item => Int(item.size))
-    == range_list(0, items.size).sum(item => bytes_owned(layout.symbols, item, layout.flash_size))
   Untangled { items, relations: join_relations(layout, found) }
 }
 
@@ -102,8 +100,6 @@ fn untangle_windows(layout: Layout, edit items: [Item]) -> List<Findings> {
 
   bounds = layout.windows.map(window => Int(window.first_item))
   parallel.map_parts(edit items, bounds, (window, edit own) => {
-    invariant every done in 0..window { has_own_items(layout, done, items) }
-
     untangle_window(layout, window, edit own)
   })
 }
@@ -196,7 +192,6 @@ fn add_later_runs(layout: Layout, found: [Findings], edit items: [Item]) {
   claim are_items(layout.symbols, items, 0, origin(layout, found.size))
 
   for window, findings in found {
-    invariant layout.windows[window].first_item <= items.size
     invariant are_items(
       layout.symbols,
       items[..layout.windows[window].first_item],
@@ -209,12 +204,6 @@ fn add_later_runs(layout: Layout, found: [Findings], edit items: [Item]) {
 
     prove has_own_items(layout, window, old items) and findings.describe(layout, window)
     add_runs(findings.earlier_runs, edit items[..layout.windows[window].first_item])
-    prove are_items(
-      layout.symbols,
-      items[..layout.windows[window].first_item],
-      0,
-      origin(layout, window + 1),
-    )
   }
 }
 
@@ -224,14 +213,7 @@ fn add_runs(runs: [Run], edit items: [Item]) {
       and item.size == (old items)[i].size + bytes_in(runs, i)
   }
 
-  for done, run in runs {
-    invariant every i, item in items {
-      item == Item { ..(old items)[i], size: item.size }
-        and item.size == (old items)[i].size + bytes_in(runs[..done], i)
-    }
-
-    items[run.item].size += run.end - run.start
-  }
+  for run in runs { items[run.item].size += run.end - run.start }
 }
 
 fn join_relations(layout: Layout, found: [Findings]) -> Relations {
@@ -265,8 +247,6 @@ proof fn owns_nothing_earlier(layout: Layout, window: Int, item: Int) {
       )
     }
   }
-
-  ownership.stretch_is_counted(layout.symbols, item, 0, origin(layout, window), false)
 }
 
 proof fn sizes_stop_at_end(layout: Layout, items: [Item]) {
@@ -319,19 +299,8 @@ pub fn Untangled.item_of_each_symbol(
     numbers_rise(symbols, position, symbols.size)
   }
 
-  prove every later in 0..symbols.size {
-    every earlier in 0..later {
-      if is_item(symbols, earlier) {
-        items_before(symbols, earlier) < items_before(symbols, later)
-      }
-    }
-  } by {
-    numbers_rise(symbols, earlier, later)
-  }
-
   var found = List.filled(symbol_count, otherwise)
   for number, item in @items {
-    invariant found.size == symbol_count
     invariant if are_numbered(layout.symbols, symbol_count) {
       every position, symbol in layout.symbols {
         if is_item(layout.symbols, position) and items_before(layout.symbols, position) < number {
@@ -340,7 +309,6 @@ pub fn Untangled.item_of_each_symbol(
       }
     }
 
-    prove item.is_numbered(symbols, number)
     found[item.symbol] = u32(number)
   }
 
@@ -359,18 +327,7 @@ fn follow_links(symbols: ProofOnly<List<Symbol>>, links: [Link], edit nodes: [u3
     }
   }
 
-  for done, link in links {
-    invariant if are_numbered(symbols, nodes.size) {
-      every symbol in symbols {
-        if has_node(symbols, old nodes, symbol)
-            or has_link(links[..done], item_of(symbols, symbol), symbol) {
-          has_node(symbols, nodes, symbol)
-        }
-      }
-    }
-
-    nodes[link.symbol] = link.item
-  }
+  for link in links { nodes[link.symbol] = link.item }
 }
 
 pub fn Untangled.alias_count(self, item: u32) -> Size {
