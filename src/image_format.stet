@@ -84,7 +84,12 @@ pub spec fn is_symbol_at(records: [u8], at: Int, symbol: Symbol) -> Bool {
     and word(records, at + 16) == symbol.size
 }
 
-spec fn is_valid_symbol(record: [u8], names_size: Int, module_count: Int, flash_size: Int) -> Bool {
+pub spec fn is_valid_symbol(
+  record: [u8],
+  names_size: Int,
+  module_count: Int,
+  flash_size: Int,
+) -> Bool {
   record.size == 20
     and has_name(record, 0, names_size)
     and record[6] <= 2
@@ -109,4 +114,36 @@ pub spec fn Header.bytes_of(self, part: Part, file: [u8]) -> [u8] {
 pub spec fn Header.lists(self, file: [u8], symbol: Symbol) -> Bool {
   opaque
   is_symbol_at(@bytes_of(:symbols, file), 20 * symbol.number, symbol)
+}
+
+// Whether FORMAT.md allows the record of some table that has a given number.
+pub spec fn Header.is_valid_record(self, file: [u8], part: Part, number: Int) -> Bool {
+  opaque
+  (table, at) = (@bytes_of(part, file), number * record_size_of(part))
+  0 <= at <= table.size - record_size_of(part) and match part {
+    :symbols =>
+      is_valid_symbol(table[at..at + 20], @count(:names), @count(:modules), @count(:flash))
+    :modules => has_name(table, at, @count(:names))
+    :references => word(table, at) < @count(:flash) and word(table, at + 4) < @count(:symbols)
+    :entry_points => word(table, at) < @count(:symbols)
+    :header | :flash | :names => true
+  }
+}
+
+// The same for `count` records from the one numbered `first`, or for as many as there are.
+pub spec fn Header.are_valid(self, file: [u8], part: Part, first: Int, count: Int) -> Bool {
+  opaque
+  every number in first..min(first + count, @count(part)) { @is_valid_record(file, part, number) }
+}
+
+pub spec fn Header.has_valid(self, file: [u8], part: Part) -> Bool {
+  @are_valid(file, part, 0, @count(part))
+}
+
+pub spec fn Header.has_valid_links(self, file: [u8]) -> Bool {
+  @has_valid(file, :references) and @has_valid(file, :entry_points)
+}
+
+pub spec fn Header.has_valid_tables(self, file: [u8]) -> Bool {
+  @has_valid(file, :modules) and @has_valid(file, :symbols) and @has_valid_links(file)
 }

@@ -53,7 +53,9 @@ pub fn Layout.read(reader: Reader) -> Layout {
 
   // It has every symbol in the file's table, as it's written there, and no other.
   claim every file: List<u8> {
-    if succeeds and reader.holds(file) { result.is_of(reader.header, file) }
+    if succeeds and reader.holds(file) {
+      result.is_of(reader.header, file) and reader.header.has_valid(file, :symbols)
+    }
   }
 
   flash_size = reader.header.count(:flash)
@@ -65,6 +67,16 @@ pub fn Layout.read(reader: Reader) -> Layout {
 }
 
 fn read_batches(reader: Reader, window_bits: WindowBits, count: Size) -> List<Batch> {
+  claim every file: List<u8> {
+    if succeeds and reader.holds(file) {
+      every batch in result {
+        every symbol in batch.symbols {
+          reader.header.is_valid_record(file, :symbols, symbol.number)
+        }
+      }
+    }
+  }
+
   claim if succeeds {
     every batch in result { batch.fits(window_bits, count, reader.header.count(:flash)) }
   }
@@ -260,6 +272,14 @@ spec fn Batch.has_numbers(self, first: Int, last: Int) -> Bool {
 fn Batch.read(reader: Reader, first: Size, window_bits: WindowBits, window_count: Size) -> Batch {
   claim if succeeds {
     result.fits(window_bits, window_count, reader.header.count(:flash))
+  }
+
+  claim every file: List<u8> {
+    if succeeds and reader.holds(file) {
+      every symbol in result.symbols {
+        reader.header.is_valid_record(file, :symbols, symbol.number)
+      }
+    }
   }
 
   claim if succeeds {

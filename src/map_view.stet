@@ -28,6 +28,11 @@ spec fn Listing.is_of(self, file: [u8]) -> Bool {
 }
 
 pub fn Listing.read(reader: Reader) -> Listing {
+  // A damaged image is refused.
+  claim every file: List<u8> {
+    if succeeds and reader.holds(file) { reader.header.has_valid_tables(file) }
+  }
+
   claim every file: List<u8> {
     if succeeds and reader.holds(file) {
       result.header == reader.header

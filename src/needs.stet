@@ -55,6 +55,9 @@ pub spec fn contains(symbols: [Symbol], from: Int, to: Int) -> Bool {
 pub fn read_graph(reader: Reader, untangled: Untangled, take layout: Layout) -> Graph {
   proved require untangled.describes(layout)
   claim if succeeds { result.shape.node_count == untangled.items.size + 1 }
+  claim every file: List<u8> {
+    if succeeds and reader.holds(file) { reader.header.has_valid_links(file) }
+  }
 
   // No edge is dropped.
   claim every file: List<u8> {
@@ -127,15 +130,20 @@ spec fn has_references(
   count: Int,
 ) -> Bool {
   opaque
-  every number in first..min(first + count, header.count(:references)) {
-    batch.has_edge(source_of(header, symbols, file, number), target_of(header, file, number))
-  }
+  header.are_valid(file, :references, first, count)
+    and every number in first..min(first + count, header.count(:references)) {
+      batch.has_edge(source_of(header, symbols, file, number), target_of(header, file, number))
+    }
 }
 
 fn read_references(reader: Reader, owners: Owners, shape: Shape, root: u32) -> Builder {
   proved require root == root_of(owners.symbols)
     and shape.target_count == reader.header.count(:symbols)
   claim if succeeds { result.shape == shape }
+  claim every file: List<u8> {
+    if succeeds and reader.holds(file) { reader.header.has_valid(file, :references) }
+  }
+
   claim every file: List<u8> {
     if succeeds and reader.holds(file) {
       every number in 0..reader.header.count(:references) {
@@ -195,6 +203,10 @@ fn read_batch(
 
 fn read_entry_points(reader: Reader, shape: Shape, root: u32) -> Batch {
   proved require shape.target_count == reader.header.count(:symbols)
+  claim every file: List<u8> {
+    if succeeds and reader.holds(file) { reader.header.has_valid(file, :entry_points) }
+  }
+
   claim every file: List<u8> {
     if succeeds and reader.holds(file) {
       every number in 0..reader.header.count(:entry_points) {

@@ -58,6 +58,10 @@ pub data Totals { number: Int, size: Int = 0, retained: Int = 0, unreachable: In
 pub fn Profile.read(reader: Reader, take modules: List<Name>, take layout: Layout) -> Profile {
   claim if succeeds { result.layout == old layout }
   claim every file: List<u8> {
+    if succeeds and reader.holds(file) { reader.header.has_valid_links(file) }
+  }
+
+  claim every file: List<u8> {
     if succeeds and reader.holds(file) and are_listed(reader.header, file, (old layout).symbols) {
       result.is_sound(reader.header, file)
     }

@@ -46,10 +46,20 @@ pub fn Reader.flash(self, start: Size, end: Size) -> List<u8> {
 }
 
 pub fn Reader.modules(self) -> List<Name> {
+  claim every file: List<u8> {
+    if @holds(file) and not (fails io.Error(_)) { succeeds == @header.has_valid(file, :modules) }
+  }
+
   @header.read_modules(@records(:modules, 0, @header.count(:modules)))
 }
 
 pub fn Reader.entry_points(self) -> List<u32> {
+  claim every file: List<u8> {
+    if @holds(file) and not (fails io.Error(_)) {
+      succeeds == @header.has_valid(file, :entry_points)
+    }
+  }
+
   claim if succeeds {
     result.size == @header.count(:entry_points)
       and every entry in result { entry < @header.count(:symbols) }
@@ -84,6 +94,12 @@ pub fn Reader.symbols_numbered(self, numbers: [u32]) -> List<Symbol> {
 
 // Reads the batch of symbols that starts with the one numbered `first`.
 pub fn Reader.symbols(self, first: Size) -> List<Symbol> {
+  claim every file: List<u8> {
+    if @holds(file) and not (fails io.Error(_)) {
+      succeeds == @header.are_valid(file, :symbols, first, @batch_size)
+    }
+  }
+
   claim if succeeds {
     result.size == min(@batch_size, @header.count(:symbols) - first)
   }
@@ -100,7 +116,21 @@ pub fn Reader.symbols(self, first: Size) -> List<Symbol> {
     }
   }
 
-  @header.read_symbols(@records(:symbols, first, @batch_size), first)
+  records = @records(:symbols, first, @batch_size)
+  prove every file: List<u8> {
+    every i in 0..records.size / 20 {
+      if @holds(file) {
+        @header.is_valid_record(file, :symbols, first + i) == image.is_valid_symbol(
+          records[20 * i..20 * i + 20],
+          @header.count(:names),
+          @header.count(:modules),
+          @header.count(:flash),
+        )
+      }
+    }
+  }
+
+  @header.read_symbols(records, first)
 }
 
 pub fn Reader.reference_batch_size(self) -> Size { 4 * @batch_size }
@@ -108,6 +138,12 @@ pub fn Reader.reference_batch_size(self) -> Size { 4 * @batch_size }
 // Returns the checked records of `count` references from the one numbered `first`, or of as many as
 // there are.
 pub fn Reader.references(self, first: Size, count: Size) -> List<u8> {
+  claim every file: List<u8> {
+    if @holds(file) and not (fails io.Error(_)) {
+      succeeds == @header.are_valid(file, :references, first, count)
+    }
+  }
+
   claim if succeeds {
     every i in 0..result.size / 8 { result.load_le32(8 * i + 4) < @header.count(:symbols) }
   }
@@ -122,21 +158,71 @@ pub fn Reader.references(self, first: Size, count: Size) -> List<u8> {
   }
 
   records = @records(:references, first, count)
+  prove every file: List<u8> {
+    every i in 0..records.size / 8 {
+      if @holds(file) {
+        @header.is_valid_record(file, :references, first + i)
+          == (records.load_le32(8 * i) < @header.count(:flash)
+            and records.load_le32(8 * i + 4) < @header.count(:symbols))
+      }
+    }
+  }
+
   @header.check_references(records, first)
   records
 }
 
 // Checks the references and the entry points, for a command that doesn't follow them.
 pub fn Reader.check_references(self) {
-  size = @reference_batch_size()
-  _ = cores.fold(
-    @batch_starts(:references, size),
-    :in_order,
-    0,
-    first => @references(first, size).size,
-    (edit _, take _) => {},
-  )
+  claim every file: List<u8> {
+    if succeeds and @holds(file) { @header.has_valid_links(file) }
+  }
+
+  @check_batches()
   _ = @entry_points()
+}
+
+fn Reader.check_batches(self) {
+  claim every file: List<u8> {
+    if succeeds and @holds(file) { @header.has_valid(file, :references) }
+  }
+
+  size = @reference_batch_size()
+  starts = @batch_starts(:references, size)
+  checked = cores.fold(
+    starts,
+    :in_order,
+    List<Size>(),
+    first => @check_batch(first, size),
+    (edit so_far, take first) => so_far.push(first),
+  )
+  prove checked == starts
+  prove every file: List<u8> {
+    if @holds(file) {
+      every first in checked { @header.are_valid(file, :references, first, size) }
+    }
+  }
+
+  prove every file: List<u8> {
+    every number in 0..@header.count(:references) {
+      if @holds(file) { @header.is_valid_record(file, :references, number) }
+    }
+  } by {
+    if starts.first_where(first => first <= number < first + size) is some(first) {
+      prove checked.has(first) and @header.are_valid(file, :references, first, size)
+    }
+  }
+}
+
+// Returns `first`, so that the proof can tell which batches have been checked.
+fn Reader.check_batch(self, first: Size, count: Size) -> Size {
+  claim if succeeds { result == first }
+  claim every file: List<u8> {
+    if succeeds and @holds(file) { @header.are_valid(file, :references, result, count) }
+  }
+
+  _ = @references(first, count)
+  first
 }
 
 // Returns the number of the first record in each batch.

@@ -33,6 +33,11 @@ pub type Report {
 pub fn Report.read(reader: Reader, top: Int, order: Order) -> Report {
   require top > 0
 
+  // A damaged image is refused.
+  claim every file: List<u8> {
+    if succeeds and reader.holds(file) { reader.header.has_valid_tables(file) }
+  }
+
   // It's about the file's own symbols, and keeps rules 2, 3 and 4 for them.
   claim every file: List<u8> {
     if succeeds and reader.holds(file) {

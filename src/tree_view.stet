@@ -30,6 +30,11 @@ pub type Drawing {
   claim every line in @lines { line.is_right(@profile) }
 
 pub fn Drawing.read(reader: Reader, top: Int, max_depth: Int) -> Drawing {
+  // A damaged image is refused.
+  claim every file: List<u8> {
+    if succeeds and reader.holds(file) { reader.header.has_valid_tables(file) }
+  }
+
   // It's about the file's own symbols, and keeps rules 2 and 3 for them.
   claim every file: List<u8> {
     if succeeds and reader.holds(file) {
