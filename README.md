@@ -48,29 +48,56 @@ file in the system's cache and the output thrown away. bench/ has the scripts th
 
 | Command | Time | Memory |
 |-|-|-|
-| `report` | 58 ms | 55 MB |
-| `tree` | 53 ms | 55 MB |
-| `map` | 28 ms | 51 MB |
+| `report` | 76 ms | 56 MB |
+| `tree` | 67 ms | 55 MB |
+| `map` | 35 ms | 51 MB |
 
 Where the references form long, narrow chains, as the large sample's do, the tree is found on one
-core, and `report` and `tree` take about 150 ms. Listing every item with `-n` takes under a second.
+core, and `report` and `tree` take about 200 ms. Listing every item with `-n` takes under a second.
 
 ## How far to trust it
-**Proved:** The sizes in the report's first table add up to the file's length. No bytes can crash the
-code that decodes and checks the header and the records. A symbol that it accepts lies in the flash
-and has a module, a reference is accepted just if it's made in the flash and its symbol exists, and
-an accepted entry point's symbol exists. Fetching those bytes from the file is only tested.
+The proofs go from the file's bytes to the figures that each command is about to print. They're about
+the runs that finish, and they assume that a large file doesn't change while it's read in pieces. The
+rules are numbered as in [NOTES.md](NOTES.md).
 
-**Checked on every run** of `report` and `map`: each run of bytes that's charged to a category starts
-where the last one ended, so that none is skipped or counted twice.
+**Proved**
+- **Each byte has one owner (rules 1 and 4).** It's the item, padding, unexplained bytes or metadata,
+  just as the list above says, going by every symbol in the file and no other. So a byte is only
+  called padding if it's `0xFF` and no symbol covers it, and is only charged to an item that covers it.
+- **The sizes add up (rule 1).** An item's size is the number of bytes that it owns. The six
+  categories add up to the file's length, and so do the items' own sizes with the other three. The
+  modules' sizes add up to the items'.
+- **The map** divides the file into sections, and the items' section into lines, with no gap or
+  overlap. Each names the owner of all its bytes.
+- **The graph misses nothing (rules 2 and 3).** Each reference, entry point and overlap is an edge,
+  from the item that owns its site to the one that its symbol stands for.
+- **What's retained** by an item is the total size of all that it's above in the tree, including the
+  leaves that the search doesn't list. A module's is that of all that its items are above, once each.
+- **The report's rankings** drop and repeat no row, and list the largest in order. The row for the
+  rest has the count and the sizes of just those that aren't listed.
+- **A damaged image is refused (rule 5).** No command succeeds unless FORMAT.md allows the header and
+  every record. A header, a table or a batch of records that it allows is never refused.
+- **No bytes can crash the code that decodes and checks the header and the records,** which is
+  src/image.stet. `stet prove` fails if it can't show that, as `stet release` does.
 
-**Only tested,** against a slow model that looks at one byte at a time: which owner each byte gets,
-including padding and unexplained bytes; each item's size; turning references and overlaps into a
-graph; that an item is credited with another just if every path to that one passes through it; what's
-unreachable; and what items and modules retain. Of those sums, only the step that totals each
-subtree of the ordered tree is proved, and most items that dominate nothing are added outside it.
+**Checked on every run** of `report` and `tree`: the two searches that find the dominator tree aren't
+proved, so their tree is checked against every edge, and a wrong one would stop the command. It's
+proved that a tree which passes has no item twice, has all that a path reaches (rule 3), and puts an
+item above another only if every path to that one passes through it (rule 2). So each byte of a
+reachable symbol is reachable, whichever item owns it.
 
-The tests also keep a plain version of the whole program, in src/plain. `report`, `tree` and `map`
-have to print just what it does, on samples and on generated and damaged images. Examples test which
-images are refused, and the printing. test/large.py runs half a million symbols in eight shapes, and
-checks that the rows of each command add up.
+**Only tested**
+- That a valid image gets an answer. Nothing proves that the rest of the program never panics, that
+  the searches' tree passes its check, or that the cores that share the batches add no failure.
+- That an item is credited with *all* that it dominates, and that all that's unreachable is called
+  so. A tree that credited too little, or a graph with an extra edge, would satisfy the proofs.
+- Printing: the text of each figure, name and alias count, the reason that's given for a refusal, the
+  order of rows that tie, and that the map's lines come out once each and in order.
+- Which lines `tree` draws, how it indents them, and its rows for the rest.
+- That a file which changes is read again, and the speed (rule 6).
+
+The tests compare the program with a slow model that looks at one byte at a time, and with a plain
+version of the whole program, in src/plain. `report`, `tree` and `map` have to print just what that
+does, on samples and on generated and damaged images. test/large.py runs half a million symbols in
+nine shapes, and checks that the rows of each command add up. It allows each run 30 seconds, so it
+only catches one that has become far slower.

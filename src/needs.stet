@@ -77,7 +77,6 @@ pub fn read_graph(reader: Reader, untangled: Untangled, take layout: Layout) -> 
 
   shape = Shape.new(Int(root) + 1, symbol_count)
   var builder = read_references(reader, owners, shape, root)
-  spec references = builder.batches
   entry_points = read_entry_points(reader, shape, root)
   links = untangled.relations.containments
   overlaps = Batch.new(shape, links.map(link => link.item), links.map(link => link.symbol))
