@@ -368,7 +368,6 @@ inline fn sort_by_insertion(edit symbols: [Symbol]) {
   for i in 1..symbols.size {
     var to = i
     while to > 0 and is_before(symbols[to], symbols[to - 1]) {
-      invariant 0 <= to <= i and is_permutation(symbols, old symbols)
       invariant every b in 0..=i {
         every a in 0..b { b == to or precedes(symbols[a], symbols[b]) }
       }

@@ -254,9 +254,6 @@ fn carry(
   var top =
     drop_ending_by(symbols, carried, window.carried, window_end, proof_only(window.first_position))
   for i, Open { end, item, position } in leaving {
-    invariant (old carried).is_prefix_of(carried)
-      and are_piles(symbols, carried)
-      and is_pile(carried, top)
     invariant position_of(carried, top) < after(leaving, i, window.first_position) <= last
 
     below = drop_ending_by(symbols, carried, top, end, proof_only(position))

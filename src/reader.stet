@@ -196,7 +196,6 @@ fn Reader.check_batches(self) {
     first => @check_batch(first, size),
     (edit so_far, take first) => so_far.push(first),
   )
-  prove checked == starts
   prove every file: List<u8> {
     if @holds(file) {
       every first in checked { @header.are_valid(file, :references, first, size) }

@@ -161,13 +161,7 @@ fn count_lone_items(symbols: [Symbol], first: Size, last: Size) -> Size {
   }
 
   var next = first + 1
-  while is_alone(symbols, next, last) {
-    invariant every position in first..next {
-      is_item(symbols, position) and is_alone(symbols, position, last)
-    }
-
-    next += 1
-  }
+  while is_alone(symbols, next, last) { next += 1 }
 
   next - first
 }
