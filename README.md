@@ -62,8 +62,8 @@ rules are numbered as in [NOTES.md](NOTES.md).
 
 **Proved**
 - **Each byte has one owner (rules 1 and 4).** It's the item, padding, unexplained bytes or metadata,
-  just as the list above says, going by every symbol in the file and no other. So a byte is only
-  called padding if it's `0xFF` and no symbol covers it, and is only charged to an item that covers it.
+  just as the list above says, going by every symbol in the file and no other. So padding is always
+  `0xFF` that no symbol covers, and a byte is only charged to an item that covers it.
 - **The sizes add up (rule 1).** An item's size is the number of bytes that it owns. The six
   categories add up to the file's length, and so do the items' own sizes with the other three. The
   modules' sizes add up to the items'.
@@ -75,8 +75,8 @@ rules are numbered as in [NOTES.md](NOTES.md).
   leaves that the search doesn't list. A module's is that of all that its items are above, once each.
 - **The report's rankings** drop and repeat no row, and list the largest in order. The row for the
   rest has the count and the sizes of just those that aren't listed.
-- **A damaged image is refused (rule 5).** No command succeeds unless FORMAT.md allows the header and
-  every record. A header, a table or a batch of records that it allows is never refused.
+- **A damaged image is refused (rule 5).** It's only read if FORMAT.md allows its header and every
+  record. The decoder never refuses a header or a record that FORMAT.md allows.
 - **No bytes can crash the code that decodes and checks the header and the records,** which is
   src/image.stet. `stet prove` fails if it can't show that, as `stet release` does.
 
