@@ -1,3 +1,4 @@
+import file_details
 import system { FakeDisk }
 
 with Fs, Disk, FileInfo, FileControl = FakeDisk.new()
@@ -27,6 +28,30 @@ test "a file that's rewritten while it's read is read again" {
     }
 
     first + from.bytes(from.size() - 1, from.size())
+  })
+
+  expect ends == [2, 2]
+}
+
+// Makes a change that leaves the file's time as it was, as a write through a mapping does, or one
+// that was already under way.
+fn keeping_time(change: fn() fails io.Error) {
+  modified = io.open("fw.wren").stat().modified
+  change()
+  file_details.set_times("fw.wren", modified, modified)
+}
+
+test "so is one whose size and time don't show it" {
+  io.save("fw.wren", List.filled(large, u8(1)))
+  var is_rewritten = false
+  ends = read("fw.wren", from => {
+    first = from.bytes(0, 1)
+    if not is_rewritten {
+      keeping_time(() => io.open_to_write("fw.wren").write_at(0, List.filled(large, u8(2))))
+      is_rewritten = true
+    }
+
+    first + from.bytes(large - 1, large)
   })
 
   expect ends == [2, 2]
