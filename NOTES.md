@@ -32,4 +32,6 @@
 - Two modules with the same name are listed apart.
 - Control characters and invalid UTF-8 in a name are shown as U+FFFD.
 - Below 32 levels, the tree stops indenting and gives each line's depth as a number.
-- An image that changes while it's being read is read again, so no output mixes two versions.
+- An image that changes while it's being read is read again, so the output is of bytes that the file
+  had all at once. After ten tries the command exits with 2. If a writer has paused halfway, the
+  file is taken as it stands.

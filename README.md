@@ -48,16 +48,16 @@ file in the system's cache and the output thrown away. bench/ has the scripts th
 
 | Command | Time | Memory |
 |-|-|-|
-| `report` | 76 ms | 56 MB |
-| `tree` | 67 ms | 55 MB |
-| `map` | 35 ms | 51 MB |
+| `report` | 99 ms | 56 MB |
+| `tree` | 85 ms | 57 MB |
+| `map` | 54 ms | 54 MB |
 
 Where the references form long, narrow chains, as the large sample's do, the tree is found on one
-core, and `report` and `tree` take about 200 ms. Listing every item with `-n` takes under a second.
+core, and `report` and `tree` take about 250 ms. Listing every item with `-n` takes under a second.
 
 ## How far to trust it
 The proofs go from the file's bytes to the figures that each command is about to print. They're about
-the runs that finish, and they assume that a large file doesn't change while it's read in pieces. The
+the runs that finish, and they assume that the file doesn't change while it's read in pieces. The
 rules are numbered as in [NOTES.md](NOTES.md).
 
 **Proved**
@@ -94,7 +94,9 @@ reachable symbol is reachable, whichever item owns it.
 - Printing: the text of each figure, name and alias count, the reason that's given for a refusal, the
   order of rows that tie, and that the map's lines come out once each and in order.
 - Which lines `tree` draws, how it indents them, and its rows for the rest.
-- That a file which changes is read again, and the speed (rule 6).
+- That a file which changes is read again. Before anything is printed, each piece that was used is
+  read a second time, and its checksum is compared.
+- The speed (rule 6).
 
 The tests compare the program with a slow model that looks at one byte at a time, and with a plain
 version of the whole program, in src/plain. `report`, `tree` and `map` have to print just what that

@@ -1,32 +1,66 @@
-// Where an image's bytes come from. A large file is read a piece at a time, by whichever core needs
-// the piece, since most of it is only looked at once and much of it never is.
+// Where an image's bytes come from. A file is read a piece at a time, by whichever core needs the
+// piece, since most of it is only looked at once and much of it never is.
 
 import cores
 import io
+import xxh
 
 pub type Source = file(read io.File, size: Size) | memory([u8])
 
-const max_whole_size = 1 << 20
+const max_small_size = 1 << 20
+const max_attempts = 10
 
-// Returns what `load` makes of a file. It has to do all of its reading before it returns. It's
-// called a second time if the file changes meanwhile, so it never mixes two versions of an image.
+// Returns what `load` makes of a file. It has to do all of its reading before it returns. If the
+// file changes meanwhile it's called again, so its result or its failure is of bytes that the file
+// had all at once. Only one file can be read at a time.
 pub fn read<R: Owned, E>(path: Path, load: fn(Source) -> R fails E | io.Error) -> R
     fails E | io.Error {
-  if io.stat(path) is some(stat) and stat.kind is :file and stat.size > max_whole_size {
-    cores.use_huge_pages()
-    file = io.open(path)
-    before = file.stat()
-    loaded: R? = load(:file(file, before.size)) catch e {
-      if file.stat() == before { fail e }
-      none
-    }
-
-    if file.stat() == before and take loaded is some(result) { return result }
+  // A pipe can only be read once, and has no size to go by.
+  if not (io.stat(path) is some(stat) and stat.kind is :file and stat.size > 0) {
+    bytes = io.read(path)
+    prepare_cores(bytes.size)
+    return load(:memory(bytes))
   }
 
-  bytes = io.read(path)
-  if bytes.size <= max_whole_size { cores.at_most(1) }  // Threads would take longer to start.
-  load(:memory(bytes))
+  file = io.open(path)
+  prepare_cores(file.size())
+  for _ in 0..max_attempts {
+    before = file.stat()
+    loaded = load(:file(file, before.size)) catch e {
+      if is_unchanged(file, before) { fail e }
+      continue
+    }
+
+    if is_unchanged(file, before) { return loaded }
+  }
+
+  fail file.error(:changed)
+}
+
+fn prepare_cores(file_size: Int) {
+  // For a small file, threads would take longer to start.
+  if file_size <= max_small_size { cores.at_most(1) } else { cores.use_huge_pages() }
+}
+
+// The pieces of the file that have been read since it was last checked.
+locked port Pieces = PieceList { add, take_all }
+
+default Pieces = PieceList {}
+
+data Piece { start: Size, size: Size, hash: u64 }
+type PieceList { pieces: List<Piece> = [] }
+
+fn PieceList.add(edit self, piece: Piece) { @pieces.push(piece) }
+fn PieceList.take_all(edit self) -> List<Piece> { @pieces.take() }
+
+// A file's size and time miss a write that was already under way, one through a mapping, and one
+// that puts the time back. So this reads each piece again too.
+fn is_unchanged(file: io.File, before: io.Stat) -> Bool {
+  are_same = cores.map(Pieces.take_all(), piece => {
+    file.read_exact(piece.start, piece.size) is some(bytes) and xxh.xxh64(bytes) == piece.hash
+  })
+
+  are_same.all(is_same => is_same) and file.stat() == before
 }
 
 pub fn Source.size(self) -> Size {
@@ -53,7 +87,11 @@ pub fn Source.bytes(self, start: Size, end: Size) -> List<u8> fails io.Error {
   }
 
   match self {
-    :file(file, _) => file.read_exact(start, end - start) else fail file.error(:changed)
+    :file(file, _) => {
+      bytes = file.read_exact(start, end - start) else fail file.error(:changed)
+      Pieces.add(Piece { start, size: bytes.size, hash: xxh.xxh64(bytes) })
+      bytes
+    }
     :memory(bytes) => copy bytes[start..end]
   }
 }

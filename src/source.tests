@@ -3,7 +3,7 @@ import system { FakeDisk }
 
 with Fs, Disk, FileInfo, FileControl = FakeDisk.new()
 
-const large = max_whole_size + 300_000
+const large = max_small_size + 300_000
 
 test "a file reads the same whether it's small or large" {
   size = each(10, large)
@@ -55,6 +55,15 @@ test "so is one whose size and time don't show it" {
   })
 
   expect ends == [2, 2]
+}
+
+test "a file that keeps changing is given up on" {
+  io.save("fw.wren", [0])
+  expect read("fw.wren", from => {
+    next = from.bytes(0, 1)[0] + 1
+    keeping_time(() => io.open_to_write("fw.wren").write_at(0, [next]))
+    next
+  }) fails io.Error { reason: :changed, .. }
 }
 
 // There are few places in the file, so that a read and a write often meet.
