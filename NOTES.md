@@ -6,9 +6,17 @@
 - **Who owns a byte that several symbols cover?** The one that starts last, and of those the
   shortest, so a table inside a function is charged as a table. Symbols with just the same bytes are
   one item, which takes its name, kind and module from the first of them in the symbol table.
+- **Which module is credited with bytes that two modules' symbols share?** The owner's. So if a linker
+  folds `f` in a.c with `g` in b.c, and only `g` is called, a.c retains the bytes and b.c nothing,
+  though removing a.c would free none. The alternative is to credit neither.
+- **Who makes a reference from bytes that several symbols cover?** Just their owner. So a second
+  entry point in a function's tail retains what that tail calls, though the whole function would
+  still need it. The alternative is to count the reference for every symbol that covers it.
 - **What does a reference to a label keep?** A label has no size, so it stands for the longest item
-  that starts at its address, or else for the owner of that byte. A label that marks the end of a
-  table therefore keeps whatever comes next, which errs toward calling things reachable.
+  that starts at its address, or else for the owner of that byte. This can err both ways. If code
+  walks several items from a start label to an end label, only the first is kept, and the others
+  are called unreachable. Whatever follows the end label is kept, and credited to that code. To do
+  better, the image would have to say which labels bound a range.
 - **Is a reference from unexplained bytes live?** Nobody can tell, so it counts as an entry point.
   That can only lower what a reachable item is credited with.
 
@@ -28,7 +36,8 @@
 - Offsets and addresses are in hexadecimal, and sizes are in decimal.
 - A gap that's only partly padding is all unexplained, and so is erased flash after the last symbol.
 - A label's alignment explains no padding.
-- An item whose bytes are all owned by others is listed with size 0, and can still retain them.
+- An item whose bytes are all owned by others is listed with size 0, and can still retain them. If
+  no entry point leads to it, it isn't marked or listed as unreachable.
 - Two modules with the same name are listed apart.
 - Control characters and invalid UTF-8 in a name are shown as U+FFFD.
 - Below 32 levels, the tree stops indenting and gives each line's depth as a number.

@@ -37,8 +37,10 @@ or write.
   a function keeps the jump table inside it.
 - It **retains** itself and all that can be reached only through it. That's what would vanish if
   nothing needed it any more, not counting padding. These figures overlap, so they don't add up.
-- A **module** retains whatever any one of its items does, counted once. Removing it may free more.
-- An item is **unreachable** if no entry point leads to it. It retains nothing.
+- A **module** retains whatever any one of its items does, counted once. Removing it may free more,
+  or less if another module's symbol shares some of those bytes.
+- An item is **unreachable** if no entry point leads to it. It retains nothing. A reference to a
+  label keeps just one item, so check before you cut one that lies between a start and an end label.
 - A gap is **padding** if it's all `0xFF`, and is just what the next symbol's alignment calls for.
 - **Metadata** is the header and the linker's tables. Every other byte is **unexplained**.
 
@@ -93,7 +95,7 @@ reachable symbol is reachable, whichever item owns it.
   so. A tree that credited too little, or a graph with an extra edge, would satisfy the proofs.
 - Printing: the text of each figure, name and alias count, the reason that's given for a refusal, the
   order of rows that tie, and that the map's lines come out once each and in order.
-- Which lines `tree` draws, how it indents them, and its rows for the rest.
+- Which lines `tree` draws, how it indents them, its counts of what's below, and its rows for the rest.
 - That a file which changes is read again. Before anything is printed, each piece that was used is
   read a second time, and its checksum is compared.
 - The speed (rule 6).
