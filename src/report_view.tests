@@ -1,4 +1,5 @@
-import ./linker { Linker }
+import ./image { Kind, Reference }
+import ./linker { Definition, Linker, Placed }
 import ./tangles
 
 fn report(file: [u8], top: Int, order: Order) -> Text {
@@ -36,4 +37,160 @@ test "bytes after the last part are listed as unexplained" {
               1  at offset 00000038, outside the flash
 
     """)
+}
+
+// A symbol's module, kind, name, address and size.
+type Row = (Str, Kind, Str, Size, Size)
+
+// Returns what follows the summary in the report of an image whose entry point is its first symbol.
+// A reference is a site and the name of its target.
+fn rankings(symbols: [Row], references: [(u32, Str)], top: Int = 15) -> Text {
+  var linker = Linker.new(), modules = Map<Text, u32>(), placed = Map<Text, Placed>()
+  for (file, kind, name, address, size) in symbols {
+    module = modules.get_or_insert_by(file, () => linker.add_module(file))
+    placed[name] = linker.define(Definition { name, kind, module }, address, size)
+    linker.flash.grow_to(address + size, 0)
+  }
+
+  for (site, name) in references {
+    linker.add_reference(Reference { site, target: placed[name].number })
+  }
+
+  linker.add_entry_point(placed[symbols[0].2])
+  report(linker.finish(), top, :retained).cut_text("\n\n").1 else panic("it has rankings")
+}
+
+test "a module retains nothing through a function that's folded with another module's" {
+  symbols: [Row] = [
+    ("main.c", :function, "main", 0, 20),
+    ("a.c", :function, "f", 20, 40),
+    ("b.c", :function, "g", 20, 40),
+    ("crc.c", :table, "crc_table", 60, 60),
+  ]
+
+  expect rankings(symbols, [(4, "g"), (24, "crc_table")]) == """
+    Items. What one retains would vanish with it.
+           size     retained  of flash
+             20          120    100.0%  function  main  [main.c]
+             40          100     83.3%  function  f +1 alias  [a.c]
+             60           60     50.0%  table     crc_table  [crc.c]
+
+    Modules. At least what one retains would vanish with it.
+           size     retained  of flash  unreachable
+             20          120    100.0%            0  main.c
+             60           60     50.0%            0  crc.c
+             40            0      0.0%            0  a.c
+              0            0      0.0%            0  b.c
+
+    """
+}
+
+test "nor through the end of another module's string" {
+  symbols: [Row] = [
+    ("main.c", :function, "main", 0, 20),
+    ("a.c", :constant, "greeting", 20, 40),
+    ("b.c", :constant, "ending", 30, 30),
+  ]
+
+  expect rankings(symbols, [(4, "greeting"), (8, "ending")]) == """
+    Items. What one retains would vanish with it.
+           size     retained  of flash
+             20           60    100.0%  function  main  [main.c]
+             30           30     50.0%  constant  ending  [b.c]
+             10           10     16.7%  constant  greeting  [a.c]
+
+    Modules. At least what one retains would vanish with it.
+           size     retained  of flash  unreachable
+             20           60    100.0%            0  main.c
+             10           10     16.7%            0  a.c
+             30            0      0.0%            0  b.c
+
+    """
+}
+
+test "shared bytes still count for a module that has an unshared item above them" {
+  symbols: [Row] = [
+    ("main.c", :function, "main", 0, 10),
+    ("a.c", :function, "send", 10, 20),
+    ("a.c", :function, "transmit", 10, 20),
+    ("a.c", :function, "f", 30, 30),
+    ("b.c", :function, "g", 30, 30),
+    ("b.c", :table, "table", 60, 40),
+  ]
+
+  expect rankings(symbols, [(4, "transmit"), (12, "f"), (34, "table")]) == """
+    Items. What one retains would vanish with it.
+           size     retained  of flash
+             10          100    100.0%  function  main  [main.c]
+             20           90     90.0%  function  send +1 alias  [a.c]
+             30           70     70.0%  function  f +1 alias  [a.c]
+             40           40     40.0%  table     table  [b.c]
+
+    Modules. At least what one retains would vanish with it.
+           size     retained  of flash  unreachable
+             10          100    100.0%            0  main.c
+             50           90     90.0%            0  a.c
+             40           40     40.0%            0  b.c
+
+    """
+}
+
+test "a longer symbol at the same address shares an item, and a label doesn't" {
+  symbols: [Row] = [
+    ("main.c", :function, "main", 0, 10),
+    ("a.c", :table, "whole", 10, 60),
+    ("b.c", :table, "front", 10, 45),
+    ("c.c", :function, "helper", 70, 30),
+    ("b.c", :function, "mark", 70, 0),
+  ]
+
+  expect rankings(symbols, [(2, "whole"), (4, "front"), (6, "helper")], top: 3) == """
+    Items. What one retains would vanish with it.
+           size     retained  of flash
+             10          100    100.0%  function  main  [main.c]
+             45           45     45.0%  table     front  [b.c]
+             30           30     30.0%  function  helper  [c.c]
+             15                         and 1 more
+
+    Modules. At least what one retains would vanish with it.
+           size     retained  of flash  unreachable
+             10          100    100.0%            0  main.c
+             30           30     30.0%            0  c.c
+             15           15     15.0%            0  a.c
+             45                                   0  and 1 more
+
+    """
+}
+
+test "an outer symbol shares an item though it's dead, or another lies between" {
+  symbols: [Row] = [
+    ("main.c", :function, "main", 0, 10),
+    ("a.c", :function, "outside", 10, 60),
+    ("b.c", :function, "middle", 20, 40),
+    ("b.c", :table, "inner", 30, 20),
+    ("a.c", :constant, "old_text", 70, 50),
+    ("c.c", :constant, "text", 95, 25),
+  ]
+
+  expect rankings(symbols, [(2, "outside"), (4, "inner"), (6, "text")]) == """
+    Items. What one retains would vanish with it.
+           size     retained  of flash
+             10           95     79.2%  function  main  [main.c]
+             20           40     33.3%  function  outside  [a.c]
+             25           25     20.8%  constant  text  [c.c]
+             20           20     16.7%  function  middle  [b.c]
+             20           20     16.7%  table     inner  [b.c]
+             25            0      0.0%  constant  old_text  [a.c]  (unreachable)
+
+    Modules. At least what one retains would vanish with it.
+           size     retained  of flash  unreachable
+             10           95     79.2%            0  main.c
+             45           40     33.3%           25  a.c
+             40            0      0.0%            0  b.c
+             25            0      0.0%            0  c.c
+
+    Unreachable: 25 bytes that no entry point leads to.
+             25  constant  old_text  [a.c]
+
+    """
 }
