@@ -82,6 +82,32 @@ pub fn lost_with(edges: [(Int, Int)], root: Int, removed: Int) -> Set<Int> {
   reached(edges, root).difference(reached(edges, root, removed))
 }
 
+// Returns the addresses that are in use once a module's symbols are gone, or with none gone. A
+// reference goes when its own bytes do, or when no symbol is left of the item that it kept.
+pub fn bytes_in_use(decoded: Image, removed: Int?) -> Set<Int> {
+  left = decoded.symbols.filter(symbol => Int(symbol.module) != removed)
+  var edges = containments(left, decoded.flash.size).keys()
+  for entry in decoded.entry_points {
+    if item_left(decoded.symbols, entry, left) is some(item) { edges.push((outside, item)) }
+  }
+
+  for reference in decoded.references {
+    to = item_left(decoded.symbols, reference.target, left) else continue
+    if owner_at(decoded.symbols, reference.site) is none { edges.push((outside, to)) }
+    if owner_at(left, reference.site) is some(from) { edges.push((from, to)) }
+  }
+
+  live = reached(edges, outside)
+  addresses = List.filled_by(decoded.flash.size, address => address)
+  Set.of(addresses.filter(address => pile_at(left, address).any(item => live.has(item))))
+}
+
+// Returns the first symbol that's left of the item that a reference to some symbol reaches.
+fn item_left(symbols: [Symbol], number: Int, left: [Symbol]) -> Int? {
+  item = symbols[try item_of(symbols, number)]
+  left.find_where(symbol => symbol.address == item.address and symbol.size == item.size)
+}
+
 fn first_alike(symbols: [Symbol], symbol: Symbol) -> Int {
   symbols.find_where(other => other.address == symbol.address and other.size == symbol.size)
     else panic("a symbol is like itself")

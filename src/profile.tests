@@ -108,3 +108,13 @@ test "no item is credited with a byte outside it that a surviving symbol covers"
     }
   }
 }
+
+// A tangle has more overlaps, and a program has more aliases.
+test "removing a module frees at least what it retains" (seed: Int, is_tangle: Bool) {
+  file = if is_tangle { tangles.tangle(seed) } else { tangles.program(seed, 12) }
+  decoded = plain_image.decode(file)
+  in_use = model.bytes_in_use(decoded, none)
+  for row in profile_of(file).module_totals() {
+    expect row.retained <= in_use.difference(model.bytes_in_use(decoded, row.number)).size
+  }
+}
