@@ -6,9 +6,6 @@
 - **Who owns a byte that several symbols cover?** The one that starts last, and of those the
   shortest, so a table inside a function is charged as a table. Symbols with just the same bytes are
   one item, which takes its name, kind and module from the first of them in the symbol table.
-- **Which module is credited with bytes that two modules' symbols share?** The owner's. So if a linker
-  folds `f` in a.c with `g` in b.c, and only `g` is called, a.c retains the bytes and b.c nothing,
-  though removing a.c would free none. The alternative is to credit neither.
 - **Who makes a reference from bytes that several symbols cover?** Just their owner. So a second
   entry point in a function's tail retains what that tail calls, though the whole function would
   still need it. The alternative is to count the reference for every symbol that covers it.
@@ -28,7 +25,10 @@
    shares bytes with another symbol.
 4. Bytes that nothing explains are shown as unexplained, and never as padding or as a neighbor's.
 5. A damaged image is refused with the reason. It never crashes the tool.
-6. Half a million symbols take a second or so, however they overlap or refer to each other.
+6. Half a million symbols take a second or so, however they overlap or refer to each other, and
+   however many modules they come from.
+7. No byte that a module is said to retain is still needed by the other modules once that module's
+   symbols are gone.
 
 ## Other rules that a user would notice
 - A ranking that's cut short ends with a row for the rest. Items that tie go by address, and modules

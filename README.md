@@ -37,8 +37,13 @@ or write.
   a function keeps the jump table inside it.
 - It **retains** itself and all that can be reached only through it. That's what would vanish if
   nothing needed it any more, not counting padding. These figures overlap, so they don't add up.
-- A **module** retains whatever any one of its items does, counted once. Removing it may free more,
-  or less if another module's symbol shares some of those bytes.
+- An item is **shared** if a symbol of another module has just the same bytes, or overlaps it from
+  outside: it starts earlier, or starts at the same address and is longer. Folded functions and
+  merged strings are like that. Any symbol counts, even an alias or one that's unreachable, but a
+  label has no bytes to share. A symbol that lies inside an item doesn't make that item shared.
+- A **module** retains whatever any one of its items that isn't shared does, counted once. So a
+  shared item still counts for a module that has an unshared one above it. Removing the module may
+  free more.
 - An item is **unreachable** if no entry point leads to it. It retains nothing. A reference to a
   label keeps just one item, so check before you cut one that lies between a start and an end label.
 - A gap is **padding** if it's all `0xFF`, and is just what the next symbol's alignment calls for.
@@ -74,7 +79,8 @@ rules are numbered as in [NOTES.md](NOTES.md).
 - **The graph misses nothing (rules 2 and 3).** Each reference, entry point and overlap is an edge,
   from the item that owns its site to the one that its symbol stands for.
 - **What's retained** by an item is the total size of all that it's above in the tree, including the
-  leaves that the search doesn't list. A module's is that of all that its items are above, once each.
+  leaves that the search doesn't list. A module's is that of all that its unshared items are above,
+  once each. An item is taken to be shared just when the list above says so.
 - **The report's rankings** drop and repeat no row, and list the largest in order. The row for the
   rest has the count and the sizes of just those that aren't listed.
 - **A damaged image is refused (rule 5).** It's only read if FORMAT.md allows its header and every

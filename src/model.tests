@@ -24,6 +24,18 @@ pub fn item_of(symbols: [Symbol], number: Int) -> Int? {
   pile.first_where(item => symbols[item].address == symbol.address) else pile.last()
 }
 
+// Whether a symbol of another module has just the same bytes as an item, or overlaps it from
+// outside.
+pub fn is_shared(symbols: [Symbol], number: Int) -> Bool {
+  item = symbols[number]
+  symbols.any(other => {
+    is_alike = other.address == item.address and other.size == item.size
+    starts_earlier = other.address < item.address < other.address + other.size
+    is_longer = other.address == item.address and other.size > item.size
+    other.module != item.module and (is_alike or starts_earlier or is_longer)
+  })
+}
+
 // Returns each pair of items that are neighbors in some byte's pile.
 pub fn containments(symbols: [Symbol], flash_size: Size) -> Set<(Int, Int)> {
   var pairs = Set<(Int, Int)>()

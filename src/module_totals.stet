@@ -1,14 +1,15 @@
 // The totals of each module.
 part of profile
 
-// Returns the total size of a module's items before some number, or of just the leaves or the
-// unreachable ones, if `mark` says which.
+// Returns the total size of a module's items before some number, or of just the unshared leaves or
+// the unreachable ones, if `mark` says which.
 spec fn Profile.module_bytes(self, module: Int, mark: u32?, end: Int) -> Int {
   range_list(0, end).sum(item => @module_share(module, mark, item))
 }
 
 spec fn Profile.module_share(self, module: Int, mark: u32?, item: Int) -> Int {
-  if @is_in(module, item) and (mark is none or @tree.positions[item] == mark) {
+  is_member = if mark == leaf { @is_unshared_in(module, item) } else { @is_in(module, item) }
+  if is_member and (mark is none or @tree.positions[item] == mark) {
     @untangled.items[item].size
   } else {
     0
@@ -19,11 +20,15 @@ spec fn Profile.is_in(self, module: Int, item: Int) -> Bool {
   0 <= item < @untangled.items.size and @untangled.items[item].module == module
 }
 
-// Returns the total size of all that any one of a module's items is above.
+spec fn Profile.is_unshared_in(self, module: Int, item: Int) -> Bool {
+  @is_in(module, item) and not is_shared_item(@layout.symbols, item)
+}
+
+// Returns the total size of all that any one of a module's unshared items is above.
 pub spec fn Profile.bytes_below_module(self, module: Int) -> Int {
   range_list(0, @untangled.items.size).sum(item => {
     is_below = any above in 0..@untangled.items.size {
-      @is_in(module, above) and @tree.is_above(above, item)
+      @is_unshared_in(module, above) and @tree.is_above(above, item)
     }
 
     if is_below { size_of(@untangled.items, item) } else { 0 }
@@ -39,25 +44,27 @@ pub spec fn Profile.are_modules(self, rows: [Totals]) -> Bool {
   }
 }
 
-// Returns the totals of each module. It retains whatever any one of its items does, counted once.
-pub fn Profile.module_totals(self) -> List<Totals> {
+// Returns the totals of each module. It retains whatever any one of its items that isn't shared
+// does, counted once.
+pub fn Profile.module_totals(self, shared: [Bool]) -> List<Totals> {
+  proved require are_shared(@layout.symbols, shared)
   claim @are_modules(result)
   claim result.sum(row => row.size) == @untangled.items.sum(item => Int(item.size))
 
-  shares = @module_shares()
-  retained = @module_retained(shares)
+  shares = @module_shares(shared)
+  retained = @module_retained(shares, shared)
   List.filled_by(shares.size, number => {
-    [listed, leaves, unreachable] = shares[number]
+    [others, leaves, unreachable] = shares[number]
     Totals {
       number,
-      size: Int(listed) + leaves + unreachable,
+      size: Int(others) + leaves + unreachable,
       retained: retained[number],
       unreachable,
     }
   })
 }
 
-// The sizes of a module's listed items, its leaves and its unreachable items.
+// The sizes of a module's other reachable items, its unshared leaves and its unreachable items.
 type Share = [u32; 3]
 
 spec fn total_of(share: Share) -> Int { Int(share[0]) + share[1] + share[2] }
@@ -76,11 +83,12 @@ spec fn Profile.are_shares(self, shares: [Share], first: Int, end: Int) -> Bool 
     }
 }
 
-fn Profile.module_shares(self) -> List<Share> {
+fn Profile.module_shares(self, shared: [Bool]) -> List<Share> {
+  proved require are_shared(@layout.symbols, shared)
   claim @are_shares(result, 0, @untangled.items.size)
 
   bounds: List<Size> = List.filled_by(5, part => @untangled.items.size * part / 4)
-  parts = parallel.filled_by(4, part => @shares_between(bounds[part], bounds[part + 1]))
+  parts = parallel.filled_by(4, part => @shares_between(shared, bounds[part], bounds[part + 1]))
   var shares = copy parts[0]
   for part in 1..4 {
     invariant @are_shares(shares, 0, bounds[part])
@@ -92,8 +100,9 @@ fn Profile.module_shares(self) -> List<Share> {
   shares
 }
 
-fn Profile.shares_between(self, first: Size, end: Size) -> List<Share> {
+fn Profile.shares_between(self, shared: [Bool], first: Size, end: Size) -> List<Share> {
   require first <= end <= @untangled.items.size
+  proved require are_shared(@layout.symbols, shared)
   claim @are_shares(result, first, end)
 
   items = @untangled.items[..]
@@ -102,7 +111,7 @@ fn Profile.shares_between(self, first: Size, end: Size) -> List<Share> {
     invariant @are_shares(shares, first, i)
 
     shares[items[i].module][
-      Int(@tree.is_leaf(i)) + 2 * Int(not @tree.is_reached(i))
+      Int(@tree.is_leaf(i) & (not shared[i])) + 2 * Int(not @tree.is_reached(i))
     ] += items[i].size
   }
 
@@ -124,7 +133,8 @@ fn add_shares(edit shares: [Share], more: [Share]) {
   }
 }
 
-fn Profile.module_retained(self, shares: [Share]) -> List<Int> {
+fn Profile.module_retained(self, shares: [Share], shared: [Bool]) -> List<Int> {
+  proved require are_shared(@layout.symbols, shared)
   proved require every module, share in shares {
     share[1] == @module_bytes(module, leaf, @untangled.items.size)
   }
@@ -135,16 +145,17 @@ fn Profile.module_retained(self, shares: [Share]) -> List<Int> {
   items = @untangled.items[..]
   var totals = shares.map(share => Int(share[1]))
   var counted_up_to = List.filled(shares.size, u32(0))
-  listed = parallel.map(@tree.nodes[1..], node => (items[node].module, @retained[node]))
+  listed =
+    parallel.map(@tree.nodes[1..], node => (items[node].module, @retained[node], shared[node]))
 
-  for i, (module, retained) in listed {
+  for i, (module, retained, is_shared) in listed {
     invariant every number, total in totals { total == @bytes_counted(number, i + 1, items.size) }
     invariant every number, end in counted_up_to { @is_counted_up_to(number, i + 1, end) }
 
     position = i + 1
 
-    // An item that's below another of the same module has been counted with that one.
-    if position < counted_up_to[module] { continue }
+    // An item that's below an unshared one of the same module has been counted with that one.
+    if is_shared or position < counted_up_to[module] { continue }
 
     proof adds_subtree(self, module, position, counted_up_to[module], items.size)
     totals[module] += retained
@@ -159,11 +170,12 @@ fn Profile.module_retained(self, shares: [Share]) -> List<Int> {
   totals
 }
 
-// Whether an item is a module's own leaf, or is below one of its items before some position.
+// Whether an item is a module's unshared leaf, or is below one of its unshared items before some
+// position.
 spec fn Profile.is_counted(self, module: Int, position: Int, item: Int) -> Bool {
-  (@is_in(module, item) and @tree.positions[item] == leaf)
+  (@is_unshared_in(module, item) and @tree.positions[item] == leaf)
     or any top in 1..min(position, @tree.nodes.size) {
-      @is_in(module, @tree.nodes[top]) and @tree.is_above(@tree.nodes[top], item)
+      @is_unshared_in(module, @tree.nodes[top]) and @tree.is_above(@tree.nodes[top], item)
     }
 }
 
@@ -177,21 +189,23 @@ spec fn Profile.bytes_counted(self, module: Int, position: Int, count: Int) -> I
     }
 }
 
-// Whether `end` is the furthest that a subtree goes, of a module's items before some position.
+// Whether `end` is the furthest that a subtree goes, of a module's unshared items before some
+// position.
 spec fn Profile.is_counted_up_to(self, module: Int, position: Int, end: Int) -> Bool {
   position <= @tree.nodes.size
     and (every top in 1..position {
-      not @is_in(module, @tree.nodes[top]) or @tree.ends[top] <= end
+      not @is_unshared_in(module, @tree.nodes[top]) or @tree.ends[top] <= end
     })
-    and (end == 0
-      or any top in 1..position { @is_in(module, @tree.nodes[top]) and @tree.ends[top] == end })
+    and (end == 0 or any top in 1..position {
+      @is_unshared_in(module, @tree.nodes[top]) and @tree.ends[top] == end
+    })
 }
 
 proof fn adds_subtree(profile: Profile, module: Int, position: Int, end: Int, count: Int) {
   require count >= 0,
     0 < position < profile.tree.nodes.size,
     profile.is_counted_up_to(module, position, end)
-  require end <= position, profile.is_in(module, profile.tree.nodes[position])
+  require end <= position, profile.is_unshared_in(module, profile.tree.nodes[position])
   claim profile.bytes_counted(module, position + 1, count)
     == profile.bytes_counted(module, position, count)
       + range_list(0, count)
@@ -215,7 +229,7 @@ proof fn adds_subtree(profile: Profile, module: Int, position: Int, end: Int, co
       == (is_below or profile.is_counted(module, position, item))
     prove (is_below and profile.is_counted(module, position, item))
       == (position <= profile.tree.hub < profile.tree.ends[position]
-        and profile.is_in(module, item)
+        and profile.is_unshared_in(module, item)
         and profile.tree.positions[item] == leaf)
   }
 }

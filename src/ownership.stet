@@ -129,6 +129,26 @@ pub spec fn are_neighbors(symbols: [Symbol], outer: Int, inner: Int, address: In
     }
 }
 
+// Whether a symbol has just the same bytes as an item, or overlaps it from outside.
+pub spec fn shares_bytes(other: Symbol, item: Symbol) -> Bool {
+  covers(other, item.address) and (other.address < item.address or other.size >= item.size)
+}
+
+// Whether a symbol of another module shares the bytes of the item at a position.
+pub spec fn is_shared(symbols: [Symbol], position: Int) -> Bool {
+  is_item(symbols, position) and any other in symbols {
+    other.module != symbols[position].module and shares_bytes(other, symbols[position])
+  }
+}
+
+// The same for the item with some number.
+pub spec fn is_shared_item(symbols: [Symbol], item: Int) -> Bool {
+  opaque
+  any position in 0..symbols.size {
+    items_before(symbols, position) == item and is_shared(symbols, position)
+  }
+}
+
 // Returns how many of the bytes before an address an item owns.
 pub spec fn bytes_owned(symbols: [Symbol], item: Int, end: Int) -> Int {
   range_list(0, end).count(address => item_at(symbols, address) == item)
@@ -143,6 +163,19 @@ pub proof fn numbers_rise(symbols: [Symbol], earlier: Int, later: Int) {
   require 0 <= earlier < later
   claim items_before(symbols, earlier) + Int(is_item(symbols, earlier))
     <= items_before(symbols, later)
+}
+
+pub proof fn is_shared_by_number(symbols: [Symbol], position: Int) {
+  require is_item(symbols, position)
+  claim is_shared_item(symbols, items_before(symbols, position)) == is_shared(symbols, position)
+
+  prove every other in 0..symbols.size {
+    if is_item(symbols, other) and other != position {
+      items_before(symbols, other) != items_before(symbols, position)
+    }
+  } by {
+    numbers_rise(symbols, min(other, position), max(other, position))
+  }
 }
 
 pub proof fn stretch_is_counted(

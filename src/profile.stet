@@ -5,9 +5,10 @@ import ./dominators { Tree, absent, leaf }
 import ./image { Header, Name, Symbol }
 import ./layout { Layout, are_listed }
 import ./needs
-import ./ownership { bytes_covered, covers, is_item, item_at, items_before }
+import ./ownership { bytes_covered, covers, is_item, is_shared_item, item_at, items_before }
 import ./reader { Reader }
 import ./retention { Retention, Tally, size_of }
+import ./sharing { are_shared }
 import ./untangle { Untangled }
 
 part module_totals

@@ -1,11 +1,16 @@
 import ./model
 import ./plain/image as plain_image
 import ./sample
+import ./sharing
 import ./tangles
 
 fn profile_of(file: [u8]) -> Profile {
   reader = tangles.open(file)
   Profile.read(reader, reader.modules(), Layout.read(reader))
+}
+
+fn modules_of(file: [u8]) -> List<Totals> {
+  profile_of(file).module_totals(sharing.shared_items(Layout.read(tangles.open(file))))
 }
 
 fn items_of(profile: Profile) -> List<Totals> {
@@ -45,13 +50,16 @@ test "items and modules retain what the model says" (seed: Int) {
   for row in items_of(profile) {
     item = Int(profile.untangled.items[row.number].symbol)
     lost = model.lost_with(needs, model.outside, item)
-    lost_by_module[decoded.symbols[item].module].add_all(lost)
+    if not model.is_shared(decoded.symbols, item) {
+      lost_by_module[decoded.symbols[item].module].add_all(lost)
+    }
+
     expect row.size == owners.count(owner => owner == item)
     expect row.retained == owners.count(owner => lost.has(owner))
     expect row.unreachable == if live.has(item) { 0 } else { row.size }
   }
 
-  for row in profile.module_totals() {
+  for row in modules_of(file) {
     own = owners.filter(owner => decoded.symbols[owner].module == row.number)
     expect row.size == own.size
     expect row.retained == owners.count(owner => lost_by_module[row.number].has(owner))
@@ -114,7 +122,7 @@ test "removing a module frees at least what it retains" (seed: Int, is_tangle: B
   file = if is_tangle { tangles.tangle(seed) } else { tangles.program(seed, 12) }
   decoded = plain_image.decode(file)
   in_use = model.bytes_in_use(decoded, none)
-  for row in profile_of(file).module_totals() {
+  for row in modules_of(file) {
     expect row.retained <= in_use.difference(model.bytes_in_use(decoded, row.number)).size
   }
 }

@@ -8,6 +8,7 @@ import ./ledger { Category, Ledger, Span }
 import ./profile { Profile, Totals }
 import ./reader { Reader }
 import ./rows { Order, Ranking, rank_items, rank_unreachable, ranked }
+import ./sharing
 import ./wording { SizeColumn }
 
 pub type Report {
@@ -65,11 +66,12 @@ pub fn Report.read(reader: Reader, top: Int, order: Order) -> Report {
   module_names = reader.modules()
   layout = Layout.read(reader)
   ledger = charges.charge(reader, layout)
+  shared = sharing.shared_items(layout)
   profile = Profile.read(reader, module_names, layout)
 
   items = rank_items(profile, top, order)
   unreachable = rank_unreachable(profile, top)
-  module_totals = profile.module_totals()
+  module_totals = profile.module_totals(shared)
   modules = ranked(module_totals, order, top)
   spans = ledger.unexplained.map(span => row_of(span))
   labels = Labels.read(reader, profile, numbers(items) + numbers(unreachable), numbers(modules))

@@ -1,5 +1,6 @@
 // Follows an image's references, to find how much would vanish with each item and each module.
 
+import ../model
 import ./attribution { Attribution }
 import ./dominators { Edge, Tree }
 
@@ -54,7 +55,8 @@ pub fn Profile.items(self) -> List<Totals> {
   })
 }
 
-// Returns the totals of each module. It retains whatever any one of its items does, counted once.
+// Returns the totals of each module. It retains whatever any one of its items that isn't shared
+// does, counted once.
 pub fn Profile.modules(self) -> List<Totals> {
   var modules = List.filled_by(@attribution.image.modules.size, number => Totals { number })
   for item, size in @attribution.ledger.item_sizes {
@@ -66,8 +68,10 @@ pub fn Profile.modules(self) -> List<Totals> {
   // An item that's below another of the same module has been counted with that one.
   var counted_up_to = List.filled(modules.size, u32(0))
   for position in 1..@tree.nodes.size {
-    module = @attribution.symbol_of(@tree.nodes[position]).module
+    symbol = @attribution.untangled.items[@tree.nodes[position]].symbol
+    module = @attribution.image.symbols[symbol].module
     if position < counted_up_to[module] { continue }
+    if model.is_shared(@attribution.image.symbols, symbol) { continue }
     modules[module].retained += @retained[position]
     counted_up_to[module] = @tree.ends[position]
   }
