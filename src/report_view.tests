@@ -194,3 +194,26 @@ test "an outer symbol shares an item though it's dead, or another lies between" 
 
     """
 }
+
+test "a dead item is marked even if others own all its bytes" {
+  symbols: [Row] = [
+    ("main.c", :function, "main", 0, 20),
+    ("main.c", :table, "pair", 20, 40),
+    ("main.c", :constant, "x", 20, 20),
+    ("main.c", :constant, "y", 40, 20),
+  ]
+
+  expect rankings(symbols, [(4, "x"), (8, "y")]) == """
+    Items. What one retains would vanish with it.
+           size     retained  of flash
+             20           60    100.0%  function  main  [main.c]
+             20           20     33.3%  constant  x  [main.c]
+             20           20     33.3%  constant  y  [main.c]
+              0            0      0.0%  table     pair  [main.c]  (unreachable)
+
+    Modules. At least what one retains would vanish with it.
+           size     retained  of flash  unreachable
+             60           60    100.0%            0  main.c
+
+    """
+}
