@@ -1,5 +1,7 @@
 import ./image { Kind, Reference }
 import ./linker { Definition, Linker, Placed }
+import ./model
+import ./plain/image as plain_image
 import ./tangles
 
 fn report(file: [u8], top: Int, order: Order) -> Text {
@@ -24,6 +26,19 @@ test "the printed sizes add up to the file's length" (seed: Int, top: Top, order
   expect first_column(text, "Items").sum() == kinds[..3].sum()
   expect first_column(text, "Modules").sum() == kinds[..3].sum()
   expect first_column(text, "Unexplained").sum() == kinds[4]
+}
+
+test "an item is marked just when no entry point leads to it" (seed: Int, top: Top, order: Order) {
+  file = tangles.tangle(seed)
+  live = model.reached(model.needs(plain_image.decode(file)), model.outside)
+  text = report(file, top, order)
+  items = text.split_text("\n\n").first_where(part => part.starts_with("Items")) else return
+  for line in items.lines().filter(row => row.contains("[")) {
+    // A tangle names each symbol for its number, as in "s7".
+    name = line.words().get(4) else panic("a row has a name")
+    number = name.trim_prefix("s").to_int() else panic("a name has a number")
+    expect line.ends_with("(unreachable)") == not live.has(number)
+  }
 }
 
 test "an image with nothing in it has only a summary" {
