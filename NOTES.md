@@ -29,6 +29,8 @@
    however many modules they come from.
 7. No byte that a module is said to retain is still needed by the other modules once that module's
    symbols are gone.
+8. An item's row in the report's ranking is marked unreachable exactly when no entry point leads to
+   it.
 
 ## Other rules that a user would notice
 - A ranking that's cut short ends with a row for the rest. Items that tie go by address, and modules
@@ -37,7 +39,8 @@
 - A gap that's only partly padding is all unexplained, and so is erased flash after the last symbol.
 - A label's alignment explains no padding.
 - An item whose bytes are all owned by others is listed with size 0, and can still retain them. If
-  no entry point leads to it, it isn't marked or listed as unreachable.
+  no entry point leads to it, its row is marked, but the list under "Unreachable:" leaves it out.
+  That list is of bytes to cut, and doesn't appear if there are none.
 - Two modules with the same name are listed apart.
 - Control characters and invalid UTF-8 in a name are shown as U+FFFD.
 - Below 32 levels, the tree stops indenting and gives each line's depth as a number.

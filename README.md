@@ -98,9 +98,11 @@ reachable symbol is reachable, whichever item owns it.
 - That a valid image gets an answer. Nothing proves that the rest of the program never panics, that
   the searches' tree passes its check, or that the cores that share the batches add no failure.
 - That an item is credited with *all* that it dominates, and that all that's unreachable is called
-  so. A tree that credited too little, or a graph with an extra edge, would satisfy the proofs.
-- Printing: the text of each figure, name and alias count, the reason that's given for a refusal, the
-  order of rows that tie, and that the map's lines come out once each and in order.
+  so (rule 8). A tree that credited too little, or a graph with an extra edge, would satisfy the
+  proofs.
+- Printing: the text of each figure, name, alias count and "(unreachable)" mark, the reason that's
+  given for a refusal, the order of rows that tie, and that the map's lines come out once each and
+  in order.
 - Which lines `tree` draws, how it indents them, its counts of what's below, and its rows for the rest.
 - That a file which changes is read again. Before anything is printed, each piece that was used is
   read a second time, and its checksum is compared.

@@ -53,7 +53,13 @@ pub spec fn Profile.is_sound(self, header: Header, file: [u8]) -> Bool {
 }
 
 // What a row of a ranking has. The item or the module is known by its number.
-pub data Totals { number: Int, size: Int = 0, retained: Int = 0, unreachable: Int = 0 }
+pub data Totals {
+  number: Int,
+  size: Int = 0,
+  retained: Int = 0,
+  unreachable: Int = 0,
+  is_dead: Bool = false,  // Whether it's an item that no entry point leads to. It may own no bytes.
+}
 
 // This takes the layout so as to free it before the graph is built.
 pub fn Profile.read(reader: Reader, take modules: List<Name>, take layout: Layout) -> Profile {
@@ -117,6 +123,7 @@ pub spec fn Profile.row(self, number: Int) -> Totals {
     size,
     retained: @retained[number],
     unreachable: if @tree.positions[number] == absent { size } else { 0 },
+    is_dead: @tree.positions[number] == absent,
   }
 }
 
@@ -140,8 +147,13 @@ pub proof fn Profile.rows_add_up(self, count: Int) {
 pub fn Profile.item(self, number: Int) -> Totals {
   claim result == @row(number)
 
-  size = @untangled.items[number].size
-  Totals { number, size, retained: @retained[number], unreachable: @unreachable_size(number) }
+  Totals {
+    number,
+    size: @untangled.items[number].size,
+    retained: @retained[number],
+    unreachable: @unreachable_size(number),
+    is_dead: not @tree.is_reached(number),
+  }
 }
 
 // Returns how many other items one dominates.

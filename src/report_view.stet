@@ -138,7 +138,7 @@ fn Report.write_items<E>(self, sizes: SizeColumn, print: fn(Str) fails E) fails 
   for i, row in @items.rows {
     share = wording.share(row.retained, @header.count(:flash))
     name = @labels.item_with_kind(i)
-    note = if row.unreachable > 0 { "  (unreachable)" } else { "" }
+    note = if row.is_dead { "  (unreachable)" } else { "" }
     print("{sizes.cell(row.size)}  {sizes.cell(row.retained)}    {share}  {name}{note}")
   }
 

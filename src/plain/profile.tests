@@ -12,7 +12,13 @@ pub type Profile {
 }
 
 // What a row of a ranking has. The item or the module is known by its number.
-pub data Totals { number: Int, size: Int = 0, retained: Int = 0, unreachable: Int = 0 }
+pub data Totals {
+  number: Int,
+  size: Int = 0,
+  retained: Int = 0,
+  unreachable: Int = 0,
+  is_dead: Bool = false,  // Whether it's an item that no entry point leads to. It may own no bytes.
+}
 
 pub fn Profile.new(take attribution: Attribution) -> Profile {
   root = attribution.untangled.items.size
@@ -50,7 +56,7 @@ pub fn Profile.items(self) -> List<Totals> {
     if @tree.position_of(number) is some(position) {
       Totals { number, size: sizes[number], retained: @retained[position] }
     } else {
-      Totals { number, size: sizes[number], unreachable: sizes[number] }
+      Totals { number, size: sizes[number], unreachable: sizes[number], is_dead: true }
     }
   })
 }

@@ -69,7 +69,7 @@ fn write_items<E>(attribution: Attribution, rows: [Totals], top: Int, print: fn(
   for row in rows.first_items(top) {
     share = wording.share(row.retained, attribution.image.flash.size)
     name = wording.item_with_kind(attribution, row.number)
-    note = if row.unreachable > 0 { "  (unreachable)" } else { "" }
+    note = if row.is_dead { "  (unreachable)" } else { "" }
     print("{sizes.cell(row.size)}  {sizes.cell(row.retained)}    {share}  {name}{note}")
   }
 
