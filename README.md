@@ -92,7 +92,8 @@ rules are numbered as in [NOTES.md](NOTES.md).
 proved, so their tree is checked against every edge, and a wrong one would stop the command. It's
 proved that a tree which passes has no item twice, has all that a path reaches (rule 3), and puts an
 item above another only if every path to that one passes through it (rule 2). So each byte of a
-reachable symbol is reachable, whichever item owns it.
+reachable symbol is reachable, whichever item owns it. And if a path gets to another module's symbol
+without passing through a module's unshared items, that module retains none of its bytes (rule 7).
 
 **Only tested**
 - That a valid image gets an answer. Nothing proves that the rest of the program never panics, that
@@ -100,6 +101,8 @@ reachable symbol is reachable, whichever item owns it.
 - That an item is credited with *all* that it dominates, and that all that's unreachable is called
   so (rule 8). A tree that credited too little, or a graph with an extra edge, would satisfy the
   proofs.
+- That those are the only paths left once a module's symbols are gone (rule 7). A test takes each
+  module out of generated images, and checks that at least what it retains goes out of use.
 - Printing: the text of each figure, name, alias count and "(unreachable)" mark, the reason that's
   given for a refusal, the order of rows that tie, and that the map's lines come out once each and
   in order.

@@ -24,14 +24,16 @@ spec fn Profile.is_unshared_in(self, module: Int, item: Int) -> Bool {
   @is_in(module, item) and not is_shared_item(@layout.symbols, item)
 }
 
-// Returns the total size of all that any one of a module's unshared items is above.
+// Whether any one of a module's unshared items is above an item.
+spec fn Profile.is_below_module(self, module: Int, item: Int) -> Bool {
+  any above in 0..@untangled.items.size {
+    @is_unshared_in(module, above) and @tree.is_above(above, item)
+  }
+}
+
 pub spec fn Profile.bytes_below_module(self, module: Int) -> Int {
   range_list(0, @untangled.items.size).sum(item => {
-    is_below = any above in 0..@untangled.items.size {
-      @is_unshared_in(module, above) and @tree.is_above(above, item)
-    }
-
-    if is_below { size_of(@untangled.items, item) } else { 0 }
+    if @is_below_module(module, item) { size_of(@untangled.items, item) } else { 0 }
   })
 }
 
@@ -237,4 +239,53 @@ proof fn adds_subtree(profile: Profile, module: Int, position: Int, end: Int, co
 proof fn all_is_counted(profile: Profile, module: Int) {
   claim profile.bytes_counted(module, profile.tree.nodes.size, profile.untangled.items.size)
     == profile.bytes_below_module(module)
+}
+
+// Rule 7, from the user's side. Removing a module takes its unshared items with it. If a path gets
+// to another module's symbol without those, the module retains no byte of that symbol. The item at
+// `position` is the symbol's own, or any further in.
+pub proof fn needed_bytes_are_not_promised(
+  profile: Profile,
+  header: Header,
+  file: [u8],
+  module: Int,
+  path: [u32],
+  needed: Symbol,
+  position: Int,
+  address: Int,
+) {
+  require profile.is_sound(header, file), is_path(header, profile.layout.symbols, file, path)
+  require every node in path { not profile.is_unshared_in(module, node) }
+  require profile.layout.symbols.has(needed), needed.module != module, covers(needed, address)
+  require is_item(profile.layout.symbols, position),
+    covers(profile.layout.symbols[position], address),
+    ownership.shares_bytes(needed, profile.layout.symbols[position])
+  require path[path.size - 1] == items_before(profile.layout.symbols, position)
+  require path.size <= (1 << 40) + position  // A list can't be any longer than 2^48.
+  claim not profile.is_below_module(module, item_at(profile.layout.symbols, address))
+  decreases profile.layout.symbols.size - position
+
+  symbols = profile.layout.symbols
+  if range_list(0, symbols.size).find_where(
+    next => next > position and is_item(symbols, next) and covers(symbols[next], address)
+  ) is some(inner) {
+    ownership.numbers_rise(symbols, inner, symbols.size)
+    item = u32(items_before(symbols, inner))
+    prove ownership.are_neighbors(symbols, position, inner, address)
+    prove ownership.shares_bytes(needed, symbols[inner])
+    ownership.is_known_by_number(symbols, inner)
+    prove profile.untangled.items[item].is_numbered(symbols, item)
+    prove profile.untangled.items[item].module == symbols[inner].module
+    prove not profile.is_unshared_in(module, item)
+    needed_bytes_are_not_promised(
+      profile,
+      header,
+      file,
+      module,
+      path + [item],
+      needed,
+      inner,
+      address,
+    )
+  }
 }

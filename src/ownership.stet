@@ -165,17 +165,18 @@ pub proof fn numbers_rise(symbols: [Symbol], earlier: Int, later: Int) {
     <= items_before(symbols, later)
 }
 
-pub proof fn is_shared_by_number(symbols: [Symbol], position: Int) {
+// No two items have the same number, so an item's number says whether it's shared.
+pub proof fn is_known_by_number(symbols: [Symbol], position: Int) {
   require is_item(symbols, position)
-  claim is_shared_item(symbols, items_before(symbols, position)) == is_shared(symbols, position)
-
-  prove every other in 0..symbols.size {
+  claim every other in 0..symbols.size {
     if is_item(symbols, other) and other != position {
       items_before(symbols, other) != items_before(symbols, position)
     }
   } by {
     numbers_rise(symbols, min(other, position), max(other, position))
   }
+
+  claim is_shared_item(symbols, items_before(symbols, position)) == is_shared(symbols, position)
 }
 
 pub proof fn stretch_is_counted(

@@ -103,6 +103,6 @@ proof fn all_are_found(symbols: [Symbol], firsts: [Int], shared: [Bool]) {
   prove every item, first in firsts {
     is_shared_item(symbols, item) == is_shared(symbols, first)
   } by {
-    ownership.is_shared_by_number(symbols, first)
+    ownership.is_known_by_number(symbols, first)
   }
 }
