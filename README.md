@@ -114,5 +114,5 @@ without passing through a module's unshared items, that module retains none of i
 The tests compare the program with a slow model that looks at one byte at a time, and with a plain
 version of the whole program, in src/plain. `report`, `tree` and `map` have to print just what that
 does, on samples and on generated and damaged images. test/large.py runs half a million symbols in
-nine shapes, and checks that the rows of each command add up. It allows each run 30 seconds, so it
-only catches one that has become far slower.
+13 shapes, with up to as many modules, and checks that the rows of each command add up. It allows
+each run 30 seconds, so it only catches one that has become far slower.

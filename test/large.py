@@ -13,12 +13,12 @@ COUNT = 500_000
 TIME_LIMIT = 30  # In seconds. A run takes about one, and a quadratic one would take many minutes.
 
 
-def write_image(ranges, references):
+def write_image(ranges, references, modules=(0,) * COUNT):
     """Symbol 0 is the entry point. A range is (address, size), and a reference is (site, target)."""
     parts = [
         bytes(max(address + size for address, size in ranges)),
-        b"".join(struct.pack("<IHBBIII", 3, 1, 0, 0, 0, *where) for where in ranges),
-        struct.pack("<IH", 0, 3),
+        b"".join(struct.pack("<IHBBIII", 3, 1, 0, 0, module, *where) for module, where in zip(modules, ranges)),
+        struct.pack("<IH", 0, 3) * (max(modules) + 1),
         b"".join(struct.pack("<II", *reference) for reference in references),
         struct.pack("<I", 0),
         b"a.cf",
@@ -43,16 +43,17 @@ def column(lines, index):
     return [int(line.split(None, index + 1)[index]) for line in lines]
 
 
-def check(shape, expected_retained=None):
-    """Checks that each command's sizes add up, and what the items retain, in ranked order."""
+def check(shape, expected_retained=None, expected_by_modules=None):
+    """Checks that each command's sizes add up, and what's retained, in ranked order."""
     print(f"{shape:10}", end="")
     file_size = os.path.getsize("large.wren")
     sections = run("report", "large.wren", "-n", str(COUNT)).split(b"\n\n")
-    kinds, items = (section.splitlines()[2:] for section in sections[:2])
+    kinds, items, modules = (section.splitlines()[2:] for section in sections[:3])
     assert sum(column(kinds, 0)) == file_size
     assert sum(column(items, 0)) == sum(column(kinds[:3], 0))
     retained = column(items, 1)
     assert expected_retained is None or retained == list(expected_retained)
+    assert expected_by_modules is None or column(modules, 1) == list(expected_by_modules)
 
     tree = run("tree", "large.wren", "-n", str(COUNT), "-d", str(COUNT)).splitlines()
     assert sum(column(tree[2:], 0)) == column(tree[1:2], 0)[0] == retained[0]
@@ -84,7 +85,8 @@ anywhere = [(rng.randrange(2 * COUNT), rng.randrange(COUNT)) for _ in range(3 * 
 write_image(in_a_row, anywhere + [(0, i) for i in range(COUNT)])
 check("random", only_the_first_retains)
 
-write_image([(i, 2 * (COUNT - i)) for i in range(COUNT)], [])
+nested = [(i, 2 * (COUNT - i)) for i in range(COUNT)]
+write_image(nested, [])
 check("nested", each_retains_the_rest)
 
 # Each symbol overlaps all of the others, and owns only its first byte, apart from the last.
@@ -98,6 +100,20 @@ check("wide", range(WIDE, WIDE - 2 * COUNT, -2))
 
 write_image([(0, 8)] * COUNT, [])
 check("aliases", [8])
+
+# In these three, each symbol has a module of its own.
+write_image(in_a_row, calls_to_next, range(COUNT))
+check("modules", each_retains_the_rest, each_retains_the_rest)
+
+write_image([(0, 8)] * COUNT, [], range(COUNT))
+check("folded", [8], [0] * COUNT)
+
+write_image(nested, [], range(COUNT))
+check("merged", each_retains_the_rest, [2 * COUNT] + [0] * (COUNT - 1))
+
+# Only the outermost symbol is another module's, so it's a long way from most that it shares.
+write_image(nested, [], [0] + [1] * (COUNT - 1))
+check("buried", each_retains_the_rest, [2 * COUNT, 0])
 
 subprocess.run([os.environ["PROGRAM"], "sample", "-o", "large.wren", "--symbols", str(COUNT)], check=True)
 check("sample")
