@@ -44,7 +44,8 @@ A symbol has to lie inside the flash. Symbols may overlap in any way. One of siz
 which only names an address, and may be at the very end of the flash.
 
 A **reference** is 8 bytes: the address in flash of the instruction or pointer that makes it, and
-then the number of the symbol that it refers to. The linker lists every one.
+then the number of the symbol that it refers to. The linker lists every one. Where code walks from
+one label to another, the linker lists a reference from that code to each symbol between them.
 
 An **entry point** is 4 bytes: the number of a symbol that the hardware uses, such as the vector table.
 

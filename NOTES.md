@@ -1,21 +1,12 @@
 # Notes
 
 ## Open questions about the spec
-- **What is in an image?** SPEC.md leaves the machine to be invented. It's called Wren, and
-  FORMAT.md defines its images. The linker lists every reference in a table, so no code is decoded.
-- **Who owns a byte that several symbols cover?** The one that starts last, and of those the
-  shortest, so a table inside a function is charged as a table. Symbols with just the same bytes are
-  one item, which takes its name, kind and module from the first of them in the symbol table.
-- **Who makes a reference from bytes that several symbols cover?** Just their owner. So a second
-  entry point in a function's tail retains what that tail calls, though the whole function would
-  still need it. The alternative is to count the reference for every symbol that covers it.
-- **What does a reference to a label keep?** A label has no size, so it stands for the longest item
-  that starts at its address, or else for the owner of that byte. This can err both ways. If code
-  walks several items from a start label to an end label, only the first is kept, and the others
-  are called unreachable. Whatever follows the end label is kept, and credited to that code. To do
-  better, the image would have to say which labels bound a range.
-- **Is a reference from unexplained bytes live?** Nobody can tell, so it counts as an entry point.
-  That can only lower what a reachable item is credited with.
+- **Does a label still keep anything once its item's module is gone?** Rule 7 takes it that a
+  reference to a label goes with the one item that it keeps, as a direct reference would. Say that
+  b.c's `inner` is the first 5 of the 10 bytes of a.c's `outer`, and `main` refers only to a label at
+  their start. The label keeps `outer`, which isn't shared, so a.c retains all 10. If the label was
+  meant for `inner`, removing a.c frees just 5. The alternative is to count such a reference for the
+  other module's symbol too, which would lower a.c's figure.
 
 ## Rules that must always hold
 1. The sizes add up exactly to the file's length, and no byte is counted twice.
@@ -33,6 +24,15 @@
    it.
 
 ## Other rules that a user would notice
+- An image is as FORMAT.md defines it. The linker lists every reference, so no code is decoded.
+- A byte that several symbols cover is owned by the one that starts last, and of those the shortest.
+  Symbols with just the same bytes are one item, which takes its name, kind and module from the
+  first of them in the symbol table.
+- A reference from bytes that several symbols cover is made by their owner alone. So a second entry
+  point in a function's tail retains what that tail calls.
+- A reference to a label keeps one item: the longest that starts at its address, or else the owner of
+  that byte. An image can't show which labels bound a range, so the tool doesn't guess.
+- A reference from unexplained bytes counts as an entry point.
 - A ranking that's cut short ends with a row for the rest. Items that tie go by address, and modules
   by their order in the image.
 - Offsets and addresses are in hexadecimal, and sizes are in decimal.

@@ -43,9 +43,12 @@ or write.
   label has no bytes to share. A symbol that lies inside an item doesn't make that item shared.
 - A **module** retains whatever any one of its items that isn't shared does, counted once. So a
   shared item still counts for a module that has an unshared one above it. Removing the module may
-  free more.
-- An item is **unreachable** if no entry point leads to it. It retains nothing. A reference to a
-  label keeps just one item, so check before you cut one that lies between a start and an end label.
+  free more. A reference to a label is taken to go with the item that it keeps, so it may free less
+  if the label was meant for another module's symbol at that address.
+- An item is **unreachable** if no entry point leads to it. It retains nothing.
+- A reference to a **label** keeps just one item. Where code walks from one label to another, the
+  linker has to list a reference to each symbol between them. If it doesn't, those symbols can be
+  called unreachable. Whatever follows the end label is kept, and credited to that code.
 - A gap is **padding** if it's all `0xFF`, and is just what the next symbol's alignment calls for.
 - **Metadata** is the header and the linker's tables. Every other byte is **unexplained**.
 
