@@ -172,8 +172,6 @@ pub proof fn is_known_by_number(symbols: [Symbol], position: Int) {
     if is_item(symbols, other) and other != position {
       items_before(symbols, other) != items_before(symbols, position)
     }
-  } by {
-    numbers_rise(symbols, min(other, position), max(other, position))
   }
 
   claim is_shared_item(symbols, items_before(symbols, position)) == is_shared(symbols, position)

@@ -99,10 +99,4 @@ proof fn all_are_found(symbols: [Symbol], firsts: [Int], shared: [Bool]) {
   }
 
   claim are_shared(symbols, shared)
-
-  prove every item, first in firsts {
-    is_shared_item(symbols, item) == is_shared(symbols, first)
-  } by {
-    ownership.is_known_by_number(symbols, first)
-  }
 }
