@@ -104,8 +104,8 @@ without passing through a module's unshared items, that module retains none of i
 - That an item is credited with *all* that it dominates, and that all that's unreachable is called
   so (rule 8). A tree that credited too little, or a graph with an extra edge, would satisfy the
   proofs.
-- That those are the only paths left once a module's symbols are gone (rule 7). A test takes each
-  module out of generated images, and checks that at least what it retains goes out of use.
+- That removing a module leaves only the paths that avoid its unshared items (rule 7). A test takes
+  each module out of generated images, and checks that at least what it retains goes out of use.
 - Printing: the text of each figure, name, alias count and "(unreachable)" mark, the reason that's
   given for a refusal, the order of rows that tie, and that the map's lines come out once each and
   in order.
