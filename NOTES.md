@@ -1,12 +1,7 @@
 # Notes
 
 ## Open questions about the spec
-- **Does a label still keep anything once its item's module is gone?** Rule 7 takes it that a
-  reference to a label goes with the one item that it keeps, as a direct reference would. Say that
-  b.c's `inner` is the first 5 of the 10 bytes of a.c's `outer`, and `main` refers only to a label at
-  their start. The label keeps `outer`, which isn't shared, so a.c retains all 10. If the label was
-  meant for `inner`, removing a.c frees just 5. The alternative is to count such a reference for the
-  other module's symbol too, which would lower a.c's figure.
+None.
 
 ## Rules that must always hold
 1. The sizes add up exactly to the file's length, and no byte is counted twice.
@@ -22,6 +17,13 @@
    symbols are gone.
 8. An item's row in the report's ranking is marked unreachable exactly when no entry point leads to
    it.
+9. A reference to a label goes with the one item that it keeps. Once that item is gone the reference
+   is too, and the label never passes to another item.
+10. `cut` calls a byte freed exactly when it's reachable today and isn't needed after the cuts. Its
+    five rows add up to the flash's size.
+11. Cutting a module frees at least what the report says it retains.
+12. `cut` takes a second or so on half a million symbols, however they overlap, even with 10,000
+    names and modules given.
 
 ## Other rules that a user would notice
 - An image is as FORMAT.md defines it. The linker lists every reference, so no code is decoded.
@@ -47,3 +49,12 @@
 - An image that changes while it's being read is read again, so the output is of bytes that the file
   had all at once. After ten tries the command exits with 2. If a writer has paused halfway, the
   file is taken as it stands.
+- `cut` matches a name byte for byte, as the image has it and not as it's shown. A NAME with a colon
+  picks both the symbols that have just that name and those whose module and name make it up.
+- A module with no symbols can be cut, and that frees nothing. A module's name alone isn't a NAME.
+- `cut` gives each name or module that matches nothing once, on a line of its own. A damaged image
+  is refused first, with 1.
+- A picked label counts as a symbol that's cut, and references to it are dropped. It isn't one of
+  its item's symbols, so it doesn't put that item under "Cut, but still needed".
+- "To remove" counts each record, so an entry point that's listed twice counts twice. Its ties go to
+  `entry point`, then by the maker's address, longest first, and then by the symbol table's order.
