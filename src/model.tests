@@ -94,6 +94,22 @@ pub fn lost_with(edges: [(Int, Int)], root: Int, removed: Int) -> Set<Int> {
   reached(edges, root).difference(reached(edges, root, removed))
 }
 
+// Whether a NAME on cut's command line picks a symbol.
+pub fn is_named(decoded: Image, symbol: Symbol, name: [u8]) -> Bool {
+  name == symbol.name or name == concat([decoded.modules[symbol.module], ":", symbol.name])
+}
+
+// Returns the numbers of the symbols that some names and modules pick.
+pub fn picked(decoded: Image, names: [List<u8>], modules: [List<u8>]) -> Set<Int> {
+  var found = Set<Int>()
+  for number, symbol in decoded.symbols {
+    if names.any(name => is_named(decoded, symbol, name)) { found.add(number) }
+    if modules.any(name => name == decoded.modules[symbol.module]) { found.add(number) }
+  }
+
+  found
+}
+
 // Returns the addresses that are in use once a module's symbols are gone, or with none gone. A
 // reference goes when its own bytes do, or when no symbol is left of the item that it kept.
 pub fn bytes_in_use(decoded: Image, removed: Int?) -> Set<Int> {

@@ -80,6 +80,9 @@ pub fn Reader.all_names(self) -> Excerpt {
   @source.whole(@header.extent(:names).start, @header.extent(:names).end)
 }
 
+// Returns the names in one piece, so that each can be compared where it is.
+pub fn Reader.name_bytes(self) -> List<u8> { @records(:names, 0, @header.count(:names)) }
+
 pub fn Reader.some_names(self, names: [Name]) -> Excerpt {
   extent = @header.extent(:names)
   @source.excerpt(extent.start, extent.end, names.map(name => (Size(name.start), Size(name.size))))
