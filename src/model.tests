@@ -1,7 +1,7 @@
 // Slow and obvious versions of the rules in README.md, which look at one byte at a time. They call
 // none of the code that they check. An item is known here by the number of its first symbol.
 
-import ./plain/image { Image, Symbol }
+import ./plain/image { Image, Reference, Symbol }
 
 // Returns the items that cover an address, from the outermost to the one that owns it.
 pub fn pile_at(symbols: [Symbol], address: Int) -> List<Int> {
@@ -128,6 +128,52 @@ pub fn bytes_in_use(decoded: Image, removed: Int?) -> Set<Int> {
   live = reached(edges, outside)
   addresses = List.filled_by(decoded.flash.size, address => address)
   Set.of(addresses.filter(address => pile_at(left, address).any(item => live.has(item))))
+}
+
+// An image without some of its symbols, as `cut` pictures it. A picked symbol is made a label, so
+// that the others keep their numbers.
+pub data Remains { today: Image, picked: Set<Int>, symbols: List<Symbol> }
+
+pub fn Remains.new(take today: Image, take picked: Set<Int>) -> Remains {
+  symbols = List.filled_by(today.symbols.size, number => {
+    if picked.has(number) { Symbol { ..today.symbols[number], size: 0 } } else { today.symbols[number] }
+  })
+
+  Remains { today, picked, symbols }
+}
+
+// Returns the maker of each entry point and of each reference that stays, and the symbol it names.
+pub fn Remains.references(self) -> List<(Int, Int)> {
+  var found = @today.entry_points.map(entry => (outside, Int(entry)))
+  for Reference { site, target } in @today.references {
+    if owner_at(@today.symbols, site) is none { found.push((outside, target)) }
+    if owner_at(@symbols, site) is some(maker) { found.push((maker, target)) }
+  }
+
+  found
+}
+
+pub fn Remains.is_dropped(self, symbol: Int) -> Bool {
+  @picked.has(symbol)
+    or (item_of(@today.symbols, symbol) is not none
+      and item_left(@today.symbols, symbol, @symbols) is none)
+}
+
+pub fn Remains.live_items(self) -> Set<Int> {
+  var edges = containments(@symbols, @today.flash.size).keys()
+  for (maker, symbol) in @references() {
+    if @is_dropped(symbol) { continue }
+    if item_left(@today.symbols, symbol, @symbols) is some(item) { edges.push((maker, item)) }
+  }
+
+  reached(edges, outside)
+}
+
+// Returns the addresses that a reachable item covers.
+pub fn Remains.needed(self) -> Set<Int> {
+  live = @live_items()
+  addresses = List.filled_by(@today.flash.size, address => address)
+  Set.of(addresses.filter(address => pile_at(@symbols, address).any(item => live.has(item))))
 }
 
 // Returns the first symbol that's left of the item that a reference to some symbol reaches.
