@@ -1,9 +1,9 @@
 // The names of some items and modules. A ranking shows few, so only theirs are read from the file.
 
 import ./image { Name, Symbol }
-import ./profile { Profile }
 import ./reader { Reader }
 import ./source { Excerpt }
+import ./untangle { Untangled }
 import ./wording
 
 pub type Labels {
@@ -13,17 +13,23 @@ pub type Labels {
   names: Excerpt,
 }
 
-pub fn Labels.read(reader: Reader, profile: Profile, items: [u32], modules: [u32]) -> Labels {
-  symbols = reader.symbols_numbered(items.map(item => profile.untangled.items[item].symbol))
-  var wanted = modules.map(module => profile.modules[module])
-  for symbol in symbols {
-    wanted.extend([symbol.name(), profile.modules[symbol.module]])
-  }
+// What's shown of an item: the number of the symbol that names it, and how many aliases it has.
+pub data Named { symbol: u32, alias_count: Size = 0 }
+
+pub fn Named.item(untangled: Untangled, item: u32) -> Named {
+  Named { symbol: untangled.items[item].symbol, alias_count: untangled.alias_count(item) }
+}
+
+// `module_names` has every module's. `modules` are those that are wanted apart from the items' own.
+pub fn Labels.read(reader: Reader, module_names: [Name], items: [Named], modules: [u32]) -> Labels {
+  symbols = reader.symbols_numbered(items.map(item => item.symbol))
+  var wanted = modules.map(module => module_names[module])
+  for symbol in symbols { wanted.extend([symbol.name(), module_names[symbol.module]]) }
 
   Labels {
     symbols,
-    alias_counts: items.map(item => profile.untangled.alias_count(item)),
-    modules: profile.modules,
+    alias_counts: items.map(item => item.alias_count),
+    modules: module_names,
     names: reader.some_names(wanted),
   }
 }

@@ -136,7 +136,11 @@ pub data Remains { today: Image, picked: Set<Int>, symbols: List<Symbol> }
 
 pub fn Remains.new(take today: Image, take picked: Set<Int>) -> Remains {
   symbols = List.filled_by(today.symbols.size, number => {
-    if picked.has(number) { Symbol { ..today.symbols[number], size: 0 } } else { today.symbols[number] }
+    if picked.has(number) {
+      Symbol { ..today.symbols[number], size: 0 }
+    } else {
+      today.symbols[number]
+    }
   })
 
   Remains { today, picked, symbols }

@@ -2,7 +2,7 @@
 
 import ./charges
 import ./image { Header }
-import ./labels { Labels }
+import ./labels { Labels, Named }
 import ./layout { Layout }
 import ./ledger { Category, Ledger, Span }
 import ./profile { Profile, Totals }
@@ -74,7 +74,8 @@ pub fn Report.read(reader: Reader, top: Int, order: Order) -> Report {
   module_totals = profile.module_totals(shared)
   modules = ranked(module_totals, order, top)
   spans = ledger.unexplained.map(span => row_of(span))
-  labels = Labels.read(reader, profile, numbers(items) + numbers(unreachable), numbers(modules))
+  named = (items.numbers() + unreachable.numbers()).map(item => Named.item(profile.untangled, item))
+  labels = Labels.read(reader, profile.modules, named, modules.numbers())
   Report {
     header: reader.header,
     ledger,
@@ -89,26 +90,20 @@ pub fn Report.read(reader: Reader, top: Int, order: Order) -> Report {
 
 fn row_of(span: Span) -> Totals { Totals { number: span.start, size: span.size() } }
 
-fn numbers(ranking: Ranking) -> List<u32> { ranking.rows.map(row => u32(row.number)) }
-
 pub fn Report.write<E>(self, print: fn(Str) fails E) fails E {
   sizes = SizeColumn.new(@header.file_size)
   @write_summary(sizes, print)
   @write_items(sizes, print)
   @write_modules(sizes, print)
-  write_list(
-    "Unreachable",
-    "no entry point leads to",
-    @unreachable,
+  @unreachable.write(
     sizes,
+    total => "Unreachable: {total.with_noun("byte")} that no entry point leads to.",
     i => @labels.item_with_kind(@items.rows.size + i),
     print,
   )
-  write_list(
-    "Unexplained",
-    "nothing accounts for",
-    @unexplained,
+  @unexplained.write(
     sizes,
+    total => "Unexplained: {total.with_noun("byte")} that nothing accounts for.",
     i => place(@header, @unexplained.rows[i].number),
     print,
   )
@@ -164,24 +159,6 @@ fn Report.write_modules<E>(self, sizes: SizeColumn, print: fn(Str) fails E) fail
     size = sizes.cell(@modules.rest_size)
     unreachable = sizes.cell(@modules.rest_unreachable)
     print("{size}  {sizes.blank()}            {unreachable}  {wording.more(@modules.rest_count)}")
-  }
-}
-
-// Writes a ranking's sizes, each with the label for its position.
-fn write_list<E>(
-  title: Str,
-  reason: Str,
-  ranking: Ranking,
-  sizes: SizeColumn,
-  label: fn(Int) -> Text,
-  print: fn(Str) fails E,
-) fails E {
-  if ranking.rows.is_empty() { return }
-  total = ranking.rows.sum(row => row.size) + ranking.rest_size
-  print("\n{title}: {total.with_noun("byte")} that {reason}.")
-  for i, row in ranking.rows { print("{sizes.cell(row.size)}  {label(i)}") }
-  if ranking.rest_count > 0 {
-    print("{sizes.cell(ranking.rest_size)}  {wording.more(ranking.rest_count)}")
   }
 }
 

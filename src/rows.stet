@@ -1,9 +1,9 @@
-// The report's rankings. One that's cut short keeps the totals of the rest, so its sizes still add
-// up.
+// Rankings of rows. One that's cut short keeps the totals of the rest, so its sizes still add up.
 
 import ./profile { Profile, Totals }
 import ./ranking { Rank, accounts_for, is_ranking, number_of, rank }
 import ./retention { Tally, size_if }
+import ./wording { SizeColumn }
 
 pub type Order = retained | size
 
@@ -19,6 +19,24 @@ pub type Ranking {
   claim @rest_unreachable == @rest.sum(row => row.unreachable)
 
 pub spec fn Ranking.total(self) -> Int { @rows.sum(row => row.size) + @rest_size }
+
+pub fn Ranking.numbers(self) -> List<u32> { @rows.map(row => u32(row.number)) }
+
+// Writes the heading for its total, and then its sizes, each with the label for its position.
+pub fn Ranking.write<E>(
+  self,
+  sizes: SizeColumn,
+  heading: fn(Int) -> Text,
+  label: fn(Int) -> Text,
+  print: fn(Str) fails E,
+) fails E {
+  if @rows.is_empty() { return }
+  print("\n{heading(@rows.sum(row => row.size) + @rest_size)}")
+  for i, row in @rows { print("{sizes.cell(row.size)}  {label(i)}") }
+  if @rest_count > 0 {
+    print("{sizes.cell(@rest_size)}  {wording.more(@rest_count)}")
+  }
+}
 
 spec fn key(row: Totals, order: Order) -> Int {
   if order is :retained { row.retained } else { row.size }

@@ -1,6 +1,6 @@
 // The tree command, which draws the dominator tree with the largest branches first.
 
-import ./labels { Labels }
+import ./labels { Labels, Named }
 import ./layout { Layout }
 import ./profile { Profile }
 import ./ranking { number_of, rank }
@@ -59,7 +59,8 @@ pub fn Drawing.read(reader: Reader, top: Int, max_depth: Int) -> Drawing {
     }
   }
 
-  labels = Labels.read(reader, profile, items, [])
+  named = items.map(item => Named.item(profile.untangled, item))
+  labels = Labels.read(reader, profile.modules, named, [])
   Drawing { file_size: reader.header.file_size, profile, max_depth, lines, labels }
 }
 
