@@ -36,6 +36,13 @@ pub fn charge(reader: Reader, layout: Layout) -> Ledger fails io.Error {
   charge_file(reader.header, layout, join_windows(reader.header, layout, parts))
 }
 
+// The same for just the flash.
+pub fn charge_flash(reader: Reader, layout: Layout) -> Ledger fails io.Error {
+  require layout.flash_size == reader.header.count(:flash)
+
+  join_windows(reader.header, layout, charge_windows(reader, layout))
+}
+
 // Adds all that's outside the flash.
 fn charge_file(header: Header, layout: Layout, flash: Ledger) -> Ledger {
   proved require covers_addresses(header, layout.symbols, flash, 0, header.count(:flash))

@@ -56,6 +56,16 @@ pub fn Program.without(self, is_picked: [Bool]) -> Layout {
   Layout.of(left, @layout.flash_size, @layout.window_bits)
 }
 
+// Returns whether each item has a picked symbol. A label isn't one of its item's symbols.
+pub fn Program.items_with(self, is_picked: [Bool]) -> List<Bool> {
+  var found = List.filled(@untangled.items.size, false)
+  for position, symbol in @layout.symbols {
+    if is_picked[position] and symbol.size > 0 { found[@item_of_symbol[symbol.number]] = true }
+  }
+
+  found
+}
+
 // What's in use when only some symbols are left.
 pub type Usage {
   pub readonly bytes: List<u32>,  // For each item, how many of those that it owns today.

@@ -1,0 +1,77 @@
+// What `cut` prints, worked out from the model a byte at a time. It calls none of the program.
+
+import ./model { Remains }
+import ./plain/image { Image, Symbol }
+import ./plain/wording { SizeColumn }
+
+pub fn output(remains: Remains, top: Int) -> Text {
+  today = remains.today
+  (reachable, needed) = (model.bytes_in_use(today, none), remains.needed())
+  freed = reachable.difference(needed)
+  addresses = List.filled_by(today.flash.size, address => address)
+  gaps = addresses.filter(address => model.owner_at(today.symbols, address) is none)
+  padding = gaps.count(address => model.is_padding(today, address))
+
+  sizes = SizeColumn.new(today.file_size)
+  var text =
+    "Cutting {remains.picked.size.with_noun("symbol")} frees {freed.size.with_noun("byte")}.\n"
+  text.add("{sizes.heading("size")}  of flash\n")
+  for (title, size) in [
+    ("freed", freed.size),
+    ("still needed", needed.size),
+    (
+      "unreachable already",
+      addresses.count(address => not (gaps.has(address) or reachable.has(address))),
+    ),
+    ("padding", padding),
+    ("unexplained", gaps.size - padding),
+  ] {
+    text.add("{sizes.cell(size)}    {wording.share(size, today.flash.size)}  {title}\n")
+  }
+
+  kept = needed.keys().filter(address => {
+    owner = model.owner_at(today.symbols, address) else panic("a needed byte has an owner")
+    remains.picked.any(number => are_alike(today.symbols[number], today.symbols[owner]))
+  })
+
+  text.add(list("Freed", "byte", by_owner(today, freed.keys()), top, sizes))
+  text.add(list("Cut, but still needed", "byte", by_owner(today, kept), top, sizes))
+  text
+}
+
+// Returns the label of the owner of each address, and how many it owns, in order of the owners.
+fn by_owner(today: Image, addresses: [Int]) -> List<(Text, Int)> {
+  var counts = Map<Int, Int>()
+  for owner in addresses.filter_map(address => model.owner_at(today.symbols, address)) {
+    counts.increment(owner)
+  }
+
+  counts.keys().sorted_by(item => place_of(today.symbols[item])).map(item => {
+    kind = today.symbols[item].kind.name.pad_end(8)
+    ("{kind}  {label(today, today.symbols[item], today.symbols)}", counts.get(item) else 0)
+  })
+}
+
+// By address, and then longest first.
+fn place_of(item: Symbol) -> (Int, Int) { (item.address, -Int(item.size)) }
+
+fn are_alike(a: Symbol, b: Symbol) -> Bool { a.address == b.address and a.size == b.size }
+
+// `symbols` has the symbol itself, and any that count as its aliases.
+fn label(today: Image, symbol: Symbol, symbols: [Symbol]) -> Text {
+  count = symbols.count(other => are_alike(other, symbol)) - 1
+  aliases = if count == 0 { "" } else { " +{count.with_noun("alias", "aliases")}" }
+  "{wording.name(symbol.name)}{aliases}  [{wording.name(today.modules[symbol.module])}]"
+}
+
+fn list(title: Str, noun: Str, rows: [(Text, Int)], top: Int, sizes: SizeColumn) -> Text {
+  if rows.is_empty() { return "" }
+  var text = "\n{title}: {rows.sum(row => row.1).with_noun(noun)}.\n"
+  ranked = rows.sorted_by(row => -row.1)
+  for (name, size) in ranked.first_items(top) { text.add("{sizes.cell(size)}  {name}\n") }
+  if rows.size > top {
+    text.add("{sizes.cell(ranked[top..].sum(row => row.1))}  {wording.more(rows.size - top)}\n")
+  }
+
+  text
+}

@@ -1,0 +1,104 @@
+// The cut command, which shows what would be freed if some symbols were gone.
+
+import parallel
+import ./charges
+import ./image { Header }
+import ./labels { Labels, Named }
+import ./ledger { Category }
+import ./picking { Request }
+import ./profile { Totals }
+import ./reader { Reader }
+import ./rows { Ranking, ranked }
+import ./usage { Program, Usage }
+import ./wording { SizeColumn }
+
+// How the flash divides up.
+data Summary { freed: Int, needed: Int, unreachable: Int, padding: Int, unexplained: Int }
+
+pub type Cut {
+  header: Header,
+  symbol_count: Size,  // How many are picked.
+  summary: Summary,
+  freed: Ranking,
+  kept: Ranking,   // What's cut, but still needed.
+  labels: Labels,  // For the rows of `freed`, and then those of `kept`.
+}
+
+pub fn Cut.read(reader: Reader, request: Request, top: Int) -> Cut {
+  require top > 0
+
+  // All the tables are read first, so that a damaged image is refused whatever was asked.
+  modules = reader.modules()
+  program = Program.read(reader)
+  is_picked = picking.pick(request, program.layout.symbols, modules, reader.name_bytes())
+  flash = charges.charge_flash(reader, program.layout)
+  (today, after) = parallel.both_complete(
+    () => Usage.new(program, program.layout),
+    () => Usage.new(program, program.without(is_picked)),
+  )
+
+  is_cut = program.items_with(is_picked)
+  freed_bytes = List.filled_by(is_cut.size, item => today.bytes[item] - after.bytes[item])
+  kept_bytes = List.filled_by(is_cut.size, item => if is_cut[item] { after.bytes[item] } else { 0 })
+  (freed, kept) = (largest(freed_bytes, top), largest(kept_bytes, top))
+  named = (freed.numbers() + kept.numbers()).map(item => Named.item(program.untangled, item))
+  Cut {
+    header: reader.header,
+    symbol_count: is_picked.count(is_one => is_one),
+    summary: Summary {
+      freed: total_of(freed_bytes),
+      needed: total_of(after.bytes),
+      unreachable: program.untangled.items.sum(item => Int(item.size)) - total_of(today.bytes),
+      padding: flash.totals[Int(Category.padding)],
+      unexplained: flash.totals[Int(Category.unexplained)],
+    },
+    freed,
+    kept,
+    labels: Labels.read(reader, modules, named, []),
+  }
+}
+
+fn total_of(sizes: [u32]) -> Int { sizes.sum(size => Int(size)) }
+
+// Ranks the sizes that aren't 0. Each row's number is its index.
+fn largest(sizes: [u32], top: Int) -> Ranking {
+  require top > 0
+
+  rows = List.filled_by(sizes.size, number => Totals { number, size: sizes[number] })
+  ranked(rows.filter(row => row.size > 0), :size, top)
+}
+
+pub fn Cut.write<E>(self, print: fn(Str) fails E) fails E {
+  sizes = SizeColumn.new(@header.file_size)
+  @write_summary(sizes, print)
+  @freed.write(
+    sizes,
+    total => "Freed: {total.with_noun("byte")}.",
+    i => @labels.item_with_kind(i),
+    print,
+  )
+  @kept.write(
+    sizes,
+    total => "Cut, but still needed: {total.with_noun("byte")}.",
+    i => @labels.item_with_kind(@freed.rows.size + i),
+    print,
+  )
+}
+
+fn Summary.rows(self) -> [(Str, Int); 5] {
+  [
+    ("freed", @freed),
+    ("still needed", @needed),
+    ("unreachable already", @unreachable),
+    ("padding", @padding),
+    ("unexplained", @unexplained),
+  ]
+}
+
+fn Cut.write_summary<E>(self, sizes: SizeColumn, print: fn(Str) fails E) fails E {
+  print("Cutting {@symbol_count.with_noun("symbol")} frees {@summary.freed.with_noun("byte")}.")
+  print("{sizes.heading("size")}  of flash")
+  for (title, size) in @summary.rows() {
+    print("{sizes.cell(size)}    {wording.share(size, @header.count(:flash))}  {title}")
+  }
+}

@@ -1,0 +1,72 @@
+import io
+import random
+import ./cut_model
+import ./layout { Layout }
+import ./model { Remains }
+import ./plain/image as plain_image
+import ./profile { Profile }
+import ./report_view
+import ./sharing
+import ./tangles
+
+fn cut_text(file: [u8], request: Request, top: Int) -> Text {
+  var text = ""
+  Cut.read(tangles.open(file), request, top).write(line => text.add("{line}\n"))
+  text
+}
+
+// A tangle has more overlaps, and a program has more aliases and labels.
+fn any_image(seed: Int, is_tangle: Bool) -> List<u8> {
+  if is_tangle { tangles.tangle(seed) } else { tangles.program(seed, 12) }
+}
+
+fn any_request(decoded: plain_image.Image, seed: Int) -> Request {
+  var rng = random.new(seed)
+  Request {
+    names: decoded.symbols.filter(_ => rng.chance(0.2)).map(symbol => copy symbol.name),
+    modules: decoded.modules.filter(_ => rng.chance(0.1)).map(name => copy name),
+  }
+}
+
+type Top = Int where 1 <= it <= 8
+
+test "it prints what the model does" (seed: Int, is_tangle: Bool, cuts: Int, top: Top) {
+  file = tangles.rearranged(any_image(seed, is_tangle), seed)
+  decoded = plain_image.decode(file)
+  request = any_request(decoded, cuts)
+  remains = Remains.new(decoded, model.picked(decoded, request.names, request.modules))
+  expect cut_text(file, request, top) == cut_model.output(remains, top)
+}
+
+test "cutting a module frees at least what the report says it retains" (
+  seed: Int,
+  is_tangle: Bool,
+) {
+  file = any_image(seed, is_tangle)
+  (reader, names) = (tangles.open(file), plain_image.decode(file).modules)
+  layout = Layout.read(reader)
+  shared = sharing.shared_items(layout)
+  for row in Profile.read(reader, reader.modules(), layout).module_totals(shared) {
+    request = Request { modules: [copy names[row.number]] }
+    expect Cut.read(reader, request, 1).summary.freed >= row.retained
+  }
+}
+
+// Returns why an image is refused, or else none.
+fn refusal(read: fn() fails image.Damaged | io.Error) -> image.Damaged? {
+  read() catch image.Damaged(damage) { return damage }
+  none
+}
+
+test "a damaged image is refused as the report refuses it, whatever is asked" (
+  seed: Int,
+  damage: [(u16, u8); 3],
+  is_matched: Bool,
+) {
+  var file = tangles.tangle(seed)
+  for (position, byte) in damage { file[Int(position) % file.size] = byte }
+  request = Request { names: [copy (if is_matched { "s0" } else { "other" }).bytes] }
+  expect refusal(() => {
+    _ = cut_text(file, request, 3) catch picking.Unmatched(_) { "" }
+  }) == refusal(() => { _ = report_view.Report.read(tangles.open(file), 3, :size) })
+}
