@@ -36,7 +36,29 @@ pub fn output(remains: Remains, top: Int) -> Text {
 
   text.add(list("Freed", "byte", by_owner(today, freed.keys()), top, sizes))
   text.add(list("Cut, but still needed", "byte", by_owner(today, kept), top, sizes))
+  text.add(list("To remove", "reference", removals(remains), top, sizes))
   text
+}
+
+// Returns the label of each maker and symbol, and how many of their references have to go.
+fn removals(remains: Remains) -> List<(Text, Int)> {
+  (today, live) = (remains.today, remains.live_items())
+  dropped =
+    remains.references().filter(((maker, symbol)) => live.has(maker) and remains.is_dropped(symbol))
+  pairs = Set.of(dropped).keys().sorted_by(((maker, symbol)) => {
+    (if maker == model.outside { (-1, 0) } else { place_of(today.symbols[maker]) }, symbol)
+  })
+
+  pairs.map(((maker, symbol)) => {
+    from = if maker == model.outside {
+      "entry point"
+    } else {
+      label(today, today.symbols[maker], remains.symbols)
+    }
+
+    to = label(today, today.symbols[symbol], [today.symbols[symbol]])
+    ("{from} -> {to}", dropped.count(pair => pair == (maker, symbol)))
+  })
 }
 
 // Returns the label of the owner of each address, and how many it owns, in order of the owners.

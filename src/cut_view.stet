@@ -2,7 +2,7 @@
 
 import parallel
 import ./charges
-import ./image { Header }
+import ./image { Header, Name }
 import ./labels { Labels, Named }
 import ./ledger { Category }
 import ./picking { Request }
@@ -22,6 +22,7 @@ pub type Cut {
   freed: Ranking,
   kept: Ranking,   // What's cut, but still needed.
   labels: Labels,  // For the rows of `freed`, and then those of `kept`.
+  to_remove: ToRemove,
 }
 
 pub fn Cut.read(reader: Reader, request: Request, top: Int) -> Cut {
@@ -55,6 +56,7 @@ pub fn Cut.read(reader: Reader, request: Request, top: Int) -> Cut {
     freed,
     kept,
     labels: Labels.read(reader, modules, named, []),
+    to_remove: ToRemove.read(reader, modules, program, after, top),
   }
 }
 
@@ -83,6 +85,12 @@ pub fn Cut.write<E>(self, print: fn(Str) fails E) fails E {
     i => @labels.item_with_kind(@freed.rows.size + i),
     print,
   )
+  @to_remove.ranking.write(
+    sizes,
+    total => "To remove: {total.with_noun("reference")}.",
+    i => @to_remove.label(i),
+    print,
+  )
 }
 
 fn Summary.rows(self) -> [(Str, Int); 5] {
@@ -101,4 +109,39 @@ fn Cut.write_summary<E>(self, sizes: SizeColumn, print: fn(Str) fails E) fails E
   for (title, size) in @summary.rows() {
     print("{sizes.cell(size)}    {wording.share(size, @header.count(:flash))}  {title}")
   }
+}
+
+// The references and the entry points that have to be removed.
+type ToRemove {
+  ranking: Ranking,
+  labels: Labels,
+  places: List<(Size?, Size)>,  // For each row, where `labels` has its maker and its symbol.
+}
+
+fn ToRemove.read(
+  reader: Reader,
+  modules: [Name],
+  program: Program,
+  after: Usage,
+  top: Int,
+) -> ToRemove {
+  require top > 0
+
+  removals = after.removals(program)
+  ranking = largest(removals.map(removal => removal.count), top)
+  var named = List<Named>(), places = List<(Size?, Size)>()
+  for row in ranking.rows {
+    (removal, place) = (removals[row.number], named.size)
+    named.push(Named { symbol: removal.symbol })
+    if removal.maker is some(item) { named.push(after.named(item)) }
+    places.push((removal.maker.map(_ => place + 1), place))
+  }
+
+  ToRemove { ranking, labels: Labels.read(reader, modules, named, []), places }
+}
+
+fn ToRemove.label(self, row: Int) -> Text {
+  (maker, symbol) = @places[row]
+  from = if maker is some(item) { @labels.item(item) } else { "entry point" }
+  "{from} -> {@labels.item(symbol)}"
 }

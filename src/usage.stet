@@ -5,6 +5,7 @@
 // entry points, and `nobody`, which no edge leads to.
 
 import ./image { Symbol }
+import ./labels { Named }
 import ./layout { Layout }
 import ./owners { Owners }
 import ./reach { Edges }
@@ -69,6 +70,11 @@ pub fn Program.items_with(self, is_picked: [Bool]) -> List<Bool> {
 // What's in use when only some symbols are left.
 pub type Usage {
   pub readonly bytes: List<u32>,  // For each item, how many of those that it owns today.
+  is_live: List<Bool>,            // For each node.
+  makers: List<u32>,              // For each of the program's targets.
+  is_dropped: List<Bool>,         // For each symbol, whether a reference to it is.
+  untangled: Untangled,           // The items that are left, which it numbers afresh.
+  originals: List<u32>,           // Today's number for each of those.
 }
 
 pub fn Usage.new(program: Program, left: Layout) -> Usage {
@@ -89,11 +95,38 @@ pub fn Usage.new(program: Program, left: Layout) -> Usage {
   }
 
   is_live = reach.from_root(edges, Int(program.nobody()) + 1, program.root())
-  Usage { bytes: bytes_in_use(program, is_live) }
+  Usage { bytes: bytes_in_use(program, is_live), is_live, makers, is_dropped, untangled, originals }
 }
 
-// Returns the node that makes each reference, and then the root for each entry point. `originals`
-// has today's number for each item that's left.
+// Some dropped references to one symbol. `maker` is an item, or none for the entry points.
+pub data Removal { maker: u32?, symbol: u32, count: u32 }
+
+// Returns the dropped references that are still made, in order of maker and then of symbol.
+pub fn Usage.removals(self, program: Program) -> List<Removal> {
+  // A key's high half is 0 for the root, or else one more than the item's number.
+  var keys = List<Int>()
+  for i, symbol in program.targets {
+    maker = @makers[i]
+    if @is_dropped[symbol] and @is_live[maker] {
+      high = if maker == program.root() { 0 } else { Int(maker) + 1 }
+      keys.push((high << 32) + symbol)
+    }
+  }
+
+  keys.sort_by_int(key => key)
+  keys.chunks_by(key => key).map(same => Removal {
+    maker: u32.of((same[0] >> 32) - 1),
+    symbol: u32.wrap(same[0]),
+    count: u32(same.size),
+  })
+}
+
+// Names an item that isn't gone by its remaining symbols.
+pub fn Usage.named(self, item: u32) -> Named {
+  Named.item(@untangled, u32(@originals.partition_point(original => original < item)))
+}
+
+// Returns the node that makes each reference, and then the root for each entry point.
 fn makers_of(program: Program, left: Layout, originals: [u32]) -> List<u32> {
   owners = Owners.new(left).of_sites(program.references, u32(originals.size))
   List.filled_by(program.targets.size, i => {
