@@ -1,6 +1,8 @@
 // These tests run the real main on a simulated machine.
-import server/scenarios { CommandResult, read_file_bytes, run_command }
+import server/scenarios { CommandResult, read_file_bytes, run_command, write_file }
+import ./image { Kind, Reference }
 import ./layout { Layout }
+import ./linker { Definition, Linker, Placed }
 import ./profile { Profile }
 import ./tangles
 
@@ -192,4 +194,304 @@ test "an image with a damaged byte is refused or profiled" (seed: Int, position:
   items = List.filled_by(profile.untangled.items.size, number => profile.item(number))
   expect profile.retained[profile.root()] + items.sum(row => row.unreachable)
     == items.sum(row => row.size)
+}
+
+// A symbol's module, kind, name, address and size.
+type Row = (Str, Kind, Str, Size, Size)
+
+// A reference is a site and a symbol's number.
+fn image_of(
+  flash_size: Size,
+  symbols: [Row],
+  references: [(u32, u32)],
+  entry_points: [Size],
+) -> List<u8> {
+  var linker = Linker.new(), modules = Map<Text, u32>(), placed = List<Placed>()
+  linker.flash.grow_to(flash_size, 0)
+  for (file, kind, name, address, size) in symbols {
+    module = modules.get_or_insert_by(file, () => linker.add_module(file))
+    placed.push(linker.define(Definition { name, kind, module }, address, size))
+  }
+
+  for (site, target) in references { linker.add_reference(Reference { site, target }) }
+  for number in entry_points { linker.add_entry_point(placed[number]) }
+  linker.finish()
+}
+
+fn expect_cut(file: [u8], arguments: Str, expected: Str) {
+  scenarios.run(main, autostart: false, () => {
+    write_file("fw.wren", file)
+    expect run_command("cut fw.wren {arguments}") == CommandResult { stdout: "{expected}\n" }
+    expect read_file_bytes("fw.wren") == file
+  })
+}
+
+test "cut frees what two functions keep between them" with scenarios {
+  file = image_of(
+    120,
+    [
+      ("main.c", :function, "main", 0, 20),
+      ("log.c", :function, "log_info", 20, 8),
+      ("log.c", :function, "log_error", 28, 8),
+      ("main.c", :function, "printf", 36, 60),
+      ("log.c", :function, "log_trace", 96, 14),
+    ],
+    [(2, 1), (6, 2), (10, 2), (22, 3), (30, 3), (98, 3)],
+    [0],
+  )
+
+  expected = """
+    Cutting 3 symbols frees 76 bytes.
+           size  of flash
+             76     63.3%  freed
+             20     16.7%  still needed
+             14     11.7%  unreachable already
+              0      0.0%  padding
+             10      8.3%  unexplained
+
+    Freed: 76 bytes.
+             60  function  printf  [main.c]
+              8  function  log_info  [log.c]
+              8  function  log_error  [log.c]
+
+    To remove: 3 references.
+              2  main  [main.c] -> log_error  [log.c]
+              1  main  [main.c] -> log_info  [log.c]
+    """
+
+  expect_cut(file, "log_info -m log.c", expected)
+}
+
+// Two modules' functions are folded into one, and so are the ends of their strings.
+fn folded() -> List<u8> {
+  image_of(
+    100,
+    [
+      ("main.c", :function, "main", 0, 10),
+      ("a.c", :function, "f", 10, 20),
+      ("b.c", :function, "g", 10, 20),
+      ("b.c", :table, "table", 30, 40),
+      ("a.c", :constant, "warning", 70, 30),
+      ("b.c", :constant, "tail", 88, 12),
+    ],
+    [(2, 2), (4, 4), (6, 5), (12, 3)],
+    [0],
+  )
+}
+
+test "cut keeps an item whose alias is left, and the tail of a string" with scenarios {
+  expected = """
+    Cutting 2 symbols frees 18 bytes.
+           size  of flash
+             18     18.0%  freed
+             82     82.0%  still needed
+              0      0.0%  unreachable already
+              0      0.0%  padding
+              0      0.0%  unexplained
+
+    Freed: 18 bytes.
+             18  constant  warning  [a.c]
+
+    Cut, but still needed: 20 bytes.
+             20  function  f +1 alias  [a.c]
+
+    To remove: 1 reference.
+              1  main  [main.c] -> warning  [a.c]
+    """
+
+  expect_cut(folded(), "f warning", expected)
+}
+
+test "cut drops a reference to a picked alias, though its item is left" with scenarios {
+  expected = """
+    Cutting 3 symbols frees 60 bytes.
+           size  of flash
+             60     60.0%  freed
+             40     40.0%  still needed
+              0      0.0%  unreachable already
+              0      0.0%  padding
+              0      0.0%  unexplained
+
+    Freed: 60 bytes.
+             40  table     table  [b.c]
+             20  function  f +1 alias  [a.c]
+
+    Cut, but still needed: 12 bytes.
+             12  constant  tail  [b.c]
+
+    To remove: 2 references.
+              1  main  [main.c] -> g  [b.c]
+              1  main  [main.c] -> tail  [b.c]
+    """
+
+  expect_cut(folded(), "-m b.c", expected)
+}
+
+test "cut passes a reference to the outer item, and drops one to a gone item's label"
+    with scenarios {
+  file = image_of(
+    90,
+    [
+      ("main.c", :function, "main", 0, 10),
+      ("a.c", :function, "outer", 10, 30),
+      ("a.c", :function, "inner", 30, 10),
+      ("a.c", :function, "helper", 40, 16),
+      ("a.c", :table, "curve", 56, 24),
+      ("main.c", :table, "curve_mid", 60, 0),
+    ],
+    [(2, 1), (4, 2), (6, 5), (32, 3), (84, 4)],
+    [0],
+  )
+
+  expected = """
+    Cutting 2 symbols frees 24 bytes.
+           size  of flash
+             24     26.7%  freed
+             56     62.2%  still needed
+              0      0.0%  unreachable already
+              0      0.0%  padding
+             10     11.1%  unexplained
+
+    Freed: 24 bytes.
+             24  table     curve  [a.c]
+
+    Cut, but still needed: 10 bytes.
+             10  function  inner  [a.c]
+
+    To remove: 3 references.
+              1  entry point -> curve  [a.c]
+              1  main  [main.c] -> inner  [a.c]
+              1  main  [main.c] -> curve_mid  [main.c]
+    """
+
+  expect_cut(file, "inner curve", expected)
+}
+
+fn three_inits() -> List<u8> {
+  image_of(
+    100,
+    [
+      ("main.c", :function, "main", 0, 10),
+      ("adc.c", :function, "init", 10, 20),
+      ("usb.c", :function, "init", 30, 20),
+      ("spi.c", :function, "init", 50, 20),
+      ("usb.c", :function, "usb_irq", 70, 30),
+    ],
+    [(2, 1), (4, 2), (6, 3)],
+    [0, 4],
+  )
+}
+
+test "cut takes a name with its module's, and totals the rest of each list" with scenarios {
+  expected = """
+    Cutting 3 symbols frees 70 bytes.
+           size  of flash
+             70     70.0%  freed
+             30     30.0%  still needed
+              0      0.0%  unreachable already
+              0      0.0%  padding
+              0      0.0%  unexplained
+
+    Freed: 70 bytes.
+             30  function  usb_irq  [usb.c]
+             20  function  init  [adc.c]
+             20  and 1 more
+
+    To remove: 3 references.
+              1  entry point -> usb_irq  [usb.c]
+              1  main  [main.c] -> init  [adc.c]
+              1  and 1 more
+    """
+
+  expect_cut(three_inits(), "adc.c:init --module usb.c -n 2", expected)
+}
+
+test "cut takes several names and modules of the sample" with scenarios {
+  expected = """
+    Cutting 9 symbols frees 10,829 bytes.
+           size  of flash
+         10,829     67.6%  freed
+          3,156     19.7%  still needed
+          1,702     10.6%  unreachable already
+             27      0.2%  padding
+            300      1.9%  unexplained
+
+    Freed: 10,829 bytes.
+          3,040  table     font  [screen.c]
+          2,406  function  format_float  [printf.c]
+          1,638  function  printf  [printf.c]
+            918  function  draw_screen  [screen.c]
+          2,827  and 8 more
+
+    Cut, but still needed: 66 bytes.
+             66  function  memcpy +1 alias  [runtime.c]
+
+    To remove: 2 references.
+              1  main  [main.c] -> draw_screen  [screen.c]
+              1  main  [main.c] -> log_status  [log.c]
+    """
+
+  expect_cut(
+    sample.thermostat(),
+    "format_float memcpy self_test -m screen.c -m log.c -n 4",
+    expected,
+  )
+}
+
+test "cut doesn't pass a label on to a shorter item at its address" with scenarios {
+  file = image_of(
+    20,
+    [
+      ("main.c", :function, "main", 0, 10),
+      ("a.c", :function, "outer", 10, 10),
+      ("b.c", :function, "inner", 10, 5),
+      ("b.c", :function, "start", 10, 0),
+    ],
+    [(2, 3)],
+    [0],
+  )
+
+  expected = """
+    Cutting 1 symbol frees 10 bytes.
+           size  of flash
+             10     50.0%  freed
+             10     50.0%  still needed
+              0      0.0%  unreachable already
+              0      0.0%  padding
+              0      0.0%  unexplained
+
+    Freed: 10 bytes.
+              5  function  outer  [a.c]
+              5  function  inner  [b.c]
+
+    To remove: 1 reference.
+              1  main  [main.c] -> start  [b.c]
+    """
+
+  expect_cut(file, "-m a.c", expected)
+}
+
+test "cut says what matches nothing, or that nothing was given" with scenarios {
+  with_tool(() => {
+    write_file("fw.wren", three_inits())
+    expect run_command("cut fw.wren init usb_isr")
+      == CommandResult { exit_code: 2, stderr: "wherebytes: no symbol is named \"usb_isr\"\n" }
+    expect run_command("cut fw.wren -m init usb.c -m init") == CommandResult {
+      exit_code: 2,
+      stderr: "wherebytes: no symbol is named \"usb.c\"\nwherebytes: no module is named \"init\"\n",
+    }
+
+    expect run_command("cut fw.wren") == CommandResult {
+      exit_code: 2,
+      stderr: "wherebytes: cut needs a NAME or a --module (see --help)\n",
+    }
+  })
+}
+
+test "cut's other failures are as in report" with scenarios {
+  with_tool(() => {
+    expect run_command("cut notes.txt main") == run_command("report notes.txt")
+    expect run_command("cut x main") == run_command("report x")
+    expect run_command("cut fw.wren main -n 0").exit_code == 2
+  })
 }
