@@ -13,6 +13,7 @@ import ./rows
 import ./sample
 import ./source
 import ./tree_view { Drawing }
+import ./wording
 
 // Shows where the bytes of a Wren image went.
 type Command =
@@ -98,8 +99,7 @@ fn print_lines(write: fn(fn(Str) fails io.Error) fails io.Error) {
 fn report_unmatched(request: Request) -> u8 {
   for (kind, names) in [("symbol", request.names), ("module", request.modules)] {
     for name in names {
-      shown = system.unquoted_line(system.decode_file_name(name))
-      Log.line("wherebytes: no {kind} is named \"{shown}\"")
+      Log.line("wherebytes: no {kind} is named {system.unquoted_line(wording.name(name))}")
     }
   }
 

@@ -475,12 +475,14 @@ test "cut says what matches nothing, or that nothing was given" with scenarios {
   with_tool(() => {
     write_file("fw.wren", three_inits())
     expect run_command("cut fw.wren init usb_isr")
-      == CommandResult { exit_code: 2, stderr: "wherebytes: no symbol is named \"usb_isr\"\n" }
+      == CommandResult { exit_code: 2, stderr: "wherebytes: no symbol is named usb_isr\n" }
     expect run_command("cut fw.wren -m init usb.c -m init") == CommandResult {
       exit_code: 2,
-      stderr: "wherebytes: no symbol is named \"usb.c\"\nwherebytes: no module is named \"init\"\n",
+      stderr: "wherebytes: no symbol is named usb.c\nwherebytes: no module is named init\n",
     }
 
+    expect run_command("cut fw.wren -m 'src\\a\u{1b}.c'").stderr
+      == "wherebytes: no module is named src\\a\u{fffd}.c\n"
     expect run_command("cut fw.wren") == CommandResult {
       exit_code: 2,
       stderr: "wherebytes: cut needs a NAME or a --module (see --help)\n",
