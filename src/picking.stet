@@ -62,23 +62,23 @@ fn without(names: [List<u8>], found: [u32?]) -> List<List<u8>> {
 // A range of some sorted names, which all begin with the same `skipped` bytes.
 data Scope { first: Size, end: Size, skipped: Size }
 
-// Returns the scope of the names that begin with a module's name and a colon.
+// Returns the scope of the names that begin with a module's name and a colon. A semicolon is the
+// byte after that.
 fn Scope.of_module(names: [List<u8>], module: [u8]) -> Scope {
-  Scope {
-    first: names.partition_point(name => split(name, module.size) < (module, ":".bytes)),
-    end: names.partition_point(name => split(name, module.size) <= (module, ":".bytes)),
-    skipped: module.size + 1,
-  }
-}
-
-// Returns a name's first `size` bytes and the one after those, as far as it has them.
-fn split(name: [u8], size: Size) -> ([u8], [u8]) {
-  start = name.first_items(size)
-  (start, name[start.size..].first_items(1))
+  first = names.partition_point(name => is_before(name, module, ":"))
+  count = names[first..].partition_point(name => is_before(name, module, ";"))
+  Scope { first, end: first + count, skipped: module.size + 1 }
 }
 
 // Returns the index of the name that goes on with just `rest`.
 fn Scope.find(self, names: [List<u8>], rest: [u8]) -> u32? {
-  index = @first + names[@first..@end].partition_point(name => name[@skipped..] < rest)
+  index = @first + names[@first..@end].partition_point(name => is_before(name[@skipped..], rest))
   if index < @end and names[index][@skipped..] == rest { u32(index) } else { none }
+}
+
+// Whether `name < start + ending`. This is several times as fast as that, on long names.
+fn is_before(name: [u8], start: [u8], ending: [u8] = []) -> Bool {
+  same = name.common_prefix(start).size
+  if same == start.size { return name[same..] < ending }
+  same == name.size or name[same] < start[same]
 }
