@@ -1,0 +1,92 @@
+#!/usr/bin/env python3
+"""Runs $PROGRAM's cut on half a million symbols, with 10,000 names and modules.
+
+The images are written here, straight from FORMAT.md, and each shape's answer is known in advance.
+"""
+import os
+import struct
+import subprocess
+import time
+
+COUNT = 500_000
+GIVEN = 10_000
+TIME_LIMIT = 30  # In seconds. A run takes about one, and a quadratic one would take many minutes.
+
+# Symbol i is s000123 or the like, and has a module of its own, m000123.
+OWN_NAMES = b"".join(b"s%06dm%06d" % (i, i) for i in range(COUNT))
+
+
+def write_image(ranges, references, text=OWN_NAMES, name=lambda i: (14 * i, 7), module=lambda i: (14 * i + 7, 7)):
+    """Symbol 0 is the entry point. A range is (address, size), and a reference is (site, target)."""
+    parts = [
+        bytes(max(address + size for address, size in ranges)),
+        b"".join(struct.pack("<IHBBIII", *name(i), 0, 0, i, *where) for i, where in enumerate(ranges)),
+        b"".join(struct.pack("<IH", *module(i)) for i in range(COUNT)),
+        b"".join(struct.pack("<II", *reference) for reference in references),
+        struct.pack("<I", 0),
+        text,
+    ]
+    header, offset = b"WREN" + struct.pack("<I", 1), 56
+    for part in parts:
+        header += struct.pack("<II", offset, len(part))
+        offset += len(part)
+    with open("large.wren", "wb") as file:
+        file.write(header + b"".join(parts))
+
+
+def picking(numbers):
+    """Picks some symbols, in each of the three ways in turn."""
+    ways = [["s{0:06}"], ["m{0:06}:s{0:06}"], ["-m", "m{0:06}"]]
+    return [word.format(i) for i in numbers for word in ways[i % 3]]
+
+
+def check(shape, arguments, symbols, freed, needed, kept=0, to_remove=0):
+    start = time.monotonic()
+    command = [os.environ["PROGRAM"], "cut", "large.wren", *arguments]
+    output = subprocess.run(command, stdout=subprocess.PIPE, check=True, timeout=TIME_LIMIT).stdout
+    print(f"{shape:10}  {time.monotonic() - start:.2f} s")
+    summary, *lists = (part.splitlines() for part in output.replace(b",", b"").split(b"\n\n"))
+    assert int(summary[0].split()[1]) == symbols
+    assert [int(line.split()[0]) for line in summary[2:]] == [freed, needed, 0, 0, 0]
+    totals = {lines[0].split()[0]: sum(int(line.split()[0]) for line in lines[1:]) for lines in lists}
+    expected = {b"Freed:": freed, b"Cut": kept, b"To": to_remove}
+    assert totals == {title: total for title, total in expected.items() if total > 0}
+
+
+half = COUNT // 2
+in_a_row = [(2 * i, 2) for i in range(COUNT)]
+calls_to_next = [(2 * i, i + 1) for i in range(COUNT - 1)]
+in_the_middle = picking(range(half, half + GIVEN))
+
+write_image(in_a_row, calls_to_next)
+check("chain", in_the_middle, GIVEN, COUNT, COUNT, to_remove=1)
+check("every row", in_the_middle + ["-n", str(COUNT)], GIVEN, COUNT, COUNT, to_remove=1)
+
+# Each symbol that stays calls six of those that go, and each of those calls has a row of its own.
+left = COUNT - GIVEN
+write_image(in_a_row, calls_to_next[:left - 1] + [(2 * i, left + (i + k) % GIVEN) for i in range(left) for k in range(6)])
+check("callers", picking(range(left, COUNT)), GIVEN, 2 * GIVEN, 2 * left, to_remove=6 * left)
+
+# The innermost ones go, so their references pass a long way out.
+nested = [(i, 2 * (COUNT - i)) for i in range(COUNT)]
+write_image(nested, [(COUNT, i) for i in range(COUNT)])
+check("nested", picking(range(left, COUNT)), GIVEN, 0, 2 * COUNT, kept=2 * GIVEN, to_remove=GIVEN)
+check("no entry", picking(range(GIVEN)), GIVEN, 2 * COUNT, 0, to_remove=1)
+
+# Each symbol overlaps all of the others, and owns only its first byte, apart from the last.
+write_image([(i, COUNT) for i in range(COUNT)], [])
+check("staggered", picking(range(left, COUNT)), GIVEN, GIVEN, COUNT + left - 1, kept=COUNT - 1)
+
+# They all start near the flash's start and end near its end, so each window carries the whole pile.
+WIDE = 1 << 25
+write_image([(i, WIDE - 2 * i) for i in range(COUNT)], [])
+check("wide", in_the_middle, GIVEN, 0, WIDE, kept=2 * GIVEN)
+
+write_image([(0, 8)] * COUNT, [(0, i) for i in range(COUNT)])
+check("folded", in_the_middle, GIVEN, 0, 8, kept=8, to_remove=GIVEN)
+
+# The names are as long as they can be, and overlap too. Written out, they'd take 65 GB.
+LONG = 0xFFFF
+write_image(in_a_row, calls_to_next, b"x" * (COUNT + LONG), lambda i: (i, LONG), lambda i: (i, LONG))
+check("long names", ["x" * LONG], COUNT, 2 * COUNT, 0, to_remove=1)
+check("long both", ["x" * LONG + ":" + "x" * LONG], COUNT, 2 * COUNT, 0, to_remove=1)
