@@ -1,14 +1,15 @@
 // Works out what each window needs to know of those before it.
 part of layout
 
-// Whether an item is as `open` says, and is the next one up a pile from the position `lower`. It's
-// enough that it outlasts every item in between.
+// Whether an item is as `open` says, and is the next one up a pile from the position `lower`. It
+// outlasts every item in between, and ends before that one.
 pub spec fn rests_on(symbols: [Symbol], open: Open, lower: Int) -> Bool {
   is_item(symbols, open.position)
     and open.end == symbols[open.position].address + symbols[open.position].size
     and open.item == items_before(symbols, open.position)
     and lower < open.position
     and all_end_by(symbols, lower + 1, open.position, open.end)
+    and (lower < 0 or open.end < symbols[lower].address + symbols[lower].size)
 }
 
 // Returns the position of the item at the top of a pile, or -1 if it's empty.
@@ -276,6 +277,7 @@ fn drop_ending_by(
   proved require all_end_by(symbols, position_of(carried, pile) + 1, next, address)
   claim is_pile(carried, result) and position_of(carried, result) <= position_of(carried, pile)
   claim all_end_by(symbols, position_of(carried, result) + 1, next, address)
+  claim result is not some(i) or carried[i].open.end > address
 
   var top = pile
   while top is some(i) and carried[i].open.end <= address { top = carried[i].below }

@@ -7,8 +7,8 @@
 import ./image { Symbol }
 import ./layout { Layout, Open, starts_item }
 import ./ownership {
-  all_end_by, are_aliases, are_neighbors, is_item, is_sorted, item_at, item_of, items_before,
-  owner_at,
+  all_end_by, are_aliases, are_neighbors, covers, is_item, is_sorted, item_at, item_of,
+  items_before, owner_at,
 }
 import ./pile { Pile }
 import ./sweep { is_alone }
@@ -42,6 +42,22 @@ pub spec fn is_contained(symbols: [Symbol], lowest: Int, inner: Int, links: [Lin
   }
 }
 
+// Whether each link has an item, and another that it overlaps from outside.
+pub spec fn are_overlaps(symbols: [Symbol], links: [Link]) -> Bool {
+  every link in links { is_overlap(symbols, link) }
+}
+
+pub spec fn is_overlap(symbols: [Symbol], link: Link) -> Bool {
+  opaque
+  any inner in 0..symbols.size {
+    is_item(symbols, inner) and symbols[inner].number == link.symbol and any outer in 0..inner {
+      is_item(symbols, outer)
+        and items_before(symbols, outer) == link.item
+        and covers(symbols[outer], symbols[inner].address)
+    }
+  }
+}
+
 // Whether each link has a symbol and the item that it stands for.
 pub spec fn are_stand_ins(symbols: [Symbol], links: [Link]) -> Bool {
   every link in links {
@@ -70,6 +86,7 @@ pub spec fn has_stand_ins(
 
 pub spec fn Relations.describe(self, symbols: [Symbol], first: Int, last: Int) -> Bool {
   has_containments(symbols, first, last, @containments)
+    and are_overlaps(symbols, @containments)
     and has_stand_ins(symbols, first, last, @aliases, @labels)
     and are_stand_ins(symbols, @aliases)
     and are_stand_ins(symbols, @labels)
@@ -178,13 +195,18 @@ fn put_on(layout: Layout, edit pile: Pile, open: Open, edit links: List<Link>) {
     open.position,
     layout.symbols[open.position].address,
   )
+  proved require pile.top.end > layout.symbols[open.position].address
+    and are_overlaps(layout.symbols, links)
   claim pile.is_valid(layout) and pile.height() == open.position
+  claim are_overlaps(layout.symbols, links)
   claim (old links).is_prefix_of(links) and is_contained(layout.symbols, 0, open.position, links)
 
   symbols = layout.symbols[..]
   var is_hidden = false  // Whether an item above the top one has covered all that `open` does.
   while not pile.is_empty() {
     invariant pile.is_valid(layout) and pile.height() < open.position
+
+    invariant pile.top.end > symbols[open.position].address and are_overlaps(symbols, links)
 
     // `open` outlasts all that has been popped, so those can be forgotten.
     invariant all_end_by(symbols, pile.height() + 1, open.position, open.end)

@@ -288,6 +288,11 @@ pub fn Untangled.item_of_each_symbol(
   proved require @describes(layout)
   claim result.size == symbol_count
   claim if are_numbered(layout.symbols, symbol_count) { are_nodes(layout.symbols, result) }
+  claim if are_numbered(layout.symbols, symbol_count) {
+    every symbol in layout.symbols {
+      item_of(layout.symbols, symbol) >= 0 or result[symbol.number] == otherwise
+    }
+  }
 
   spec symbols = layout.symbols
   prove every position in 0..symbols.size {
@@ -309,6 +314,12 @@ pub fn Untangled.item_of_each_symbol(
       }
     }
 
+    invariant if are_numbered(layout.symbols, symbol_count) {
+      every symbol in layout.symbols {
+        item_of(layout.symbols, symbol) >= 0 or found[symbol.number] == otherwise
+      }
+    }
+
     found[item.symbol] = u32(number)
   }
 
@@ -324,6 +335,12 @@ fn follow_links(symbols: ProofOnly<List<Symbol>>, links: [Link], edit nodes: [u3
       if has_node(symbols, old nodes, symbol) or has_link(links, item_of(symbols, symbol), symbol) {
         has_node(symbols, nodes, symbol)
       }
+    }
+  }
+
+  claim if are_numbered(symbols, nodes.size) {
+    every symbol in symbols {
+      item_of(symbols, symbol) >= 0 or nodes[symbol.number] == (old nodes)[symbol.number]
     }
   }
 
