@@ -5,7 +5,8 @@ import parallel
 import ./grouping
 import ./image { Header, Symbol }
 import ./ownership {
-  all_end_by, all_start_from, follows_an_item, is_item, is_sorted, items_before, precedes,
+  all_end_by, all_start_from, are_numbered, follows_an_item, is_item, is_sorted, items_before,
+  precedes,
 }
 import ./reader { Reader }
 
@@ -50,6 +51,7 @@ pub type WindowBits = Int where 0 <= it <= max_window_bits
 
 pub fn Layout.read(reader: Reader) -> Layout {
   claim if succeeds { result.flash_size == reader.header.count(:flash) }
+  claim if succeeds { are_numbered(result.symbols, reader.header.count(:symbols)) }
 
   // It has every symbol in the file's table, as it's written there, and no other.
   claim every file: List<u8> {
@@ -93,6 +95,16 @@ fn read_batches(reader: Reader, window_bits: WindowBits, count: Size) -> List<Ba
     }
   }
 
+  claim if succeeds {
+    every a: Symbol {
+      every b: Symbol {
+        if is_in(result, a) and is_in(result, b) {
+          a.number < reader.header.count(:symbols) and (a.number != b.number or a == b)
+        }
+      }
+    }
+  }
+
   // Unlike a map, a fold always fails with the first flaw.
   starts = reader.batch_starts(:symbols, reader.batch_size)
   batches = cores.fold(
@@ -105,6 +117,10 @@ fn read_batches(reader: Reader, window_bits: WindowBits, count: Size) -> List<Ba
 
   prove batches.size == starts.size and every i, batch in batches {
     batch.has_numbers(starts[i], min(starts[i] + reader.batch_size, reader.header.count(:symbols)))
+  }
+
+  prove every i, batch in batches {
+    batch.has_only(starts[i], min(starts[i] + reader.batch_size, reader.header.count(:symbols)))
   }
 
   batches
@@ -126,6 +142,7 @@ pub spec fn are_listed(header: Header, file: [u8], symbols: [Symbol]) -> Bool {
 // Lays out symbols that are already in memory.
 pub fn Layout.of(symbols: [Symbol], flash_size: Size, window_bits: WindowBits) -> Layout {
   require every symbol in symbols { symbol.end() <= flash_size }
+  claim every symbol: Symbol { result.symbols.has(symbol) == symbols.has(symbol) }
 
   Layout.new(
     [Batch.new(symbols, window_bits, (flash_size >> window_bits) + 1)],
@@ -269,6 +286,11 @@ spec fn Batch.has_numbers(self, first: Int, last: Int) -> Bool {
   every number in first..last { has_number(@symbols, number) }
 }
 
+// Whether its symbols have numbers of their own, in some range.
+spec fn Batch.has_only(self, first: Int, last: Int) -> Bool {
+  are_numbered(@symbols, last) and every symbol in @symbols { symbol.number >= first }
+}
+
 fn Batch.read(reader: Reader, first: Size, window_bits: WindowBits, window_count: Size) -> Batch {
   claim if succeeds {
     result.fits(window_bits, window_count, reader.header.count(:flash))
@@ -284,6 +306,7 @@ fn Batch.read(reader: Reader, first: Size, window_bits: WindowBits, window_count
 
   claim if succeeds {
     result.has_numbers(first, min(first + reader.batch_size, reader.header.count(:symbols)))
+      and result.has_only(first, min(first + reader.batch_size, reader.header.count(:symbols)))
   }
 
   claim every file: List<u8> {

@@ -15,6 +15,15 @@ pub spec fn Edges.stay_in(self, set: [Bool]) -> Bool {
   }
 }
 
+pub fn Edges.joined(self, others: Edges) -> Edges {
+  claim result.targets == @targets + others.targets
+  claim every set: List<Bool> {
+    result.stay_in(set) == (@stay_in(set) and others.stay_in(set))
+  }
+
+  Edges { sources: @sources + others.sources, targets: @targets + others.targets }
+}
+
 // Returns whether the root leads to each node.
 pub fn from_root(edges: Edges, node_count: Size, root: u32) -> List<Bool> {
   // It's the smallest set that has the root, and that no edge leaves.

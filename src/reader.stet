@@ -234,6 +234,10 @@ pub fn Reader.batch_starts(self, part: Part, size: Size) -> List<Size> {
     any first in result { first <= number < first + size }
   }
 
+  claim every later, first in result {
+    every earlier in 0..later { result[earlier] + size <= first }
+  }
+
   starts: List<Size> = List.filled_by(@header.count(part).ceil_div(size), i => i * size)
   prove every number in 0..@header.count(part) {
     starts[number / size] <= number < starts[number / size] + size

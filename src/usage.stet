@@ -4,14 +4,22 @@
 // Items keep today's numbers throughout. The graph has two more nodes: a root that stands for the
 // entry points, and `nobody`, which no edge leads to.
 
-import ./image { Symbol }
+import ./image { Header, Symbol, word }
 import ./labels { Named }
 import ./layout { Layout }
-import ./owners { Owners }
-import ./reach { Edges }
+import ./owners { Owners, owner_or }
+import ./ownership {
+  are_aliases, are_neighbors, are_numbered, bytes_covered, covers, is_item, is_sorted, item_at,
+  item_of, items_before, owner_at, shares_bytes,
+}
+import ./reach { Edges, has_node }
 import ./reader { Reader }
 import ./untangle { Untangled }
-import ./sweep
+
+part usage_rules, usage_proofs
+
+import ./relations
+import ./sweep { Run, end_of, is_owned }
 
 // An image as it is today.
 pub type Program {
@@ -23,13 +31,47 @@ pub type Program {
   // The symbol that each reference names, and then the one that each entry point does.
   targets: List<u32>,
 }
+  claim @untangled.describes(@layout) and are_numbered(@layout.symbols, @item_of_symbol.size)
+  claim @untangled.items.sum(item => Int(item.size))
+    == bytes_covered(@layout.symbols, @layout.flash_size)
+  claim every symbol in @layout.symbols {
+    item_of(@layout.symbols, symbol) < @untangled.items.size
+      and @item_of_symbol[symbol.number]
+        == if item_of(@layout.symbols, symbol) < 0 {
+          @untangled.items.size
+        } else {
+          item_of(@layout.symbols, symbol)
+        }
+  }
+  claim @owners.size == @references.size / 8 and every i, owner in @owners {
+    (owner == @untangled.items.size) == (owner_at(@layout.symbols, word(@references, 8 * i)) < 0)
+  }
 
 pub fn Program.read(reader: Reader) -> Program {
+  claim if succeeds { result.layout.flash_size == reader.header.count(:flash) }
+  claim every file: List<u8> {
+    if succeeds and reader.holds(file) {
+      result.is_of(reader.header, file)
+        and reader.header.has_valid(file, :symbols)
+        and reader.header.has_valid_links(file)
+    }
+  }
+
   layout = Layout.read(reader)
   references = reader.references(0, reader.header.count(:references))
   targets = image.reference_targets(references) + reader.entry_points()
   untangled = untangle.untangle(layout)
   root = u32(untangled.items.size)
+  prove every symbol in layout.symbols { item_of(layout.symbols, symbol) < root } by {
+    ownership.stands_for_an_item(layout.symbols, symbol)
+  }
+
+  prove every position in 0..layout.symbols.size {
+    if is_item(layout.symbols, position) { items_before(layout.symbols, position) < root }
+  } by {
+    ownership.numbers_rise(layout.symbols, position, layout.symbols.size)
+  }
+
   Program {
     item_of_symbol: untangled.item_of_each_symbol(
       proof_only(layout),
@@ -49,8 +91,14 @@ fn Program.nobody(self) -> u32 { @root() + 1 }
 
 // Returns the layout without the picked symbols. `is_picked` is in the order of today's.
 pub fn Program.without(self, is_picked: [Bool]) -> Layout {
+  claim @is_without(is_picked, result.symbols) and @allows(result.symbols)
+
   var left = List<Symbol>()
   for position, symbol in @layout.symbols {
+    invariant position <= is_picked.size and every one: Symbol {
+      left.has(one) == any i in 0..position { @layout.symbols[i] == one and not is_picked[i] }
+    }
+
     if not is_picked[position] { left.push(symbol) }
   }
 
@@ -78,24 +126,20 @@ pub type Usage {
 }
 
 pub fn Usage.new(program: Program, left: Layout) -> Usage {
+  proved require program.allows(left.symbols)
+  claim result.describes(program, left.symbols)
+
   untangled = untangle.untangle(left)
-  originals = untangled.items.map(item => program.item_of_symbol[item.symbol])
+  originals = original_items(program, proof_only(left), untangled)
   makers = makers_of(program, left, originals)
   is_dropped = dropped_symbols(program, left, originals)
-
-  // An edge to the root keeps nothing.
-  kept = program.targets.map(symbol => {
-    if is_dropped[symbol] { program.root() } else { program.item_of_symbol[symbol] }
-  })
-
-  overlaps = untangled.relations.containments
-  edges = Edges {
-    sources: makers + overlaps.map(link => originals[link.item]),
-    targets: kept + overlaps.map(link => program.item_of_symbol[link.symbol]),
-  }
-
-  is_live = reach.from_root(edges, Int(program.nobody()) + 1, program.root())
-  Usage { bytes: bytes_in_use(program, is_live), is_live, makers, is_dropped, untangled, originals }
+  references = reference_edges(program, proof_only(left), makers, is_dropped)
+  overlaps = overlap_edges(program, proof_only(left), untangled, originals)
+  is_live = reach.from_root(references.joined(overlaps), Int(program.nobody()) + 1, program.root())
+  prove program.is_closed(left.symbols, is_live)
+  prove program.are_live(left.symbols, is_live)
+  bytes = bytes_in_use(program, proof_only(left), is_live)
+  Usage { bytes, is_live, makers, is_dropped, untangled, originals }
 }
 
 // Some dropped references to one symbol. `maker` is an item, or none for the entry points.
@@ -126,8 +170,31 @@ pub fn Usage.named(self, item: u32) -> Named {
   Named.item(@untangled, u32(@originals.partition_point(original => original < item)))
 }
 
+fn original_items(program: Program, left: ProofOnly<Layout>, untangled: Untangled) -> List<u32> {
+  proved require program.allows(left.symbols) and untangled.describes(left)
+  claim program.are_originals(left.symbols, result)
+
+  prove every position in 0..left.symbols.size {
+    if is_item(left.symbols, position) {
+      0 <= program.item(left.symbols[position]) < program.untangled.items.size
+        and items_before(left.symbols, position) < untangled.items.size
+        and untangled.items[items_before(left.symbols, position)].symbol
+          == left.symbols[position].number
+    }
+  } by {
+    has_item(program.layout.symbols, left.symbols[position])
+    ownership.numbers_rise(left.symbols, position, left.symbols.size)
+    ownership.is_known_by_number(left.symbols, position)
+  }
+
+  untangled.items.map(item => program.item_of_symbol[item.symbol])
+}
+
 // Returns the node that makes each reference, and then the root for each entry point.
 fn makers_of(program: Program, left: Layout, originals: [u32]) -> List<u32> {
+  proved require program.are_originals(left.symbols, originals)
+  claim program.are_makers(left.symbols, result)
+
   owners = Owners.new(left).of_sites(program.references, u32(originals.size))
   List.filled_by(program.targets.size, i => {
     if i >= owners.size or program.owners[i] == program.root() {
@@ -140,37 +207,153 @@ fn makers_of(program: Program, left: Layout, originals: [u32]) -> List<u32> {
 
 // Returns whether a reference to each symbol is dropped.
 fn dropped_symbols(program: Program, left: Layout, originals: [u32]) -> List<Bool> {
+  proved require program.allows(left.symbols) and program.are_originals(left.symbols, originals)
+  claim program.are_dropped(left.symbols, result)
+
   var is_gone = List.filled_by(Int(program.root()) + 1, node => node != program.root())
-  for item in originals { is_gone[item] = false }
+  for done, item in originals {
+    invariant is_gone.size == program.untangled.items.size + 1
+    invariant every node, is_one in is_gone {
+      is_one
+        == (node < program.untangled.items.size and not any i in 0..done { originals[i] == node })
+    }
+
+    is_gone[item] = false
+  }
+
+  prove every node, is_one in is_gone { is_one == program.is_gone(left.symbols, node) } by {
+    originals_are_left(program, left.symbols, originals, node)
+  }
 
   var is_dropped = List.filled(program.item_of_symbol.size, true)
-  for symbol in left.symbols {
+  for done, symbol in left.symbols {
+    invariant is_dropped.size == program.item_of_symbol.size
+      and every number, is_one in is_dropped {
+        is_one == not any i in 0..done {
+          left.symbols[i].number == number
+            and not program.is_gone(left.symbols, program.item(left.symbols[i]))
+        }
+      }
+
     is_dropped[symbol.number] = is_gone[program.item_of_symbol[symbol.number]]
   }
 
   is_dropped
 }
 
-// Returns how many of the bytes that each item owns today are covered by any live item.
-fn bytes_in_use(program: Program, is_live: [Bool]) -> List<u32> {
-  // The items that cover a byte come no later than its owner, so they cover just the start of a
-  // run.
-  ends = live_ends(program, is_live)
-  var bytes = List.filled(program.untangled.items.size, u32(0))
-  for window in 0..program.layout.window_count() {
-    for run in sweep.addresses(program.layout, window) {
-      end = min(run.end, ends[run.position])
-      if run.start < end { bytes[run.item] += end - run.start }
+fn reference_edges(
+  program: Program,
+  left: ProofOnly<Layout>,
+  makers: [u32],
+  is_dropped: [Bool],
+) -> Edges {
+  proved require program.allows(left.symbols)
+  proved require program.are_makers(left.symbols, makers)
+    and program.are_dropped(left.symbols, is_dropped)
+  claim every node in result.targets { node <= program.untangled.items.size }
+  claim every set: List<Bool> {
+    if has_node(set, program.untangled.items.size) {
+      result.stay_in(set) == program.follows_references(left.symbols, set)
     }
   }
 
+  // An edge to the root keeps nothing.
+  targets = program.targets.map(symbol => {
+    if is_dropped[symbol] { program.root() } else { program.item_of_symbol[symbol] }
+  })
+
+  Edges { sources: makers, targets }
+}
+
+fn overlap_edges(
+  program: Program,
+  left: ProofOnly<Layout>,
+  untangled: Untangled,
+  originals: [u32],
+) -> Edges {
+  proved require program.allows(left.symbols) and untangled.describes(left)
+  proved require program.are_originals(left.symbols, originals)
+  claim every node in result.targets { node <= program.untangled.items.size }
+  claim every set: List<Bool> {
+    result.stay_in(set) == program.follows_overlaps(left.symbols, set)
+  }
+
+  links = untangled.relations.containments
+  edges = Edges {
+    sources: links.map(link => originals[link.item]),
+    targets: links.map(link => program.item_of_symbol[link.symbol]),
+  }
+
+  prove every i, link in links {
+    any outer in left.symbols {
+      any inner in left.symbols {
+        inner.size > 0
+          and shares_bytes(outer, inner)
+          and edges.sources[i] == program.item(outer)
+          and edges.targets[i] == program.item(inner)
+      }
+    }
+  } by {
+    prove relations.is_overlap(left.symbols, link)
+  }
+
+  prove every set: List<Bool> {
+    if edges.stay_in(set) { program.follows_overlaps(left.symbols, set) }
+  } by {
+    prove program.follows_neighbors(left.symbols, set)
+    neighbors_are_enough(program, left.symbols, set)
+  }
+
+  edges
+}
+
+// Returns how many of the bytes that each item owns today are covered by any live item.
+fn bytes_in_use(program: Program, left: ProofOnly<Layout>, is_live: [Bool]) -> List<u32> {
+  proved require program.are_live(left.symbols, is_live)
+  claim program.are_counts(left.symbols, result, program.layout.flash_size)
+
+  ends = live_ends(program, is_live)
+  var bytes = List.filled(program.untangled.items.size, u32(0))
+  for window in 0..program.layout.window_count() {
+    invariant program.are_counts(left.symbols, bytes, window << program.layout.window_bits)
+
+    spec (from, to) =
+      (window << program.layout.window_bits, (window + 1) << program.layout.window_bits)
+    runs = sweep.addresses(program.layout, window)
+    for done, run in runs {
+      invariant program.are_counts(left.symbols, bytes, end_of(runs, done, from))
+
+      // The items that cover a byte come no later than its owner, so they cover the start of a run.
+      end = min(run.end, ends[run.position])
+      proof gap_adds_nothing(program, left.symbols, bytes, end_of(runs, done, from), run.start)
+      proof run_is_counted(program, left.symbols, is_live, run, ends[run.position])
+      if run.start < end { bytes[run.item] += end - run.start }
+    }
+
+    proof gap_adds_nothing(program, left.symbols, bytes, end_of(runs, runs.size, from), to)
+  }
+
+  proof gap_adds_nothing(
+    program,
+    left.symbols,
+    bytes,
+    program.layout.flash_size,
+    program.layout.window_count() << program.layout.window_bits,
+  )
   bytes
 }
 
 // Returns, for each position in today's layout, how far the live items up to that one go.
 fn live_ends(program: Program, is_live: [Bool]) -> List<u32> {
+  claim result.size == program.layout.symbols.size
+  claim every position, end in result { program.is_live_end(is_live, position + 1, end) }
+
   var ends = List<u32>(), end = u32(0)
-  for symbol in program.layout.symbols {
+  for done, symbol in program.layout.symbols {
+    invariant ends.size == done and program.is_live_end(is_live, done, end)
+    invariant every position, one in ends { program.is_live_end(is_live, position + 1, one) }
+
+    proof has_item(program.layout.symbols, symbol)
     if symbol.size > 0 and is_live[program.item_of_symbol[symbol.number]] {
       end = max(end, u32(symbol.end()))
     }

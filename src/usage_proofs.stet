@@ -1,0 +1,255 @@
+// Why the graph's edges and the counts of bytes follow the rules.
+part of usage
+
+// Whether `originals` has today's number for each item that's left.
+spec fn Program.are_originals(self, left: [Symbol], originals: [u32]) -> Bool {
+  originals.size == items_before(left, left.size)
+    and (every position, symbol in left {
+      if is_item(left, position) {
+        items_before(left, position) < originals.size
+          and originals[items_before(left, position)] == @item(symbol)
+      }
+    })
+    and every number in 0..originals.size {
+      any position in 0..left.size {
+        is_item(left, position) and items_before(left, position) == number
+      }
+    }
+}
+
+spec fn Program.are_makers(self, left: [Symbol], makers: [u32]) -> Bool {
+  makers.size == @targets.size and every i, maker in makers { maker == @maker(left, i) }
+}
+
+spec fn Program.are_dropped(self, left: [Symbol], is_dropped: [Bool]) -> Bool {
+  is_dropped.size == @item_of_symbol.size and every number, is_one in is_dropped {
+    is_one == not any symbol in left {
+      symbol.number == number and not @is_gone(left, @item(symbol))
+    }
+  }
+}
+
+// Whether `is_live` says of each node whether it's reachable.
+spec fn Program.are_live(self, left: [Symbol], is_live: [Bool]) -> Bool {
+  is_live.size == @untangled.items.size + 2
+    and @is_closed(left, is_live)
+    and every node, is_one in is_live { is_one == @is_reachable(left, node) }
+}
+
+spec fn Program.follows_neighbors(self, left: [Symbol], set: [Bool]) -> Bool {
+  every inner in 0..left.size {
+    every outer in 0..inner {
+      every address: Int {
+        if are_neighbors(left, outer, inner, address) and has_node(set, @item(left[outer])) {
+          has_node(set, @item(left[inner]))
+        }
+      }
+    }
+  }
+}
+
+// Whether `end` is as far as the live items go, of today's first `count` symbols.
+spec fn Program.is_live_end(self, is_live: [Bool], count: Int, end: Int) -> Bool {
+  symbols = @layout.symbols
+  count <= symbols.size
+    and (every i in 0..count {
+      if symbols[i].size > 0 and has_node(is_live, @item(symbols[i])) { symbols[i].end() <= end }
+    })
+    and (end == 0 or any i in 0..count {
+      symbols[i].size > 0 and has_node(is_live, @item(symbols[i])) and symbols[i].end() == end
+    })
+}
+
+// Returns the position of the item that the symbol at some position is, or is an alias of.
+spec fn first_alias(symbols: [Symbol], position: Int) -> Int {
+  claim if 0 <= position < symbols.size and symbols[position].size > 0 {
+    result <= position
+      and is_item(symbols, result)
+      and are_aliases(symbols[result], symbols[position])
+  }
+
+  if position <= 0 or is_item(symbols, position) {
+    position
+  } else {
+    first_alias(symbols, position - 1)
+  }
+}
+
+proof fn has_item(symbols: [Symbol], symbol: Symbol) {
+  require symbols.has(symbol)
+  claim symbol.size == 0 or 0 <= item_of(symbols, symbol) < items_before(symbols, symbols.size)
+
+  ownership.stands_for_an_item(symbols, symbol)
+  if symbols.find(symbol) is some(position) {
+    prove symbol.size == 0 or is_item(symbols, first_alias(symbols, position))
+  }
+}
+
+proof fn aliases_agree(symbols: [Symbol], a: Symbol, b: Symbol) {
+  require are_aliases(a, b)
+  claim item_of(symbols, a) == item_of(symbols, b)
+}
+
+proof fn originals_are_left(program: Program, left: [Symbol], originals: [u32], node: Int) {
+  require program.are_originals(left, originals), 0 <= node < program.untangled.items.size + 1
+  claim program.is_gone(left, node)
+    == (node < program.untangled.items.size
+      and not any i in 0..originals.size { originals[i] == node })
+
+  if left.find_where(symbol => symbol.size > 0 and program.item(symbol) == node) is some(position) {
+    first = first_alias(left, position)
+    aliases_agree(program.layout.symbols, left[first], left[position])
+    prove originals[items_before(left, first)] == node
+  }
+}
+
+// An item needs the next one in, which needs the next, and so on.
+proof fn chain_is_followed(
+  program: Program,
+  left: [Symbol],
+  set: [Bool],
+  outer: Int,
+  inner: Int,
+  address: Int,
+) {
+  require program.follows_neighbors(left, set),
+    outer <= inner,
+    is_item(left, outer),
+    is_item(left, inner)
+  require covers(left[outer], address),
+    covers(left[inner], address),
+    has_node(set, program.item(left[outer]))
+  claim has_node(set, program.item(left[inner]))
+  decreases inner - outer
+
+  if outer < inner
+      and range_list(0, left.size)
+          .find_where(next => next > outer and is_item(left, next) and covers(left[next], address))
+        is some(next) {
+    prove are_neighbors(left, outer, next, address)
+    chain_is_followed(program, left, set, next, inner, address)
+  }
+}
+
+proof fn neighbors_are_enough(program: Program, left: [Symbol], set: [Bool]) {
+  require is_sorted(left), program.follows_neighbors(left, set)
+  claim program.follows_overlaps(left, set)
+
+  prove every a, outer in left {
+    every b, inner in left {
+      if inner.size > 0 and shares_bytes(outer, inner) and has_node(set, program.item(outer)) {
+        has_node(set, program.item(inner))
+      }
+    }
+  } by {
+    (from, to) = (first_alias(left, a), first_alias(left, b))
+    aliases_agree(program.layout.symbols, left[from], outer)
+    aliases_agree(program.layout.symbols, left[to], inner)
+    if from <= to {
+      chain_is_followed(program, left, set, from, to, inner.address)
+    } else {
+      aliases_agree(program.layout.symbols, outer, inner)
+    }
+  }
+}
+
+proof fn stretch_is_counted(
+  program: Program,
+  left: [Symbol],
+  item: Int?,
+  start: Int,
+  end: Int,
+  is_counted: Bool,
+) {
+  require 0 <= start <= end,
+    every address in start..end {
+      (program.counts(item, address) and program.is_needed(left, address)) == is_counted
+    }
+
+  claim program.bytes_needed(left, item, end)
+    == program.bytes_needed(left, item, start) + if is_counted { end - start } else { 0 }
+  decreases end - start
+
+  if start < end {
+    stretch_is_counted(program, left, item, start, end - 1, is_counted)
+  }
+}
+
+proof fn gap_adds_nothing(program: Program, left: [Symbol], bytes: [u32], start: Int, end: Int) {
+  require 0 <= start <= end, is_owned(program.layout.symbols, start, end, -1)
+  claim program.are_counts(left, bytes, start) == program.are_counts(left, bytes, end)
+
+  prove every address in start..end {
+    every position, symbol in program.layout.symbols {
+      if covers(symbol, address) { false }
+    }
+  } by {
+    ownership.owner_is_innermost(program.layout.symbols, address, position)
+  }
+
+  prove every address in start..end { not program.is_needed(left, address) }
+  prove every item: Int? {
+    program.bytes_needed(left, item, end) == program.bytes_needed(left, item, start)
+  } by {
+    stretch_is_counted(program, left, item, start, end, false)
+  }
+}
+
+proof fn needed_before_live_end(
+  program: Program,
+  left: [Symbol],
+  is_live: [Bool],
+  address: Int,
+  live_end: Int,
+) {
+  require program.are_live(left, is_live),
+    address >= 0,
+    owner_at(program.layout.symbols, address) >= 0
+  require program.is_live_end(is_live, owner_at(program.layout.symbols, address) + 1, live_end)
+  claim program.is_needed(left, address) == (address < live_end)
+
+  symbols = program.layout.symbols
+  prove every position, symbol in symbols {
+    if covers(symbol, address) and program.is_reachable(left, program.item(symbol)) {
+      address < live_end
+    }
+  } by {
+    first = first_alias(symbols, position)
+    aliases_agree(symbols, symbols[first], symbol)
+    has_item(symbols, symbol)
+    prove first <= owner_at(symbols, address) and has_node(is_live, program.item(symbols[first]))
+  }
+
+  prove every i in 0..=owner_at(symbols, address) { symbols[i].address <= address }
+}
+
+proof fn run_is_counted(
+  program: Program,
+  left: [Symbol],
+  is_live: [Bool],
+  run: Run,
+  live_end: Int,
+) {
+  require program.are_live(left, is_live), program.is_live_end(is_live, run.position + 1, live_end)
+  require run.start < run.end, is_owned(program.layout.symbols, run.start, run.end, run.position)
+  require run.item == items_before(program.layout.symbols, run.position)
+  claim every item: Int? {
+    program.bytes_needed(left, item, run.end)
+      == program.bytes_needed(left, item, run.start)
+        + if item is none or item == Int(run.item) {
+          max(min(run.end, live_end) - run.start, 0)
+        } else {
+          0
+        }
+  } by {
+    split = max(min(run.end, live_end), run.start)
+    prove every address in run.start..run.end {
+      program.is_needed(left, address) == (address < live_end)
+    } by {
+      needed_before_live_end(program, left, is_live, address, live_end)
+    }
+
+    stretch_is_counted(program, left, item, run.start, split, item is none or item == Int(run.item))
+    stretch_is_counted(program, left, item, split, run.end, false)
+  }
+}
