@@ -39,6 +39,13 @@ pub fn charge(reader: Reader, layout: Layout) -> Ledger fails io.Error {
 // The same for just the flash.
 pub fn charge_flash(reader: Reader, layout: Layout) -> Ledger fails io.Error {
   require layout.flash_size == reader.header.count(:flash)
+  claim if succeeds {
+    covers_addresses(reader.header, layout.symbols, result, 0, layout.flash_size)
+  }
+
+  claim every file: List<u8> {
+    if succeeds and reader.holds(file) { is_right(reader.header, layout.symbols, file, result) }
+  }
 
   join_windows(reader.header, layout, charge_windows(reader, layout))
 }

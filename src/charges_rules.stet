@@ -74,7 +74,7 @@ pub spec fn are_all(
 }
 
 // Whether a ledger is for some addresses, and has charged items for as many as have an owner.
-spec fn covers_addresses(
+pub spec fn covers_addresses(
   header: Header,
   symbols: [Symbol],
   ledger: Ledger,
@@ -84,6 +84,7 @@ spec fn covers_addresses(
   ledger.start == header.extent(:flash).start + from
     and ledger.end == header.extent(:flash).start + to
     and ledger.item_bytes() == bytes_covered(symbols, to) - bytes_covered(symbols, from)
+    and ledger.totals[Int(Category.metadata)] == 0
 }
 
 spec fn is_window(header: Header, layout: Layout, window: Int, part: Ledger) -> Bool {

@@ -2,9 +2,10 @@
 
 import parallel
 import ./charges
-import ./image { Header, Name }
+import ./image { Header, Name, Symbol }
 import ./labels { Labels, Named }
-import ./ledger { Category }
+import ./ledger { Category, Ledger }
+import ./ownership { bytes_covered }
 import ./picking { Request }
 import ./profile { Totals }
 import ./reader { Reader }
@@ -23,23 +24,63 @@ pub type Cut {
   kept: Ranking,   // What's cut, but still needed.
   labels: Labels,  // For the rows of `freed`, and then those of `kept`.
   to_remove: ToRemove,
+  program: ProofOnly<Program>,
+  left: ProofOnly<List<Symbol>>,  // The symbols that aren't picked.
+  flash: ProofOnly<Ledger>,
+}
+  claim @summary.total() == @header.count(:flash)
+  claim @summary.describes(@program, @left, @flash)
+  claim charges.covers_addresses(@header, @program.layout.symbols, @flash, 0, @header.count(:flash))
+  // Each freed byte is charged to the item that owns it today.
+  claim @freed.total() == @summary.freed and every row in @freed.rows {
+    row.size == @program.bytes_freed(@left, row.number, @program.layout.flash_size)
+  }
+  claim every row in @kept.rows {
+    row.size == @program.bytes_needed(@left, row.number, @program.layout.flash_size)
+  }
+
+spec fn Summary.total(self) -> Int { @freed + @needed + @unreachable + @padding + @unexplained }
+
+spec fn Summary.describes(self, program: Program, left: [Symbol], flash: Ledger) -> Bool {
+  (symbols, end) = (program.layout.symbols, program.layout.flash_size)
+  @freed == program.bytes_freed(left, none, end)
+    and @needed == program.bytes_needed(left, none, end)
+    and @unreachable == bytes_covered(symbols, end) - program.bytes_needed(symbols, none, end)
+    and @padding == flash.categories.count_of(Category.padding)
+    and @unexplained == flash.categories.count_of(Category.unexplained)
 }
 
 pub fn Cut.read(reader: Reader, request: Request, top: Int) -> Cut {
   require top > 0
 
+  // A damaged image is refused.
+  claim every file: List<u8> {
+    if succeeds and reader.holds(file) { reader.header.has_valid_tables(file) }
+  }
+
+  // It's about the file's own symbols and references, without some of the symbols.
+  claim if succeeds {
+    result.header == reader.header and result.program.allows(result.left)
+  }
+
+  claim every file: List<u8> {
+    if succeeds and reader.holds(file) {
+      result.program.is_of(reader.header, file)
+        and charges.is_right(reader.header, result.program.layout.symbols, file, result.flash)
+    }
+  }
+
   // All the tables are read first, so that a damaged image is refused whatever was asked.
   modules = reader.modules()
   program = Program.read(reader)
   is_picked = picking.pick(request, program.layout.symbols, modules, reader.name_bytes())
+  left = program.without(is_picked)
   flash = charges.charge_flash(reader, program.layout)
-  (today, after) = parallel.both_complete(
-    () => Usage.new(program, program.layout),
-    () => Usage.new(program, program.without(is_picked)),
-  )
+  (today, after) =
+    parallel.both_complete(() => Usage.new(program, program.layout), () => Usage.new(program, left))
 
+  freed_bytes = today.bytes_lost(after, proof_only(program), proof_only(left))
   is_cut = program.items_with(is_picked)
-  freed_bytes = List.filled_by(is_cut.size, item => today.bytes[item] - after.bytes[item])
   kept_bytes = List.filled_by(is_cut.size, item => if is_cut[item] { after.bytes[item] } else { 0 })
   (freed, kept) = (largest(freed_bytes, top), largest(kept_bytes, top))
   named = (freed.numbers() + kept.numbers()).map(item => Named.item(program.untangled, item))
@@ -57,6 +98,9 @@ pub fn Cut.read(reader: Reader, request: Request, top: Int) -> Cut {
     kept,
     labels: Labels.read(reader, modules, named, []),
     to_remove: ToRemove.read(reader, modules, program, after, top),
+    program: proof_only(program),
+    left: proof_only(left.symbols),
+    flash: proof_only(flash),
   }
 }
 
@@ -65,9 +109,22 @@ fn total_of(sizes: [u32]) -> Int { sizes.sum(size => Int(size)) }
 // Ranks the sizes that aren't 0. Each row's number is its index.
 fn largest(sizes: [u32], top: Int) -> Ranking {
   require top > 0
+  claim result.total() == sizes.sum(size => Int(size))
+  claim every row in result.rows {
+    0 <= row.number < sizes.size and 0 < row.size == sizes[row.number]
+  }
 
-  rows = List.filled_by(sizes.size, number => Totals { number, size: sizes[number] })
-  ranked(rows.filter(row => row.size > 0), :size, top)
+  var rows = List<Totals>()
+  for number, size in sizes {
+    invariant rows.sum(row => row.size) == sizes[..number].sum(one => Int(one))
+    invariant every row in rows {
+      0 <= row.number < sizes.size and 0 < row.size == sizes[row.number]
+    }
+
+    if size > 0 { rows.push(Totals { number, size }) }
+  }
+
+  ranked(rows, :size, top)
 }
 
 pub fn Cut.write<E>(self, print: fn(Str) fails E) fails E {
@@ -94,6 +151,9 @@ pub fn Cut.write<E>(self, print: fn(Str) fails E) fails E {
 }
 
 fn Summary.rows(self) -> [(Str, Int); 5] {
+  // The five rows that a user sees add up to the flash's size.
+  claim result.sum(row => row.1) == @total()
+
   [
     ("freed", @freed),
     ("still needed", @needed),

@@ -142,6 +142,35 @@ pub fn Usage.new(program: Program, left: Layout) -> Usage {
   Usage { bytes, is_live, makers, is_dropped, untangled, originals }
 }
 
+// Returns how many of each item's bytes are in use today, and aren't after some cuts.
+pub fn Usage.bytes_lost(
+  self,
+  after: Usage,
+  program: ProofOnly<Program>,
+  left: ProofOnly<Layout>,
+) -> List<u32> {
+  proved require program.allows(left.symbols)
+  proved require @describes(program, program.layout.symbols)
+    and after.describes(program, left.symbols)
+  claim every item, count in result {
+    count == program.bytes_freed(left.symbols, item, program.layout.flash_size)
+  }
+
+  claim result.sum(count => Int(count))
+    == program.bytes_freed(left.symbols, none, program.layout.flash_size)
+    == @bytes.sum(count => Int(count)) - after.bytes.sum(count => Int(count))
+
+  prove every item: Int? {
+    program.bytes_freed(left.symbols, item, program.layout.flash_size)
+      == program.bytes_needed(program.layout.symbols, item, program.layout.flash_size)
+        - program.bytes_needed(left.symbols, item, program.layout.flash_size)
+  } by {
+    freed_is_the_difference(program, left.symbols, item, program.layout.flash_size)
+  }
+
+  List.filled_by(@bytes.size, item => @bytes[item] - after.bytes[item])
+}
+
 // Some dropped references to one symbol. `maker` is an item, or none for the entry points.
 pub data Removal { maker: u32?, symbol: u32, count: u32 }
 

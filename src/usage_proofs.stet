@@ -253,3 +253,96 @@ proof fn run_is_counted(
     stretch_is_counted(program, left, item, split, run.end, false)
   }
 }
+
+// The owner of a byte is overlapped from outside by each symbol that covers it, or is that symbol.
+proof fn owner_is_followed(
+  program: Program,
+  left: [Symbol],
+  set: [Bool],
+  symbol: Symbol,
+  address: Int,
+) {
+  require is_sorted(left),
+    program.follows_overlaps(left, set),
+    left.has(symbol),
+    covers(symbol, address)
+  require has_node(set, program.item(symbol))
+  claim owner_at(left, address) >= 0 and has_node(set, program.item(left[owner_at(left, address)]))
+
+  if left.find(symbol) is some(position) {
+    ownership.owner_is_innermost(left, address, position)
+    prove shares_bytes(symbol, left[owner_at(left, address)])
+  }
+}
+
+proof fn stays_closed(program: Program, left: [Symbol], set: [Bool]) {
+  require program.allows(left), program.is_closed(program.layout.symbols, set)
+  claim program.is_closed(left, set)
+
+  symbols = program.layout.symbols
+  prove every i in 0..program.targets.size {
+    if has_node(set, program.maker(left, i)) { has_node(set, program.maker(symbols, i)) }
+  } by {
+    site = word(program.references, 8 * i)
+    if i < program.references.size / 8
+        and owner_at(symbols, site) >= 0
+        and owner_at(left, site) >= 0 {
+      owner_is_followed(program, symbols, set, left[owner_at(left, site)], site)
+    }
+  }
+
+  prove every item in 0..program.untangled.items.size {
+    if program.is_gone(symbols, item) { program.is_gone(left, item) }
+  }
+
+  prove program.follows_references(left, set)
+  prove program.follows_overlaps(left, set)
+}
+
+// A needed byte has an owner among what's left, and that's in every closed set.
+proof fn maker_is_followed(program: Program, left: [Symbol], set: [Bool], address: Int) {
+  require program.allows(left), program.is_closed(left, set), program.is_needed(left, address)
+  require set.size <= 1 << 48
+  claim owner_at(left, address) >= 0 and has_node(set, program.item(left[owner_at(left, address)]))
+
+  symbols = program.layout.symbols
+  if symbols.first_where(
+    symbol => covers(symbol, address) and program.is_reachable(left, program.item(symbol))
+  ) is some(symbol) {
+    has_item(symbols, symbol)
+    reachable_is_left(program, left, set, program.item(symbol))
+    if left.first_where(other => other.size > 0 and program.item(other) == program.item(symbol))
+        is some(alias) {
+      item_has_one_range(symbols, symbol, alias)
+      owner_is_followed(program, left, set, alias, address)
+    }
+  }
+}
+
+// A closed set is still closed without the items that are gone.
+proof fn reachable_is_left(program: Program, left: [Symbol], set: [Bool], item: Int) {
+  require program.is_closed(left, set), program.is_reachable(left, item), set.size <= 1 << 48
+  claim has_node(set, item) and not program.is_gone(left, item)
+
+  if program.is_gone(left, item) and has_node(set, item) {
+    smaller = set.with_item_at(item, false)
+    prove program.follows_references(left, smaller)
+    prove program.follows_overlaps(left, smaller)
+    prove program.is_closed(left, smaller)
+  }
+}
+
+proof fn item_has_one_range(symbols: [Symbol], a: Symbol, b: Symbol) {
+  require is_sorted(symbols), symbols.has(a), symbols.has(b), a.size > 0, b.size > 0
+  require item_of(symbols, a) == item_of(symbols, b)
+  claim are_aliases(a, b)
+
+  if symbols.find(a) is some(i) and symbols.find(b) is some(j) {
+    (first, second) = (first_alias(symbols, i), first_alias(symbols, j))
+    aliases_agree(symbols, a, symbols[first])
+    aliases_agree(symbols, b, symbols[second])
+    relations.stands_for_last_item(symbols, first)
+    relations.stands_for_last_item(symbols, second)
+    ownership.is_known_by_number(symbols, first)
+  }
+}

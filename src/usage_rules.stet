@@ -126,3 +126,66 @@ pub spec fn Program.is_without(self, is_picked: [Bool], left: [Symbol]) -> Bool 
       == any i in 0..@layout.symbols.size { @layout.symbols[i] == symbol and not is_picked[i] }
   }
 }
+
+// No cut brings a byte into use that's unreachable today.
+pub proof fn cuts_revive_nothing(program: Program, left: [Symbol], address: Int) {
+  require program.allows(left), program.is_needed(left, address)
+  claim program.is_needed(program.layout.symbols, address)
+
+  prove every set: List<Bool> {
+    if program.is_closed(program.layout.symbols, set) { program.is_closed(left, set) }
+  } by {
+    stays_closed(program, left, set)
+  }
+
+  prove every symbol in program.layout.symbols {
+    if program.is_reachable(left, program.item(symbol)) {
+      program.is_reachable(program.layout.symbols, program.item(symbol))
+    }
+  }
+}
+
+// So what's freed is the difference of two counts.
+pub proof fn freed_is_the_difference(program: Program, left: [Symbol], item: Int?, end: Int) {
+  require program.allows(left), end >= 0
+  claim program.bytes_freed(left, item, end)
+    == program.bytes_needed(program.layout.symbols, item, end)
+      - program.bytes_needed(left, item, end)
+  decreases end
+
+  if end > 0 {
+    freed_is_the_difference(program, left, item, end - 1)
+    if program.is_needed(left, end - 1) { cuts_revive_nothing(program, left, end - 1) }
+  }
+}
+
+// Rule 10, from the user's side. Say that a symbol isn't cut, and that it's an entry point or is
+// referred to from a byte that's still needed or has no symbol. Then none of its bytes is freed.
+pub proof fn what_is_used_is_not_freed(
+  program: Program,
+  left: [Symbol],
+  i: Int,
+  symbol: Symbol,
+  address: Int,
+) {
+  require program.allows(left), left.has(symbol), covers(symbol, address)
+  require 0 <= i < program.targets.size, program.targets[i] == symbol.number
+  require i >= program.references.size / 8
+    or program.is_needed(left, word(program.references, 8 * i))
+    or every other in program.layout.symbols { not covers(other, word(program.references, 8 * i)) }
+  claim program.is_needed(left, address)
+
+  has_item(program.layout.symbols, symbol)
+  prove every set: List<Bool> {
+    if program.is_closed(left, set) { has_node(set, program.item(symbol)) }
+  } by {
+    site = word(program.references, 8 * i)
+    if i < program.references.size / 8 and program.is_needed(left, site) {
+      maker_is_followed(program, left, set, site)
+    }
+
+    prove has_node(set, program.maker(left, i))
+  }
+
+  prove program.is_reachable(left, program.item(symbol))
+}
