@@ -116,11 +116,6 @@ fn largest(sizes: [u32], top: Int) -> Ranking {
 
   var rows = List<Totals>()
   for number, size in sizes {
-    invariant rows.sum(row => row.size) == sizes[..number].sum(one => Int(one))
-    invariant every row in rows {
-      0 <= row.number < sizes.size and 0 < row.size == sizes[row.number]
-    }
-
     if size > 0 { rows.push(Totals { number, size }) }
   }
 

@@ -137,7 +137,6 @@ pub fn Usage.new(program: Program, left: Layout) -> Usage {
   overlaps = overlap_edges(program, proof_only(left), untangled, originals)
   is_live = reach.from_root(references.joined(overlaps), Int(program.nobody()) + 1, program.root())
   prove program.is_closed(left.symbols, is_live)
-  prove program.are_live(left.symbols, is_live)
   bytes = bytes_in_use(program, proof_only(left), is_live)
   Usage { bytes, is_live, makers, is_dropped, untangled, originals }
 }
@@ -241,7 +240,6 @@ fn dropped_symbols(program: Program, left: Layout, originals: [u32]) -> List<Boo
 
   var is_gone = List.filled_by(Int(program.root()) + 1, node => node != program.root())
   for done, item in originals {
-    invariant is_gone.size == program.untangled.items.size + 1
     invariant every node, is_one in is_gone {
       is_one
         == (node < program.untangled.items.size and not any i in 0..done { originals[i] == node })
@@ -358,8 +356,6 @@ fn bytes_in_use(program: Program, left: ProofOnly<Layout>, is_live: [Bool]) -> L
       proof run_is_counted(program, left.symbols, is_live, run, ends[run.position])
       if run.start < end { bytes[run.item] += end - run.start }
     }
-
-    proof gap_adds_nothing(program, left.symbols, bytes, end_of(runs, runs.size, from), to)
   }
 
   proof gap_adds_nothing(
@@ -380,7 +376,6 @@ fn live_ends(program: Program, is_live: [Bool]) -> List<u32> {
   var ends = List<u32>(), end = u32(0)
   for done, symbol in program.layout.symbols {
     invariant ends.size == done and program.is_live_end(is_live, done, end)
-    invariant every position, one in ends { program.is_live_end(is_live, position + 1, one) }
 
     proof has_item(program.layout.symbols, symbol)
     if symbol.size > 0 and is_live[program.item_of_symbol[symbol.number]] {

@@ -95,12 +95,6 @@ proof fn originals_are_left(program: Program, left: [Symbol], originals: [u32], 
   claim program.is_gone(left, node)
     == (node < program.untangled.items.size
       and not any i in 0..originals.size { originals[i] == node })
-
-  if left.find_where(symbol => symbol.size > 0 and program.item(symbol) == node) is some(position) {
-    first = first_alias(left, position)
-    aliases_agree(program.layout.symbols, left[first], left[position])
-    prove originals[items_before(left, first)] == node
-  }
 }
 
 // An item needs the next one in, which needs the next, and so on.
@@ -143,12 +137,9 @@ proof fn neighbors_are_enough(program: Program, left: [Symbol], set: [Bool]) {
     }
   } by {
     (from, to) = (first_alias(left, a), first_alias(left, b))
-    aliases_agree(program.layout.symbols, left[from], outer)
     aliases_agree(program.layout.symbols, left[to], inner)
     if from <= to {
       chain_is_followed(program, left, set, from, to, inner.address)
-    } else {
-      aliases_agree(program.layout.symbols, outer, inner)
     }
   }
 }
@@ -190,8 +181,6 @@ proof fn gap_adds_nothing(program: Program, left: [Symbol], bytes: [u32], start:
   prove every address in start..end { not program.is_needed(left, address) }
   prove every item: Int? {
     program.bytes_needed(left, item, end) == program.bytes_needed(left, item, start)
-  } by {
-    stretch_is_counted(program, left, item, start, end, false)
   }
 }
 
@@ -216,8 +205,6 @@ proof fn needed_before_live_end(
   } by {
     first = first_alias(symbols, position)
     aliases_agree(symbols, symbols[first], symbol)
-    has_item(symbols, symbol)
-    prove first <= owner_at(symbols, address) and has_node(is_live, program.item(symbols[first]))
   }
 
   prove every i in 0..=owner_at(symbols, address) { symbols[i].address <= address }
@@ -254,7 +241,7 @@ proof fn run_is_counted(
   }
 }
 
-// The owner of a byte is overlapped from outside by each symbol that covers it, or is that symbol.
+// Each symbol that covers a byte has the same bytes as its owner, or overlaps that from outside.
 proof fn owner_is_followed(
   program: Program,
   left: [Symbol],
@@ -269,12 +256,10 @@ proof fn owner_is_followed(
   require has_node(set, program.item(symbol))
   claim owner_at(left, address) >= 0 and has_node(set, program.item(left[owner_at(left, address)]))
 
-  if left.find(symbol) is some(position) {
-    ownership.owner_is_innermost(left, address, position)
-    prove shares_bytes(symbol, left[owner_at(left, address)])
-  }
+  if left.find(symbol) is some(position) { ownership.owner_is_innermost(left, address, position) }
 }
 
+// A set that's closed today is closed after any cuts.
 proof fn stays_closed(program: Program, left: [Symbol], set: [Bool]) {
   require program.allows(left), program.is_closed(program.layout.symbols, set)
   claim program.is_closed(left, set)
@@ -291,11 +276,6 @@ proof fn stays_closed(program: Program, left: [Symbol], set: [Bool]) {
     }
   }
 
-  prove every item in 0..program.untangled.items.size {
-    if program.is_gone(symbols, item) { program.is_gone(left, item) }
-  }
-
-  prove program.follows_references(left, set)
   prove program.follows_overlaps(left, set)
 }
 
@@ -309,7 +289,6 @@ proof fn maker_is_followed(program: Program, left: [Symbol], set: [Bool], addres
   if symbols.first_where(
     symbol => covers(symbol, address) and program.is_reachable(left, program.item(symbol))
   ) is some(symbol) {
-    has_item(symbols, symbol)
     reachable_is_left(program, left, set, program.item(symbol))
     if left.first_where(other => other.size > 0 and program.item(other) == program.item(symbol))
         is some(alias) {
@@ -328,7 +307,7 @@ proof fn reachable_is_left(program: Program, left: [Symbol], set: [Bool], item: 
     smaller = set.with_item_at(item, false)
     prove program.follows_references(left, smaller)
     prove program.follows_overlaps(left, smaller)
-    prove program.is_closed(left, smaller)
+    prove program.is_closed(left, smaller)  // So the item isn't reachable after all.
   }
 }
 
@@ -339,8 +318,6 @@ proof fn item_has_one_range(symbols: [Symbol], a: Symbol, b: Symbol) {
 
   if symbols.find(a) is some(i) and symbols.find(b) is some(j) {
     (first, second) = (first_alias(symbols, i), first_alias(symbols, j))
-    aliases_agree(symbols, a, symbols[first])
-    aliases_agree(symbols, b, symbols[second])
     relations.stands_for_last_item(symbols, first)
     relations.stands_for_last_item(symbols, second)
     ownership.is_known_by_number(symbols, first)

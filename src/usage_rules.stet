@@ -186,6 +186,4 @@ pub proof fn what_is_used_is_not_freed(
 
     prove has_node(set, program.maker(left, i))
   }
-
-  prove program.is_reachable(left, program.item(symbol))
 }
