@@ -25,6 +25,15 @@ expect_exit 0 "$PROGRAM" tree fw.wren
 expect_text out '└─ vectors  [startup.c]'
 expect_exit 0 "$PROGRAM" map fw.wren
 expect_text out '300  unexplained'
+expect_exit 0 "$PROGRAM" cut fw.wren -m log.c
+expect_text out 'Cutting 2 symbols frees 6,517 bytes.'
+
+# A name is matched by its bytes, even if they aren't UTF-8 or it looks like an option.
+LC_ALL=C sed "s/log_status/-og_statu$(printf '\377')/" fw.wren > odd.wren
+expect_exit 0 "$PROGRAM" cut odd.wren -- "-og_statu$(printf '\377')"
+expect_text out 'Cutting 1 symbol frees 6,517 bytes.'
+expect_exit 2 "$PROGRAM" cut odd.wren -- "-og_statu$(printf '\376')"
+expect_text err 'no symbol is named -og_statu'
 
 # A large file is read in pieces, and a pipe is read whole.
 expect_exit 0 "$PROGRAM" sample -o large.wren --symbols 500000
@@ -32,6 +41,8 @@ for command in report tree map; do
   expect_exit 0 "$PROGRAM" $command large.wren
   cat large.wren | "$PROGRAM" $command /dev/stdin | cmp - out
 done
+expect_exit 0 "$PROGRAM" cut large.wren -m module_7.c
+cat large.wren | "$PROGRAM" cut /dev/stdin -m module_7.c | cmp - out
 
 # Output that can't be written is reported, however much of it there is.
 if [ -w /dev/full ]; then
