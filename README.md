@@ -27,8 +27,34 @@ only reason for 6,517:
           1,024        1,024     │  └─ thermistor_curve  [sensor.c]
                          200     └─ and 2 more
 
-It exits with 1 for a damaged image, and with 2 for a bad command line or a file that it can't read
-or write.
+Retained figures don't add up, so `cut` shows what a whole set of cuts would free, and which calls
+would have to go. It takes any number of symbols, as `init` or `adc.c:init`, and modules, with `-m`.
+It never changes the image.
+
+    out/wherebytes cut fw.wren memcpy -m log.c -m screen.c -n 2
+
+    Cutting 7 symbols frees 10,829 bytes.
+           size  of flash
+         10,829     67.6%  freed
+          3,156     19.7%  still needed
+          1,702     10.6%  unreachable already
+             27      0.2%  padding
+            300      1.9%  unexplained
+
+    Freed: 10,829 bytes.
+          3,040  table     font  [screen.c]
+          2,406  function  format_float  [printf.c]
+          5,383  and 10 more
+
+    Cut, but still needed: 66 bytes.
+             66  function  memcpy +1 alias  [runtime.c]
+
+    To remove: 2 references.
+              1  main  [main.c] -> draw_screen  [screen.c]
+              1  main  [main.c] -> log_status  [log.c]
+
+Each command exits with 1 for a damaged image, and with 2 for a bad command line, a name or a module
+that the image doesn't have, or a file that it can't read or write.
 
 ## What the numbers mean
 - An **item** is a function, a constant or a table. Symbols with just the same bytes are one item.
@@ -43,14 +69,23 @@ or write.
   label has no bytes to share. A symbol that lies inside an item doesn't make that item shared.
 - A **module** retains whatever any one of its items that isn't shared does, counted once. So a
   shared item still counts for a module that has an unshared one above it. Removing the module may
-  free more. A reference to a label is taken to go with the item that it keeps, so it may free less
-  if the label was meant for another module's symbol at that address.
+  free more, and `cut` says how much.
 - An item is **unreachable** if no entry point leads to it. It retains nothing.
-- A reference to a **label** keeps just one item. Where code walks from one label to another, the
-  linker has to list a reference to each symbol between them. If it doesn't, those symbols can be
-  called unreachable. Whatever follows the end label is kept, and credited to that code.
+- A reference to a **label** keeps just one item, and goes when that item does, even if another
+  symbol has that address. Where code walks from one label to another, the linker has to list a
+  reference to each symbol between them. If it doesn't, those symbols can be called unreachable.
+  Whatever follows the end label is kept, and credited to that code.
 - A gap is **padding** if it's all `0xFF`, and is just what the next symbol's alignment calls for.
 - **Metadata** is the header and the linker's tables. Every other byte is **unexplained**.
+
+`cut` pictures the image without the picked symbols, and with nothing moved.
+- An item is **gone** once all its symbols are. Overlaps go by the items that remain.
+- A reference is made by whichever remaining item then owns its site. If only gone items covered the
+  site, the reference goes too. If nothing ever did, it counts as an entry point.
+- A reference or an entry point is **dropped** if it names a picked symbol, or a label whose item is
+  gone. "To remove" counts those that an entry point or a reachable item still makes.
+- A byte is **still needed** if a reachable item then covers it, and **freed** if it's reachable
+  today and isn't still needed. The first two lists charge it to the item that owns it today.
 
 ## Speed
 These are for a 110 MB image with 500,000 symbols and 3 million references, on four cores, with the
@@ -61,6 +96,7 @@ file in the system's cache and the output thrown away. bench/ has the scripts th
 | `report` | 99 ms | 56 MB |
 | `tree` | 85 ms | 57 MB |
 | `map` | 54 ms | 54 MB |
+| `cut`, with 10,000 names | 300 ms | 325 MB |
 
 Where the references form long, narrow chains, as the large sample's do, the tree is found on one
 core, and `report` and `tree` take about 250 ms. Listing every item with `-n` takes under a second.
@@ -86,6 +122,12 @@ rules are numbered as in [NOTES.md](NOTES.md).
   once each. An item is taken to be shared just when the list above says so.
 - **The report's rankings** drop and repeat no row, and list the largest in order. The row for the
   rest has the count and the sizes of just those that aren't listed.
+- **What `cut` calls freed (rules 9 and 10)** is just the bytes that are reachable today and aren't
+  needed with the symbols that are left, going by every reference and entry point in the file. Each
+  of the five rows counts just its own bytes, and they add up to the flash's size. A row of "Freed"
+  or "Cut, but still needed" has the right count for its item, and "Freed" adds up to the first row.
+- **`cut` frees nothing that's still used.** If a symbol is left, and is an entry point or is
+  referred to from a byte that's still needed or has no symbol, none of its bytes is freed.
 - **A damaged image is refused (rule 5).** It's only read if FORMAT.md allows its header and every
   record. The decoder never refuses a header or a record that FORMAT.md allows.
 - **No bytes can crash the code that decodes and checks the header and the records,** which is
@@ -106,16 +148,22 @@ without passing through a module's unshared items, that module retains none of i
   proofs.
 - That removing a module leaves only the paths that avoid its unshared items (rule 7). A test takes
   each module out of generated images, and checks that at least what it retains goes out of use.
+- Which symbols `cut`'s names and modules pick, and how many. Which items its first two lists show,
+  their order and the second one's total. All of "To remove".
+- That `cut` and `report` agree on what's reachable today, and that cutting a module frees at least
+  what it retains (rule 11).
 - Printing: the text of each figure, name, alias count and "(unreachable)" mark, the reason that's
   given for a refusal, the order of rows that tie, and that the map's lines come out once each and
   in order.
 - Which lines `tree` draws, how it indents them, its counts of what's below, and its rows for the rest.
 - That a file which changes is read again. Before anything is printed, each piece that was used is
   read a second time, and its checksum is compared.
-- The speed (rule 6).
+- The speed (rules 6 and 12).
 
 The tests compare the program with a slow model that looks at one byte at a time, and with a plain
 version of the whole program, in src/plain. `report`, `tree` and `map` have to print just what that
-does, on samples and on generated and damaged images. test/large.py runs half a million symbols in
-13 shapes, with up to as many modules, and checks that the rows of each command add up. It allows
-each run 30 seconds, so it only catches one that has become far slower.
+does, on samples and on generated and damaged images, and `cut` just what the model gives.
+test/large.py runs half a million symbols in 13 shapes, with up to as many modules, and checks that
+the rows of those three commands add up. test/large_cut.py makes ten cuts of that many, most with
+10,000 names and modules, and checks their totals. Both allow each run 30 seconds, so they only catch
+one that has become far slower.
