@@ -14,12 +14,11 @@ import ./ownership {
 }
 import ./reach { Edges, has_node }
 import ./reader { Reader }
+import ./relations
+import ./sweep { Run, end_of, is_owned }
 import ./untangle { Untangled }
 
 part usage_rules, usage_proofs
-
-import ./relations
-import ./sweep { Run, end_of, is_owned }
 
 // An image as it is today.
 pub type Program {
