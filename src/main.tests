@@ -327,6 +327,30 @@ test "cut drops a reference to a picked alias, though its item is left" with sce
   expect_cut(folded(), "-m b.c", expected)
 }
 
+test "cut names a maker by its remaining symbols, and its bytes as they're named today"
+    with scenarios {
+  expected = """
+    Cutting 2 symbols frees 40 bytes.
+           size  of flash
+             40     40.0%  freed
+             60     60.0%  still needed
+              0      0.0%  unreachable already
+              0      0.0%  padding
+              0      0.0%  unexplained
+
+    Freed: 40 bytes.
+             40  table     table  [b.c]
+
+    Cut, but still needed: 20 bytes.
+             20  function  f +1 alias  [a.c]
+
+    To remove: 1 reference.
+              1  g  [b.c] -> table  [b.c]
+    """
+
+  expect_cut(folded(), "f table", expected)
+}
+
 test "cut passes a reference to the outer item, and drops one to a gone item's label"
     with scenarios {
   file = image_of(
