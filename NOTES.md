@@ -1,7 +1,11 @@
 # Notes
 
 ## Open questions about the spec
-None.
+- Should a folder's retained figure be the plain sum of its modules'? The ticket for `--folders` says
+  that its row "adds up their figures". But if `usb/core.c` is the only way to `usb/keys.c`, both
+  retain the bytes of `usb/keys.c`. The sum would count those twice, and promise more than cutting
+  the folder frees, against rules 1 and 11. So each byte is counted once. That's the sum whenever no
+  two of the folder's modules retain the same byte, as in all of the ticket's cases.
 
 ## Rules that must always hold
 1. The sizes add up exactly to the file's length, and no byte is counted twice.
@@ -13,7 +17,7 @@ None.
 5. A damaged image is refused with the reason. It never crashes the tool.
 6. Half a million symbols take a second or so, however they overlap or refer to each other, and
    however many modules they come from.
-7. No byte that a module is said to retain is still needed by the other modules once that module's
+7. No byte that a module or a folder is said to retain is still needed by the other modules once its
    symbols are gone.
 8. An item's row in the report's ranking is marked unreachable exactly when no entry point leads to
    it.
@@ -21,9 +25,12 @@ None.
    is too, and the label never passes to another item.
 10. `cut` calls a byte freed exactly when it's reachable today and isn't needed after the cuts. Its
     five rows add up to the flash's size.
-11. Cutting a module frees at least what the report says it retains.
+11. Cutting a module or a folder frees at least what the report says it retains.
 12. `cut` takes a second or so on half a million symbols, however they overlap, even with 10,000
     names and modules given.
+13. Each module is in exactly one row of the modules' ranking, which may be the row for the rest.
+14. Cutting a folder prints just what naming each of its modules would.
+15. Without `--folders`, each module has a row of its own, whatever slashes its name has.
 
 ## Other rules that a user would notice
 - An image is as FORMAT.md defines it. The linker lists every reference, so no code is decoded.
@@ -36,14 +43,18 @@ None.
   that byte. An image can't show which labels bound a range, so the tool doesn't guess.
 - A reference from unexplained bytes counts as an entry point.
 - A ranking that's cut short ends with a row for the rest. Items that tie go by address, and modules
-  by their order in the image.
+  by their order in the image. A folder takes the place of its first module, and is one row of the
+  rest.
 - Offsets and addresses are in hexadecimal, and sizes are in decimal.
 - A gap that's only partly padding is all unexplained, and so is erased flash after the last symbol.
 - A label's alignment explains no padding.
 - An item whose bytes are all owned by others is listed with size 0, and can still retain them. If
   no entry point leads to it, its row is marked, but the list under "Unreachable:" leaves it out.
   That list is of bytes to cut, and doesn't appear if there are none.
-- Two modules with the same name are listed apart.
+- Two modules with the same name are listed apart, or count as two in their folder.
+- A folder's count of modules includes those with no symbols.
+- Only `/` ends a folder's name, and names are compared byte for byte, with no tidying. So `./net/`,
+  `net/` and `/` are three folders. A module that's named `lib/` is in the folder `lib/`.
 - Control characters and invalid UTF-8 in a name are shown as U+FFFD.
 - Below 32 levels, the tree stops indenting and gives each line's depth as a number.
 - An image that changes while it's being read is read again, so the output is of bytes that the file
@@ -52,8 +63,9 @@ None.
 - `cut` matches a name byte for byte, as the image has it and not as it's shown. A NAME with a colon
   picks both the symbols that have just that name and those whose module and name make it up.
 - A module with no symbols can be cut, and that frees nothing. A module's name alone isn't a NAME.
-- `cut` gives each name or module that matches nothing once, on a line of its own. A damaged image
-  is refused first, with 1.
+- `cut` gives each name, module or folder that matches nothing once, on a line of its own. A damaged
+  image is refused first, with 1.
+- Only `-m` takes a folder. In a NAME, what comes before the colon is a module's whole name.
 - A picked label counts as a symbol that's cut, and references to it are dropped. It isn't one of
   its item's symbols, so it doesn't put that item under "Cut, but still needed".
 - "To remove" counts each record, so an entry point that's listed twice counts twice. Its ties go to
