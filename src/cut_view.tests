@@ -52,6 +52,24 @@ test "cutting a module frees at least what the report says it retains" (
   }
 }
 
+test "cutting a folder prints what naming each of its modules does" (
+  seed: Int,
+  is_tangle: Bool,
+  top: Top,
+) {
+  file = tangles.in_folders(any_image(seed, is_tangle), seed)
+  decoded = plain_image.decode(file)
+  for name in Set.of(decoded.modules.map(name => copy name)) {
+    for end in 1..=name.size {
+      if name[end - 1] != '/' { continue }
+      folder = copy name[..end]
+      inside = decoded.modules.filter(other => other.starts_with(folder)).map(other => copy other)
+      expect cut_text(file, Request { modules: [folder] }, top)
+        == cut_text(file, Request { modules: inside }, top)
+    }
+  }
+}
+
 // Returns why an image is refused, or else none.
 fn refusal(read: fn() fails image.Damaged | io.Error) -> image.Damaged? {
   read() catch image.Damaged(damage) { return damage }

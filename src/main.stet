@@ -36,7 +36,7 @@ data TreeOptions {
 }
 
 data CutOptions {
-  modules: List<Text>,  // cut all of a module's symbols, as well as each NAME or MODULE:NAME
+  modules: List<Text>,  // cut all of a module or a FOLDER/, as well as each NAME or MODULE:NAME
   top: Count = 15,      // list N rows in each list, and total the rest
 }
 

@@ -521,3 +521,82 @@ test "cut's other failures are as in report" with scenarios {
     expect run_command("cut fw.wren main -n 0").exit_code == 2
   })
 }
+
+// A program whose modules are in folders.
+fn keyboard() -> List<u8> {
+  image_of(
+    120,
+    [
+      ("main.c", :function, "main", 0, 10),
+      ("lib/usb/core.c", :function, "usb_poll", 10, 20),
+      ("drivers/temp.c", :function, "temp_read", 30, 8),
+      ("lib/crc.c", :function, "crc16", 38, 6),
+      ("lib/usb/keys.c", :function, "keys_send", 44, 12),
+      ("drivers/uart.c", :function, "uart_put", 56, 10),
+      ("runtime.c", :function, "divide", 66, 14),
+      ("runtime.c", :function, "delay", 80, 4),
+      ("lib/usb/class/dfu.c", :function, "dfu_start", 84, 16),
+      ("lib/crc.c", :table, "crc_table", 100, 8),
+      ("libc.c", :function, "strlen", 108, 12),
+    ],
+    [(0, 1), (0, 2), (0, 3), (0, 4), (0, 5), (0, 10), (30, 6), (30, 7), (56, 7), (38, 9)],
+    [0],
+  )
+}
+
+test "cut takes a folder" with scenarios {
+  expected = """
+    Cutting 2 symbols frees 36 bytes.
+           size  of flash
+             36     30.0%  freed
+             68     56.7%  still needed
+             16     13.3%  unreachable already
+              0      0.0%  padding
+              0      0.0%  unexplained
+
+    Freed: 36 bytes.
+             14  function  divide  [runtime.c]
+             10  function  uart_put  [drivers/uart.c]
+              8  function  temp_read  [drivers/temp.c]
+              4  function  delay  [runtime.c]
+
+    To remove: 2 references.
+              1  main  [main.c] -> temp_read  [drivers/temp.c]
+              1  main  [main.c] -> uart_put  [drivers/uart.c]
+    """
+
+  expect_cut(keyboard(), "-m drivers/", expected)
+}
+
+test "cut counts a symbol once, however many folders and modules pick it" with scenarios {
+  expected = """
+    Cutting 5 symbols frees 46 bytes.
+           size  of flash
+             46     38.3%  freed
+             58     48.3%  still needed
+             16     13.3%  unreachable already
+              0      0.0%  padding
+              0      0.0%  unexplained
+
+    Freed: 46 bytes.
+             20  function  usb_poll  [lib/usb/core.c]
+             12  function  keys_send  [lib/usb/keys.c]
+              8  table     crc_table  [lib/crc.c]
+              6  function  crc16  [lib/crc.c]
+
+    To remove: 3 references.
+              1  main  [main.c] -> usb_poll  [lib/usb/core.c]
+              1  main  [main.c] -> crc16  [lib/crc.c]
+              1  main  [main.c] -> keys_send  [lib/usb/keys.c]
+    """
+
+  expect_cut(keyboard(), "-m lib/usb/ -m lib/ -m lib/crc.c", expected)
+}
+
+test "cut refuses a folder that no module's name begins with" with scenarios {
+  with_tool(() => {
+    write_file("fw.wren", keyboard())
+    expect run_command("cut fw.wren -m lib/ -m usb/")
+      == CommandResult { exit_code: 2, stderr: "wherebytes: no module is named usb/\n" }
+  })
+}

@@ -99,12 +99,19 @@ pub fn is_named(decoded: Image, symbol: Symbol, name: [u8]) -> Bool {
   name == symbol.name or name == concat([decoded.modules[symbol.module], ":", symbol.name])
 }
 
+// Whether a MODULE on cut's command line picks the module with some name.
+pub fn picks_module(given: [u8], name: [u8]) -> Bool {
+  if given.ends_with("/") { name.starts_with(given) } else { name == given }
+}
+
 // Returns the numbers of the symbols that some names and modules pick.
 pub fn picked(decoded: Image, names: [List<u8>], modules: [List<u8>]) -> Set<Int> {
   var found = Set<Int>()
   for number, symbol in decoded.symbols {
     if names.any(name => is_named(decoded, symbol, name)) { found.add(number) }
-    if modules.any(name => name == decoded.modules[symbol.module]) { found.add(number) }
+    if modules.any(given => picks_module(given, decoded.modules[symbol.module])) {
+      found.add(number)
+    }
   }
 
   found

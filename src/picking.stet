@@ -7,7 +7,8 @@
 import parallel
 import ./image { Name, Symbol }
 
-// Names of symbols and of modules. Like those in an image, they needn't be UTF-8.
+// Names of symbols and of modules. Like those in an image, they needn't be UTF-8. A module that
+// ends with a slash is a folder, and stands for all whose names begin with it.
 pub data Request { names: List<List<u8>> = [], modules: List<List<u8>> = [] }
 
 // The parts of a request that match nothing in the image, in order and once each.
@@ -18,30 +19,53 @@ pub fn pick(request: Request, symbols: [Symbol], modules: [Name], text: [u8]) ->
     fails Unmatched {
   claim if succeeds { result.size == symbols.size }
 
-  (names, module_names) = (in_order(request.names), in_order(request.modules))
+  names = in_order(request.names)
   everywhere = Scope { first: 0, end: names.size, skipped: 0 }
-  of_modules = parallel.map(modules, module => {
-    name = bytes_of(module, text)
-    (
-      Scope { first: 0, end: module_names.size, skipped: 0 }.find(module_names, name),
-      Scope.of_module(names, name),
-    )
-  })
-
+  scopes = parallel.map(modules, module => Scope.of_module(names, bytes_of(module, text)))
   of_symbols = parallel.map(symbols, symbol => {
     name = bytes_of(symbol.name(), text)
-    (everywhere.find(names, name), of_modules[symbol.module].1.find(names, name))
+    (everywhere.find(names, name), scopes[symbol.module].find(names, name))
   })
 
+  (is_module_picked, unmatched_modules) = pick_modules(in_order(request.modules), modules, text)
   unmatched = Request {
     names: without(names, of_symbols.flat_map(found => [found.0, found.1])),
-    modules: without(module_names, of_modules.map(found => found.0)),
+    modules: unmatched_modules,
   }
 
   if unmatched != Request {} { fail Unmatched { request: unmatched } }
   List.filled_by(symbols.size, i => {
-    of_symbols[i] != (none, none) or of_modules[symbols[i].module].0 is not none
+    of_symbols[i] != (none, none) or is_module_picked[symbols[i].module]
   })
+}
+
+// Returns whether each module is picked, and those of `given` that pick none.
+//
+// Each of `given` picks a range of names, in sorted order. The bounds of those ranges divide all
+// names into slots, so a module takes one search, however many of the folders it's in.
+fn pick_modules(given: [List<u8>], modules: [Name], text: [u8]) -> (List<Bool>, List<List<u8>>) {
+  bounds = in_order(given.flat_map(name => [name, end_of_range(name)]))
+  slots = parallel.map(modules, module => slot_of(bounds, bytes_of(module, text)))
+  var has_module = List.filled(bounds.size + 1, false)
+  for slot in slots { has_module[slot] = true }
+
+  var is_picked = List.filled(bounds.size + 1, false), unmatched = List<List<u8>>()
+  for name in given {
+    (first, end) = (slot_of(bounds, name), slot_of(bounds, end_of_range(name)))
+    is_picked[first..end].fill(true)
+    if not has_module[first..end].has(true) { unmatched.push(name) }
+  }
+
+  (slots.map(slot => is_picked[slot]), unmatched)
+}
+
+// Returns the first name after all that a module or a folder picks. "0" is the byte after a slash.
+fn end_of_range(given: [u8]) -> List<u8> {
+  if given.strip_suffix("/") is some(stem) { concat([stem, "0"]) } else { concat([given, "\0"]) }
+}
+
+fn slot_of(bounds: [List<u8>], name: [u8]) -> Int {
+  bounds.partition_point(bound => not is_before(name, bound))
 }
 
 fn bytes_of(name: Name, text: [u8]) -> [u8] { text[name.start..Int(name.start) + name.size] }

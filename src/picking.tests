@@ -51,11 +51,44 @@ test "each name and module that matches nothing is given once" {
   ) fails Unmatched { request: request_of(["ini", "usb.c", "usb.c:read"], ["init"]) }
 }
 
-// These are short, and made of a colon and the characters on each side of it, so that they often
-// match or nearly do.
-fn any_names(edit rng: random.Rng, count: Int, max_size: Int) -> List<Text> {
+fn picked_in_folders(names: [Text], modules: [Text]) -> List<Int> {
+  file = image_of(
+    ["lib/crc.c", "lib/usb/core.c", "libc.c", "old/lib/crc.c", "lib/", "/boot.c", "docs/empty.c"],
+    [(0, "f"), (1, "f"), (2, "f"), (3, "f"), (4, "f"), (5, "f")],
+  )
+  numbers_picked(file, request_of(names, modules))
+}
+
+test picked_in_folders {
+  [], ["lib/"]                          => [0, 1, 4]
+  [], ["lib/usb/"]                      => [1]
+  [], ["lib/usb/", "lib/", "lib/crc.c"] => [0, 1, 4]
+  [], ["/"]                             => [5]
+  [], ["docs/"]                         => []
+  ["lib/:f"], []                        => [4]  // A NAME has a module's whole name.
+}
+
+test "a folder has to begin a module's name, even inside another folder that does" {
+  expect picked_in_folders(["lib/"], ["lib/", "lib", "usb/", "lib//", "./lib/"]) fails Unmatched {
+    request: request_of(["lib/"], ["./lib/", "lib", "lib//", "usb/"]),
+  }
+}
+
+// Names are short, and made of a separator and the characters on each side of it, so that they
+// often match or nearly do.
+const around_colon = "9:;"
+const around_slash = "\0.//0"
+
+fn any_names(
+  edit rng: random.Rng,
+  count: Int,
+  max_size: Int,
+  letters: Str = around_colon,
+) -> List<Text> {
   List.filled_by(count, _ => {
-    List.filled_by(rng.below(max_size + 1), _ => ["9", ":", ";"][rng.below(3)]).join("")
+    List
+      .filled_by(rng.below(max_size + 1), _ => "{Char(letters[rng.below(letters.size)])}")
+      .join("")
   })
 }
 
@@ -63,11 +96,23 @@ test "it picks what the model does, or says what matches nothing" (seed: Int) {
   var rng = random.new(seed)
   modules = any_names(edit rng, 6, 2)
   file = image_of(modules, any_names(edit rng, 12, 2).map(name => (u32(rng.below(6)), name)))
+  expect_model(file, request_of(any_names(edit rng, 30, 4), any_names(edit rng, 2, 2)))
+}
+
+test "so it does with folders" (seed: Int) {
+  var rng = random.new(seed)
+  modules = any_names(edit rng, 12, 4, around_slash)
+  file = image_of(modules, List.filled_by(12, module => (u32(module), "f")))
+  expect_model(file, request_of([], any_names(edit rng, 8, 3, around_slash)))
+}
+
+fn expect_model(file: [u8], request: Request) {
   decoded = plain_image.decode(file)
-  request = request_of(any_names(edit rng, 30, 4), any_names(edit rng, 2, 2))
   matched = Request {
     names: request.names.filter(name => not model.picked(decoded, [name], []).is_empty()),
-    modules: request.modules.filter(name => decoded.modules.has(name)),
+    modules: request.modules.filter(
+      given => decoded.modules.any(name => model.picks_module(given, name))
+    ),
   }
 
   expect numbers_picked(file, matched)

@@ -56,6 +56,23 @@ pub fn rearranged(file: [u8], seed: Int) -> List<u8> {
   moved
 }
 
+// Returns the same image with a short path for each module's name, such as "a/", "/b" or "a//b".
+// They're all taken from a few bytes, so they overlap.
+pub fn in_folders(file: [u8], seed: Int) -> List<u8> {
+  var rng = random.new(seed), renamed = copy file
+  (modules, names) = (8 * Int(Part.modules), 8 * Int(Part.names))
+  added = file.size - file.load_le32(names)  // The linker puts the names last.
+  for _ in 0..8 { renamed.push("ab//"[rng.below(4)]) }
+  renamed.store_le32(names + 4, u32(added + 8))
+  for record in 0..file.load_le32(modules + 4) by Part.modules.record_size {
+    at = file.load_le32(modules) + record
+    renamed.store_le32(at, u32(added + rng.below(3)))
+    renamed.store_le16(at + 4, u16(rng.below(7)))
+  }
+
+  renamed
+}
+
 const odd_names: [Str] = ["", "naïve", "bell\u{7}", "a\u{7f}", "right\u{202e}left", "~ !"]
 
 // Returns a larger image, which is more like a program: most symbols follow one another, and most
