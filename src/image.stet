@@ -32,6 +32,12 @@ pub fn Extent.size(self) -> Size { @end - @start }
 // Where a name is, among the names.
 pub data Name { start: u32, size: u16 }
 
+pub fn Name.bytes_in(self, names: [u8]) -> [u8] {
+  require Int(@start) + @size <= names.size
+
+  names[@start..Int(@start) + @size]
+}
+
 // The name's two fields are kept apart, since that makes a Symbol 24 bytes and not 28.
 pub data Symbol {
   number: u32,

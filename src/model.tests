@@ -94,6 +94,32 @@ pub fn lost_with(edges: [(Int, Int)], root: Int, removed: Int) -> Set<Int> {
   reached(edges, root).difference(reached(edges, root, removed))
 }
 
+// Returns a name up to its slash numbered `depth`, counting from 1, if it has that many.
+pub fn folder_of(name: [u8], depth: Int) -> [u8]? {
+  for end in 1..=name.size {
+    if name[..end].count(byte => byte == '/') == depth { return name[..end] }
+  }
+
+  none
+}
+
+// Returns the modules of each row of the ranking, in order of their first. With no depth, there are
+// no folders.
+pub fn groups(names: [[u8]], depth: Int?) -> List<List<Int>> {
+  var found = List<List<Int>>()
+  for module, name in names {
+    if depth is some(n)
+        and folder_of(name, n) is some(folder)
+        and found.find_where(members => folder_of(names[members[0]], n) == folder) is some(row) {
+      found[row].push(module)
+    } else {
+      found.push([module])
+    }
+  }
+
+  found
+}
+
 // Whether a NAME on cut's command line picks a symbol.
 pub fn is_named(decoded: Image, symbol: Symbol, name: [u8]) -> Bool {
   name == symbol.name or name == concat([decoded.modules[symbol.module], ":", symbol.name])

@@ -21,9 +21,9 @@ pub fn pick(request: Request, symbols: [Symbol], modules: [Name], text: [u8]) ->
 
   names = in_order(request.names)
   everywhere = Scope { first: 0, end: names.size, skipped: 0 }
-  scopes = parallel.map(modules, module => Scope.of_module(names, bytes_of(module, text)))
+  scopes = parallel.map(modules, module => Scope.of_module(names, module.bytes_in(text)))
   of_symbols = parallel.map(symbols, symbol => {
-    name = bytes_of(symbol.name(), text)
+    name = symbol.name().bytes_in(text)
     (everywhere.find(names, name), scopes[symbol.module].find(names, name))
   })
 
@@ -45,7 +45,7 @@ pub fn pick(request: Request, symbols: [Symbol], modules: [Name], text: [u8]) ->
 // names into slots, so a module takes one search, however many of the folders it's in.
 fn pick_modules(given: [List<u8>], modules: [Name], text: [u8]) -> (List<Bool>, List<List<u8>>) {
   bounds = in_order(given.flat_map(name => [name, end_of_range(name)]))
-  slots = parallel.map(modules, module => slot_of(bounds, bytes_of(module, text)))
+  slots = parallel.map(modules, module => slot_of(bounds, module.bytes_in(text)))
   var has_module = List.filled(bounds.size + 1, false)
   for slot in slots { has_module[slot] = true }
 
@@ -67,8 +67,6 @@ fn end_of_range(given: [u8]) -> List<u8> {
 fn slot_of(bounds: [List<u8>], name: [u8]) -> Int {
   bounds.partition_point(bound => not is_before(name, bound))
 }
-
-fn bytes_of(name: Name, text: [u8]) -> [u8] { text[name.start..Int(name.start) + name.size] }
 
 fn in_order(names: [List<u8>]) -> List<List<u8>> {
   var sorted = names.sorted()

@@ -1,0 +1,68 @@
+// Puts the modules in groups, which are the rows of their ranking. A group is a folder, or a module
+// that isn't in one.
+//
+// A name in the image may be long, and any number of records may share its bytes. So none is
+// copied, or searched for its slashes.
+
+import ./image { Name }
+
+// `name` is a folder's or a module's. A folder's is the start of its first module's.
+pub data Group { name: Name, is_folder: Bool = false, module_count: Size = 1 }
+
+pub type Groups {
+  pub readonly all: List<Group>,    // In order of their first modules.
+  pub readonly numbers: List<u32>,  // For each module, its group's.
+}
+
+// Gives each module a group of its own.
+pub fn Groups.apart(modules: [Name]) -> Groups {
+  Groups {
+    all: modules.map(name => Group { name }),
+    numbers: List.filled_by(modules.size, module => u32(module)),
+  }
+}
+
+// A module whose name has `depth` slashes or more is in the folder that ends with the last of those
+// `depth`. `text` has the image's names.
+pub fn Groups.by_folder(modules: [Name], text: [u8], depth: Int) -> Groups {
+  require depth > 0
+
+  slashes = slashes_in(text)
+  var all = List<Group>(), numbers = List<u32>(), folders = Map<[u8], u32>()
+  for name in modules {
+    var number = u32(all.size)
+    if folder_of(name, slashes, depth) is some(folder) {
+      number = folders.get_or_insert(folder.bytes_in(text), number)
+      if number == all.size {
+        all.push(Group { name: folder, is_folder: true })
+      } else {
+        all[number].module_count += 1
+      }
+    } else {
+      all.push(Group { name })
+    }
+
+    numbers.push(number)
+  }
+
+  Groups { all, numbers }
+}
+
+// Returns where each slash is, in order.
+fn slashes_in(text: [u8]) -> List<u32> {
+  var slashes = List<u32>()
+  for at, byte in text {
+    if byte == '/' { slashes.push(u32(at)) }
+  }
+
+  slashes
+}
+
+fn folder_of(name: Name, slashes: [u32], depth: Int) -> Name? {
+  require depth > 0
+
+  first = slashes.partition_point(at => at < name.start)
+  last = try slashes[first..].get(depth - 1)
+  size = Int(last) + 1 - name.start
+  if size <= name.size { Name { start: name.start, size: u16(size) } } else { none }
+}
