@@ -1,6 +1,7 @@
 import io
 import random
 import ./cut_model
+import ./groups { Groups }
 import ./layout { Layout }
 import ./model { Remains }
 import ./plain/image as plain_image
@@ -46,8 +47,23 @@ test "cutting a module frees at least what the report says it retains" (
   (reader, names) = (tangles.open(file), plain_image.decode(file).modules)
   layout = Layout.read(reader)
   shared = sharing.shared_items(layout)
-  for row in Profile.read(reader, reader.modules(), layout).module_totals(shared) {
+  groups = Groups.apart(reader.modules())
+  for row in Profile.read(reader, reader.modules(), layout).group_totals(groups, shared) {
     request = Request { modules: [copy names[row.number]] }
+    expect Cut.read(reader, request, 1).summary.freed >= row.retained
+  }
+}
+
+type Depth = Int where 1 <= it <= 2
+
+test "so does cutting a folder" (seed: Int, is_tangle: Bool, depth: Depth) {
+  file = tangles.in_folders(any_image(seed, is_tangle), seed)
+  reader = tangles.open(file)
+  (layout, text) = (Layout.read(reader), reader.name_bytes())
+  shared = sharing.shared_items(layout)
+  groups = Groups.by_folder(reader.modules(), text, depth)
+  for row in Profile.read(reader, reader.modules(), layout).group_totals(groups, shared) {
+    request = Request { modules: [copy groups.all[row.number].name.bytes_in(text)] }
     expect Cut.read(reader, request, 1).summary.freed >= row.retained
   }
 }

@@ -14,8 +14,20 @@ pub type Groups {
   pub readonly numbers: List<u32>,  // For each module, its group's.
 }
 
+pub spec fn Groups.has(self, group: Int, module: Int) -> Bool {
+  0 <= module < @numbers.size and @numbers[module] == group
+}
+
+pub spec fn Groups.are_apart(self, modules: [Name]) -> Bool {
+  @all.size == @numbers.size == modules.size and every module, name in modules {
+    @numbers[module] == module and @all[module] == Group { name }
+  }
+}
+
 // Gives each module a group of its own.
 pub fn Groups.apart(modules: [Name]) -> Groups {
+  claim result.are_apart(modules)
+
   Groups {
     all: modules.map(name => Group { name }),
     numbers: List.filled_by(modules.size, module => u32(module)),

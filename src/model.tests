@@ -94,6 +94,23 @@ pub fn lost_with(edges: [(Int, Int)], root: Int, removed: Int) -> Set<Int> {
   reached(edges, root).difference(reached(edges, root, removed))
 }
 
+// Returns the addresses that each module retains.
+pub fn retained_by_modules(decoded: Image) -> List<List<Int>> {
+  edges = needs(decoded)
+  var lost = List.filled(decoded.modules.size, Set<Int>())
+  for item, symbol in decoded.symbols {
+    if not is_shared(decoded.symbols, item) {
+      lost[symbol.module].add_all(lost_with(edges, outside, item))
+    }
+  }
+
+  addresses = List.filled_by(decoded.flash.size, address => address)
+  owners = addresses.map(address => owner_at(decoded.symbols, address))
+  lost.map(
+    items => addresses.filter(address => owners[address] is some(owner) and items.has(owner))
+  )
+}
+
 // Returns a name up to its slash numbered `depth`, counting from 1, if it has that many.
 pub fn folder_of(name: [u8], depth: Int) -> [u8]? {
   for end in 1..=name.size {

@@ -2,6 +2,7 @@
 
 import parallel
 import ./dominators { Tree, absent, leaf }
+import ./groups { Groups }
 import ./image { Header, Name, Symbol }
 import ./layout { Layout, are_listed }
 import ./needs
@@ -11,7 +12,7 @@ import ./retention { Retention, Tally, size_of }
 import ./sharing { are_shared }
 import ./untangle { Untangled }
 
-part module_totals
+part group_totals
 
 // The tree's nodes are the items, by their numbers, under a root that stands for the entry points.
 pub type Profile {
@@ -52,7 +53,7 @@ pub spec fn Profile.is_sound(self, header: Header, file: [u8]) -> Bool {
   }
 }
 
-// What a row of a ranking has. The item or the module is known by its number.
+// What a row of a ranking has. The item or the group is known by its number.
 pub data Totals {
   number: Int,
   size: Int = 0,

@@ -10,7 +10,11 @@ fn profile_of(file: [u8]) -> Profile {
 }
 
 fn modules_of(file: [u8]) -> List<Totals> {
-  profile_of(file).module_totals(sharing.shared_items(Layout.read(tangles.open(file))))
+  totals_of(file, Groups.apart(tangles.open(file).modules()))
+}
+
+fn totals_of(file: [u8], groups: Groups) -> List<Totals> {
+  profile_of(file).group_totals(groups, sharing.shared_items(Layout.read(tangles.open(file))))
 }
 
 fn items_of(profile: Profile) -> List<Totals> {
@@ -64,6 +68,30 @@ test "items and modules retain what the model says" (seed: Int) {
     expect row.size == own.size
     expect row.retained == owners.count(owner => lost_by_module[row.number].has(owner))
     expect row.unreachable == own.count(owner => not live.has(owner))
+  }
+}
+
+type Depth = Int where 1 <= it <= 2
+
+test "a folder adds up its modules' figures, but counts no byte twice" (
+  seed: Int,
+  is_tangle: Bool,
+  depth: Depth,
+) {
+  file = tangles.in_folders(
+    if is_tangle { tangles.tangle(seed) } else { tangles.program(seed, 12) },
+    seed,
+  )
+  (reader, decoded) = (tangles.open(file), plain_image.decode(file))
+  rows = totals_of(file, Groups.by_folder(reader.modules(), reader.name_bytes(), depth))
+  (modules, retained) = (modules_of(file), model.retained_by_modules(decoded))
+  for number, members in model.groups(decoded.modules, depth) {
+    expect rows[number] == Totals {
+      number,
+      size: members.sum(module => modules[module].size),
+      retained: Set.of(members.flat_map(module => retained[module])).size,
+      unreachable: members.sum(module => modules[module].unreachable),
+    }
   }
 }
 

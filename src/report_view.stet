@@ -1,6 +1,7 @@
 // The report command.
 
 import ./charges
+import ./groups { Groups }
 import ./image { Header }
 import ./labels { Labels, Named }
 import ./layout { Layout }
@@ -15,7 +16,8 @@ pub type Report {
   header: Header,
   ledger: Ledger,
   items: Ranking,
-  modules: Ranking,
+  modules: Ranking,  // These are numbered by their groups.
+  groups: Groups,
   unreachable: Ranking,
   unexplained: Ranking,  // These are numbered by their offsets.
   labels: Labels,        // For the rows of `items`, and then those of `unreachable`.
@@ -49,6 +51,9 @@ pub fn Report.read(reader: Reader, top: Int, order: Order) -> Report {
     }
   }
 
+  // Each module has a row of its own.
+  claim if succeeds { result.groups.are_apart(result.profile.modules) }
+
   // No row is dropped or repeated, and the largest are listed.
   claim if succeeds {
     result.items.is_of(result.profile.rows(), order, top)
@@ -59,7 +64,7 @@ pub fn Report.read(reader: Reader, top: Int, order: Order) -> Report {
       )
       and result.unexplained.is_of(result.ledger.unexplained.map(span => row_of(span)), :size, top)
       and any all: List<Totals> {
-        result.profile.are_modules(all) and result.modules.is_of(all, order, top)
+        result.profile.are_groups(result.groups, all) and result.modules.is_of(all, order, top)
       }
   }
 
@@ -71,8 +76,9 @@ pub fn Report.read(reader: Reader, top: Int, order: Order) -> Report {
 
   items = rank_items(profile, top, order)
   unreachable = rank_unreachable(profile, top)
-  module_totals = profile.module_totals(shared)
-  modules = ranked(module_totals, order, top)
+  groups = Groups.apart(profile.modules)
+  group_totals = profile.group_totals(groups, shared)
+  modules = ranked(group_totals, order, top)
   spans = ledger.unexplained.map(span => row_of(span))
   named = (items.numbers() + unreachable.numbers()).map(item => Named.item(profile.untangled, item))
   labels = Labels.read(reader, profile.modules, named, modules.numbers())
@@ -81,6 +87,7 @@ pub fn Report.read(reader: Reader, top: Int, order: Order) -> Report {
     ledger,
     items,
     modules,
+    groups,
     unreachable,
     unexplained: ranked(spans, :size, top),
     labels,
