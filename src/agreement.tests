@@ -12,7 +12,11 @@ import ./sample
 import ./tangles
 import ./tree_view { Drawing }
 
-type Command = report(top: Int, order: Order) | tree(top: Int, depth: Int) | map
+type Command =
+  | report(top: Int, order: Order)
+  | folders(top: Int, order: Order, depth: Int)
+  | tree(top: Int, depth: Int)
+  | map
 
 locked type Page { bytes: List<u8> = [] }
 
@@ -38,6 +42,8 @@ fn output(file: [u8], command: Command, batch_size: Size) -> Text {
   reader = Reader.open(:memory(file), batch_size)
   match command {
     :report(top, order) => Report.read(reader, top, order).write(line => text.add("{line}\n"))
+    :folders(top, order, depth) =>
+      Report.read(reader, top, order, depth).write(line => text.add("{line}\n"))
     :tree(top, depth) => Drawing.read(reader, top, depth).write(line => text.add("{line}\n"))
     :map => return listed(reader)
   }
@@ -48,6 +54,7 @@ fn output(file: [u8], command: Command, batch_size: Size) -> Text {
 fn plain_output(file: [u8], command: Command) -> Text {
   match command {
     :report(top, order) => plain.report(file, top, order is :size)
+    :folders(top, order, depth) => plain.report(file, top, order is :size, depth)
     :tree(top, depth) => plain.tree(file, top, depth)
     :map => plain.map(file)
   } catch plain_image.Damaged(damage) {
@@ -77,6 +84,25 @@ test "on small tangles" (seed: Int, top: u8) {
 
 test "on programs" (seed: Int, symbol_count: u8, is_cut_short: Bool) {
   expect_agreement(tangles.program(seed, symbol_count), if is_cut_short { 3 } else { 1000 })
+}
+
+type Few = Int where 1 <= it <= 4
+
+test "on modules in folders, with and without --folders" (
+  seed: Int,
+  is_tangle: Bool,
+  top: Few,
+  depth: Few,
+) {
+  file = tangles.in_folders(
+    if is_tangle { tangles.tangle(seed) } else { tangles.program(seed, 12) },
+    seed,
+  )
+  for order in Order.all {
+    for command in [Command.report(top, order), :folders(top, order, depth)] {
+      expect output(file, command, 4) == plain_output(file, command)
+    }
+  }
 }
 
 test "on images whose parts are in any order" (seed: Int, is_empty: Bool) {

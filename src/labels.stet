@@ -20,10 +20,10 @@ pub fn Named.item(untangled: Untangled, item: u32) -> Named {
   Named { symbol: untangled.items[item].symbol, alias_count: untangled.alias_count(item) }
 }
 
-// `module_names` has every module's. `modules` are those that are wanted apart from the items' own.
-pub fn Labels.read(reader: Reader, module_names: [Name], items: [Named], modules: [u32]) -> Labels {
+// `module_names` has every module's. `others` are the names that are wanted apart from the items'.
+pub fn Labels.read(reader: Reader, module_names: [Name], items: [Named], others: [Name]) -> Labels {
   symbols = reader.symbols_numbered(items.map(item => item.symbol))
-  var wanted = modules.map(module => module_names[module])
+  var wanted = copy others
   for symbol in symbols { wanted.extend([symbol.name(), module_names[symbol.module]]) }
 
   Labels {
@@ -37,7 +37,7 @@ pub fn Labels.read(reader: Reader, module_names: [Name], items: [Named], modules
 // Returns the label of the item that was at index i of those asked for.
 pub fn Labels.item(self, i: Int) -> Text {
   symbol = @symbols[i]
-  "{@name(symbol.name())}{wording.aliases(@alias_counts[i])}  [{@module(symbol.module)}]"
+  "{@name(symbol.name())}{wording.aliases(@alias_counts[i])}  [{@name(@modules[symbol.module])}]"
 }
 
 // Returns the same with its kind, as in "table     font  [screen.c]".
@@ -45,6 +45,4 @@ pub fn Labels.item_with_kind(self, i: Int) -> Text {
   "{@symbols[i].kind.name.pad_end(8)}  {@item(i)}"
 }
 
-pub fn Labels.module(self, number: u32) -> Text { @name(@modules[number]) }
-
-fn Labels.name(self, name: Name) -> Text { wording.name(@names.bytes(name.start, name.size)) }
+pub fn Labels.name(self, name: Name) -> Text { wording.name(@names.bytes(name.start, name.size)) }

@@ -28,6 +28,7 @@ type Count = Int where it >= 1
 data ReportOptions {
   top: Count = 15,                // list N rows in each ranking, and total the rest
   order: rows.Order = :retained,  // what to rank by
+  folders: Count?,                // total the modules by folder, up to the Nth slash in their names
 }
 
 data TreeOptions {
@@ -54,8 +55,10 @@ SampleOptions is cli.Cli { out as "-o --out" }
 fn run(command: Command) {
   match command {
     :report(path, options) => {
-      report =
-        source.read(path.path(), from => Report.read(Reader.open(from), options.top, options.order))
+      report = source.read(
+        path.path(),
+        from => Report.read(Reader.open(from), options.top, options.order, options.folders),
+      )
       print_lines(print => report.write(print))
     }
     :tree(path, options) => {

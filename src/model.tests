@@ -120,14 +120,13 @@ pub fn folder_of(name: [u8], depth: Int) -> [u8]? {
   none
 }
 
-// Returns the modules of each row of the ranking, in order of their first. With no depth, there are
-// no folders.
-pub fn groups(names: [[u8]], depth: Int?) -> List<List<Int>> {
+// Returns the modules of each row of the ranking, in order of their first.
+pub fn groups(names: [[u8]], depth: Int) -> List<List<Int>> {
   var found = List<List<Int>>()
   for module, name in names {
-    if depth is some(n)
-        and folder_of(name, n) is some(folder)
-        and found.find_where(members => folder_of(names[members[0]], n) == folder) is some(row) {
+    if folder_of(name, depth) is some(folder)
+        and found.find_where(members => folder_of(names[members[0]], depth) == folder)
+          is some(row) {
       found[row].push(module)
     } else {
       found.push([module])

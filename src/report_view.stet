@@ -1,7 +1,7 @@
 // The report command.
 
 import ./charges
-import ./groups { Groups }
+import ./groups { Group, Groups }
 import ./image { Header }
 import ./labels { Labels, Named }
 import ./layout { Layout }
@@ -33,7 +33,7 @@ pub type Report {
   claim @modules.total() == @items.total() and @unreachable.total() == @profile.unreachable.size
   claim @unexplained.total() == @ledger.totals[Int(Category.unexplained)]
 
-pub fn Report.read(reader: Reader, top: Int, order: Order) -> Report {
+pub fn Report.read(reader: Reader, top: Int, order: Order, folder_depth: Int? = none) -> Report {
   require top > 0
 
   // A damaged image is refused.
@@ -51,8 +51,8 @@ pub fn Report.read(reader: Reader, top: Int, order: Order) -> Report {
     }
   }
 
-  // Each module has a row of its own.
-  claim if succeeds { result.groups.are_apart(result.profile.modules) }
+  // Without folders, each module has a row of its own.
+  claim if succeeds and folder_depth is none { result.groups.are_apart(result.profile.modules) }
 
   // No row is dropped or repeated, and the largest are listed.
   claim if succeeds {
@@ -76,12 +76,18 @@ pub fn Report.read(reader: Reader, top: Int, order: Order) -> Report {
 
   items = rank_items(profile, top, order)
   unreachable = rank_unreachable(profile, top)
-  groups = Groups.apart(profile.modules)
+  groups = if folder_depth is some(depth) {
+    Groups.by_folder(profile.modules, reader.name_bytes(), depth)
+  } else {
+    Groups.apart(profile.modules)
+  }
+
   group_totals = profile.group_totals(groups, shared)
   modules = ranked(group_totals, order, top)
   spans = ledger.unexplained.map(span => row_of(span))
   named = (items.numbers() + unreachable.numbers()).map(item => Named.item(profile.untangled, item))
-  labels = Labels.read(reader, profile.modules, named, modules.numbers())
+  group_names = modules.rows.map(row => groups.all[row.number].name)
+  labels = Labels.read(reader, profile.modules, named, group_names)
   Report {
     header: reader.header,
     ledger,
@@ -157,7 +163,7 @@ fn Report.write_modules<E>(self, sizes: SizeColumn, print: fn(Str) fails E) fail
   print("{sizes.heading("size")}  {sizes.heading("retained")}  of flash  {last_heading}")
   for row in @modules.rows {
     share = wording.share(row.retained, @header.count(:flash))
-    name = @labels.module(u32(row.number))
+    name = @label(@groups.all[row.number])
     unreachable = sizes.cell(row.unreachable)
     print("{sizes.cell(row.size)}  {sizes.cell(row.retained)}    {share}  {unreachable}  {name}")
   }
@@ -167,6 +173,11 @@ fn Report.write_modules<E>(self, sizes: SizeColumn, print: fn(Str) fails E) fail
     unreachable = sizes.cell(@modules.rest_unreachable)
     print("{size}  {sizes.blank()}            {unreachable}  {wording.more(@modules.rest_count)}")
   }
+}
+
+fn Report.label(self, group: Group) -> Text {
+  name = @labels.name(group.name)
+  if group.is_folder { "{name}  ({group.module_count.with_noun("module")})" } else { name }
 }
 
 fn place(header: Header, offset: Size) -> Text {

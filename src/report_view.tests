@@ -4,9 +4,9 @@ import ./model
 import ./plain/image as plain_image
 import ./tangles
 
-fn report(file: [u8], top: Int, order: Order) -> Text {
+fn report(file: [u8], top: Int, order: Order, folder_depth: Int? = none) -> Text {
   var text = ""
-  Report.read(tangles.open(file), top, order).write(line => text.add("{line}\n"))
+  Report.read(tangles.open(file), top, order, folder_depth).write(line => text.add("{line}\n"))
   text
 }
 
@@ -59,7 +59,12 @@ type Row = (Str, Kind, Str, Size, Size)
 
 // Returns what follows the summary in the report of an image whose entry point is its first symbol.
 // A reference is a site and the name of its target.
-fn rankings(symbols: [Row], references: [(u32, Str)], top: Int = 15) -> Text {
+fn rankings(
+  symbols: [Row],
+  references: [(u32, Str)],
+  top: Int = 15,
+  folder_depth: Int? = none,
+) -> Text {
   var linker = Linker.new(), modules = Map<Text, u32>(), placed = Map<Text, Placed>()
   for (file, kind, name, address, size) in symbols {
     module = modules.get_or_insert_by(file, () => linker.add_module(file))
@@ -72,7 +77,8 @@ fn rankings(symbols: [Row], references: [(u32, Str)], top: Int = 15) -> Text {
   }
 
   linker.add_entry_point(placed[symbols[0].2])
-  report(linker.finish(), top, :retained).cut_text("\n\n").1 else panic("it has rankings")
+  report(linker.finish(), top, :retained, folder_depth).cut_text("\n\n").1
+    else panic("it has rankings")
 }
 
 test "a module retains nothing through a function that's folded with another module's" {
@@ -231,4 +237,35 @@ test "a dead item is marked even if others own all its bytes" {
              60           60    100.0%            0  main.c
 
     """
+}
+
+test "a folder retains a byte once, though two of its modules each retain it" {
+  symbols: [Row] = [
+    ("main.c", :function, "main", 0, 10),
+    ("usb/core.c", :function, "poll", 10, 20),
+    ("usb/keys.c", :function, "send", 30, 70),
+  ]
+
+  // usb/core.c retains 90 and usb/keys.c 70, which is more than the flash has.
+  expect rankings(symbols, [(2, "poll"), (12, "send")], folder_depth: 1).ends_with("""
+           size     retained  of flash  unreachable
+             10          100    100.0%            0  main.c
+             90           90     90.0%            0  usb/  (2 modules)
+
+    """)
+}
+
+test "an item that two of a folder's modules share counts for neither, so not for the folder" {
+  symbols: [Row] = [
+    ("main.c", :function, "main", 0, 20),
+    ("lib/a.c", :function, "f", 20, 80),
+    ("lib/b.c", :function, "g", 20, 80),
+  ]
+
+  expect rankings(symbols, [(4, "g")], folder_depth: 1).ends_with("""
+           size     retained  of flash  unreachable
+             20          100    100.0%            0  main.c
+             80            0      0.0%            0  lib/  (2 modules)
+
+    """)
 }

@@ -7,11 +7,11 @@ import ./profile { Profile }
 import ./report_view
 import ./tree_view
 
-pub fn report(file: [u8], top: Int, by_size: Bool) -> Text {
+pub fn report(file: [u8], top: Int, by_size: Bool, depth: Int? = none) -> Text {
   var text = ""
   order = if by_size { report_view.Order.size } else { :retained }
   profile = Profile.new(attribution.attribute(file))
-  report_view.write(profile, top, order, line => text.add("{line}\n"))
+  report_view.write(profile, top, order, depth, line => text.add("{line}\n"))
   text
 }
 

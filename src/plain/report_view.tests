@@ -1,21 +1,48 @@
 // The report command. A ranking that's cut short ends with a row for the rest, so its sizes still
 // add up.
 
+import ../model
 import ./attribution { Attribution }
 import ./profile { Profile, Totals }
 import ./wording { SizeColumn }
 
 pub type Order = retained | size
 
-pub fn write<E>(profile: Profile, top: Int, order: Order, print: fn(Str) fails E) fails E {
+pub fn write<E>(profile: Profile, top: Int, order: Order, depth: Int?, print: fn(Str) fails E)
+    fails E {
   attribution = profile.attribution
   items = profile.items()
   unreachable = items.filter(row => row.unreachable > 0)
   write_summary(attribution, print)
   write_items(attribution, ranked(items, order), top, print)
-  write_modules(attribution, ranked(profile.modules(), order), top, print)
+  (modules, names) = module_rows(profile, depth)
+  write_modules(attribution, ranked(modules, order), names, top, print)
   write_unreachable(attribution, ranked(unreachable, :size), top, print)
   write_unexplained(attribution, top, print)
+}
+
+// Returns the rows of the modules' ranking, and the name of each by its number. A folder takes its
+// first module's number.
+fn module_rows(profile: Profile, folder_depth: Int?) -> (List<Totals>, List<Text>) {
+  (image, modules) = (profile.attribution.image, profile.modules())
+  var names = image.modules.map(name => wording.name(name)), rows = List<Totals>()
+  depth = folder_depth else return (modules, names)
+  retained = model.retained_by_modules(image)
+  for members in model.groups(image.modules, depth) {
+    number = members[0]
+    if model.folder_of(image.modules[number], depth) is some(folder) {
+      names[number] = "{wording.name(folder)}  ({members.size.with_noun("module")})"
+    }
+
+    rows.push(Totals {
+      number,
+      size: members.sum(module => modules[module].size),
+      retained: Set.of(members.flat_map(module => retained[module])).size,
+      unreachable: members.sum(module => modules[module].unreachable),
+    })
+  }
+
+  (rows, names)
 }
 
 // Rows that tie stay in order of their numbers.
@@ -80,8 +107,13 @@ fn write_items<E>(attribution: Attribution, rows: [Totals], top: Int, print: fn(
   }
 }
 
-fn write_modules<E>(attribution: Attribution, rows: [Totals], top: Int, print: fn(Str) fails E)
-    fails E {
+fn write_modules<E>(
+  attribution: Attribution,
+  rows: [Totals],
+  names: [Text],
+  top: Int,
+  print: fn(Str) fails E,
+) fails E {
   if rows.is_empty() { return }
   sizes = SizeColumn.new(attribution.image.file_size)
   print("\nModules. At least what one retains would vanish with it.")
@@ -89,7 +121,7 @@ fn write_modules<E>(attribution: Attribution, rows: [Totals], top: Int, print: f
   print("{sizes.heading("size")}  {sizes.heading("retained")}  of flash  {last_heading}")
   for row in rows.first_items(top) {
     share = wording.share(row.retained, attribution.image.flash.size)
-    name = wording.name(attribution.image.modules[row.number])
+    name = names[row.number]
     unreachable = sizes.cell(row.unreachable)
     print("{sizes.cell(row.size)}  {sizes.cell(row.retained)}    {share}  {unreachable}  {name}")
   }
