@@ -4,6 +4,7 @@
 // A name in the image may be long, and any number of records may share its bytes. So none is
 // copied, or searched for its slashes.
 
+import ./duplicates
 import ./image { Name }
 
 // `name` is a folder's or a module's. A folder's is the start of its first module's.
@@ -40,21 +41,23 @@ pub fn Groups.by_folder(modules: [Name], text: [u8], depth: Int) -> Groups {
   require depth > 0
 
   slashes = slashes_in(text)
-  var all = List<Group>(), numbers = List<u32>(), folders = Map<[u8], u32>()
-  for name in modules {
-    var number = u32(all.size)
-    if folder_of(name, slashes, depth) is some(folder) {
-      number = folders.get_or_insert(folder.bytes_in(text), number)
-      if number == all.size {
-        all.push(Group { name: folder, is_folder: true })
-      } else {
-        all[number].module_count += 1
-      }
-    } else {
-      all.push(Group { name })
-    }
+  folders = modules.map(name => folder_of(name, slashes, depth))
+  firsts = duplicates.firsts(folders.map(folder => if folder is some(name) {
+    name.bytes_in(text)
+  } else {
+    []
+  }))
 
-    numbers.push(number)
+  var all = List<Group>(), numbers = List<u32>()
+  for module, folder in folders {
+    if folder is not none and firsts[module] < module {
+      number = numbers[firsts[module]]
+      all[number].module_count += 1
+      numbers.push(number)
+    } else {
+      numbers.push(u32(all.size))
+      all.push(Group { name: folder else modules[module], is_folder: folder is not none })
+    }
   }
 
   Groups { all, numbers }
