@@ -66,6 +66,12 @@ spec fn is_name_at(records: [u8], at: Int, name: Name) -> Bool {
     and name.size == records.load_le16(at + 4)
 }
 
+// Whether `modules` are the file's, in order.
+pub spec fn Header.lists_modules(self, file: [u8], modules: [Name]) -> Bool {
+  modules.size == @count(:modules)
+    and every i, name in modules { is_name_at(@bytes_of(:modules, file), 6 * i, name) }
+}
+
 spec fn has_name(records: [u8], at: Int, names_size: Int) -> Bool {
   0 <= at <= records.size - 6 and word(records, at) + records.load_le16(at + 4) <= names_size
 }

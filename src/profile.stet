@@ -64,7 +64,10 @@ pub data Totals {
 
 // This takes the layout so as to free it before the graph is built.
 pub fn Profile.read(reader: Reader, take modules: List<Name>, take layout: Layout) -> Profile {
-  claim if succeeds { result.layout == old layout }
+  claim if succeeds {
+    result.layout == old layout and result.modules == old modules
+  }
+
   claim every file: List<u8> {
     if succeeds and reader.holds(file) { reader.header.has_valid_links(file) }
   }

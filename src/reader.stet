@@ -50,6 +50,10 @@ pub fn Reader.modules(self) -> List<Name> {
     if @holds(file) and not (fails io.Error(_)) { succeeds == @header.has_valid(file, :modules) }
   }
 
+  claim every file: List<u8> {
+    if succeeds and @holds(file) { @header.lists_modules(file, result) }
+  }
+
   @header.read_modules(@records(:modules, 0, @header.count(:modules)))
 }
 
@@ -81,7 +85,13 @@ pub fn Reader.all_names(self) -> Excerpt {
 }
 
 // Returns the names in one piece, so that each can be compared where it is.
-pub fn Reader.name_bytes(self) -> List<u8> { @records(:names, 0, @header.count(:names)) }
+pub fn Reader.name_bytes(self) -> List<u8> {
+  claim every file: List<u8> {
+    if succeeds and @holds(file) { result == @header.bytes_of(:names, file) }
+  }
+
+  @records(:names, 0, @header.count(:names))
+}
 
 pub fn Reader.some_names(self, names: [Name]) -> Excerpt {
   extent = @header.extent(:names)

@@ -51,7 +51,20 @@ pub fn Report.read(reader: Reader, top: Int, order: Order, folder_depth: Int? = 
     }
   }
 
-  // Without folders, each module has a row of its own.
+  // Each of the file's modules is in its folder's row, or has a row of its own (rules 13 and 15).
+  claim every file: List<u8> {
+    if succeeds and reader.holds(file) {
+      reader.header.lists_modules(file, result.profile.modules)
+        and if folder_depth is some(depth) {
+          result.groups.are_folders(
+            result.profile.modules,
+            reader.header.bytes_of(:names, file),
+            depth,
+          )
+        }
+    }
+  }
+
   claim if succeeds and folder_depth is none { result.groups.are_apart(result.profile.modules) }
 
   // No row is dropped or repeated, and the largest are listed.
