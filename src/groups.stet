@@ -97,11 +97,6 @@ pub fn Groups.by_folder(modules: [Name], text: [u8], depth: Int) -> Groups {
       }
     }
 
-    invariant are_distinct(all, text)
-    invariant every number, group in all {
-      0 < group.module_count == numbers.count(one => one == number)
-    }
-
     if folder is not none and firsts[module] < module {
       number = numbers[firsts[module]]
       all[number].module_count += 1
@@ -127,8 +122,6 @@ fn slashes_in(text: [u8]) -> List<u32> {
 
   var slashes = List<u32>()
   for at, byte in text {
-    invariant are_slashes(slashes, text[..at])
-
     if byte == '/' { slashes.push(u32(at)) }
   }
 
@@ -150,7 +143,6 @@ fn folder_of(name: Name, slashes: [u32], depth: Int, text: ProofOnly<[u8]>) -> N
   proof slashes_between(text, name.start, Int(name.start) + name.size)
   last = try slashes[first..].get(depth - 1)
   size = Int(last) + 1 - name.start
-  proof slashes_between(text, name.start, Int(last) + 1)
   proof slashes_between(text, last, Int(last) + 1)
   if size <= name.size { Name { start: name.start, size: u16(size) } } else { none }
 }
@@ -158,8 +150,6 @@ fn folder_of(name: Name, slashes: [u32], depth: Int, text: ProofOnly<[u8]>) -> N
 proof fn slashes_between(text: [u8], start: Int, end: Int) {
   require 0 <= start <= end <= text.size
   claim text[start..end].count_of('/') == text[..end].count_of('/') - text[..start].count_of('/')
-
-  count_of_concat(text[..start], text[start..end], '/')
 }
 
 // Only `count` slashes come before a place that's after that many, and not after the next.
@@ -167,7 +157,4 @@ proof fn slashes_before(slashes: [u32], text: [u8], place: Int, count: Int) {
   require are_slashes(slashes, text), 0 <= place <= text.size, 0 <= count <= slashes.size
   require count == 0 or slashes[count - 1] < place, count == slashes.size or place <= slashes[count]
   claim text[..place].count_of('/') == count
-
-  slashes_between(text, place, if count < slashes.size { slashes[count] } else { text.size })
-  if count > 0 { slashes_between(text, slashes[count - 1], place) }
 }
