@@ -53,8 +53,23 @@ It never changes the image.
               1  main  [main.c] -> draw_screen  [screen.c]
               1  main  [main.c] -> log_status  [log.c]
 
-Each command exits with 1 for a damaged image, and with 2 for a bad command line, a name or a module
-that the image doesn't have, or a file that it can't read or write.
+A large program's modules are easier to take by folder. `report --folders N` puts each module whose
+name has N slashes or more in a folder, which is its name up to and including the Nth. So
+`lib/usb/core.c` is in `lib/` at 1, is in `lib/usb/` at 2, and keeps its own row at 3. A folder has
+one row in place of its modules'. For a keyboard's firmware, `--folders 2 -n 3` gives:
+
+    Modules. At least what one retains would vanish with it.
+           size     retained  of flash  unreachable
+             10          104     86.7%            0  main.c
+             48           32     26.7%           16  lib/usb/  (3 modules)
+              8           22     18.3%            0  drivers/temp.c
+             54                                   0  and 4 more
+
+In `cut`, a module that ends with a slash, as in `-m lib/usb/`, picks every module whose name begins
+with it.
+
+Each command exits with 1 for a damaged image, and with 2 for a bad command line, a name, a module
+or a folder that the image doesn't have, or a file that it can't read or write.
 
 ## What the numbers mean
 - An **item** is a function, a constant or a table. Symbols with just the same bytes are one item.
@@ -70,6 +85,8 @@ that the image doesn't have, or a file that it can't read or write.
 - A **module** retains whatever any one of its items that isn't shared does, counted once. So a
   shared item still counts for a module that has an unshared one above it. Removing the module may
   free more, and `cut` says how much.
+- A **folder** adds up its modules' figures, but a byte that several of them retain is counted once.
+  It isn't credited with what they only keep between them, so `cut` may free more here too.
 - An item is **unreachable** if no entry point leads to it. It retains nothing.
 - A reference to a **label** keeps just one item, and goes when that item does, even if another
   symbol has that address. Where code walks from one label to another, the linker has to list a
@@ -94,6 +111,7 @@ file in the system's cache and the output thrown away. bench/ has the scripts th
 | Command | Time | Memory |
 |-|-|-|
 | `report` | 99 ms | 56 MB |
+| `report --folders 2` | 125 ms | 56 MB |
 | `tree` | 85 ms | 57 MB |
 | `map` | 54 ms | 54 MB |
 | `cut`, with 10,000 names | 300 ms | 325 MB |
@@ -112,14 +130,17 @@ rules are numbered as in [NOTES.md](NOTES.md).
   `0xFF` that no symbol covers, and a byte is only charged to an item that covers it.
 - **The sizes add up (rule 1).** An item's size is the number of bytes that it owns. The six
   categories add up to the file's length, and so do the items' own sizes with the other three. The
-  modules' sizes add up to the items'.
+  sizes in the modules' ranking add up to the items', with or without folders.
 - **The map** divides the file into sections, and the items' section into lines, with no gap or
   overlap. Each names the owner of all its bytes.
 - **The graph misses nothing (rules 2 and 3).** Each reference, entry point and overlap is an edge,
   from the item that owns its site to the one that its symbol stands for.
 - **What's retained** by an item is the total size of all that it's above in the tree, including the
-  leaves that the search doesn't list. A module's is that of all that its unshared items are above,
-  once each. An item is taken to be shared just when the list above says so.
+  leaves that the search doesn't list. A module's or a folder's is that of all that its unshared
+  items are above, once each. An item is taken to be shared just when the list above says so.
+- **Each module is in exactly one row (rules 13 and 15).** That's its folder's if `--folders` is
+  given and its name in the file has enough slashes, and otherwise its own. No folder has two rows,
+  and each has the count, the size and the unreachable bytes of just its modules.
 - **The report's rankings** drop and repeat no row, and list the largest in order. The row for the
   rest has the count and the sizes of just those that aren't listed.
 - **What `cut` calls freed (rules 9 and 10)** is just the bytes that are reachable today and aren't
@@ -139,6 +160,7 @@ proved that a tree which passes has no item twice, has all that a path reaches (
 item above another only if every path to that one passes through it (rule 2). So each byte of a
 reachable symbol is reachable, whichever item owns it. And if a path gets to another module's symbol
 without passing through a module's unshared items, that module retains none of its bytes (rule 7).
+The same goes for a folder, and the symbols of the modules outside it.
 
 **Only tested**
 - That a valid image gets an answer. Nothing proves that the rest of the program never panics, that
@@ -148,10 +170,10 @@ without passing through a module's unshared items, that module retains none of i
   proofs.
 - That removing a module leaves only the paths that avoid its unshared items (rule 7). A test takes
   each module out of generated images, and checks that at least what it retains goes out of use.
-- Which symbols `cut`'s names and modules pick, and how many. Which items its first two lists show,
-  their order and the second one's total. All of "To remove".
-- That `cut` and `report` agree on what's reachable today, and that cutting a module frees at least
-  what it retains (rule 11).
+- Which symbols `cut`'s names, modules and folders pick, and how many, and so rule 14. Which items
+  its first two lists show, their order and the second one's total. All of "To remove".
+- That `cut` and `report` agree on what's reachable today, and that cutting a module or a folder
+  frees at least what it retains (rule 11).
 - Printing: the text of each figure, name, alias count and "(unreachable)" mark, the reason that's
   given for a refusal, the order of rows that tie, and that the map's lines come out once each and
   in order.
@@ -165,5 +187,6 @@ version of the whole program, in src/plain. `report`, `tree` and `map` have to p
 does, on samples and on generated and damaged images, and `cut` just what the model gives.
 test/large.py runs half a million symbols in 13 shapes, with up to as many modules, and checks that
 the rows of those three commands add up. test/large_cut.py makes ten cuts of that many, most with
-10,000 names and modules, and checks their totals. Both allow each run 30 seconds, so they only catch
-one that has become far slower.
+10,000 names and modules, and checks their totals. test/large_folders.py totals and cuts the folders
+of half a million modules, some with names as long as they can be. All three allow each run 30
+seconds, so they only catch one that has become far slower.
