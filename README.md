@@ -120,62 +120,66 @@ Where the references form long, narrow chains, as the large sample's do, the tre
 core, and `report` and `tree` take about 250 ms. Listing every item with `-n` takes under a second.
 
 ## How far to trust it
-The proofs go from the file's bytes to the figures that each command is about to print. They're about
-the runs that finish, and they assume that the file doesn't change while it's read in pieces. The
-rules are numbered as in [NOTES.md](NOTES.md).
+The proofs go from the file's bytes to the figures that a command is about to print. They're about
+the runs that finish, on a file that doesn't change while it's read. The rules are numbered as in
+[NOTES.md](NOTES.md).
+
+They take the linker's references and [What the numbers mean](#what-the-numbers-mean) as given, so
+they can't show what the firmware really uses. Take care with labels and overlaps. Code that's
+reached through a label can be called freed, if the one item that the label keeps is cut. And an
+item inside another retains what its bytes refer to, though cutting it alone may free nothing.
 
 **Proved**
-- **Each byte has one owner (rules 1 and 4).** It's the item, padding, unexplained bytes or metadata,
-  just as the list above says, going by every symbol in the file and no other. So padding is always
-  `0xFF` that no symbol covers, and a byte is only charged to an item that covers it.
-- **The sizes add up (rule 1).** An item's size is the number of bytes that it owns. The six
-  categories add up to the file's length, and so do the items' own sizes with the other three. The
-  sizes in the modules' ranking add up to the items', with or without folders.
-- **The map** divides the file into sections, and the items' section into lines, with no gap or
-  overlap. Each names the owner of all its bytes.
-- **The graph misses nothing (rules 2 and 3).** Each reference, entry point and overlap is an edge,
-  from the item that owns its site to the one that its symbol stands for.
-- **What's retained** by an item is the total size of all that it's above in the tree, including the
-  leaves that the search doesn't list. A module's or a folder's is that of all that its unshared
-  items are above, once each. An item is taken to be shared just when the list above says so.
+- **Each byte has one owner (rules 1 and 4).** It's an item, padding, unexplained or metadata, just
+  as defined above. So padding is always `0xFF` that no symbol covers, and a byte is only charged to
+  an item that covers it.
+- **The sizes add up (rule 1).** An item's size is the number of bytes that it owns. The report's
+  first table adds up to the file's length. The items' ranking adds up to that table's functions,
+  constants and tables, and so does the modules' ranking, with or without folders.
+- **The map** covers the file with no gap or overlap, and each line has the right owner for all of
+  its bytes.
+- **No reference, entry point or overlap is missed** in working out what needs what (rules 2 and 3).
+- **Retained figures are added up correctly from the dominator tree.** An item's is its own size and
+  that of all below it. A module's or a folder's covers its unshared items and all below them, once
+  each. Which items are shared is proved too. For the tree itself, see "Checked on every run".
 - **Each module is in exactly one row (rules 13 and 15).** That's its folder's if `--folders` is
-  given and its name in the file has enough slashes, and otherwise its own. No folder has two rows,
-  and each has the count, the size and the unreachable bytes of just its modules.
+  given and its name has enough slashes, and otherwise its own. No folder has two rows, and each has
+  the count, the size and the unreachable bytes of just its modules.
 - **The report's rankings** drop and repeat no row, and list the largest in order. The row for the
   rest has the count and the sizes of just those that aren't listed.
-- **What `cut` calls freed (rules 9 and 10)** is just the bytes that are reachable today and aren't
-  needed with the symbols that are left, going by every reference and entry point in the file. Each
-  of the five rows counts just its own bytes, and they add up to the flash's size. A row of "Freed"
-  or "Cut, but still needed" has the right count for its item, and "Freed" adds up to the first row.
-- **`cut` frees nothing that's still used.** If a symbol is left, and is an entry point or is
-  referred to from a byte that's still needed or has no symbol, none of its bytes is freed.
-- **A damaged image is refused (rule 5).** It's only read if FORMAT.md allows its header and every
-  record. The decoder never refuses a header or a record that FORMAT.md allows.
-- **No bytes can crash the code that decodes and checks the header and the records,** which is
-  src/image.stet. `stet prove` fails if it can't show that, as `stet release` does.
+- **`cut`'s totals are right for the symbols that it picked (rules 9 and 10).** It calls a byte freed
+  just when that's reachable today and isn't needed without them. Each of the five rows counts just
+  its own bytes, and they add up to the flash's size. A row of "Freed" or "Cut, but still needed" has
+  the right count for its item, and "Freed" adds up to the first row. The picking is only tested.
+- **`cut` frees no byte of a symbol that isn't cut and is still used.** Used means that it's an entry
+  point, or that a byte which is still needed, or which no symbol covers, refers to that very symbol.
+  A reference to a label or an alias of it doesn't count here.
+- **A damaged image never gets an answer (part of rule 5).** Damaged means that FORMAT.md rules out
+  its header or any record. The code that decodes and checks those, src/image.stet, can't crash on
+  any bytes, and accepts all that FORMAT.md allows.
 
-**Checked on every run** of `report` and `tree`: the two searches that find the dominator tree aren't
-proved, so their tree is checked against every edge, and a wrong one would stop the command. It's
-proved that a tree which passes has no item twice, has all that a path reaches (rule 3), and puts an
-item above another only if every path to that one passes through it (rule 2). So each byte of a
-reachable symbol is reachable, whichever item owns it. And if a path gets to another module's symbol
-without passing through a module's unshared items, that module retains none of its bytes (rule 7).
-The same goes for a folder, and the symbols of the modules outside it.
+**Checked on every run** of `report` and `tree`. The search for the dominator tree isn't proved, so
+its tree is checked, and one that fails would stop the command. It's proved that if it passes:
+- An item is only credited with another if every path to that one passes through it (rule 2).
+- Nothing that an entry point leads to is called unreachable. That goes for each byte of a reachable
+  symbol, whichever item owns it (rule 3).
+- A module or a folder retains no byte of an outside symbol that can be reached without passing
+  through its own unshared items (part of rule 7).
 
 **Only tested**
-- That a valid image gets an answer. Nothing proves that the rest of the program never panics, that
-  the searches' tree passes its check, or that the cores that share the batches add no failure.
-- That an item is credited with *all* that it dominates, and that all that's unreachable is called
-  so (rule 8). A tree that credited too little, or a graph with an extra edge, would satisfy the
-  proofs.
-- That removing a module leaves only the paths that avoid its unshared items (rule 7). A test takes
-  each module out of generated images, and checks that at least what it retains goes out of use.
+- That a valid image gets an answer, and that a damaged one gets its reason and exit code (the rest
+  of rule 5). Outside src/image.stet, nothing proves that the program can't crash or fail.
+- That an item is credited with *all* that's reachable only through it, and that *all* that's
+  unreachable is called so (rule 8). Retained and unreachable figures that were too low would
+  satisfy the proofs.
+- That really removing a module frees what it retains (the rest of rule 7). A test takes each module
+  out of generated images, and checks that at least that much goes out of use.
 - Which symbols `cut`'s names, modules and folders pick, and how many, and so rule 14. Which items
   its first two lists show, their order and the second one's total. All of "To remove".
 - That `cut` and `report` agree on what's reachable today, and that cutting a module or a folder
   frees at least what it retains (rule 11).
-- Printing: the text of each figure, name, alias count and "(unreachable)" mark, the reason that's
-  given for a refusal, the order of rows that tie, and that the map's lines come out once each and
+- Reading the command line, and printing: the text of each figure, percentage, name, alias count and
+  "(unreachable)" mark, the order of rows that tie, and that the map's lines come out once each and
   in order.
 - Which lines `tree` draws, how it indents them, its counts of what's below, and its rows for the rest.
 - That a file which changes is read again. Before anything is printed, each piece that was used is
