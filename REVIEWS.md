@@ -45,3 +45,49 @@ mislead a user. In each, `main` has 10 bytes and is the entry point.
 5. **A half-written image can get an answer.** With a new build's symbols written over an old build
    of the same length, and the old references still there, `tree` exits with 0 and gives 60
    reachable bytes. Each build has 110. Only a checksum in the format could show this.
+
+## 2027-01-07, second review, at eef82cc
+**No bug was found.** This one looked where the review above didn't.
+
+### What was tried
+- **Whole outputs of large, tangled images,** against a new model, with spacing compared too. All
+  four commands matched on 6,804 images, of which 24 had half a million symbols. They mixed long
+  overlaps, aliases, labels, large alignments, deep trees, thousands of entry points and parts in
+  any order. The runs used both `stet release` and `stet build`, on one to four cores. Forty of the
+  images ran under valgrind, which has no AVX-512.
+- **The format's limits:** a 1 TB file whose 4 GB flash starts at the last offset, 4 GB of names,
+  and 300 million references. The answers were right, and the slowest took 7 s. Each command read
+  the largest sample, of 10 million symbols, in under 5 s.
+- **Every Unicode character in a name.** `report` and `map` show each alike, no control character
+  gets through, and `cut` matches all that a command line can hold.
+- **Streams:** a writer or a reader that stalls for two minutes, non-blocking pipes, a terminal, a
+  socket, and stopping and resuming. No output was lost, and an interrupted run never exited with 0.
+  A socket as standard input is refused with 2.
+- **Files:** an image inside another's flash, two images in one file, a path that isn't UTF-8,
+  `sample` piped into `tree`, `sample -o` to a pipe, a device and a dangling link, and 48 runs at once.
+- **Names that look like the output,** such as `padding` and `entry point`, and 100,000 unmatched ones.
+- **README.md's** `tree` and `cut` examples are exact, and its times for `report`, `tree` and `map` hold.
+
+### For the owner to decide
+These follow from README.md or NOTES.md, so none is counted as a bug. Each was seen, and none is in
+the list above. In each, `main` has 10 bytes and is the entry point.
+
+1. **The name that has to be cut may never be shown.** `self_test` in test.c and then `crc` in crc.c
+   are folded into the same 1,000 bytes, and `main` calls only `crc`. `report`, `tree` and `map` all
+   show `self_test +1 alias  [test.c]`, and crc.c has size 0. `cut self_test` frees 0, and doesn't
+   say who needs the bytes. `cut crc` frees them, but none of those outputs names that symbol. The
+   sample hides `copy_bytes` behind `memcpy` in the same way. Should something list the aliases?
+2. **A reference from unexplained bytes can't be traced.** `old` is dead, and the 4 bytes after it,
+   which no symbol covers, point to a `font` of 1,000 bytes, as a literal pool might. `font` counts as
+   reachable, and `tree` draws it like a real entry point. Cutting it says to remove
+   `entry point -> font`, though the entry points have no such record. Should that row give the
+   reference's address?
+3. **"To remove" leaves out the callers that are dead.** `main` and the unreachable `self_test` both
+   call `log`. `cut log` lists only `main`'s call, so someone who removes just what's listed is left
+   with a call to a function that's gone. And `cut self_test` says that it frees 0 bytes and lists
+   nothing, though its 1,020 bytes are in the flash. Should `cut` count the dead bytes that it picked?
+4. **Two modules with the same name can't be cut apart.** Each of two `util.c` has an `init`, of 100
+   and 1,000 bytes, and `main` calls both. The report has a row for each, but `-m util.c` and
+   `util.c:init` both free 1,100. "To remove" then has two rows that read the same.
+5. **Padding that would go with an item isn't credited to it.** A 16-byte table that's aligned to
+   4,096 follows `main`. Cutting it frees 16 bytes, though it's the only reason for 4,086 of padding.
