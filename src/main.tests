@@ -712,3 +712,62 @@ test "--folders takes a number that's at least 1" with scenarios {
       == run_command("report fw.wren")
   })
 }
+
+test "cut counts the sample's dead code" with scenarios {
+  expected = """
+    Cutting 1 symbol frees 0 bytes, plus 1,190 unreachable already.
+           size  of flash
+              0      0.0%  freed
+         13,985     87.3%  still needed
+          1,702     10.6%  unreachable already
+             27      0.2%  padding
+            300      1.9%  unexplained
+
+    Cut, and unreachable already: 1,190 bytes.
+          1,190  function  self_test  [sensor.c]
+    """
+
+  expect_cut(sample.thermostat(), "self_test", expected)
+}
+
+test "cut counts no dead byte that another symbol covers, even a dead one" with scenarios {
+  file = image_of(
+    120,
+    [
+      ("main.c", :function, "main", 0, 10),
+      ("test.c", :function, "self_test", 10, 40),
+      ("demo.c", :constant, "pattern", 50, 12),
+      ("test.c", :constant, "old_menu", 62, 20),
+      ("main.c", :constant, "ok", 77, 5),
+      ("test.c", :function, "stub", 82, 8),
+      ("demo.c", :function, "idle", 82, 8),
+      ("demo.c", :function, "demo", 90, 24),
+      ("test.c", :table, "grid", 100, 6),
+      ("test.c", :function, "probe", 114, 6),
+    ],
+    [(1, 4), (2, 9), (12, 2)],
+    [0],
+  )
+
+  expected = """
+    Cutting 5 symbols frees 6 bytes, plus 55 unreachable already.
+           size  of flash
+              6      5.0%  freed
+             15     12.5%  still needed
+             99     82.5%  unreachable already
+              0      0.0%  padding
+              0      0.0%  unexplained
+
+    Freed: 6 bytes.
+              6  function  probe  [test.c]
+
+    Cut, and unreachable already: 55 bytes.
+             40  function  self_test  [test.c]
+             15  constant  old_menu  [test.c]
+
+    To remove: 1 reference.
+              1  main  [main.c] -> probe  [test.c]
+    """
+
+  expect_cut(file, "-m test.c", expected)
+}
