@@ -11,18 +11,18 @@ pub fn output(remains: Remains, top: Int) -> Text {
   addresses = List.filled_by(today.flash.size, address => address)
   gaps = addresses.filter(address => model.owner_at(today.symbols, address) is none)
   padding = gaps.count(address => model.is_padding(today, address))
+  unreachable = addresses.filter(address => not (gaps.has(address) or reachable.has(address)))
+  dead = unreachable.filter(address => model.owner_at(remains.symbols, address) is none)
 
   sizes = SizeColumn.new(today.file_size)
-  var text =
-    "Cutting {remains.picked.size.with_noun("symbol")} frees {freed.size.with_noun("byte")}.\n"
+  plus = if dead.is_empty() { "" } else { ", plus {dead.size.with_commas()} unreachable already" }
+  var text = "Cutting {remains.picked.size.with_noun("symbol")} "
+  text.add("frees {freed.size.with_noun("byte")}{plus}.\n")
   text.add("{sizes.heading("size")}  of flash\n")
   for (title, size) in [
     ("freed", freed.size),
     ("still needed", needed.size),
-    (
-      "unreachable already",
-      addresses.count(address => not (gaps.has(address) or reachable.has(address))),
-    ),
+    ("unreachable already", unreachable.size),
     ("padding", padding),
     ("unexplained", gaps.size - padding),
   ] {
@@ -35,6 +35,7 @@ pub fn output(remains: Remains, top: Int) -> Text {
   })
 
   text.add(list("Freed", "byte", by_owner(today, freed.keys()), top, sizes))
+  text.add(list("Cut, and unreachable already", "byte", by_owner(today, dead), top, sizes))
   text.add(list("Cut, but still needed", "byte", by_owner(today, kept), top, sizes))
   text.add(list("To remove", "reference", removals(remains), top, sizes))
   text

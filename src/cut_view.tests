@@ -39,6 +39,30 @@ test "it prints what the model does" (seed: Int, is_tangle: Bool, cuts: Int, top
   expect cut_text(file, request, top) == cut_model.output(remains, top)
 }
 
+// Returns the numbers in a line, which may have commas.
+fn figures(line: Str) -> List<Int> {
+  line.replace(",", "").words().filter_map(word => word.to_int())
+}
+
+test "the first line counts each byte that the cuts leave with no symbol or put out of use" (
+  seed: Int,
+  is_tangle: Bool,
+  cuts: Int,
+) {
+  file = any_image(seed, is_tangle)
+  decoded = plain_image.decode(file)
+  request = any_request(decoded, cuts)
+  remains = Remains.new(decoded, model.picked(decoded, request.names, request.modules))
+  var gone = model.bytes_in_use(decoded, none).difference(remains.needed())
+  for symbol in decoded.symbols {
+    for address in symbol.address..symbol.address + symbol.size {
+      if model.owner_at(remains.symbols, address) is none { gone.add(address) }
+    }
+  }
+
+  expect figures(cut_text(file, request, 1).lines()[0])[1..].sum() == gone.size
+}
+
 test "cutting a module frees at least what the report says it retains" (
   seed: Int,
   is_tangle: Bool,
