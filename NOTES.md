@@ -31,6 +31,7 @@
 13. Each module is in exactly one row of the modules' ranking, which may be the row for the rest.
 14. Cutting a folder prints just what naming each of its modules would.
 15. Without `--folders`, each module has a row of its own, whatever slashes its name has.
+16. `cut`'s first line counts each byte that the cuts put out of use or leave with no symbol, once.
 
 ## Other rules that a user would notice
 - An image is as FORMAT.md defines it. The linker lists every reference, so no code is decoded.

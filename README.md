@@ -102,7 +102,9 @@ or a folder that the image doesn't have, or a file that it can't read or write.
 - A reference or an entry point is **dropped** if it names a picked symbol, or a label whose item is
   gone. "To remove" counts those that an entry point or a reachable item still makes.
 - A byte is **still needed** if a reachable item then covers it, and **freed** if it's reachable
-  today and isn't still needed. The first two lists charge it to the item that owns it today.
+  today and isn't still needed. It's **cut, and unreachable already** if it's unreachable today and
+  only picked symbols cover it. The first line gives those bytes after "plus", and the five rows
+  count them as unreachable. Each list of bytes charges a byte to the item that owns it today.
 
 ## Speed
 These are for a 110 MB image with 500,000 symbols and 3 million references, on four cores, with the

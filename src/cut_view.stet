@@ -21,8 +21,9 @@ pub type Cut {
   symbol_count: Size,  // How many are picked.
   summary: Summary,
   freed: Ranking,
+  dead: Ranking,   // What's cut, and unreachable already.
   kept: Ranking,   // What's cut, but still needed.
-  labels: Labels,  // For the rows of `freed`, and then those of `kept`.
+  labels: Labels,  // For the rows of `freed`, then those of `dead`, and then those of `kept`.
   to_remove: ToRemove,
   program: ProofOnly<Program>,
   left: ProofOnly<List<Symbol>>,  // The symbols that aren't picked.
@@ -83,7 +84,9 @@ pub fn Cut.read(reader: Reader, request: Request, top: Int) -> Cut {
   is_cut = program.items_with(is_picked)
   kept_bytes = List.filled_by(is_cut.size, item => if is_cut[item] { after.bytes[item] } else { 0 })
   (freed, kept) = (largest(freed_bytes, top), largest(kept_bytes, top))
-  named = (freed.numbers() + kept.numbers()).map(item => Named.item(program.untangled, item))
+  dead = largest(today.bytes_dead(program, left), top)
+  listed = freed.numbers() + dead.numbers() + kept.numbers()
+  named = listed.map(item => Named.item(program.untangled, item))
   Cut {
     header: reader.header,
     symbol_count: is_picked.count(is_one => is_one),
@@ -95,6 +98,7 @@ pub fn Cut.read(reader: Reader, request: Request, top: Int) -> Cut {
       unexplained: flash.totals[Int(Category.unexplained)],
     },
     freed,
+    dead,
     kept,
     labels: Labels.read(reader, modules, named, []),
     to_remove: ToRemove.read(reader, modules, program, after, top),
@@ -131,10 +135,16 @@ pub fn Cut.write<E>(self, print: fn(Str) fails E) fails E {
     i => @labels.item_with_kind(i),
     print,
   )
+  @dead.write(
+    sizes,
+    total => "Cut, and unreachable already: {total.with_noun("byte")}.",
+    i => @labels.item_with_kind(@freed.rows.size + i),
+    print,
+  )
   @kept.write(
     sizes,
     total => "Cut, but still needed: {total.with_noun("byte")}.",
-    i => @labels.item_with_kind(@freed.rows.size + i),
+    i => @labels.item_with_kind(@freed.rows.size + @dead.rows.size + i),
     print,
   )
   @to_remove.ranking.write(
@@ -159,7 +169,10 @@ fn Summary.rows(self) -> [(Str, Int); 5] {
 }
 
 fn Cut.write_summary<E>(self, sizes: SizeColumn, print: fn(Str) fails E) fails E {
-  print("Cutting {@symbol_count.with_noun("symbol")} frees {@summary.freed.with_noun("byte")}.")
+  (symbols, freed) = (@symbol_count.with_noun("symbol"), @summary.freed.with_noun("byte"))
+  dead = @dead.total_size()
+  plus = if dead > 0 { ", plus {dead.with_commas()} unreachable already" } else { "" }
+  print("Cutting {symbols} frees {freed}{plus}.")
   print("{sizes.heading("size")}  of flash")
   for (title, size) in @summary.rows() {
     print("{sizes.cell(size)}    {wording.share(size, @header.count(:flash))}  {title}")

@@ -241,7 +241,7 @@ test "cut frees what two functions keep between them" with scenarios {
   )
 
   expected = """
-    Cutting 3 symbols frees 76 bytes.
+    Cutting 3 symbols frees 76 bytes, plus 14 unreachable already.
            size  of flash
              76     63.3%  freed
              20     16.7%  still needed
@@ -253,6 +253,9 @@ test "cut frees what two functions keep between them" with scenarios {
              60  function  printf  [main.c]
               8  function  log_info  [log.c]
               8  function  log_error  [log.c]
+
+    Cut, and unreachable already: 14 bytes.
+             14  function  log_trace  [log.c]
 
     To remove: 3 references.
               2  main  [main.c] -> log_error  [log.c]
@@ -432,7 +435,7 @@ test "cut takes a name with its module's, and totals the rest of each list" with
 
 test "cut takes several names and modules of the sample" with scenarios {
   expected = """
-    Cutting 9 symbols frees 10,829 bytes.
+    Cutting 9 symbols frees 10,829 bytes, plus 1,190 unreachable already.
            size  of flash
          10,829     67.6%  freed
           3,156     19.7%  still needed
@@ -446,6 +449,9 @@ test "cut takes several names and modules of the sample" with scenarios {
           1,638  function  printf  [printf.c]
             918  function  draw_screen  [screen.c]
           2,827  and 8 more
+
+    Cut, and unreachable already: 1,190 bytes.
+          1,190  function  self_test  [sensor.c]
 
     Cut, but still needed: 66 bytes.
              66  function  memcpy +1 alias  [runtime.c]
@@ -570,7 +576,7 @@ test "cut takes a folder" with scenarios {
 
 test "cut counts a symbol once, however many folders and modules pick it" with scenarios {
   expected = """
-    Cutting 5 symbols frees 46 bytes.
+    Cutting 5 symbols frees 46 bytes, plus 16 unreachable already.
            size  of flash
              46     38.3%  freed
              58     48.3%  still needed
@@ -583,6 +589,9 @@ test "cut counts a symbol once, however many folders and modules pick it" with s
              12  function  keys_send  [lib/usb/keys.c]
               8  table     crc_table  [lib/crc.c]
               6  function  crc16  [lib/crc.c]
+
+    Cut, and unreachable already: 16 bytes.
+             16  function  dfu_start  [lib/usb/class/dfu.c]
 
     To remove: 3 references.
               1  main  [main.c] -> usb_poll  [lib/usb/core.c]

@@ -20,6 +20,12 @@ pub type Ranking {
 
 pub spec fn Ranking.total(self) -> Int { @rows.sum(row => row.size) + @rest_size }
 
+pub fn Ranking.total_size(self) -> Int {
+  claim result == @total()
+
+  @rows.sum(row => row.size) + @rest_size
+}
+
 pub fn Ranking.numbers(self) -> List<u32> { @rows.map(row => u32(row.number)) }
 
 // Writes the heading for its total, and then its sizes, each with the label for its position.
@@ -31,7 +37,7 @@ pub fn Ranking.write<E>(
   print: fn(Str) fails E,
 ) fails E {
   if @rows.is_empty() { return }
-  print("\n{heading(@rows.sum(row => row.size) + @rest_size)}")
+  print("\n{heading(@total_size())}")
   for i, row in @rows { print("{sizes.cell(row.size)}  {label(i)}") }
   if @rest_count > 0 {
     print("{sizes.cell(@rest_size)}  {wording.more(@rest_count)}")

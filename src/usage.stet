@@ -136,7 +136,14 @@ pub fn Usage.new(program: Program, left: Layout) -> Usage {
   overlaps = overlap_edges(program, proof_only(left), untangled, originals)
   is_live = reach.from_root(references.joined(overlaps), Int(program.nobody()) + 1, program.root())
   prove program.is_closed(left.symbols, is_live)
-  bytes = bytes_in_use(program, proof_only(left), is_live)
+  bytes = bytes_covered_by(program, is_live)
+  prove every item: Int? {
+    program.bytes_needed(left.symbols, item, program.layout.flash_size)
+      == program.bytes_under(is_live, item, program.layout.flash_size)
+  } by {
+    needed_is_under_live(program, left.symbols, is_live, item, program.layout.flash_size)
+  }
+
   Usage { bytes, is_live, makers, is_dropped, untangled, originals }
 }
 
@@ -167,6 +174,19 @@ pub fn Usage.bytes_lost(
   }
 
   List.filled_by(@bytes.size, item => @bytes[item] - after.bytes[item])
+}
+
+// Returns how many of each item's bytes aren't in use today, and have no symbol that's left.
+pub fn Usage.bytes_dead(self, program: Program, left: Layout) -> List<u32> {
+  var is_live_or_left = copy @is_live
+  for symbol in left.symbols {
+    if symbol.size > 0 {
+      is_live_or_left[program.item_of_symbol[symbol.number]] = true
+    }
+  }
+
+  others = bytes_covered_by(program, is_live_or_left)
+  List.filled_by(others.size, item => program.untangled.items[item].size - others[item])
 }
 
 // Some dropped references to one symbol. `maker` is an item, or none for the entry points.
@@ -333,33 +353,32 @@ fn overlap_edges(
   edges
 }
 
-// Returns how many of the bytes that each item owns today are covered by any live item.
-fn bytes_in_use(program: Program, left: ProofOnly<Layout>, is_live: [Bool]) -> List<u32> {
-  proved require program.are_live(left.symbols, is_live)
-  claim program.are_counts(left.symbols, result, program.layout.flash_size)
+// Returns how many of the bytes that each item owns today are covered by any item in a set.
+fn bytes_covered_by(program: Program, set: [Bool]) -> List<u32> {
+  claim program.are_counts_under(set, result, program.layout.flash_size)
 
-  ends = live_ends(program, is_live)
+  ends = ends_of(program, set)
   var bytes = List.filled(program.untangled.items.size, u32(0))
   for window in 0..program.layout.window_count() {
-    invariant program.are_counts(left.symbols, bytes, window << program.layout.window_bits)
+    invariant program.are_counts_under(set, bytes, window << program.layout.window_bits)
 
     spec (from, to) =
       (window << program.layout.window_bits, (window + 1) << program.layout.window_bits)
     runs = sweep.addresses(program.layout, window)
     for done, run in runs {
-      invariant program.are_counts(left.symbols, bytes, end_of(runs, done, from))
+      invariant program.are_counts_under(set, bytes, end_of(runs, done, from))
 
       // The items that cover a byte come no later than its owner, so they cover the start of a run.
       end = min(run.end, ends[run.position])
-      proof gap_adds_nothing(program, left.symbols, bytes, end_of(runs, done, from), run.start)
-      proof run_is_counted(program, left.symbols, is_live, run, ends[run.position])
+      proof gap_adds_nothing(program, set, bytes, end_of(runs, done, from), run.start)
+      proof run_is_counted(program, set, run, ends[run.position])
       if run.start < end { bytes[run.item] += end - run.start }
     }
   }
 
   proof gap_adds_nothing(
     program,
-    left.symbols,
+    set,
     bytes,
     program.layout.flash_size,
     program.layout.window_count() << program.layout.window_bits,
@@ -367,17 +386,17 @@ fn bytes_in_use(program: Program, left: ProofOnly<Layout>, is_live: [Bool]) -> L
   bytes
 }
 
-// Returns, for each position in today's layout, how far the live items up to that one go.
-fn live_ends(program: Program, is_live: [Bool]) -> List<u32> {
+// Returns, for each position in today's layout, how far the set's items up to that one go.
+fn ends_of(program: Program, set: [Bool]) -> List<u32> {
   claim result.size == program.layout.symbols.size
-  claim every position, end in result { program.is_live_end(is_live, position + 1, end) }
+  claim every position, end in result { program.is_end_of(set, position + 1, end) }
 
   var ends = List<u32>(), end = u32(0)
   for done, symbol in program.layout.symbols {
-    invariant ends.size == done and program.is_live_end(is_live, done, end)
+    invariant ends.size == done and program.is_end_of(set, done, end)
 
     proof has_item(program.layout.symbols, symbol)
-    if symbol.size > 0 and is_live[program.item_of_symbol[symbol.number]] {
+    if symbol.size > 0 and set[program.item_of_symbol[symbol.number]] {
       end = max(end, u32(symbol.end()))
     }
 

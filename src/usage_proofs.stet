@@ -48,15 +48,31 @@ spec fn Program.follows_neighbors(self, left: [Symbol], set: [Bool]) -> Bool {
   }
 }
 
-// Whether `end` is as far as the live items go, of today's first `count` symbols.
-spec fn Program.is_live_end(self, is_live: [Bool], count: Int, end: Int) -> Bool {
+// Whether any item in a set covers a byte.
+spec fn Program.is_under(self, set: [Bool], address: Int) -> Bool {
+  opaque
+  any symbol in @layout.symbols { covers(symbol, address) and has_node(set, @item(symbol)) }
+}
+
+spec fn Program.bytes_under(self, set: [Bool], item: Int?, end: Int) -> Int {
+  range_list(0, end).count(address => @counts(item, address) and @is_under(set, address))
+}
+
+spec fn Program.are_counts_under(self, set: [Bool], bytes: [u32], end: Int) -> Bool {
+  bytes.size == @untangled.items.size
+    and bytes.sum(count => Int(count)) == @bytes_under(set, none, end)
+    and every item, count in bytes { count == @bytes_under(set, item, end) }
+}
+
+// Whether `end` is as far as a set's items go, of today's first `count` symbols.
+spec fn Program.is_end_of(self, set: [Bool], count: Int, end: Int) -> Bool {
   symbols = @layout.symbols
   count <= symbols.size
     and (every i in 0..count {
-      if symbols[i].size > 0 and has_node(is_live, @item(symbols[i])) { symbols[i].end() <= end }
+      if symbols[i].size > 0 and has_node(set, @item(symbols[i])) { symbols[i].end() <= end }
     })
     and (end == 0 or any i in 0..count {
-      symbols[i].size > 0 and has_node(is_live, @item(symbols[i])) and symbols[i].end() == end
+      symbols[i].size > 0 and has_node(set, @item(symbols[i])) and symbols[i].end() == end
     })
 }
 
@@ -146,7 +162,7 @@ proof fn neighbors_are_enough(program: Program, left: [Symbol], set: [Bool]) {
 
 proof fn stretch_is_counted(
   program: Program,
-  left: [Symbol],
+  set: [Bool],
   item: Int?,
   start: Int,
   end: Int,
@@ -154,21 +170,21 @@ proof fn stretch_is_counted(
 ) {
   require 0 <= start <= end,
     every address in start..end {
-      (program.counts(item, address) and program.is_needed(left, address)) == is_counted
+      (program.counts(item, address) and program.is_under(set, address)) == is_counted
     }
 
-  claim program.bytes_needed(left, item, end)
-    == program.bytes_needed(left, item, start) + if is_counted { end - start } else { 0 }
+  claim program.bytes_under(set, item, end)
+    == program.bytes_under(set, item, start) + if is_counted { end - start } else { 0 }
   decreases end - start
 
   if start < end {
-    stretch_is_counted(program, left, item, start, end - 1, is_counted)
+    stretch_is_counted(program, set, item, start, end - 1, is_counted)
   }
 }
 
-proof fn gap_adds_nothing(program: Program, left: [Symbol], bytes: [u32], start: Int, end: Int) {
+proof fn gap_adds_nothing(program: Program, set: [Bool], bytes: [u32], start: Int, end: Int) {
   require 0 <= start <= end, is_owned(program.layout.symbols, start, end, -1)
-  claim program.are_counts(left, bytes, start) == program.are_counts(left, bytes, end)
+  claim program.are_counts_under(set, bytes, start) == program.are_counts_under(set, bytes, end)
 
   prove every address in start..end {
     every position, symbol in program.layout.symbols {
@@ -178,30 +194,20 @@ proof fn gap_adds_nothing(program: Program, left: [Symbol], bytes: [u32], start:
     ownership.owner_is_innermost(program.layout.symbols, address, position)
   }
 
-  prove every address in start..end { not program.is_needed(left, address) }
+  prove every address in start..end { not program.is_under(set, address) }
   prove every item: Int? {
-    program.bytes_needed(left, item, end) == program.bytes_needed(left, item, start)
+    program.bytes_under(set, item, end) == program.bytes_under(set, item, start)
   }
 }
 
-proof fn needed_before_live_end(
-  program: Program,
-  left: [Symbol],
-  is_live: [Bool],
-  address: Int,
-  live_end: Int,
-) {
-  require program.are_live(left, is_live),
-    address >= 0,
-    owner_at(program.layout.symbols, address) >= 0
-  require program.is_live_end(is_live, owner_at(program.layout.symbols, address) + 1, live_end)
-  claim program.is_needed(left, address) == (address < live_end)
+proof fn is_under_before_end(program: Program, set: [Bool], address: Int, set_end: Int) {
+  require address >= 0, owner_at(program.layout.symbols, address) >= 0
+  require program.is_end_of(set, owner_at(program.layout.symbols, address) + 1, set_end)
+  claim program.is_under(set, address) == (address < set_end)
 
   symbols = program.layout.symbols
   prove every position, symbol in symbols {
-    if covers(symbol, address) and program.is_reachable(left, program.item(symbol)) {
-      address < live_end
-    }
+    if covers(symbol, address) and has_node(set, program.item(symbol)) { address < set_end }
   } by {
     first = first_alias(symbols, position)
     aliases_agree(symbols, symbols[first], symbol)
@@ -210,34 +216,45 @@ proof fn needed_before_live_end(
   prove every i in 0..=owner_at(symbols, address) { symbols[i].address <= address }
 }
 
-proof fn run_is_counted(
-  program: Program,
-  left: [Symbol],
-  is_live: [Bool],
-  run: Run,
-  live_end: Int,
-) {
-  require program.are_live(left, is_live), program.is_live_end(is_live, run.position + 1, live_end)
+proof fn run_is_counted(program: Program, set: [Bool], run: Run, set_end: Int) {
+  require program.is_end_of(set, run.position + 1, set_end)
   require run.start < run.end, is_owned(program.layout.symbols, run.start, run.end, run.position)
   require run.item == items_before(program.layout.symbols, run.position)
   claim every item: Int? {
-    program.bytes_needed(left, item, run.end)
-      == program.bytes_needed(left, item, run.start)
+    program.bytes_under(set, item, run.end)
+      == program.bytes_under(set, item, run.start)
         + if item is none or item == Int(run.item) {
-          max(min(run.end, live_end) - run.start, 0)
+          max(min(run.end, set_end) - run.start, 0)
         } else {
           0
         }
   } by {
-    split = max(min(run.end, live_end), run.start)
+    split = max(min(run.end, set_end), run.start)
     prove every address in run.start..run.end {
-      program.is_needed(left, address) == (address < live_end)
+      program.is_under(set, address) == (address < set_end)
     } by {
-      needed_before_live_end(program, left, is_live, address, live_end)
+      is_under_before_end(program, set, address, set_end)
     }
 
-    stretch_is_counted(program, left, item, run.start, split, item is none or item == Int(run.item))
-    stretch_is_counted(program, left, item, split, run.end, false)
+    stretch_is_counted(program, set, item, run.start, split, item is none or item == Int(run.item))
+    stretch_is_counted(program, set, item, split, run.end, false)
+  }
+}
+
+proof fn needed_is_under_live(
+  program: Program,
+  left: [Symbol],
+  is_live: [Bool],
+  item: Int?,
+  end: Int,
+) {
+  require program.are_live(left, is_live), end >= 0
+  claim program.bytes_needed(left, item, end) == program.bytes_under(is_live, item, end)
+  decreases end
+
+  if end > 0 {
+    needed_is_under_live(program, left, is_live, item, end - 1)
+    prove program.is_needed(left, end - 1) == program.is_under(is_live, end - 1)
   }
 }
 
