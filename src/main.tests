@@ -780,3 +780,70 @@ test "cut counts no dead byte that another symbol covers, even a dead one" with 
 
   expect_cut(file, "-m test.c", expected)
 }
+
+// `f_tail` is the end of `f`, and `head` is the start of `table`. `old_menu` is dead.
+fn second_entry() -> List<u8> {
+  image_of(
+    120,
+    [
+      ("main.c", :function, "main", 0, 10),
+      ("f.c", :function, "f", 10, 20),
+      ("f.c", :function, "f_tail", 20, 10),
+      ("f.c", :function, "big", 30, 60),
+      ("main.c", :constant, "old_menu", 90, 20),
+      ("main.c", :constant, "ok", 105, 5),
+      ("main.c", :constant, "old", 90, 3),
+      ("f.c", :table, "table", 110, 10),
+      ("f.c", :table, "head", 110, 4),
+    ],
+    [(1, 1), (2, 2), (25, 3), (3, 5), (4, 7)],
+    [0],
+  )
+}
+
+test "report marks an item that a reachable one overlaps from outside" with scenarios {
+  expected = """
+    Items. What one retains would vanish with it.
+           size     retained  of flash
+             10          105     87.5%  function  main  [main.c]
+             10           70     58.3%  function  f_tail  [f.c]  (overlapped)
+             60           60     50.0%  function  big  [f.c]
+             10           10      8.3%  function  f  [f.c]
+              6           10      8.3%  table     table  [f.c]
+              5            5      4.2%  constant  ok  [main.c]
+              4            4      3.3%  table     head  [f.c]  (overlapped)
+             12            0      0.0%  constant  old_menu  [main.c]  (unreachable)
+              3            0      0.0%  constant  old  [main.c]  (unreachable)
+
+    Modules. At least what one retains would vanish with it.
+           size     retained  of flash  unreachable
+             30          105     87.5%           15  main.c
+             90           90     75.0%            0  f.c
+
+    Unreachable: 15 bytes that no entry point leads to.
+             12  constant  old_menu  [main.c]
+              3  constant  old  [main.c]
+    """
+
+  with_tool(() => {
+    write_file("fw.wren", second_entry())
+    expect run_command("report fw.wren").stdout.cut_text("\n\n").1 == "{expected}\n"
+  })
+}
+
+test "tree marks it too, before the count of what's below" with scenarios {
+  expected = """
+           size     retained
+                         105  entry points
+             10          105  └─ main  [main.c]
+             10           70     ├─ f_tail  [f.c]  (overlapped)  (1 below)
+             10           10     ├─ f  [f.c]
+              6           10     ├─ table  [f.c]  (1 below)
+              5            5     └─ ok  [main.c]
+    """
+
+  with_tool(() => {
+    write_file("fw.wren", second_entry())
+    expect run_command("tree fw.wren -d 2") == CommandResult { stdout: "{expected}\n" }
+  })
+}
