@@ -9,6 +9,7 @@ import ./profile { Profile }
 import ./report_view
 import ./sharing
 import ./tangles
+import ./tree_view
 
 fn cut_text(file: [u8], request: Request, top: Int) -> Text {
   var text = ""
@@ -61,6 +62,35 @@ test "the first line counts each byte that the cuts leave with no symbol or put 
   }
 
   expect figures(cut_text(file, request, 1).lines()[0])[1..].sum() == gone.size
+}
+
+// Returns the first symbol that a line names, in an image from `tangles.numbered`.
+fn symbol_in(line: Str) -> Int? {
+  line.words().filter_map(word => (try word.strip_prefix("s")).to_int()).first()
+}
+
+fn naming(numbers: [Int]) -> Request {
+  Request { names: numbers.map(number => copy "s{number}".bytes) }
+}
+
+test "cutting an item frees just what the report and the tree say, unless it's marked" (
+  seed: Int,
+  is_tangle: Bool,
+) {
+  file = tangles.numbered(any_image(seed, is_tangle))
+  (reader, symbols) = (tangles.open(file), plain_image.decode(file).symbols)
+  var text = ""
+  report_view.Report.read(reader, 100, :retained).write(line => text.add("{line}\n"))
+  text = text.cut_text("\n\nModules").0
+  tree_view.Drawing.read(reader, 100, 100).write(line => text.add("\n{line}"))
+  for line in text.lines().filter(row => not row.contains("]  (overlapped)")) {
+    item = symbols[symbol_in(line) else continue]
+    aliases = List.filled_by(symbols.size, number => number).filter(number => {
+      symbols[number].address == item.address and symbols[number].size == item.size
+    })
+
+    expect Cut.read(reader, naming(aliases), 1).summary.freed == figures(line)[1]
+  }
 }
 
 test "cutting a module frees at least what the report says it retains" (

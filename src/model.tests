@@ -30,10 +30,15 @@ pub fn is_shared(symbols: [Symbol], number: Int) -> Bool {
   item = symbols[number]
   symbols.any(other => {
     is_alike = other.address == item.address and other.size == item.size
-    starts_earlier = other.address < item.address < other.address + other.size
-    is_longer = other.address == item.address and other.size > item.size
-    other.module != item.module and (is_alike or starts_earlier or is_longer)
+    other.module != item.module and (is_alike or is_outer(other, item))
   })
+}
+
+// Whether a symbol overlaps an item from outside.
+pub fn is_outer(other: Symbol, item: Symbol) -> Bool {
+  starts_earlier = other.address < item.address < other.address + other.size
+  is_longer = other.address == item.address and other.size > item.size
+  starts_earlier or is_longer
 }
 
 // Returns each pair of items that are neighbors in some byte's pile.

@@ -73,6 +73,22 @@ pub fn in_folders(file: [u8], seed: Int) -> List<u8> {
   renamed
 }
 
+// Returns the same image with each symbol named for its number, as in "s7", so that a name picks
+// one.
+pub fn numbered(file: [u8]) -> List<u8> {
+  var renamed = copy file
+  (symbols, names) = (8 * Int(Part.symbols), 8 * Int(Part.names))
+  for number in 0..file.load_le32(symbols + 4) / Part.symbols.record_size {
+    (at, name) = (file.load_le32(symbols) + number * Part.symbols.record_size, "s{number}")
+    renamed.store_le32(at, u32(renamed.size - file.load_le32(names)))
+    renamed.store_le16(at + 4, u16(name.size))
+    renamed.extend(name)
+  }
+
+  renamed.store_le32(names + 4, u32(renamed.size - file.load_le32(names)))
+  renamed
+}
+
 const odd_names: [Str] = ["", "naïve", "bell\u{7}", "a\u{7f}", "right\u{202e}left", "~ !"]
 
 // Returns a larger image, which is more like a program: most symbols follow one another, and most

@@ -61,6 +61,14 @@ pub fn Profile.items(self) -> List<Totals> {
   })
 }
 
+// Returns what follows an item's module if a reachable item overlaps it from outside.
+pub fn Profile.overlap_mark(self, item: Int) -> Str {
+  inner = @attribution.symbol_of(item)
+  is_overlapped =
+    @tree.nodes[1..].any(other => model.is_outer(@attribution.symbol_of(other), inner))
+  if is_overlapped { "  (overlapped)" } else { "" }
+}
+
 // Returns the totals of each module. It retains whatever any one of its items that isn't shared
 // does, counted once.
 pub fn Profile.modules(self) -> List<Totals> {

@@ -14,7 +14,7 @@ pub fn write<E>(profile: Profile, top: Int, order: Order, depth: Int?, print: fn
   items = profile.items()
   unreachable = items.filter(row => row.unreachable > 0)
   write_summary(attribution, print)
-  write_items(attribution, ranked(items, order), top, print)
+  write_items(profile, ranked(items, order), top, print)
   (modules, names) = module_rows(profile, depth)
   write_modules(attribution, ranked(modules, order), names, top, print)
   write_unreachable(attribution, ranked(unreachable, :size), top, print)
@@ -87,16 +87,16 @@ fn write_summary<E>(attribution: Attribution, print: fn(Str) fails E) fails E {
   }
 }
 
-fn write_items<E>(attribution: Attribution, rows: [Totals], top: Int, print: fn(Str) fails E)
-    fails E {
+fn write_items<E>(profile: Profile, rows: [Totals], top: Int, print: fn(Str) fails E) fails E {
   if rows.is_empty() { return }
+  attribution = profile.attribution
   sizes = SizeColumn.new(attribution.image.file_size)
   print("\nItems. What one retains would vanish with it.")
   print("{sizes.heading("size")}  {sizes.heading("retained")}  of flash")
   for row in rows.first_items(top) {
     share = wording.share(row.retained, attribution.image.flash.size)
     name = wording.item_with_kind(attribution, row.number)
-    note = if row.is_dead { "  (unreachable)" } else { "" }
+    note = if row.is_dead { "  (unreachable)" } else { profile.overlap_mark(row.number) }
     print("{sizes.cell(row.size)}  {sizes.cell(row.retained)}    {share}  {name}{note}")
   }
 

@@ -32,9 +32,8 @@ pub fn write<E>(profile: Profile, top: Int, max_depth: Int, print: fn(Str) fails
         size = sizes.cell(attribution.ledger.item_sizes[item])
         below = Int(tree.ends[position]) - position - 1
         note = if depth == max_depth and below > 0 { "  ({below.with_commas()} below)" } else { "" }
-        print(
-          "{size}  {sizes.cell(retained[position])}  {branch}{wording.item(attribution, item)}{note}"
-        )
+        name = "{wording.item(attribution, item)}{profile.overlap_mark(item)}"
+        print("{size}  {sizes.cell(retained[position])}  {branch}{name}{note}")
         if depth < max_depth {
           guides.push(if is_last { "   " } else { "│  " })
           push_children(edit waiting, profile, position, depth + 1, top)
