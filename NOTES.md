@@ -32,6 +32,7 @@
 14. Cutting a folder prints just what naming each of its modules would.
 15. Without `--folders`, each module has a row of its own, whatever slashes its name has.
 16. `cut`'s first line counts each byte that the cuts put out of use or leave with no symbol, once.
+17. Cutting all of an item's symbols frees just what it retains, unless it's marked `(overlapped)`.
 
 ## Other rules that a user would notice
 - An image is as FORMAT.md defines it. The linker lists every reference, so no code is decoded.

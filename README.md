@@ -78,10 +78,13 @@ or a folder that the image doesn't have, or a file that it can't read or write.
   a function keeps the jump table inside it.
 - It **retains** itself and all that can be reached only through it. That's what would vanish if
   nothing needed it any more, not counting padding. These figures overlap, so they don't add up.
+- An item is marked **(overlapped)**, in the report's ranking and in the tree, if a reachable item of
+  any module overlaps it from outside: that starts earlier, or starts at the same address and is
+  longer. Cutting it may then free less than it retains. Cutting any other item frees just that.
 - An item is **shared** if a symbol of another module has just the same bytes, or overlaps it from
-  outside: it starts earlier, or starts at the same address and is longer. Folded functions and
-  merged strings are like that. Any symbol counts, even an alias or one that's unreachable, but a
-  label has no bytes to share. A symbol that lies inside an item doesn't make that item shared.
+  outside. Folded functions and merged strings are like that. Any symbol counts, even an alias or
+  one that's unreachable, but a label has no bytes to share. A symbol that lies inside an item
+  doesn't make that item shared.
 - A **module** retains whatever any one of its items that isn't shared does, counted once. So a
   shared item still counts for a module that has an unshared one above it. Removing the module may
   free more, and `cut` says how much.
@@ -130,6 +133,7 @@ They take the linker's references and [What the numbers mean](#what-the-numbers-
 they can't show what the firmware really uses. Take care with labels and overlaps. Code that's
 reached through a label can be called freed, if the one item that the label keeps is cut. And an
 item inside another retains what its bytes refer to, though cutting it alone may free nothing.
+That one is marked `(overlapped)`.
 
 **Proved**
 - **Each byte has one owner (rules 1 and 4).** It's an item, padding, unexplained or metadata, just

@@ -8,6 +8,7 @@ import ./layout { Layout, are_listed }
 import ./needs
 import ./ownership { bytes_covered, covers, is_item, is_shared_item, item_at, items_before }
 import ./reader { Reader }
+import ./relations { Link }
 import ./retention { Retention, Tally, size_of }
 import ./sharing { are_shared }
 import ./untangle { Untangled }
@@ -22,6 +23,7 @@ pub type Profile {
   pub readonly retained: List<u32>,  // For each node.
   pub readonly leaves: Tally,
   pub readonly unreachable: Tally,  // This leaves out the items that own no bytes.
+  overlapped: List<Bool>,           // For each symbol that names an item.
   pub readonly layout: ProofOnly<Layout>,
 }
   claim @untangled.describes(@layout)
@@ -60,6 +62,7 @@ pub data Totals {
   retained: Int = 0,
   unreachable: Int = 0,
   is_dead: Bool = false,  // Whether it's an item that no entry point leads to. It may own no bytes.
+  is_overlapped: Bool = false,  // Whether it's an item that a reachable one overlaps from outside.
 }
 
 // This takes the layout so as to free it before the graph is built.
@@ -94,8 +97,24 @@ pub fn Profile.read(reader: Reader, take modules: List<Name>, take layout: Layou
   tree = dominators.build(graph, root)
   _ = take graph
   Retention { retained, leaves, unreachable } = Retention.new(tree, untangled.items)
-  Profile { modules, untangled, tree, retained, leaves, unreachable, layout: laid_out }
+  overlapped =
+    find_overlapped(untangled.relations.containments, tree, reader.header.count(:symbols))
+  Profile { modules, untangled, tree, retained, leaves, unreachable, overlapped, layout: laid_out }
 }
+
+// Only neighbors are linked. That's enough, since a reachable item keeps each one further in.
+fn find_overlapped(containments: [Link], tree: Tree, symbol_count: Size) -> List<Bool> {
+  var found = List.filled(symbol_count, false)
+  for link in containments {
+    if tree.is_reached(link.item) { found[link.symbol] = true }
+  }
+
+  found
+}
+
+// Whether a reachable item overlaps one from outside, so that cutting it may free less than it
+// retains.
+pub fn Profile.is_overlapped(self, item: Int) -> Bool { @overlapped[@untangled.items[item].symbol] }
 
 pub fn Profile.root(self) -> u32 { @tree.nodes[0] }
 
@@ -128,6 +147,7 @@ pub spec fn Profile.row(self, number: Int) -> Totals {
     retained: @retained[number],
     unreachable: if @tree.positions[number] == absent { size } else { 0 },
     is_dead: @tree.positions[number] == absent,
+    is_overlapped: @overlapped.get(@untangled.items[number].symbol) == true,
   }
 }
 
@@ -157,6 +177,7 @@ pub fn Profile.item(self, number: Int) -> Totals {
     retained: @retained[number],
     unreachable: @unreachable_size(number),
     is_dead: not @tree.is_reached(number),
+    is_overlapped: @is_overlapped(number),
   }
 }
 

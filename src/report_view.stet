@@ -159,7 +159,7 @@ fn Report.write_items<E>(self, sizes: SizeColumn, print: fn(Str) fails E) fails 
   for i, row in @items.rows {
     share = wording.share(row.retained, @header.count(:flash))
     name = @labels.item_with_kind(i)
-    note = if row.is_dead { "  (unreachable)" } else { "" }
+    note = wording.unreachable(row.is_dead) + wording.overlapped(row.is_overlapped)
     print("{sizes.cell(row.size)}  {sizes.cell(row.retained)}    {share}  {name}{note}")
   }
 

@@ -117,7 +117,7 @@ test "nor through the end of another module's string" {
     Items. What one retains would vanish with it.
            size     retained  of flash
              20           60    100.0%  function  main  [main.c]
-             30           30     50.0%  constant  ending  [b.c]
+             30           30     50.0%  constant  ending  [b.c]  (overlapped)
              10           10     16.7%  constant  greeting  [a.c]
 
     Modules. At least what one retains would vanish with it.
@@ -169,7 +169,7 @@ test "a longer symbol at the same address shares an item, and a label doesn't" {
     Items. What one retains would vanish with it.
            size     retained  of flash
              10          100    100.0%  function  main  [main.c]
-             45           45     45.0%  table     front  [b.c]
+             45           45     45.0%  table     front  [b.c]  (overlapped)
              30           30     30.0%  function  helper  [c.c]
              15                         and 1 more
 
@@ -199,8 +199,8 @@ test "an outer symbol shares an item though it's dead, or another lies between" 
              10           95     79.2%  function  main  [main.c]
              20           40     33.3%  function  outside  [a.c]
              25           25     20.8%  constant  text  [c.c]
-             20           20     16.7%  function  middle  [b.c]
-             20           20     16.7%  table     inner  [b.c]
+             20           20     16.7%  function  middle  [b.c]  (overlapped)
+             20           20     16.7%  table     inner  [b.c]  (overlapped)
              25            0      0.0%  constant  old_text  [a.c]  (unreachable)
 
     Modules. At least what one retains would vanish with it.

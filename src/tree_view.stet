@@ -87,7 +87,8 @@ pub fn Drawing.write<E>(self, print: fn(Str) fails E) fails E {
           ""
         }
 
-        print("{size}  {sizes.cell(retained[item])}  {branch}{@labels.item(items_drawn)}{note}")
+        (name, mark) = (@labels.item(items_drawn), wording.overlapped(@profile.is_overlapped(item)))
+        print("{size}  {sizes.cell(retained[item])}  {branch}{name}{mark}{note}")
         items_drawn += 1
         guides.push(if is_last { "   " } else { "│  " })
       }

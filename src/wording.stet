@@ -12,6 +12,15 @@ pub fn aliases(count: Int) -> Text {
   if count == 0 { "" } else { " +{count.with_noun("alias", "aliases")}" }
 }
 
+// These two marks follow an item's module.
+pub fn unreachable(is_dead: Bool) -> Str {
+  if is_dead { "  (unreachable)" } else { "" }
+}
+
+pub fn overlapped(is_overlapped: Bool) -> Str {
+  if is_overlapped { "  (overlapped)" } else { "" }
+}
+
 // Labels the row that stands for those that were left out.
 pub fn more(count: Int) -> Text { "and {count.with_commas()} more" }
 
