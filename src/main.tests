@@ -847,3 +847,65 @@ test "tree marks it too, before the count of what's below" with scenarios {
     expect run_command("tree fw.wren -d 2") == CommandResult { stdout: "{expected}\n" }
   })
 }
+
+test "cut names the function that keeps a second entry point" with scenarios {
+  expected = """
+    Cutting 1 symbol frees 0 bytes.
+           size  of flash
+              0      0.0%  freed
+            105     87.5%  still needed
+             15     12.5%  unreachable already
+              0      0.0%  padding
+              0      0.0%  unexplained
+
+    Cut, but still needed: 10 bytes.
+             10  function  f_tail  [f.c]
+
+    Kept by: 1 symbol.
+             10  f  [f.c]
+
+    To remove: 1 reference.
+              1  main  [main.c] -> f_tail  [f.c]
+    """
+
+  expect_cut(second_entry(), "f_tail", expected)
+}
+
+test "cut names each alias that keeps an item, but no label or dead symbol" with scenarios {
+  file = image_of(
+    100,
+    [
+      ("main.c", :function, "main", 0, 10),
+      ("test.c", :function, "self_test", 10, 50),
+      ("main.c", :constant, "low_battery", 66, 16),
+      ("test.c", :constant, "warning", 70, 12),
+      ("crc.c", :function, "crc", 10, 50),
+      ("crc.c", :function, "hash", 10, 50),
+      ("crc.c", :function, "crc_start", 10, 0),
+      ("crc.c", :constant, "unused", 60, 40),
+    ],
+    [(1, 4), (2, 2)],
+    [0],
+  )
+
+  expected = """
+    Cutting 2 symbols frees 0 bytes.
+           size  of flash
+              0      0.0%  freed
+             76     76.0%  still needed
+             24     24.0%  unreachable already
+              0      0.0%  padding
+              0      0.0%  unexplained
+
+    Cut, but still needed: 62 bytes.
+             50  function  self_test +2 aliases  [test.c]
+             12  constant  warning  [test.c]
+
+    Kept by: 3 symbols.
+             50  crc  [crc.c]
+             50  hash  [crc.c]
+                 and 1 more
+    """
+
+  expect_cut(file, "self_test warning -n 2", expected)
+}
