@@ -37,7 +37,28 @@ pub fn output(remains: Remains, top: Int) -> Text {
   text.add(list("Freed", "byte", by_owner(today, freed.keys()), top, sizes))
   text.add(list("Cut, and unreachable already", "byte", by_owner(today, dead), top, sizes))
   text.add(list("Cut, but still needed", "byte", by_owner(today, kept), top, sizes))
+  text.add(kept_by(remains, kept, top, sizes))
   text.add(list("To remove", "reference", removals(remains), top, sizes))
+  text
+}
+
+fn kept_by(remains: Remains, kept: [Int], top: Int, sizes: SizeColumn) -> Text {
+  live = remains.live_items()
+  var rows = List<(Text, Int)>()
+  for number, symbol in remains.symbols {
+    count = kept.count(address => symbol.address <= address < symbol.address + symbol.size)
+    if count > 0 and model.item_of(remains.symbols, number) is some(item) and live.has(item) {
+      rows.push((label(remains.today, symbol, [symbol]), count))
+    }
+  }
+
+  if rows.is_empty() { return "" }
+  var text = "\nKept by: {rows.size.with_noun("symbol")}.\n"
+  for (name, size) in rows.sorted_by(row => -row.1).first_items(top) {
+    text.add("{sizes.cell(size)}  {name}\n")
+  }
+
+  if rows.size > top { text.add("{sizes.blank()}  {wording.more(rows.size - top)}\n") }
   text
 }
 

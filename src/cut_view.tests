@@ -93,6 +93,38 @@ test "cutting an item frees just what the report and the tree say, unless it's m
   }
 }
 
+// Returns the rows of the list that begins with `title`, if there is one.
+fn rows_of(text: Str, title: Str) -> List<Text> {
+  section = text.split_text("\n\n").first_where(part => part.starts_with(title)) else return []
+  section.lines()[1..].map(line => "{line}")
+}
+
+// Returns about a quarter of the symbols' numbers.
+fn any_symbols(decoded: plain_image.Image, seed: Int) -> List<Int> {
+  var rng = random.new(seed)
+  List.filled_by(decoded.symbols.size, number => number).filter(_ => rng.chance(0.25))
+}
+
+test "cutting what they're kept by as well frees all the bytes that were still needed" (
+  seed: Int,
+  is_tangle: Bool,
+  cuts: Int,
+) {
+  file = tangles.numbered(any_image(seed, is_tangle))
+  decoded = plain_image.decode(file)
+  picked = any_symbols(decoded, cuts)
+  text = cut_text(file, naming(picked), 100)
+  items = rows_of(text, "Cut, but still needed").filter_map(row => symbol_in(row))
+  kept = Remains.new(decoded, Set.of(picked)).needed().keys().filter(address => {
+    model.owner_at(decoded.symbols, address) is some(owner) and items.has(owner)
+  })
+
+  keepers = rows_of(text, "Kept by").filter_map(row => symbol_in(row))
+  needed = Remains.new(decoded, Set.of(picked + keepers)).needed()
+  expect kept.filter(address => needed.has(address)) == []
+  expect model.bytes_in_use(decoded, none).has_all(Set.of(kept))
+}
+
 test "cutting a module frees at least what the report says it retains" (
   seed: Int,
   is_tangle: Bool,
