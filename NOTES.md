@@ -33,6 +33,7 @@
 15. Without `--folders`, each module has a row of its own, whatever slashes its name has.
 16. `cut`'s first line counts each byte that the cuts put out of use or leave with no symbol, once.
 17. Cutting all of an item's symbols frees just what it retains, unless it's marked `(overlapped)`.
+18. Also cutting every symbol that "Kept by" counts frees all the bytes under "Cut, but still needed".
 
 ## Other rules that a user would notice
 - An image is as FORMAT.md defines it. The linker lists every reference, so no code is decoded.
@@ -72,3 +73,4 @@
   its item's symbols, so it doesn't put that item under "Cut, but still needed".
 - "To remove" counts each record, so an entry point that's listed twice counts twice. Its ties go to
   `entry point`, then by the maker's address, longest first, and then by the symbol table's order.
+- Ties in "Kept by" go by the symbol table's order. Each alias has a row, and a label has none.

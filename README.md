@@ -49,6 +49,9 @@ It never changes the image.
     Cut, but still needed: 66 bytes.
              66  function  memcpy +1 alias  [runtime.c]
 
+    Kept by: 1 symbol.
+             66  copy_bytes  [runtime.c]
+
     To remove: 2 references.
               1  main  [main.c] -> draw_screen  [screen.c]
               1  main  [main.c] -> log_status  [log.c]
@@ -108,6 +111,9 @@ or a folder that the image doesn't have, or a file that it can't read or write.
   today and isn't still needed. It's **cut, and unreachable already** if it's unreachable today and
   only picked symbols cover it. The first line gives those bytes after "plus", and the five rows
   count them as unreachable. Each list of bytes charges a byte to the item that owns it today.
+- "Kept by" has each symbol that isn't picked, is still reachable, and covers any of the bytes under
+  "Cut, but still needed". Cutting those too frees them all. Each row counts the bytes that its
+  symbol covers, so the rows don't add up.
 
 ## Speed
 These are for a 110 MB image with 500,000 symbols and 3 million references, on four cores, with the

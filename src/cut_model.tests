@@ -58,7 +58,10 @@ fn kept_by(remains: Remains, kept: [Int], top: Int, sizes: SizeColumn) -> Text {
     text.add("{sizes.cell(size)}  {name}\n")
   }
 
-  if rows.size > top { text.add("{sizes.blank()}  {wording.more(rows.size - top)}\n") }
+  if rows.size > top {
+    text.add("{sizes.blank()}  {wording.more(rows.size - top)}\n")
+  }
+
   text
 }
 

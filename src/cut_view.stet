@@ -24,6 +24,7 @@ pub type Cut {
   dead: Ranking,   // What's cut, and unreachable already.
   kept: Ranking,   // What's cut, but still needed.
   labels: Labels,  // For the rows of `freed`, then those of `dead`, and then those of `kept`.
+  kept_by: KeptBy,
   to_remove: ToRemove,
   program: ProofOnly<Program>,
   left: ProofOnly<List<Symbol>>,  // The symbols that aren't picked.
@@ -101,6 +102,7 @@ pub fn Cut.read(reader: Reader, request: Request, top: Int) -> Cut {
     dead,
     kept,
     labels: Labels.read(reader, modules, named, []),
+    kept_by: KeptBy.read(reader, modules, after.bytes_kept_by(program, left, is_cut), top),
     to_remove: ToRemove.read(reader, modules, program, after, top),
     program: proof_only(program),
     left: proof_only(left.symbols),
@@ -147,6 +149,7 @@ pub fn Cut.write<E>(self, print: fn(Str) fails E) fails E {
     i => @labels.item_with_kind(@freed.rows.size + @dead.rows.size + i),
     print,
   )
+  @kept_by.write(sizes, print)
   @to_remove.ranking.write(
     sizes,
     total => "To remove: {total.with_noun("reference")}.",
@@ -177,6 +180,26 @@ fn Cut.write_summary<E>(self, sizes: SizeColumn, print: fn(Str) fails E) fails E
   for (title, size) in @summary.rows() {
     print("{sizes.cell(size)}    {wording.share(size, @header.count(:flash))}  {title}")
   }
+}
+
+// The symbols that keep what's cut, but still needed. The rows are numbered as the symbols are.
+type KeptBy { ranking: Ranking, labels: Labels }
+
+fn KeptBy.read(reader: Reader, modules: [Name], counts: [u32], top: Int) -> KeptBy {
+  require top > 0
+
+  ranking = largest(counts, top)
+  named = ranking.numbers().map(symbol => Named { symbol })
+  KeptBy { ranking, labels: Labels.read(reader, modules, named, []) }
+}
+
+// The counts overlap, so neither the heading nor the row for the rest adds them up.
+fn KeptBy.write<E>(self, sizes: SizeColumn, print: fn(Str) fails E) fails E {
+  Ranking { rows, rest_count, .. } = @ranking
+  if rows.is_empty() { return }
+  print("\nKept by: {(rows.size + rest_count).with_noun("symbol")}.")
+  for i, row in rows { print("{sizes.cell(row.size)}  {@labels.item(i)}") }
+  if rest_count > 0 { print("{sizes.blank()}  {wording.more(rest_count)}") }
 }
 
 // The references and the entry points that have to be removed.

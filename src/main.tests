@@ -298,6 +298,9 @@ test "cut keeps an item whose alias is left, and the tail of a string" with scen
     Cut, but still needed: 20 bytes.
              20  function  f +1 alias  [a.c]
 
+    Kept by: 1 symbol.
+             20  g  [b.c]
+
     To remove: 1 reference.
               1  main  [main.c] -> warning  [a.c]
     """
@@ -321,6 +324,9 @@ test "cut drops a reference to a picked alias, though its item is left" with sce
 
     Cut, but still needed: 12 bytes.
              12  constant  tail  [b.c]
+
+    Kept by: 1 symbol.
+             12  warning  [a.c]
 
     To remove: 2 references.
               1  main  [main.c] -> g  [b.c]
@@ -346,6 +352,9 @@ test "cut names a maker by its remaining symbols, and its bytes as they're named
 
     Cut, but still needed: 20 bytes.
              20  function  f +1 alias  [a.c]
+
+    Kept by: 1 symbol.
+             20  g  [b.c]
 
     To remove: 1 reference.
               1  g  [b.c] -> table  [b.c]
@@ -384,6 +393,9 @@ test "cut passes a reference to the outer item, and drops one to a gone item's l
 
     Cut, but still needed: 10 bytes.
              10  function  inner  [a.c]
+
+    Kept by: 1 symbol.
+             10  outer  [a.c]
 
     To remove: 3 references.
               1  entry point -> curve  [a.c]
@@ -455,6 +467,9 @@ test "cut takes several names and modules of the sample" with scenarios {
 
     Cut, but still needed: 66 bytes.
              66  function  memcpy +1 alias  [runtime.c]
+
+    Kept by: 1 symbol.
+             66  copy_bytes  [runtime.c]
 
     To remove: 2 references.
               1  main  [main.c] -> draw_screen  [screen.c]

@@ -4,6 +4,7 @@
 // Items keep today's numbers throughout. The graph has two more nodes: a root that stands for the
 // entry points, and `nobody`, which no edge leads to.
 
+import ./holdings { Holdings }
 import ./image { Header, Symbol, word }
 import ./labels { Named }
 import ./layout { Layout }
@@ -187,6 +188,20 @@ pub fn Usage.bytes_dead(self, program: Program, left: Layout) -> List<u32> {
 
   others = bytes_covered_by(program, is_live_or_left)
   List.filled_by(others.size, item => program.untangled.items[item].size - others[item])
+}
+
+// Returns, for each symbol by its number, how many of the cut items' bytes it keeps in use.
+pub fn Usage.bytes_kept_by(self, program: Program, left: Layout, is_cut: [Bool]) -> List<u32> {
+  // Each byte of a live symbol is needed, so it's enough to ask who owns it.
+  cut_bytes = Holdings.new(program.layout, is_cut)
+  var counts = List.filled(program.item_of_symbol.size, u32(0))
+  for symbol in left.symbols {
+    if @is_live[program.item_of_symbol[symbol.number]] {
+      counts[symbol.number] = cut_bytes.count_in(symbol.address, u32(symbol.end()))
+    }
+  }
+
+  counts
 }
 
 // Some dropped references to one symbol. `maker` is an item, or none for the entry points.

@@ -40,7 +40,7 @@ def picking(numbers):
     return [word.format(i) for i in numbers for word in ways[i % 3]]
 
 
-def check(shape, arguments, symbols, freed, needed, kept=0, to_remove=0):
+def check(shape, arguments, symbols, freed, needed, kept=0, kept_by=0, to_remove=0):
     start = time.monotonic()
     command = [os.environ["PROGRAM"], "cut", "large.wren", *arguments]
     output = subprocess.run(command, stdout=subprocess.PIPE, check=True, timeout=TIME_LIMIT).stdout
@@ -48,8 +48,12 @@ def check(shape, arguments, symbols, freed, needed, kept=0, to_remove=0):
     summary, *lists = (part.splitlines() for part in output.replace(b",", b"").split(b"\n\n"))
     assert int(summary[0].split()[1]) == symbols
     assert [int(line.split()[0]) for line in summary[2:]] == [freed, needed, 0, 0, 0]
-    totals = {lines[0].split()[0]: sum(int(line.split()[0]) for line in lines[1:]) for lines in lists}
-    expected = {b"Freed:": freed, b"Cut": kept, b"To": to_remove}
+    totals = {}
+    for heading, *rows in lists:
+        title, total = heading.split(b": ")
+        totals[title] = int(total.split()[0])
+        assert title == b"Kept by" or sum(int(row.split()[0]) for row in rows) == totals[title]
+    expected = {b"Freed": freed, b"Cut but still needed": kept, b"Kept by": kept_by, b"To remove": to_remove}
     assert totals == {title: total for title, total in expected.items() if total > 0}
 
 
@@ -70,20 +74,20 @@ check("callers", picking(range(left, COUNT)), GIVEN, 2 * GIVEN, 2 * left, to_rem
 # The innermost ones go, so their references pass a long way out.
 nested = [(i, 2 * (COUNT - i)) for i in range(COUNT)]
 write_image(nested, [(COUNT, i) for i in range(COUNT)])
-check("nested", picking(range(left, COUNT)), GIVEN, 0, 2 * COUNT, kept=2 * GIVEN, to_remove=GIVEN)
+check("nested", picking(range(left, COUNT)), GIVEN, 0, 2 * COUNT, kept=2 * GIVEN, kept_by=left, to_remove=GIVEN)
 check("no entry", picking(range(GIVEN)), GIVEN, 2 * COUNT, 0, to_remove=1)
 
 # Each symbol overlaps all of the others, and owns only its first byte, apart from the last.
 write_image([(i, COUNT) for i in range(COUNT)], [])
-check("staggered", picking(range(left, COUNT)), GIVEN, GIVEN, COUNT + left - 1, kept=COUNT - 1)
+check("staggered", picking(range(left, COUNT)), GIVEN, GIVEN, COUNT + left - 1, kept=COUNT - 1, kept_by=left)
 
 # They all start near the flash's start and end near its end, so each window carries the whole pile.
 WIDE = 1 << 25
 write_image([(i, WIDE - 2 * i) for i in range(COUNT)], [])
-check("wide", in_the_middle, GIVEN, 0, WIDE, kept=2 * GIVEN)
+check("wide", in_the_middle, GIVEN, 0, WIDE, kept=2 * GIVEN, kept_by=half)
 
 write_image([(0, 8)] * COUNT, [(0, i) for i in range(COUNT)])
-check("folded", in_the_middle, GIVEN, 0, 8, kept=8, to_remove=GIVEN)
+check("folded", in_the_middle, GIVEN, 0, 8, kept=8, kept_by=left, to_remove=GIVEN)
 
 # The names are as long as they can be, and overlap too. Written out, they'd take 65 GB.
 LONG = 0xFFFF
