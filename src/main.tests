@@ -924,3 +924,47 @@ test "cut names each alias that keeps an item, but no label or dead symbol" with
 
   expect_cut(file, "self_test warning -n 2", expected)
 }
+
+test "cut lists a caller that's dead today, but not one that the cuts leave dead" with scenarios {
+  file = image_of(
+    100,
+    [
+      ("main.c", :function, "main", 0, 10),
+      ("test.c", :function, "self_test", 10, 30),
+      ("log.c", :function, "log", 40, 10),
+      ("main.c", :function, "status", 50, 10),
+      ("main.c", :function, "show", 60, 10),
+      ("test.c", :function, "old_test", 70, 10),
+      ("main.c", :function, "tick", 80, 20),
+    ],
+    [(1, 2), (2, 3), (3, 6), (12, 2), (14, 2), (16, 3), (51, 4), (61, 2), (71, 2), (81, 2)],
+    [0],
+  )
+
+  expected = """
+    Cutting 3 symbols frees 30 bytes, plus 10 unreachable already.
+           size  of flash
+             30     30.0%  freed
+             30     30.0%  still needed
+             40     40.0%  unreachable already
+              0      0.0%  padding
+              0      0.0%  unexplained
+
+    Freed: 30 bytes.
+             10  function  log  [log.c]
+             10  function  status  [main.c]
+             10  function  show  [main.c]
+
+    Cut, and unreachable already: 10 bytes.
+             10  function  old_test  [test.c]
+
+    To remove: 6 references.
+              2  self_test  [test.c]  (unreachable) -> log  [log.c]
+              1  main  [main.c] -> log  [log.c]
+              1  main  [main.c] -> status  [main.c]
+              1  self_test  [test.c]  (unreachable) -> status  [main.c]
+              1  tick  [main.c] -> log  [log.c]
+    """
+
+  expect_cut(file, "log status old_test", expected)
+}
