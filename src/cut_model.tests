@@ -68,8 +68,10 @@ fn kept_by(remains: Remains, kept: [Int], top: Int, sizes: SizeColumn) -> Text {
 // Returns the label of each maker and symbol, and how many of their references have to go.
 fn removals(remains: Remains) -> List<(Text, Int)> {
   (today, live) = (remains.today, remains.live_items())
-  dropped =
-    remains.references().filter(((maker, symbol)) => live.has(maker) and remains.is_dropped(symbol))
+  dropped = remains.references().filter(((maker, symbol)) => {
+    remains.is_dropped(symbol) and (live.has(maker) or remains.is_dead_today(maker))
+  })
+
   pairs = Set.of(dropped).keys().sorted_by(((maker, symbol)) => {
     (if maker == model.outside { (-1, 0) } else { place_of(today.symbols[maker]) }, symbol)
   })
@@ -78,7 +80,8 @@ fn removals(remains: Remains) -> List<(Text, Int)> {
     from = if maker == model.outside {
       "entry point"
     } else {
-      label(today, today.symbols[maker], remains.symbols)
+      mark = if remains.is_dead_today(maker) { "  (unreachable)" } else { "" }
+      "{label(today, today.symbols[maker], remains.symbols)}{mark}"
     }
 
     to = label(today, today.symbols[symbol], [today.symbols[symbol]])

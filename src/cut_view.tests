@@ -125,6 +125,36 @@ test "cutting what they're kept by as well frees all the bytes that were still n
   expect model.bytes_in_use(decoded, none).has_all(Set.of(kept))
 }
 
+// Returns the count, the maker and the target of each row of "To remove".
+fn to_remove(file: [u8], picked: [Int]) -> List<(Int, Text, Int?)> {
+  rows_of(cut_text(file, naming(picked), 1000), "To remove").map(row => {
+    (maker, target) = row.cut_text(" -> ")
+    (figures(row)[0], "{maker}", symbol_in(target else panic("a row has a target")))
+  })
+}
+
+test "a reference to a cut symbol is listed, unless the cuts remove its maker or leave it dead" (
+  seed: Int,
+  is_tangle: Bool,
+  cuts: Int,
+) {
+  file = tangles.numbered(any_image(seed, is_tangle))
+  decoded = plain_image.decode(file)
+  picked = any_symbols(decoded, cuts)
+  remains = Remains.new(decoded, Set.of(picked))
+  (rows, live) = (to_remove(file, picked), remains.live_items())
+  for symbol in picked {
+    sites = decoded.references.filter(one => one.target == symbol).map(one => one.site)
+    excused = sites.count(site => match model.owner_at(remains.symbols, site) {
+      none => model.owner_at(decoded.symbols, site) is not none
+      some(maker) => not live.has(maker) and not remains.is_dead_today(maker)
+    })
+
+    expect rows.filter(row => row.2 == symbol).sum(row => row.0)
+      == decoded.entry_points.count(entry => entry == symbol) + sites.size - excused
+  }
+}
+
 test "cutting a module frees at least what the report says it retains" (
   seed: Int,
   is_tangle: Bool,

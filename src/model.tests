@@ -227,6 +227,11 @@ pub fn Remains.live_items(self) -> Set<Int> {
   reached(edges, outside)
 }
 
+// Whether an item that remains is unreachable even without the cuts.
+pub fn Remains.is_dead_today(self, item: Int) -> Bool {
+  not reached(needs(@today), outside).has(first_alike(@today.symbols, @today.symbols[item]))
+}
+
 // Returns the addresses that a reachable item covers.
 pub fn Remains.needed(self) -> Set<Int> {
   live = @live_items()
