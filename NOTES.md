@@ -34,6 +34,8 @@
 16. `cut`'s first line counts each byte that the cuts put out of use or leave with no symbol, once.
 17. Cutting all of an item's symbols frees just what it retains, unless it's marked `(overlapped)`.
 18. Also cutting every symbol that "Kept by" counts frees all the bytes under "Cut, but still needed".
+19. "To remove" counts every reference to a cut symbol, unless the cuts remove whatever makes it, or
+    make that unreachable.
 
 ## Other rules that a user would notice
 - An image is as FORMAT.md defines it. The linker lists every reference, so no code is decoded.
@@ -74,3 +76,5 @@
 - "To remove" counts each record, so an entry point that's listed twice counts twice. Its ties go to
   `entry point`, then by the maker's address, longest first, and then by the symbol table's order.
 - Ties in "Kept by" go by the symbol table's order. Each alias has a row, and a label has none.
+- A reference from a gone item passes to any item around it that remains. If that one is unreachable
+  today, "To remove" lists it as a dead caller, even if the gone item was reachable.

@@ -106,7 +106,8 @@ or a folder that the image doesn't have, or a file that it can't read or write.
 - A reference is made by whichever remaining item then owns its site. If only gone items covered the
   site, the reference goes too. If nothing ever did, it counts as an entry point.
 - A reference or an entry point is **dropped** if it names a picked symbol, or a label whose item is
-  gone. "To remove" counts those that an entry point or a reachable item still makes.
+  gone. "To remove" counts each one, unless the cuts remove its maker or make that unreachable. A
+  maker that's unreachable today is marked `(unreachable)`.
 - A byte is **still needed** if a reachable item then covers it, and **freed** if it's reachable
   today and isn't still needed. It's **cut, and unreachable already** if it's unreachable today and
   only picked symbols cover it. The first line gives those bytes after "plus", and the five rows

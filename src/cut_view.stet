@@ -103,7 +103,7 @@ pub fn Cut.read(reader: Reader, request: Request, top: Int) -> Cut {
     kept,
     labels: Labels.read(reader, modules, named, []),
     kept_by: KeptBy.read(reader, modules, after.bytes_kept_by(program, left, is_cut), top),
-    to_remove: ToRemove.read(reader, modules, program, after, top),
+    to_remove: ToRemove.read(reader, modules, program, today, after, top),
     program: proof_only(program),
     left: proof_only(left.symbols),
     flash: proof_only(flash),
@@ -206,33 +206,38 @@ fn KeptBy.write<E>(self, sizes: SizeColumn, print: fn(Str) fails E) fails E {
 type ToRemove {
   ranking: Ranking,
   labels: Labels,
-  places: List<(Size?, Size)>,  // For each row, where `labels` has its maker and its symbol.
+  places: List<Place>,  // For each row.
 }
+
+// Where `labels` has a row's maker and its symbol, and whether that maker is unreachable.
+data Place { maker: Size?, symbol: Size, is_dead: Bool }
 
 fn ToRemove.read(
   reader: Reader,
   modules: [Name],
   program: Program,
+  today: Usage,
   after: Usage,
   top: Int,
 ) -> ToRemove {
   require top > 0
 
-  removals = after.removals(program)
+  removals = after.removals(today, program)
   ranking = largest(removals.map(removal => removal.count), top)
-  var named = List<Named>(), places = List<(Size?, Size)>()
+  var named = List<Named>(), places = List<Place>()
   for row in ranking.rows {
     (removal, place) = (removals[row.number], named.size)
     named.push(Named { symbol: removal.symbol })
     if removal.maker is some(item) { named.push(after.named(item)) }
-    places.push((removal.maker.map(_ => place + 1), place))
+    is_dead = removal.maker is some(item) and not today.reaches(item)
+    places.push(Place { maker: removal.maker.map(_ => place + 1), symbol: place, is_dead })
   }
 
   ToRemove { ranking, labels: Labels.read(reader, modules, named, []), places }
 }
 
 fn ToRemove.label(self, row: Int) -> Text {
-  (maker, symbol) = @places[row]
+  Place { maker, symbol, is_dead } = @places[row]
   from = if maker is some(item) { @labels.item(item) } else { "entry point" }
-  "{from} -> {@labels.item(symbol)}"
+  "{from}{wording.unreachable(is_dead)} -> {@labels.item(symbol)}"
 }

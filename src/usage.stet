@@ -207,13 +207,24 @@ pub fn Usage.bytes_kept_by(self, program: Program, left: Layout, is_cut: [Bool])
 // Some dropped references to one symbol. `maker` is an item, or none for the entry points.
 pub data Removal { maker: u32?, symbol: u32, count: u32 }
 
-// Returns the dropped references that are still made, in order of maker and then of symbol.
-pub fn Usage.removals(self, program: Program) -> List<Removal> {
+pub fn Usage.reaches(self, node: u32) -> Bool { @is_live[node] }
+
+// Whether a reference or an entry point is dropped, and the cuts don't take its maker away with it.
+// They do if they remove that or put it out of use, but code that's dead today stays as it is.
+fn Usage.is_to_remove(self, today: Usage, program: Program, i: Int) -> Bool {
+  maker = @makers[i]
+  @is_dropped[program.targets[i]]
+    and maker != program.nobody()
+    and (@reaches(maker) or not today.reaches(maker))
+}
+
+// Returns the references that have to be removed, in order of maker and then of symbol.
+pub fn Usage.removals(self, today: Usage, program: Program) -> List<Removal> {
   // A key's high half is 0 for the root, or else one more than the item's number.
   var keys = List<Int>()
   for i, symbol in program.targets {
     maker = @makers[i]
-    if @is_dropped[symbol] and @is_live[maker] {
+    if @is_to_remove(today, program, i) {
       high = if maker == program.root() { 0 } else { Int(maker) + 1 }
       keys.push((high << 32) + symbol)
     }
