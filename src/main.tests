@@ -968,3 +968,39 @@ test "cut lists a caller that's dead today, but not one that the cuts leave dead
 
   expect_cut(file, "log status old_test", expected)
 }
+
+test "cut gives the address of a reference that no symbol makes" with scenarios {
+  file = image_of(
+    92,
+    [
+      ("main.c", :function, "main", 0, 10),
+      ("screen.c", :function, "draw", 14, 10),
+      ("screen.c", :table, "font", 24, 60),
+    ],
+    [(88, 2), (15, 2), (84, 2), (10, 2), (1, 1), (2, 2)],
+    [0, 2],
+  )
+
+  expected = """
+    Cutting 1 symbol frees 60 bytes.
+           size  of flash
+             60     65.2%  freed
+             20     21.7%  still needed
+              0      0.0%  unreachable already
+              0      0.0%  padding
+             12     13.0%  unexplained
+
+    Freed: 60 bytes.
+             60  table     font  [screen.c]
+
+    To remove: 6 references.
+              1  entry point -> font  [screen.c]
+              1  main  [main.c] -> font  [screen.c]
+              1  address 0000000a -> font  [screen.c]
+              1  draw  [screen.c] -> font  [screen.c]
+              1  address 00000054 -> font  [screen.c]
+              1  address 00000058 -> font  [screen.c]
+    """
+
+  expect_cut(file, "font", expected)
+}
