@@ -1,7 +1,7 @@
 // What `cut` prints, worked out from the model a byte at a time. It calls none of the program.
 
 import ./model { Remains }
-import ./plain/image { Image, Symbol }
+import ./plain/image { Image, Reference, Symbol }
 import ./plain/wording { SizeColumn }
 
 pub fn output(remains: Remains, top: Int) -> Text {
@@ -68,24 +68,25 @@ fn kept_by(remains: Remains, kept: [Int], top: Int, sizes: SizeColumn) -> Text {
 // Returns the label of each maker and symbol, and how many of their references have to go.
 fn removals(remains: Remains) -> List<(Text, Int)> {
   (today, live) = (remains.today, remains.live_items())
-  dropped = remains.references().filter(((maker, symbol)) => {
-    remains.is_dropped(symbol) and (live.has(maker) or remains.is_dead_today(maker))
-  })
 
-  pairs = Set.of(dropped).keys().sorted_by(((maker, symbol)) => {
-    (if maker == model.outside { (-1, 0) } else { place_of(today.symbols[maker]) }, symbol)
-  })
-
-  pairs.map(((maker, symbol)) => {
-    from = if maker == model.outside {
-      "entry point"
-    } else {
-      mark = if remains.is_dead_today(maker) { "  (unreachable)" } else { "" }
-      "{label(today, today.symbols[maker], remains.symbols)}{mark}"
+  // Each has its maker's place, the symbol that it names, and its maker's label.
+  var made = List<((Int, Int), Int, Text)>()
+  for entry in today.entry_points { made.push(((-1, 0), entry, "entry point")) }
+  for Reference { site, target } in today.references {
+    if model.owner_at(today.symbols, site) is none {
+      made.push(((site, 0), target, "address {site.hex(8)}"))
     }
 
-    to = label(today, today.symbols[symbol], [today.symbols[symbol]])
-    ("{from} -> {to}", dropped.count(pair => pair == (maker, symbol)))
+    maker = model.owner_at(remains.symbols, site) else continue
+    (place, name) = (place_of(today.symbols[maker]), label(today, today.symbols[maker], remains.symbols))
+    if live.has(maker) { made.push((place, target, name)) }
+    if remains.is_dead_today(maker) { made.push((place, target, "{name}  (unreachable)")) }
+  }
+
+  dropped = made.filter(one => remains.is_dropped(one.1))
+  Set.of(dropped).keys().sorted().map(row => {
+    to = label(today, today.symbols[row.1], [today.symbols[row.1]])
+    ("{row.2} -> {to}", dropped.count(one => one == row))
   })
 }
 

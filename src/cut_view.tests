@@ -155,6 +155,26 @@ test "a reference to a cut symbol is listed, unless the cuts remove its maker or
   }
 }
 
+test "each reference that's listed is in the image, where its row says" (
+  seed: Int,
+  is_tangle: Bool,
+  cuts: Int,
+) {
+  file = tangles.numbered(any_image(seed, is_tangle))
+  decoded = plain_image.decode(file)
+  for (count, maker, symbol) in to_remove(file, any_symbols(decoded, cuts)) {
+    sites = decoded.references.filter(one => Int(one.target) == symbol).map(one => one.site)
+    if maker.ends_with("entry point") {
+      expect count == decoded.entry_points.count(entry => Int(entry) == symbol)
+    } else if symbol_in(maker) is some(number) {
+      item = decoded.symbols[number]
+      expect count <= sites.count(site => item.address <= site < item.address + item.size)
+    } else {
+      expect count == sites.count(site => maker.ends_with("address {site.hex(8)}"))
+    }
+  }
+}
+
 test "cutting a module frees at least what the report says it retains" (
   seed: Int,
   is_tangle: Bool,
