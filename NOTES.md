@@ -46,7 +46,8 @@
   point in a function's tail retains what that tail calls.
 - A reference to a label keeps one item: the longest that starts at its address, or else the owner of
   that byte. An image can't show which labels bound a range, so the tool doesn't guess.
-- A reference from unexplained bytes counts as an entry point.
+- A reference from bytes that no symbol covers keeps its target as an entry point does, and the tree
+  draws it as one. "To remove" has a row for each such address and target.
 - A ranking that's cut short ends with a row for the rest. Items that tie go by address, and modules
   by their order in the image. A folder takes the place of its first module, and is one row of the
   rest.
@@ -74,7 +75,8 @@
 - A picked label counts as a symbol that's cut, and references to it are dropped. It isn't one of
   its item's symbols, so it doesn't put that item under "Cut, but still needed".
 - "To remove" counts each record, so an entry point that's listed twice counts twice. Its ties go to
-  `entry point`, then by the maker's address, longest first, and then by the symbol table's order.
+  `entry point`, then by the maker's address, longest first, and then by the symbol table's order. An
+  `address` row goes among the items by its address.
 - Ties in "Kept by" go by the symbol table's order. Each alias has a row, and a label has none.
 - A reference from a gone item passes to any item around it that remains. If that one is unreachable
   today, "To remove" lists it as a dead caller, even if the gone item was reachable.

@@ -104,7 +104,8 @@ or a folder that the image doesn't have, or a file that it can't read or write.
 `cut` pictures the image without the picked symbols, and with nothing moved.
 - An item is **gone** once all its symbols are. Overlaps go by the items that remain.
 - A reference is made by whichever remaining item then owns its site. If only gone items covered the
-  site, the reference goes too. If nothing ever did, it counts as an entry point.
+  site, the reference goes too. If nothing ever did, it keeps its target as an entry point does, and
+  "To remove" gives its address, as in `address 00000054 -> font`.
 - A reference or an entry point is **dropped** if it names a picked symbol, or a label whose item is
   gone. "To remove" counts each one, unless the cuts remove its maker or make that unreachable. A
   maker that's unreachable today is marked `(unreachable)`.

@@ -78,7 +78,8 @@ fn removals(remains: Remains) -> List<(Text, Int)> {
     }
 
     maker = model.owner_at(remains.symbols, site) else continue
-    (place, name) = (place_of(today.symbols[maker]), label(today, today.symbols[maker], remains.symbols))
+    (place, name) =
+      (place_of(today.symbols[maker]), label(today, today.symbols[maker], remains.symbols))
     if live.has(maker) { made.push((place, target, name)) }
     if remains.is_dead_today(maker) { made.push((place, target, "{name}  (unreachable)")) }
   }

@@ -10,7 +10,7 @@ import ./picking { Request }
 import ./profile { Totals }
 import ./reader { Reader }
 import ./rows { Ranking, ranked }
-import ./usage { Program, Usage }
+import ./usage { Maker, Program, Removal, Usage }
 import ./wording { SizeColumn }
 
 // How the flash divides up.
@@ -206,11 +206,11 @@ fn KeptBy.write<E>(self, sizes: SizeColumn, print: fn(Str) fails E) fails E {
 type ToRemove {
   ranking: Ranking,
   labels: Labels,
-  places: List<Place>,  // For each row.
+  lines: List<Line>,  // For each row.
 }
 
-// Where `labels` has a row's maker and its symbol, and whether that maker is unreachable.
-data Place { maker: Size?, symbol: Size, is_dead: Bool }
+// `labels` has the symbol at `place`, and then the maker if that's an item.
+data Line { maker: Maker, is_dead: Bool, place: Size }
 
 fn ToRemove.read(
   reader: Reader,
@@ -224,20 +224,25 @@ fn ToRemove.read(
 
   removals = after.removals(today, program)
   ranking = largest(removals.map(removal => removal.count), top)
-  var named = List<Named>(), places = List<Place>()
+  var named = List<Named>(), lines = List<Line>()
   for row in ranking.rows {
-    (removal, place) = (removals[row.number], named.size)
-    named.push(Named { symbol: removal.symbol })
-    if removal.maker is some(item) { named.push(after.named(item)) }
-    is_dead = removal.maker is some(item) and not today.reaches(item)
-    places.push(Place { maker: removal.maker.map(_ => place + 1), symbol: place, is_dead })
+    Removal { maker, symbol, .. } = removals[row.number]
+    is_dead = maker is :item(item) and not today.reaches(item)
+    lines.push(Line { maker, is_dead, place: named.size })
+    named.push(Named { symbol })
+    if maker is :item(item) { named.push(after.named(item)) }
   }
 
-  ToRemove { ranking, labels: Labels.read(reader, modules, named, []), places }
+  ToRemove { ranking, labels: Labels.read(reader, modules, named, []), lines }
 }
 
 fn ToRemove.label(self, row: Int) -> Text {
-  Place { maker, symbol, is_dead } = @places[row]
-  from = if maker is some(item) { @labels.item(item) } else { "entry point" }
-  "{from}{wording.unreachable(is_dead)} -> {@labels.item(symbol)}"
+  Line { maker, is_dead, place } = @lines[row]
+  from = match maker {
+    :entry_point => "entry point"
+    :address(address) => "address {address.hex(8)}"
+    :item(_) => "{@labels.item(place + 1)}{wording.unreachable(is_dead)}"
+  }
+
+  "{from} -> {@labels.item(place)}"
 }

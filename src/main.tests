@@ -398,9 +398,9 @@ test "cut passes a reference to the outer item, and drops one to a gone item's l
              10  outer  [a.c]
 
     To remove: 3 references.
-              1  entry point -> curve  [a.c]
               1  main  [main.c] -> inner  [a.c]
               1  main  [main.c] -> curve_mid  [main.c]
+              1  address 00000054 -> curve  [a.c]
     """
 
   expect_cut(file, "inner curve", expected)

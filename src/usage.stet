@@ -115,6 +115,15 @@ pub fn Program.items_with(self, is_picked: [Bool]) -> List<Bool> {
   found
 }
 
+fn Program.item_addresses(self) -> List<u32> {
+  var found = List.filled(@untangled.items.size, u32(0))
+  for symbol in @layout.symbols {
+    if symbol.size > 0 { found[@item_of_symbol[symbol.number]] = symbol.address }
+  }
+
+  found
+}
+
 // What's in use when only some symbols are left.
 pub type Usage {
   pub readonly bytes: List<u32>,  // For each item, how many of those that it owns today.
@@ -204,8 +213,11 @@ pub fn Usage.bytes_kept_by(self, program: Program, left: Layout, is_cut: [Bool])
   counts
 }
 
-// Some dropped references to one symbol. `maker` is an item, or none for the entry points.
-pub data Removal { maker: u32?, symbol: u32, count: u32 }
+// What makes a reference. It's known by its address if no symbol covers that.
+pub type Maker = entry_point | address(u32) | item(u32)
+
+// Some dropped references to one symbol.
+pub data Removal { maker: Maker, symbol: u32, count: u32 }
 
 pub fn Usage.reaches(self, node: u32) -> Bool { @is_live[node] }
 
@@ -218,22 +230,44 @@ fn Usage.is_to_remove(self, today: Usage, program: Program, i: Int) -> Bool {
     and (@reaches(maker) or not today.reaches(maker))
 }
 
-// Returns the references that have to be removed, in order of maker and then of symbol.
+// Returns the references that have to be removed. The entry points come first, then the other
+// makers by address, and each maker's are in order of symbol.
 pub fn Usage.removals(self, today: Usage, program: Program) -> List<Removal> {
-  // A key's high half is 0 for the root, or else one more than the item's number.
-  var keys = List<Int>()
+  var entry_points = List<Int>(), by_addresses = List<Int>(), by_items = List<Int>()
   for i, symbol in program.targets {
-    maker = @makers[i]
-    if @is_to_remove(today, program, i) {
-      high = if maker == program.root() { 0 } else { Int(maker) + 1 }
-      keys.push((high << 32) + symbol)
+    if not @is_to_remove(today, program, i) { continue }
+    if i >= program.owners.size {
+      entry_points.push(key_of(0, symbol))
+    } else if @makers[i] == program.root() {
+      by_addresses.push(key_of(program.references.load_le32(8 * i), symbol))
+    } else {
+      by_items.push(key_of(@makers[i], symbol))
     }
   }
 
+  var found = counted(entry_points, _ => :entry_point)
+  found.append(counted(by_addresses, address => :address(address)))
+  found.append(counted(by_items, item => :item(item)))
+  starts = program.item_addresses()
+  found.sort_by_int(removal => match removal.maker {
+    :entry_point => -1
+    :address(address) => Int(address)
+    :item(item) => Int(starts[item])
+  })
+
+  found
+}
+
+const symbol_bits = 31  // A table can't hold that many records.
+
+fn key_of(maker: u32, symbol: u32) -> Int { (Int(maker) << symbol_bits) + symbol }
+
+// Returns a removal for each different key, in order.
+fn counted(take keys: List<Int>, maker_of: fn(u32) -> Maker) -> List<Removal> {
   keys.sort_by_int(key => key)
   keys.chunks_by(key => key).map(same => Removal {
-    maker: u32.of((same[0] >> 32) - 1),
-    symbol: u32.wrap(same[0]),
+    maker: maker_of(u32(same[0] >> symbol_bits)),
+    symbol: u32(same[0] % (1 << symbol_bits)),
     count: u32(same.size),
   })
 }
