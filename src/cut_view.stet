@@ -8,9 +8,10 @@ import ./ledger { Category, Ledger }
 import ./ownership { bytes_covered }
 import ./picking { Request }
 import ./profile { Totals }
+import ./ranking { number_of, rank }
 import ./reader { Reader }
 import ./rows { Ranking, ranked }
-import ./usage { Maker, Program, Removal, Usage }
+import ./usage { Cover, Maker, Program, Removal, Usage }
 import ./wording { SizeColumn }
 
 // How the flash divides up.
@@ -78,14 +79,19 @@ pub fn Cut.read(reader: Reader, request: Request, top: Int) -> Cut {
   is_picked = picking.pick(request, program.layout.symbols, modules, reader.name_bytes())
   left = program.without(is_picked)
   flash = charges.charge_flash(reader, program.layout)
-  (today, after) =
-    parallel.both_complete(() => Usage.new(program, program.layout), () => Usage.new(program, left))
+  is_cut = program.items_with(is_picked)
+  ((today, after), cover) = parallel.both_complete(
+    () => parallel.both_complete(
+      () => Usage.new(program, program.layout),
+      () => Usage.new(program, left),
+    ),
+    () => Cover.new(program, left, is_cut),
+  )
 
   freed_bytes = today.bytes_lost(after, proof_only(program), proof_only(left))
-  is_cut = program.items_with(is_picked)
   kept_bytes = List.filled_by(is_cut.size, item => if is_cut[item] { after.bytes[item] } else { 0 })
   (freed, kept) = (largest(freed_bytes, top), largest(kept_bytes, top))
-  dead = largest(today.bytes_dead(program, left), top)
+  dead = largest(cover.bytes_dead(today), top)
   listed = freed.numbers() + dead.numbers() + kept.numbers()
   named = listed.map(item => Named.item(program.untangled, item))
   Cut {
@@ -102,7 +108,7 @@ pub fn Cut.read(reader: Reader, request: Request, top: Int) -> Cut {
     dead,
     kept,
     labels: Labels.read(reader, modules, named, []),
-    kept_by: KeptBy.read(reader, modules, after.bytes_kept_by(program, left, is_cut), top),
+    kept_by: KeptBy.read(reader, modules, cover.bytes_kept_by(after, program), top),
     to_remove: ToRemove.read(reader, modules, program, today, after, top),
     program: proof_only(program),
     left: proof_only(left.symbols),
@@ -182,24 +188,36 @@ fn Cut.write_summary<E>(self, sizes: SizeColumn, print: fn(Str) fails E) fails E
   }
 }
 
-// The symbols that keep what's cut, but still needed. The rows are numbered as the symbols are.
-type KeptBy { ranking: Ranking, labels: Labels }
+// The symbols that keep what's cut, but still needed. Their counts overlap, so there's no total.
+type KeptBy {
+  symbol_count: Size,
+  counts: List<u32>,  // For those that are listed, as `labels` is.
+  labels: Labels,
+}
 
+// `counts` has one for each of the image's symbols.
 fn KeptBy.read(reader: Reader, modules: [Name], counts: [u32], top: Int) -> KeptBy {
   require top > 0
 
-  ranking = largest(counts, top)
-  named = ranking.numbers().map(symbol => Named { symbol })
-  KeptBy { ranking, labels: Labels.read(reader, modules, named, []) }
+  best = ranking.best(counts.size, top, i => {
+    if counts[i] > 0 { rank(counts[i], u32(i)) } else { ranking.unranked }
+  })
+
+  named = best.map(found => Named { symbol: number_of(found) })
+  KeptBy {
+    symbol_count: counts.count(count => count > 0),
+    counts: named.map(one => counts[one.symbol]),
+    labels: Labels.read(reader, modules, named, []),
+  }
 }
 
-// The counts overlap, so neither the heading nor the row for the rest adds them up.
 fn KeptBy.write<E>(self, sizes: SizeColumn, print: fn(Str) fails E) fails E {
-  Ranking { rows, rest_count, .. } = @ranking
-  if rows.is_empty() { return }
-  print("\nKept by: {(rows.size + rest_count).with_noun("symbol")}.")
-  for i, row in rows { print("{sizes.cell(row.size)}  {@labels.item(i)}") }
-  if rest_count > 0 { print("{sizes.blank()}  {wording.more(rest_count)}") }
+  if @symbol_count == 0 { return }
+  print("\nKept by: {@symbol_count.with_noun("symbol")}.")
+  for i, count in @counts { print("{sizes.cell(count)}  {@labels.item(i)}") }
+  if @symbol_count > @counts.size {
+    print("{sizes.blank()}  {wording.more(@symbol_count - @counts.size)}")
+  }
 }
 
 // The references and the entry points that have to be removed.
@@ -223,9 +241,9 @@ fn ToRemove.read(
   require top > 0
 
   removals = after.removals(today, program)
-  ranking = largest(removals.map(removal => removal.count), top)
+  listed = largest(removals.map(removal => removal.count), top)
   var named = List<Named>(), lines = List<Line>()
-  for row in ranking.rows {
+  for row in listed.rows {
     Removal { maker, symbol, .. } = removals[row.number]
     is_dead = maker is :item(item) and not today.reaches(item)
     lines.push(Line { maker, is_dead, place: named.size })
@@ -233,7 +251,7 @@ fn ToRemove.read(
     if maker is :item(item) { named.push(after.named(item)) }
   }
 
-  ToRemove { ranking, labels: Labels.read(reader, modules, named, []), lines }
+  ToRemove { ranking: listed, labels: Labels.read(reader, modules, named, []), lines }
 }
 
 fn ToRemove.label(self, row: Int) -> Text {

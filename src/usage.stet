@@ -4,6 +4,7 @@
 // Items keep today's numbers throughout. The graph has two more nodes: a root that stands for the
 // entry points, and `nobody`, which no edge leads to.
 
+import parallel
 import ./holdings { Holdings }
 import ./image { Header, Symbol, word }
 import ./labels { Named }
@@ -186,31 +187,49 @@ pub fn Usage.bytes_lost(
   List.filled_by(@bytes.size, item => @bytes[item] - after.bytes[item])
 }
 
-// Returns how many of each item's bytes aren't in use today, and have no symbol that's left.
-pub fn Usage.bytes_dead(self, program: Program, left: Layout) -> List<u32> {
-  var is_live_or_left = copy @is_live
-  for symbol in left.symbols {
-    if symbol.size > 0 {
-      is_live_or_left[program.item_of_symbol[symbol.number]] = true
-    }
-  }
-
-  others = bytes_covered_by(program, is_live_or_left)
-  List.filled_by(others.size, item => program.untangled.items[item].size - others[item])
+// What the symbols that are left cover, whether or not they're in use.
+pub type Cover {
+  bare: List<u32>,  // For each item, how many of its bytes have none of them.
+  held: List<u32>,  // For each symbol by its number, how many of the cut items' bytes it has.
 }
 
-// Returns, for each symbol by its number, how many of the cut items' bytes it keeps in use.
-pub fn Usage.bytes_kept_by(self, program: Program, left: Layout, is_cut: [Bool]) -> List<u32> {
-  // Each byte of a live symbol is needed, so it's enough to ask who owns it.
+// `is_cut` says whether each item has a picked symbol.
+pub fn Cover.new(program: Program, left: Layout, is_cut: [Bool]) -> Cover {
+  (bare, held) =
+    parallel.both_complete(() => bare_bytes(program, left), () => held_bytes(program, left, is_cut))
+  Cover { bare, held }
+}
+
+fn bare_bytes(program: Program, left: Layout) -> List<u32> {
+  var is_left = List.filled(program.untangled.items.size, false)
+  for symbol in left.symbols {
+    if symbol.size > 0 { is_left[program.item_of_symbol[symbol.number]] = true }
+  }
+
+  covered = bytes_covered_by(program, is_left)
+  List.filled_by(covered.size, item => program.untangled.items[item].size - covered[item])
+}
+
+fn held_bytes(program: Program, left: Layout, is_cut: [Bool]) -> List<u32> {
   cut_bytes = Holdings.new(program.layout, is_cut)
   var counts = List.filled(program.item_of_symbol.size, u32(0))
   for symbol in left.symbols {
-    if @is_live[program.item_of_symbol[symbol.number]] {
-      counts[symbol.number] = cut_bytes.count_in(symbol.address, u32(symbol.end()))
-    }
+    counts[symbol.number] = cut_bytes.count_in(symbol.address, u32(symbol.end()))
   }
 
   counts
+}
+
+// Returns how many of each item's bytes aren't in use today, and have no symbol that's left.
+pub fn Cover.bytes_dead(self, today: Usage) -> List<u32> {
+  List.filled_by(@bare.size, item => if today.is_live[item] { 0 } else { @bare[item] })
+}
+
+// Returns, for each symbol by its number, how many of the cut items' bytes it keeps in use.
+pub fn Cover.bytes_kept_by(self, after: Usage, program: Program) -> List<u32> {
+  List.filled_by(@held.size, symbol => {
+    if after.is_live[program.item_of_symbol[symbol]] { @held[symbol] } else { 0 }
+  })
 }
 
 // What makes a reference. It's known by its address if no symbol covers that.
