@@ -43,7 +43,7 @@ def column(lines, index):
     return [int(line.split(None, index + 1)[index]) for line in lines]
 
 
-def check(shape, expected_retained=None, expected_by_modules=None):
+def check(shape, expected_retained=None, expected_by_modules=None, overlapped=0):
     """Checks that each command's sizes add up, and what's retained, in ranked order."""
     print(f"{shape:10}", end="")
     file_size = os.path.getsize("large.wren")
@@ -57,6 +57,8 @@ def check(shape, expected_retained=None, expected_by_modules=None):
 
     tree = run("tree", "large.wren", "-n", str(COUNT), "-d", str(COUNT)).splitlines()
     assert sum(column(tree[2:], 0)) == column(tree[1:2], 0)[0] == retained[0]
+    for lines in (items, tree):
+        assert overlapped is None or sum(line.endswith(b"  (overlapped)") for line in lines) == overlapped
     assert sum(column(run("map", "large.wren").splitlines()[1:], 2)) == file_size
     print()
 
@@ -87,16 +89,16 @@ check("random", only_the_first_retains)
 
 nested = [(i, 2 * (COUNT - i)) for i in range(COUNT)]
 write_image(nested, [])
-check("nested", each_retains_the_rest)
+check("nested", each_retains_the_rest, overlapped=COUNT - 1)
 
 # Each symbol overlaps all of the others, and owns only its first byte, apart from the last.
 write_image([(i, COUNT) for i in range(COUNT)], [])
-check("staggered", range(2 * COUNT - 1, COUNT - 1, -1))
+check("staggered", range(2 * COUNT - 1, COUNT - 1, -1), overlapped=COUNT - 1)
 
 # They all start near the flash's start and end near its end, so each window carries the whole pile.
 WIDE = 1 << 25
 write_image([(i, WIDE - 2 * i) for i in range(COUNT)], [])
-check("wide", range(WIDE, WIDE - 2 * COUNT, -2))
+check("wide", range(WIDE, WIDE - 2 * COUNT, -2), overlapped=COUNT - 1)
 
 write_image([(0, 8)] * COUNT, [])
 check("aliases", [8])
@@ -109,11 +111,11 @@ write_image([(0, 8)] * COUNT, [], range(COUNT))
 check("folded", [8], [0] * COUNT)
 
 write_image(nested, [], range(COUNT))
-check("merged", each_retains_the_rest, [2 * COUNT] + [0] * (COUNT - 1))
+check("merged", each_retains_the_rest, [2 * COUNT] + [0] * (COUNT - 1), overlapped=COUNT - 1)
 
 # Only the outermost symbol is another module's, so it's a long way from most that it shares.
 write_image(nested, [], [0] + [1] * (COUNT - 1))
-check("buried", each_retains_the_rest, [2 * COUNT, 0])
+check("buried", each_retains_the_rest, [2 * COUNT, 0], overlapped=COUNT - 1)
 
 subprocess.run([os.environ["PROGRAM"], "sample", "-o", "large.wren", "--symbols", str(COUNT)], check=True)
-check("sample")
+check("sample", overlapped=None)

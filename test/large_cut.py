@@ -40,20 +40,26 @@ def picking(numbers):
     return [word.format(i) for i in numbers for word in ways[i % 3]]
 
 
-def check(shape, arguments, symbols, freed, needed, kept=0, kept_by=0, to_remove=0):
+def check(shape, arguments, symbols, freed, needed, kept=0, kept_by=0, to_remove=0, unreachable=0, dead=0, unexplained=0):
     start = time.monotonic()
     command = [os.environ["PROGRAM"], "cut", "large.wren", *arguments]
     output = subprocess.run(command, stdout=subprocess.PIPE, check=True, timeout=TIME_LIMIT).stdout
     print(f"{shape:10}  {time.monotonic() - start:.2f} s")
     summary, *lists = (part.splitlines() for part in output.replace(b",", b"").split(b"\n\n"))
     assert int(summary[0].split()[1]) == symbols
-    assert [int(line.split()[0]) for line in summary[2:]] == [freed, needed, 0, 0, 0]
+    assert [int(line.split()[0]) for line in summary[2:]] == [freed, needed, unreachable, 0, unexplained]
     totals = {}
     for heading, *rows in lists:
         title, total = heading.split(b": ")
         totals[title] = int(total.split()[0])
         assert title == b"Kept by" or sum(int(row.split()[0]) for row in rows) == totals[title]
-    expected = {b"Freed": freed, b"Cut but still needed": kept, b"Kept by": kept_by, b"To remove": to_remove}
+    expected = {
+        b"Freed": freed,
+        b"Cut and unreachable already": dead,
+        b"Cut but still needed": kept,
+        b"Kept by": kept_by,
+        b"To remove": to_remove,
+    }
     assert totals == {title: total for title, total in expected.items() if total > 0}
 
 
@@ -68,18 +74,38 @@ check("every row", in_the_middle + ["-n", str(COUNT)], GIVEN, COUNT, COUNT, to_r
 
 # Each symbol that stays calls six of those that go, and each of those calls has a row of its own.
 left = COUNT - GIVEN
-write_image(in_a_row, calls_to_next[:left - 1] + [(2 * i, left + (i + k) % GIVEN) for i in range(left) for k in range(6)])
-check("callers", picking(range(left, COUNT)), GIVEN, 2 * GIVEN, 2 * left, to_remove=6 * left)
+at_the_end = picking(range(left, COUNT))
+calls_to_cut = [(2 * i, left + (i + k) % GIVEN) for i in range(left) for k in range(6)]
+write_image(in_a_row, calls_to_next[:left - 1] + calls_to_cut)
+check("callers", at_the_end, GIVEN, 2 * GIVEN, 2 * left, to_remove=6 * left)
+
+# The same calls, when only the entry point is reachable.
+write_image(in_a_row, calls_to_cut)
+check("dead calls", at_the_end, GIVEN, 2 * 6, 2, to_remove=6 * left, unreachable=2 * (COUNT - 7), dead=2 * (GIVEN - 6))
+
+# Each symbol is followed by six bytes that have none, and each of those has a row of its own.
+write_image([(8 * i, 2) for i in range(COUNT)], [(8 * i + 2 + k, left + (i + k) % GIVEN) for i in range(left) for k in range(6)])
+check("addresses", at_the_end, GIVEN, 2 * GIVEN, 2, to_remove=6 * left, unreachable=2 * (left - 1), unexplained=6 * (COUNT - 1))
+
+# Half are one byte each and have one name, and each of the others covers all of those.
+around = [(i, 3 * half - 2 * i) for i in range(half)]
+write_image(around + [(half + i, 1) for i in range(half)], [], name=lambda i: (14 * min(i, half), 7))
+check("all keep", [f"s{half:06}"], half, 0, 3 * half, kept=half, kept_by=half)
+check("all listed", [f"s{half:06}", "-n", str(COUNT)], half, 0, 3 * half, kept=half, kept_by=half)
 
 # The innermost ones go, so their references pass a long way out.
 nested = [(i, 2 * (COUNT - i)) for i in range(COUNT)]
 write_image(nested, [(COUNT, i) for i in range(COUNT)])
-check("nested", picking(range(left, COUNT)), GIVEN, 0, 2 * COUNT, kept=2 * GIVEN, kept_by=left, to_remove=GIVEN)
+check("nested", at_the_end, GIVEN, 0, 2 * COUNT, kept=2 * GIVEN, kept_by=left, to_remove=GIVEN)
 check("no entry", picking(range(GIVEN)), GIVEN, 2 * COUNT, 0, to_remove=1)
+
+# They're all dead, apart from the entry point in the middle, and the outermost ones go.
+write_image(nested[::-1], [])
+check("dead nest", at_the_end, GIVEN, 0, 2, unreachable=2 * (COUNT - 1), dead=2 * GIVEN)
 
 # Each symbol overlaps all of the others, and owns only its first byte, apart from the last.
 write_image([(i, COUNT) for i in range(COUNT)], [])
-check("staggered", picking(range(left, COUNT)), GIVEN, GIVEN, COUNT + left - 1, kept=COUNT - 1, kept_by=left)
+check("staggered", at_the_end, GIVEN, GIVEN, COUNT + left - 1, kept=COUNT - 1, kept_by=left)
 
 # They all start near the flash's start and end near its end, so each window carries the whole pile.
 WIDE = 1 << 25
