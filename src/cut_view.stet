@@ -38,6 +38,10 @@ pub type Cut {
   claim @freed.total() == @summary.freed and every row in @freed.rows {
     row.size == @program.bytes_freed(@left, row.number, @program.layout.flash_size)
   }
+  claim @dead.total() == @program.bytes_dead(@left, none, @program.layout.flash_size)
+    and every row in @dead.rows {
+      row.size == @program.bytes_dead(@left, row.number, @program.layout.flash_size)
+    }
   claim every row in @kept.rows {
     row.size == @program.bytes_needed(@left, row.number, @program.layout.flash_size)
   }
@@ -91,7 +95,7 @@ pub fn Cut.read(reader: Reader, request: Request, top: Int) -> Cut {
   freed_bytes = today.bytes_lost(after, proof_only(program), proof_only(left))
   kept_bytes = List.filled_by(is_cut.size, item => if is_cut[item] { after.bytes[item] } else { 0 })
   (freed, kept) = (largest(freed_bytes, top), largest(kept_bytes, top))
-  dead = largest(cover.bytes_dead(today), top)
+  dead = largest(cover.bytes_dead(today, proof_only(program), proof_only(left)), top)
   listed = freed.numbers() + dead.numbers() + kept.numbers()
   named = listed.map(item => Named.item(program.untangled, item))
   Cut {

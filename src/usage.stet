@@ -195,18 +195,33 @@ pub type Cover {
 
 // `is_cut` says whether each item has a picked symbol.
 pub fn Cover.new(program: Program, left: Layout, is_cut: [Bool]) -> Cover {
+  proved require program.allows(left.symbols)
+  claim result.describes(program, left.symbols)
+
   (bare, held) =
     parallel.both_complete(() => bare_bytes(program, left), () => held_bytes(program, left, is_cut))
   Cover { bare, held }
 }
 
 fn bare_bytes(program: Program, left: Layout) -> List<u32> {
+  proved require program.allows(left.symbols)
+  claim program.are_bare(left.symbols, result)
+
   var is_left = List.filled(program.untangled.items.size, false)
-  for symbol in left.symbols {
+  for done, symbol in left.symbols {
+    invariant program.are_items_of(left.symbols, done, is_left)
+
     if symbol.size > 0 { is_left[program.item_of_symbol[symbol.number]] = true }
   }
 
   covered = bytes_covered_by(program, is_left)
+  prove every item, count in covered {
+    program.bytes_bare(left.symbols, item, program.layout.flash_size)
+      == program.untangled.items[item].size - count
+  } by {
+    bare_is_the_rest(program, left.symbols, is_left, item, program.layout.flash_size)
+  }
+
   List.filled_by(covered.size, item => program.untangled.items[item].size - covered[item])
 }
 
@@ -221,8 +236,30 @@ fn held_bytes(program: Program, left: Layout, is_cut: [Bool]) -> List<u32> {
 }
 
 // Returns how many of each item's bytes aren't in use today, and have no symbol that's left.
-pub fn Cover.bytes_dead(self, today: Usage) -> List<u32> {
-  List.filled_by(@bare.size, item => if today.is_live[item] { 0 } else { @bare[item] })
+pub fn Cover.bytes_dead(
+  self,
+  today: Usage,
+  program: ProofOnly<Program>,
+  left: ProofOnly<Layout>,
+) -> List<u32> {
+  proved require @describes(program, left.symbols)
+    and today.describes(program, program.layout.symbols)
+  claim every item, count in result {
+    count == program.bytes_dead(left.symbols, item, program.layout.flash_size)
+  }
+
+  claim result.sum(count => Int(count))
+    == program.bytes_dead(left.symbols, none, program.layout.flash_size)
+
+  dead = List.filled_by(@bare.size, item => if today.is_live[item] { 0 } else { @bare[item] })
+  prove every item, count in dead {
+    count == program.bytes_dead(left.symbols, item, program.layout.flash_size)
+  } by {
+    dead_if_its_owner_is(program, left.symbols, today.is_live, item, program.layout.flash_size)
+  }
+
+  proof dead_bytes_add_up(program, left.symbols, program.layout.flash_size)
+  dead
 }
 
 // Returns, for each symbol by its number, how many of the cut items' bytes it keeps in use.

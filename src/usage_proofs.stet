@@ -340,3 +340,127 @@ proof fn item_has_one_range(symbols: [Symbol], a: Symbol, b: Symbol) {
     ownership.is_known_by_number(symbols, first)
   }
 }
+
+pub spec fn Cover.describes(self, program: Program, left: [Symbol]) -> Bool {
+  program.are_bare(left, @bare)
+}
+
+spec fn Program.are_bare(self, left: [Symbol], bytes: [u32]) -> Bool {
+  bytes.size == @untangled.items.size
+    and every item, count in bytes { count == @bytes_bare(left, item, @layout.flash_size) }
+}
+
+spec fn Program.bytes_bare(self, left: [Symbol], item: Int, end: Int) -> Int {
+  range_list(0, end).count(address => @counts(item, address) and @is_bare(left, address))
+}
+
+// Whether a set has just the items of the first `count` symbols that are left.
+spec fn Program.are_items_of(self, left: [Symbol], count: Int, set: [Bool]) -> Bool {
+  count <= left.size and set.size == @untangled.items.size and every item, is_in in set {
+    is_in == any i in 0..count { left[i].size > 0 and @item(left[i]) == item }
+  }
+}
+
+proof fn bare_is_the_rest(program: Program, left: [Symbol], set: [Bool], item: Int, end: Int) {
+  require program.allows(left), program.are_items_of(left, left.size, set), item >= 0, end >= 0
+  claim program.bytes_bare(left, item, end)
+    == ownership.bytes_owned(program.layout.symbols, item, end)
+      - program.bytes_under(set, item, end)
+  decreases end
+
+  if end > 0 {
+    bare_is_the_rest(program, left, set, item, end - 1)
+    bare_unless_under(program, left, set, end - 1)
+  }
+}
+
+proof fn bare_unless_under(program: Program, left: [Symbol], set: [Bool], address: Int) {
+  require program.allows(left), program.are_items_of(left, left.size, set)
+  claim owner_at(program.layout.symbols, address) < 0
+    or program.is_bare(left, address) == not program.is_under(set, address)
+
+  symbols = program.layout.symbols
+  prove every symbol in left {
+    if covers(symbol, address) { program.is_under(set, address) }
+  } by {
+    has_item(symbols, symbol)
+  }
+
+  prove every symbol in symbols {
+    every alias in left {
+      if covers(symbol, address)
+          and alias.size > 0
+          and program.item(alias) == program.item(symbol) {
+        covers(alias, address)
+      }
+    }
+  } by {
+    item_has_one_range(symbols, symbol, alias)
+  }
+}
+
+// Today, a byte is needed just when the item that owns it is reachable.
+proof fn needed_with_its_owner(program: Program, is_live: [Bool], address: Int) {
+  require program.are_live(program.layout.symbols, is_live)
+  claim program.is_needed(program.layout.symbols, address)
+    == has_node(is_live, item_at(program.layout.symbols, address))
+
+  symbols = program.layout.symbols
+  if program.is_needed(symbols, address) { maker_is_followed(program, symbols, is_live, address) }
+  if owner_at(symbols, address) >= 0 {
+    relations.stands_for_last_item(symbols, owner_at(symbols, address))
+  }
+}
+
+proof fn dead_if_its_owner_is(
+  program: Program,
+  left: [Symbol],
+  is_live: [Bool],
+  item: Int,
+  end: Int,
+) {
+  require program.are_live(program.layout.symbols, is_live), end >= 0
+  claim program.bytes_dead(left, item, end)
+    == if has_node(is_live, item) { 0 } else { program.bytes_bare(left, item, end) }
+  decreases end
+
+  if end > 0 {
+    dead_if_its_owner_is(program, left, is_live, item, end - 1)
+    needed_with_its_owner(program, is_live, end - 1)
+  }
+}
+
+// Each dead byte is counted for just one item.
+proof fn dead_bytes_add_up(program: Program, left: [Symbol], end: Int) {
+  require end >= 0
+  claim range_list(0, program.untangled.items.size).sum(item => program.bytes_dead(left, item, end))
+    == program.bytes_dead(left, none, end)
+  decreases end
+
+  if end > 0 {
+    symbols = program.layout.symbols
+    dead_bytes_add_up(program, left, end - 1)
+    one_more_dead_byte(program, left, end - 1, program.untangled.items.size)
+    prove every position, symbol in symbols {
+      if covers(symbol, end - 1) {
+        0 <= item_at(symbols, end - 1) < program.untangled.items.size
+      }
+    } by {
+      ownership.owner_is_innermost(symbols, end - 1, position)
+      ownership.numbers_rise(symbols, owner_at(symbols, end - 1), symbols.size)
+    }
+  }
+}
+
+proof fn one_more_dead_byte(program: Program, left: [Symbol], address: Int, count: Int) {
+  require address >= 0, count >= 0
+  claim range_list(0, count).sum(item => program.bytes_dead(left, item, address + 1))
+    == range_list(0, count).sum(item => program.bytes_dead(left, item, address)) + Int(
+      0 <= item_at(program.layout.symbols, address) < count
+        and program.is_bare(left, address)
+        and not program.is_needed(program.layout.symbols, address)
+    )
+  decreases count
+
+  if count > 0 { one_more_dead_byte(program, left, address, count - 1) }
+}

@@ -108,6 +108,20 @@ pub spec fn Program.bytes_freed(self, left: [Symbol], item: Int?, end: Int) -> I
   })
 }
 
+// Whether some symbol covers a byte today, and none that's left does.
+spec fn Program.is_bare(self, left: [Symbol], address: Int) -> Bool {
+  opaque
+  (any symbol in @layout.symbols { covers(symbol, address) })
+    and not any symbol in left { covers(symbol, address) }
+}
+
+// Returns how many are unreachable today, and are covered only by picked symbols.
+pub spec fn Program.bytes_dead(self, left: [Symbol], item: Int?, end: Int) -> Int {
+  range_list(0, end).count(address => {
+    @counts(item, address) and @is_bare(left, address) and not @is_needed(@layout.symbols, address)
+  })
+}
+
 // Whether `bytes` has how many of each item's bytes before `end` are needed.
 spec fn Program.are_counts(self, left: [Symbol], bytes: [u32], end: Int) -> Bool {
   bytes.size == @untangled.items.size
