@@ -29,6 +29,7 @@ pub type Cut {
   to_remove: ToRemove,
   program: ProofOnly<Program>,
   left: ProofOnly<List<Symbol>>,  // The symbols that aren't picked.
+  is_cut: ProofOnly<List<Bool>>,  // Whether each item has a symbol that is.
   flash: ProofOnly<Ledger>,
 }
   claim @summary.total() == @header.count(:flash)
@@ -45,6 +46,7 @@ pub type Cut {
   claim every row in @kept.rows {
     row.size == @program.bytes_needed(@left, row.number, @program.layout.flash_size)
   }
+  claim @program.are_keepers(@left, @is_cut, @kept_by.all)
 
 spec fn Summary.total(self) -> Int { @freed + @needed + @unreachable + @padding + @unexplained }
 
@@ -96,6 +98,7 @@ pub fn Cut.read(reader: Reader, request: Request, top: Int) -> Cut {
   kept_bytes = List.filled_by(is_cut.size, item => if is_cut[item] { after.bytes[item] } else { 0 })
   (freed, kept) = (largest(freed_bytes, top), largest(kept_bytes, top))
   dead = largest(cover.bytes_dead(today, proof_only(program), proof_only(left)), top)
+  keepers = cover.bytes_kept_by(after, program, proof_only(left))
   listed = freed.numbers() + dead.numbers() + kept.numbers()
   named = listed.map(item => Named.item(program.untangled, item))
   Cut {
@@ -112,10 +115,11 @@ pub fn Cut.read(reader: Reader, request: Request, top: Int) -> Cut {
     dead,
     kept,
     labels: Labels.read(reader, modules, named, []),
-    kept_by: KeptBy.read(reader, modules, cover.bytes_kept_by(after, program), top),
+    kept_by: KeptBy.read(reader, modules, keepers, top),
     to_remove: ToRemove.read(reader, modules, program, today, after, top),
     program: proof_only(program),
     left: proof_only(left.symbols),
+    is_cut: proof_only(is_cut),
     flash: proof_only(flash),
   }
 }
@@ -195,32 +199,38 @@ fn Cut.write_summary<E>(self, sizes: SizeColumn, print: fn(Str) fails E) fails E
 // The symbols that keep what's cut, but still needed. Their counts overlap, so there's no total.
 type KeptBy {
   symbol_count: Size,
-  counts: List<u32>,  // For those that are listed, as `labels` is.
-  labels: Labels,
+  rows: List<Keeper>,
+  labels: Labels,             // For each row.
+  all: ProofOnly<List<u32>>,  // The count for each of the image's symbols.
 }
+  claim @symbol_count == @all.count(count => count > 0)
+  claim every row in @rows { row.symbol < @all.size and 0 < row.count == @all[row.symbol] }
 
-// `counts` has one for each of the image's symbols.
+data Keeper { symbol: u32, count: u32 }
+
 fn KeptBy.read(reader: Reader, modules: [Name], counts: [u32], top: Int) -> KeptBy {
   require top > 0
+  claim if succeeds { result.all == counts }
 
   best = ranking.best(counts.size, top, i => {
     if counts[i] > 0 { rank(counts[i], u32(i)) } else { ranking.unranked }
   })
 
-  named = best.map(found => Named { symbol: number_of(found) })
+  rows = best.map(found => Keeper { symbol: number_of(found), count: counts[number_of(found)] })
   KeptBy {
     symbol_count: counts.count(count => count > 0),
-    counts: named.map(one => counts[one.symbol]),
-    labels: Labels.read(reader, modules, named, []),
+    labels: Labels.read(reader, modules, rows.map(row => Named { symbol: row.symbol }), []),
+    rows,
+    all: proof_only(counts),
   }
 }
 
 fn KeptBy.write<E>(self, sizes: SizeColumn, print: fn(Str) fails E) fails E {
-  if @symbol_count == 0 { return }
+  if @rows.is_empty() { return }
   print("\nKept by: {@symbol_count.with_noun("symbol")}.")
-  for i, count in @counts { print("{sizes.cell(count)}  {@labels.item(i)}") }
-  if @symbol_count > @counts.size {
-    print("{sizes.blank()}  {wording.more(@symbol_count - @counts.size)}")
+  for i, row in @rows { print("{sizes.cell(row.count)}  {@labels.item(i)}") }
+  if @symbol_count > @rows.size {
+    print("{sizes.blank()}  {wording.more(@symbol_count - @rows.size)}")
   }
 }
 

@@ -5,7 +5,7 @@
 // entry points, and `nobody`, which no edge leads to.
 
 import parallel
-import ./holdings { Holdings }
+import ./holdings { Holdings, bytes_held }
 import ./image { Header, Symbol, word }
 import ./labels { Named }
 import ./layout { Layout }
@@ -191,16 +191,17 @@ pub fn Usage.bytes_lost(
 pub type Cover {
   bare: List<u32>,  // For each item, how many of its bytes have none of them.
   held: List<u32>,  // For each symbol by its number, how many of the cut items' bytes it has.
+  pub readonly is_cut: ProofOnly<List<Bool>>,
 }
 
 // `is_cut` says whether each item has a picked symbol.
 pub fn Cover.new(program: Program, left: Layout, is_cut: [Bool]) -> Cover {
   proved require program.allows(left.symbols)
-  claim result.describes(program, left.symbols)
+  claim result.describes(program, left.symbols) and result.is_cut == is_cut
 
   (bare, held) =
     parallel.both_complete(() => bare_bytes(program, left), () => held_bytes(program, left, is_cut))
-  Cover { bare, held }
+  Cover { bare, held, is_cut: proof_only(is_cut) }
 }
 
 fn bare_bytes(program: Program, left: Layout) -> List<u32> {
@@ -226,9 +227,14 @@ fn bare_bytes(program: Program, left: Layout) -> List<u32> {
 }
 
 fn held_bytes(program: Program, left: Layout, is_cut: [Bool]) -> List<u32> {
+  proved require program.allows(left.symbols)
+  claim program.are_held(left.symbols, left.symbols.size, is_cut, result)
+
   cut_bytes = Holdings.new(program.layout, is_cut)
   var counts = List.filled(program.item_of_symbol.size, u32(0))
-  for symbol in left.symbols {
+  for done, symbol in left.symbols {
+    invariant program.are_held(left.symbols, done, is_cut, counts)
+
     counts[symbol.number] = cut_bytes.count_in(symbol.address, u32(symbol.end()))
   }
 
@@ -263,10 +269,29 @@ pub fn Cover.bytes_dead(
 }
 
 // Returns, for each symbol by its number, how many of the cut items' bytes it keeps in use.
-pub fn Cover.bytes_kept_by(self, after: Usage, program: Program) -> List<u32> {
-  List.filled_by(@held.size, symbol => {
+pub fn Cover.bytes_kept_by(
+  self,
+  after: Usage,
+  program: Program,
+  left: ProofOnly<Layout>,
+) -> List<u32> {
+  proved require @describes(program, left.symbols) and after.describes(program, left.symbols)
+  claim program.are_keepers(left.symbols, @is_cut, result)
+
+  counts = List.filled_by(@held.size, symbol => {
     if after.is_live[program.item_of_symbol[symbol]] { @held[symbol] } else { 0 }
   })
+
+  prove every symbol in program.layout.symbols {
+    counts[symbol.number] == program.bytes_kept_by(left.symbols, @is_cut, symbol)
+  } by {
+    has_item(program.layout.symbols, symbol)
+    if symbol.size == 0 or program.is_reachable(left.symbols, program.item(symbol)) {
+      held_is_kept(program, left.symbols, @is_cut, symbol, symbol.end())
+    }
+  }
+
+  counts
 }
 
 // What makes a reference. It's known by its address if no symbol covers that.

@@ -276,20 +276,20 @@ proof fn owner_is_followed(
   if left.find(symbol) is some(position) { ownership.owner_is_innermost(left, address, position) }
 }
 
-// A set that's closed today is closed after any cuts.
-proof fn stays_closed(program: Program, left: [Symbol], set: [Bool]) {
-  require program.allows(left), program.is_closed(program.layout.symbols, set)
+// A set that's closed stays closed after any more cuts.
+proof fn stays_closed(program: Program, more: [Symbol], left: [Symbol], set: [Bool]) {
+  require program.allows(more), program.is_closed(more, set)
+  require is_sorted(left), every symbol in left { more.has(symbol) }
   claim program.is_closed(left, set)
 
-  symbols = program.layout.symbols
   prove every i in 0..program.targets.size {
-    if has_node(set, program.maker(left, i)) { has_node(set, program.maker(symbols, i)) }
+    if has_node(set, program.maker(left, i)) { has_node(set, program.maker(more, i)) }
   } by {
     site = word(program.references, 8 * i)
     if i < program.references.size / 8
-        and owner_at(symbols, site) >= 0
+        and owner_at(program.layout.symbols, site) >= 0
         and owner_at(left, site) >= 0 {
-      owner_is_followed(program, symbols, set, left[owner_at(left, site)], site)
+      owner_is_followed(program, more, set, left[owner_at(left, site)], site)
     }
   }
 
@@ -342,7 +342,22 @@ proof fn item_has_one_range(symbols: [Symbol], a: Symbol, b: Symbol) {
 }
 
 pub spec fn Cover.describes(self, program: Program, left: [Symbol]) -> Bool {
-  program.are_bare(left, @bare)
+  program.are_bare(left, @bare) and program.are_held(left, left.size, @is_cut, @held)
+}
+
+// Whether `counts` has the cut items' bytes in each of the first `count` symbols that are left, and
+// 0 for the others.
+spec fn Program.are_held(self, left: [Symbol], count: Int, is_cut: [Bool], counts: [u32]) -> Bool {
+  symbols = @layout.symbols
+  count <= left.size and counts.size == @item_of_symbol.size and every symbol in symbols {
+    symbol.number < counts.size
+      and counts[symbol.number]
+        == if any i in 0..count { left[i] == symbol } {
+          bytes_held(symbols, is_cut, symbol.end()) - bytes_held(symbols, is_cut, symbol.address)
+        } else {
+          0
+        }
+  }
 }
 
 spec fn Program.are_bare(self, left: [Symbol], bytes: [u32]) -> Bool {
@@ -463,4 +478,19 @@ proof fn one_more_dead_byte(program: Program, left: [Symbol], address: Int, coun
   decreases count
 
   if count > 0 { one_more_dead_byte(program, left, address, count - 1) }
+}
+
+// Each byte of a reachable symbol is needed, so it's enough to ask who owns it.
+proof fn held_is_kept(program: Program, left: [Symbol], is_cut: [Bool], symbol: Symbol, end: Int) {
+  require program.layout.symbols.has(symbol), symbol.address <= end <= symbol.end()
+  require symbol.size == 0 or program.is_reachable(left, program.item(symbol))
+  claim range_list(symbol.address, end).count(address => program.is_kept(left, is_cut, address))
+    == bytes_held(program.layout.symbols, is_cut, end)
+      - bytes_held(program.layout.symbols, is_cut, symbol.address)
+  decreases end - symbol.address
+
+  if symbol.address < end {
+    held_is_kept(program, left, is_cut, symbol, end - 1)
+    prove covers(symbol, end - 1) and program.is_needed(left, end - 1)
+  }
 }

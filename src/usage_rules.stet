@@ -122,6 +122,25 @@ pub spec fn Program.bytes_dead(self, left: [Symbol], item: Int?, end: Int) -> In
   })
 }
 
+// Whether a byte is cut, but still needed. `is_cut` says whether each item has a picked symbol.
+pub spec fn Program.is_kept(self, left: [Symbol], is_cut: [Bool], address: Int) -> Bool {
+  has_node(is_cut, item_at(@layout.symbols, address)) and @is_needed(left, address)
+}
+
+// Returns how many of those a symbol covers, if it's left and its item is reachable.
+pub spec fn Program.bytes_kept_by(self, left: [Symbol], is_cut: [Bool], symbol: Symbol) -> Int {
+  opaque
+  if not (left.has(symbol) and @is_reachable(left, @item(symbol))) { return 0 }
+  range_list(symbol.address, symbol.end()).count(address => @is_kept(left, is_cut, address))
+}
+
+// Whether `counts` has that for each symbol, by its number.
+pub spec fn Program.are_keepers(self, left: [Symbol], is_cut: [Bool], counts: [u32]) -> Bool {
+  every symbol in @layout.symbols {
+    symbol.number < counts.size and counts[symbol.number] == @bytes_kept_by(left, is_cut, symbol)
+  }
+}
+
 // Whether `bytes` has how many of each item's bytes before `end` are needed.
 spec fn Program.are_counts(self, left: [Symbol], bytes: [u32], end: Int) -> Bool {
   bytes.size == @untangled.items.size
@@ -149,7 +168,7 @@ pub proof fn cuts_revive_nothing(program: Program, left: [Symbol], address: Int)
   prove every set: List<Bool> {
     if program.is_closed(program.layout.symbols, set) { program.is_closed(left, set) }
   } by {
-    stays_closed(program, left, set)
+    stays_closed(program, program.layout.symbols, left, set)
   }
 
   prove every symbol in program.layout.symbols {
@@ -199,5 +218,42 @@ pub proof fn what_is_used_is_not_freed(
     }
 
     prove has_node(set, program.maker(left, i))
+  }
+}
+
+// Rule 18. Say that a second cut leaves only `fewer`, which has none of the symbols that "Kept by"
+// counted for the first. Then each byte that was cut, but still needed, is freed.
+pub proof fn cutting_its_keepers_frees_a_byte(
+  program: Program,
+  left: [Symbol],
+  after: Usage,
+  is_cut: [Bool],
+  fewer: [Symbol],
+  address: Int,
+) {
+  require program.allows(left),
+    after.describes(program, left),
+    program.is_kept(left, is_cut, address)
+  require is_sorted(fewer),
+    every symbol in fewer {
+      left.has(symbol) and program.bytes_kept_by(left, is_cut, symbol) == 0
+    }
+
+  claim program.is_needed(program.layout.symbols, address) and not program.is_needed(fewer, address)
+
+  symbols = program.layout.symbols
+  cuts_revive_nothing(program, left, address)
+  stays_closed(program, left, fewer, after.is_live)
+  prove every symbol in symbols {
+    if covers(symbol, address) and program.is_reachable(fewer, program.item(symbol)) { false }
+  } by {
+    has_item(symbols, symbol)
+    reachable_is_left(program, fewer, after.is_live, program.item(symbol))
+    if fewer.first_where(other => other.size > 0 and program.item(other) == program.item(symbol))
+        is some(alias) {
+      item_has_one_range(symbols, symbol, alias)
+      prove range_list(alias.address, alias.end())[address - alias.address] == address
+      prove program.bytes_kept_by(left, is_cut, alias) > 0
+    }
   }
 }
