@@ -35,6 +35,17 @@ pub type Profile {
   claim Retention { retained: @retained, leaves: @leaves, unreachable: @unreachable }.describes(
     @tree, @untangled.items,
   )
+  claim are_marked(@untangled.relations.containments, @tree, @overlapped)
+
+spec fn are_marked(containments: [Link], tree: Tree, marks: [Bool]) -> Bool {
+  every symbol: u32 {
+    (marks.get(symbol) == true) == any link in containments {
+      link.symbol == symbol
+        and link.item < tree.positions.size
+        and tree.positions[link.item] != absent
+    }
+  }
+}
 
 // Whether `path` starts at the entry points, and each of its items needs the next.
 pub spec fn is_path(header: Header, symbols: [Symbol], file: [u8], path: [u32]) -> Bool {
@@ -104,8 +115,12 @@ pub fn Profile.read(reader: Reader, take modules: List<Name>, take layout: Layou
 
 // Only neighbors are linked. That's enough, since a reachable item keeps each one further in.
 fn find_overlapped(containments: [Link], tree: Tree, symbol_count: Size) -> List<Bool> {
+  claim are_marked(containments, tree, result)
+
   var found = List.filled(symbol_count, false)
-  for link in containments {
+  for done, link in containments {
+    invariant are_marked(containments[..done], tree, found)
+
     if tree.is_reached(link.item) { found[link.symbol] = true }
   }
 
@@ -230,4 +245,68 @@ pub proof fn shared_bytes_are_kept(
     prove ownership.are_neighbors(symbols, position, inner, address)
     shared_bytes_are_kept(profile, header, file, path + [item], inner, address, above)
   }
+}
+
+// Part of rule 17. If a path reaches an item, each one that it overlaps from outside is marked.
+pub proof fn overlaps_are_marked(
+  profile: Profile,
+  header: Header,
+  file: [u8],
+  path: [u32],
+  outer: Int,
+  inner: Int,
+) {
+  require profile.is_sound(header, file), is_path(header, profile.layout.symbols, file, path)
+  require outer < inner,
+    is_item(profile.layout.symbols, outer),
+    is_item(profile.layout.symbols, inner)
+  require covers(profile.layout.symbols[outer], profile.layout.symbols[inner].address)
+  require path[path.size - 1] == items_before(profile.layout.symbols, outer)
+  require path.size <= (1 << 40) + outer  // A list can't be any longer than 2^48.
+  claim profile.row(items_before(profile.layout.symbols, inner)).is_overlapped
+  decreases inner - outer
+
+  symbols = profile.layout.symbols
+  address = symbols[inner].address
+  prove range_list(0, symbols.size)[inner] == inner and covers(symbols[inner], address)
+  if range_list(0, symbols.size).find_where(
+    next => next > outer and is_item(symbols, next) and covers(symbols[next], address)
+  ) is some(next) {
+    ownership.numbers_rise(symbols, next, symbols.size)
+    prove ownership.are_neighbors(symbols, outer, next, address)
+    if next < inner {
+      overlaps_are_marked(
+        profile,
+        header,
+        file,
+        path + [u32(items_before(symbols, next))],
+        next,
+        inner,
+      )
+    } else {
+      prove next == inner
+      prove profile.tree.is_above(profile.untangled.items.size, items_before(symbols, outer))
+      neighbor_is_marked(profile, outer, inner, address)
+    }
+  }
+}
+
+proof fn neighbor_is_marked(profile: Profile, outer: Int, inner: Int, address: Int) {
+  require ownership.are_neighbors(profile.layout.symbols, outer, inner, address)
+  require profile.tree.is_above(
+    profile.untangled.items.size,
+    items_before(profile.layout.symbols, outer),
+  )
+  claim profile.row(items_before(profile.layout.symbols, inner)).is_overlapped
+
+  symbols = profile.layout.symbols
+  ownership.numbers_rise(symbols, inner, symbols.size)
+  ownership.is_known_by_number(symbols, inner)
+  prove profile.untangled.items[items_before(symbols, inner)].symbol == symbols[inner].number
+  prove relations.has_link(
+    profile.untangled.relations.containments,
+    items_before(symbols, outer),
+    symbols[inner],
+  )
+  prove profile.overlapped.get(symbols[inner].number) == true
 }
