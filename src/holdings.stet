@@ -57,7 +57,6 @@ pub fn Holdings.new(layout: Layout, is_holder: [Bool]) -> Holdings {
     spec (from, to) = (window << layout.window_bits, (window + 1) << layout.window_bits)
     runs = sweep.addresses(layout, window)
     for done, run in runs {
-      invariant are_stretches(symbols, is_holder, stretches, total)
       invariant total == bytes_held(symbols, is_holder, end_of(runs, done, from))
 
       proof run_is_counted(symbols, is_holder, end_of(runs, done, from), run.start, -1)

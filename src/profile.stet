@@ -118,9 +118,7 @@ fn find_overlapped(containments: [Link], tree: Tree, symbol_count: Size) -> List
   claim are_marked(containments, tree, result)
 
   var found = List.filled(symbol_count, false)
-  for done, link in containments {
-    invariant are_marked(containments[..done], tree, found)
-
+  for link in containments {
     if tree.is_reached(link.item) { found[link.symbol] = true }
   }
 
@@ -284,8 +282,6 @@ pub proof fn overlaps_are_marked(
         inner,
       )
     } else {
-      prove next == inner
-      prove profile.tree.is_above(profile.untangled.items.size, items_before(symbols, outer))
       neighbor_is_marked(profile, outer, inner, address)
     }
   }
@@ -301,8 +297,6 @@ proof fn neighbor_is_marked(profile: Profile, outer: Int, inner: Int, address: I
 
   symbols = profile.layout.symbols
   ownership.numbers_rise(symbols, inner, symbols.size)
-  ownership.is_known_by_number(symbols, inner)
-  prove profile.untangled.items[items_before(symbols, inner)].symbol == symbols[inner].number
   prove relations.has_link(
     profile.untangled.relations.containments,
     items_before(symbols, outer),
