@@ -1,11 +1,7 @@
 # Notes
 
 ## Open questions about the spec
-- Should a folder's retained figure be the plain sum of its modules'? The ticket for `--folders` says
-  that its row "adds up their figures". But if `usb/core.c` is the only way to `usb/keys.c`, both
-  retain the bytes of `usb/keys.c`. The sum would count those twice, and promise more than cutting
-  the folder frees, against rules 1 and 11. So each byte is counted once. That's the sum whenever no
-  two of the folder's modules retain the same byte, as in all of the ticket's cases.
+None.
 
 ## Rules that must always hold
 1. The sizes add up exactly to the file's length, and no byte is counted twice.
@@ -33,7 +29,8 @@
 15. Without `--folders`, each module has a row of its own, whatever slashes its name has.
 16. `cut`'s first line counts each byte that the cuts put out of use or leave with no symbol, once.
 17. Cutting all of an item's symbols frees just what it retains, unless it's marked `(overlapped)`.
-18. Also cutting every symbol that "Kept by" counts frees all the bytes under "Cut, but still needed".
+18. Also cutting every symbol that "Kept by" counts frees all the bytes under "Cut, but still
+    needed".
 19. "To remove" counts every reference to a cut symbol, unless the cuts remove whatever makes it, or
     make that unreachable.
 
@@ -75,8 +72,8 @@
 - A picked label counts as a symbol that's cut, and references to it are dropped. It isn't one of
   its item's symbols, so it doesn't put that item under "Cut, but still needed".
 - "To remove" counts each record, so an entry point that's listed twice counts twice. Its ties go to
-  `entry point`, then by the maker's address, longest first, and then by the symbol table's order. An
-  `address` row goes among the items by its address.
+  `entry point`, then by the maker's address, longest first, and then by the symbol table's order.
+  An `address` row goes among the items by its address.
 - Ties in "Kept by" go by the symbol table's order. Each alias has a row, and a label has none.
 - A reference from a gone item passes to any item around it that remains. If that one is unreachable
   today, "To remove" lists it as a dead caller, even if the gone item was reachable.

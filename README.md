@@ -81,9 +81,10 @@ or a folder that the image doesn't have, or a file that it can't read or write.
   a function keeps the jump table inside it.
 - It **retains** itself and all that can be reached only through it. That's what would vanish if
   nothing needed it any more, not counting padding. These figures overlap, so they don't add up.
-- An item is marked **(overlapped)**, in the report's ranking and in the tree, if a reachable item of
-  any module overlaps it from outside: that starts earlier, or starts at the same address and is
-  longer. Cutting it may then free less than it retains. Cutting any other item frees just that.
+- An item is marked **(overlapped)**, in the report's ranking and in the tree, if a reachable item
+  of any module overlaps it from outside, by starting earlier, or at the same address and being
+  longer. Cutting it may free less than it retains. Cutting all the symbols of any other item frees
+  just what that retains.
 - An item is **shared** if a symbol of another module has just the same bytes, or overlaps it from
   outside. Folded functions and merged strings are like that. Any symbol counts, even an alias or
   one that's unreachable, but a label has no bytes to share. A symbol that lies inside an item
@@ -163,8 +164,13 @@ That one is marked `(overlapped)`.
   rest has the count and the sizes of just those that aren't listed.
 - **`cut`'s totals are right for the symbols that it picked (rules 9 and 10).** It calls a byte freed
   just when that's reachable today and isn't needed without them. Each of the five rows counts just
-  its own bytes, and they add up to the flash's size. A row of "Freed" or "Cut, but still needed" has
-  the right count for its item, and "Freed" adds up to the first row. The picking is only tested.
+  its own bytes, and they add up to the flash's size. The figure after "plus" is just the
+  unreachable bytes that only picked symbols cover. A row of any of the three lists of bytes has the
+  right count for its item, and "Freed" and "Cut, and unreachable already" add up to their totals.
+  The picking is only tested.
+- **"Kept by" counts the right symbols, and cutting those too frees the bytes (rule 18).** Each row
+  has the right count for its symbol. This takes as given which items have a picked symbol. Finding
+  those is only tested.
 - **`cut` frees no byte of a symbol that isn't cut and is still used.** Used means that it's an entry
   point, or that a byte which is still needed, or which no symbol covers, refers to that very symbol.
   A reference to a label or an alias of it doesn't count here.
@@ -179,6 +185,8 @@ its tree is checked, and one that fails would stop the command. It's proved that
   symbol, whichever item owns it (rule 3).
 - A module or a folder retains no byte of an outside symbol that can be reached without passing
   through its own unshared items (part of rule 7).
+- An item is marked `(overlapped)` if an entry point leads to one that overlaps it from outside
+  (part of rule 17).
 
 **Only tested**
 - That a valid image gets an answer, and that a damaged one gets its reason and exit code (the rest
@@ -188,13 +196,15 @@ its tree is checked, and one that fails would stop the command. It's proved that
   satisfy the proofs.
 - That really removing a module frees what it retains (the rest of rule 7). A test takes each module
   out of generated images, and checks that at least that much goes out of use.
-- Which symbols `cut`'s names, modules and folders pick, and how many, and so rule 14. Which items
-  its first two lists show, their order and the second one's total. All of "To remove".
+- Which symbols `cut`'s names, modules and folders pick, and how many, and so rule 14. Which rows
+  its lists show, their order, and the total of "Cut, but still needed". That the first line's two
+  figures leave no byte out (rule 16). All of "To remove", and so rule 19.
+- That no other item is marked `(overlapped)`, and that cutting one that isn't frees just what it
+  retains (the rest of rule 17). A test cuts each such item of generated images.
 - That `cut` and `report` agree on what's reachable today, and that cutting a module or a folder
   frees at least what it retains (rule 11).
 - Reading the command line, and printing: the text of each figure, percentage, name, alias count and
-  "(unreachable)" mark, the order of rows that tie, and that the map's lines come out once each and
-  in order.
+  mark, the order of rows that tie, and that the map's lines come out once each and in order.
 - Which lines `tree` draws, how it indents them, its counts of what's below, and its rows for the rest.
 - That a file which changes is read again. Before anything is printed, each piece that was used is
   read a second time, and its checksum is compared.
@@ -204,7 +214,7 @@ The tests compare the program with a slow model that looks at one byte at a time
 version of the whole program, in src/plain. `report`, `tree` and `map` have to print just what that
 does, on samples and on generated and damaged images, and `cut` just what the model gives.
 test/large.py runs half a million symbols in 13 shapes, with up to as many modules, and checks that
-the rows of those three commands add up. test/large_cut.py makes ten cuts of that many, most with
+the rows of those three commands add up. test/large_cut.py makes 15 cuts of that many, most with
 10,000 names and modules, and checks their totals. test/large_folders.py totals and cuts the folders
 of half a million modules, some with names as long as they can be. All three allow each run 30
 seconds, so they only catch one that has become far slower.
