@@ -4,47 +4,35 @@
 None.
 
 ## Rules that must always hold
+Comments in src/ cite these by number.
+
 1. The sizes add up exactly to the file's length, and no byte is counted twice.
 2. An item is credited with another's bytes only if every reference path from the entry points to
    those bytes passes through it.
 3. Nothing that the program can reach is called unreachable, even if it's reached only because it
-   shares bytes with another symbol.
+   shares bytes with another symbol. An item's row in the report's ranking is marked unreachable
+   exactly when no entry point leads to it.
 4. Bytes that nothing explains are shown as unexplained, and never as padding or as a neighbor's.
 5. A damaged image is refused with the reason. It never crashes the tool.
-6. Half a million symbols take a second or so, however they overlap or refer to each other, and
-   however many modules they come from.
+6. Each command takes a second or so on half a million symbols, however they overlap or refer to
+   each other, however many modules they come from, and even if `cut` is given 10,000 names and
+   modules.
 7. No byte that a module or a folder is said to retain is still needed by the other modules once its
-   symbols are gone.
-8. An item's row in the report's ranking is marked unreachable exactly when no entry point leads to
-   it.
-9. A reference to a label goes with the one item that it keeps. Once that item is gone the reference
+   symbols are gone, so cutting it frees at least that much.
+8. A reference to a label goes with the one item that it keeps. Once that item is gone the reference
    is too, and the label never passes to another item.
-10. `cut` calls a byte freed exactly when it's reachable today and isn't needed after the cuts. Its
-    five rows add up to the flash's size.
-11. Cutting a module or a folder frees at least what the report says it retains.
-12. `cut` takes a second or so on half a million symbols, however they overlap, even with 10,000
-    names and modules given.
-13. Each module is in exactly one row of the modules' ranking, which may be the row for the rest.
-14. Cutting a folder prints just what naming each of its modules would.
-15. Without `--folders`, each module has a row of its own, whatever slashes its name has.
-16. `cut`'s first line counts each byte that the cuts put out of use or leave with no symbol, once.
-17. Cutting all of an item's symbols frees just what it retains, unless it's marked `(overlapped)`.
-18. Also cutting every symbol that "Kept by" counts frees all the bytes under "Cut, but still
+9. `cut` calls a byte freed exactly when it's reachable today and isn't needed after the cuts. Its
+   first line counts each byte that the cuts put out of use or leave with no symbol, once, and its
+   five rows add up to the flash's size.
+10. Each module is in exactly one row of the modules' ranking, which may be the row for the rest.
+11. Cutting a folder prints just what naming each of its modules would.
+12. Cutting all of an item's symbols frees just what it retains, unless it's marked `(overlapped)`.
+13. Also cutting every symbol that "Kept by" counts frees all the bytes under "Cut, but still
     needed".
-19. "To remove" counts every reference to a cut symbol, unless the cuts remove whatever makes it, or
+14. "To remove" counts every reference to a cut symbol, unless the cuts remove whatever makes it, or
     make that unreachable.
 
 ## Other rules that a user would notice
-- An image is as FORMAT.md defines it. The linker lists every reference, so no code is decoded.
-- A byte that several symbols cover is owned by the one that starts last, and of those the shortest.
-  Symbols with just the same bytes are one item, which takes its name, kind and module from the
-  first of them in the symbol table.
-- A reference from bytes that several symbols cover is made by their owner alone. So a second entry
-  point in a function's tail retains what that tail calls.
-- A reference to a label keeps one item: the longest that starts at its address, or else the owner of
-  that byte. An image can't show which labels bound a range, so the tool doesn't guess.
-- A reference from bytes that no symbol covers keeps its target as an entry point does, and the tree
-  draws it as one. "To remove" has a row for each such address and target.
 - A ranking that's cut short ends with a row for the rest. Items that tie go by address, and modules
   by their order in the image. A folder takes the place of its first module, and is one row of the
   rest.

@@ -245,7 +245,7 @@ pub proof fn shared_bytes_are_kept(
   }
 }
 
-// Part of rule 17. If a path reaches an item, each one that it overlaps from outside is marked.
+// Part of rule 12. If a path reaches an item, each one that it overlaps from outside is marked.
 pub proof fn overlaps_are_marked(
   profile: Profile,
   header: Header,

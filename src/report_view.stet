@@ -51,7 +51,7 @@ pub fn Report.read(reader: Reader, top: Int, order: Order, folder_depth: Int? = 
     }
   }
 
-  // Each of the file's modules is in its folder's row, or has a row of its own (rules 13 and 15).
+  // Each of the file's modules is in its folder's row, or has a row of its own (rule 10).
   claim every file: List<u8> {
     if succeeds and reader.holds(file) {
       reader.header.lists_modules(file, result.profile.modules)

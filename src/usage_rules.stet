@@ -192,7 +192,7 @@ pub proof fn freed_is_the_difference(program: Program, left: [Symbol], item: Int
   }
 }
 
-// Rule 10, from the user's side. Say that a symbol isn't cut, and that it's an entry point or is
+// Rule 9, from the user's side. Say that a symbol isn't cut, and that it's an entry point or is
 // referred to from a byte that's still needed or has no symbol. Then none of its bytes is freed.
 pub proof fn what_is_used_is_not_freed(
   program: Program,
@@ -221,7 +221,7 @@ pub proof fn what_is_used_is_not_freed(
   }
 }
 
-// Rule 18. Say that a second cut leaves only `fewer`, which has none of the symbols that "Kept by"
+// Rule 13. Say that a second cut leaves only `fewer`, which has none of the symbols that "Kept by"
 // counted for the first. Then each byte that was cut, but still needed, is freed.
 pub proof fn cutting_its_keepers_frees_a_byte(
   program: Program,
