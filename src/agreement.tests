@@ -94,10 +94,7 @@ test "on modules in folders, with and without --folders" (
   top: Few,
   depth: Few,
 ) {
-  file = tangles.in_folders(
-    if is_tangle { tangles.tangle(seed) } else { tangles.program(seed, 12) },
-    seed,
-  )
+  file = tangles.in_folders(tangles.any_image(seed, is_tangle), seed)
   for order in Order.all {
     for command in [Command.report(top, order), :folders(top, order, depth)] {
       expect output(file, command, 4) == plain_output(file, command)

@@ -8,18 +8,13 @@ import ./plain/image as plain_image
 import ./profile { Profile }
 import ./report_view
 import ./sharing
-import ./tangles
+import ./tangles { any_image, any_symbols }
 import ./tree_view
 
 fn cut_text(file: [u8], request: Request, top: Int) -> Text {
   var text = ""
   Cut.read(tangles.open(file), request, top).write(line => text.add("{line}\n"))
   text
-}
-
-// A tangle has more overlaps, and a program has more aliases and labels.
-fn any_image(seed: Int, is_tangle: Bool) -> List<u8> {
-  if is_tangle { tangles.tangle(seed) } else { tangles.program(seed, 12) }
 }
 
 fn any_request(decoded: plain_image.Image, seed: Int) -> Request {
@@ -99,12 +94,6 @@ fn rows_of(text: Str, title: Str) -> List<Text> {
   section.lines()[1..].map(line => "{line}")
 }
 
-// Returns about a quarter of the symbols' numbers.
-fn any_symbols(decoded: plain_image.Image, seed: Int) -> List<Int> {
-  var rng = random.new(seed)
-  List.filled_by(decoded.symbols.size, number => number).filter(_ => rng.chance(0.25))
-}
-
 test "cutting what they're kept by as well frees all the bytes that were still needed" (
   seed: Int,
   is_tangle: Bool,
@@ -112,7 +101,7 @@ test "cutting what they're kept by as well frees all the bytes that were still n
 ) {
   file = tangles.numbered(any_image(seed, is_tangle))
   decoded = plain_image.decode(file)
-  picked = any_symbols(decoded, cuts)
+  picked = any_symbols(decoded.symbols.size, cuts)
   text = cut_text(file, naming(picked), 100)
   items = rows_of(text, "Cut, but still needed").filter_map(row => symbol_in(row))
   kept = Remains.new(decoded, Set.of(picked)).needed().keys().filter(address => {
@@ -140,7 +129,7 @@ test "a reference to a cut symbol is listed, unless the cuts remove its maker or
 ) {
   file = tangles.numbered(any_image(seed, is_tangle))
   decoded = plain_image.decode(file)
-  picked = any_symbols(decoded, cuts)
+  picked = any_symbols(decoded.symbols.size, cuts)
   remains = Remains.new(decoded, Set.of(picked))
   (rows, live) = (to_remove(file, picked), remains.live_items())
   for symbol in picked {
@@ -162,7 +151,7 @@ test "each reference that's listed is in the image, where its row says" (
 ) {
   file = tangles.numbered(any_image(seed, is_tangle))
   decoded = plain_image.decode(file)
-  for (count, maker, symbol) in to_remove(file, any_symbols(decoded, cuts)) {
+  for (count, maker, symbol) in to_remove(file, any_symbols(decoded.symbols.size, cuts)) {
     sites = decoded.references.filter(one => Int(one.target) == symbol).map(one => one.site)
     if maker.ends_with("entry point") {
       expect count == decoded.entry_points.count(entry => Int(entry) == symbol)

@@ -1,8 +1,8 @@
 // These tests run the real main on a simulated machine.
 import server/scenarios { CommandResult, read_file_bytes, run_command, write_file }
-import ./image { Kind, Reference }
+import ./handmade { image_of }
 import ./layout { Layout }
-import ./linker { Definition, Linker, Placed }
+import ./linker { Definition, Linker }
 import ./profile { Profile }
 import ./tangles
 
@@ -194,28 +194,6 @@ test "an image with a damaged byte is refused or profiled" (seed: Int, position:
   items = List.filled_by(profile.untangled.items.size, number => profile.item(number))
   expect profile.retained[profile.root()] + items.sum(row => row.unreachable)
     == items.sum(row => row.size)
-}
-
-// A symbol's module, kind, name, address and size.
-type Row = (Str, Kind, Str, Size, Size)
-
-// A reference is a site and a symbol's number.
-fn image_of(
-  flash_size: Size,
-  symbols: [Row],
-  references: [(u32, u32)],
-  entry_points: [Size],
-) -> List<u8> {
-  var linker = Linker.new(), modules = Map<Text, u32>(), placed = List<Placed>()
-  linker.flash.grow_to(flash_size, 0)
-  for (file, kind, name, address, size) in symbols {
-    module = modules.get_or_insert_by(file, () => linker.add_module(file))
-    placed.push(linker.define(Definition { name, kind, module }, address, size))
-  }
-
-  for (site, target) in references { linker.add_reference(Reference { site, target }) }
-  for number in entry_points { linker.add_entry_point(placed[number]) }
-  linker.finish()
 }
 
 fn expect_cut(file: [u8], arguments: Str, expected: Str) {

@@ -78,10 +78,7 @@ test "a folder adds up its modules' figures, but counts no byte twice" (
   is_tangle: Bool,
   depth: Depth,
 ) {
-  file = tangles.in_folders(
-    if is_tangle { tangles.tangle(seed) } else { tangles.program(seed, 12) },
-    seed,
-  )
+  file = tangles.in_folders(tangles.any_image(seed, is_tangle), seed)
   (reader, decoded) = (tangles.open(file), plain_image.decode(file))
   rows = totals_of(file, Groups.by_folder(reader.modules(), reader.name_bytes(), depth))
   (modules, retained) = (modules_of(file), model.retained_by_modules(decoded))
@@ -145,9 +142,8 @@ test "no item is credited with a byte outside it that a surviving symbol covers"
   }
 }
 
-// A tangle has more overlaps, and a program has more aliases.
 test "removing a module frees at least what it retains" (seed: Int, is_tangle: Bool) {
-  file = if is_tangle { tangles.tangle(seed) } else { tangles.program(seed, 12) }
+  file = tangles.any_image(seed, is_tangle)
   decoded = plain_image.decode(file)
   in_use = model.bytes_in_use(decoded, none)
   for row in modules_of(file) {

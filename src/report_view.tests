@@ -1,5 +1,5 @@
-import ./image { Kind, Reference }
-import ./linker { Definition, Linker, Placed }
+import ./handmade { Row, image_of }
+import ./linker { Linker }
 import ./model
 import ./plain/image as plain_image
 import ./tangles
@@ -54,9 +54,6 @@ test "bytes after the last part are listed as unexplained" {
     """)
 }
 
-// A symbol's module, kind, name, address and size.
-type Row = (Str, Kind, Str, Size, Size)
-
 // Returns what follows the summary in the report of an image whose entry point is its first symbol.
 // A reference is a site and the name of its target.
 fn rankings(
@@ -65,19 +62,13 @@ fn rankings(
   top: Int = 15,
   folder_depth: Int? = none,
 ) -> Text {
-  var linker = Linker.new(), modules = Map<Text, u32>(), placed = Map<Text, Placed>()
-  for (file, kind, name, address, size) in symbols {
-    module = modules.get_or_insert_by(file, () => linker.add_module(file))
-    placed[name] = linker.define(Definition { name, kind, module }, address, size)
-    linker.flash.grow_to(address + size, 0)
-  }
+  flash_size = symbols.map(((_, _, _, address, size)) => address + size).max() else 0
+  numbered = references.map(((site, name)) => {
+    (site, u32(symbols.find_where(symbol => symbol.2 == name) else panic("a target is defined")))
+  })
 
-  for (site, name) in references {
-    linker.add_reference(Reference { site, target: placed[name].number })
-  }
-
-  linker.add_entry_point(placed[symbols[0].2])
-  report(linker.finish(), top, :retained, folder_depth).cut_text("\n\n").1
+  report(image_of(flash_size, symbols, numbered, [0]), top, :retained, folder_depth)
+      .cut_text("\n\n").1
     else panic("it has rankings")
 }
 

@@ -8,6 +8,17 @@ import ./reader { Reader }
 // Opens an image in batches so small that even a tangle has several.
 pub fn open(file: [u8]) -> Reader { Reader.open(:memory(file), batch_size: 4) }
 
+// A tangle has more overlaps, and a program has more aliases and labels.
+pub fn any_image(seed: Int, is_tangle: Bool) -> List<u8> {
+  if is_tangle { tangle(seed) } else { program(seed, 12) }
+}
+
+// Returns about a quarter of the symbols' numbers.
+pub fn any_symbols(symbol_count: Size, seed: Int) -> List<Int> {
+  var rng = random.new(seed)
+  List.filled_by(symbol_count, number => number).filter(_ => rng.chance(0.25))
+}
+
 const flash_size = 48
 
 // Returns an image whose symbols overlap, leave gaps and refer to each other at random.
