@@ -109,7 +109,7 @@ fn report_unmatched(request: Request) -> u8 {
   2
 }
 
-fn main() -> u8 {
+pub fn main() -> u8 {
   command = cli.read<Command>("wherebytes") catch e { return cli.report(e) }
   run(command) catch e {
     return match e {
