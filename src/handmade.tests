@@ -66,3 +66,27 @@ pub fn second_entry() -> List<u8> {
     [0],
   )
 }
+
+// Two modules are named util.c. One symbol has no name, and another's ends with an escape code.
+pub fn two_utils() -> List<u8> {
+  var linker = Linker.new()
+  for name in ["main.c", "util.c", "util.c"] { _ = linker.add_module(name) }
+  symbols: [(u32, Kind, Str, Size)] = [
+    (0, :function, "main", 10),
+    (1, :function, "min", 20),
+    (2, :function, "max\u{1b}", 30),
+    (2, :constant, "", 16),
+    (0, :function, "clamp", 24),
+  ]
+
+  placed = symbols.map(((module, kind, name, size)) => {
+    linker.place(Definition { name, kind, module }, size)
+  })
+
+  for (from, to) in [(0, 1), (0, 2), (2, 3), (1, 4), (2, 4)] {
+    linker.refer(placed[from], placed[to])
+  }
+
+  linker.add_entry_point(placed[0])
+  linker.finish()
+}

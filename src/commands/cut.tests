@@ -418,3 +418,41 @@ test "cut gives the address of a reference that no symbol makes" with scenarios 
 
   expect_cut(file, "font", expected)
 }
+
+test "cut passes a gone item's reference to the dead one around it, and counts a picked label"
+    with scenarios {
+  file = image_of(
+    100,
+    [
+      ("main.c", :function, "main", 0, 10),
+      ("net.c", :function, "old_send", 10, 30),
+      ("net.c", :function, "send", 28, 12),
+      ("log.c", :function, "log", 40, 20),
+      ("main.c", :table, "curve", 60, 40),
+      ("main.c", :table, "curve_mid", 80, 0),
+    ],
+    [(1, 2), (30, 3), (2, 4), (3, 5)],
+    [0],
+  )
+
+  expected = """
+    Cutting 3 symbols frees 32 bytes.
+           size  of flash
+             32     32.0%  freed
+             50     50.0%  still needed
+             18     18.0%  unreachable already
+              0      0.0%  padding
+              0      0.0%  unexplained
+
+    Freed: 32 bytes.
+             20  function  log  [log.c]
+             12  function  send  [net.c]
+
+    To remove: 3 references.
+              1  main  [main.c] -> send  [net.c]
+              1  main  [main.c] -> curve_mid  [main.c]
+              1  old_send  [net.c]  (unreachable) -> log  [log.c]
+    """
+
+  expect_cut(file, "send log curve_mid", expected)
+}

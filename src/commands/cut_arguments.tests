@@ -1,7 +1,7 @@
 // Which symbols cut's arguments pick, and what it refuses.
 
 import server/scenarios { CommandResult, run_command }
-import ../handmade { image_of, keyboard }
+import ../handmade { Row, image_of, keyboard, two_utils }
 import ../sample
 import ./machine { expect_cut, with_image, with_tool }
 
@@ -80,6 +80,30 @@ test "cut takes several names and modules of the sample" with scenarios {
     "format_float memcpy self_test -m screen.c -m log.c -n 4",
     expected,
   )
+}
+
+test "cut takes both modules that have a name" with scenarios {
+  expected = """
+    Cutting 3 symbols frees 90 bytes.
+           size  of flash
+             90     90.0%  freed
+             10     10.0%  still needed
+              0      0.0%  unreachable already
+              0      0.0%  padding
+              0      0.0%  unexplained
+
+    Freed: 90 bytes.
+             30  function  max\u{fffd}  [util.c]
+             24  function  clamp  [main.c]
+             20  function  min  [util.c]
+             16  constant  (no name)  [util.c]
+
+    To remove: 2 references.
+              1  main  [main.c] -> min  [util.c]
+              1  main  [main.c] -> max\u{fffd}  [util.c]
+    """
+
+  expect_cut(two_utils(), "-m util.c", expected)
 }
 
 test "cut takes a folder" with scenarios {
@@ -164,5 +188,15 @@ test "cut's other failures are as in report" with scenarios {
     expect run_command("cut notes.txt main") == run_command("report notes.txt")
     expect run_command("cut x main") == run_command("report x")
     expect run_command("cut fw.wren main -n 0").exit_code == 2
+  })
+}
+
+test "cut refuses a damaged image before it looks for a name" with scenarios {
+  symbols: [Row] = [("main.c", :function, "main", 0, 10), ("main.c", :table, "font", 10, 21)]
+  with_image(image_of(30, symbols, [(1, 1)], [0]), () => {
+    refused = run_command("cut fw.wren no_such_name")
+    expect refused.exit_code == 1
+      and refused.stdout == ""
+      and refused.stderr.contains("outside the flash")
   })
 }

@@ -1,5 +1,5 @@
 import server/scenarios { CommandResult, run_command }
-import ../handmade { second_entry }
+import ../handmade { second_entry, two_utils }
 import ./machine { with_image, with_tool }
 
 test "report ranks by what would vanish, and totals the rest" with scenarios {
@@ -132,5 +132,39 @@ test "report marks an item that a reachable one overlaps from outside" with scen
 
   with_image(second_entry(), () => {
     expect run_command("report fw.wren").stdout.cut_text("\n\n").1 == "{expected}\n"
+  })
+}
+
+test "report lists two modules with one name apart, and shows odd names safely" with scenarios {
+  expected = """
+    The file has 353 bytes, and its flash has 100.
+           size  of file
+             84    23.8%  functions
+             16     4.5%  constants
+              0     0.0%  tables
+              0     0.0%  padding
+              1     0.3%  unexplained
+            252    71.4%  metadata, which isn't in flash
+
+    Items. What one retains would vanish with it.
+           size     retained  of flash
+             10          100    100.0%  function  main  [main.c]
+             30           46     46.0%  function  max\u{fffd}  [util.c]
+             24           24     24.0%  function  clamp  [main.c]
+             20           20     20.0%  function  min  [util.c]
+             16           16     16.0%  constant  (no name)  [util.c]
+
+    Modules. At least what one retains would vanish with it.
+           size     retained  of flash  unreachable
+             34          100    100.0%            0  main.c
+             46           46     46.0%            0  util.c
+             20           20     20.0%            0  util.c
+
+    Unexplained: 1 byte that nothing accounts for.
+              1  at offset 00000160, outside the flash
+    """
+
+  with_image(two_utils() + ['!'], () => {
+    expect run_command("report fw.wren") == CommandResult { stdout: "{expected}\n" }
   })
 }
