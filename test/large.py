@@ -1,42 +1,19 @@
 #!/usr/bin/env python3
 """Runs each command of $PROGRAM on half a million symbols, in the shapes that could make it slow.
 
-The images are written here, straight from FORMAT.md, and each shape's answer is known in advance.
+Each shape's answer is known in advance.
 """
 import os
 import random
-import struct
 import subprocess
-import time
 
-COUNT = 500_000
-TIME_LIMIT = 30  # In seconds. A run takes about one, and a quadratic one would take many minutes.
+import harness
+from harness import COUNT, IMAGE, calls_to_next, in_a_row, run
 
 
 def write_image(ranges, references, modules=(0,) * COUNT):
-    """Symbol 0 is the entry point. A range is (address, size), and a reference is (site, target)."""
-    parts = [
-        bytes(max(address + size for address, size in ranges)),
-        b"".join(struct.pack("<IHBBIII", 3, 1, 0, 0, module, *where) for module, where in zip(modules, ranges)),
-        struct.pack("<IH", 0, 3) * (max(modules) + 1),
-        b"".join(struct.pack("<II", *reference) for reference in references),
-        struct.pack("<I", 0),
-        b"a.cf",
-    ]
-    header, offset = b"WREN" + struct.pack("<I", 1), 56
-    for part in parts:
-        header += struct.pack("<II", offset, len(part))
-        offset += len(part)
-    with open("large.wren", "wb") as file:
-        file.write(header + b"".join(parts))
-
-
-def run(*arguments):
-    start = time.monotonic()
-    command = [os.environ["PROGRAM"], *arguments]
-    output = subprocess.run(command, stdout=subprocess.PIPE, check=True, timeout=TIME_LIMIT).stdout
-    print(f"  {arguments[0]} {time.monotonic() - start:.2f} s", end="")
-    return output.replace(b",", b"")
+    """Every symbol is named f, and every module a.c."""
+    harness.write_image(ranges, references, modules, b"a.cf", lambda _: (3, 1), lambda _: (0, 3))
 
 
 def column(lines, index):
@@ -45,9 +22,8 @@ def column(lines, index):
 
 def check(shape, expected_retained=None, expected_by_modules=None, overlapped=0):
     """Checks that each command's sizes add up, and what's retained, in ranked order."""
-    print(f"{shape:10}", end="")
-    file_size = os.path.getsize("large.wren")
-    sections = run("report", "large.wren", "-n", str(COUNT)).split(b"\n\n")
+    file_size = os.path.getsize(IMAGE)
+    sections = run(shape, "report", "-n", str(COUNT)).split(b"\n\n")
     kinds, items, modules = (section.splitlines()[2:] for section in sections[:3])
     assert sum(column(kinds, 0)) == file_size
     assert sum(column(items, 0)) == sum(column(kinds[:3], 0))
@@ -55,16 +31,13 @@ def check(shape, expected_retained=None, expected_by_modules=None, overlapped=0)
     assert expected_retained is None or retained == list(expected_retained)
     assert expected_by_modules is None or column(modules, 1) == list(expected_by_modules)
 
-    tree = run("tree", "large.wren", "-n", str(COUNT), "-d", str(COUNT)).splitlines()
+    tree = run(shape, "tree", "-n", str(COUNT), "-d", str(COUNT)).splitlines()
     assert sum(column(tree[2:], 0)) == column(tree[1:2], 0)[0] == retained[0]
     for lines in (items, tree):
         assert overlapped is None or sum(line.endswith(b"  (overlapped)") for line in lines) == overlapped
-    assert sum(column(run("map", "large.wren").splitlines()[1:], 2)) == file_size
-    print()
+    assert sum(column(run(shape, "map").splitlines()[1:], 2)) == file_size
 
 
-in_a_row = [(2 * i, 2) for i in range(COUNT)]
-calls_to_next = [(2 * i, i + 1) for i in range(COUNT - 1)]
 each_retains_the_rest = range(2 * COUNT, 0, -2)
 only_the_first_retains = [2 * COUNT] + [2] * (COUNT - 1)
 
@@ -117,5 +90,5 @@ check("merged", each_retains_the_rest, [2 * COUNT] + [0] * (COUNT - 1), overlapp
 write_image(nested, [], [0] + [1] * (COUNT - 1))
 check("buried", each_retains_the_rest, [2 * COUNT, 0], overlapped=COUNT - 1)
 
-subprocess.run([os.environ["PROGRAM"], "sample", "-o", "large.wren", "--symbols", str(COUNT)], check=True)
+subprocess.run([os.environ["PROGRAM"], "sample", "-o", IMAGE, "--symbols", str(COUNT)], check=True)
 check("sample", overlapped=None)

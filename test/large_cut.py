@@ -1,37 +1,17 @@
 #!/usr/bin/env python3
 """Runs $PROGRAM's cut on half a million symbols, with 10,000 names and modules.
 
-The images are written here, straight from FORMAT.md, and each shape's answer is known in advance.
+Each shape's answer is known in advance.
 """
-import os
-import struct
-import subprocess
-import time
-
-COUNT = 500_000
-GIVEN = 10_000
-TIME_LIMIT = 30  # In seconds. A run takes about one, and a quadratic one would take many minutes.
+import harness
+from harness import COUNT, GIVEN, LONG, calls_to_next, in_a_row, run
 
 # Symbol i is s000123 or the like, and has a module of its own, m000123.
 OWN_NAMES = b"".join(b"s%06dm%06d" % (i, i) for i in range(COUNT))
 
 
 def write_image(ranges, references, text=OWN_NAMES, name=lambda i: (14 * i, 7), module=lambda i: (14 * i + 7, 7)):
-    """Symbol 0 is the entry point. A range is (address, size), and a reference is (site, target)."""
-    parts = [
-        bytes(max(address + size for address, size in ranges)),
-        b"".join(struct.pack("<IHBBIII", *name(i), 0, 0, i, *where) for i, where in enumerate(ranges)),
-        b"".join(struct.pack("<IH", *module(i)) for i in range(COUNT)),
-        b"".join(struct.pack("<II", *reference) for reference in references),
-        struct.pack("<I", 0),
-        text,
-    ]
-    header, offset = b"WREN" + struct.pack("<I", 1), 56
-    for part in parts:
-        header += struct.pack("<II", offset, len(part))
-        offset += len(part)
-    with open("large.wren", "wb") as file:
-        file.write(header + b"".join(parts))
+    harness.write_image(ranges, references, range(COUNT), text, name, module)
 
 
 def picking(numbers):
@@ -41,11 +21,7 @@ def picking(numbers):
 
 
 def check(shape, arguments, symbols, freed, needed, kept=0, kept_by=0, to_remove=0, unreachable=0, dead=0, unexplained=0):
-    start = time.monotonic()
-    command = [os.environ["PROGRAM"], "cut", "large.wren", *arguments]
-    output = subprocess.run(command, stdout=subprocess.PIPE, check=True, timeout=TIME_LIMIT).stdout
-    print(f"{shape:10}  {time.monotonic() - start:.2f} s")
-    summary, *lists = (part.splitlines() for part in output.replace(b",", b"").split(b"\n\n"))
+    summary, *lists = (part.splitlines() for part in run(shape, "cut", *arguments).split(b"\n\n"))
     assert int(summary[0].split()[1]) == symbols
     assert [int(line.split()[0]) for line in summary[2:]] == [freed, needed, unreachable, 0, unexplained]
     totals = {}
@@ -64,8 +40,6 @@ def check(shape, arguments, symbols, freed, needed, kept=0, kept_by=0, to_remove
 
 
 half = COUNT // 2
-in_a_row = [(2 * i, 2) for i in range(COUNT)]
-calls_to_next = [(2 * i, i + 1) for i in range(COUNT - 1)]
 in_the_middle = picking(range(half, half + GIVEN))
 
 write_image(in_a_row, calls_to_next)
@@ -116,7 +90,6 @@ write_image([(0, 8)] * COUNT, [(0, i) for i in range(COUNT)])
 check("folded", in_the_middle, GIVEN, 0, 8, kept=8, kept_by=left, to_remove=GIVEN)
 
 # The names are as long as they can be, and overlap too. Written out, they'd take 65 GB.
-LONG = 0xFFFF
 write_image(in_a_row, calls_to_next, b"x" * (COUNT + LONG), lambda i: (i, LONG), lambda i: (i, LONG))
 check("long names", ["x" * LONG], COUNT, 2 * COUNT, 0, to_remove=1)
 check("long both", ["x" * LONG + ":" + "x" * LONG], COUNT, 2 * COUNT, 0, to_remove=1)

@@ -1,48 +1,20 @@
 #!/usr/bin/env python3
 """Runs $PROGRAM's report --folders, and its cut of folders, on half a million modules.
 
-The images are written here, straight from FORMAT.md, and each shape's answer is known in advance.
+Each shape's answer is known in advance.
 """
-import os
-import struct
-import subprocess
-import time
-
-COUNT = 500_000
-GIVEN = 10_000
-LONG = 0xFFFF
-TIME_LIMIT = 30  # In seconds. A run takes about one, and a quadratic one would take many minutes.
+import harness
+from harness import COUNT, GIVEN, LONG, calls_to_next, in_a_row, run
 
 
 def write_image(text, module):
     """Module i has one function of 2 bytes, which calls the next. module(i) is where its name is."""
-    parts = [
-        bytes(2 * COUNT),
-        b"".join(struct.pack("<IHBBIII", 0, 1, 0, 0, i, 2 * i, 2) for i in range(COUNT)),
-        b"".join(struct.pack("<IH", *module(i)) for i in range(COUNT)),
-        b"".join(struct.pack("<II", 2 * i, i + 1) for i in range(COUNT - 1)),
-        struct.pack("<I", 0),
-        text,
-    ]
-    header, offset = b"WREN" + struct.pack("<I", 1), 56
-    for part in parts:
-        header += struct.pack("<II", offset, len(part))
-        offset += len(part)
-    with open("large.wren", "wb") as file:
-        file.write(header + b"".join(parts))
-
-
-def run(shape, command, *arguments):
-    start = time.monotonic()
-    words = [os.environ["PROGRAM"], command, "large.wren", *arguments]
-    output = subprocess.run(words, stdout=subprocess.PIPE, check=True, timeout=TIME_LIMIT).stdout
-    print(f"{shape:12}  {command:6}  {time.monotonic() - start:.2f} s")
-    return output.decode().replace(",", "")
+    harness.write_image(in_a_row, calls_to_next, range(COUNT), text, lambda _: (0, 1), module)
 
 
 def check_report(shape, depth, rows, rest=0):
     """Each row is its first module, how many it has, and its label. `rest` rows aren't listed."""
-    output = run(shape, "report", "--folders", str(depth), "-n", str(len(rows)))
+    output = run(shape, "report", "--folders", str(depth), "-n", str(len(rows))).decode()
     lines = output.split("\n\n")[2].splitlines()[2:]
     assert sum(int(line.split()[0]) for line in lines) == 2 * COUNT
     assert not rest or lines.pop().endswith(f"  and {rest} more")
@@ -52,7 +24,7 @@ def check_report(shape, depth, rows, rest=0):
 
 def check_cut(shape, folders, first, count):
     """The folders have `count` modules between them, and the chain ends at the first."""
-    output = run(shape, "cut", *(word for folder in folders for word in ["-m", folder]))
+    output = run(shape, "cut", *(word for folder in folders for word in ["-m", folder])).decode()
     assert output.startswith(f"Cutting {count} symbols frees {2 * (COUNT - first)} bytes.")
 
 
