@@ -1,7 +1,7 @@
 """Writes the image that the tool is tuned on: python3 bench/make_load.py OUT [VARIANT...]
 
 It has about 110 MB: 500,000 symbols in no order, 10,000 modules and 3 million references. Each
-variant changes something that the tuning ticket leaves open, so that no code is fitted to one guess.
+variant changes something that differs among real programs, so that no code is fitted to one shape.
 
   sorted     The references are in order of address, and aren't shuffled.
   scattered  A module's items are spread all over the flash.
