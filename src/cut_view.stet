@@ -192,7 +192,7 @@ fn Cut.write_summary<E>(self, sizes: SizeColumn, print: fn(Str) fails E) fails E
   print("Cutting {symbols} frees {freed}{plus}.")
   print("{sizes.heading("size")}  of flash")
   for (title, size) in @summary.rows() {
-    print("{sizes.cell(size)}    {wording.share(size, @header.count(:flash))}  {title}")
+    print("{sizes.cell(size)}    {wording.percentage(size, @header.count(:flash))}  {title}")
   }
 }
 

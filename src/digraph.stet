@@ -4,7 +4,7 @@
 // kept in the block of the node that it comes from, so a few bits say which node that is, and the
 // rest are left for its target.
 
-import ./grouping
+import ./counting_sort
 
 const max_row_bits = 13
 
@@ -65,7 +65,7 @@ spec fn Shape.joins(self, block: Int, edge: u32, from: Int, to: Int) -> Bool {
 
 // Some edges, grouped by their blocks.
 pub type Batch { pub readonly shape: Shape, edges: List<u32>, bounds: List<u32> }
-  claim grouping.are_bounds(@bounds, @bounds.size - 1, @edges.size)
+  claim counting_sort.are_bounds(@bounds, @bounds.size - 1, @edges.size)
 
 pub spec fn Batch.has_edge(self, from: Int, to: Int) -> Bool {
   any block in 0..@bounds.size - 1 {
@@ -84,7 +84,7 @@ pub simd fn Batch.new(shape: Shape, sources: [u32], targets: [u32]) -> Batch {
   var edges = List.filled(sources.size, u32(0))
   packed = List.filled_by(sources.size, i => shape.pack(sources[i], targets[i]))
   blocks = sources.map(source => shape.block_of(source))
-  bounds = grouping.sort(packed, blocks, shape.block_count(), edit edges)
+  bounds = counting_sort.sort(packed, blocks, shape.block_count(), edit edges)
   Batch { shape, edges, bounds }
 }
 
@@ -114,8 +114,11 @@ pub fn Builder.new(shape: Shape, expected_edges: Size) -> Builder {
   claim result.shape == shape and result.batches.is_empty()
 
   var blocks = List.filled(shape.block_count(), Block {})
-  share = (expected_edges << shape.row_bits) / max(shape.node_count, 1 << shape.row_bits)
-  for edit block in blocks { block.edges.reserve_exact(share + share / 16 + overrun) }
+  per_block = (expected_edges << shape.row_bits) / max(shape.node_count, 1 << shape.row_bits)
+  for edit block in blocks {
+    block.edges.reserve_exact(per_block + per_block / 16 + overrun)
+  }
+
   Builder { shape, blocks }
 }
 
@@ -174,7 +177,7 @@ simd fn Block.sort(edit self, shape: Shape, node_of: [u32]) {
 
   unsorted = @edges.map(edge => shape.retarget(edge, node_of[shape.target_of(edge)]))
   rows = @edges.map(edge => edge >> shape.target_bits)
-  @bounds = grouping.sort(unsorted, rows, 1 << shape.row_bits, edit @edges)
+  @bounds = counting_sort.sort(unsorted, rows, 1 << shape.row_bits, edit @edges)
   @edges.grow_by(overrun, 0)
 }
 

@@ -2,7 +2,7 @@
 
 import cores
 import parallel
-import ./grouping
+import ./counting_sort
 import ./image { Header, Symbol }
 import ./ownership {
   all_end_by, all_start_from, are_numbered, follows_an_item, is_item, is_sorted, items_before,
@@ -40,7 +40,7 @@ pub type Layout {
   claim @windows.size == (@flash_size >> @window_bits) + 2 and @windows[0].first_run == 0
   claim every number, window in @windows {
     starts_at(@symbols, @carried, window, number << @window_bits)
-      and is_cut(@symbols, window.first_position, number << @window_bits, window.first_run)
+      and is_boundary(@symbols, window.first_position, number << @window_bits, window.first_run)
       and every earlier in 0..number { @windows[earlier].first_run <= window.first_run }
   }
   claim @windows[@windows.size - 1].first_position == @symbols.size
@@ -169,8 +169,8 @@ fn Layout.new(batches: [Batch], window_bits: WindowBits, flash_size: Size) -> La
     survey(symbols, bounds[window], bounds[window + 1], (window + 1) << window_bits)
   })
 
-  cuts = find_cuts(proof_only(symbols), bounds, window_bits, surveys)
-  (windows, carried) = join(proof_only(symbols), bounds, window_bits, surveys, cuts)
+  boundaries = find_boundaries(proof_only(symbols), bounds, window_bits, surveys)
+  (windows, carried) = join(proof_only(symbols), bounds, window_bits, surveys, boundaries)
   Layout { symbols, windows, carried, window_bits, flash_size }
 }
 
@@ -272,7 +272,7 @@ const blank = Symbol {
 
 // Some symbols, grouped by window.
 type Batch { symbols: List<Symbol>, bounds: List<u32>, window_bits: WindowBits }
-  claim grouping.are_bounds(@bounds, @bounds.size - 1, @symbols.size)
+  claim counting_sort.are_bounds(@bounds, @bounds.size - 1, @symbols.size)
   claim every window, bound in @bounds { divides(@symbols, bound, window << @window_bits) }
 
 spec fn Batch.fits(self, window_bits: Int, window_count: Int, flash_size: Int) -> Bool {
@@ -328,7 +328,7 @@ simd fn Batch.new(symbols: [Symbol], window_bits: WindowBits, window_count: Size
 
   var grouped = List.filled(symbols.size, blank)
   windows = symbols.map(symbol => symbol.address >> window_bits)
-  bounds = grouping.sort(symbols, windows, window_count, edit grouped)
+  bounds = counting_sort.sort(symbols, windows, window_count, edit grouped)
   Batch { symbols: grouped, bounds, window_bits }
 }
 
@@ -375,7 +375,7 @@ simd fn sort_into(edit sorted: [Symbol], symbols: [Symbol], window_bits: WindowB
   bin_bits = min(u64(sorted.size).bit_width(), window_bits)
   (shift, mask) = (window_bits - bin_bits, u32((1 << bin_bits) - 1))
   bins = symbols.map(symbol => (symbol.address >> shift) & mask)
-  bounds = grouping.sort(symbols, bins, 1 << bin_bits, edit sorted)
+  bounds = counting_sort.sort(symbols, bins, 1 << bin_bits, edit sorted)
   var fullest = u32(0)
   for bin in 1..bounds.size { fullest = max(fullest, bounds[bin] -% bounds[bin - 1]) }
   if fullest > max_insertion_run {

@@ -36,14 +36,19 @@ pub spec fn starts_at(symbols: [Symbol], carried: [Carried], window: Window, ori
     and all_end_by(symbols, position_of(carried, window.carried) + 1, window.first_position, origin)
 }
 
-// Whether `cut` is a fit place to divide the runs, for a window that starts at `origin`.
-pub spec fn is_cut(symbols: [Symbol], first_position: Int, origin: Int, cut: Int) -> Bool {
+// Whether `boundary` is a fit place to divide the runs, for a window that starts at `origin`.
+pub spec fn is_boundary(
+  symbols: [Symbol],
+  first_position: Int,
+  origin: Int,
+  boundary: Int,
+) -> Bool {
   (every position in 0..first_position {
-    if is_item(symbols, position) { symbols[position].address < cut }
+    if is_item(symbols, position) { symbols[position].address < boundary }
   })
-    and all_start_from(symbols, first_position, symbols.size, cut)
-    and (cut >= origin or all_end_by(symbols, 0, first_position, cut))
-    and follows_an_item(symbols, cut)
+    and all_start_from(symbols, first_position, symbols.size, boundary)
+    and (boundary >= origin or all_end_by(symbols, 0, first_position, boundary))
+    and follows_an_item(symbols, boundary)
 }
 
 // What's in one window. Its items are numbered from its own start.
@@ -134,7 +139,7 @@ spec fn are_surveys(symbols: [Symbol], bounds: [Int], bits: WindowBits, surveys:
 }
 
 // Returns where each window's share of the runs starts, and then where the last item ends.
-fn find_cuts(
+fn find_boundaries(
   symbols: ProofOnly<List<Symbol>>,
   bounds: [Int],
   bits: WindowBits,
@@ -142,48 +147,51 @@ fn find_cuts(
 ) -> List<Size> {
   proved require are_surveys(symbols, bounds, bits, surveys)
   claim result.size == bounds.size and result[0] == 0
-  claim every window, cut in result { is_cut(symbols, bounds[window], window << bits, cut) }
-  claim every later, cut in result {
-    every earlier in 0..later { result[earlier] <= cut }
+  claim every window, boundary in result {
+    is_boundary(symbols, bounds[window], window << bits, boundary)
+  }
+
+  claim every later, boundary in result {
+    every earlier in 0..later { result[earlier] <= boundary }
   }
 
   claim all_end_by(symbols, 0, symbols.size, result[surveys.size])
 
-  var cuts: List<Size> = [0]
+  var boundaries: List<Size> = [0]
   for window, found in surveys {
-    invariant cuts.size == window + 1 and cuts[0] == 0
-    invariant every done, cut in cuts {
-      all_end_by(symbols, 0, bounds[done], cut) and is_an_end(symbols, bounds[done], cut)
+    invariant boundaries.size == window + 1 and boundaries[0] == 0
+    invariant every done, boundary in boundaries {
+      all_end_by(symbols, 0, bounds[done], boundary) and is_an_end(symbols, bounds[done], boundary)
     }
 
-    invariant every later, cut in cuts {
-      every earlier in 0..later { cuts[earlier] <= cut }
+    invariant every later, boundary in boundaries {
+      every earlier in 0..later { boundaries[earlier] <= boundary }
     }
 
-    cuts.push(max(cuts[window], found.last_end))
+    boundaries.push(max(boundaries[window], found.last_end))
   }
 
-  spec covered = cuts
-  var next_start = cuts[surveys.size]
+  spec covered = boundaries
+  var next_start = boundaries[surveys.size]
   for window, found in reverse surveys {
-    invariant every earlier in 0..window { cuts[earlier] == covered[earlier] }
-    invariant every later in window..cuts.size {
-      is_cut(symbols, bounds[later], later << bits, cuts[later])
+    invariant every earlier in 0..window { boundaries[earlier] == covered[earlier] }
+    invariant every later in window..boundaries.size {
+      is_boundary(symbols, bounds[later], later << bits, boundaries[later])
     }
 
-    invariant every b in window..cuts.size {
-      every a in window..b { cuts[a] <= cuts[b] }
+    invariant every b in window..boundaries.size {
+      every a in window..b { boundaries[a] <= boundaries[b] }
     }
 
-    invariant cuts[window] == min(covered[window], next_start)
+    invariant boundaries[window] == min(covered[window], next_start)
     invariant all_start_from(symbols, bounds[window], symbols.size, next_start)
     invariant next_start >= window << bits or next_start == covered[surveys.size]
 
     next_start = found.first_start else next_start
-    cuts[window] = min(cuts[window], next_start)
+    boundaries[window] = min(boundaries[window], next_start)
   }
 
-  cuts
+  boundaries
 }
 
 // The piles share what they have in common, so this is linear even if every item covers them all.
@@ -192,25 +200,25 @@ fn join(
   bounds: [Int],
   bits: WindowBits,
   surveys: [Survey],
-  cuts: [Size],
+  boundaries: [Size],
 ) -> (List<Window>, List<Carried>) {
   proved require are_surveys(symbols, bounds, bits, surveys)
-  claim result.0.size == bounds.size <= cuts.size and are_piles(symbols, result.1)
+  claim result.0.size == bounds.size <= boundaries.size and are_piles(symbols, result.1)
   claim every number, window in result.0 {
     window.first_position == bounds[number]
-      and window.first_run == cuts[number]
+      and window.first_run == boundaries[number]
       and starts_at(symbols, result.1, window, number << bits)
   }
 
   var windows: List<Window> = [
-    Window { first_position: 0, first_item: 0, carried: none, first_run: cuts[0] },
+    Window { first_position: 0, first_item: 0, carried: none, first_run: boundaries[0] },
   ]
   var carried = List<Carried>()
   for number, found in surveys {
-    invariant windows.size == number + 1 <= cuts.size and are_piles(symbols, carried)
+    invariant windows.size == number + 1 <= boundaries.size and are_piles(symbols, carried)
     invariant every done, window in windows {
       window.first_position == bounds[done]
-        and window.first_run == cuts[done]
+        and window.first_run == boundaries[done]
         and starts_at(symbols, carried, window, done << bits)
     }
 
@@ -220,7 +228,7 @@ fn join(
       first_position: u32(bounds[number + 1]),
       first_item: last.first_item + found.item_count,
       carried: top,
-      first_run: cuts[number + 1],
+      first_run: boundaries[number + 1],
     })
   }
 

@@ -47,7 +47,7 @@ spec fn is_used(line: Line, used: Int, offset: Int) -> Bool {
   }
 }
 
-spec fn is_kept_by(symbols: [Symbol], start: Int, end: Int, item: Int) -> Bool {
+spec fn is_owned_by(symbols: [Symbol], start: Int, end: Int, item: Int) -> Bool {
   every address in start..end { item_at(symbols, address) == item }
 }
 
@@ -55,7 +55,7 @@ spec fn is_kept_by(symbols: [Symbol], start: Int, end: Int, item: Int) -> Bool {
 spec fn are_exceptions(symbols: [Symbol], exceptions: [Exception], limit: Int) -> Bool {
   every j, exception in exceptions {
     exception.start < exception.end <= limit
-      and is_kept_by(symbols, exception.start, exception.end, exception.item)
+      and is_owned_by(symbols, exception.start, exception.end, exception.item)
       and every i in 0..j { exceptions[i].end <= exception.start }
   }
 }
@@ -111,9 +111,9 @@ spec fn has_runs(symbols: [Symbol], runs: [Run], start: Int, end: Int) -> Bool {
     start <= end_of(runs, i, start) < run.end
       and run.start < run.end
       and (i == 0 or end_of(runs, i, start) <= run.start)
-      and is_kept_by(symbols, end_of(runs, i, start), run.start, -1)
-      and is_kept_by(symbols, run.start, run.end, run.item)
-  }) and is_kept_by(symbols, end_of(runs, runs.size, start), end, -1)
+      and is_owned_by(symbols, end_of(runs, i, start), run.start, -1)
+      and is_owned_by(symbols, run.start, run.end, run.item)
+  }) and is_owned_by(symbols, end_of(runs, runs.size, start), end, -1)
 }
 
 proof fn runs_go_on(

@@ -34,7 +34,7 @@ pub spec fn accounts_for(ranks: [Rank], top: Int, rank: Int) -> Bool {
     or (0 < ranks.size == top and rank < ranks[top - 1])
 }
 
-const share_size = 1 << 15
+const part_size = 1 << 15
 
 // Returns the greatest `top` of `rank_at(0)` to `rank_at(count - 1)`, in order, apart from any that
 // are `unranked`.
@@ -47,19 +47,19 @@ pub inline fn best(count: Size, top: Int, rank_at: pure fn(Int) -> Rank) -> List
 
   claim every i in 0..count { accounts_for(result, top, rank_at(i)) }
 
-  shares = parallel.filled_by(count.ceil_div(share_size), share => {
-    first = share * share_size
-    best_of(List.filled_by(min(share_size, count - first), i => rank_at(first + i)), top)
+  parts = parallel.filled_by(count.ceil_div(part_size), part => {
+    first = part * part_size
+    best_of(List.filled_by(min(part_size, count - first), i => rank_at(first + i)), top)
   })
 
-  prove every i in 0..count { accounts_for(shares[i / share_size], top, rank_at(i)) }
-  prove every share in shares {
-    is_ranking(share, top) and every rank in share {
+  prove every i in 0..count { accounts_for(parts[i / part_size], top, rank_at(i)) }
+  prove every part in parts {
+    is_ranking(part, top) and every rank in part {
       any i in 0..count { rank_at(i) == rank }
     }
   }
 
-  best_of_all(shares, top)
+  best_of_all(parts, top)
 }
 
 // Returns the greatest `top` ranks in several rankings.
@@ -185,7 +185,7 @@ test "the best are the first rows of a stable sort" (sizes: List<u8>, top: u8) {
   expect found.map(number_of) == numbers.sorted_by(i => -Int(sizes[i])).first_items(top % 8 + 1)
 }
 
-test "so they are when several cores share the rows" {
-  found = best(3 * share_size, 4, i => rank(u32(i % 30_000), u32(i)))
+test "so they are when several cores divide the rows" {
+  found = best(3 * part_size, 4, i => rank(u32(i % 30_000), u32(i)))
   expect found.map(number_of) == [29_999, 59_999, 89_999, 29_998]
 }

@@ -1,6 +1,6 @@
 // Finds the nodes of a graph that a root leads to.
 
-import ./grouping
+import ./counting_sort
 
 // An edge goes from each of `sources` to the target at the same index.
 pub data Edges { sources: List<u32>, targets: List<u32> } where sources.size == targets.size
@@ -39,7 +39,7 @@ pub fn from_root(edges: Edges, node_count: Size, root: u32) -> List<Bool> {
   }
 
   var targets = List.filled(edges.targets.size, u32(0))
-  bounds = grouping.sort(edges.targets, edges.sources, node_count, edit targets)
+  bounds = counting_sort.sort(edges.targets, edges.sources, node_count, edit targets)
   prove every node in 0..node_count {
     every k in bounds[node]..bounds[node + 1] {
       any i, source in edges.sources { source == node and edges.targets[i] == targets[k] }

@@ -10,7 +10,7 @@
 
 import parallel
 import ./digraph { Graph, overrun }
-import ./grouping
+import ./counting_sort
 
 // What's known of each node. Any other mark stands for a region. Two regions may have the same one,
 // which only leaves more nodes unsettled.
@@ -163,7 +163,7 @@ simd fn Part.send(edit self, graph: Graph, division: Division, batch_size: Size)
 simd fn Outbox.new(steps: [Step], division: Division) -> Outbox {
   var grouped = List.filled(steps.size, u64(0))
   parts = steps.map(step => target_of(step) >> division.bits)
-  bounds = grouping.sort(steps, parts, division.count, edit grouped)
+  bounds = counting_sort.sort(steps, parts, division.count, edit grouped)
   Outbox { steps: grouped, bounds }
 }
 

@@ -148,7 +148,7 @@ fn Report.write_summary<E>(self, sizes: SizeColumn, print: fn(Str) fails E) fail
   print("The file has {total.with_noun("byte")}, and its flash has {flash_size.with_commas()}.")
   print("{sizes.heading("size")}  of file")
   for (title, size) in @summary() {
-    print("{sizes.cell(size)}   {wording.share(size, total)}  {title}")
+    print("{sizes.cell(size)}   {wording.percentage(size, total)}  {title}")
   }
 }
 
@@ -157,10 +157,10 @@ fn Report.write_items<E>(self, sizes: SizeColumn, print: fn(Str) fails E) fails 
   print("\nItems. What one retains would vanish with it.")
   print("{sizes.heading("size")}  {sizes.heading("retained")}  of flash")
   for i, row in @items.rows {
-    share = wording.share(row.retained, @header.count(:flash))
+    percentage = wording.percentage(row.retained, @header.count(:flash))
     name = @labels.item_with_kind(i)
     note = wording.unreachable(row.is_dead) + wording.overlapped(row.is_overlapped)
-    print("{sizes.cell(row.size)}  {sizes.cell(row.retained)}    {share}  {name}{note}")
+    print("{sizes.cell(row.size)}  {sizes.cell(row.retained)}    {percentage}  {name}{note}")
   }
 
   if @items.rest_count > 0 {
@@ -175,10 +175,12 @@ fn Report.write_modules<E>(self, sizes: SizeColumn, print: fn(Str) fails E) fail
   last_heading = sizes.heading("unreachable")
   print("{sizes.heading("size")}  {sizes.heading("retained")}  of flash  {last_heading}")
   for row in @modules.rows {
-    share = wording.share(row.retained, @header.count(:flash))
+    percentage = wording.percentage(row.retained, @header.count(:flash))
     name = @label(@groups.all[row.number])
     unreachable = sizes.cell(row.unreachable)
-    print("{sizes.cell(row.size)}  {sizes.cell(row.retained)}    {share}  {unreachable}  {name}")
+    print(
+      "{sizes.cell(row.size)}  {sizes.cell(row.retained)}    {percentage}  {unreachable}  {name}"
+    )
   }
 
   if @modules.rest_count > 0 {

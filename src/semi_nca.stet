@@ -3,7 +3,7 @@
 
 import ./digraph { Graph }
 import ./dominators { Found, Parents, absent }
-import ./grouping
+import ./counting_sort
 
 pub fn find(graph: Graph, root: u32) -> Found {
   (search, positions) = search_depth_first(graph, root)
@@ -69,7 +69,7 @@ data Sources { positions: List<u32>, bounds: List<u32> }
 fn sources_of(graph: Graph, nodes: [u32], positions: [u32]) -> Sources {
   var bounds = List.filled(nodes.size + 1, u32(0))
   each_edge(graph, positions, (_, to) => { bounds[to] += 1 })
-  grouping.add_up(edit bounds)
+  counting_sort.add_up(edit bounds)
 
   var sources = List.filled(bounds[nodes.size], u32(0))
   each_edge(graph, positions, (from, to) => {

@@ -270,11 +270,11 @@ proof fn sizes_stop_at_end(layout: Layout, items: [Item]) {
 // Whether `nodes` has the item of each symbol that stands for one.
 pub spec fn are_nodes(symbols: [Symbol], nodes: [u32]) -> Bool {
   every symbol in symbols {
-    item_of(symbols, symbol) < 0 or has_node(symbols, nodes, symbol)
+    item_of(symbols, symbol) < 0 or maps_to_its_item(symbols, nodes, symbol)
   }
 }
 
-spec fn has_node(symbols: [Symbol], nodes: [u32], symbol: Symbol) -> Bool {
+spec fn maps_to_its_item(symbols: [Symbol], nodes: [u32], symbol: Symbol) -> Bool {
   symbol.number < nodes.size and nodes[symbol.number] == item_of(symbols, symbol)
 }
 
@@ -309,7 +309,7 @@ pub fn Untangled.item_of_each_symbol(
     invariant if are_numbered(layout.symbols, symbol_count) {
       every position, symbol in layout.symbols {
         if is_item(layout.symbols, position) and items_before(layout.symbols, position) < number {
-          has_node(layout.symbols, found, symbol)
+          maps_to_its_item(layout.symbols, found, symbol)
         }
       }
     }
@@ -332,8 +332,9 @@ fn follow_links(symbols: ProofOnly<List<Symbol>>, links: [Link], edit nodes: [u3
   proved require relations.are_stand_ins(symbols, links)
   claim if are_numbered(symbols, nodes.size) {
     every symbol in symbols {
-      if has_node(symbols, old nodes, symbol) or has_link(links, item_of(symbols, symbol), symbol) {
-        has_node(symbols, nodes, symbol)
+      if maps_to_its_item(symbols, old nodes, symbol)
+          or has_link(links, item_of(symbols, symbol), symbol) {
+        maps_to_its_item(symbols, nodes, symbol)
       }
     }
   }

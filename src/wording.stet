@@ -25,7 +25,7 @@ pub fn overlapped(is_overlapped: Bool) -> Str {
 pub fn more(count: Int) -> Text { "and {count.with_commas()} more" }
 
 // Returns a percentage to the nearest tenth, in six characters.
-pub fn share(part: Int, whole: Int) -> Text {
+pub fn percentage(part: Int, whole: Int) -> Text {
   if whole == 0 { return "     -" }
   tenths = (part * 2000 + whole) / (2 * whole)
   "{tenths / 10}.{tenths % 10}%".pad_start(6)
@@ -45,7 +45,7 @@ pub fn SizeColumn.cell(self, size: Int) -> Text { size.with_commas().pad_start(@
 expect name("") == "(no name)"
 expect name([0x1b, 'c', '\n', 0xff]) == "\u{fffd}c\u{fffd}\u{fffd}"
 
-test share {
+test percentage {
   0, 0    => "     -"
   2, 3    => " 66.7%"
   1, 2001 => "  0.0%"
