@@ -8,9 +8,9 @@ import ./ledger { Category, Ledger }
 import ./ownership { bytes_covered }
 import ./picking { Request }
 import ./profile { Totals }
-import ./ranking { number_of, rank }
+import ./ranks { number_of, rank }
 import ./reader { Reader }
-import ./rows { Ranking, ranked }
+import ./ranking { Ranking, ranked }
 import ./usage { Cover, Maker, Program, Removal, Usage }
 import ./wording { SizeColumn }
 
@@ -212,8 +212,8 @@ fn KeptBy.read(reader: Reader, modules: [Name], counts: [u32], top: Int) -> Kept
   require top > 0
   claim if succeeds { result.all == counts }
 
-  best = ranking.best(counts.size, top, i => {
-    if counts[i] > 0 { rank(counts[i], u32(i)) } else { ranking.unranked }
+  best = ranks.best(counts.size, top, i => {
+    if counts[i] > 0 { rank(counts[i], u32(i)) } else { ranks.unranked }
   })
 
   rows = best.map(found => Keeper { symbol: number_of(found), count: counts[number_of(found)] })

@@ -1,191 +1,227 @@
-// Picks the first rows of a ranking without sorting the rest.
+// Rankings of rows. One that's cut short keeps the totals of the rest, so its sizes still add up.
 
-import parallel
+import ./profile { Profile, Totals }
+import ./ranks { Rank, accounts_for, is_ranking, number_of, rank }
+import ./retention { Tally, size_if }
+import ./wording { SizeColumn }
 
-// A row's size and number in one word, so that the greater rank comes first. Ties go by number.
-pub type Rank = u64
+pub type Order = retained | size
 
-// This is less than any row's rank.
-pub const unranked: Rank = 0
+// The first rows of a ranking, and the totals of the others.
+pub type Ranking {
+  pub readonly rows: List<Totals>,
+  pub readonly rest_count: Int,
+  pub readonly rest_size: Int,
+  pub readonly rest_unreachable: Int,
+  pub readonly rest: ProofOnly<List<Totals>>,
+}
+  claim @rest_count == @rest.size and @rest_size == @rest.sum(row => row.size)
+  claim @rest_unreachable == @rest.sum(row => row.unreachable)
 
-pub inline fn rank(size: u32, number: u32) -> Rank {
-  claim result == (size << 32) + u32.max_value() - number
+pub spec fn Ranking.total(self) -> Int { @rows.sum(row => row.size) + @rest_size }
 
-  (u64(size) << 32) | u64(~number)
+pub fn Ranking.total_size(self) -> Int {
+  claim result == @total()
+
+  @rows.sum(row => row.size) + @rest_size
 }
 
-pub fn number_of(rank: Rank) -> u32 {
-  claim result == u32.max_value() - rank % (1 << 32)
+pub fn Ranking.numbers(self) -> List<u32> { @rows.map(row => u32(row.number)) }
 
-  ~u32.wrap(rank)
-}
-
-// Whether some ranks are in order, with none repeated, and there are at most `top`.
-pub spec fn is_ranking(ranks: [Rank], top: Int) -> Bool {
-  ranks.size <= top and every j in 0..ranks.size {
-    every i in 0..j { ranks[i] > ranks[j] }
+// Writes the heading for its total, and then its sizes, each with the label for its position.
+pub fn Ranking.write<E>(
+  self,
+  sizes: SizeColumn,
+  heading: fn(Int) -> Text,
+  label: fn(Int) -> Text,
+  print: fn(Str) fails E,
+) fails E {
+  if @rows.is_empty() { return }
+  print("\n{heading(@total_size())}")
+  for i, row in @rows { print("{sizes.cell(row.size)}  {label(i)}") }
+  if @rest_count > 0 {
+    print("{sizes.cell(@rest_size)}  {wording.more(@rest_count)}")
   }
 }
 
-// Whether a ranking has a rank, or else is full of greater ones.
-pub spec fn accounts_for(ranks: [Rank], top: Int, rank: Int) -> Bool {
-  rank == unranked
-    or (any one in ranks { one == rank })
-    or (0 < ranks.size == top and rank < ranks[top - 1])
+spec fn key(row: Totals, order: Order) -> Int {
+  if order is :retained { row.retained } else { row.size }
 }
 
-const part_size = 1 << 15
+// Whether a ranking has some rows, with none dropped or repeated, and lists the largest in order.
+pub spec fn Ranking.is_of(self, all: [Totals], order: Order, top: Int) -> Bool {
+  is_permutation(@rows + @rest, all)
+    and @rows.size == min(top, all.size)
+    and (every j in 0..@rows.size {
+      every i in 0..j { key(@rows[i], order) >= key(@rows[j], order) }
+    })
+    and every listed in @rows {
+      every other in @rest { key(listed, order) >= key(other, order) }
+    }
+}
 
-// Returns the greatest `top` of `rank_at(0)` to `rank_at(count - 1)`, in order, apart from any that
-// are `unranked`.
-pub inline fn best(count: Size, top: Int, rank_at: pure fn(Int) -> Rank) -> List<Rank> {
+// Rows that tie stay in order of their numbers.
+pub fn ranked(take rows: List<Totals>, order: Order, top: Int) -> Ranking {
   require top > 0
-  claim is_ranking(result, top)
-  claim every rank in result {
-    rank != unranked and any i in 0..count { rank_at(i) == rank }
-  }
+  claim result.is_of(old rows, order, top)
+  claim result.total() == (old rows).sum(row => row.size)
 
-  claim every i in 0..count { accounts_for(result, top, rank_at(i)) }
-
-  parts = parallel.filled_by(count.ceil_div(part_size), part => {
-    first = part * part_size
-    best_of(List.filled_by(min(part_size, count - first), i => rank_at(first + i)), top)
+  rows.sort_by_int(row => match order {
+    :retained => ~row.retained
+    :size => ~row.size
   })
 
-  prove every i in 0..count { accounts_for(parts[i / part_size], top, rank_at(i)) }
-  prove every part in parts {
-    is_ranking(part, top) and every rank in part {
-      any i in 0..count { rank_at(i) == rank }
-    }
+  rest = rows.split_off(min(top, rows.size))
+  Ranking {
+    rows,
+    rest_count: rest.size,
+    rest_size: rest.sum(row => row.size),
+    rest_unreachable: rest.sum(row => row.unreachable),
+    rest: proof_only(rest),
   }
-
-  best_of_all(parts, top)
 }
 
-// Returns the greatest `top` ranks in several rankings.
-pub fn best_of_all(rankings: [List<Rank>], top: Int) -> List<Rank> {
+pub fn rank_items(profile: Profile, top: Int, order: Order) -> Ranking {
   require top > 0
-  proved require every ranks in rankings { is_ranking(ranks, top) }
-  claim is_ranking(result, top)
-  claim every rank in result {
-    rank != unranked and any ranks in rankings { ranks.has(rank) }
+  claim result.is_of(profile.rows(), order, top)
+  claim result.total() == profile.untangled.items.sum(item => Int(item.size))
+
+  items = profile.untangled.items[..]
+  best = match order {
+    :retained => ranks.best(items.size, top, i => rank(profile.retained[i], u32(i)))
+    :size => ranks.best(items.size, top, i => rank(items[i].size, u32(i)))
   }
 
-  claim every ranks in rankings {
-    every rank: Rank {
-      if accounts_for(ranks, top, rank) { accounts_for(result, top, rank) }
-    }
+  spec all = profile.rows()
+  proof profile.rows_add_up(items.size)
+  prove every found in best {
+    any i in 0..items.size { found == rank_of(all[i], order) }
   }
 
-  found = sort_best(rankings.flat_map(ranks => ranks), top)
-  prove every ranks in rankings {
-    every rank: Rank {
-      if accounts_for(ranks, top, rank) { accounts_for(found, top, rank) }
-    }
-  } by {
-    still_accounted_for(ranks, found, top, rank)
+  prove every i, row in all {
+    row.number == i and accounts_for(best, top, rank_of(row, order))
   }
 
-  found
+  cut_short(
+    profile,
+    best,
+    Tally { count: items.size, size: profile.total() },
+    proof_only(all),
+    order,
+    top,
+  )
 }
 
-// Most ranks are lower than the best so far, so they never need to be sorted.
-fn best_of(ranks: [Rank], top: Int) -> List<Rank> {
+pub fn rank_unreachable(profile: Profile, top: Int) -> Ranking {
   require top > 0
-  claim is_ranking(result, top) and every rank in result { rank != unranked and ranks.has(rank) }
-  claim every rank in ranks { accounts_for(result, top, rank) }
+  claim result.is_of(profile.rows().filter(row => row.unreachable > 0), :size, top)
+  claim result.total() == profile.unreachable.size
 
-  var kept = List<Rank>(), waiting = List<Rank>(), lowest = unranked
-  for i, rank in ranks {
-    invariant is_ranking(kept, top)
-      and lowest == if kept.size == top { kept[top - 1] } else { unranked }
-    invariant (every one in kept { ranks.has(one) }) and every one in waiting { ranks.has(one) }
-    invariant every done in ranks[..i] { waiting.has(done) or accounts_for(kept, top, done) }
-
-    if rank <= lowest { continue }
-    waiting.push(rank)
-    if waiting.size >= top {
-      kept = merge(kept, waiting.take(), top)
-      lowest = kept.get(top - 1) else unranked
-    }
-  }
-
-  merge(kept, waiting, top)
-}
-
-fn merge(kept: [Rank], take more: List<Rank>, top: Int) -> List<Rank> {
-  proved require top > 0 and is_ranking(kept, top)
-  claim is_ranking(result, top) and every rank in result {
-    rank != unranked and (kept.has(rank) or (old more).has(rank))
-  }
-
-  claim every rank: Rank {
-    if (old more).has(rank) or accounts_for(kept, top, rank) { accounts_for(result, top, rank) }
-  }
-
-  more.extend(kept)
-  found = sort_best(more, top)
-  prove every rank: Rank {
-    if accounts_for(kept, top, rank) { accounts_for(found, top, rank) }
-  } by {
-    still_accounted_for(kept, found, top, rank)
-  }
-
-  found
-}
-
-fn sort_best(take ranks: List<Rank>, top: Int) -> List<Rank> {
-  proved require top > 0
-  claim is_ranking(result, top)
-    and every rank in result { rank != unranked and (old ranks).has(rank) }
-  claim every rank in old ranks { accounts_for(result, top, rank) }
-
-  ranks.sort()
-  var found = List<Rank>()
-  for i, rank in reverse ranks {
-    invariant is_ranking(found, top)
-      and every one in found { one != unranked and ranks[i..].has(one) }
-    invariant every done in i..ranks.size { accounts_for(found, top, ranks[done]) }
-
-    if rank != unranked and found.size < top and found.last() != rank { found.push(rank) }
-  }
-
-  found
-}
-
-// A ranking that accounts for all of another's ranks is at least as high in each place.
-proof fn still_accounted_for(ranks: [Rank], merged: [Rank], top: Int, rank: Rank) {
-  require is_ranking(ranks, top), is_ranking(merged, top), accounts_for(ranks, top, rank)
-  require every one in ranks { accounts_for(merged, top, one) }
-  claim accounts_for(merged, top, rank)
-
-  if rank != unranked and not ranks.has(rank) { is_as_high(ranks, merged, top, top - 1) }
-}
-
-proof fn is_as_high(ranks: [Rank], merged: [Rank], top: Int, place: Int) {
-  require is_ranking(ranks, top),
-    is_ranking(merged, top),
-    0 <= place < ranks.size,
-    ranks[place] != unranked
-  require every one in ranks { accounts_for(merged, top, one) }
-  claim place < merged.size and merged[place] >= ranks[place]
-  decreases place
-
-  if place > 0 { is_as_high(ranks, merged, top, place - 1) }
-}
-
-test "the best are the first rows of a stable sort" (sizes: List<u8>, top: u8) {
-  found = best(sizes.size, Int(top % 8) + 1, i => if sizes[i] == 9 {
-    unranked
-  } else {
-    rank(sizes[i], u32(i))
+  count = profile.untangled.items.size
+  best = ranks.best(count, top, i => {
+    size = profile.unreachable_size(i)
+    if size > 0 { rank(size, u32(i)) } else { ranks.unranked }
   })
 
-  numbers = List.filled_by(sizes.size, i => u32(i)).filter(i => sizes[i] != 9)
-  expect found.map(number_of) == numbers.sorted_by(i => -Int(sizes[i])).first_items(top % 8 + 1)
+  spec all = profile.rows()
+  spec lost = all.filter(row => row.unreachable > 0)
+  proof profile.rows_add_up(count)
+  prove every found in best {
+    any i in 0..count { all[i].unreachable > 0 and found == rank_of(all[i], :size) }
+  }
+
+  prove every i, row in all {
+    row.number == i and (row.unreachable == 0 or accounts_for(best, top, rank_of(row, :size)))
+  }
+
+  cut_short(profile, best, profile.unreachable, proof_only(lost), :size, top)
 }
 
-test "so they are when several cores divide the rows" {
-  found = best(3 * part_size, 4, i => rank(u32(i % 30_000), u32(i)))
-  expect found.map(number_of) == [29_999, 59_999, 89_999, 29_998]
+spec fn rank_of(row: Totals, order: Order) -> Int {
+  (key(row, order) << 32) + u32.max_value() - row.number
+}
+
+// Lists the items that have the `best` ranks. The others are too many to look at again, so their
+// totals are what's left of the `whole`.
+fn cut_short(
+  profile: Profile,
+  best: [Rank],
+  whole: Tally,
+  all: ProofOnly<List<Totals>>,
+  order: Order,
+  top: Int,
+) -> Ranking {
+  proved require top > 0 and is_ranking(best, top)
+  proved require every j, row in all {
+    0 <= row.number < profile.untangled.items.size
+      and row == profile.row(row.number)
+      and every i in 0..j { all[i].number < row.number }
+  }
+
+  proved require every found in best {
+    any row in all { found == rank_of(row, order) }
+  }
+
+  proved require every row in all { accounts_for(best, top, rank_of(row, order)) }
+  proved require whole.count == all.size and whole.size == all.sum(row => row.size)
+  proved require profile.unreachable.size == all.sum(row => row.unreachable)
+  claim result.is_of(all, order, top) and result.total() == whole.size
+
+  rows = best.map(found => profile.item(number_of(found)))
+  prove every i, row in rows { all.has(row) and best[i] == rank_of(row, order) }
+  prove every j in 0..rows.size {
+    every i in 0..j {
+      rows[i] != rows[j] and key(rows[i], order) >= key(rows[j], order)
+    }
+  }
+
+  spec rest = without_all(all, rows)
+  proof is_the_rest(all, rows)
+  prove every other in rest { rows.size == top and rank_of(other, order) < best[top - 1] } by {
+    prove all.has(other) and not rows.has(other)
+    prove other == profile.row(other.number) and rank_of(other, order) > 0
+    prove every i, found in best { found != rank_of(other, order) } by {
+      prove rows[i] == profile.row(rows[i].number)
+    }
+  }
+
+  prove every listed in rows {
+    every other in rest { key(listed, order) >= key(other, order) }
+  } by {
+    prove rank_of(listed, order) > rank_of(other, order)
+  }
+
+  prove rest.size == 0 or rest.has(rest[0])
+  proof permutation_size(rows + rest, all)
+  proof permutation_sum(rows + rest, all, row => row.size)
+  proof permutation_sum(rows + rest, all, row => row.unreachable)
+  Ranking {
+    rest_count: whole.count - rows.size,
+    rest_size: whole.size - rows.sum(row => row.size),
+    rest_unreachable: profile.unreachable.size - rows.sum(row => row.unreachable),
+    rest: proof_only(rest),
+    rows,
+  }
+}
+
+spec fn without_all(all: [Totals], rows: [Totals]) -> [Totals] {
+  row = rows.last() else return all
+  rest = without_all(all, rows[..rows.size - 1])
+  if rest.find(row) is some(at) { rest.without(at) } else { rest }
+}
+
+spec fn are_distinct(rows: [Totals]) -> Bool {
+  every j in 0..rows.size {
+    every i in 0..j { rows[i] != rows[j] }
+  }
+}
+
+proof fn is_the_rest(all: [Totals], rows: [Totals]) {
+  require are_distinct(all), are_distinct(rows), every row in rows { all.has(row) }
+  claim is_permutation(rows + without_all(all, rows), all) and are_distinct(without_all(all, rows))
+  claim every row: Totals {
+    without_all(all, rows).has(row) == (all.has(row) and not rows.has(row))
+  }
+
+  if rows.size > 0 { is_the_rest(all, rows[..rows.size - 1]) }
 }

@@ -8,7 +8,7 @@ import ./layout { Layout }
 import ./ledger { Category, Ledger, Span }
 import ./profile { Profile, Totals }
 import ./reader { Reader }
-import ./rows { Order, Ranking, rank_items, rank_unreachable, ranked }
+import ./ranking { Order, Ranking, rank_items, rank_unreachable, ranked }
 import ./sharing
 import ./wording { SizeColumn }
 

@@ -3,7 +3,7 @@
 import ./labels { Labels, Named }
 import ./layout { Layout }
 import ./profile { Profile }
-import ./ranking { number_of, rank }
+import ./ranks { number_of, rank }
 import ./reader { Reader }
 import ./retention { Tally }
 import ./wording { SizeColumn }
@@ -107,16 +107,16 @@ fn push_children(edit waiting: List<Line>, profile: Profile, node: u32, depth: I
   position = tree.position_of(node) else return
   children = tree.children(position)
   var all = Tally { count: children.size, size: children.sum(child => Int(retained[child])) }
-  var shown = ranking.best(children.size, top, i => rank(retained[children[i]], children[i]))
+  var shown = ranks.best(children.size, top, i => rank(retained[children[i]], children[i]))
   if position == tree.hub {
     all = all.plus(profile.leaves)
-    leaves = ranking.best(retained.size, top, i => if tree.is_leaf(i) {
+    leaves = ranks.best(retained.size, top, i => if tree.is_leaf(i) {
       rank(retained[i], u32(i))
     } else {
-      ranking.unranked
+      ranks.unranked
     })
 
-    shown = ranking.best_of_all([shown, leaves], top)
+    shown = ranks.best_of_all([shown, leaves], top)
   }
 
   if all.count > top {
