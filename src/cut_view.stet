@@ -3,7 +3,7 @@
 import parallel
 import ./charges
 import ./image { Header, Name, Symbol }
-import ./labels { Labels, Named }
+import ./captions { Captions, Named }
 import ./ledger { Category, Ledger }
 import ./ownership { bytes_covered }
 import ./picking { Request }
@@ -22,11 +22,14 @@ pub type Cut {
   symbol_count: Size,  // How many are picked.
   summary: Summary,
   freed: Ranking,
-  dead: Ranking,   // What's cut, and unreachable already.
-  kept: Ranking,   // What's cut, but still needed.
-  labels: Labels,  // For the rows of `freed`, then those of `dead`, and then those of `kept`.
+  dead: Ranking,  // What's cut, and unreachable already.
+  kept: Ranking,  // What's cut, but still needed.
   kept_by: KeptBy,
-  to_remove: ToRemove,
+  to_remove: Ranking,  // These are numbered by their places in `removals`.
+  removals: List<Removal>,
+  items: Captions,   // As they're named today.
+  makers: Captions,  // Items too, as they're named by their remaining symbols.
+  symbols: Captions,
   program: ProofOnly<Program>,
   left: ProofOnly<List<Symbol>>,  // The symbols that aren't picked.
   is_cut: ProofOnly<List<Bool>>,  // Whether each item has a symbol that is.
@@ -99,8 +102,14 @@ pub fn Cut.read(reader: Reader, request: Request, top: Int) -> Cut {
   (freed, kept) = (largest(freed_bytes, top), largest(kept_bytes, top))
   dead = largest(cover.bytes_dead(today, proof_only(program), proof_only(left)), top)
   keepers = cover.bytes_kept_by(after, program, proof_only(left))
-  listed = freed.numbers() + dead.numbers() + kept.numbers()
-  named = listed.map(item => Named.item(program.untangled, item))
+  kept_by = KeptBy.new(keepers, top)
+  removals = after.removals(today, program)
+  to_remove = largest(removals.map(removal => removal.count), top)
+  listed = to_remove.rows.map(row => removals[row.number])
+
+  items = freed.numbers() + dead.numbers() + kept.numbers()
+  makers = listed.filter_map(row => if row.maker is :item(item, _) { item } else { none })
+  symbols = kept_by.rows.map(row => row.symbol) + listed.map(row => row.symbol)
   Cut {
     header: reader.header,
     symbol_count: is_picked.count(is_one => is_one),
@@ -114,9 +123,12 @@ pub fn Cut.read(reader: Reader, request: Request, top: Int) -> Cut {
     freed,
     dead,
     kept,
-    labels: Labels.read(reader, modules, named, []),
-    kept_by: KeptBy.read(reader, modules, keepers, top),
-    to_remove: ToRemove.read(reader, modules, program, today, after, top),
+    kept_by,
+    to_remove,
+    removals,
+    items: Captions.read(reader, modules, items, item => Named.item(program.untangled, item)),
+    makers: Captions.read(reader, modules, makers, item => after.named(item)),
+    symbols: Captions.read(reader, modules, symbols, symbol => Named { symbol }),
     program: proof_only(program),
     left: proof_only(left.symbols),
     is_cut: proof_only(is_cut),
@@ -148,26 +160,26 @@ pub fn Cut.write<E>(self, print: fn(Str) fails E) fails E {
   @freed.write(
     sizes,
     total => "Freed: {total.with_noun("byte")}.",
-    i => @labels.item_with_kind(i),
+    row => @items.with_kind(u32(row.number)),
     print,
   )
   @dead.write(
     sizes,
     total => "Cut, and unreachable already: {total.with_noun("byte")}.",
-    i => @labels.item_with_kind(@freed.rows.size + i),
+    row => @items.with_kind(u32(row.number)),
     print,
   )
   @kept.write(
     sizes,
     total => "Cut, but still needed: {total.with_noun("byte")}.",
-    i => @labels.item_with_kind(@freed.rows.size + @dead.rows.size + i),
+    row => @items.with_kind(u32(row.number)),
     print,
   )
-  @kept_by.write(sizes, print)
-  @to_remove.ranking.write(
+  @kept_by.write(sizes, @symbols, print)
+  @to_remove.write(
     sizes,
     total => "To remove: {total.with_noun("reference")}.",
-    i => @to_remove.label(i),
+    row => @caption_of(@removals[row.number]),
     print,
   )
 }
@@ -200,7 +212,6 @@ fn Cut.write_summary<E>(self, sizes: SizeColumn, print: fn(Str) fails E) fails E
 type KeptBy {
   symbol_count: Size,
   rows: List<Keeper>,
-  labels: Labels,             // For each row.
   all: ProofOnly<List<u32>>,  // The count for each of the image's symbols.
 }
   claim @symbol_count == @all.count(count => count > 0)
@@ -208,73 +219,36 @@ type KeptBy {
 
 data Keeper { symbol: u32, count: u32 }
 
-fn KeptBy.read(reader: Reader, modules: [Name], counts: [u32], top: Int) -> KeptBy {
+fn KeptBy.new(counts: [u32], top: Int) -> KeptBy {
   require top > 0
-  claim if succeeds { result.all == counts }
+  claim result.all == counts
 
   best = ranks.best(counts.size, top, i => {
     if counts[i] > 0 { rank(counts[i], u32(i)) } else { ranks.unranked }
   })
 
   rows = best.map(found => Keeper { symbol: number_of(found), count: counts[number_of(found)] })
-  KeptBy {
-    symbol_count: counts.count(count => count > 0),
-    labels: Labels.read(reader, modules, rows.map(row => Named { symbol: row.symbol }), []),
-    rows,
-    all: proof_only(counts),
-  }
+  KeptBy { symbol_count: counts.count(count => count > 0), rows, all: proof_only(counts) }
 }
 
-fn KeptBy.write<E>(self, sizes: SizeColumn, print: fn(Str) fails E) fails E {
+fn KeptBy.write<E>(self, sizes: SizeColumn, captions: Captions, print: fn(Str) fails E) fails E {
   if @rows.is_empty() { return }
   print("\nKept by: {@symbol_count.with_noun("symbol")}.")
-  for i, row in @rows { print("{sizes.cell(row.count)}  {@labels.item(i)}") }
+  for row in @rows {
+    print("{sizes.cell(row.count)}  {captions.text(row.symbol)}")
+  }
+
   if @symbol_count > @rows.size {
     print("{sizes.blank()}  {wording.more(@symbol_count - @rows.size)}")
   }
 }
 
-// The references and the entry points that have to be removed.
-type ToRemove {
-  ranking: Ranking,
-  labels: Labels,
-  lines: List<Line>,  // For each row.
-}
-
-// `labels` has the symbol at `place`, and then the maker if that's an item.
-data Line { maker: Maker, is_dead: Bool, place: Size }
-
-fn ToRemove.read(
-  reader: Reader,
-  modules: [Name],
-  program: Program,
-  today: Usage,
-  after: Usage,
-  top: Int,
-) -> ToRemove {
-  require top > 0
-
-  removals = after.removals(today, program)
-  listed = largest(removals.map(removal => removal.count), top)
-  var named = List<Named>(), lines = List<Line>()
-  for row in listed.rows {
-    Removal { maker, symbol, .. } = removals[row.number]
-    is_dead = maker is :item(item) and not today.reaches(item)
-    lines.push(Line { maker, is_dead, place: named.size })
-    named.push(Named { symbol })
-    if maker is :item(item) { named.push(after.named(item)) }
-  }
-
-  ToRemove { ranking: listed, labels: Labels.read(reader, modules, named, []), lines }
-}
-
-fn ToRemove.label(self, row: Int) -> Text {
-  Line { maker, is_dead, place } = @lines[row]
-  from = match maker {
+fn Cut.caption_of(self, removal: Removal) -> Text {
+  from = match removal.maker {
     :entry_point => "entry point"
     :address(address) => "address {address.hex(8)}"
-    :item(_) => "{@labels.item(place + 1)}{wording.unreachable(is_dead)}"
+    :item(item, is_dead) => "{@makers.text(item)}{wording.unreachable(is_dead)}"
   }
 
-  "{from} -> {@labels.item(place)}"
+  "{from} -> {@symbols.text(removal.symbol)}"
 }

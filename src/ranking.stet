@@ -28,17 +28,17 @@ pub fn Ranking.total_size(self) -> Int {
 
 pub fn Ranking.numbers(self) -> List<u32> { @rows.map(row => u32(row.number)) }
 
-// Writes the heading for its total, and then its sizes, each with the label for its position.
+// Writes the heading for its total, and then its sizes, each with its row's caption.
 pub fn Ranking.write<E>(
   self,
   sizes: SizeColumn,
   heading: fn(Int) -> Text,
-  label: fn(Int) -> Text,
+  caption: fn(Totals) -> Text,
   print: fn(Str) fails E,
 ) fails E {
   if @rows.is_empty() { return }
   print("\n{heading(@total_size())}")
-  for i, row in @rows { print("{sizes.cell(row.size)}  {label(i)}") }
+  for row in @rows { print("{sizes.cell(row.size)}  {caption(row)}") }
   if @rest_count > 0 {
     print("{sizes.cell(@rest_size)}  {wording.more(@rest_count)}")
   }

@@ -3,7 +3,7 @@
 import ./charges
 import ./groups { Group, Groups }
 import ./image { Header }
-import ./labels { Labels, Named }
+import ./captions { Captions, Named }
 import ./layout { Layout }
 import ./ledger { Category, Ledger, Span }
 import ./profile { Profile, Totals }
@@ -20,7 +20,7 @@ pub type Report {
   groups: Groups,
   unreachable: Ranking,
   unexplained: Ranking,  // These are numbered by their offsets.
-  labels: Labels,        // For the rows of `items`, and then those of `unreachable`.
+  captions: Captions,
   profile: ProofOnly<Profile>,
 }
   claim @ledger.totals.sum() == @header.file_size
@@ -98,9 +98,13 @@ pub fn Report.read(reader: Reader, top: Int, order: Order, folder_depth: Int? = 
   group_totals = profile.group_totals(groups, shared)
   modules = ranked(group_totals, order, top)
   spans = ledger.unexplained.map(span => row_of(span))
-  named = (items.numbers() + unreachable.numbers()).map(item => Named.item(profile.untangled, item))
-  group_names = modules.rows.map(row => groups.all[row.number].name)
-  labels = Labels.read(reader, profile.modules, named, group_names)
+  captions = Captions.read(
+    reader,
+    profile.modules,
+    items.numbers() + unreachable.numbers(),
+    item => Named.item(profile.untangled, item),
+    other_names: modules.rows.map(row => groups.all[row.number].name),
+  )
   Report {
     header: reader.header,
     ledger,
@@ -109,7 +113,7 @@ pub fn Report.read(reader: Reader, top: Int, order: Order, folder_depth: Int? = 
     groups,
     unreachable,
     unexplained: ranked(spans, :size, top),
-    labels,
+    captions,
     profile: proof_only(profile),
   }
 }
@@ -124,13 +128,13 @@ pub fn Report.write<E>(self, print: fn(Str) fails E) fails E {
   @unreachable.write(
     sizes,
     total => "Unreachable: {total.with_noun("byte")} that no entry point leads to.",
-    i => @labels.item_with_kind(@items.rows.size + i),
+    row => @captions.with_kind(u32(row.number)),
     print,
   )
   @unexplained.write(
     sizes,
     total => "Unexplained: {total.with_noun("byte")} that nothing accounts for.",
-    i => place(@header, @unexplained.rows[i].number),
+    row => place(@header, row.number),
     print,
   )
 }
@@ -156,9 +160,9 @@ fn Report.write_items<E>(self, sizes: SizeColumn, print: fn(Str) fails E) fails 
   if @items.rows.is_empty() { return }
   print("\nItems. What one retains would vanish with it.")
   print("{sizes.heading("size")}  {sizes.heading("retained")}  of flash")
-  for i, row in @items.rows {
+  for row in @items.rows {
     percentage = wording.percentage(row.retained, @header.count(:flash))
-    name = @labels.item_with_kind(i)
+    name = @captions.with_kind(u32(row.number))
     note = wording.unreachable(row.is_dead) + wording.overlapped(row.is_overlapped)
     print("{sizes.cell(row.size)}  {sizes.cell(row.retained)}    {percentage}  {name}{note}")
   }
@@ -176,7 +180,7 @@ fn Report.write_modules<E>(self, sizes: SizeColumn, print: fn(Str) fails E) fail
   print("{sizes.heading("size")}  {sizes.heading("retained")}  of flash  {last_heading}")
   for row in @modules.rows {
     percentage = wording.percentage(row.retained, @header.count(:flash))
-    name = @label(@groups.all[row.number])
+    name = @caption_of(@groups.all[row.number])
     unreachable = sizes.cell(row.unreachable)
     print(
       "{sizes.cell(row.size)}  {sizes.cell(row.retained)}    {percentage}  {unreachable}  {name}"
@@ -190,8 +194,8 @@ fn Report.write_modules<E>(self, sizes: SizeColumn, print: fn(Str) fails E) fail
   }
 }
 
-fn Report.label(self, group: Group) -> Text {
-  name = @labels.name(group.name)
+fn Report.caption_of(self, group: Group) -> Text {
+  name = @captions.name(group.name)
   if group.is_folder { "{name}  ({group.module_count.with_noun("module")})" } else { name }
 }
 

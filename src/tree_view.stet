@@ -1,6 +1,6 @@
 // The tree command, which draws the dominator tree with the largest branches first.
 
-import ./labels { Labels, Named }
+import ./captions { Captions, Named }
 import ./layout { Layout }
 import ./profile { Profile }
 import ./ranks { number_of, rank }
@@ -25,7 +25,7 @@ pub type Drawing {
   profile: Profile,
   max_depth: Int,
   lines: List<Line>,
-  labels: Labels,
+  captions: Captions,
 }
   claim every line in @lines { line.is_right(@profile) }
 
@@ -59,9 +59,9 @@ pub fn Drawing.read(reader: Reader, top: Int, max_depth: Int) -> Drawing {
     }
   }
 
-  named = items.map(item => Named.item(profile.untangled, item))
-  labels = Labels.read(reader, profile.modules, named, [])
-  Drawing { file_size: reader.header.file_size, profile, max_depth, lines, labels }
+  captions =
+    Captions.read(reader, profile.modules, items, item => Named.item(profile.untangled, item))
+  Drawing { file_size: reader.header.file_size, profile, max_depth, lines, captions }
 }
 
 pub fn Drawing.write<E>(self, print: fn(Str) fails E) fails E {
@@ -70,7 +70,7 @@ pub fn Drawing.write<E>(self, print: fn(Str) fails E) fails E {
   print("{sizes.heading("size")}  {sizes.heading("retained")}")
   print("{sizes.blank()}  {sizes.cell(retained[@profile.root()])}  entry points")
 
-  var guides = List<Str>(), items_drawn = 0
+  var guides = List<Str>()
   for Line { subject, depth, is_last, .. } in @lines {
     guides.truncate(depth - 1)
     branch = draw_branch(guides, depth, is_last)
@@ -87,9 +87,8 @@ pub fn Drawing.write<E>(self, print: fn(Str) fails E) fails E {
           ""
         }
 
-        (name, mark) = (@labels.item(items_drawn), wording.overlapped(@profile.is_overlapped(item)))
+        (name, mark) = (@captions.text(item), wording.overlapped(@profile.is_overlapped(item)))
         print("{size}  {sizes.cell(retained[item])}  {branch}{name}{mark}{note}")
-        items_drawn += 1
         guides.push(if is_last { "   " } else { "│  " })
       }
     }

@@ -7,7 +7,7 @@
 import parallel
 import ./holdings { Holdings, bytes_held }
 import ./image { Header, Symbol, word }
-import ./labels { Named }
+import ./captions { Named }
 import ./layout { Layout }
 import ./owners { Owners, owner_or }
 import ./ownership {
@@ -294,8 +294,9 @@ pub fn Cover.bytes_kept_by(
   counts
 }
 
-// What makes a reference. It's known by its address if no symbol covers that.
-pub type Maker = entry_point | address(u32) | item(u32)
+// What makes a reference. It's known by its address if no symbol covers that. An item is dead if
+// it's unreachable today.
+pub type Maker = entry_point | address(u32) | item(number: u32, is_dead: Bool)
 
 // Some dropped references to one symbol.
 pub data Removal { maker: Maker, symbol: u32, count: u32 }
@@ -328,12 +329,12 @@ pub fn Usage.removals(self, today: Usage, program: Program) -> List<Removal> {
 
   var found = counted(entry_points, _ => :entry_point)
   found.append(counted(by_addresses, address => :address(address)))
-  found.append(counted(by_items, item => :item(item)))
+  found.append(counted(by_items, item => :item(item, not today.reaches(item))))
   starts = program.item_addresses()
   found.sort_by_int(removal => match removal.maker {
     :entry_point => -1
     :address(address) => Int(address)
-    :item(item) => Int(starts[item])
+    :item(item, _) => Int(starts[item])
   })
 
   found

@@ -21,7 +21,7 @@ pub fn overlapped(is_overlapped: Bool) -> Str {
   if is_overlapped { "  (overlapped)" } else { "" }
 }
 
-// Labels the row that stands for those that were left out.
+// Returns the caption of the row that stands for those that were left out.
 pub fn more(count: Int) -> Text { "and {count.with_commas()} more" }
 
 // Returns a percentage to the nearest tenth, in six characters.

@@ -1,0 +1,69 @@
+// What a row prints to name its item or its symbol, as in "memcpy +1 alias  [runtime.c]". A list
+// shows few rows, so only their names are read from the file.
+
+import ./image { Kind, Name }
+import ./reader { Reader }
+import ./source { Excerpt }
+import ./untangle { Untangled }
+import ./wording
+
+// The captions of some items, or of some symbols. Each is found by its item's or symbol's number.
+pub type Captions {
+  all: List<Caption>,
+  // For each number that was read, its place in `all`. A Map would make a full listing a fifth
+  // slower.
+  places: List<u32>,
+  names: Excerpt,
+}
+
+data Caption { number: u32, name: Name, module: Name, kind: Kind, alias_count: u32 }
+
+// The symbol that names something, and how many aliases that has.
+pub data Named { symbol: u32, alias_count: u32 = 0 }
+
+pub fn Named.item(untangled: Untangled, item: u32) -> Named {
+  Named { symbol: untangled.items[item].symbol, alias_count: u32(untangled.alias_count(item)) }
+}
+
+// `modules` has every module's name. Any `other_names` are read too, for `name` to give.
+pub fn Captions.read(
+  reader: Reader,
+  modules: [Name],
+  numbers: [u32],
+  named: fn(u32) -> Named,
+  other_names: [Name] = [],
+) -> Captions {
+  all_named = numbers.map(number => named(number))
+  var all = List<Caption>(), wanted = copy other_names
+  var places = List.filled(Int(numbers.max() else 0) + 1, u32(0))
+  for place, symbol in reader.symbols_numbered(all_named.map(one => one.symbol)) {
+    (number, alias_count) = (numbers[place], all_named[place].alias_count)
+    (name, module) = (symbol.name(), modules[symbol.module])
+    all.push(Caption { number, name, module, kind: symbol.kind, alias_count })
+    places[number] = u32(place)
+    wanted.extend([name, module])
+  }
+
+  Captions { all, places, names: reader.some_names(wanted) }
+}
+
+// Returns the caption for one of the numbers that were read.
+pub fn Captions.text(self, number: u32) -> Text { @spell(@find(number)) }
+
+// Returns the same with its kind, as in "table     font  [screen.c]".
+pub fn Captions.with_kind(self, number: u32) -> Text {
+  caption = @find(number)
+  "{caption.kind.name.pad_end(8)}  {@spell(caption)}"
+}
+
+fn Captions.find(self, number: u32) -> Caption {
+  caption = @all[@places[number]]
+  if caption.number != number { panic("a listed row's caption was read") }
+  caption
+}
+
+fn Captions.spell(self, caption: Caption) -> Text {
+  "{@name(caption.name)}{wording.aliases(caption.alias_count)}  [{@name(caption.module)}]"
+}
+
+pub fn Captions.name(self, name: Name) -> Text { wording.name(@names.bytes(name.start, name.size)) }
