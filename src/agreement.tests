@@ -7,7 +7,7 @@ import ./plain/commands as plain
 import ./plain/image as plain_image
 import ./reader { Reader }
 import ./report_view { Report }
-import ./ranking { Order }
+import ./report_rows { Order }
 import ./sample
 import ./tangles
 import ./tree_view { Drawing }

@@ -7,32 +7,44 @@ import ./captions { Captions, Named }
 import ./ledger { Category, Ledger }
 import ./ownership { bytes_covered }
 import ./picking { Request }
-import ./profile { Totals }
-import ./ranks { number_of, rank }
 import ./reader { Reader }
-import ./ranking { Ranking, ranked }
+import ./ranking { Ranking, Row, ranked }
 import ./usage { Cover, Maker, Program, Removal, Usage }
 import ./wording { SizeColumn }
 
 // How the flash divides up.
 data Summary { freed: Int, needed: Int, unreachable: Int, padding: Int, unexplained: Int }
 
+// Some of the bytes that an item owns today.
+data ItemBytes { item: u32, size: u32 }
+
+ItemBytes is Row {
+  fn amount(self) -> Int { @size }
+}
+
+// A symbol, and how many of the bytes that are cut, but still needed, it keeps.
+data Keeper { symbol: u32, size: u32 }
+
+Keeper is Row {
+  fn amount(self) -> Int { @size }
+}
+
 pub type Cut {
   header: Header,
   symbol_count: Size,  // How many are picked.
   summary: Summary,
-  freed: Ranking,
-  dead: Ranking,  // What's cut, and unreachable already.
-  kept: Ranking,  // What's cut, but still needed.
-  kept_by: KeptBy,
-  to_remove: Ranking,  // These are numbered by their places in `removals`.
-  removals: List<Removal>,
+  freed: Ranking<ItemBytes>,
+  dead: Ranking<ItemBytes>,  // What's cut, and unreachable already.
+  kept: Ranking<ItemBytes>,  // What's cut, but still needed.
+  kept_by: Ranking<Keeper>,
+  to_remove: Ranking<Removal>,
   items: Captions,   // As they're named today.
   makers: Captions,  // Items too, as they're named by their remaining symbols.
   symbols: Captions,
   program: ProofOnly<Program>,
-  left: ProofOnly<List<Symbol>>,  // The symbols that aren't picked.
-  is_cut: ProofOnly<List<Bool>>,  // Whether each item has a symbol that is.
+  left: ProofOnly<List<Symbol>>,     // The symbols that aren't picked.
+  is_cut: ProofOnly<List<Bool>>,     // Whether each item has a symbol that is.
+  bytes_kept: ProofOnly<List<u32>>,  // For each of the image's symbols.
   flash: ProofOnly<Ledger>,
 }
   claim @summary.total() == @header.count(:flash)
@@ -40,16 +52,19 @@ pub type Cut {
   claim charges.covers_addresses(@header, @program.layout.symbols, @flash, 0, @header.count(:flash))
   // Each freed byte is charged to the item that owns it today.
   claim @freed.total() == @summary.freed and every row in @freed.rows {
-    row.size == @program.bytes_freed(@left, row.number, @program.layout.flash_size)
+    row.size == @program.bytes_freed(@left, row.item, @program.layout.flash_size)
   }
   claim @dead.total() == @program.bytes_dead(@left, none, @program.layout.flash_size)
     and every row in @dead.rows {
-      row.size == @program.bytes_dead(@left, row.number, @program.layout.flash_size)
+      row.size == @program.bytes_dead(@left, row.item, @program.layout.flash_size)
     }
   claim every row in @kept.rows {
-    row.size == @program.bytes_needed(@left, row.number, @program.layout.flash_size)
+    row.size == @program.bytes_needed(@left, row.item, @program.layout.flash_size)
   }
-  claim @program.are_keepers(@left, @is_cut, @kept_by.all)
+  claim @program.are_keepers(@left, @is_cut, @bytes_kept)
+  claim @kept_by.count() == @bytes_kept.count(size => size > 0) and every row in @kept_by.rows {
+    row.symbol < @bytes_kept.size and 0 < row.size == @bytes_kept[row.symbol]
+  }
 
 spec fn Summary.total(self) -> Int { @freed + @needed + @unreachable + @padding + @unexplained }
 
@@ -99,17 +114,17 @@ pub fn Cut.read(reader: Reader, request: Request, top: Int) -> Cut {
 
   freed_bytes = today.bytes_lost(after, proof_only(program), proof_only(left))
   kept_bytes = List.filled_by(is_cut.size, item => if is_cut[item] { after.bytes[item] } else { 0 })
-  (freed, kept) = (largest(freed_bytes, top), largest(kept_bytes, top))
-  dead = largest(cover.bytes_dead(today, proof_only(program), proof_only(left)), top)
+  dead_bytes = cover.bytes_dead(today, proof_only(program), proof_only(left))
   keepers = cover.bytes_kept_by(after, program, proof_only(left))
-  kept_by = KeptBy.new(keepers, top)
-  removals = after.removals(today, program)
-  to_remove = largest(removals.map(removal => removal.count), top)
-  listed = to_remove.rows.map(row => removals[row.number])
+  freed = largest(freed_bytes, top, (item, size) => ItemBytes { item, size })
+  dead = largest(dead_bytes, top, (item, size) => ItemBytes { item, size })
+  kept = largest(kept_bytes, top, (item, size) => ItemBytes { item, size })
+  kept_by = largest(keepers, top, (symbol, size) => Keeper { symbol, size })
+  to_remove = ranked(after.removals(today, program), top)
 
-  items = freed.numbers() + dead.numbers() + kept.numbers()
-  makers = listed.filter_map(row => if row.maker is :item(item, _) { item } else { none })
-  symbols = kept_by.rows.map(row => row.symbol) + listed.map(row => row.symbol)
+  items = (freed.rows + dead.rows + kept.rows).map(row => row.item)
+  makers = to_remove.rows.filter_map(row => if row.maker is :item(item, _) { item } else { none })
+  symbols = kept_by.rows.map(row => row.symbol) + to_remove.rows.map(row => row.symbol)
   Cut {
     header: reader.header,
     symbol_count: is_picked.count(is_one => is_one),
@@ -125,63 +140,86 @@ pub fn Cut.read(reader: Reader, request: Request, top: Int) -> Cut {
     kept,
     kept_by,
     to_remove,
-    removals,
     items: Captions.read(reader, modules, items, item => Named.item(program.untangled, item)),
     makers: Captions.read(reader, modules, makers, item => after.named(item)),
     symbols: Captions.read(reader, modules, symbols, symbol => Named { symbol }),
     program: proof_only(program),
     left: proof_only(left.symbols),
     is_cut: proof_only(is_cut),
+    bytes_kept: proof_only(keepers),
     flash: proof_only(flash),
   }
 }
 
 fn total_of(sizes: [u32]) -> Int { sizes.sum(size => Int(size)) }
 
-// Ranks the sizes that aren't 0. Each row's number is its index.
-fn largest(sizes: [u32], top: Int) -> Ranking {
+// Ranks the sizes that aren't 0. `row_of` makes a row from one's index and that size.
+fn largest<R: Row + Plain + Equal>(
+  sizes: [u32],
+  top: Int,
+  row_of: pure fn(u32, u32) -> R,
+) -> Ranking<R> {
   require top > 0
+  proved require every i: u32 {
+    every size: u32 { row_of(i, size).amount() == size }
+  }
+
   claim result.total() == sizes.sum(size => Int(size))
+  claim result.count() == sizes.count(size => size > 0)
   claim every row in result.rows {
-    0 <= row.number < sizes.size and 0 < row.size == sizes[row.number]
+    any i: u32 {
+      i < sizes.size and sizes[i] > 0 and row == row_of(i, sizes[i])
+    }
   }
 
-  var rows = List<Totals>()
-  for number, size in sizes {
-    if size > 0 { rows.push(Totals { number, size }) }
+  var rows = List<R>()
+  for i, size in sizes {
+    invariant rows.size == sizes[..i].count(one => one > 0)
+    invariant every row in rows {
+      any j: u32 {
+        j < sizes.size and sizes[j] > 0 and row == row_of(j, sizes[j])
+      }
+    }
+
+    if size > 0 { rows.push(row_of(u32(i), size)) }
   }
 
-  ranked(rows, :size, top)
+  spec all = rows
+  listed = ranked(rows, top)
+  prove every row in listed.rows { all.has(row) }
+  listed
 }
 
 pub fn Cut.write<E>(self, print: fn(Str) fails E) fails E {
   sizes = SizeColumn.new(@header.file_size)
   @write_summary(sizes, print)
-  @freed.write(
+  @write_bytes("Freed", @freed, sizes, print)
+  @write_bytes("Cut, and unreachable already", @dead, sizes, print)
+  @write_bytes("Cut, but still needed", @kept, sizes, print)
+  @kept_by.write(
     sizes,
-    total => "Freed: {total.with_noun("byte")}.",
-    row => @items.with_kind(u32(row.number)),
+    "Kept by: {@kept_by.row_count().with_noun("symbol")}.",
+    row => @symbols.text(row.symbol),
     print,
+    amounts_overlap: true,
   )
-  @dead.write(
-    sizes,
-    total => "Cut, and unreachable already: {total.with_noun("byte")}.",
-    row => @items.with_kind(u32(row.number)),
-    print,
-  )
-  @kept.write(
-    sizes,
-    total => "Cut, but still needed: {total.with_noun("byte")}.",
-    row => @items.with_kind(u32(row.number)),
-    print,
-  )
-  @kept_by.write(sizes, @symbols, print)
   @to_remove.write(
     sizes,
-    total => "To remove: {total.with_noun("reference")}.",
-    row => @caption_of(@removals[row.number]),
+    "To remove: {@to_remove.total_amount().with_noun("reference")}.",
+    row => @caption_of(row),
     print,
   )
+}
+
+fn Cut.write_bytes<E>(
+  self,
+  title: Str,
+  list: Ranking<ItemBytes>,
+  sizes: SizeColumn,
+  print: fn(Str) fails E,
+) fails E {
+  heading = "{title}: {list.total_amount().with_noun("byte")}."
+  list.write(sizes, heading, row => @items.with_kind(row.item), print)
 }
 
 fn Summary.rows(self) -> [(Str, Int); 5] {
@@ -199,47 +237,12 @@ fn Summary.rows(self) -> [(Str, Int); 5] {
 
 fn Cut.write_summary<E>(self, sizes: SizeColumn, print: fn(Str) fails E) fails E {
   (symbols, freed) = (@symbol_count.with_noun("symbol"), @summary.freed.with_noun("byte"))
-  dead = @dead.total_size()
+  dead = @dead.total_amount()
   plus = if dead > 0 { ", plus {dead.with_commas()} unreachable already" } else { "" }
   print("Cutting {symbols} frees {freed}{plus}.")
   print("{sizes.heading("size")}  of flash")
   for (title, size) in @summary.rows() {
     print("{sizes.cell(size)}    {wording.percentage(size, @header.count(:flash))}  {title}")
-  }
-}
-
-// The symbols that keep what's cut, but still needed. Their counts overlap, so there's no total.
-type KeptBy {
-  symbol_count: Size,
-  rows: List<Keeper>,
-  all: ProofOnly<List<u32>>,  // The count for each of the image's symbols.
-}
-  claim @symbol_count == @all.count(count => count > 0)
-  claim every row in @rows { row.symbol < @all.size and 0 < row.count == @all[row.symbol] }
-
-data Keeper { symbol: u32, count: u32 }
-
-fn KeptBy.new(counts: [u32], top: Int) -> KeptBy {
-  require top > 0
-  claim result.all == counts
-
-  best = ranks.best(counts.size, top, i => {
-    if counts[i] > 0 { rank(counts[i], u32(i)) } else { ranks.unranked }
-  })
-
-  rows = best.map(found => Keeper { symbol: number_of(found), count: counts[number_of(found)] })
-  KeptBy { symbol_count: counts.count(count => count > 0), rows, all: proof_only(counts) }
-}
-
-fn KeptBy.write<E>(self, sizes: SizeColumn, captions: Captions, print: fn(Str) fails E) fails E {
-  if @rows.is_empty() { return }
-  print("\nKept by: {@symbol_count.with_noun("symbol")}.")
-  for row in @rows {
-    print("{sizes.cell(row.count)}  {captions.text(row.symbol)}")
-  }
-
-  if @symbol_count > @rows.size {
-    print("{sizes.blank()}  {wording.more(@symbol_count - @rows.size)}")
   }
 }
 

@@ -174,7 +174,7 @@ test "cutting a module frees at least what the report says it retains" (
   shared = sharing.shared_items(layout)
   groups = Groups.apart(reader.modules())
   for row in Profile.read(reader, reader.modules(), layout).group_totals(groups, shared) {
-    request = Request { modules: [copy names[row.number]] }
+    request = Request { modules: [copy names[row.group]] }
     expect Cut.read(reader, request, 1).summary.freed >= row.retained
   }
 }
@@ -188,7 +188,7 @@ test "so does cutting a folder" (seed: Int, is_tangle: Bool, depth: Depth) {
   shared = sharing.shared_items(layout)
   groups = Groups.by_folder(reader.modules(), text, depth)
   for row in Profile.read(reader, reader.modules(), layout).group_totals(groups, shared) {
-    request = Request { modules: [copy groups.all[row.number].name.bytes_in(text)] }
+    request = Request { modules: [copy groups.all[row.group].name.bytes_in(text)] }
     expect Cut.read(reader, request, 1).summary.freed >= row.retained
   }
 }

@@ -42,9 +42,9 @@ pub spec fn Profile.bytes_below_group(self, groups: Groups, group: Int) -> Int {
   })
 }
 
-pub spec fn Profile.are_groups(self, groups: Groups, rows: [Totals]) -> Bool {
+pub spec fn Profile.are_groups(self, groups: Groups, rows: [GroupRow]) -> Bool {
   rows.size == groups.all.size and every number, row in rows {
-    row.number == number
+    row.group == number
       and row.size == @group_bytes(groups, number, none, @untangled.items.size)
       and row.unreachable == @group_bytes(groups, number, absent, @untangled.items.size)
       and row.retained == @bytes_below_group(groups, number)
@@ -53,7 +53,7 @@ pub spec fn Profile.are_groups(self, groups: Groups, rows: [Totals]) -> Bool {
 
 // Returns the totals of each group. It retains whatever any one of its items that isn't shared
 // does, counted once. Adding up what its modules retain would count some bytes twice.
-pub fn Profile.group_totals(self, groups: Groups, shared: [Bool]) -> List<Totals> {
+pub fn Profile.group_totals(self, groups: Groups, shared: [Bool]) -> List<GroupRow> {
   proved require are_shared(@layout.symbols, shared)
   claim @are_groups(groups, result)
   claim result.sum(row => row.size) == @untangled.items.sum(item => Int(item.size))
@@ -62,8 +62,8 @@ pub fn Profile.group_totals(self, groups: Groups, shared: [Bool]) -> List<Totals
   retained = @group_retained(groups, shares, shared)
   List.filled_by(shares.size, number => {
     [others, leaves, unreachable] = shares[number]
-    Totals {
-      number,
+    GroupRow {
+      group: number,
       size: Int(others) + leaves + unreachable,
       retained: retained[number],
       unreachable,

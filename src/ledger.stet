@@ -3,6 +3,7 @@
 // twice.
 
 import ./image { Kind }
+import ./ranking { Row }
 
 pub table Category | title: Str {
   functions        | "functions"
@@ -22,6 +23,10 @@ pub table category_of(kind: Kind) -> Category {
 pub data Span { start: Size, end: Size }
 
 pub fn Span.size(self) -> Int { @end - @start }
+
+pub Span is Row {
+  fn amount(self) -> Int { @size() }
+}
 
 pub type Ledger {
   pub readonly start: Size,

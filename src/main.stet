@@ -9,7 +9,7 @@ import ./map_view { Listing }
 import ./picking { Request, Unmatched }
 import ./reader { Reader }
 import ./report_view { Report }
-import ./ranking
+import ./report_rows { Order }
 import ./sample
 import ./source
 import ./tree_view { Drawing }
@@ -26,9 +26,9 @@ type Command =
 type Count = Int where it >= 1
 
 data ReportOptions {
-  top: Count = 15,  // list N rows in each ranking, and total the rest
-  order: ranking.Order = :retained,  // what to rank by
-  folders: Count?,  // total the modules by folder, up to the Nth slash in their names
+  top: Count = 15,           // list N rows in each ranking, and total the rest
+  order: Order = :retained,  // what to rank by
+  folders: Count?,           // total the modules by folder, up to the Nth slash in their names
 }
 
 data TreeOptions {

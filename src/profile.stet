@@ -9,6 +9,7 @@ import ./needs
 import ./ownership { bytes_covered, covers, is_item, is_shared_item, item_at, items_before }
 import ./reader { Reader }
 import ./relations { Link }
+import ./report_rows { GroupRow, ItemRow }
 import ./retention { Retention, Tally, size_of }
 import ./sharing { are_shared }
 import ./untangle { Untangled }
@@ -64,16 +65,6 @@ pub spec fn Profile.is_sound(self, header: Header, file: [u8]) -> Bool {
       }
     }
   }
-}
-
-// What a row of a ranking has. The item or the group is known by its number.
-pub data Totals {
-  number: Int,
-  size: Int = 0,
-  retained: Int = 0,
-  unreachable: Int = 0,
-  is_dead: Bool = false,  // Whether it's an item that no entry point leads to. It may own no bytes.
-  is_overlapped: Bool = false,  // Whether it's an item that a reachable one overlaps from outside.
 }
 
 // This takes the layout so as to free it before the graph is built.
@@ -144,21 +135,22 @@ pub inline fn Profile.unreachable_size(self, item: Int) -> u32 {
 }
 
 // Returns the row of each item. The type's claims say what its figures are.
-pub spec fn Profile.rows(self) -> [Totals] {
+pub spec fn Profile.rows(self) -> [ItemRow] {
   claim result.size == @untangled.items.size
-    and every number, row in result { row == @row(number) and row.number == number }
+    and every number, row in result { row == @row(number) and row.item == number }
 
   range_list(0, @untangled.items.size).map(number => @row(number))
 }
 
-pub spec fn Profile.row(self, number: Int) -> Totals {
-  if not 0 <= number < @untangled.items.size { return Totals { number: -1 } }
-  size = @untangled.items[number].size
-  Totals {
-    number,
-    size,
+pub spec fn Profile.row(self, number: Int) -> ItemRow {
+  if not 0 <= number < @untangled.items.size {
+    return ItemRow { item: absent, size: 0, retained: 0, is_dead: false, is_overlapped: false }
+  }
+
+  ItemRow {
+    item: u32.wrap(number),
+    size: @untangled.items[number].size,
     retained: @retained[number],
-    unreachable: if @tree.positions[number] == absent { size } else { 0 },
     is_dead: @tree.positions[number] == absent,
     is_overlapped: @overlapped.get(@untangled.items[number].symbol) == true,
   }
@@ -168,27 +160,24 @@ pub proof fn Profile.rows_add_up(self, count: Int) {
   require 0 <= count <= @untangled.items.size
   claim @rows()[..count].sum(row => row.size)
     == @untangled.items[..count].sum(item => Int(item.size))
-  claim @rows()[..count].sum(row => row.unreachable)
+  claim @rows()[..count].sum(row => row.unreachable())
     == retention.bytes_marked(@tree, @untangled.items, absent, count)
-  claim @rows()[..count].filter(row => row.unreachable > 0).size
+  claim @rows()[..count].filter(row => row.unreachable() > 0).size
     == retention.count_unreachable(@tree, @untangled.items, count)
-  claim @rows()[..count].filter(row => row.unreachable > 0).sum(row => row.size)
-    == @rows()[..count].sum(row => row.unreachable)
-  claim @rows()[..count].filter(row => row.unreachable > 0).sum(row => row.unreachable)
-    == @rows()[..count].sum(row => row.unreachable)
+  claim @rows()[..count].filter(row => row.unreachable() > 0).sum(row => row.size)
+    == @rows()[..count].sum(row => row.unreachable())
   decreases count
 
   if count > 0 { @rows_add_up(count - 1) }
 }
 
-pub fn Profile.item(self, number: Int) -> Totals {
+pub fn Profile.item(self, number: Int) -> ItemRow {
   claim result == @row(number)
 
-  Totals {
-    number,
+  ItemRow {
+    item: u32(number),
     size: @untangled.items[number].size,
     retained: @retained[number],
-    unreachable: @unreachable_size(number),
     is_dead: not @tree.is_reached(number),
     is_overlapped: @is_overlapped(number),
   }

@@ -9,15 +9,15 @@ fn profile_of(file: [u8]) -> Profile {
   Profile.read(reader, reader.modules(), Layout.read(reader))
 }
 
-fn modules_of(file: [u8]) -> List<Totals> {
+fn modules_of(file: [u8]) -> List<GroupRow> {
   totals_of(file, Groups.apart(tangles.open(file).modules()))
 }
 
-fn totals_of(file: [u8], groups: Groups) -> List<Totals> {
+fn totals_of(file: [u8], groups: Groups) -> List<GroupRow> {
   profile_of(file).group_totals(groups, sharing.shared_items(Layout.read(tangles.open(file))))
 }
 
-fn items_of(profile: Profile) -> List<Totals> {
+fn items_of(profile: Profile) -> List<ItemRow> {
   List.filled_by(profile.untangled.items.size, number => profile.item(number))
 }
 
@@ -27,9 +27,9 @@ fn thermostat_item(name: Str) -> (Int, Int, Int) {
   profile = profile_of(file)
   symbols = plain_image.decode(file).symbols
   row = items_of(profile)
-      .first_where(row => symbols[profile.untangled.items[row.number].symbol].name == name.bytes)
+      .first_where(row => symbols[profile.untangled.items[row.item].symbol].name == name.bytes)
     else panic("no such item")
-  (row.size, row.retained, row.unreachable)
+  (row.size, row.retained, row.unreachable())
 }
 
 test thermostat_item {
@@ -52,7 +52,7 @@ test "items and modules retain what the model says" (seed: Int) {
 
   var lost_by_module = List.filled(decoded.modules.size, Set<Int>())
   for row in items_of(profile) {
-    item = Int(profile.untangled.items[row.number].symbol)
+    item = Int(profile.untangled.items[row.item].symbol)
     lost = model.lost_with(needs, model.outside, item)
     if not model.is_shared(decoded.symbols, item) {
       lost_by_module[decoded.symbols[item].module].add_all(lost)
@@ -60,13 +60,13 @@ test "items and modules retain what the model says" (seed: Int) {
 
     expect row.size == owners.count(owner => owner == item)
     expect row.retained == owners.count(owner => lost.has(owner))
-    expect row.unreachable == if live.has(item) { 0 } else { row.size }
+    expect row.unreachable() == if live.has(item) { 0 } else { row.size }
   }
 
   for row in modules_of(file) {
-    own = owners.filter(owner => decoded.symbols[owner].module == row.number)
+    own = owners.filter(owner => decoded.symbols[owner].module == row.group)
     expect row.size == own.size
-    expect row.retained == owners.count(owner => lost_by_module[row.number].has(owner))
+    expect row.retained == owners.count(owner => lost_by_module[row.group].has(owner))
     expect row.unreachable == own.count(owner => not live.has(owner))
   }
 }
@@ -83,8 +83,8 @@ test "a folder adds up its modules' figures, but counts no byte twice" (
   rows = totals_of(file, Groups.by_folder(reader.modules(), reader.name_bytes(), depth))
   (modules, retained) = (modules_of(file), model.retained_by_modules(decoded))
   for number, members in model.groups(decoded.modules, depth) {
-    expect rows[number] == Totals {
-      number,
+    expect rows[number] == GroupRow {
+      group: number,
       size: members.sum(module => modules[module].size),
       retained: Set.of(members.flat_map(module => retained[module])).size,
       unreachable: members.sum(module => modules[module].unreachable),
@@ -147,6 +147,6 @@ test "removing a module frees at least what it retains" (seed: Int, is_tangle: B
   decoded = plain_image.decode(file)
   in_use = model.bytes_in_use(decoded, none)
   for row in modules_of(file) {
-    expect row.retained <= in_use.difference(model.bytes_in_use(decoded, row.number)).size
+    expect row.retained <= in_use.difference(model.bytes_in_use(decoded, row.group)).size
   }
 }

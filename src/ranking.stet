@@ -1,225 +1,136 @@
-// Rankings of rows. One that's cut short keeps the totals of the rest, so its sizes still add up.
+// A ranking of any kind of row. One that's cut short keeps the total of the rest, so its first
+// column still adds up.
 
-import ./profile { Profile, Totals }
-import ./ranks { Rank, accounts_for, is_ranking, number_of, rank }
-import ./retention { Tally, size_if }
+import ./retention { Tally }
 import ./wording { SizeColumn }
 
-pub type Order = retained | size
+// A row's amount is the figure in its first column, which counts bytes or references.
+pub trait Row { amount(self) -> Int }
 
-// The first rows of a ranking, and the totals of the others.
-pub type Ranking {
-  pub readonly rows: List<Totals>,
+// The first rows of a ranking, and the count and the total amount of the others.
+pub type Ranking<R: Row + Plain + Equal> {
+  pub readonly rows: List<R>,
   pub readonly rest_count: Int,
-  pub readonly rest_size: Int,
-  pub readonly rest_unreachable: Int,
-  pub readonly rest: ProofOnly<List<Totals>>,
+  pub readonly rest_amount: Int,
+  pub readonly rest: ProofOnly<List<R>>,
 }
-  claim @rest_count == @rest.size and @rest_size == @rest.sum(row => row.size)
-  claim @rest_unreachable == @rest.sum(row => row.unreachable)
+  claim @rest_count == @rest.size and @rest_amount == @rest.sum(row => row.amount())
 
-pub spec fn Ranking.total(self) -> Int { @rows.sum(row => row.size) + @rest_size }
+pub spec fn Ranking.count(self) -> Int { @rows.size + @rest_count }
+pub spec fn Ranking.total(self) -> Int { @rows.sum(row => row.amount()) + @rest_amount }
 
-pub fn Ranking.total_size(self) -> Int {
+pub fn Ranking.row_count(self) -> Int {
+  claim result == @count()
+
+  @rows.size + @rest_count
+}
+
+pub fn Ranking.total_amount(self) -> Int {
   claim result == @total()
 
-  @rows.sum(row => row.size) + @rest_size
+  @rows.sum(row => row.amount()) + @rest_amount
 }
 
-pub fn Ranking.numbers(self) -> List<u32> { @rows.map(row => u32(row.number)) }
-
-// Writes the heading for its total, and then its sizes, each with its row's caption.
-pub fn Ranking.write<E>(
-  self,
-  sizes: SizeColumn,
-  heading: fn(Int) -> Text,
-  caption: fn(Totals) -> Text,
-  print: fn(Str) fails E,
-) fails E {
-  if @rows.is_empty() { return }
-  print("\n{heading(@total_size())}")
-  for row in @rows { print("{sizes.cell(row.size)}  {caption(row)}") }
-  if @rest_count > 0 {
-    print("{sizes.cell(@rest_size)}  {wording.more(@rest_count)}")
-  }
-}
-
-spec fn key(row: Totals, order: Order) -> Int {
-  if order is :retained { row.retained } else { row.size }
-}
-
-// Whether a ranking has some rows, with none dropped or repeated, and lists the largest in order.
-pub spec fn Ranking.is_of(self, all: [Totals], order: Order, top: Int) -> Bool {
+// Whether a ranking has some rows, with none dropped or repeated, and lists those with the largest
+// keys in order.
+pub spec fn Ranking.is_of(self, all: [R], top: Int, key: fn(R) -> Int) -> Bool {
   is_permutation(@rows + @rest, all)
     and @rows.size == min(top, all.size)
     and (every j in 0..@rows.size {
-      every i in 0..j { key(@rows[i], order) >= key(@rows[j], order) }
+      every i in 0..j { key(@rows[i]) >= key(@rows[j]) }
     })
     and every listed in @rows {
-      every other in @rest { key(listed, order) >= key(other, order) }
+      every other in @rest { key(listed) >= key(other) }
     }
 }
 
-// Rows that tie stay in order of their numbers.
-pub fn ranked(take rows: List<Totals>, order: Order, top: Int) -> Ranking {
+// Rows that tie stay in their order.
+pub fn ranked_by<R: Row + Plain + Equal>(
+  take rows: List<R>,
+  top: Int,
+  key: pure fn(R) -> Int,
+) -> Ranking<R> {
   require top > 0
-  claim result.is_of(old rows, order, top)
-  claim result.total() == (old rows).sum(row => row.size)
+  claim result.is_of(old rows, top, key)
+  claim result.count() == (old rows).size and result.total() == (old rows).sum(row => row.amount())
 
-  rows.sort_by_int(row => match order {
-    :retained => ~row.retained
-    :size => ~row.size
-  })
-
+  rows.sort_by_int(row => ~key(row))
   rest = rows.split_off(min(top, rows.size))
   Ranking {
     rows,
     rest_count: rest.size,
-    rest_size: rest.sum(row => row.size),
-    rest_unreachable: rest.sum(row => row.unreachable),
+    rest_amount: rest.sum(row => row.amount()),
     rest: proof_only(rest),
   }
 }
 
-pub fn rank_items(profile: Profile, top: Int, order: Order) -> Ranking {
+pub fn ranked<R: Row + Plain + Equal>(take rows: List<R>, top: Int) -> Ranking<R> {
   require top > 0
-  claim result.is_of(profile.rows(), order, top)
-  claim result.total() == profile.untangled.items.sum(item => Int(item.size))
+  claim result.is_of(old rows, top, row => row.amount())
+  claim result.count() == (old rows).size and result.total() == (old rows).sum(row => row.amount())
 
-  items = profile.untangled.items[..]
-  best = match order {
-    :retained => ranks.best(items.size, top, i => rank(profile.retained[i], u32(i)))
-    :size => ranks.best(items.size, top, i => rank(items[i].size, u32(i)))
-  }
-
-  spec all = profile.rows()
-  proof profile.rows_add_up(items.size)
-  prove every found in best {
-    any i in 0..items.size { found == rank_of(all[i], order) }
-  }
-
-  prove every i, row in all {
-    row.number == i and accounts_for(best, top, rank_of(row, order))
-  }
-
-  cut_short(
-    profile,
-    best,
-    Tally { count: items.size, size: profile.total() },
-    proof_only(all),
-    order,
-    top,
-  )
+  ranked_by(rows, top, row => row.amount())
 }
 
-pub fn rank_unreachable(profile: Profile, top: Int) -> Ranking {
-  require top > 0
-  claim result.is_of(profile.rows().filter(row => row.unreachable > 0), :size, top)
-  claim result.total() == profile.unreachable.size
-
-  count = profile.untangled.items.size
-  best = ranks.best(count, top, i => {
-    size = profile.unreachable_size(i)
-    if size > 0 { rank(size, u32(i)) } else { ranks.unranked }
-  })
-
-  spec all = profile.rows()
-  spec lost = all.filter(row => row.unreachable > 0)
-  proof profile.rows_add_up(count)
-  prove every found in best {
-    any i in 0..count { all[i].unreachable > 0 and found == rank_of(all[i], :size) }
-  }
-
-  prove every i, row in all {
-    row.number == i and (row.unreachable == 0 or accounts_for(best, top, rank_of(row, :size)))
-  }
-
-  cut_short(profile, best, profile.unreachable, proof_only(lost), :size, top)
-}
-
-spec fn rank_of(row: Totals, order: Order) -> Int {
-  (key(row, order) << 32) + u32.max_value() - row.number
-}
-
-// Lists the items that have the `best` ranks. The others are too many to look at again, so their
-// totals are what's left of the `whole`.
-fn cut_short(
-  profile: Profile,
-  best: [Rank],
+// Makes a ranking from first rows that were found some other way. The others may be too many to
+// look at again, so their totals are what's left of the `whole`.
+pub fn cut_short<R: Row + Plain + Equal>(
+  take rows: List<R>,
   whole: Tally,
-  all: ProofOnly<List<Totals>>,
-  order: Order,
-  top: Int,
-) -> Ranking {
-  proved require top > 0 and is_ranking(best, top)
-  proved require every j, row in all {
-    0 <= row.number < profile.untangled.items.size
-      and row == profile.row(row.number)
-      and every i in 0..j { all[i].number < row.number }
-  }
-
-  proved require every found in best {
-    any row in all { found == rank_of(row, order) }
-  }
-
-  proved require every row in all { accounts_for(best, top, rank_of(row, order)) }
-  proved require whole.count == all.size and whole.size == all.sum(row => row.size)
-  proved require profile.unreachable.size == all.sum(row => row.unreachable)
-  claim result.is_of(all, order, top) and result.total() == whole.size
-
-  rows = best.map(found => profile.item(number_of(found)))
-  prove every i, row in rows { all.has(row) and best[i] == rank_of(row, order) }
-  prove every j in 0..rows.size {
-    every i in 0..j {
-      rows[i] != rows[j] and key(rows[i], order) >= key(rows[j], order)
-    }
-  }
+  all: ProofOnly<List<R>>,
+) -> Ranking<R> {
+  proved require are_distinct(all) and are_distinct(rows) and every row in rows { all.has(row) }
+  proved require whole.count == all.size and whole.size == all.sum(row => row.amount())
+  claim result.rows == old rows and is_permutation(result.rows + result.rest, all)
+  claim every row in result.rest { all.has(row) and not result.rows.has(row) }
+  claim result.count() == whole.count and result.total() == whole.size
 
   spec rest = without_all(all, rows)
   proof is_the_rest(all, rows)
-  prove every other in rest { rows.size == top and rank_of(other, order) < best[top - 1] } by {
-    prove all.has(other) and not rows.has(other)
-    prove other == profile.row(other.number) and rank_of(other, order) > 0
-    prove every i, found in best { found != rank_of(other, order) } by {
-      prove rows[i] == profile.row(rows[i].number)
-    }
-  }
-
-  prove every listed in rows {
-    every other in rest { key(listed, order) >= key(other, order) }
-  } by {
-    prove rank_of(listed, order) > rank_of(other, order)
-  }
-
-  prove rest.size == 0 or rest.has(rest[0])
   proof permutation_size(rows + rest, all)
-  proof permutation_sum(rows + rest, all, row => row.size)
-  proof permutation_sum(rows + rest, all, row => row.unreachable)
+  proof permutation_sum(rows + rest, all, row => row.amount())
   Ranking {
     rest_count: whole.count - rows.size,
-    rest_size: whole.size - rows.sum(row => row.size),
-    rest_unreachable: profile.unreachable.size - rows.sum(row => row.unreachable),
+    rest_amount: whole.size - rows.sum(row => row.amount()),
     rest: proof_only(rest),
     rows,
   }
 }
 
-spec fn without_all(all: [Totals], rows: [Totals]) -> [Totals] {
+// Writes nothing if there are no rows. If their amounts overlap, the rest isn't given a total.
+pub fn Ranking.write<R, E>(
+  self,
+  sizes: SizeColumn,
+  heading: Str,
+  caption: fn(R) -> Text,
+  print: fn(Str) fails E,
+  amounts_overlap: Bool = false,
+) fails E {
+  if @rows.is_empty() { return }
+  print("\n{heading}")
+  for row in @rows { print("{sizes.cell(row.amount())}  {caption(row)}") }
+  if @rest_count > 0 {
+    cell = if amounts_overlap { sizes.blank() } else { sizes.cell(@rest_amount) }
+    print("{cell}  {wording.more(@rest_count)}")
+  }
+}
+
+spec fn without_all<R: Plain + Equal>(all: [R], rows: [R]) -> [R] {
   row = rows.last() else return all
   rest = without_all(all, rows[..rows.size - 1])
   if rest.find(row) is some(at) { rest.without(at) } else { rest }
 }
 
-spec fn are_distinct(rows: [Totals]) -> Bool {
+pub spec fn are_distinct<R: Equal>(rows: [R]) -> Bool {
   every j in 0..rows.size {
     every i in 0..j { rows[i] != rows[j] }
   }
 }
 
-proof fn is_the_rest(all: [Totals], rows: [Totals]) {
+proof fn is_the_rest<R: Plain + Equal>(all: [R], rows: [R]) {
   require are_distinct(all), are_distinct(rows), every row in rows { all.has(row) }
   claim is_permutation(rows + without_all(all, rows), all) and are_distinct(without_all(all, rows))
-  claim every row: Totals {
+  claim every row: R {
     without_all(all, rows).has(row) == (all.has(row) and not rows.has(row))
   }
 

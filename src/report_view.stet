@@ -6,20 +6,22 @@ import ./image { Header }
 import ./captions { Captions, Named }
 import ./layout { Layout }
 import ./ledger { Category, Ledger, Span }
-import ./profile { Profile, Totals }
+import ./profile { Profile }
 import ./reader { Reader }
-import ./ranking { Order, Ranking, rank_items, rank_unreachable, ranked }
+import ./ranking { Ranking, ranked }
+import ./report_rankings { GroupRanking, rank_groups, rank_items, rank_unreachable }
+import ./report_rows { GroupRow, ItemRow, Order }
 import ./sharing
 import ./wording { SizeColumn }
 
 pub type Report {
   header: Header,
   ledger: Ledger,
-  items: Ranking,
-  modules: Ranking,  // These are numbered by their groups.
+  items: Ranking<ItemRow>,
+  modules: GroupRanking,
   groups: Groups,
-  unreachable: Ranking,
-  unexplained: Ranking,  // These are numbered by their offsets.
+  unreachable: Ranking<ItemRow>,
+  unexplained: Ranking<Span>,
   captions: Captions,
   profile: ProofOnly<Profile>,
 }
@@ -30,7 +32,8 @@ pub type Report {
       + @ledger.totals[Int(Category.unexplained)]
       + @ledger.totals[Int(Category.metadata)]
     == @header.file_size
-  claim @modules.total() == @items.total() and @unreachable.total() == @profile.unreachable.size
+  claim @modules.ranking.total() == @items.total()
+    and @unreachable.total() == @profile.unreachable.size
   claim @unexplained.total() == @ledger.totals[Int(Category.unexplained)]
 
 pub fn Report.read(reader: Reader, top: Int, order: Order, folder_depth: Int? = none) -> Report {
@@ -69,15 +72,16 @@ pub fn Report.read(reader: Reader, top: Int, order: Order, folder_depth: Int? = 
 
   // No row is dropped or repeated, and the largest are listed.
   claim if succeeds {
-    result.items.is_of(result.profile.rows(), order, top)
+    result.items.is_of(result.profile.rows(), top, row => row.key(order))
       and result.unreachable.is_of(
-        result.profile.rows().filter(row => row.unreachable > 0),
-        :size,
+        result.profile.rows().filter(row => row.unreachable() > 0),
         top,
+        row => row.key(:size),
       )
-      and result.unexplained.is_of(result.ledger.unexplained.map(span => row_of(span)), :size, top)
-      and any all: List<Totals> {
-        result.profile.are_groups(result.groups, all) and result.modules.is_of(all, order, top)
+      and result.unexplained.is_of(result.ledger.unexplained, top, span => span.size())
+      and any all: List<GroupRow> {
+        result.profile.are_groups(result.groups, all)
+          and result.modules.ranking.is_of(all, top, row => row.key(order))
       }
   }
 
@@ -96,14 +100,14 @@ pub fn Report.read(reader: Reader, top: Int, order: Order, folder_depth: Int? = 
   }
 
   group_totals = profile.group_totals(groups, shared)
-  modules = ranked(group_totals, order, top)
-  spans = ledger.unexplained.map(span => row_of(span))
+  modules = rank_groups(group_totals, top, order)
+  unexplained = ranked(ledger.unexplained, top)
   captions = Captions.read(
     reader,
     profile.modules,
-    items.numbers() + unreachable.numbers(),
+    items.rows.map(row => row.item) + unreachable.rows.map(row => row.item),
     item => Named.item(profile.untangled, item),
-    other_names: modules.rows.map(row => groups.all[row.number].name),
+    other_names: modules.ranking.rows.map(row => groups.all[row.group].name),
   )
   Report {
     header: reader.header,
@@ -112,13 +116,11 @@ pub fn Report.read(reader: Reader, top: Int, order: Order, folder_depth: Int? = 
     modules,
     groups,
     unreachable,
-    unexplained: ranked(spans, :size, top),
+    unexplained,
     captions,
     profile: proof_only(profile),
   }
 }
-
-fn row_of(span: Span) -> Totals { Totals { number: span.start, size: span.size() } }
 
 pub fn Report.write<E>(self, print: fn(Str) fails E) fails E {
   sizes = SizeColumn.new(@header.file_size)
@@ -127,14 +129,14 @@ pub fn Report.write<E>(self, print: fn(Str) fails E) fails E {
   @write_modules(sizes, print)
   @unreachable.write(
     sizes,
-    total => "Unreachable: {total.with_noun("byte")} that no entry point leads to.",
-    row => @captions.with_kind(u32(row.number)),
+    "Unreachable: {@unreachable.total_amount().with_noun("byte")} that no entry point leads to.",
+    row => @captions.with_kind(row.item),
     print,
   )
   @unexplained.write(
     sizes,
-    total => "Unexplained: {total.with_noun("byte")} that nothing accounts for.",
-    row => place(@header, row.number),
+    "Unexplained: {@unexplained.total_amount().with_noun("byte")} that nothing accounts for.",
+    span => place(@header, span.start),
     print,
   )
 }
@@ -162,35 +164,36 @@ fn Report.write_items<E>(self, sizes: SizeColumn, print: fn(Str) fails E) fails 
   print("{sizes.heading("size")}  {sizes.heading("retained")}  of flash")
   for row in @items.rows {
     percentage = wording.percentage(row.retained, @header.count(:flash))
-    name = @captions.with_kind(u32(row.number))
+    name = @captions.with_kind(row.item)
     note = wording.unreachable(row.is_dead) + wording.overlapped(row.is_overlapped)
     print("{sizes.cell(row.size)}  {sizes.cell(row.retained)}    {percentage}  {name}{note}")
   }
 
   if @items.rest_count > 0 {
-    size = sizes.cell(@items.rest_size)
+    size = sizes.cell(@items.rest_amount)
     print("{size}  {sizes.blank()}            {wording.more(@items.rest_count)}")
   }
 }
 
 fn Report.write_modules<E>(self, sizes: SizeColumn, print: fn(Str) fails E) fails E {
-  if @modules.rows.is_empty() { return }
+  modules = @modules.ranking
+  if modules.rows.is_empty() { return }
   print("\nModules. At least what one retains would vanish with it.")
   last_heading = sizes.heading("unreachable")
   print("{sizes.heading("size")}  {sizes.heading("retained")}  of flash  {last_heading}")
-  for row in @modules.rows {
+  for row in modules.rows {
     percentage = wording.percentage(row.retained, @header.count(:flash))
-    name = @caption_of(@groups.all[row.number])
+    name = @caption_of(@groups.all[row.group])
     unreachable = sizes.cell(row.unreachable)
     print(
       "{sizes.cell(row.size)}  {sizes.cell(row.retained)}    {percentage}  {unreachable}  {name}"
     )
   }
 
-  if @modules.rest_count > 0 {
-    size = sizes.cell(@modules.rest_size)
+  if modules.rest_count > 0 {
+    size = sizes.cell(modules.rest_amount)
     unreachable = sizes.cell(@modules.rest_unreachable)
-    print("{size}  {sizes.blank()}            {unreachable}  {wording.more(@modules.rest_count)}")
+    print("{size}  {sizes.blank()}            {unreachable}  {wording.more(modules.rest_count)}")
   }
 }
 

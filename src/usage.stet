@@ -14,6 +14,7 @@ import ./ownership {
   are_aliases, are_neighbors, are_numbered, bytes_covered, covers, is_item, is_sorted, item_at,
   item_of, items_before, owner_at, shares_bytes,
 }
+import ./ranking { Row }
 import ./reach { Edges, has_node }
 import ./reader { Reader }
 import ./relations
@@ -300,6 +301,10 @@ pub type Maker = entry_point | address(u32) | item(number: u32, is_dead: Bool)
 
 // Some dropped references to one symbol.
 pub data Removal { maker: Maker, symbol: u32, count: u32 }
+
+pub Removal is Row {
+  fn amount(self) -> Int { @count }
+}
 
 pub fn Usage.reaches(self, node: u32) -> Bool { @is_live[node] }
 

@@ -18,7 +18,7 @@ test "with nothing cut, what's in use is what the report calls reachable" (
   program = Program.read(reader)
   profile = Profile.read(reader, reader.modules(), Layout.read(reader))
   for item, bytes in Usage.new(program, program.layout).bytes {
-    expect bytes == profile.item(item).size - profile.item(item).unreachable
+    expect bytes == profile.item(item).size - profile.item(item).unreachable()
   }
 }
 
