@@ -164,7 +164,7 @@ fn Profile.group_retained(self, groups: Groups, shares: [Share], shared: [Bool])
   var counted_up_to = List.filled(shares.size, u32(0))
   listed = parallel.map(
     @tree.nodes[1..],
-    node => (groups.numbers[items[node].module], @retained[node], shared[node]),
+    node => (groups.numbers[items[node].module], @retention.retained[node], shared[node]),
   )
 
   for i, (group, retained, is_shared) in listed {

@@ -27,6 +27,6 @@ test "an image with a damaged byte is refused or profiled" (seed: Int, position:
   Report.read(reader, 3, :retained).write(_ => {})
   Drawing.read(reader, 3, 9).write(_ => {})
   items = List.filled_by(profile.untangled.items.size, number => profile.item(number))
-  expect profile.retained[profile.root()] + items.sum(row => Int(row.unreachable()))
+  expect profile.retention.retained[profile.root()] + items.sum(row => Int(row.unreachable()))
     == items.sum(row => Int(row.size))
 }

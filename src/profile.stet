@@ -10,7 +10,7 @@ import ./ownership { bytes_covered, covers, is_item, is_shared_item, item_at, it
 import ./reader { Reader }
 import ./relations { Link }
 import ./report_rows { GroupRow, ItemRow }
-import ./retention { Retention, Tally, size_of }
+import ./retention { Retention, bytes_marked, count_unreachable, root_adds_up, size_of }
 import ./sharing { are_shared }
 import ./untangle { Untangled }
 
@@ -21,10 +21,8 @@ pub type Profile {
   pub readonly modules: List<Name>,
   pub readonly untangled: Untangled,
   pub readonly tree: Tree,
-  pub readonly retained: List<u32>,  // For each node.
-  pub readonly leaves: Tally,
-  pub readonly unreachable: Tally,  // This leaves out the items that own no bytes.
-  overlapped: List<Bool>,           // For each symbol that names an item.
+  pub readonly retention: Retention,
+  overlapped: List<Bool>,  // For each item.
   pub readonly layout: ProofOnly<Layout>,
 }
   claim @untangled.describes(@layout)
@@ -33,18 +31,22 @@ pub type Profile {
   claim @tree.positions.size == @untangled.items.size + 1
     and @tree.nodes[0] == @untangled.items.size
   // Each node retains the sizes of just the items that it's above.
-  claim Retention { retained: @retained, leaves: @leaves, unreachable: @unreachable }.describes(
-    @tree, @untangled.items,
-  )
-  claim are_marked(@untangled.relations.containments, @tree, @overlapped)
+  claim @retention.describes(@tree, @untangled.items)
+  claim are_marked(@untangled, @tree, @overlapped)
 
-spec fn are_marked(containments: [Link], tree: Tree, marks: [Bool]) -> Bool {
-  every symbol: u32 {
-    (marks.get(symbol) == true) == any link in containments {
-      link.symbol == symbol
-        and link.item < tree.positions.size
-        and tree.positions[link.item] != absent
-    }
+// Whether `marks` says of each item whether a reachable one contains it.
+spec fn are_marked(untangled: Untangled, tree: Tree, marks: [Bool]) -> Bool {
+  marks.size == untangled.items.size and every item, is_marked in marks {
+    is_marked
+      == is_in_reached_item(untangled.relations.containments, tree, untangled.items[item].symbol)
+  }
+}
+
+spec fn is_in_reached_item(containments: [Link], tree: Tree, symbol: Int) -> Bool {
+  any link in containments {
+    link.symbol == symbol
+      and link.item < tree.positions.size
+      and tree.positions[link.item] != absent
   }
 }
 
@@ -98,27 +100,32 @@ pub fn Profile.read(reader: Reader, take modules: List<Name>, take layout: Layou
 
   tree = dominators.build(graph, root)
   _ = take graph
-  Retention { retained, leaves, unreachable } = Retention.new(tree, untangled.items)
-  overlapped =
-    find_overlapped(untangled.relations.containments, tree, reader.header.count(:symbols))
-  Profile { modules, untangled, tree, retained, leaves, unreachable, overlapped, layout: laid_out }
+  retention = Retention.new(tree, untangled.items)
+  overlapped = find_overlapped(untangled, tree, reader.header.count(:symbols))
+  Profile { modules, untangled, tree, retention, overlapped, layout: laid_out }
 }
 
 // Only neighbors are linked. That's enough, since a reachable item keeps each one further in.
-fn find_overlapped(containments: [Link], tree: Tree, symbol_count: Size) -> List<Bool> {
-  claim are_marked(containments, tree, result)
+fn find_overlapped(untangled: Untangled, tree: Tree, symbol_count: Size) -> List<Bool> {
+  claim are_marked(untangled, tree, result)
 
-  var found = List.filled(symbol_count, false)
-  for link in containments {
-    if tree.is_reached(link.item) { found[link.symbol] = true }
+  // A link gives the inner item by its symbol.
+  links = untangled.relations.containments[..]
+  var by_symbol = List.filled(symbol_count, false)
+  for done, link in links {
+    invariant every symbol, is_marked in by_symbol {
+      is_marked == is_in_reached_item(links[..done], tree, symbol)
+    }
+
+    if tree.is_reached(link.item) { by_symbol[link.symbol] = true }
   }
 
-  found
+  parallel.map(untangled.items, item => by_symbol[item.symbol])
 }
 
 // Whether a reachable item overlaps one from outside, so that cutting it may free less than it
 // retains.
-pub fn Profile.is_overlapped(self, item: Int) -> Bool { @overlapped[@untangled.items[item].symbol] }
+pub fn Profile.is_overlapped(self, item: Int) -> Bool { @overlapped[item] }
 
 pub fn Profile.root(self) -> u32 { @tree.nodes[0] }
 
@@ -126,8 +133,8 @@ pub fn Profile.root(self) -> u32 { @tree.nodes[0] }
 pub fn Profile.total(self) -> Int {
   claim result == @untangled.items.sum(item => Int(item.size))
 
-  proof retention.root_adds_up(@tree, @untangled.items, @untangled.items.size)
-  @retained[@root()] + @unreachable.size
+  proof root_adds_up(@tree, @untangled.items, @untangled.items.size)
+  @retention.retained[@root()] + @retention.unreachable.size
 }
 
 pub inline fn Profile.unreachable_size(self, item: Int) -> u32 {
@@ -150,9 +157,9 @@ pub spec fn Profile.row(self, number: Int) -> ItemRow {
   ItemRow {
     item: u32.wrap(number),
     size: @untangled.items[number].size,
-    retained: @retained[number],
+    retained: @retention.retained[number],
     is_dead: @tree.positions[number] == absent,
-    is_overlapped: @overlapped.get(@untangled.items[number].symbol) == true,
+    is_overlapped: @overlapped[number],
   }
 }
 
@@ -161,9 +168,9 @@ pub proof fn Profile.rows_add_up(self, count: Int) {
   claim @rows()[..count].sum(row => row.size)
     == @untangled.items[..count].sum(item => Int(item.size))
   claim @rows()[..count].sum(row => row.unreachable())
-    == retention.bytes_marked(@tree, @untangled.items, absent, count)
+    == bytes_marked(@tree, @untangled.items, absent, count)
   claim @rows()[..count].filter(row => row.unreachable() > 0).size
-    == retention.count_unreachable(@tree, @untangled.items, count)
+    == count_unreachable(@tree, @untangled.items, count)
   claim @rows()[..count].filter(row => row.unreachable() > 0).sum(row => row.size)
     == @rows()[..count].sum(row => row.unreachable())
   decreases count
@@ -177,7 +184,7 @@ pub fn Profile.item(self, number: Int) -> ItemRow {
   ItemRow {
     item: u32(number),
     size: @untangled.items[number].size,
-    retained: @retained[number],
+    retained: @retention.retained[number],
     is_dead: not @tree.is_reached(number),
     is_overlapped: @is_overlapped(number),
   }
@@ -189,7 +196,7 @@ pub fn Profile.count_below(self, item: u32) -> Int {
   Int(@tree.ends[position])
     - position
     - 1
-    + if @tree.dominates_hub(position) { @leaves.count } else { 0 }
+    + if @tree.dominates_hub(position) { @retention.leaves.count } else { 0 }
 }
 
 // Rules 2 and 3 for bytes that symbols share, from the user's side. If a path reaches an item, each
@@ -291,5 +298,11 @@ proof fn neighbor_is_marked(profile: Profile, outer: Int, inner: Int, address: I
     items_before(symbols, outer),
     symbols[inner],
   )
-  prove profile.overlapped.get(symbols[inner].number) == true
+  ownership.is_known_by_number(symbols, inner)
+  prove profile.untangled.items[items_before(symbols, inner)].symbol == symbols[inner].number
+  prove is_in_reached_item(
+    profile.untangled.relations.containments,
+    profile.tree,
+    symbols[inner].number,
+  )
 }

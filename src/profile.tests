@@ -107,7 +107,7 @@ fn nodes_and_owners(file: [u8], profile: Profile) -> (List<plain_image.Symbol>, 
 // Returns the node at a position, and then those that it dominates.
 fn dominated(profile: Profile, position: Int) -> List<u32> {
   tree = profile.tree
-  nodes = List.filled_by(profile.retained.size, node => u32(node))
+  nodes = List.filled_by(profile.retention.retained.size, node => u32(node))
   tree.nodes[position..tree.ends[position]]
     + nodes.filter(node => tree.is_leaf(node) and tree.dominates_hub(position))
 }

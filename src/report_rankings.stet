@@ -13,7 +13,7 @@ pub fn rank_items(profile: Profile, top: Int, order: Order) -> Ranking<ItemRow> 
 
   items = profile.untangled.items[..]
   best = match order {
-    :retained => ranks.best(items.size, top, i => rank(profile.retained[i], u32(i)))
+    :retained => ranks.best(items.size, top, i => rank(profile.retention.retained[i], u32(i)))
     :size => ranks.best(items.size, top, i => rank(items[i].size, u32(i)))
   }
 
@@ -44,7 +44,7 @@ pub fn rank_unreachable(profile: Profile, top: Int) -> Ranking<ItemRow> {
     top,
     row => row.key(:size),
   )
-  claim result.total() == profile.unreachable.size
+  claim result.total() == profile.retention.unreachable.size
 
   count = profile.untangled.items.size
   best = ranks.best(count, top, i => {
@@ -63,7 +63,7 @@ pub fn rank_unreachable(profile: Profile, top: Int) -> Ranking<ItemRow> {
     row.item == i and (row.unreachable() == 0 or accounts_for(best, top, rank_of(row, :size)))
   }
 
-  list_best(profile, best, profile.unreachable, proof_only(lost), :size, top)
+  list_best(profile, best, profile.retention.unreachable, proof_only(lost), :size, top)
 }
 
 spec fn rank_of(row: ItemRow, order: Order) -> Int {

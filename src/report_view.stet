@@ -33,7 +33,7 @@ pub type Report {
       + @ledger.totals[Int(Category.metadata)]
     == @header.file_size
   claim @modules.ranking.total() == @items.total()
-    and @unreachable.total() == @profile.unreachable.size
+    and @unreachable.total() == @profile.retention.unreachable.size
   claim @unexplained.total() == @ledger.totals[Int(Category.unexplained)]
 
 pub fn Report.read(reader: Reader, top: Int, order: Order, folder_depth: Int? = none) -> Report {

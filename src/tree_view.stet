@@ -5,7 +5,7 @@ import ./layout { Layout }
 import ./profile { Profile }
 import ./ranks { number_of, rank }
 import ./reader { Reader }
-import ./retention { Tally }
+import ./retention { Retention, Tally }
 import ./wording { SizeColumn }
 
 // A deeper line gives its depth as a number. Otherwise a long chain of calls would take the square
@@ -65,7 +65,7 @@ pub fn Drawing.read(reader: Reader, top: Int, max_depth: Int) -> Drawing {
 }
 
 pub fn Drawing.write<E>(self, print: fn(Str) fails E) fails E {
-  Profile { untangled, retained, .. } = @profile
+  (items, retained) = (@profile.untangled.items[..], @profile.retention.retained[..])
   sizes = SizeColumn.new(@file_size)
   print("{sizes.heading("size")}  {sizes.heading("retained")}")
   print("{sizes.blank()}  {sizes.cell(retained[@profile.root()])}  entry points")
@@ -79,7 +79,7 @@ pub fn Drawing.write<E>(self, print: fn(Str) fails E) fails E {
         print("{sizes.blank()}  {sizes.cell(bytes)}  {branch}{wording.more(count)}")
       }
       :item(item) => {
-        size = sizes.cell(untangled.items[item].size)
+        size = sizes.cell(items[item].size)
         below = @profile.count_below(item)
         note = if depth == @max_depth and below > 0 {
           "  ({below.with_commas()} below)"
@@ -102,20 +102,21 @@ fn push_children(edit waiting: List<Line>, profile: Profile, node: u32, depth: I
     line.parent == node and line.depth == depth and line.is_right(profile)
   }
 
-  Profile { tree, retained, .. } = profile
+  tree = profile.tree
+  Retention { retained, leaves, .. } = profile.retention
   position = tree.position_of(node) else return
   children = tree.children(position)
   var all = Tally { count: children.size, size: children.sum(child => Int(retained[child])) }
   var shown = ranks.best(children.size, top, i => rank(retained[children[i]], children[i]))
   if position == tree.hub {
-    all = all.plus(profile.leaves)
-    leaves = ranks.best(retained.size, top, i => if tree.is_leaf(i) {
+    all = all.plus(leaves)
+    best_leaves = ranks.best(retained.size, top, i => if tree.is_leaf(i) {
       rank(retained[i], u32(i))
     } else {
       ranks.unranked
     })
 
-    shown = ranks.best_of_all([shown, leaves], top)
+    shown = ranks.best_of_all([shown, best_leaves], top)
   }
 
   if all.count > top {
