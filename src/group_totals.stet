@@ -1,24 +1,23 @@
 // The totals of each group of modules, which is a folder or just one module.
 part of profile
 
-// Returns the total size of a group's items before some number, or of just the unshared leaves or
-// the unreachable ones, if `mark` says which.
-spec fn Profile.group_bytes(self, groups: Groups, group: Int, mark: u32?, end: Int) -> Int {
-  range_list(0, end).sum(item => @group_share(groups, group, mark, item))
+// Which of a group's items a size counts.
+type Subset = all | unshared_leaves | unreachable
+
+// Returns the total size of some of a group's items, of those before some number.
+spec fn Profile.group_bytes(self, groups: Groups, group: Int, subset: Subset, end: Int) -> Int {
+  range_list(0, end).sum(item => @size_in(groups, group, subset, item))
 }
 
-spec fn Profile.group_share(self, groups: Groups, group: Int, mark: u32?, item: Int) -> Int {
-  is_member = if mark == leaf {
-    @is_unshared_in(groups, group, item)
-  } else {
-    @is_in(groups, group, item)
+// Returns an item's size if it's one of those, or else 0.
+spec fn Profile.size_in(self, groups: Groups, group: Int, subset: Subset, item: Int) -> Int {
+  is_member = match subset {
+    :all => @is_in(groups, group, item)
+    :unshared_leaves => @is_unshared_in(groups, group, item) and @tree.positions[item] == leaf
+    :unreachable => @is_in(groups, group, item) and @tree.positions[item] == absent
   }
 
-  if is_member and (mark is none or @tree.positions[item] == mark) {
-    @untangled.items[item].size
-  } else {
-    0
-  }
+  if is_member { @untangled.items[item].size } else { 0 }
 }
 
 spec fn Profile.is_in(self, groups: Groups, group: Int, item: Int) -> Bool {
@@ -45,8 +44,8 @@ pub spec fn Profile.bytes_below_group(self, groups: Groups, group: Int) -> Int {
 pub spec fn Profile.are_groups(self, groups: Groups, rows: [GroupRow]) -> Bool {
   rows.size == groups.all.size and every number, row in rows {
     row.group == number
-      and row.size == @group_bytes(groups, number, none, @untangled.items.size)
-      and row.unreachable == @group_bytes(groups, number, absent, @untangled.items.size)
+      and row.size == @group_bytes(groups, number, :all, @untangled.items.size)
+      and row.unreachable == @group_bytes(groups, number, :unreachable, @untangled.items.size)
       and row.retained == @bytes_below_group(groups, number)
   }
 }
@@ -58,110 +57,128 @@ pub fn Profile.group_totals(self, groups: Groups, shared: [Bool]) -> List<GroupR
   claim @are_groups(groups, result)
   claim result.sum(row => row.size) == @untangled.items.sum(item => Int(item.size))
 
-  shares = @group_shares(groups, shared)
-  retained = @group_retained(groups, shares, shared)
-  List.filled_by(shares.size, number => {
-    [others, leaves, unreachable] = shares[number]
-    GroupRow {
-      group: number,
-      size: Int(others) + leaves + unreachable,
-      retained: retained[number],
-      unreachable,
-    }
+  sizes = @group_sizes(groups, shared)
+  retained = @group_retained(groups, sizes, shared)
+  List.filled_by(sizes.size, group => GroupRow {
+    group,
+    size: sizes[group].all,
+    retained: retained[group],
+    unreachable: sizes[group].unreachable,
   })
 }
 
-// The sizes of a group's other reachable items, its unshared leaves and its unreachable items.
-type Share = [u32; 3]
+// The size of each subset of a group's items. The tree doesn't list its leaves, so what those
+// retain is added up here.
+data Sizes { all: u32 = 0, unshared_leaves: u32 = 0, unreachable: u32 = 0 }
 
-spec fn total_of(share: Share) -> Int { Int(share[0]) + share[1] + share[2] }
+inline fn Sizes.plus(self, other: Sizes) -> Sizes {
+  Sizes {
+    all: @all + other.all,
+    unshared_leaves: @unshared_leaves + other.unshared_leaves,
+    unreachable: @unreachable + other.unreachable,
+  }
+}
 
-// Whether some shares are those of the items in a range.
-spec fn Profile.are_shares(self, groups: Groups, shares: [Share], first: Int, end: Int) -> Bool {
+// Whether `sizes` has each group's, counting only the items in a range.
+spec fn Profile.are_sizes(self, groups: Groups, sizes: [Sizes], first: Int, end: Int) -> Bool {
   0 <= first <= end <= @untangled.items.size
-    and shares.size == groups.all.size
-    and shares.sum(share => total_of(share))
+    and sizes.size == groups.all.size
+    and sizes.sum(one => Int(one.all))
       == @untangled.items[..end].sum(item => Int(item.size))
         - @untangled.items[..first].sum(item => Int(item.size))
-    and every group, share in shares {
-      total_of(share)
-          == @group_bytes(groups, group, none, end) - @group_bytes(groups, group, none, first)
-        and share[1]
-          == @group_bytes(groups, group, leaf, end) - @group_bytes(groups, group, leaf, first)
-        and share[2]
-          == @group_bytes(groups, group, absent, end) - @group_bytes(groups, group, absent, first)
+    and every group, one in sizes {
+      one.all == @group_bytes(groups, group, :all, end) - @group_bytes(groups, group, :all, first)
+        and one.unshared_leaves
+          == @group_bytes(groups, group, :unshared_leaves, end)
+            - @group_bytes(groups, group, :unshared_leaves, first)
+        and one.unreachable
+          == @group_bytes(groups, group, :unreachable, end)
+            - @group_bytes(groups, group, :unreachable, first)
     }
 }
 
-fn Profile.group_shares(self, groups: Groups, shared: [Bool]) -> List<Share> {
+// The items are divided among the cores in this many parts. Each part needs sizes for every group,
+// so there are few.
+const part_count = 4
+
+fn Profile.group_sizes(self, groups: Groups, shared: [Bool]) -> List<Sizes> {
   proved require are_shared(@layout.symbols, shared)
-  claim @are_shares(groups, result, 0, @untangled.items.size)
+  claim @are_sizes(groups, result, 0, @untangled.items.size)
 
-  bounds: List<Size> = List.filled_by(5, part => @untangled.items.size * part / 4)
-  parts =
-    parallel.filled_by(4, part => @shares_between(groups, shared, bounds[part], bounds[part + 1]))
-  var shares = copy parts[0]
-  for part in 1..4 {
-    invariant @are_shares(groups, shares, 0, bounds[part])
+  bounds: List<Size> =
+    List.filled_by(part_count + 1, part => @untangled.items.size * part / part_count)
+  parts = parallel.filled_by(
+    part_count,
+    part => @sizes_between(groups, shared, bounds[part], bounds[part + 1]),
+  )
+  var sizes = copy parts[0]
+  for part in 1..part_count {
+    invariant @are_sizes(groups, sizes, 0, bounds[part])
 
-    prove @are_shares(groups, parts[part], bounds[part], bounds[part + 1])
-    add_shares(edit shares, parts[part])
+    prove @are_sizes(groups, parts[part], bounds[part], bounds[part + 1])
+    add_sizes(edit sizes, parts[part])
   }
 
-  shares
+  sizes
 }
 
-fn Profile.shares_between(
+fn Profile.sizes_between(
   self,
   groups: Groups,
   shared: [Bool],
   first: Size,
   end: Size,
-) -> List<Share> {
+) -> List<Sizes> {
   require first <= end <= @untangled.items.size
   proved require are_shared(@layout.symbols, shared)
-  claim @are_shares(groups, result, first, end)
+  claim @are_sizes(groups, result, first, end)
 
   items = @untangled.items[..]
-  var shares = List.filled(groups.all.size, [u32(0); 3])
+  var sizes = List.filled(groups.all.size, Sizes {})
   for i in first..end {
-    invariant @are_shares(groups, shares, first, i)
+    invariant @are_sizes(groups, sizes, first, i)
 
-    shares[groups.numbers[items[i].module]][
-      Int(@tree.is_leaf(i) & (not shared[i])) + 2 * Int(not @tree.is_reached(i))
-    ] += items[i].size
+    // Leaves and other items come in no pattern, so a branch would often be mispredicted. `&` has
+    // none.
+    is_unshared_leaf = @tree.is_leaf(i) & (not shared[i])
+    (group, size) = (groups.numbers[items[i].module], items[i].size)
+    sizes[group] = sizes[group].plus(Sizes {
+      all: size,
+      unshared_leaves: if is_unshared_leaf { size } else { 0 },
+      unreachable: if @tree.is_reached(i) { 0 } else { size },
+    })
   }
 
-  shares
+  sizes
 }
 
-fn add_shares(edit shares: [Share], more: [Share]) {
-  require shares.size == more.size
-  claim every group, share in shares {
-    every k in 0..3 { share[k] == Int((old shares)[group][k]) + more[group][k] }
+fn add_sizes(edit sizes: [Sizes], more: [Sizes]) {
+  require sizes.size == more.size
+  claim every group, one in sizes {
+    one.all == Int((old sizes)[group].all) + more[group].all
+      and one.unshared_leaves
+        == Int((old sizes)[group].unshared_leaves) + more[group].unshared_leaves
+      and one.unreachable == Int((old sizes)[group].unreachable) + more[group].unreachable
   }
 
-  claim shares.sum(share => total_of(share))
-    == (old shares).sum(share => total_of(share)) + more.sum(share => total_of(share))
+  claim sizes.sum(one => Int(one.all))
+    == (old sizes).sum(one => Int(one.all)) + more.sum(one => Int(one.all))
 
-  for group, added in more {
-    share = shares[group]
-    shares[group] = [share[0] + added[0], share[1] + added[1], share[2] + added[2]]
-  }
+  for group, added in more { sizes[group] = sizes[group].plus(added) }
 }
 
-fn Profile.group_retained(self, groups: Groups, shares: [Share], shared: [Bool]) -> List<Int> {
+fn Profile.group_retained(self, groups: Groups, sizes: [Sizes], shared: [Bool]) -> List<Int> {
   proved require are_shared(@layout.symbols, shared)
-  proved require every group, share in shares {
-    share[1] == @group_bytes(groups, group, leaf, @untangled.items.size)
+  proved require every group, one in sizes {
+    one.unshared_leaves == @group_bytes(groups, group, :unshared_leaves, @untangled.items.size)
   }
 
-  claim result.size == shares.size
+  claim result.size == sizes.size
     and every group, bytes in result { bytes == @bytes_below_group(groups, group) }
 
   items = @untangled.items[..]
-  var totals = shares.map(share => Int(share[1]))
-  var counted_up_to = List.filled(shares.size, u32(0))
+  var totals = sizes.map(one => Int(one.unshared_leaves))
+  var counted_up_to = List.filled(sizes.size, u32(0))
   listed = parallel.map(
     @tree.nodes[1..],
     node => (groups.numbers[items[node].module], @retention.retained[node], shared[node]),
@@ -181,7 +198,7 @@ fn Profile.group_retained(self, groups: Groups, shares: [Share], shared: [Bool])
 
     proof adds_subtree(self, groups, group, position, counted_up_to[group], items.size)
     totals[group] += retained
-    if @tree.dominates_hub(position) { totals[group] -= shares[group][1] }
+    if @tree.dominates_hub(position) { totals[group] -= sizes[group].unshared_leaves }
     counted_up_to[group] = @tree.ends[position]
   }
 
@@ -250,7 +267,7 @@ proof fn adds_subtree(
           0
         })
       - if position <= profile.tree.hub < profile.tree.ends[position] {
-        profile.group_bytes(groups, group, leaf, count)
+        profile.group_bytes(groups, group, :unshared_leaves, count)
       } else {
         0
       }

@@ -93,6 +93,9 @@ pub fn Retention.new(tree: Tree, items: [Item]) -> Retention {
   Retention { retained, leaves, unreachable }
 }
 
+// The items are divided among the cores in this many parts.
+const part_count = 16
+
 // Returns the tallies of the leaves and of what's unreachable. A leaf retains just itself.
 fn tally(tree: Tree, items: [Item], edit retained: [u32]) -> (Tally, Tally) {
   proved require tree.positions.size == retained.size == items.size + 1
@@ -100,7 +103,7 @@ fn tally(tree: Tree, items: [Item], edit retained: [u32]) -> (Tally, Tally) {
   claim every node in 0..items.size { retained[node] == size_if(tree, items, leaf, node) }
   claim retained[items.size] == (old retained)[items.size]
 
-  bounds = List.filled_by(17, part => items.size * part / 16)
+  bounds = List.filled_by(part_count + 1, part => items.size * part / part_count)
   tallies = parallel.map_parts(edit retained, bounds, (part, edit own) => {
     invariant every node in 0..bounds[part] { retained[node] == size_if(tree, items, leaf, node) }
 
