@@ -8,8 +8,9 @@ import ./ledger { Category, Ledger }
 import ./ownership { bytes_covered }
 import ./picking { Request }
 import ./reader { Reader }
+import ./program { Program }
 import ./ranking { Ranking, Row, ranked }
-import ./usage { Cover, Maker, Program, Removal, Usage }
+import ./usage { Cover, Removal, Usage }
 import ./wording { SizeColumn }
 
 // How the flash divides up.

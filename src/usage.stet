@@ -1,8 +1,5 @@
 // Finds which bytes are in use once some symbols are cut, with nothing moved. With none cut, those
 // are the bytes that are reachable today.
-//
-// Items keep today's numbers throughout. The graph has two more nodes: a root that stands for the
-// entry points, and `nobody`, which no edge leads to.
 
 import parallel
 import ./holdings { Holdings, bytes_held }
@@ -14,113 +11,24 @@ import ./ownership {
   are_aliases, are_neighbors, are_numbered, bytes_covered, covers, is_item, is_sorted, item_at,
   item_of, items_before, owner_at, shares_bytes,
 }
+import ./program {
+  Program, aliases_agree, cuts_revive_nothing, first_alias, freed_is_the_difference, has_item,
+  item_has_one_range, maker_is_followed, reachable_is_left, stays_closed,
+}
 import ./ranking { Row }
 import ./reach { Edges, has_node }
-import ./reader { Reader }
 import ./relations
 import ./sweep { Run, end_of, is_owned }
 import ./untangle { Untangled }
 
-part usage_rules, usage_proofs
+part usage_proofs
 
-// An image as it is today.
-pub type Program {
-  pub readonly layout: Layout,
-  pub readonly untangled: Untangled,
-  item_of_symbol: List<u32>,  // It's the root for a label that no symbol covers.
-  references: List<u8>,
-  owners: List<u32>,  // For each reference's site. It's the root if no symbol covers that.
-  // The symbol that each reference names, and then the one that each entry point does.
-  targets: List<u32>,
-}
-  claim @untangled.describes(@layout) and are_numbered(@layout.symbols, @item_of_symbol.size)
-  claim @untangled.items.sum(item => Int(item.size))
-    == bytes_covered(@layout.symbols, @layout.flash_size)
-  claim every symbol in @layout.symbols {
-    item_of(@layout.symbols, symbol) < @untangled.items.size
-      and @item_of_symbol[symbol.number]
-        == if item_of(@layout.symbols, symbol) < 0 {
-          @untangled.items.size
-        } else {
-          item_of(@layout.symbols, symbol)
-        }
-  }
-  claim @owners.size == @references.size / 8 and every i, owner in @owners {
-    (owner == @untangled.items.size) == (owner_at(@layout.symbols, word(@references, 8 * i)) < 0)
-  }
-
-pub fn Program.read(reader: Reader) -> Program {
-  claim if succeeds { result.layout.flash_size == reader.header.count(:flash) }
-  claim every file: List<u8> {
-    if succeeds and reader.holds(file) {
-      result.is_of(reader.header, file)
-        and reader.header.has_valid(file, :symbols)
-        and reader.header.has_valid_links(file)
+fn item_addresses(program: Program) -> List<u32> {
+  var found = List.filled(program.untangled.items.size, u32(0))
+  for symbol in program.layout.symbols {
+    if symbol.size > 0 {
+      found[program.item_of_symbol[symbol.number]] = symbol.address
     }
-  }
-
-  layout = Layout.read(reader)
-  references = reader.references(0, reader.header.count(:references))
-  targets = image.reference_targets(references) + reader.entry_points()
-  untangled = untangle.untangle(layout)
-  root = u32(untangled.items.size)
-  prove every symbol in layout.symbols { item_of(layout.symbols, symbol) < root } by {
-    ownership.stands_for_an_item(layout.symbols, symbol)
-  }
-
-  prove every position in 0..layout.symbols.size {
-    if is_item(layout.symbols, position) { items_before(layout.symbols, position) < root }
-  } by {
-    ownership.numbers_rise(layout.symbols, position, layout.symbols.size)
-  }
-
-  Program {
-    item_of_symbol: untangled.item_of_each_symbol(
-      proof_only(layout),
-      reader.header.count(:symbols),
-      root,
-    ),
-    owners: Owners.new(layout).of_sites(references, root),
-    layout,
-    untangled,
-    references,
-    targets,
-  }
-}
-
-pub fn Program.root(self) -> u32 { u32(@untangled.items.size) }
-fn Program.nobody(self) -> u32 { @root() + 1 }
-
-// Returns the layout without the picked symbols. `is_picked` is in the order of today's.
-pub fn Program.without(self, is_picked: [Bool]) -> Layout {
-  claim @is_without(is_picked, result.symbols) and @allows(result.symbols)
-
-  var left = List<Symbol>()
-  for position, symbol in @layout.symbols {
-    invariant position <= is_picked.size and every one: Symbol {
-      left.has(one) == any i in 0..position { @layout.symbols[i] == one and not is_picked[i] }
-    }
-
-    if not is_picked[position] { left.push(symbol) }
-  }
-
-  Layout.of(left, @layout.flash_size, @layout.window_bits)
-}
-
-// Returns whether each item has a picked symbol. A label isn't one of its item's symbols.
-pub fn Program.items_with(self, is_picked: [Bool]) -> List<Bool> {
-  var found = List.filled(@untangled.items.size, false)
-  for position, symbol in @layout.symbols {
-    if is_picked[position] and symbol.size > 0 { found[@item_of_symbol[symbol.number]] = true }
-  }
-
-  found
-}
-
-fn Program.item_addresses(self) -> List<u32> {
-  var found = List.filled(@untangled.items.size, u32(0))
-  for symbol in @layout.symbols {
-    if symbol.size > 0 { found[@item_of_symbol[symbol.number]] = symbol.address }
   }
 
   found
@@ -151,7 +59,7 @@ pub fn Usage.new(program: Program, left: Layout) -> Usage {
   bytes = bytes_covered_by(program, is_live)
   prove every item: Int? {
     program.bytes_needed(left.symbols, item, program.layout.flash_size)
-      == program.bytes_under(is_live, item, program.layout.flash_size)
+      == bytes_under(program, is_live, item, program.layout.flash_size)
   } by {
     needed_is_under_live(program, left.symbols, is_live, item, program.layout.flash_size)
   }
@@ -207,18 +115,18 @@ pub fn Cover.new(program: Program, left: Layout, is_cut: [Bool]) -> Cover {
 
 fn bare_bytes(program: Program, left: Layout) -> List<u32> {
   proved require program.allows(left.symbols)
-  claim program.are_bare(left.symbols, result)
+  claim are_bare(program, left.symbols, result)
 
   var is_left = List.filled(program.untangled.items.size, false)
   for done, symbol in left.symbols {
-    invariant program.are_items_of(left.symbols, done, is_left)
+    invariant are_items_of(program, left.symbols, done, is_left)
 
     if symbol.size > 0 { is_left[program.item_of_symbol[symbol.number]] = true }
   }
 
   covered = bytes_covered_by(program, is_left)
   prove every item, count in covered {
-    program.bytes_bare(left.symbols, item, program.layout.flash_size)
+    bytes_bare(program, left.symbols, item, program.layout.flash_size)
       == program.untangled.items[item].size - count
   } by {
     bare_is_the_rest(program, left.symbols, is_left, item, program.layout.flash_size)
@@ -229,12 +137,12 @@ fn bare_bytes(program: Program, left: Layout) -> List<u32> {
 
 fn held_bytes(program: Program, left: Layout, is_cut: [Bool]) -> List<u32> {
   proved require program.allows(left.symbols)
-  claim program.are_held(left.symbols, left.symbols.size, is_cut, result)
+  claim are_held(program, left.symbols, left.symbols.size, is_cut, result)
 
   cut_bytes = Holdings.new(program.layout, is_cut)
   var counts = List.filled(program.item_of_symbol.size, u32(0))
   for done, symbol in left.symbols {
-    invariant program.are_held(left.symbols, done, is_cut, counts)
+    invariant are_held(program, left.symbols, done, is_cut, counts)
 
     counts[symbol.number] = cut_bytes.count_in(symbol.address, u32(symbol.end()))
   }
@@ -335,7 +243,7 @@ pub fn Usage.removals(self, today: Usage, program: Program) -> List<Removal> {
   var found = counted(entry_points, _ => :entry_point)
   found.append(counted(by_addresses, address => :address(address)))
   found.append(counted(by_items, item => :item(item, not today.reaches(item))))
-  starts = program.item_addresses()
+  starts = item_addresses(program)
   found.sort_by_int(removal => match removal.maker {
     :entry_point => -1
     :address(address) => Int(address)
@@ -366,7 +274,7 @@ pub fn Usage.named(self, item: u32) -> Named {
 
 fn original_items(program: Program, left: ProofOnly<Layout>, untangled: Untangled) -> List<u32> {
   proved require program.allows(left.symbols) and untangled.describes(left)
-  claim program.are_originals(left.symbols, result)
+  claim are_originals(program, left.symbols, result)
 
   prove every position in 0..left.symbols.size {
     if is_item(left.symbols, position) {
@@ -386,8 +294,8 @@ fn original_items(program: Program, left: ProofOnly<Layout>, untangled: Untangle
 
 // Returns the node that makes each reference, and then the root for each entry point.
 fn makers_of(program: Program, left: Layout, originals: [u32]) -> List<u32> {
-  proved require program.are_originals(left.symbols, originals)
-  claim program.are_makers(left.symbols, result)
+  proved require are_originals(program, left.symbols, originals)
+  claim are_makers(program, left.symbols, result)
 
   owners = Owners.new(left).of_sites(program.references, u32(originals.size))
   List.filled_by(program.targets.size, i => {
@@ -401,8 +309,8 @@ fn makers_of(program: Program, left: Layout, originals: [u32]) -> List<u32> {
 
 // Returns whether a reference to each symbol is dropped.
 fn dropped_symbols(program: Program, left: Layout, originals: [u32]) -> List<Bool> {
-  proved require program.allows(left.symbols) and program.are_originals(left.symbols, originals)
-  claim program.are_dropped(left.symbols, result)
+  proved require program.allows(left.symbols) and are_originals(program, left.symbols, originals)
+  claim are_dropped(program, left.symbols, result)
 
   var is_gone = List.filled_by(Int(program.root()) + 1, node => node != program.root())
   for done, item in originals {
@@ -441,8 +349,8 @@ fn reference_edges(
   is_dropped: [Bool],
 ) -> Edges {
   proved require program.allows(left.symbols)
-  proved require program.are_makers(left.symbols, makers)
-    and program.are_dropped(left.symbols, is_dropped)
+  proved require are_makers(program, left.symbols, makers)
+    and are_dropped(program, left.symbols, is_dropped)
   claim every node in result.targets { node <= program.untangled.items.size }
   claim every set: List<Bool> {
     if has_node(set, program.untangled.items.size) {
@@ -465,7 +373,7 @@ fn overlap_edges(
   originals: [u32],
 ) -> Edges {
   proved require program.allows(left.symbols) and untangled.describes(left)
-  proved require program.are_originals(left.symbols, originals)
+  proved require are_originals(program, left.symbols, originals)
   claim every node in result.targets { node <= program.untangled.items.size }
   claim every set: List<Bool> {
     result.stay_in(set) == program.follows_overlaps(left.symbols, set)
@@ -493,7 +401,7 @@ fn overlap_edges(
   prove every set: List<Bool> {
     if edges.stay_in(set) { program.follows_overlaps(left.symbols, set) }
   } by {
-    prove program.follows_neighbors(left.symbols, set)
+    prove follows_neighbors(program, left.symbols, set)
     neighbors_are_enough(program, left.symbols, set)
   }
 
@@ -502,18 +410,18 @@ fn overlap_edges(
 
 // Returns how many of the bytes that each item owns today are covered by any item in a set.
 fn bytes_covered_by(program: Program, set: [Bool]) -> List<u32> {
-  claim program.are_counts_under(set, result, program.layout.flash_size)
+  claim are_counts_under(program, set, result, program.layout.flash_size)
 
   ends = ends_of(program, set)
   var bytes = List.filled(program.untangled.items.size, u32(0))
   for window in 0..program.layout.window_count() {
-    invariant program.are_counts_under(set, bytes, window << program.layout.window_bits)
+    invariant are_counts_under(program, set, bytes, window << program.layout.window_bits)
 
     spec (from, to) =
       (window << program.layout.window_bits, (window + 1) << program.layout.window_bits)
     runs = sweep.addresses(program.layout, window)
     for done, run in runs {
-      invariant program.are_counts_under(set, bytes, end_of(runs, done, from))
+      invariant are_counts_under(program, set, bytes, end_of(runs, done, from))
 
       // The items that cover a byte come no later than its owner, so they cover the start of a run.
       end = min(run.end, ends[run.position])
@@ -536,11 +444,11 @@ fn bytes_covered_by(program: Program, set: [Bool]) -> List<u32> {
 // Returns, for each position in today's layout, how far the set's items up to that one go.
 fn ends_of(program: Program, set: [Bool]) -> List<u32> {
   claim result.size == program.layout.symbols.size
-  claim every position, end in result { program.is_end_of(set, position + 1, end) }
+  claim every position, end in result { is_end_of(program, set, position + 1, end) }
 
   var ends = List<u32>(), end = u32(0)
   for done, symbol in program.layout.symbols {
-    invariant ends.size == done and program.is_end_of(set, done, end)
+    invariant ends.size == done and is_end_of(program, set, done, end)
 
     proof has_item(program.layout.symbols, symbol)
     if symbol.size > 0 and set[program.item_of_symbol[symbol.number]] {

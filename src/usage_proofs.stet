@@ -2,12 +2,12 @@
 part of usage
 
 // Whether `originals` has today's number for each item that's left.
-spec fn Program.are_originals(self, left: [Symbol], originals: [u32]) -> Bool {
+spec fn are_originals(program: Program, left: [Symbol], originals: [u32]) -> Bool {
   originals.size == items_before(left, left.size)
     and (every position, symbol in left {
       if is_item(left, position) {
         items_before(left, position) < originals.size
-          and originals[items_before(left, position)] == @item(symbol)
+          and originals[items_before(left, position)] == program.item(symbol)
       }
     })
     and every number in 0..originals.size {
@@ -17,31 +17,25 @@ spec fn Program.are_originals(self, left: [Symbol], originals: [u32]) -> Bool {
     }
 }
 
-spec fn Program.are_makers(self, left: [Symbol], makers: [u32]) -> Bool {
-  makers.size == @targets.size and every i, maker in makers { maker == @maker(left, i) }
+spec fn are_makers(program: Program, left: [Symbol], makers: [u32]) -> Bool {
+  makers.size == program.targets.size
+    and every i, maker in makers { maker == program.maker(left, i) }
 }
 
-spec fn Program.are_dropped(self, left: [Symbol], is_dropped: [Bool]) -> Bool {
-  is_dropped.size == @item_of_symbol.size and every number, is_one in is_dropped {
+spec fn are_dropped(program: Program, left: [Symbol], is_dropped: [Bool]) -> Bool {
+  is_dropped.size == program.item_of_symbol.size and every number, is_one in is_dropped {
     is_one == not any symbol in left {
-      symbol.number == number and not @is_gone(left, @item(symbol))
+      symbol.number == number and not program.is_gone(left, program.item(symbol))
     }
   }
 }
 
-// Whether `is_live` says of each node whether it's reachable.
-spec fn Program.are_live(self, left: [Symbol], is_live: [Bool]) -> Bool {
-  is_live.size == @untangled.items.size + 2
-    and @is_closed(left, is_live)
-    and every node, is_one in is_live { is_one == @is_reachable(left, node) }
-}
-
-spec fn Program.follows_neighbors(self, left: [Symbol], set: [Bool]) -> Bool {
+spec fn follows_neighbors(program: Program, left: [Symbol], set: [Bool]) -> Bool {
   every inner in 0..left.size {
     every outer in 0..inner {
       every address: Int {
-        if are_neighbors(left, outer, inner, address) and has_node(set, @item(left[outer])) {
-          has_node(set, @item(left[inner]))
+        if are_neighbors(left, outer, inner, address) and has_node(set, program.item(left[outer])) {
+          has_node(set, program.item(left[inner]))
         }
       }
     }
@@ -49,65 +43,38 @@ spec fn Program.follows_neighbors(self, left: [Symbol], set: [Bool]) -> Bool {
 }
 
 // Whether any item in a set covers a byte.
-spec fn Program.is_under(self, set: [Bool], address: Int) -> Bool {
+spec fn is_under(program: Program, set: [Bool], address: Int) -> Bool {
   opaque
-  any symbol in @layout.symbols { covers(symbol, address) and has_node(set, @item(symbol)) }
+  any symbol in program.layout.symbols {
+    covers(symbol, address) and has_node(set, program.item(symbol))
+  }
 }
 
-spec fn Program.bytes_under(self, set: [Bool], item: Int?, end: Int) -> Int {
-  range_list(0, end).count(address => @counts(item, address) and @is_under(set, address))
+spec fn bytes_under(program: Program, set: [Bool], item: Int?, end: Int) -> Int {
+  range_list(0, end)
+    .count(address => program.counts(item, address) and is_under(program, set, address))
 }
 
-spec fn Program.are_counts_under(self, set: [Bool], bytes: [u32], end: Int) -> Bool {
-  bytes.size == @untangled.items.size
-    and bytes.sum(count => Int(count)) == @bytes_under(set, none, end)
-    and every item, count in bytes { count == @bytes_under(set, item, end) }
+spec fn are_counts_under(program: Program, set: [Bool], bytes: [u32], end: Int) -> Bool {
+  bytes.size == program.untangled.items.size
+    and bytes.sum(count => Int(count)) == bytes_under(program, set, none, end)
+    and every item, count in bytes { count == bytes_under(program, set, item, end) }
 }
 
 // Whether `end` is as far as a set's items go, of today's first `count` symbols.
-spec fn Program.is_end_of(self, set: [Bool], count: Int, end: Int) -> Bool {
-  symbols = @layout.symbols
+spec fn is_end_of(program: Program, set: [Bool], count: Int, end: Int) -> Bool {
+  symbols = program.layout.symbols
   count <= symbols.size
     and (every i in 0..count {
-      if symbols[i].size > 0 and has_node(set, @item(symbols[i])) { symbols[i].end() <= end }
+      if symbols[i].size > 0 and has_node(set, program.item(symbols[i])) { symbols[i].end() <= end }
     })
     and (end == 0 or any i in 0..count {
-      symbols[i].size > 0 and has_node(set, @item(symbols[i])) and symbols[i].end() == end
+      symbols[i].size > 0 and has_node(set, program.item(symbols[i])) and symbols[i].end() == end
     })
-}
-
-// Returns the position of the item that the symbol at some position is, or is an alias of.
-spec fn first_alias(symbols: [Symbol], position: Int) -> Int {
-  claim if 0 <= position < symbols.size and symbols[position].size > 0 {
-    result <= position
-      and is_item(symbols, result)
-      and are_aliases(symbols[result], symbols[position])
-  }
-
-  if position <= 0 or is_item(symbols, position) {
-    position
-  } else {
-    first_alias(symbols, position - 1)
-  }
-}
-
-proof fn has_item(symbols: [Symbol], symbol: Symbol) {
-  require symbols.has(symbol)
-  claim symbol.size == 0 or 0 <= item_of(symbols, symbol) < items_before(symbols, symbols.size)
-
-  ownership.stands_for_an_item(symbols, symbol)
-  if symbols.find(symbol) is some(position) {
-    prove symbol.size == 0 or is_item(symbols, first_alias(symbols, position))
-  }
-}
-
-proof fn aliases_agree(symbols: [Symbol], a: Symbol, b: Symbol) {
-  require are_aliases(a, b)
-  claim item_of(symbols, a) == item_of(symbols, b)
 }
 
 proof fn originals_are_left(program: Program, left: [Symbol], originals: [u32], node: Int) {
-  require program.are_originals(left, originals), 0 <= node < program.untangled.items.size + 1
+  require are_originals(program, left, originals), 0 <= node < program.untangled.items.size + 1
   claim program.is_gone(left, node)
     == (node < program.untangled.items.size
       and not any i in 0..originals.size { originals[i] == node })
@@ -122,7 +89,7 @@ proof fn chain_is_followed(
   inner: Int,
   address: Int,
 ) {
-  require program.follows_neighbors(left, set),
+  require follows_neighbors(program, left, set),
     outer <= inner,
     is_item(left, outer),
     is_item(left, inner)
@@ -142,7 +109,7 @@ proof fn chain_is_followed(
 }
 
 proof fn neighbors_are_enough(program: Program, left: [Symbol], set: [Bool]) {
-  require is_sorted(left), program.follows_neighbors(left, set)
+  require is_sorted(left), follows_neighbors(program, left, set)
   claim program.follows_overlaps(left, set)
 
   prove every a, outer in left {
@@ -170,11 +137,11 @@ proof fn stretch_is_counted(
 ) {
   require 0 <= start <= end,
     every address in start..end {
-      (program.counts(item, address) and program.is_under(set, address)) == is_counted
+      (program.counts(item, address) and is_under(program, set, address)) == is_counted
     }
 
-  claim program.bytes_under(set, item, end)
-    == program.bytes_under(set, item, start) + if is_counted { end - start } else { 0 }
+  claim bytes_under(program, set, item, end)
+    == bytes_under(program, set, item, start) + if is_counted { end - start } else { 0 }
   decreases end - start
 
   if start < end {
@@ -184,7 +151,7 @@ proof fn stretch_is_counted(
 
 proof fn gap_adds_nothing(program: Program, set: [Bool], bytes: [u32], start: Int, end: Int) {
   require 0 <= start <= end, is_owned(program.layout.symbols, start, end, -1)
-  claim program.are_counts_under(set, bytes, start) == program.are_counts_under(set, bytes, end)
+  claim are_counts_under(program, set, bytes, start) == are_counts_under(program, set, bytes, end)
 
   prove every address in start..end {
     every position, symbol in program.layout.symbols {
@@ -194,16 +161,16 @@ proof fn gap_adds_nothing(program: Program, set: [Bool], bytes: [u32], start: In
     ownership.owner_is_innermost(program.layout.symbols, address, position)
   }
 
-  prove every address in start..end { not program.is_under(set, address) }
+  prove every address in start..end { not is_under(program, set, address) }
   prove every item: Int? {
-    program.bytes_under(set, item, end) == program.bytes_under(set, item, start)
+    bytes_under(program, set, item, end) == bytes_under(program, set, item, start)
   }
 }
 
 proof fn is_under_before_end(program: Program, set: [Bool], address: Int, set_end: Int) {
   require address >= 0, owner_at(program.layout.symbols, address) >= 0
-  require program.is_end_of(set, owner_at(program.layout.symbols, address) + 1, set_end)
-  claim program.is_under(set, address) == (address < set_end)
+  require is_end_of(program, set, owner_at(program.layout.symbols, address) + 1, set_end)
+  claim is_under(program, set, address) == (address < set_end)
 
   symbols = program.layout.symbols
   prove every position, symbol in symbols {
@@ -217,12 +184,12 @@ proof fn is_under_before_end(program: Program, set: [Bool], address: Int, set_en
 }
 
 proof fn run_is_counted(program: Program, set: [Bool], run: Run, set_end: Int) {
-  require program.is_end_of(set, run.position + 1, set_end)
+  require is_end_of(program, set, run.position + 1, set_end)
   require run.start < run.end, is_owned(program.layout.symbols, run.start, run.end, run.position)
   require run.item == items_before(program.layout.symbols, run.position)
   claim every item: Int? {
-    program.bytes_under(set, item, run.end)
-      == program.bytes_under(set, item, run.start)
+    bytes_under(program, set, item, run.end)
+      == bytes_under(program, set, item, run.start)
         + if item is none or item == Int(run.item) {
           max(min(run.end, set_end) - run.start, 0)
         } else {
@@ -231,7 +198,7 @@ proof fn run_is_counted(program: Program, set: [Bool], run: Run, set_end: Int) {
   } by {
     split = max(min(run.end, set_end), run.start)
     prove every address in run.start..run.end {
-      program.is_under(set, address) == (address < set_end)
+      is_under(program, set, address) == (address < set_end)
     } by {
       is_under_before_end(program, set, address, set_end)
     }
@@ -249,107 +216,30 @@ proof fn needed_is_under_live(
   end: Int,
 ) {
   require program.are_live(left, is_live), end >= 0
-  claim program.bytes_needed(left, item, end) == program.bytes_under(is_live, item, end)
+  claim program.bytes_needed(left, item, end) == bytes_under(program, is_live, item, end)
   decreases end
 
   if end > 0 {
     needed_is_under_live(program, left, is_live, item, end - 1)
-    prove program.is_needed(left, end - 1) == program.is_under(is_live, end - 1)
-  }
-}
-
-// Each symbol that covers a byte has the same bytes as its owner, or overlaps that from outside.
-proof fn owner_is_followed(
-  program: Program,
-  left: [Symbol],
-  set: [Bool],
-  symbol: Symbol,
-  address: Int,
-) {
-  require is_sorted(left),
-    program.follows_overlaps(left, set),
-    left.has(symbol),
-    covers(symbol, address)
-  require has_node(set, program.item(symbol))
-  claim owner_at(left, address) >= 0 and has_node(set, program.item(left[owner_at(left, address)]))
-
-  if left.find(symbol) is some(position) { ownership.owner_is_innermost(left, address, position) }
-}
-
-// A set that's closed stays closed after any more cuts.
-proof fn stays_closed(program: Program, more: [Symbol], left: [Symbol], set: [Bool]) {
-  require program.allows(more), program.is_closed(more, set)
-  require is_sorted(left), every symbol in left { more.has(symbol) }
-  claim program.is_closed(left, set)
-
-  prove every i in 0..program.targets.size {
-    if has_node(set, program.maker(left, i)) { has_node(set, program.maker(more, i)) }
-  } by {
-    site = word(program.references, 8 * i)
-    if i < program.references.size / 8
-        and owner_at(program.layout.symbols, site) >= 0
-        and owner_at(left, site) >= 0 {
-      owner_is_followed(program, more, set, left[owner_at(left, site)], site)
-    }
-  }
-
-  prove program.follows_overlaps(left, set)
-}
-
-// A needed byte has an owner among what's left, and that's in every closed set.
-proof fn maker_is_followed(program: Program, left: [Symbol], set: [Bool], address: Int) {
-  require program.allows(left), program.is_closed(left, set), program.is_needed(left, address)
-  require set.size <= 1 << 48
-  claim owner_at(left, address) >= 0 and has_node(set, program.item(left[owner_at(left, address)]))
-
-  symbols = program.layout.symbols
-  if symbols.first_where(
-    symbol => covers(symbol, address) and program.is_reachable(left, program.item(symbol))
-  ) is some(symbol) {
-    reachable_is_left(program, left, set, program.item(symbol))
-    if left.first_where(other => other.size > 0 and program.item(other) == program.item(symbol))
-        is some(alias) {
-      item_has_one_range(symbols, symbol, alias)
-      owner_is_followed(program, left, set, alias, address)
-    }
-  }
-}
-
-// A closed set is still closed without the items that are gone.
-proof fn reachable_is_left(program: Program, left: [Symbol], set: [Bool], item: Int) {
-  require program.is_closed(left, set), program.is_reachable(left, item), set.size <= 1 << 48
-  claim has_node(set, item) and not program.is_gone(left, item)
-
-  if program.is_gone(left, item) and has_node(set, item) {
-    smaller = set.with_item_at(item, false)
-    prove program.follows_references(left, smaller)
-    prove program.follows_overlaps(left, smaller)
-    prove program.is_closed(left, smaller)  // So the item isn't reachable after all.
-  }
-}
-
-proof fn item_has_one_range(symbols: [Symbol], a: Symbol, b: Symbol) {
-  require is_sorted(symbols), symbols.has(a), symbols.has(b), a.size > 0, b.size > 0
-  require item_of(symbols, a) == item_of(symbols, b)
-  claim are_aliases(a, b)
-
-  if symbols.find(a) is some(i) and symbols.find(b) is some(j) {
-    (first, second) = (first_alias(symbols, i), first_alias(symbols, j))
-    relations.stands_for_last_item(symbols, first)
-    relations.stands_for_last_item(symbols, second)
-    ownership.is_known_by_number(symbols, first)
+    prove program.is_needed(left, end - 1) == is_under(program, is_live, end - 1)
   }
 }
 
 pub spec fn Cover.describes(self, program: Program, left: [Symbol]) -> Bool {
-  program.are_bare(left, @bare) and program.are_held(left, left.size, @is_cut, @held)
+  are_bare(program, left, @bare) and are_held(program, left, left.size, @is_cut, @held)
 }
 
 // Whether `counts` has the cut items' bytes in each of the first `count` symbols that are left, and
 // 0 for the others.
-spec fn Program.are_held(self, left: [Symbol], count: Int, is_cut: [Bool], counts: [u32]) -> Bool {
-  symbols = @layout.symbols
-  count <= left.size and counts.size == @item_of_symbol.size and every symbol in symbols {
+spec fn are_held(
+  program: Program,
+  left: [Symbol],
+  count: Int,
+  is_cut: [Bool],
+  counts: [u32],
+) -> Bool {
+  symbols = program.layout.symbols
+  count <= left.size and counts.size == program.item_of_symbol.size and every symbol in symbols {
     symbol.number < counts.size
       and counts[symbol.number]
         == if any i in 0..count { left[i] == symbol } {
@@ -360,27 +250,29 @@ spec fn Program.are_held(self, left: [Symbol], count: Int, is_cut: [Bool], count
   }
 }
 
-spec fn Program.are_bare(self, left: [Symbol], bytes: [u32]) -> Bool {
-  bytes.size == @untangled.items.size
-    and every item, count in bytes { count == @bytes_bare(left, item, @layout.flash_size) }
+spec fn are_bare(program: Program, left: [Symbol], bytes: [u32]) -> Bool {
+  bytes.size == program.untangled.items.size and every item, count in bytes {
+    count == bytes_bare(program, left, item, program.layout.flash_size)
+  }
 }
 
-spec fn Program.bytes_bare(self, left: [Symbol], item: Int, end: Int) -> Int {
-  range_list(0, end).count(address => @counts(item, address) and @is_bare(left, address))
+spec fn bytes_bare(program: Program, left: [Symbol], item: Int, end: Int) -> Int {
+  range_list(0, end)
+    .count(address => program.counts(item, address) and program.is_bare(left, address))
 }
 
 // Whether a set has just the items of the first `count` symbols that are left.
-spec fn Program.are_items_of(self, left: [Symbol], count: Int, set: [Bool]) -> Bool {
-  count <= left.size and set.size == @untangled.items.size and every item, is_in in set {
-    is_in == any i in 0..count { left[i].size > 0 and @item(left[i]) == item }
+spec fn are_items_of(program: Program, left: [Symbol], count: Int, set: [Bool]) -> Bool {
+  count <= left.size and set.size == program.untangled.items.size and every item, is_in in set {
+    is_in == any i in 0..count { left[i].size > 0 and program.item(left[i]) == item }
   }
 }
 
 proof fn bare_is_the_rest(program: Program, left: [Symbol], set: [Bool], item: Int, end: Int) {
-  require program.allows(left), program.are_items_of(left, left.size, set), item >= 0, end >= 0
-  claim program.bytes_bare(left, item, end)
+  require program.allows(left), are_items_of(program, left, left.size, set), item >= 0, end >= 0
+  claim bytes_bare(program, left, item, end)
     == ownership.bytes_owned(program.layout.symbols, item, end)
-      - program.bytes_under(set, item, end)
+      - bytes_under(program, set, item, end)
   decreases end
 
   if end > 0 {
@@ -390,13 +282,13 @@ proof fn bare_is_the_rest(program: Program, left: [Symbol], set: [Bool], item: I
 }
 
 proof fn bare_unless_under(program: Program, left: [Symbol], set: [Bool], address: Int) {
-  require program.allows(left), program.are_items_of(left, left.size, set)
+  require program.allows(left), are_items_of(program, left, left.size, set)
   claim owner_at(program.layout.symbols, address) < 0
-    or program.is_bare(left, address) == not program.is_under(set, address)
+    or program.is_bare(left, address) == not is_under(program, set, address)
 
   symbols = program.layout.symbols
   prove every symbol in left {
-    if covers(symbol, address) { program.is_under(set, address) }
+    if covers(symbol, address) { is_under(program, set, address) }
   } by {
     has_item(symbols, symbol)
   }
@@ -436,7 +328,7 @@ proof fn dead_if_its_owner_is(
 ) {
   require program.are_live(program.layout.symbols, is_live), end >= 0
   claim program.bytes_dead(left, item, end)
-    == if has_node(is_live, item) { 0 } else { program.bytes_bare(left, item, end) }
+    == if has_node(is_live, item) { 0 } else { bytes_bare(program, left, item, end) }
   decreases end
 
   if end > 0 {
@@ -492,5 +384,53 @@ proof fn held_is_kept(program: Program, left: [Symbol], is_cut: [Bool], symbol: 
   if symbol.address < end {
     held_is_kept(program, left, is_cut, symbol, end - 1)
     prove covers(symbol, end - 1) and program.is_needed(left, end - 1)
+  }
+}
+
+// Whether `bytes` has how many of each item's bytes before `end` are needed.
+spec fn are_counts(program: Program, left: [Symbol], bytes: [u32], end: Int) -> Bool {
+  bytes.size == program.untangled.items.size
+    and bytes.sum(count => Int(count)) == program.bytes_needed(left, none, end)
+    and every item, count in bytes { count == program.bytes_needed(left, item, end) }
+}
+
+pub spec fn Usage.describes(self, program: Program, left: [Symbol]) -> Bool {
+  program.are_live(left, @is_live) and are_counts(program, left, @bytes, program.layout.flash_size)
+}
+
+// Rule 13. Say that a second cut leaves only `fewer`, which has none of the symbols that "Kept by"
+// counted for the first. Then each byte that was cut, but still needed, is freed.
+pub proof fn cutting_its_keepers_frees_a_byte(
+  program: Program,
+  left: [Symbol],
+  after: Usage,
+  is_cut: [Bool],
+  fewer: [Symbol],
+  address: Int,
+) {
+  require program.allows(left),
+    after.describes(program, left),
+    program.is_kept(left, is_cut, address)
+  require is_sorted(fewer),
+    every symbol in fewer {
+      left.has(symbol) and program.bytes_kept_by(left, is_cut, symbol) == 0
+    }
+
+  claim program.is_needed(program.layout.symbols, address) and not program.is_needed(fewer, address)
+
+  symbols = program.layout.symbols
+  cuts_revive_nothing(program, left, address)
+  stays_closed(program, left, fewer, after.is_live)
+  prove every symbol in symbols {
+    if covers(symbol, address) and program.is_reachable(fewer, program.item(symbol)) { false }
+  } by {
+    has_item(symbols, symbol)
+    reachable_is_left(program, fewer, after.is_live, program.item(symbol))
+    if fewer.first_where(other => other.size > 0 and program.item(other) == program.item(symbol))
+        is some(alias) {
+      item_has_one_range(symbols, symbol, alias)
+      prove range_list(alias.address, alias.end())[address - alias.address] == address
+      prove program.bytes_kept_by(left, is_cut, alias) > 0
+    }
   }
 }

@@ -1,6 +1,6 @@
 // The rules for what's needed after some cuts, as the claims state them. None of this runs. `left`
 // has the symbols that aren't picked, in a layout's order, and today that's all of them.
-part of usage
+part of program
 
 // Whether it has the symbols, the references and the entry points of a file.
 pub spec fn Program.is_of(self, header: Header, file: [u8]) -> Bool {
@@ -25,13 +25,13 @@ pub spec fn Program.allows(self, left: [Symbol]) -> Bool {
 pub spec fn Program.item(self, symbol: Symbol) -> Int { item_of(@layout.symbols, symbol) }
 
 // An item is gone once all its symbols are.
-spec fn Program.is_gone(self, left: [Symbol], item: Int) -> Bool {
+pub spec fn Program.is_gone(self, left: [Symbol], item: Int) -> Bool {
   0 <= item < @untangled.items.size
     and not any symbol in left { symbol.size > 0 and @item(symbol) == item }
 }
 
 // Returns the node that makes a reference or an entry point, by its index in `targets`.
-spec fn Program.maker(self, left: [Symbol], i: Int) -> Int {
+pub spec fn Program.maker(self, left: [Symbol], i: Int) -> Int {
   opaque
   (site, root) = (word(@references, 8 * i), @untangled.items.size)
   if i >= @references.size / 8 or owner_at(@layout.symbols, site) < 0 { return root }
@@ -40,14 +40,14 @@ spec fn Program.maker(self, left: [Symbol], i: Int) -> Int {
 
 // Whether a set of nodes has the entry points and all that its members need. A reference is dropped
 // unless its symbol and that one's item are left.
-spec fn Program.is_closed(self, left: [Symbol], set: [Bool]) -> Bool {
+pub spec fn Program.is_closed(self, left: [Symbol], set: [Bool]) -> Bool {
   has_node(set, @untangled.items.size)
     and not has_node(set, @untangled.items.size + 1)
     and @follows_references(left, set)
     and @follows_overlaps(left, set)
 }
 
-spec fn Program.follows_references(self, left: [Symbol], set: [Bool]) -> Bool {
+pub spec fn Program.follows_references(self, left: [Symbol], set: [Bool]) -> Bool {
   opaque
   every i, target in @targets {
     every symbol in left {
@@ -62,7 +62,7 @@ spec fn Program.follows_references(self, left: [Symbol], set: [Bool]) -> Bool {
 }
 
 // An item needs each one that it overlaps from outside.
-spec fn Program.follows_overlaps(self, left: [Symbol], set: [Bool]) -> Bool {
+pub spec fn Program.follows_overlaps(self, left: [Symbol], set: [Bool]) -> Bool {
   opaque
   every outer in left {
     every inner in left {
@@ -74,11 +74,18 @@ spec fn Program.follows_overlaps(self, left: [Symbol], set: [Bool]) -> Bool {
 }
 
 // An item is reachable if no such set can do without it.
-spec fn Program.is_reachable(self, left: [Symbol], node: Int) -> Bool {
+pub spec fn Program.is_reachable(self, left: [Symbol], node: Int) -> Bool {
   opaque
   every set: List<Bool> {
     if @is_closed(left, set) { has_node(set, node) }
   }
+}
+
+// Whether `is_live` says of each node whether it's reachable.
+pub spec fn Program.are_live(self, left: [Symbol], is_live: [Bool]) -> Bool {
+  is_live.size == @untangled.items.size + 2
+    and @is_closed(left, is_live)
+    and every node, is_one in is_live { is_one == @is_reachable(left, node) }
 }
 
 // Whether a reachable item covers a byte.
@@ -109,7 +116,7 @@ pub spec fn Program.bytes_freed(self, left: [Symbol], item: Int?, end: Int) -> I
 }
 
 // Whether some symbol covers a byte today, and none that's left does.
-spec fn Program.is_bare(self, left: [Symbol], address: Int) -> Bool {
+pub spec fn Program.is_bare(self, left: [Symbol], address: Int) -> Bool {
   opaque
   (any symbol in @layout.symbols { covers(symbol, address) })
     and not any symbol in left { covers(symbol, address) }
@@ -141,119 +148,10 @@ pub spec fn Program.are_keepers(self, left: [Symbol], is_cut: [Bool], counts: [u
   }
 }
 
-// Whether `bytes` has how many of each item's bytes before `end` are needed.
-spec fn Program.are_counts(self, left: [Symbol], bytes: [u32], end: Int) -> Bool {
-  bytes.size == @untangled.items.size
-    and bytes.sum(count => Int(count)) == @bytes_needed(left, none, end)
-    and every item, count in bytes { count == @bytes_needed(left, item, end) }
-}
-
-pub spec fn Usage.describes(self, program: Program, left: [Symbol]) -> Bool {
-  program.are_live(left, @is_live) and program.are_counts(left, @bytes, program.layout.flash_size)
-}
-
 // Whether `left` has just the symbols that aren't picked.
 pub spec fn Program.is_without(self, is_picked: [Bool], left: [Symbol]) -> Bool {
   @layout.symbols.size <= is_picked.size and every symbol: Symbol {
     left.has(symbol)
       == any i in 0..@layout.symbols.size { @layout.symbols[i] == symbol and not is_picked[i] }
-  }
-}
-
-// No cut brings a byte into use that's unreachable today.
-pub proof fn cuts_revive_nothing(program: Program, left: [Symbol], address: Int) {
-  require program.allows(left), program.is_needed(left, address)
-  claim program.is_needed(program.layout.symbols, address)
-
-  prove every set: List<Bool> {
-    if program.is_closed(program.layout.symbols, set) { program.is_closed(left, set) }
-  } by {
-    stays_closed(program, program.layout.symbols, left, set)
-  }
-
-  prove every symbol in program.layout.symbols {
-    if program.is_reachable(left, program.item(symbol)) {
-      program.is_reachable(program.layout.symbols, program.item(symbol))
-    }
-  }
-}
-
-// So what's freed is the difference of two counts.
-pub proof fn freed_is_the_difference(program: Program, left: [Symbol], item: Int?, end: Int) {
-  require program.allows(left), end >= 0
-  claim program.bytes_freed(left, item, end)
-    == program.bytes_needed(program.layout.symbols, item, end)
-      - program.bytes_needed(left, item, end)
-  decreases end
-
-  if end > 0 {
-    freed_is_the_difference(program, left, item, end - 1)
-    if program.is_needed(left, end - 1) { cuts_revive_nothing(program, left, end - 1) }
-  }
-}
-
-// Rule 9, from the user's side. Say that a symbol isn't cut, and that it's an entry point or is
-// referred to from a byte that's still needed or has no symbol. Then none of its bytes is freed.
-pub proof fn what_is_used_is_not_freed(
-  program: Program,
-  left: [Symbol],
-  i: Int,
-  symbol: Symbol,
-  address: Int,
-) {
-  require program.allows(left), left.has(symbol), covers(symbol, address)
-  require 0 <= i < program.targets.size, program.targets[i] == symbol.number
-  require i >= program.references.size / 8
-    or program.is_needed(left, word(program.references, 8 * i))
-    or every other in program.layout.symbols { not covers(other, word(program.references, 8 * i)) }
-  claim program.is_needed(left, address)
-
-  has_item(program.layout.symbols, symbol)
-  prove every set: List<Bool> {
-    if program.is_closed(left, set) { has_node(set, program.item(symbol)) }
-  } by {
-    site = word(program.references, 8 * i)
-    if i < program.references.size / 8 and program.is_needed(left, site) {
-      maker_is_followed(program, left, set, site)
-    }
-
-    prove has_node(set, program.maker(left, i))
-  }
-}
-
-// Rule 13. Say that a second cut leaves only `fewer`, which has none of the symbols that "Kept by"
-// counted for the first. Then each byte that was cut, but still needed, is freed.
-pub proof fn cutting_its_keepers_frees_a_byte(
-  program: Program,
-  left: [Symbol],
-  after: Usage,
-  is_cut: [Bool],
-  fewer: [Symbol],
-  address: Int,
-) {
-  require program.allows(left),
-    after.describes(program, left),
-    program.is_kept(left, is_cut, address)
-  require is_sorted(fewer),
-    every symbol in fewer {
-      left.has(symbol) and program.bytes_kept_by(left, is_cut, symbol) == 0
-    }
-
-  claim program.is_needed(program.layout.symbols, address) and not program.is_needed(fewer, address)
-
-  symbols = program.layout.symbols
-  cuts_revive_nothing(program, left, address)
-  stays_closed(program, left, fewer, after.is_live)
-  prove every symbol in symbols {
-    if covers(symbol, address) and program.is_reachable(fewer, program.item(symbol)) { false }
-  } by {
-    has_item(symbols, symbol)
-    reachable_is_left(program, fewer, after.is_live, program.item(symbol))
-    if fewer.first_where(other => other.size > 0 and program.item(other) == program.item(symbol))
-        is some(alias) {
-      item_has_one_range(symbols, symbol, alias)
-      prove range_list(alias.address, alias.end())[address - alias.address] == address
-      prove program.bytes_kept_by(left, is_cut, alias) > 0
-    }
   }
 }
