@@ -2,15 +2,17 @@
 
 import parallel
 import ./charges
+import ./dead_code
 import ./image { Header, Name, Symbol }
 import ./captions { Captions, Named }
+import ./keepers
 import ./ledger { Category, Ledger }
 import ./ownership { bytes_covered }
 import ./picking { Request }
 import ./reader { Reader }
 import ./program { Program }
 import ./ranking { Ranking, Row, ranked }
-import ./usage { Cover, Removal, Usage }
+import ./usage { Removal, Usage }
 import ./wording { SizeColumn }
 
 // How the flash divides up.
@@ -43,9 +45,9 @@ pub type Cut {
   makers: Captions,  // Items too, as they're named by their remaining symbols.
   symbols: Captions,
   program: ProofOnly<Program>,
-  left: ProofOnly<List<Symbol>>,     // The symbols that aren't picked.
-  is_cut: ProofOnly<List<Bool>>,     // Whether each item has a symbol that is.
-  bytes_kept: ProofOnly<List<u32>>,  // For each of the image's symbols.
+  left: ProofOnly<List<Symbol>>,       // The symbols that aren't picked.
+  is_cut: ProofOnly<List<Bool>>,       // Whether each item has a symbol that is.
+  keeper_bytes: ProofOnly<List<u32>>,  // For each of the image's symbols.
   flash: ProofOnly<Ledger>,
 }
   claim @summary.total() == @header.count(:flash)
@@ -62,9 +64,9 @@ pub type Cut {
   claim every row in @kept.rows {
     row.size == @program.bytes_needed(@left, row.item, @program.layout.flash_size)
   }
-  claim @program.are_keepers(@left, @is_cut, @bytes_kept)
-  claim @kept_by.count() == @bytes_kept.count(size => size > 0) and every row in @kept_by.rows {
-    row.symbol < @bytes_kept.size and 0 < row.size == @bytes_kept[row.symbol]
+  claim @program.are_keepers(@left, @is_cut, @keeper_bytes)
+  claim @kept_by.count() == @keeper_bytes.count(size => size > 0) and every row in @kept_by.rows {
+    row.symbol < @keeper_bytes.size and 0 < row.size == @keeper_bytes[row.symbol]
   }
 
 spec fn Summary.total(self) -> Int { @freed + @needed + @unreachable + @padding + @unexplained }
@@ -105,22 +107,25 @@ pub fn Cut.read(reader: Reader, request: Request, top: Int) -> Cut {
   left = program.without(is_picked)
   flash = charges.charge_flash(reader, program.layout)
   is_cut = program.items_with(is_picked)
-  ((today, after), cover) = parallel.both_complete(
+  ((today, after), (bare, held)) = parallel.both_complete(
     () => parallel.both_complete(
       () => Usage.new(program, program.layout),
       () => Usage.new(program, left),
     ),
-    () => Cover.new(program, left, is_cut),
+    () => parallel.both_complete(
+      () => dead_code.bare_bytes(program, left),
+      () => keepers.held_bytes(program, left, is_cut),
+    ),
   )
 
   freed_bytes = today.bytes_lost(after, proof_only(program), proof_only(left))
+  dead_bytes = dead_code.dead_bytes(bare, today, proof_only(program), proof_only(left))
   kept_bytes = List.filled_by(is_cut.size, item => if is_cut[item] { after.bytes[item] } else { 0 })
-  dead_bytes = cover.bytes_dead(today, proof_only(program), proof_only(left))
-  keepers = cover.bytes_kept_by(after, program, proof_only(left))
+  keeper_bytes = keepers.keeper_bytes(held, after, program, proof_only(left), proof_only(is_cut))
   freed = largest(freed_bytes, top, (item, size) => ItemBytes { item, size })
   dead = largest(dead_bytes, top, (item, size) => ItemBytes { item, size })
   kept = largest(kept_bytes, top, (item, size) => ItemBytes { item, size })
-  kept_by = largest(keepers, top, (symbol, size) => Keeper { symbol, size })
+  kept_by = largest(keeper_bytes, top, (symbol, size) => Keeper { symbol, size })
   to_remove = ranked(after.removals(today, program), top)
 
   items = (freed.rows + dead.rows + kept.rows).map(row => row.item)
@@ -147,7 +152,7 @@ pub fn Cut.read(reader: Reader, request: Request, top: Int) -> Cut {
     program: proof_only(program),
     left: proof_only(left.symbols),
     is_cut: proof_only(is_cut),
-    bytes_kept: proof_only(keepers),
+    keeper_bytes: proof_only(keeper_bytes),
     flash: proof_only(flash),
   }
 }

@@ -1,8 +1,8 @@
 // Finds which bytes are in use once some symbols are cut, with nothing moved. With none cut, those
 // are the bytes that are reachable today.
 
-import parallel
 import ./holdings { Holdings, bytes_held }
+import ./coverage { bytes_covered_by, bytes_under, is_under }
 import ./image { Header, Symbol, word }
 import ./captions { Named }
 import ./layout { Layout }
@@ -36,12 +36,12 @@ fn item_addresses(program: Program) -> List<u32> {
 
 // What's in use when only some symbols are left.
 pub type Usage {
-  pub readonly bytes: List<u32>,  // For each item, how many of those that it owns today.
-  is_live: List<Bool>,            // For each node.
-  makers: List<u32>,              // For each of the program's targets.
-  is_dropped: List<Bool>,         // For each symbol, whether a reference to it is.
-  untangled: Untangled,           // The items that are left, which it numbers afresh.
-  originals: List<u32>,           // Today's number for each of those.
+  pub readonly bytes: List<u32>,     // For each item, how many of those that it owns today.
+  pub readonly is_live: List<Bool>,  // For each node.
+  makers: List<u32>,                 // For each of the program's targets.
+  is_dropped: List<Bool>,            // For each symbol, whether a reference to it is.
+  untangled: Untangled,              // The items that are left, which it numbers afresh.
+  originals: List<u32>,              // Today's number for each of those.
 }
 
 pub fn Usage.new(program: Program, left: Layout) -> Usage {
@@ -94,113 +94,6 @@ pub fn Usage.bytes_lost(
   }
 
   List.filled_by(@bytes.size, item => @bytes[item] - after.bytes[item])
-}
-
-// What the symbols that are left cover, whether or not they're in use.
-pub type Cover {
-  bare: List<u32>,  // For each item, how many of its bytes have none of them.
-  held: List<u32>,  // For each symbol by its number, how many of the cut items' bytes it has.
-  pub readonly is_cut: ProofOnly<List<Bool>>,
-}
-
-// `is_cut` says whether each item has a picked symbol.
-pub fn Cover.new(program: Program, left: Layout, is_cut: [Bool]) -> Cover {
-  proved require program.allows(left.symbols)
-  claim result.describes(program, left.symbols) and result.is_cut == is_cut
-
-  (bare, held) =
-    parallel.both_complete(() => bare_bytes(program, left), () => held_bytes(program, left, is_cut))
-  Cover { bare, held, is_cut: proof_only(is_cut) }
-}
-
-fn bare_bytes(program: Program, left: Layout) -> List<u32> {
-  proved require program.allows(left.symbols)
-  claim are_bare(program, left.symbols, result)
-
-  var is_left = List.filled(program.untangled.items.size, false)
-  for done, symbol in left.symbols {
-    invariant are_items_of(program, left.symbols, done, is_left)
-
-    if symbol.size > 0 { is_left[program.item_of_symbol[symbol.number]] = true }
-  }
-
-  covered = bytes_covered_by(program, is_left)
-  prove every item, count in covered {
-    bytes_bare(program, left.symbols, item, program.layout.flash_size)
-      == program.untangled.items[item].size - count
-  } by {
-    bare_is_the_rest(program, left.symbols, is_left, item, program.layout.flash_size)
-  }
-
-  List.filled_by(covered.size, item => program.untangled.items[item].size - covered[item])
-}
-
-fn held_bytes(program: Program, left: Layout, is_cut: [Bool]) -> List<u32> {
-  proved require program.allows(left.symbols)
-  claim are_held(program, left.symbols, left.symbols.size, is_cut, result)
-
-  cut_bytes = Holdings.new(program.layout, is_cut)
-  var counts = List.filled(program.item_of_symbol.size, u32(0))
-  for done, symbol in left.symbols {
-    invariant are_held(program, left.symbols, done, is_cut, counts)
-
-    counts[symbol.number] = cut_bytes.count_in(symbol.address, u32(symbol.end()))
-  }
-
-  counts
-}
-
-// Returns how many of each item's bytes aren't in use today, and have no symbol that's left.
-pub fn Cover.bytes_dead(
-  self,
-  today: Usage,
-  program: ProofOnly<Program>,
-  left: ProofOnly<Layout>,
-) -> List<u32> {
-  proved require @describes(program, left.symbols)
-    and today.describes(program, program.layout.symbols)
-  claim every item, count in result {
-    count == program.bytes_dead(left.symbols, item, program.layout.flash_size)
-  }
-
-  claim result.sum(count => Int(count))
-    == program.bytes_dead(left.symbols, none, program.layout.flash_size)
-
-  dead = List.filled_by(@bare.size, item => if today.is_live[item] { 0 } else { @bare[item] })
-  prove every item, count in dead {
-    count == program.bytes_dead(left.symbols, item, program.layout.flash_size)
-  } by {
-    dead_if_its_owner_is(program, left.symbols, today.is_live, item, program.layout.flash_size)
-  }
-
-  proof dead_bytes_add_up(program, left.symbols, program.layout.flash_size)
-  dead
-}
-
-// Returns, for each symbol by its number, how many of the cut items' bytes it keeps in use.
-pub fn Cover.bytes_kept_by(
-  self,
-  after: Usage,
-  program: Program,
-  left: ProofOnly<Layout>,
-) -> List<u32> {
-  proved require @describes(program, left.symbols) and after.describes(program, left.symbols)
-  claim program.are_keepers(left.symbols, @is_cut, result)
-
-  counts = List.filled_by(@held.size, symbol => {
-    if after.is_live[program.item_of_symbol[symbol]] { @held[symbol] } else { 0 }
-  })
-
-  prove every symbol in program.layout.symbols {
-    counts[symbol.number] == program.bytes_kept_by(left.symbols, @is_cut, symbol)
-  } by {
-    has_item(program.layout.symbols, symbol)
-    if symbol.size == 0 or program.is_reachable(left.symbols, program.item(symbol)) {
-      held_is_kept(program, left.symbols, @is_cut, symbol, symbol.end())
-    }
-  }
-
-  counts
 }
 
 // What makes a reference. It's known by its address if no symbol covers that. An item is dead if
@@ -406,57 +299,4 @@ fn overlap_edges(
   }
 
   edges
-}
-
-// Returns how many of the bytes that each item owns today are covered by any item in a set.
-fn bytes_covered_by(program: Program, set: [Bool]) -> List<u32> {
-  claim are_counts_under(program, set, result, program.layout.flash_size)
-
-  ends = ends_of(program, set)
-  var bytes = List.filled(program.untangled.items.size, u32(0))
-  for window in 0..program.layout.window_count() {
-    invariant are_counts_under(program, set, bytes, window << program.layout.window_bits)
-
-    spec (from, to) =
-      (window << program.layout.window_bits, (window + 1) << program.layout.window_bits)
-    runs = sweep.addresses(program.layout, window)
-    for done, run in runs {
-      invariant are_counts_under(program, set, bytes, end_of(runs, done, from))
-
-      // The items that cover a byte come no later than its owner, so they cover the start of a run.
-      end = min(run.end, ends[run.position])
-      proof gap_adds_nothing(program, set, bytes, end_of(runs, done, from), run.start)
-      proof run_is_counted(program, set, run, ends[run.position])
-      if run.start < end { bytes[run.item] += end - run.start }
-    }
-  }
-
-  proof gap_adds_nothing(
-    program,
-    set,
-    bytes,
-    program.layout.flash_size,
-    program.layout.window_count() << program.layout.window_bits,
-  )
-  bytes
-}
-
-// Returns, for each position in today's layout, how far the set's items up to that one go.
-fn ends_of(program: Program, set: [Bool]) -> List<u32> {
-  claim result.size == program.layout.symbols.size
-  claim every position, end in result { is_end_of(program, set, position + 1, end) }
-
-  var ends = List<u32>(), end = u32(0)
-  for done, symbol in program.layout.symbols {
-    invariant ends.size == done and is_end_of(program, set, done, end)
-
-    proof has_item(program.layout.symbols, symbol)
-    if symbol.size > 0 and set[program.item_of_symbol[symbol.number]] {
-      end = max(end, u32(symbol.end()))
-    }
-
-    ends.push(end)
-  }
-
-  ends
 }
