@@ -33,8 +33,9 @@ pub proof fn freed_is_the_difference(program: Program, left: [Symbol], item: Int
   }
 }
 
-// Rule 9, from the user's side. Say that a symbol isn't cut, and that it's an entry point or is
-// referred to from a byte that's still needed or has no symbol. Then none of its bytes is freed.
+// Rule 9, from the user's side. Say that a symbol isn't cut, and that it's an entry point, or
+// that reference `i` is to it, from a byte that's still needed or has no symbol. Then none of its
+// bytes is freed.
 pub proof fn what_is_used_is_not_freed(
   program: Program,
   left: [Symbol],
@@ -43,10 +44,13 @@ pub proof fn what_is_used_is_not_freed(
   address: Int,
 ) {
   require program.allows(left), left.has(symbol), covers(symbol, address)
-  require 0 <= i < program.targets.size, program.targets[i] == symbol.number
-  require i >= program.references.size / 8
-    or program.is_needed(left, word(program.references, 8 * i))
-    or every other in program.layout.symbols { not covers(other, word(program.references, 8 * i)) }
+  require program.entry_points.has(symbol.number)
+    or (program.targets.get(i) == symbol.number
+      and (program.is_needed(left, word(program.references, 8 * i))
+        or every other in program.layout.symbols {
+          not covers(other, word(program.references, 8 * i))
+        }))
+
   claim program.is_needed(left, address)
 
   has_item(program.layout.symbols, symbol)
@@ -54,11 +58,12 @@ pub proof fn what_is_used_is_not_freed(
     if program.is_closed(left, set) { has_node(set, program.item(symbol)) }
   } by {
     site = word(program.references, 8 * i)
-    if i < program.references.size / 8 and program.is_needed(left, site) {
-      maker_is_followed(program, left, set, site)
+    if program.entry_points.has(symbol.number) {
+      prove program.follows_entry_points(left, set)
+    } else {
+      if program.is_needed(left, site) { maker_is_followed(program, left, set, site) }
+      prove has_node(set, program.maker(left, i))
     }
-
-    prove has_node(set, program.maker(left, i))
   }
 }
 
@@ -120,13 +125,12 @@ pub proof fn stays_closed(program: Program, more: [Symbol], left: [Symbol], set:
     if has_node(set, program.maker(left, i)) { has_node(set, program.maker(more, i)) }
   } by {
     site = word(program.references, 8 * i)
-    if i < program.references.size / 8
-        and owner_at(program.layout.symbols, site) >= 0
-        and owner_at(left, site) >= 0 {
+    if owner_at(program.layout.symbols, site) >= 0 and owner_at(left, site) >= 0 {
       owner_is_followed(program, more, set, left[owner_at(left, site)], site)
     }
   }
 
+  prove program.follows_entry_points(left, set)
   prove program.follows_overlaps(left, set)
 }
 
@@ -156,6 +160,7 @@ pub proof fn reachable_is_left(program: Program, left: [Symbol], set: [Bool], it
 
   if program.is_gone(left, item) and has_node(set, item) {
     smaller = set.with_item_at(item, false)
+    prove program.follows_entry_points(left, smaller)
     prove program.follows_references(left, smaller)
     prove program.follows_overlaps(left, smaller)
     prove program.is_closed(left, smaller)  // So the item isn't reachable after all.

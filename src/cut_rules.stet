@@ -9,11 +9,10 @@ pub spec fn Program.is_of(self, header: Header, file: [u8]) -> Bool {
   count = header.count(:references)
   @layout.is_of(header, file)
     and @references == references[..min(8 * count, references.size)]
-    and @targets.size == count + header.count(:entry_points)
-    and every i, target in @targets {
-      target
-        == if i < count { word(references, 8 * i + 4) } else { word(entry_points, 4 * (i - count)) }
-    }
+    and @targets.size == count
+    and (every i, target in @targets { target == word(references, 8 * i + 4) })
+    and @entry_points.size == header.count(:entry_points)
+    and every i, target in @entry_points { target == word(entry_points, 4 * i) }
 }
 
 // Whether `left` has some of its symbols, in order, and no others.
@@ -30,21 +29,33 @@ pub spec fn Program.is_gone(self, left: [Symbol], item: Int) -> Bool {
     and not any symbol in left { symbol.size > 0 and @item(symbol) == item }
 }
 
-// Returns the node that makes a reference or an entry point, by its index in `targets`.
+// Returns the node that makes the reference with some number.
 pub spec fn Program.maker(self, left: [Symbol], i: Int) -> Int {
   opaque
   (site, root) = (word(@references, 8 * i), @untangled.items.size)
-  if i >= @references.size / 8 or owner_at(@layout.symbols, site) < 0 { return root }
+  if owner_at(@layout.symbols, site) < 0 { return root }
   if owner_at(left, site) < 0 { root + 1 } else { @item(left[owner_at(left, site)]) }
 }
 
-// Whether a set of nodes has the entry points and all that its members need. A reference is dropped
-// unless its symbol and that one's item are left.
+// Whether a set of nodes has the entry points and all that its members need. An entry point or
+// a reference is dropped unless its symbol and that one's item are left.
 pub spec fn Program.is_closed(self, left: [Symbol], set: [Bool]) -> Bool {
   has_node(set, @untangled.items.size)
     and not has_node(set, @untangled.items.size + 1)
+    and @follows_entry_points(left, set)
     and @follows_references(left, set)
     and @follows_overlaps(left, set)
+}
+
+pub spec fn Program.follows_entry_points(self, left: [Symbol], set: [Bool]) -> Bool {
+  opaque
+  every target in @entry_points {
+    every symbol in left {
+      if symbol.number == target and @item(symbol) >= 0 and not @is_gone(left, @item(symbol)) {
+        has_node(set, @item(symbol))
+      }
+    }
+  }
 }
 
 pub spec fn Program.follows_references(self, left: [Symbol], set: [Bool]) -> Bool {

@@ -23,9 +23,10 @@ pub type Program {
   pub readonly item_of_symbol: List<u32>,  // It's the root for a label that no symbol covers.
   pub readonly references: List<u8>,
   // For each reference's site. It's the root if no symbol covers that.
+  // For each reference's site. It's the root if no symbol covers that.
   pub readonly owners: List<u32>,
-  // The symbol that each reference names, and then the one that each entry point does.
-  pub readonly targets: List<u32>,
+  pub readonly targets: List<u32>,       // The symbol that each reference names.
+  pub readonly entry_points: List<u32>,  // The symbol that each one names.
 }
   claim @untangled.describes(@layout) and are_numbered(@layout.symbols, @item_of_symbol.size)
   claim @untangled.items.sum(item => Int(item.size))
@@ -39,7 +40,7 @@ pub type Program {
           item_of(@layout.symbols, symbol)
         }
   }
-  claim @owners.size == @references.size / 8 and every i, owner in @owners {
+  claim @targets.size == @owners.size == @references.size / 8 and every i, owner in @owners {
     (owner == @untangled.items.size) == (owner_at(@layout.symbols, word(@references, 8 * i)) < 0)
   }
 
@@ -55,7 +56,8 @@ pub fn Program.read(reader: Reader) -> Program {
 
   layout = Layout.read(reader)
   references = reader.references(0, reader.header.count(:references))
-  targets = image.reference_targets(references) + reader.entry_points()
+  targets = image.reference_targets(references)
+  entry_points = reader.entry_points()
   untangled = untangle.untangle(layout)
   root = u32(untangled.items.size)
   prove every symbol in layout.symbols { item_of(layout.symbols, symbol) < root } by {
@@ -79,6 +81,7 @@ pub fn Program.read(reader: Reader) -> Program {
     untangled,
     references,
     targets,
+    entry_points,
   }
 }
 

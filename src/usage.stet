@@ -38,7 +38,7 @@ fn item_addresses(program: Program) -> List<u32> {
 pub type Usage {
   pub readonly bytes: List<u32>,     // For each item, how many of those that it owns today.
   pub readonly is_live: List<Bool>,  // For each node.
-  makers: List<u32>,                 // For each of the program's targets.
+  makers: List<u32>,                 // For each reference.
   is_dropped: List<Bool>,            // For each symbol, whether a reference to it is.
   untangled: Untangled,              // The items that are left, which it numbers afresh.
   originals: List<u32>,              // Today's number for each of those.
@@ -53,8 +53,10 @@ pub fn Usage.new(program: Program, left: Layout) -> Usage {
   makers = makers_of(program, left, originals)
   is_dropped = dropped_symbols(program, left, originals)
   references = reference_edges(program, proof_only(left), makers, is_dropped)
+  entries = entry_edges(program, proof_only(left), is_dropped)
   overlaps = overlap_edges(program, proof_only(left), untangled, originals)
-  is_live = reach.from_root(references.joined(overlaps), Int(program.nobody()) + 1, program.root())
+  edges = references.joined(entries.joined(overlaps))
+  is_live = reach.from_root(edges, Int(program.nobody()) + 1, program.root())
   prove program.is_closed(left.symbols, is_live)
   bytes = bytes_covered_by(program, is_live)
   prove every item: Int? {
@@ -109,8 +111,8 @@ pub Removal is Row {
 
 pub fn Usage.reaches(self, node: u32) -> Bool { @is_live[node] }
 
-// Whether a reference or an entry point is dropped, and the cuts don't take its maker away with it.
-// They do if they remove that or put it out of use, but code that's dead today stays as it is.
+// Whether a reference is dropped, and the cuts don't take its maker away with it. They do if they
+// remove that or put it out of use, but code that's dead today stays as it is.
 fn Usage.is_to_remove(self, today: Usage, program: Program, i: Int) -> Bool {
   maker = @makers[i]
   @is_dropped[program.targets[i]]
@@ -121,12 +123,12 @@ fn Usage.is_to_remove(self, today: Usage, program: Program, i: Int) -> Bool {
 // Returns the references that have to be removed. The entry points come first, then the other
 // makers by address, and each maker's are in order of symbol.
 pub fn Usage.removals(self, today: Usage, program: Program) -> List<Removal> {
-  var entry_points = List<Int>(), by_addresses = List<Int>(), by_items = List<Int>()
+  entry_points =
+    program.entry_points.filter(symbol => @is_dropped[symbol]).map(symbol => key_of(0, symbol))
+  var by_addresses = List<Int>(), by_items = List<Int>()
   for i, symbol in program.targets {
     if not @is_to_remove(today, program, i) { continue }
-    if i >= program.owners.size {
-      entry_points.push(key_of(0, symbol))
-    } else if @makers[i] == program.root() {
+    if @makers[i] == program.root() {
       by_addresses.push(key_of(program.references.load_le32(8 * i), symbol))
     } else {
       by_items.push(key_of(@makers[i], symbol))
@@ -185,14 +187,14 @@ fn original_items(program: Program, left: ProofOnly<Layout>, untangled: Untangle
   untangled.items.map(item => program.item_of_symbol[item.symbol])
 }
 
-// Returns the node that makes each reference, and then the root for each entry point.
+// Returns the node that makes each reference.
 fn makers_of(program: Program, left: Layout, originals: [u32]) -> List<u32> {
   proved require are_originals(program, left.symbols, originals)
   claim are_makers(program, left.symbols, result)
 
   owners = Owners.new(left).of_sites(program.references, u32(originals.size))
   List.filled_by(program.targets.size, i => {
-    if i >= owners.size or program.owners[i] == program.root() {
+    if program.owners[i] == program.root() {
       program.root()
     } else {
       originals.get(owners[i]) else program.nobody()
@@ -251,12 +253,32 @@ fn reference_edges(
     }
   }
 
-  // An edge to the root keeps nothing.
-  targets = program.targets.map(symbol => {
-    if is_dropped[symbol] { program.root() } else { program.item_of_symbol[symbol] }
-  })
+  Edges { sources: makers, targets: nodes_kept(program, program.targets, is_dropped) }
+}
 
-  Edges { sources: makers, targets }
+fn entry_edges(program: Program, left: ProofOnly<Layout>, is_dropped: [Bool]) -> Edges {
+  proved require program.allows(left.symbols) and are_dropped(program, left.symbols, is_dropped)
+  claim every node in result.targets { node <= program.untangled.items.size }
+  claim every set: List<Bool> {
+    if has_node(set, program.untangled.items.size) {
+      result.stay_in(set) == program.follows_entry_points(left.symbols, set)
+    }
+  }
+
+  Edges {
+    sources: List.filled(program.entry_points.size, program.root()),
+    targets: nodes_kept(program, program.entry_points, is_dropped),
+  }
+}
+
+// Returns the node that a reference to each of some symbols keeps. An edge to the root keeps
+// nothing.
+fn nodes_kept(program: Program, symbols: [u32], is_dropped: [Bool]) -> List<u32> {
+  symbols.map(symbol => if is_dropped[symbol] {
+    program.root()
+  } else {
+    program.item_of_symbol[symbol]
+  })
 }
 
 fn overlap_edges(
