@@ -1,18 +1,19 @@
 // The cut command, which shows what would be freed if some symbols were gone.
 
 import parallel
+import ./captions { Captions, Named }
 import ./charges
 import ./dead_code
-import ./image { Header, Name, Symbol }
-import ./captions { Captions, Named }
+import ./image { Header, Symbol }
 import ./keepers
 import ./ledger { Category, Ledger }
 import ./ownership { bytes_covered }
 import ./picking { Request }
-import ./reader { Reader }
 import ./program { Program }
 import ./ranking { Ranking, Row, ranked }
-import ./usage { Removal, Usage }
+import ./reader { Reader }
+import ./removals { Removal }
+import ./usage { Usage }
 import ./wording { SizeColumn }
 
 // How the flash divides up.
@@ -126,7 +127,7 @@ pub fn Cut.read(reader: Reader, request: Request, top: Int) -> Cut {
   dead = largest(dead_bytes, top, (item, size) => ItemBytes { item, size })
   kept = largest(kept_bytes, top, (item, size) => ItemBytes { item, size })
   kept_by = largest(keeper_bytes, top, (symbol, size) => Keeper { symbol, size })
-  to_remove = ranked(after.removals(today, program), top)
+  to_remove = ranked(removals.find(program, today, after), top)
 
   items = (freed.rows + dead.rows + kept.rows).map(row => row.item)
   makers = to_remove.rows.filter_map(row => if row.maker is :item(item, _) { item } else { none })

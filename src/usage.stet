@@ -1,47 +1,27 @@
 // Finds which bytes are in use once some symbols are cut, with nothing moved. With none cut, those
 // are the bytes that are reachable today.
 
-import ./holdings { Holdings, bytes_held }
-import ./coverage { bytes_covered_by, bytes_under, is_under }
-import ./image { Header, Symbol, word }
 import ./captions { Named }
+import ./coverage { bytes_covered_by, bytes_under, is_under }
+import ./image { Symbol }
 import ./layout { Layout }
-import ./owners { Owners, owner_or }
-import ./ownership {
-  are_aliases, are_neighbors, are_numbered, bytes_covered, covers, is_item, is_sorted, item_at,
-  item_of, items_before, owner_at, shares_bytes,
-}
-import ./program {
-  Program, aliases_agree, cuts_revive_nothing, first_alias, freed_is_the_difference, has_item,
-  item_has_one_range, maker_is_followed, reachable_is_left, stays_closed,
-}
-import ./ranking { Row }
+import ./owners { Owners }
+import ./ownership { are_neighbors, covers, is_item, is_sorted, items_before, shares_bytes }
+import ./program { Program, aliases_agree, first_alias, freed_is_the_difference, has_item }
 import ./reach { Edges, has_node }
 import ./relations
-import ./sweep { Run, end_of, is_owned }
 import ./untangle { Untangled }
 
 part usage_proofs
 
-fn item_addresses(program: Program) -> List<u32> {
-  var found = List.filled(program.untangled.items.size, u32(0))
-  for symbol in program.layout.symbols {
-    if symbol.size > 0 {
-      found[program.item_of_symbol[symbol.number]] = symbol.address
-    }
-  }
-
-  found
-}
-
 // What's in use when only some symbols are left.
 pub type Usage {
-  pub readonly bytes: List<u32>,     // For each item, how many of those that it owns today.
-  pub readonly is_live: List<Bool>,  // For each node.
-  makers: List<u32>,                 // For each reference.
-  is_dropped: List<Bool>,            // For each symbol, whether a reference to it is.
-  untangled: Untangled,              // The items that are left, which it numbers afresh.
-  originals: List<u32>,              // Today's number for each of those.
+  pub readonly bytes: List<u32>,        // For each item, how many of those that it owns today.
+  pub readonly is_live: List<Bool>,     // For each node.
+  pub readonly makers: List<u32>,       // For each reference.
+  pub readonly is_dropped: List<Bool>,  // For each symbol, whether a reference to it is.
+  untangled: Untangled,                 // The items that are left, which it numbers afresh.
+  originals: List<u32>,                 // Today's number for each of those.
 }
 
 pub fn Usage.new(program: Program, left: Layout) -> Usage {
@@ -96,70 +76,6 @@ pub fn Usage.bytes_lost(
   }
 
   List.filled_by(@bytes.size, item => @bytes[item] - after.bytes[item])
-}
-
-// What makes a reference. It's known by its address if no symbol covers that. An item is dead if
-// it's unreachable today.
-pub type Maker = entry_point | address(u32) | item(number: u32, is_dead: Bool)
-
-// Some dropped references to one symbol.
-pub data Removal { maker: Maker, symbol: u32, count: u32 }
-
-pub Removal is Row {
-  fn amount(self) -> Int { @count }
-}
-
-pub fn Usage.reaches(self, node: u32) -> Bool { @is_live[node] }
-
-// Whether a reference is dropped, and the cuts don't take its maker away with it. They do if they
-// remove that or put it out of use, but code that's dead today stays as it is.
-fn Usage.is_to_remove(self, today: Usage, program: Program, i: Int) -> Bool {
-  maker = @makers[i]
-  @is_dropped[program.targets[i]]
-    and maker != program.nobody()
-    and (@reaches(maker) or not today.reaches(maker))
-}
-
-// Returns the references that have to be removed. The entry points come first, then the other
-// makers by address, and each maker's are in order of symbol.
-pub fn Usage.removals(self, today: Usage, program: Program) -> List<Removal> {
-  entry_points =
-    program.entry_points.filter(symbol => @is_dropped[symbol]).map(symbol => key_of(0, symbol))
-  var by_addresses = List<Int>(), by_items = List<Int>()
-  for i, symbol in program.targets {
-    if not @is_to_remove(today, program, i) { continue }
-    if @makers[i] == program.root() {
-      by_addresses.push(key_of(program.references.load_le32(8 * i), symbol))
-    } else {
-      by_items.push(key_of(@makers[i], symbol))
-    }
-  }
-
-  var found = counted(entry_points, _ => :entry_point)
-  found.append(counted(by_addresses, address => :address(address)))
-  found.append(counted(by_items, item => :item(item, not today.reaches(item))))
-  starts = item_addresses(program)
-  found.sort_by_int(removal => match removal.maker {
-    :entry_point => -1
-    :address(address) => Int(address)
-    :item(item, _) => Int(starts[item])
-  })
-
-  found
-}
-
-const symbol_bits = 31  // A table can't hold that many records.
-
-fn key_of(maker: u32, symbol: u32) -> Int { (Int(maker) << symbol_bits) + symbol }
-
-// Returns a removal for each different key, in order.
-fn counted(take keys: List<Int>, maker_of: fn(u32) -> Maker) -> List<Removal> {
-  keys.sort_by_int(key => key)
-  keys.chunks_by(key => key).map(same => Removal {
-    maker: maker_of(u32(same[0] >> symbol_bits)),
-    symbol: u32(same[0] % (1 << symbol_bits)),
-    count: u32(same.size),
-  })
 }
 
 // Names an item that isn't gone by its remaining symbols.
