@@ -196,13 +196,6 @@ pub spec fn Graph.is_path(self, root: Int, path: [u32]) -> Bool {
   path.size > 0 and path[0] == root and every i in 1..path.size { @has_edge(path[i - 1], path[i]) }
 }
 
-pub fn Graph.of(node_count: Size, edges: [(u32, u32)]) -> Graph {
-  shape = Shape.new(node_count, node_count)
-  var builder = Builder.new(shape, edges.size)
-  builder.add(Batch.new(shape, edges.map(edge => edge.0), edges.map(edge => edge.1)))
-  builder.finish(List.filled_by(node_count, node => u32(node)))
-}
-
 // Returns the edges that leave a node. `Shape.target_of` says where each one leads.
 pub inline fn Graph.edges_from(self, node: u32) -> [u32] {
   block = @blocks[@shape.block_of(node)]

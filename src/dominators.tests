@@ -1,6 +1,14 @@
 import random
+import ./digraph { Batch, Builder, Shape }
 import ./model
 import ./plain/dominators as plain
+
+fn graph_of(node_count: Size, edges: [(u32, u32)]) -> Graph {
+  shape = Shape.new(node_count, node_count)
+  var builder = Builder.new(shape, edges.size)
+  builder.add(Batch.new(shape, edges.map(edge => edge.0), edges.map(edge => edge.1)))
+  builder.finish(List.filled_by(node_count, node => u32(node)))
+}
 
 // Returns the nodes that one dominates, including itself.
 fn dominated(tree: Tree, node: Int) -> List<Int> {
@@ -12,7 +20,7 @@ fn dominated(tree: Tree, node: Int) -> List<Int> {
 }
 
 test "what two nodes share is credited to neither" {
-  tree = build(Graph.of(6, [(0, 1), (0, 2), (1, 3), (2, 3), (3, 4), (5, 4)]), 0)
+  tree = build(graph_of(6, [(0, 1), (0, 2), (1, 3), (2, 3), (3, 4), (5, 4)]), 0)
   expect List.filled_by(6, node => dominated(tree, node))
     == [[0, 1, 2, 3, 4], [1], [2], [3, 4], [4], []]
 }
@@ -21,7 +29,7 @@ type Node = Int where 0 <= it < 8
 
 test "a node dominates just what would be lost without it" (pairs: List<(Node, Node)>) {
   edges = pairs.map(((from, to)) => (Int(from), Int(to)))
-  tree = build(Graph.of(8, pairs.map(((from, to)) => (u32(from), u32(to)))), 0)
+  tree = build(graph_of(8, pairs.map(((from, to)) => (u32(from), u32(to)))), 0)
   for node in 0..8 {
     expect dominated(tree, node) == model.lost_with(edges, 0, node).keys().sorted()
   }
@@ -61,7 +69,7 @@ fn parents_in(nodes: [u32], ends: [u32], node_count: Size) -> List<u32?> {
 fn expect_agreement(node_count: Size, edges: [(u32, u32)], limits: hub_search.Limits) {
   library = plain.build(node_count, edges.map(((from, to)) => (Int(from), Int(to))), 0)
   expected = parents_in(library.nodes, library.ends, node_count)
-  graph = Graph.of(node_count, edges)
+  graph = graph_of(node_count, edges)
   by_hub = hub_search.find(graph, 0, limits) else panic("it has steps enough")
   for tree in [build(graph, 0), Tree.new(by_hub), Tree.new(semi_nca.find(graph, 0))] {
     var found = parents_in(tree.nodes, tree.ends, node_count)
@@ -99,22 +107,22 @@ test "a node that has moved up still follows the one that found it" {
 test "the hub search gives up on a deep tree, and Semi-NCA takes over" {
   var edges = List.filled_by(999, i => (u32(i), u32(i + 1)))
   edges.append(List.filled_by(300, i => (u32(999), u32(600 + i))))
-  graph = Graph.of(1000, edges)
+  graph = graph_of(1000, edges)
   expect hub_search.find(graph, 0, hub_search.Limits {}) is none
   expect build(graph, 0).ends == List.filled(1000, u32(1000))
 }
 
 test "the check refuses a tree once there's a way round one of its nodes" {
   chain: [(u32, u32)] = [(0, 1), (1, 2), (2, 3)]
-  tree = build(Graph.of(5, chain), 0)
-  expect tree.fits(Graph.of(5, chain + [(3, 1), (4, 3)]), 0)
-  expect not tree.fits(Graph.of(5, chain + [each((0, 2), (1, 3), (3, 4))]), 0)
+  tree = build(graph_of(5, chain), 0)
+  expect tree.fits(graph_of(5, chain + [(3, 1), (4, 3)]), 0)
+  expect not tree.fits(graph_of(5, chain + [each((0, 2), (1, 3), (3, 4))]), 0)
 }
 
 test "the check refuses a leaf that can be reached without the hub" {
   tree = Tree.checked([0, 1], [2, 2], 1, [0, 1, leaf]) else panic("it's a tree")
-  expect tree.fits(Graph.of(3, [(0, 1), (1, 2), (2, 1)]), 0)
-  expect not tree.fits(Graph.of(3, [(0, 1), (1, 2), (0, 2)]), 0)
+  expect tree.fits(graph_of(3, [(0, 1), (1, 2), (2, 1)]), 0)
+  expect not tree.fits(graph_of(3, [(0, 1), (1, 2), (0, 2)]), 0)
 }
 
 test "the check refuses what isn't a tree" {
