@@ -8,8 +8,8 @@ import ./image
 import ./map_view { Listing }
 import ./picking { Request, Unmatched }
 import ./reader { Reader }
-import ./report_view { Report }
 import ./report_rows { Order }
+import ./report_view { Report }
 import ./sample
 import ./source
 import ./tree_view { Drawing }

@@ -9,8 +9,8 @@
 // in the edges that were sent to it, and then sends on the edges of the nodes that it has found.
 
 import parallel
-import ./digraph { Graph, overrun }
 import ./counting_sort
+import ./digraph { Graph, overrun }
 
 // What's known of each node. Any other mark stands for a region. Two regions may have the same one,
 // which only leaves more nodes unsettled.

@@ -1,14 +1,14 @@
 // The report command.
 
+import ./captions { Captions, Named }
 import ./charges
 import ./groups { Group, Groups }
 import ./image { Header }
-import ./captions { Captions, Named }
 import ./layout { Layout }
 import ./ledger { Category, Ledger, Span }
 import ./profile { Profile }
-import ./reader { Reader }
 import ./ranking { Ranking, ranked }
+import ./reader { Reader }
 import ./report_rankings { GroupRanking, rank_groups, rank_items, rank_unreachable }
 import ./report_rows { GroupRow, ItemRow, Order }
 import ./sharing

@@ -1,9 +1,9 @@
 // Finds the dominators of any graph in close to linear time, by Georgiadis's Semi-NCA algorithm. It
 // works on one core, and knows each node by its position in a depth-first search.
 
+import ./counting_sort
 import ./digraph { Graph }
 import ./dominators { Found, Parents, absent }
-import ./counting_sort
 
 pub fn find(graph: Graph, root: u32) -> Found {
   (search, positions) = search_depth_first(graph, root)
