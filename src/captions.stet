@@ -34,16 +34,20 @@ pub fn Captions.read(
   other_names: [Name] = [],
 ) -> Captions {
   all_named = numbers.map(number => named(number))
-  var all = List<Caption>(), wanted = copy other_names
-  var places = List.filled(Int(numbers.max() else 0) + 1, u32(0))
-  for place, symbol in reader.symbols_numbered(all_named.map(one => one.symbol)) {
-    (number, alias_count) = (numbers[place], all_named[place].alias_count)
-    (name, module) = (symbol.name(), modules[symbol.module])
-    all.push(Caption { number, name, module, kind: symbol.kind, alias_count })
-    places[number] = u32(place)
-    wanted.extend([name, module])
-  }
+  symbols = reader.symbols_numbered(all_named.map(one => one.symbol))
+  all = List.filled_by(numbers.size, place => Caption {
+    number: numbers[place],
+    name: symbols[place].name(),
+    module: modules[symbols[place].module],
+    kind: symbols[place].kind,
+    alias_count: all_named[place].alias_count,
+  })
 
+  var places = List.filled(Int(numbers.max() else 0) + 1, u32(0))
+  for place, number in numbers { places[number] = u32(place) }
+
+  var wanted = copy other_names
+  for caption in all { wanted.extend([caption.name, caption.module]) }
   Captions { all, places, names: reader.some_names(wanted) }
 }
 

@@ -5,6 +5,7 @@
 
 import cores
 import io
+import parallel
 import ./image { Header, Name, Part, Symbol }
 import ./source { Excerpt, Source }
 
@@ -102,7 +103,10 @@ pub fn Reader.symbols_numbered(self, numbers: [u32]) -> List<Symbol> {
   (extent, size) = (@header.extent(:symbols), Part.symbols.record_size)
   pieces = numbers.map(number => (Size(size * number), Size(size)))
   records = @source.excerpt(extent.start, extent.end, pieces)
-  numbers.map(number => @header.read_symbols(records.bytes(size * number, size), number)[0])
+  parallel.map(
+    numbers,
+    number => @header.read_symbols(records.bytes(size * number, size), number)[0],
+  )
 }
 
 // Reads the batch of symbols that starts with the one numbered `first`.
