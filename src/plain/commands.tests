@@ -1,5 +1,6 @@
-// What each command prints, by the plain version of the program in this folder. It's the program as
-// it was before it was tuned, without its claims. To change an answer, change it here first.
+// What report, tree and map print, by the plain version of the program in this folder. It isn't
+// tuned and has no claims, and it asks the model about folders, shared items and overlaps. To
+// change an answer, change it here first.
 
 import ./attribution
 import ./map_view
