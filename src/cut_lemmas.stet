@@ -58,9 +58,7 @@ pub proof fn what_is_used_is_not_freed(
     if program.is_closed(left, set) { has_node(set, program.item(symbol)) }
   } by {
     site = word(program.references, 8 * i)
-    if program.entry_points.has(symbol.number) {
-      prove program.follows_entry_points(left, set)
-    } else {
+    if not program.entry_points.has(symbol.number) {
       if program.is_needed(left, site) { maker_is_followed(program, left, set, site) }
       prove has_node(set, program.maker(left, i))
     }
@@ -160,9 +158,6 @@ pub proof fn reachable_is_left(program: Program, left: [Symbol], set: [Bool], it
 
   if program.is_gone(left, item) and has_node(set, item) {
     smaller = set.with_item_at(item, false)
-    prove program.follows_entry_points(left, smaller)
-    prove program.follows_references(left, smaller)
-    prove program.follows_overlaps(left, smaller)
     prove program.is_closed(left, smaller)  // So the item isn't reachable after all.
   }
 }

@@ -191,10 +191,7 @@ fn largest<R: Row + Plain + Equal>(
     if size > 0 { rows.push(row_of(u32(i), size)) }
   }
 
-  spec all = rows
-  listed = ranked(rows, top)
-  prove every row in listed.rows { all.has(row) }
-  listed
+  ranked(rows, top)
 }
 
 pub fn Cut.write<E>(self, print: fn(Str) fails E) fails E {

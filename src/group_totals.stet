@@ -115,7 +115,6 @@ fn Profile.group_sizes(self, groups: Groups, shared: [Bool]) -> List<Sizes> {
   for part in 1..part_count {
     invariant @are_sizes(groups, sizes, 0, bounds[part])
 
-    prove @are_sizes(groups, parts[part], bounds[part], bounds[part + 1])
     add_sizes(edit sizes, parts[part])
   }
 

@@ -300,9 +300,4 @@ proof fn neighbor_is_marked(profile: Profile, outer: Int, inner: Int, address: I
   )
   ownership.is_known_by_number(symbols, inner)
   prove profile.untangled.items[items_before(symbols, inner)].symbol == symbols[inner].number
-  prove is_in_reached_item(
-    profile.untangled.relations.containments,
-    profile.tree,
-    symbols[inner].number,
-  )
 }

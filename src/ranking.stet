@@ -87,8 +87,6 @@ pub fn cut_short<R: Row + Plain + Equal>(
 
   spec rest = without_all(all, rows)
   proof is_the_rest(all, rows)
-  proof permutation_size(rows + rest, all)
-  proof permutation_sum(rows + rest, all, row => row.amount())
   Ranking {
     rest_count: whole.count - rows.size,
     rest_amount: whole.size - rows.sum(row => row.amount()),

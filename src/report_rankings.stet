@@ -23,10 +23,6 @@ pub fn rank_items(profile: Profile, top: Int, order: Order) -> Ranking<ItemRow> 
     any i in 0..items.size { found == rank_of(all[i], order) }
   }
 
-  prove every i, row in all {
-    row.item == i and accounts_for(best, top, rank_of(row, order))
-  }
-
   list_best(
     profile,
     best,
@@ -96,29 +92,15 @@ fn list_best(
 
   rows = best.map(found => profile.item(number_of(found)))
   prove every i, row in rows { all.has(row) and best[i] == rank_of(row, order) }
-  prove every j in 0..rows.size {
-    every i in 0..j {
-      rows[i] != rows[j] and rows[i].key(order) >= rows[j].key(order)
-    }
-  }
 
   listing = cut_short(rows, whole, all)
   spec (first, rest) = (listing.rows, listing.rest)
+
+  // A row that isn't listed ranks below all that are.
   prove every other in rest { first.size == top and rank_of(other, order) < best[top - 1] } by {
     prove all.has(other) and not first.has(other)
-    prove other == profile.row(other.item) and rank_of(other, order) > 0
-    prove every i, found in best { found != rank_of(other, order) } by {
-      prove first[i] == profile.row(first[i].item)
-    }
   }
 
-  prove every listed in first {
-    every other in rest { listed.key(order) >= other.key(order) }
-  } by {
-    prove rank_of(listed, order) > rank_of(other, order)
-  }
-
-  prove rest.size == 0 or rest.has(rest[0])
   listing
 }
 
@@ -136,6 +118,5 @@ pub fn rank_groups(take rows: List<GroupRow>, top: Int, order: Order) -> GroupRa
 
   unreachable = rows.sum(row => row.unreachable)
   ranking = ranked_by(rows, top, row => row.key(order))
-  proof permutation_sum(ranking.rows + ranking.rest, old rows, row => row.unreachable)
   GroupRanking { rest_unreachable: unreachable - ranking.rows.sum(row => row.unreachable), ranking }
 }

@@ -7,7 +7,7 @@ import ./image { Symbol }
 import ./layout { Layout }
 import ./owners { Owners }
 import ./ownership { are_neighbors, covers, is_item, is_sorted, items_before, shares_bytes }
-import ./program { Program, aliases_agree, first_alias, freed_is_the_difference, has_item }
+import ./program { Program, first_alias, freed_is_the_difference, has_item }
 import ./reach { Edges, has_node }
 import ./relations
 import ./untangle { Untangled }

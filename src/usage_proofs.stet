@@ -89,7 +89,6 @@ proof fn neighbors_are_enough(program: Program, left: [Symbol], set: [Bool]) {
     }
   } by {
     (from, to) = (first_alias(left, a), first_alias(left, b))
-    aliases_agree(program.layout.symbols, left[to], inner)
     if from <= to {
       chain_is_followed(program, left, set, from, to, inner.address)
     }
