@@ -60,8 +60,19 @@ pub fn Captions.with_kind(self, number: u32) -> Text {
   "{caption.kind.name.pad_end(8)}  {@spell(caption)}"
 }
 
+const prefetch_distance = 8
+
 fn Captions.find(self, number: u32) -> Caption {
-  caption = @all[@places[number]]
+  place = Int(@places[number])
+
+  // Rows mostly come in the order that they were read. A long listing would otherwise wait for
+  // memory twice in each.
+  if @all.get(place + prefetch_distance) is some(later) {
+    @places.prefetch(later.number)
+    @names.prefetch(later.name.start)
+  }
+
+  caption = @all[place]
   if caption.number != number { panic("a listed row's caption was read") }
   caption
 }
