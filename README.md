@@ -1,39 +1,98 @@
 # Where the Bytes Went
 
-`wherebytes` is a size profiler for firmware that has outgrown its flash. It charges every byte of a
-linked image to an owner, and shows how much would vanish with each function. It reads images for
-Wren, an invented machine, whose format is in [FORMAT.md](FORMAT.md). The linker lists every
-reference there, so no code is decoded.
+`wherebytes` helps you decide what to cut when firmware has outgrown its flash. It charges every
+byte of a linked image to an owner, and shows how much would vanish with each function. It never
+changes the image.
 
-Build it with `stet release -o out/wherebytes`, and then try it on a thermostat's firmware:
+It reads images for Wren, an invented machine, whose format is in [FORMAT.md](FORMAT.md). The linker
+lists every reference in the image, so no code is decoded.
 
-    out/wherebytes sample -o fw.wren  # Add --symbols 500000 for a large, made-up program.
-    out/wherebytes report fw.wren     # Ranks items and modules. It takes -n N and --by size.
-    out/wherebytes map fw.wren        # Lists the owner of every byte.
-    out/wherebytes tree fw.wren -n 2 -d 4
+## Finding what to cut
+Build the tool, and have it write a thermostat's firmware to try it on. The first build takes
+several minutes, because it checks the proofs.
 
-The last one draws the dominator tree. It shows that `log_status`, a function of 94 bytes, is the
-only reason for 6,517:
+    $ stet release -o out/wherebytes
+    $ out/wherebytes sample -o fw.wren
 
-           size     retained
-                      13,985  entry points
-            128       13,985  └─ vectors  [startup.c]
-             86       12,363     ├─ reset  [startup.c]
-            412       12,211     │  ├─ main  [main.c]
-             94        6,517     │  │  ├─ log_status  [log.c]  (7 below)
-            918        4,304     │  │  ├─ draw_screen  [screen.c]  (2 below)
-                         978     │  │  └─ and 2 more
-             66           66     │  └─ memcpy +1 alias  [runtime.c]
-            270        1,294     ├─ read_sensor  [sensor.c]
-          1,024        1,024     │  └─ thermistor_curve  [sensor.c]
-                         200     └─ and 2 more
+Start with `report`. Here `-n 7` keeps each ranking to seven rows, and the default is 15.
 
-Retained figures don't add up, so `cut` shows what a whole set of cuts would free, and which calls
-would have to go. It takes any number of symbols, as `init` or `adc.c:init`, and modules, with `-m`.
-It never changes the image.
+    $ out/wherebytes report fw.wren -n 7
+    The file has 17,134 bytes, and its flash has 16,014.
+           size  of file
+          9,744    56.9%  functions
+            871     5.1%  constants
+          5,072    29.6%  tables
+             27     0.2%  padding
+            300     1.8%  unexplained
+          1,120     6.5%  metadata, which isn't in flash
 
-    out/wherebytes cut fw.wren memcpy -m log.c -m screen.c -n 2
+    Items. What one retains would vanish with it.
+           size     retained  of flash
+            128       13,985     87.3%  table     vectors  [startup.c]
+             86       12,363     77.2%  function  reset  [startup.c]
+            412       12,211     76.3%  function  main  [main.c]
+             94        6,517     40.7%  function  log_status  [log.c]
+          1,638        6,408     40.0%  function  printf  [printf.c]
+          2,406        4,586     28.6%  function  format_float  [printf.c]
+            918        4,304     26.9%  function  draw_screen  [screen.c]
+         10,005                         and 17 more
 
+    Modules. At least what one retains would vanish with it.
+           size     retained  of flash  unreachable
+            214       13,985     87.3%            0  startup.c
+          1,440       12,269     76.6%            0  main.c
+            109        6,517     40.7%            0  log.c
+          4,924        6,408     40.0%            0  printf.c
+          4,312        4,304     26.9%            0  screen.c
+          1,692        1,692     10.6%            0  runtime.c
+          2,996        1,294      8.1%        1,702  sensor.c
+
+    Unreachable: 1,702 bytes that no entry point leads to.
+          1,190  function  self_test  [sensor.c]
+            512  constant  test_pattern  [sensor.c]
+
+    Unexplained: 300 bytes that nothing accounts for.
+            300  at offset 00003d9a, which is address 00003d62
+
+An item's size is its own bytes, and what it retains also has everything that's reached only through
+it. The first three items retain nearly everything, because the program starts with them. The fourth
+is worth a look: `log_status` has only 94 bytes, but it's the only reason for 6,517. Further down,
+nothing leads to `self_test` or `test_pattern`, so those can go too.
+
+Retained figures overlap, so you can't add them up. Check the whole plan with `cut`:
+
+    $ out/wherebytes cut fw.wren log_status self_test test_pattern -n 3
+    Cutting 3 symbols frees 6,517 bytes, plus 1,702 unreachable already.
+           size  of flash
+          6,517     40.7%  freed
+          7,468     46.6%  still needed
+          1,702     10.6%  unreachable already
+             27      0.2%  padding
+            300      1.9%  unexplained
+
+    Freed: 6,517 bytes.
+          2,406  function  format_float  [printf.c]
+          1,638  function  printf  [printf.c]
+            874  function  float_divide  [runtime.c]
+          1,599  and 5 more
+
+    Cut, and unreachable already: 1,702 bytes.
+          1,190  function  self_test  [sensor.c]
+            512  constant  test_pattern  [sensor.c]
+
+    To remove: 1 reference.
+              1  main  [main.c] -> log_status  [log.c]
+
+So if you delete those three, and the one call in `main`, the linker can leave out 6,517 bytes that
+are in use today and 1,702 that aren't.
+
+## Other things that it does
+**`cut` also takes modules.** Name a symbol as `init`, or as `adc.c:init` to say which module's, and
+a whole module as `-m adc.c`. Two modules with the same name can only be cut together, and so can
+their symbols that have the same name. If you cut bytes that another symbol still needs, it says
+which one:
+
+    $ out/wherebytes cut fw.wren memcpy -m log.c -m screen.c -n 2
     Cutting 7 symbols frees 10,829 bytes.
            size  of flash
          10,829     67.6%  freed
@@ -57,23 +116,47 @@ It never changes the image.
               1  main  [main.c] -> draw_screen  [screen.c]
               1  main  [main.c] -> log_status  [log.c]
 
-A large program's modules are easier to take by folder. `report --folders N` puts each module whose
-name has N slashes or more in a folder, which is its name up to and including the Nth. So
-`lib/usb/core.c` is in `lib/` at 1, is in `lib/usb/` at 2, and keeps its own row at 3. A folder has
-one row in place of its modules'. For a keyboard's firmware, `--folders 2 -n 3` gives:
+**`tree` shows why an item retains so much.** Each item is drawn below the nearest one that every
+path to it passes through, which makes a dominator tree. `-d` says how many levels to draw.
+
+    $ out/wherebytes tree fw.wren -n 2 -d 4
+           size     retained
+                      13,985  entry points
+            128       13,985  └─ vectors  [startup.c]
+             86       12,363     ├─ reset  [startup.c]
+            412       12,211     │  ├─ main  [main.c]
+             94        6,517     │  │  ├─ log_status  [log.c]  (7 below)
+            918        4,304     │  │  ├─ draw_screen  [screen.c]  (2 below)
+                         978     │  │  └─ and 2 more
+             66           66     │  └─ memcpy +1 alias  [runtime.c]
+            270        1,294     ├─ read_sensor  [sensor.c]
+          1,024        1,024     │  └─ thermistor_curve  [sensor.c]
+                         200     └─ and 2 more
+
+**`map` lists the owner of every byte,** in the file's order, as in `out/wherebytes map fw.wren`.
+
+**`report` can rank in other ways.** `--by size` ranks by each row's own bytes. `--folders N` puts
+each module whose name has N slashes or more in a folder, which is its name up to and including the
+Nth. So `lib/usb/core.c` is in `lib/` at 1, is in `lib/usb/` at 2, and keeps its own row at 3. The
+thermostat has no folders, so this example first makes up a program of 110 MB that does:
+
+    $ python3 bench/make_load.py load.wren
+    $ out/wherebytes report load.wren --folders 2 -n 3
+
+In that report, a folder has one row in place of its modules':
 
     Modules. At least what one retains would vanish with it.
            size     retained  of flash  unreachable
-             10          104     86.7%            0  main.c
-             48           32     26.7%           16  lib/usb/  (3 modules)
-              8           22     18.3%            0  drivers/temp.c
-             54                                   0  and 4 more
+        540,846      438,213      0.8%      102,814  src/part_70/  (100 modules)
+        534,800      435,046      0.8%       99,849  src/part_49/  (100 modules)
+        537,296      434,910      0.8%      102,658  src/part_69/  (100 modules)
+     51,365,787                          10,318,618  and 97 more
 
-In `cut`, a module that ends with a slash, as in `-m lib/usb/`, picks every module whose name begins
-with it.
+In `cut`, a module that ends with a slash, as in `-m src/part_70/`, picks every module whose name
+begins with it.
 
-Each command exits with 1 for a damaged image, and with 2 for a bad command line, a name, a module
-or a folder that the image doesn't have, or a file that it can't read or write.
+Each command exits with 1 for a damaged image. It exits with 2 for a bad command line, for a name, a
+module or a folder that the image doesn't have, and for a file that it can't read or write.
 
 ## What the numbers mean
 - An **item** is a function, a constant or a table. Symbols with just the same bytes are one item,
@@ -84,8 +167,8 @@ or a folder that the image doesn't have, or a file that it can't read or write.
 - A **reference** is made by the item that owns its bytes, and by no other. So a second entry point
   in a function's tail retains what that tail calls. A reference from bytes that no symbol covers
   keeps its target as an entry point does, and the tree draws it as one.
-- It **retains** itself and all that can be reached only through it. That's what would vanish if
-  nothing needed it any more, not counting padding. These figures overlap, so they don't add up.
+- An item **retains** itself and all that can be reached only through it. That's what would vanish
+  if nothing needed it any more, not counting padding. These figures overlap, so they don't add up.
 - An item is marked **(overlapped)**, in the report's ranking and in the tree, if a reachable item
   of any module overlaps it from outside, by starting earlier, or at the same address and being
   longer. Cutting it may free less than it retains. Cutting all the symbols of any other item frees
@@ -126,99 +209,59 @@ or a folder that the image doesn't have, or a file that it can't read or write.
   symbol covers, so the rows don't add up.
 
 ## Speed
-These are for a 110 MB image with 500,000 symbols and 3 million references, on four cores, with the
-file in the system's cache and the output thrown away. bench/ has the scripts that make and time it.
+These times are for load.wren, above, which has 500,000 symbols and 3 million references. Each is
+the median of 21 runs on four cores, with the file in the system's cache and the output thrown away.
+To measure them yourself, run `RUNS=21 python3 bench/compare.py load.wren out/wherebytes`.
 
 | Command | Time | Memory |
 |-|-|-|
-| `report` | 99 ms | 56 MB |
-| `report --folders 2` | 125 ms | 56 MB |
-| `tree` | 85 ms | 57 MB |
-| `map` | 54 ms | 54 MB |
-| `cut`, with 10,000 names | 300 ms | 325 MB |
+| `report` | 112 ms | 58 MB |
+| `report --folders 2` | 162 ms | 55 MB |
+| `report -n 500000`, which lists every item | 923 ms | 111 MB |
+| `tree` | 95 ms | 54 MB |
+| `map` | 59 ms | 51 MB |
+| `cut`, with 10,000 names | 509 ms | 239 MB |
 
-Where the references form long, narrow chains, as the large sample's do, the tree is found on one
-core, and `report` and `tree` take about 250 ms. Listing every item with `-n` takes under a second.
+Where the references form long, narrow chains, the tree is found on one core. The image from
+`sample --symbols 500000` is like that, and `report` and `tree` take under 300 ms on it.
 
 ## How far to trust it
-The proofs go from the file's bytes to the figures that a command is about to print. They're about
-the runs that finish, on a file that doesn't change while it's read.
+The proofs go from the file's bytes to the figures that a command is about to print, for runs that
+finish on a file that doesn't change. They trust the linker's references, so they can't show what
+the firmware really uses. Take care with labels, since a reference to one keeps just one item, and
+with items marked `(overlapped)`, since cutting one may free less than it retains.
 
-They take the linker's references and [What the numbers mean](#what-the-numbers-mean) as given, so
-they can't show what the firmware really uses. Take care with labels and overlaps. Code that's
-reached through a label can be called freed, if the one item that the label keeps is cut. And an
-item inside another retains what its bytes refer to, though cutting it alone may free nothing.
-That one is marked `(overlapped)`.
+**These are proved.**
+- Each byte has the right owner. The report's first table adds up to the file's length, and its
+  items and its modules each add up to the bytes that symbols cover. The map covers each byte once.
+- Each module is in exactly one row, which with `--folders` is its folder's if it has one. The
+  report's rankings drop and repeat no row, list the largest in order, and total the rest correctly.
+- Retained figures are added up correctly from the dominator tree, which is what `tree` draws. A
+  module or a folder is credited only through those of its items that no other module shares.
+- For the symbols that it picked, `cut` calls a byte freed just when it's reachable today and isn't
+  needed without them. Its five rows are right, and add up to the flash's size. Its count of the
+  unreachable bytes that are cut is right too, and so is each listed item's count of bytes.
+- Given which items have a picked symbol, "Kept by" counts the right symbols, and cutting those too
+  frees the bytes that they keep.
+- An image whose header or records break FORMAT.md never gets an answer, and the code that decodes
+  those can't crash.
 
-**Proved**
-- **Each byte has one owner.** It's an item, padding, unexplained or metadata, just
-  as defined above. So padding is always `0xFF` that no symbol covers, and a byte is only charged to
-  an item that covers it.
-- **The sizes add up.** An item's size is the number of bytes that it owns. The report's
-  first table adds up to the file's length. The items' ranking adds up to that table's functions,
-  constants and tables, and so does the modules' ranking, with or without folders.
-- **The map** covers the file with no gap or overlap, and each line has the right owner for all of
-  its bytes.
-- **No reference, entry point or overlap is missed** in working out what needs what.
-- **Retained figures are added up correctly from the dominator tree.** An item's is its own size and
-  that of all below it. A module's or a folder's covers its unshared items and all below them, once
-  each. Which items are shared is proved too. For the tree itself, see "Checked on every run".
-- **Each module is in exactly one row.** That's its folder's if `--folders` is
-  given and its name has enough slashes, and otherwise its own. No folder has two rows, and each has
-  the count, the size and the unreachable bytes of just its modules.
-- **The report's rankings** drop and repeat no row, and list the largest in order. The row for the
-  rest has the count and the sizes of just those that aren't listed.
-- **`cut`'s totals are right for the symbols that it picked.** It calls a byte freed
-  just when that's reachable today and isn't needed without them. Each of the five rows counts just
-  its own bytes, and they add up to the flash's size. The figure after "plus" is just the
-  unreachable bytes that only picked symbols cover. A row of any of the three lists of bytes has the
-  right count for its item, and "Freed" and "Cut, and unreachable already" add up to their totals.
-  The picking is only tested.
-- **"Kept by" counts the right symbols, and cutting those too frees the bytes.** Each row
-  has the right count for its symbol. This takes as given which items have a picked symbol. Finding
-  those is only tested.
-- **`cut` frees no byte of a symbol that isn't cut and is still used.** Used means that it's an entry
-  point, or that a byte which is still needed, or which no symbol covers, refers to that very symbol.
-  A reference to a label or an alias of it doesn't count here.
-- **A damaged image never gets an answer.** Damaged means that FORMAT.md rules out
-  its header or any record. The code that decodes and checks those, src/image.stet, can't crash on
-  any bytes, and accepts all that FORMAT.md allows.
-
-**Checked on every run** of `report` and `tree`. The search for the dominator tree isn't proved, so
-its tree is checked, and one that fails would stop the command. It's proved that if it passes:
-- An item is only credited with another if every path to that one passes through it.
-- Nothing that an entry point leads to is called unreachable. That goes for each byte of a reachable
-  symbol, whichever item owns it.
+**The dominator tree is checked on every run** of `report` and `tree`, because the search for it
+isn't proved. A tree that fails would stop the command. These are proved of one that passes.
+- An item is credited with another only if every path to that one passes through it.
+- Nothing that an entry point leads to is called unreachable. If such an item overlaps another from
+  outside, that other one is marked `(overlapped)`.
 - A module or a folder retains no byte of an outside symbol that can be reached without passing
   through its own unshared items.
-- An item is marked `(overlapped)` if an entry point leads to one that overlaps it from outside.
 
-**Only tested**
-- That a valid image gets an answer, and that a damaged one gets its reason and exit code. Outside src/image.stet, nothing proves that the program can't crash or fail.
-- That an item is credited with *all* that's reachable only through it, and that *all* that's
-  unreachable is called so. Retained and unreachable figures that were too low would
-  satisfy the proofs.
-- That really removing a module frees what it retains. A test takes each module
-  out of generated images, and checks that at least that much goes out of use.
-- Which symbols `cut`'s names, modules and folders pick, and how many. Which rows
-  its lists show, their order, and the total of "Cut, but still needed". That the first line's two
-  figures leave no byte out. All of "To remove".
-- That no other item is marked `(overlapped)`, and that cutting one that isn't frees just what it
-  retains. A test cuts each such item of generated images.
-- That `cut` and `report` agree on what's reachable today, and that cutting a module or a folder
-  frees at least what it retains.
-- Reading the command line, and printing: the text of each figure, percentage, name, alias count and
-  mark, the order of rows that tie, and that the map's lines come out once each and in order.
-- Which lines `tree` draws, how it indents them, its counts of what's below, and its rows for the rest.
-- That a file which changes is read again. Before anything is printed, each piece that was used is
-  read a second time, and its checksum is compared.
-- The speed.
-
-The tests compare the program with a slow model that looks at one byte at a time, and with a plain
-version of the whole program, in src/plain. `report`, `tree` and `map` have to print just what that
-does, on samples and on generated and damaged images, and `cut` just what the model gives.
-test/large.py runs half a million symbols in 13 shapes, with up to as many modules, and checks that
-the rows of those three commands add up. test/large_cut.py makes 15 cuts of that many, most with
-10,000 names and modules, and checks their totals. test/large_folders.py totals and cuts the folders
-of half a million modules, some with names as long as they can be. All three allow each run 30
-seconds, so they only catch one that has become far slower.
+**The rest is only tested,** mostly against slow, simple versions on generated images.
+- A valid image gets an answer without a crash, a damaged one gets its reason and exit code, and a
+  file that changes is read again.
+- Retained and unreachable figures aren't too low, and no other item is marked `(overlapped)`.
+- `cut` agrees with `report`. Cutting an unmarked item frees just what it retains, and cutting a
+  module or a folder frees at least that.
+- `cut` picks the right symbols, and its first line leaves no byte out. Its lists show the right
+  rows in order, and the total of "Cut, but still needed" and all of "To remove" are right.
+- The command line is read correctly, and the text is right, including which lines `tree` draws.
+- Half a million symbols are handled quickly. Those tests allow each run 30 seconds, so they only
+  catch one that has become far slower.
