@@ -48,7 +48,7 @@ fn kept_by(remains: Remains, kept: [Int], top: Int, sizes: SizeColumn) -> Text {
   for number, symbol in remains.symbols {
     count = kept.count(address => symbol.address <= address < symbol.address + symbol.size)
     if count > 0 and model.item_of(remains.symbols, number) is some(item) and live.has(item) {
-      rows.push((label(remains.today, symbol, [symbol]), count))
+      rows.push((caption(remains.today, symbol, [symbol]), count))
     }
   }
 
@@ -65,11 +65,11 @@ fn kept_by(remains: Remains, kept: [Int], top: Int, sizes: SizeColumn) -> Text {
   text
 }
 
-// Returns the label of each maker and symbol, and how many of their references have to go.
+// Returns the caption of each maker and symbol, and how many of their references have to go.
 fn removals(remains: Remains) -> List<(Text, Int)> {
   (today, live) = (remains.today, remains.live_items())
 
-  // Each has its maker's place, the symbol that it names, and its maker's label.
+  // Each has its maker's place, the symbol that it names, and its maker's caption.
   var made = List<((Int, Int), Int, Text)>()
   for entry in today.entry_points { made.push(((-1, 0), entry, "entry point")) }
   for Reference { site, target } in today.references {
@@ -79,19 +79,19 @@ fn removals(remains: Remains) -> List<(Text, Int)> {
 
     maker = model.owner_at(remains.symbols, site) else continue
     (place, name) =
-      (place_of(today.symbols[maker]), label(today, today.symbols[maker], remains.symbols))
+      (place_of(today.symbols[maker]), caption(today, today.symbols[maker], remains.symbols))
     if live.has(maker) { made.push((place, target, name)) }
     if remains.is_dead_today(maker) { made.push((place, target, "{name}  (unreachable)")) }
   }
 
   dropped = made.filter(one => remains.is_dropped(one.1))
   Set.of(dropped).keys().sorted().map(row => {
-    to = label(today, today.symbols[row.1], [today.symbols[row.1]])
+    to = caption(today, today.symbols[row.1], [today.symbols[row.1]])
     ("{row.2} -> {to}", dropped.count(one => one == row))
   })
 }
 
-// Returns the label of the owner of each address, and how many it owns, in order of the owners.
+// Returns the caption of the owner of each address, and how many it owns, in order of the owners.
 fn by_owner(today: Image, addresses: [Int]) -> List<(Text, Int)> {
   var counts = Map<Int, Int>()
   for owner in addresses.filter_map(address => model.owner_at(today.symbols, address)) {
@@ -100,7 +100,7 @@ fn by_owner(today: Image, addresses: [Int]) -> List<(Text, Int)> {
 
   counts.keys().sorted_by(item => place_of(today.symbols[item])).map(item => {
     kind = today.symbols[item].kind.name.pad_end(8)
-    ("{kind}  {label(today, today.symbols[item], today.symbols)}", counts.get(item) else 0)
+    ("{kind}  {caption(today, today.symbols[item], today.symbols)}", counts.get(item) else 0)
   })
 }
 
@@ -110,7 +110,7 @@ fn place_of(item: Symbol) -> (Int, Int) { (item.address, -Int(item.size)) }
 fn are_alike(a: Symbol, b: Symbol) -> Bool { a.address == b.address and a.size == b.size }
 
 // `symbols` has the symbol itself, and any that count as its aliases.
-fn label(today: Image, symbol: Symbol, symbols: [Symbol]) -> Text {
+fn caption(today: Image, symbol: Symbol, symbols: [Symbol]) -> Text {
   count = symbols.count(other => are_alike(other, symbol)) - 1
   aliases = if count == 0 { "" } else { " +{count.with_noun("alias", "aliases")}" }
   "{wording.name(symbol.name)}{aliases}  [{wording.name(today.modules[symbol.module])}]"

@@ -163,16 +163,16 @@ fn write_unexplained<E>(attribution: Attribution, top: Int, print: fn(Str) fails
   )
 }
 
-// Writes sizes that are already ranked, each with the label for its position.
+// Writes sizes that are already ranked, each with the caption for its position.
 fn write_list<E>(
   attribution: Attribution,
   ranked_sizes: [Int],
   top: Int,
-  label: fn(Int) -> Text,
+  caption: fn(Int) -> Text,
   print: fn(Str) fails E,
 ) fails E {
   sizes = SizeColumn.new(attribution.image.file_size)
-  for i, size in ranked_sizes.first_items(top) { print("{sizes.cell(size)}  {label(i)}") }
+  for i, size in ranked_sizes.first_items(top) { print("{sizes.cell(size)}  {caption(i)}") }
   if ranked_sizes.size > top {
     print("{sizes.cell(ranked_sizes[top..].sum())}  {wording.more(ranked_sizes.size - top)}")
   }

@@ -8,7 +8,7 @@ pub fn name(bytes: [u8]) -> Text {
   if bytes.is_empty() { "(no name)" } else { printf.replace_control_chars(bytes.utf8_lossy()) }
 }
 
-// Returns a label such as "memcpy +1 alias  [runtime.c]".
+// Returns a caption such as "memcpy +1 alias  [runtime.c]".
 pub fn item(attribution: Attribution, number: Int) -> Text {
   symbol = attribution.symbol_of(number)
   alias_count = Int(attribution.untangled.items[number].alias_count)
@@ -21,7 +21,7 @@ pub fn item_with_kind(attribution: Attribution, number: Int) -> Text {
   "{attribution.symbol_of(number).kind.name.pad_end(8)}  {item(attribution, number)}"
 }
 
-// Labels the row that stands for those that were left out.
+// Returns the caption of the row that stands for those that were left out.
 pub fn more(count: Int) -> Text { "and {count.with_commas()} more" }
 
 // Returns a percentage to the nearest tenth, in six characters.
